@@ -1,0 +1,177 @@
+// Reads rules from text, and refuses those that can't mean what their author intended.
+//
+//     rule no_move_after_release(controller, winch)
+//       apart:    attach(controller, winch) -> owned
+//       owned:    release(controller)       -> released
+//       released: move(winch)               -> fail
+
+// A rule starts in `states[0]`, which is where its first transition begins.
+pub data Rule {
+  name: Text,
+  line: Int,
+  parameters: List<Text>,
+  states: List<Text> = [],
+  transitions: List<Transition> = [],
+}
+
+// `from` and `to` are positions in the rule's states.
+pub data Transition { line: Int, from: Size, pattern: Pattern, to: Size, is_violation: Bool }
+
+// An event as a rule sees it, such as `attach(controller, _)`.
+pub data Pattern { event: Text, arguments: List<Argument> }
+
+// The rule's first or second parameter, or `_`.
+pub type Argument = first | second | anything
+
+// Why a text of rules was refused. Lines count from 1.
+pub data InvalidRule { line: Int, reason: Text }
+
+InvalidRule is Shown {
+  fn text(self) -> Text { "line {@line}: {@reason}" }
+}
+
+pub fn parse(text: Str) -> List<Rule> fails InvalidRule {
+  var rules = List<Rule>()
+  for index, whole_line in text.lines() {
+    line = index + 1
+    content = whole_line.cut('#').0.trim()
+    if content.is_empty() { continue }
+
+    (from, rest) = content.cut(':')
+    if rest is some(step) {
+      edit rule = rules.last() else refuse(line, "a transition needs a `rule` line above it")
+      rule.add_transition(line, from, step)
+    } else {
+      rules.push(parse_heading(line, content))
+    }
+  }
+
+  check_names(rules)
+  for rule in rules { rule.check_states() }
+  rules
+}
+
+fn refuse(line: Int, take reason: Text) -> never fails InvalidRule {
+  fail InvalidRule { line, reason }
+}
+
+fn parse_heading(line: Int, text: Str) -> Rule {
+  if text.words().first() != "rule" {
+    refuse(line, "expected `rule NAME(PARAMETERS)` or `STATE: EVENT(PARAMETERS) -> STATE`")
+  }
+
+  (name, parameters) = parse_call(line, text.trim_prefix("rule"))
+  if parameters.has("_") { refuse(line, "a parameter can't be called `_`") }
+  Rule { name, line, parameters }
+}
+
+// Reads the two halves of `from: event(arguments) -> outcome`.
+fn Rule.add_transition(edit self, line: Int, from_text: Str, step: Str) {
+  (call, rest) = step.cut_text("->")
+  outcome = rest else refuse(line, "expected `->` after the event")
+  from = @state(line, from_text)
+  pattern = @parse_pattern(line, call)
+  (to, is_violation) = match outcome.words().list() {
+    ["fail"] => (from, true)
+    ["fail", "then", state] => (@state(line, state), true)
+    [state] => (@state(line, state), false)
+    else => refuse(line, "expected `STATE`, `fail` or `fail then STATE` after `->`")
+  }
+
+  if @transitions.first_where(other => other.from == from and other.pattern == pattern)
+      is some(earlier) {
+    refuse(line, "line {earlier.line} already says what this event does in `{@states[from]}`")
+  }
+
+  @transitions.push(Transition { line, from, pattern, to, is_violation })
+}
+
+// Returns the position of a state, which is added if this is its first mention.
+fn Rule.state(edit self, line: Int, text: Str) -> Size {
+  name = parse_name(line, text)
+  if name == "fail" { refuse(line, "a state can't be called `fail`") }
+  if @states.find(name) is some(position) { return position }
+  @states.push(name)
+  @states.size - 1
+}
+
+fn Rule.parse_pattern(self, line: Int, text: Str) -> Pattern {
+  (event, names) = parse_call(line, text)
+  Pattern { event, arguments: names.map(name => @argument(line, name)) }
+}
+
+fn Rule.argument(self, line: Int, name: Str) -> Argument {
+  if name == "_" {
+    // `attach(_, winch)` would let an event about one controller advance another's monitor.
+    if @parameters.size == 2 { refuse(line, "only a rule with one parameter can use `_`") }
+    return :anything
+  }
+
+  position = @parameters.find(name) else refuse(line, "`{name}` isn't a parameter of `{@name}`")
+  if position == 0 { :first } else { :second }
+}
+
+// Reads `name(a)` or `name(a, b)`.
+fn parse_call(line: Int, text: Str) -> (Text, List<Text>) {
+  (name, rest) = text.trim().cut('(')
+  inside = rest?.strip_suffix(")") else refuse(line, "expected `NAME(…)`, not `{text.trim()}`")
+  if inside.is_blank() or inside.count(",") > 1 {
+    refuse(line, "expected one or two objects in `{text.trim()}`")
+  }
+
+  names = inside.split(',').map(each_name => parse_name(line, each_name))
+  if names.all(each_name => each_name == "_") { refuse(line, "`{text.trim()}` names no parameter") }
+  if names is [first, second] and first == second { refuse(line, "`{first}` appears twice") }
+  (parse_name(line, name), names)
+}
+
+fn parse_name(line: Int, text: Str) -> Text {
+  name = text.trim()
+  if name.is_empty() { refuse(line, "a name is missing") }
+  if not name.bytes.all(byte => byte.is_letter() or byte.is_digit() or byte == '_') {
+    refuse(line, "`{name}` isn't a name, which has only letters, digits and `_`")
+  }
+
+  name
+}
+
+// No two rules share a name, and an event has the same number of objects everywhere.
+fn check_names(rules: [Rule]) {
+  var rule_names = Set<Text>(), first_uses = Map<Text, Transition>()
+  for rule in rules {
+    if rule_names.has(rule.name) { refuse(rule.line, "there's already a rule `{rule.name}`") }
+    rule_names.add(rule.name)
+
+    for transition in rule.transitions {
+      event = transition.pattern.event
+      first = first_uses.get_or_insert(event, transition)
+      count = first.pattern.arguments.size
+      if transition.pattern.arguments.size != count {
+        objects = count.with_noun("object", "objects")
+        refuse(transition.line, "`{event}` has {objects} on line {first.line}")
+      }
+    }
+  }
+}
+
+// A misspelled state would cut a rule in two, and the rule would then pass every run in silence.
+fn Rule.check_states(self) {
+  if not @transitions.any(transition => transition.is_violation) {
+    refuse(@line, "`{@name}` has no transition to `fail`")
+  }
+
+  var is_reached = List.filled(@states.size, false), waiting: List<Size> = [0]
+  is_reached[0] = true
+  while waiting.pop() is some(state) {
+    for transition in @transitions {
+      if transition.from == state and not is_reached[transition.to] {
+        is_reached[transition.to] = true
+        waiting.push(transition.to)
+      }
+    }
+  }
+
+  if @transitions.first_where(transition => not is_reached[transition.from]) is some(cut_off) {
+    refuse(cut_off.line, "nothing leads from `{@states[0]}` to `{@states[cut_off.from]}`")
+  }
+}
