@@ -1,0 +1,158 @@
+// A rule as lookup tables: what each event does in each state, and which states can still lead to
+// a violation.
+
+import ./rules { Pattern, Rule }
+
+pub type State = u32
+
+pub const start: State = 0
+
+pub data Move { to: State, is_violation: Bool }
+
+// One of the rule's patterns, with its move for each state.
+pub data Input { pattern: Pattern, moves: List<Move> }
+
+// Which of a monitor's objects haven't been freed, and so can still appear in events.
+pub data Living { first: Bool, second: Bool }
+
+pub type Machine {
+  pub readonly name: Text,
+  pub readonly parameters: List<Text>,
+  pub readonly state_count: Size,
+  pub readonly inputs: List<Input>,
+  // For each `Living.index`, whether each state can lead to a violation.
+  at_risk: [List<Bool>; 4],
+}
+  claim is_complete(@inputs, @state_count)
+  claim every living: Living {
+    @at_risk[living.index()].size == @state_count
+      and has_no_escape(@inputs, living, @at_risk[living.index()])
+  }
+
+pub fn Machine.new(rule: Rule) -> Machine {
+  state_count = rule.states.size
+  inputs = inputs_of(rule)
+  at_risk = [
+    states_at_risk(inputs, state_count, Living { first: false, second: false }),
+    states_at_risk(inputs, state_count, Living { first: true, second: false }),
+    states_at_risk(inputs, state_count, Living { first: false, second: true }),
+    states_at_risk(inputs, state_count, Living { first: true, second: true }),
+  ]
+
+  Machine { name: rule.name, parameters: rule.parameters, state_count, inputs, at_risk }
+}
+
+pub fn Machine.move(self, state: State, input: Int) -> Move { @inputs[input].moves[state] }
+
+// Whether the input would change or violate anything in this state.
+pub fn Machine.reacts(self, state: State, input: Int) -> Bool {
+  @move(state, input) != Move { to: state, is_violation: false }
+}
+
+// Whether some events about the living objects would take a monitor from here to a violation.
+pub fn Machine.can_fail(self, state: State, living: Living) -> Bool {
+  @at_risk[living.index()][state]
+}
+
+fn Living.index(self) -> Int { Int(@first) + 2 * Int(@second) }
+
+fn Living.allows(self, pattern: Pattern) -> Bool {
+  (@first or not pattern.arguments.has(:first)) and (@second or not pattern.arguments.has(:second))
+}
+
+// An event leaves a monitor where it is, unless the rule has a transition for it.
+fn inputs_of(rule: Rule) -> List<Input> {
+  claim is_complete(result, rule.states.size)
+
+  var inputs = List<Input>()
+  for transition in rule.transitions {
+    invariant is_complete(inputs, rule.states.size)
+
+    if transition.to >= rule.states.size { panic("a transition leads to one of its rule's states") }
+    input = inputs.find_where(known => known.pattern == transition.pattern) else inputs.size
+    if input == inputs.size {
+      stay = List.filled_by(rule.states.size, state => Move { to: u32(state), is_violation: false })
+      inputs.push(Input { pattern: transition.pattern, moves: stay })
+    }
+
+    move = Move { to: u32(transition.to), is_violation: transition.is_violation }
+    inputs[input].moves[transition.from] = move
+  }
+
+  inputs
+}
+
+// Marks the states that can fail at once, then those that lead to a marked one, and so on.
+fn states_at_risk(inputs: [Input], state_count: Size, living: Living) -> List<Bool> {
+  require is_complete(inputs, state_count)
+  claim result.size == state_count and has_no_escape(inputs, living, result)
+
+  var at_risk = List.filled(state_count, false)
+  loop {
+    invariant at_risk.size == state_count
+    decreases at_risk.count(is_marked => not is_marked)
+
+    state = next_at_risk(inputs, living, at_risk) else return at_risk
+    at_risk[state] = true
+  }
+}
+
+// Finds an unmarked state that's one event away from a violation or from a marked state.
+fn next_at_risk(inputs: [Input], living: Living, at_risk: [Bool]) -> Size? {
+  require is_complete(inputs, at_risk.size)
+  claim if result is some(state) { state < at_risk.size and not at_risk[state] }
+  claim if result is none { has_no_escape(inputs, living, at_risk) }
+
+  for at, input in inputs {
+    invariant has_no_escape(inputs[..at], living, at_risk)
+
+    if not living.allows(input.pattern) { continue }
+    for state, move in input.moves {
+      if not at_risk[state] and (move.is_violation or at_risk[move.to]) { return state }
+    }
+  }
+
+  none
+}
+
+fn is_complete(inputs: [Input], state_count: Int) -> Bool {
+  inputs.all(input => {
+    input.moves.size == state_count and input.moves.all(move => move.to < state_count)
+  })
+}
+
+// No event about the living objects takes an unmarked state to a violation or to a marked state.
+spec fn has_no_escape(inputs: [Input], living: Living, at_risk: [Bool]) -> Bool {
+  every input in inputs {
+    every state, move in input.moves {
+      if living.allows(input.pattern) and not at_risk[state] {
+        not move.is_violation and not at_risk[move.to]
+      }
+    }
+  }
+}
+
+// Whether a monitor that's given these inputs in turn reports a violation.
+spec fn is_violated(machine: Machine, state: State, run: [Size]) -> Bool {
+  input = run.first() else return false
+  if input >= machine.inputs.size or state >= machine.state_count { return false }
+  move = machine.move(state, input)
+  move.is_violation or is_violated(machine, move.to, run[1..])
+}
+
+// The reason that a monitor may be dropped: once `can_fail` says no, no run of events is a
+// violation, however long it is, as long as it doesn't name an object that was freed.
+pub proof fn dropping_is_safe(machine: Machine, state: State, living: Living, run: [Size]) {
+  require state < machine.state_count, not machine.can_fail(state, living)
+  require every input in run {
+    input < machine.inputs.size and every argument in machine.inputs[input].pattern.arguments {
+      (argument != :first or living.first) and (argument != :second or living.second)
+    }
+  }
+
+  claim not is_violated(machine, state, run)
+
+  if run.first() is some(input) {
+    dropping_is_safe(machine, machine.move(state, input).to, living, run[1..])
+  }
+}
