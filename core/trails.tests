@@ -1,0 +1,74 @@
+fn Trails.numbers(self, monitor: Monitor) -> List<Int> { @steps(monitor).map(step => step.number) }
+
+// Moves a monitor through some states, by events that are numbered from `first_number`.
+fn Trails.walk(edit self, edit monitor: Monitor, states: [State], first_number: Int) {
+  for at, state in states {
+    @advance(edit monitor, state, Step { number: first_number + at, input: 0 })
+  }
+}
+
+test "a round trip is left out of the trail" {
+  var trails = Trails(), monitor = fresh
+  trails.walk(edit monitor, [1, 2, 3, 1, 1, 2], 1)
+  expect monitor.state == 2 and trails.numbers(monitor) == [1, 6] and trails.link_count() == 2
+
+  trails.walk(edit monitor, [start], 7)
+  expect monitor == fresh and trails.link_count() == 0
+}
+
+test "a copy shares the trail so far, and then goes its own way" {
+  var trails = Trails(), original = fresh
+  trails.walk(edit original, [1, 2], 1)
+  var branch = trails.share(original)
+  expect trails.agree(original, branch) and trails.link_count() == 2
+
+  trails.walk(edit branch, [3], 3)
+  trails.walk(edit original, [start], 4)
+  expect trails.numbers(branch) == [1, 2, 3] and trails.link_count() == 3
+
+  trails.release(branch)
+  expect trails.link_count() == 0
+}
+
+test "monitors agree only if the same events moved them" {
+  var trails = Trails(), one = fresh, twin = fresh, later = fresh, longer = fresh
+  trails.walk(edit one, [2], 2)
+  trails.walk(edit twin, [2], 2)
+  trails.walk(edit later, [2], 3)
+  trails.walk(edit longer, [1, 2], 1)
+  expect trails.agree(one, twin)
+  expect not trails.agree(one, later) and not trails.agree(one, fresh)
+  expect not trails.agree(one, longer) and not trails.agree(longer, one)
+}
+
+type Few = u8 where it < 4
+type Change = advance(Few, Few) | copy_over(Few, Few)
+
+test "shared trails match separate lists, and nothing leaks" (changes: List<Change>) {
+  // Each list holds the states of a trail, with the number of the event that led to each.
+  var lists = List.filled(4, List.filled(1, (start, 0)))
+  var trails = Trails(), monitors = List.filled(4, fresh)
+  for number, change in changes {
+    match change {
+      :advance(who, state) => {
+        trails.advance(edit monitors[who], state, Step { number, input: 0 })
+        match lists[who].find_where(visit => visit.0 == state) {
+          some(at) => lists[who].truncate(at + 1)
+          none => lists[who].push((state, number))
+        }
+      }
+      :copy_over(who, source) => {
+        shared = trails.share(monitors[source])
+        trails.release(replace(edit monitors[who], shared))
+        lists[who] = lists[source]
+      }
+    }
+
+    for who, monitor in monitors {
+      expect trails.numbers(monitor) == lists[who][1..].map(visit => visit.1)
+    }
+  }
+
+  for monitor in monitors { trails.release(monitor) }
+  expect trails.link_count() == 0
+}
