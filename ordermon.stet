@@ -50,12 +50,7 @@ pub type Checker {
 
 // README.md describes how rules are written.
 pub fn Checker.new(rules_text: Str) -> Checker fails InvalidRule {
-  parsed = rules.parse(rules_text)
-  if parsed.first_where(rule => rule.parameters.size == 2) is some(rule) {
-    fail InvalidRule { line: rule.line, reason: "rules about pairs aren't supported yet" }
-  }
-
-  trackers = parsed.map(rule => Tracker(Machine(rule)))
+  trackers = rules.parse(rules_text).map(rule => Tracker(Machine(rule)))
   Checker { routes: routes_to(trackers), trackers, objects: Objects() }
 }
 

@@ -1,6 +1,8 @@
 // What one rule knows about each object, in each of the rule's parameters.
 
+import ./machine { start }
 import ./objects { Object, Resident }
+import ./pairs { Pair }
 import ./pool { Id, Pool }
 import ./trails { Monitor, fresh }
 
@@ -8,11 +10,29 @@ import ./trails { Monitor, fresh }
 pub type Side = Int where 0 <= it <= 1
 
 // An object in one parameter of one rule. Its monitor gets the events about that object alone.
-pub data Role { object: Object, monitor: Monitor = fresh }
+// A role is idle while that monitor is in the rule's first state, and active otherwise.
+pub type Role {
+  pub readonly object: Object,
+  pub readonly monitor: Monitor = fresh,
+  pub first_pair: Id<Pair>? = none,
+  // Where an active role is in the list for its state.
+  rank: u32 = 0,
+}
 
-pub type Roles { pool: Pool<Role>, by_slot: [List<Id<Role>?>; 2] }
+pub inline fn Role.is_idle(self) -> Bool { @monitor.state == start }
 
-pub fn Roles.new() -> Roles { Roles { pool: Pool.new(), by_slot: [[], []] } }
+pub type Roles {
+  pool: Pool<Role>,
+  by_slot: [List<Id<Role>?>; 2],
+  // For each side, the active roles in each state.
+  pub readonly by_state: [List<List<Id<Role>>>; 2],
+  pub readonly active_count: [Int; 2] = [0, 0],
+}
+
+pub fn Roles.new(state_count: Size) -> Roles {
+  by_state = List.filled(state_count, List<Id<Role>>())
+  Roles { pool: Pool.new(), by_slot: [[], []], by_state: [by_state, by_state] }
+}
 
 pub inline fn Roles.at(self, id: Id<Role>) -> edit Role { @pool.at(id) }
 
@@ -32,4 +52,26 @@ pub inline fn Roles.evict(edit self, side: Side, resident: Resident) -> Id<Role>
   id = try @find(side, resident)
   @by_slot[side][resident.slot] = none
   id
+}
+
+pub inline fn Roles.set_monitor(edit self, side: Side, id: Id<Role>, monitor: Monitor) {
+  if not @at(id).is_idle() { @unlist(side, id) }
+  @at(id).monitor = monitor
+  if not @at(id).is_idle() { @list(side, id) }
+}
+
+inline fn Roles.list(edit self, side: Side, id: Id<Role>) {
+  edit role = @pool.at(id)
+  edit peers = @by_state[side][role.monitor.state]
+  role.rank = u32(peers.size)
+  peers.push(id)
+  @active_count[side] += 1
+}
+
+inline fn Roles.unlist(edit self, side: Side, id: Id<Role>) {
+  rank = @at(id).rank
+  edit peers = @by_state[side][@pool.at(id).monitor.state]
+  _ = peers.swap_remove(rank)
+  if peers.get(rank) is some(moved) { @pool.at(moved).rank = rank }
+  @active_count[side] -= 1
 }

@@ -1,15 +1,25 @@
 // Runs the monitors of one rule.
+//
+// A rule about pairs holds for every two objects, but most pairs never need a monitor of their own.
+// Until an event names both, and while one of the two roles is idle, the pair's monitor would be a
+// copy of the other role's, so that one stands in for it. A pair is stored when that stops being
+// true: when an event names both objects, or when the idle one has an event that moves either its
+// own monitor or the pair's. So every pair of two active roles is stored.
+//
+// A rule about one object is the same thing with nobody on the second side.
 
 import ./machine { Machine, start }
 import ./objects { Object, Resident }
-import ./roles { Roles, Side }
+import ./pairs { Pair, Pairs }
+import ./pool { Id }
+import ./roles { Role, Roles, Side }
 import ./trails { Monitor, Step, Trails }
 import ./violations { Binding, Call, Violation }
 
-pub type Tracker { pub readonly machine: Machine, roles: Roles, trails: Trails }
+pub type Tracker { pub readonly machine: Machine, roles: Roles, pairs: Pairs, trails: Trails }
 
 pub fn Tracker.new(take machine: Machine) -> Tracker {
-  Tracker { machine, roles: Roles(), trails: Trails() }
+  Tracker { roles: Roles(machine.state_count), machine, pairs: Pairs(), trails: Trails() }
 }
 
 // Handles an event that matches one of the machine's inputs.
@@ -23,18 +33,24 @@ pub fn Tracker.observe(
   step = Step { number, input }
   match @machine.inputs[input].pattern.arguments {
     [:first] => @observe_one(0, objects[0], step, edit found)
+    [:second] => @observe_one(1, objects[0], step, edit found)
+    [:first, :second] => @observe_both([objects[0], objects[1]], step, edit found)
+    [:second, :first] => @observe_both([objects[1], objects[0]], step, edit found)
     [:first, :anything] => {
       @observe_one(0, objects[0], Step { ..step, ignored: objects[1].object }, edit found)
     }
     [:anything, :first] => {
       @observe_one(0, objects[1], Step { ..step, ignored: objects[0].object }, edit found)
     }
-    else => panic("the checker refuses rules about pairs")
+    else => panic("the parser accepts no other pattern")
   }
 }
 
-pub fn Tracker.free(edit self, resident: Resident) { _ = @roles.evict(0, resident) }
+pub fn Tracker.free(edit self, resident: Resident) {
+  for side in 0..2 { _ = @roles.evict(side, resident) }
+}
 
+// Advances an object's own monitor, and those of all its pairs.
 fn Tracker.observe_one(
   edit self,
   side: Side,
@@ -43,15 +59,97 @@ fn Tracker.observe_one(
   edit found: List<Violation>,
 ) {
   known = @roles.find(side, resident)
-  if known is none and not @machine.reacts(start, step.input) { return }
+  has_partners = @roles.active_count[1 - side] > 0
+  if known is none and not has_partners and not @machine.reacts(start, step.input) { return }
 
   id = known else @roles.add(side, resident)
-  move = @machine.move(@roles.at(id).monitor.state, step.input)
+  if has_partners and @roles.at(id).is_idle() { @store_pairs_of(side, id, step.input) }
+
+  before = @roles.at(id).monitor
+  move = @machine.move(before.state, step.input)
   if move.is_violation {
-    found.push(@violation([resident.object, none], @roles.at(id).monitor, step))
+    found.push(@violation(in_order(side, resident.object, none), before, step))
   }
 
-  @trails.advance(edit @roles.at(id).monitor, move.to, step)
+  var next = @roles.at(id).first_pair
+  while next is some(pair) {
+    next = @pairs.at(pair).next[side]
+
+    // The object's own violation covers each pair that got there by the same events.
+    is_covered = move.is_violation and @trails.agree(@pairs.at(pair).monitor, before)
+    @advance_pair(pair, step, is_covered, edit found)
+  }
+
+  if move.to != before.state {
+    var monitor = copy before
+    @trails.advance(edit monitor, move.to, step)
+    @roles.set_monitor(side, id, monitor)
+  }
+}
+
+// Advances the one pair that an event about two objects concerns.
+fn Tracker.observe_both(
+  edit self,
+  residents: [Resident; 2],
+  step: Step,
+  edit found: List<Violation>,
+) {
+  members = [@role_of(0, residents[0]), @role_of(1, residents[1])]
+  if @pairs.find(members) is some(pair) {
+    @advance_pair(pair, step, false, edit found)
+    return
+  }
+
+  first = @roles.at(members[0])
+  stand_in = if first.is_idle() { @roles.at(members[1]).monitor } else { first.monitor }
+  if not @machine.reacts(stand_in.state, step.input) { return }
+  @advance_pair(@store_pair(members, stand_in), step, false, edit found)
+}
+
+inline fn Tracker.role_of(edit self, side: Side, resident: Resident) -> Id<Role> {
+  @roles.find(side, resident) else @roles.add(side, resident)
+}
+
+// Stores each pair of an idle role that its partner's monitor can't stand in for after this input.
+fn Tracker.store_pairs_of(edit self, side: Side, id: Id<Role>, input: u32) {
+  becomes_active = @machine.move(start, input).to != start
+  for state in 0..@machine.state_count {
+    if not becomes_active and not @machine.reacts(u32(state), input) { continue }
+
+    for rank in 0..@roles.by_state[1 - side][state].size {
+      partner = @roles.by_state[1 - side][state][rank]
+      members = in_order(side, id, partner)
+      if @roles.at(partner).object != @roles.at(id).object and @pairs.find(members) is none {
+        _ = @store_pair(members, @roles.at(partner).monitor)
+      }
+    }
+  }
+}
+
+inline fn Tracker.store_pair(edit self, members: [Id<Role>; 2], stand_in: Monitor) -> Id<Pair> {
+  @pairs.add(edit @roles, members, @trails.share(stand_in))
+}
+
+inline fn Tracker.advance_pair(
+  edit self,
+  id: Id<Pair>,
+  step: Step,
+  is_covered: Bool,
+  edit found: List<Violation>,
+) {
+  move = @machine.move(@pairs.at(id).monitor.state, step.input)
+  if move.is_violation and not is_covered {
+    [first, second] = @pairs.at(id).roles
+    bound: [Object?; 2] = [@roles.at(first).object, @roles.at(second).object]
+    found.push(@violation(bound, @pairs.at(id).monitor, step))
+  }
+
+  @trails.advance(edit @pairs.at(id).monitor, move.to, step)
+}
+
+// Puts `own` on its side, and `other` on the other one.
+inline fn in_order<T: Plain>(side: Side, own: T, other: T) -> [T; 2] {
+  if side == 0 { [own, other] } else { [other, own] }
 }
 
 // Describes a monitor that's about to take an offending step.

@@ -2,8 +2,11 @@
 
 import ./objects { Object }
 
-// `objects` are in the order of the rule's parameters. `events` are those that led from the rule's
-// first state to the violation, without round trips, and the last of them is the offending one.
+// `objects` are in the order of the rule's parameters. A rule about pairs has just one here if that
+// object broke it by its own events, whoever its partner might be.
+//
+// `events` are those that led from the rule's first state to the violation, without round trips,
+// and the last of them is the offending one.
 pub data Violation { rule: Text, objects: List<Binding>, events: List<Call> }
 
 pub data Binding { parameter: Text, object: Object }
