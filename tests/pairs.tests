@@ -98,3 +98,14 @@ test "an object that breaks a rule by itself is reported once, and not for every
   expect violations(rule, "fray 7; jam 1; move 1")
     == ["winch 1 by events 2 3", "winch 1, cable 7 by events 1 2 3"]
 }
+
+test "a pair is named even if one of its objects only took part in a round trip" {
+  rule = """
+    rule r(crew, winch)
+      unchecked: check(winch) -> checked
+      checked:   relieve(crew) -> unchecked
+      unchecked: move(winch) -> fail
+    """
+
+  expect violations(rule, "check 9; move 9; relieve 1; move 9") == ["crew 1, winch 9 by events 4"]
+}

@@ -1,0 +1,94 @@
+// Makes up rules and runs, from so few events and addresses that they keep running into each other.
+
+import random { Rng }
+import ./model { Action, Rule, Transition }
+
+pub const parameter_names = ["x", "y"]
+
+const events = [("a", 1), ("b", 1), ("c", 1), ("p", 2), ("q", 2)]
+
+pub data Trial { rules: List<Rule>, actions: List<Action> }
+
+pub fn trial(seed: u64) -> Trial {
+  var rng = random.new(seed)
+  rules = List.filled_by(1 + rng.below(2), at => rule(edit rng, "r{at}"))
+  mentioned = events.filter(((name, _)) => rules.any(r => r.transitions.any(t => t.event == name)))
+  address_count = 2 + rng.below(4)
+  free_percent = 15 * rng.below(3)
+  actions = List.filled_by(rng.below(40), _ => {
+    address = u64(rng.below(address_count))
+    if rng.below(100) < free_percent { return Action.free(address) }
+
+    (name, object_count) = mentioned[rng.below(mentioned.size)]
+    other = (address + 1 + u64(rng.below(address_count - 1))) % u64(address_count)
+    Action.call(name, if object_count == 1 { [address] } else { [address, other] })
+  })
+
+  Trial { rules, actions }
+}
+
+// Most of the odd cases need a rare rule and a rare run together, so a seed is worth many trials.
+pub fn trials(seed: u64) -> List<Trial> {
+  var rng = random.new(seed)
+  List.filled_by(30, _ => trial(rng.next()))
+}
+
+// Each transition leaves a state that an earlier one reached, so that the rule is a valid one.
+fn rule(edit rng: Rng, name: Str) -> Rule {
+  parameter_count = if rng.below(4) == 0 { 1 } else { 2 }
+  most_states = 2 + rng.below(4)
+  wanted = 1 + rng.below(12)
+  var transitions = List<Transition>(), state_count = 1
+  for _ in 0..wanted {
+    from = rng.below(state_count)
+    (event, object_count) = events[rng.below(events.size)]
+    arguments = arguments_for(edit rng, object_count, parameter_count)
+    if transitions.any(t => t.from == from and t.event == event and t.arguments == arguments) {
+      continue
+    }
+
+    is_violation = rng.below(5) == 0
+    to = if is_violation and rng.below(2) == 0 {
+      from
+    } else {
+      min(rng.below(state_count + 2), min(state_count, most_states - 1))
+    }
+
+    state_count = max(state_count, to + 1)
+    transitions.push(Transition { from, event, arguments, to, is_violation })
+  }
+
+  if not transitions.any(t => t.is_violation) {
+    transitions[transitions.size - 1].is_violation = true
+  }
+
+  Rule { name, parameter_count, transitions }
+}
+
+fn arguments_for(edit rng: Rng, object_count: Int, parameter_count: Int) -> List<Int?> {
+  if object_count == 1 { return [rng.below(parameter_count)] }
+  other: Int? = if parameter_count == 2 { 1 } else { none }
+  if rng.below(2) == 0 { [0, other] } else { [other, 0] }
+}
+
+pub fn Trial.rules_text(self) -> Text {
+  var text = ""
+  for rule in @rules {
+    text.add("rule {rule.name}({parameter_names[..rule.parameter_count].join(", ")})\n")
+    for t in rule.transitions {
+      names =
+        t.arguments.map(argument => if argument is some(at) { parameter_names[at] } else { "_" })
+      outcome = if not t.is_violation {
+        "s{t.to}"
+      } else if t.to == t.from {
+        "fail"
+      } else {
+        "fail then s{t.to}"
+      }
+
+      text.add("s{t.from}: {t.event}({names.join(", ")}) -> {outcome}\n")
+    }
+  }
+
+  text
+}

@@ -1,0 +1,103 @@
+import arrays
+import ordermon { Checker, Object, Violation }
+import ./generate { Trial, parameter_names, trial, trials }
+import ./model { Action, Happening, Report, Thing }
+
+fn perform(edit checker: Checker, action: Action) {
+  match action {
+    :free(address) => checker.free(address)
+    :call(name, addresses) => checker.observe(checker.event(name), addresses[0], addresses.get(1))
+  }
+}
+
+// Returns what the package reports, in the model's terms.
+fn reports_of(rules_text: Str, actions: [Action]) -> List<Report> {
+  var checker = Checker(rules_text)
+  for action in actions { perform(edit checker, action) }
+  checker.take_violations().map(report_of)
+}
+
+fn report_of(violation: Violation) -> Report {
+  choice = arrays.map(parameter_names, name => {
+    violation.objects.first_where(binding => binding.parameter == name).map(b => thing(b.object))
+  })
+
+  events = violation.events.map(call => {
+    Happening { number: call.number, event: call.event, things: call.objects.map(thing) }
+  })
+
+  Report { rule: violation.rule, choice, events }
+}
+
+fn thing(object: Object) -> Thing { (object.address, object.first_event) }
+
+fn address_of(object: Thing) -> u64 { object.0 }
+
+fn unique_address_of(object: Thing) -> u64 { u64(object.1) * 100 + object.0 }
+
+// Writes a report without event numbers or ages, to compare it with one from a different run.
+fn outline(report: Report, address: fn(Thing) -> u64) -> Text {
+  events = report.events.map(e => (e.event, e.things.map(address)))
+  "{report.rule} {report.choice.map(chosen => chosen.map(address))} {events}"
+}
+
+// Turns events into a run where every object has an address of its own, and nothing is freed.
+fn without_frees(events: [Happening]) -> List<Action> {
+  events.map(e => Action.call(e.event, e.things.map(unique_address_of)))
+}
+
+test "the violations are the model's, each reported once and in order" (seed: u64) {
+  for case in trials(seed) { compare_with_model(case) }
+}
+
+fn compare_with_model(case: Trial) {
+  history = model.history_of(case.actions)
+  expected = case.rules.flat_map(rule => model.reports(rule, history))
+  found = reports_of(case.rules_text(), case.actions)
+  expect Set.of(found) == Set.of(expected) and found.size == expected.size
+  expect found.map(report => (report.events.last()?.number else 0, report.rule)).is_sorted()
+}
+
+test "a violation's events really happened, and bring it about by themselves" (seed: u64) {
+  case = trial(seed)
+  history = model.history_of(case.actions)
+  for report in reports_of(case.rules_text(), case.actions).last_items(5) {
+    expect report.events.all(happening => history.events[happening.number - 1] == happening)
+
+    again = reports_of(case.rules_text(), without_frees(report.events))
+
+    // A partner whose only part was in a round trip isn't in the events, so it isn't in the replay.
+    named = report.events.flat_map(e => e.things)
+    choice =
+      arrays.map(report.choice, chosen => if named.any(t => t == chosen) { chosen } else { none })
+    expected = outline(Report { ..report, choice }, unique_address_of)
+    expect again.any(other => outline(other, address_of) == expected)
+  }
+}
+
+test "events about other objects make no difference to a pair" (seed: u64) {
+  case = trial(seed)
+  calls = case.actions.filter(action => action is :call(_, _))
+
+  // Addresses 0 and 1 are the pair. An event that names a third object can only concern them
+  // through `_`, which a rule about pairs can't have.
+  own_calls = calls.filter(action => action is :call(_, addresses) and addresses.all(a => a <= 1))
+  rules_text = case.rules_text()
+  pair_rules = case.rules.filter(rule => rule.parameter_count == 2).map(rule => rule.name)
+  outlines = [calls, own_calls].map(actions => {
+    reports_of(rules_text, actions)
+      .filter(report => pair_rules.has(report.rule) and report.choice.all(c => (c?.0 else 0) <= 1))
+      .map(report => outline(report, address_of))
+      .sorted()
+  })
+
+  expect outlines[0] == outlines[1]
+}
+
+test "freeing and reusing addresses is the same as using new ones and freeing none" (seed: u64) {
+  case = trial(seed)
+  with_frees = reports_of(case.rules_text(), case.actions)
+  spread_out = reports_of(case.rules_text(), without_frees(model.history_of(case.actions).events))
+  expect with_frees.map(report => outline(report, unique_address_of)).sorted()
+    == spread_out.map(report => outline(report, address_of)).sorted()
+}

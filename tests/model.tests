@@ -1,0 +1,101 @@
+// The plain version, which uses none of the package's code. It keeps the whole run, and plays it
+// through each rule once for every object and once for every pair. It indexes and drops nothing.
+
+// An argument is the position of a parameter, or none for `_`. A rule starts in state 0.
+pub data Transition { from: Int, event: Text, arguments: List<Int?>, to: Int, is_violation: Bool }
+pub data Rule { name: Text, parameter_count: Int, transitions: List<Transition> }
+
+pub type Action = call(Text, List<u64>) | free(u64)
+
+// An address, and the number of the first event that named it since it was last freed.
+pub type Thing = (u64, Int)
+
+// An object for each of a rule's two parameters, where none is one that no event names.
+pub type Choice = [Thing?; 2]
+
+pub data Happening { number: Int, event: Text, things: List<Thing> }
+pub data Report { rule: Text, choice: Choice, events: List<Happening> }
+pub data History { events: List<Happening>, things: List<Thing>, living: List<Thing> }
+
+// `trail` has each event that led to `state`, with the state that it led from.
+pub data Outcome { state: Int, trail: List<(Int, Happening)>, reports: List<Report> }
+
+pub fn history_of(actions: [Action]) -> History {
+  var history = History { events: [], things: [], living: [] }
+  for action in actions {
+    match action {
+      :free(address) => history.living.retain(thing => thing.0 != address)
+      :call(event, addresses) => {
+        number = history.events.size + 1
+        var things = List<Thing>()
+        for address in addresses {
+          thing = history.living.first_where(known => known.0 == address) else (address, number)
+          things.push(thing)
+          history.living.push_unique(thing)
+          history.things.push_unique(thing)
+        }
+
+        history.events.push(Happening { number, event, things })
+      }
+    }
+  }
+
+  history
+}
+
+pub fn choices(rule: Rule, history: History) -> List<Choice> {
+  var all = List<Choice>()
+  for first in history.things {
+    all.push([first, none])
+    if rule.parameter_count == 1 { continue }
+    all.push([none, first])
+    for second in history.things {
+      if second != first { all.push([first, second]) }
+    }
+  }
+
+  all
+}
+
+pub fn outcome(rule: Rule, choice: Choice, history: History) -> Outcome {
+  var state = 0, trail = List<(Int, Happening)>(), reports = List<Report>()
+  for happening in history.events {
+    transition = rule.transitions.first_where(
+      t => t.from == state and matches(t, choice, happening)
+    ) else continue
+    if transition.is_violation {
+      reports.push(Report {
+        rule: rule.name,
+        choice,
+        events: trail.map(step => step.1) + [happening],
+      })
+    }
+
+    trail.push((state, happening))
+    state = transition.to
+    if trail.find_where(step => step.0 == state) is some(at) { trail.truncate(at) }
+  }
+
+  Outcome { state, trail, reports }
+}
+
+fn matches(transition: Transition, choice: Choice, happening: Happening) -> Bool {
+  if transition.event != happening.event { return false }
+  for at, argument in transition.arguments {
+    if argument is some(parameter) and choice[parameter] != happening.things[at] { return false }
+  }
+
+  true
+}
+
+// A pair's report is left out if one of its objects has the same report by itself.
+pub fn reports(rule: Rule, history: History) -> List<Report> {
+  all = choices(rule, history).flat_map(choice => outcome(rule, choice, history).reports)
+  alone = Set.of(all.filter(report => report.choice.has(none)))
+  all.filter(report => {
+    [first, second] = report.choice
+    alone.has(report)
+      or not alone.has(Report { ..report, choice: [first, none] })
+        and not alone.has(Report { ..report, choice: [none, second] })
+  })
+}
