@@ -35,6 +35,18 @@ InvalidEvent is Shown {
   }
 }
 
+// What a checker holds now, and how much work it has done.
+pub data Usage {
+  // The objects that an event has named, and that haven't been freed.
+  objects: Int,
+  // The monitors for objects and pairs, apart from those that are the same as having none.
+  monitors: Int,
+  // All that the rules keep: monitors, their events, and their index. Each is under 100 bytes.
+  records: Int,
+  // How many times an event or a free has looked at a monitor.
+  visits: Int,
+}
+
 // The rules that mention a kind of event, which are the only ones that it reaches.
 type Route { event: Text, has_two_objects: Bool, listeners: List<Listener> = [] }
 type Listener { tracker: Size, input: u32 }
@@ -87,6 +99,15 @@ pub fn Checker.free(edit self, address: u64) {
 
 // Returns the violations since the last call, in the order of their offending events.
 pub fn Checker.take_violations(edit self) -> List<Violation> { replace(edit @found, []) }
+
+pub fn Checker.usage(self) -> Usage {
+  Usage {
+    objects: @objects.count(),
+    monitors: @trackers.sum(tracker => tracker.monitor_count()),
+    records: @trackers.sum(tracker => tracker.record_count()),
+    visits: @trackers.sum(tracker => tracker.visits),
+  }
+}
 
 // An event that came from a checker with other rules is looked up again by its name.
 inline fn Checker.route_of(self, event: Event) -> Size {

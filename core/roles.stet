@@ -9,17 +9,21 @@ import ./trails { Monitor, fresh }
 // A parameter's position in its rule.
 pub type Side = Int where 0 <= it <= 1
 
+// A role is idle while its monitor is in the rule's first state, active while it's in another one,
+// and spent once it has been dropped. A spent role stays spent.
+pub type Status = idle | active | spent
+
 // An object in one parameter of one rule. Its monitor gets the events about that object alone.
-// A role is idle while that monitor is in the rule's first state, and active otherwise.
 pub type Role {
   pub readonly object: Object,
   pub readonly monitor: Monitor = fresh,
+  pub readonly status: Status = :idle,
+  pub readonly is_freed: Bool = false,
   pub first_pair: Id<Pair>? = none,
+  pub first_marker: Id<Pair>? = none,
   // Where an active role is in the list for its state.
   rank: u32 = 0,
 }
-
-pub inline fn Role.is_idle(self) -> Bool { @monitor.state == start }
 
 pub type Roles {
   pool: Pool<Role>,
@@ -33,6 +37,8 @@ pub fn Roles.new(state_count: Size) -> Roles {
   by_state = List.filled(state_count, List<Id<Role>>())
   Roles { pool: Pool.new(), by_slot: [[], []], by_state: [by_state, by_state] }
 }
+
+pub fn Roles.count(self) -> Int { @pool.count() }
 
 pub inline fn Roles.at(self, id: Id<Role>) -> edit Role { @pool.at(id) }
 
@@ -51,13 +57,28 @@ pub fn Roles.add(edit self, side: Side, resident: Resident) -> Id<Role> {
 pub inline fn Roles.evict(edit self, side: Side, resident: Resident) -> Id<Role>? {
   id = try @find(side, resident)
   @by_slot[side][resident.slot] = none
+  @at(id).is_freed = true
   id
 }
 
 pub inline fn Roles.set_monitor(edit self, side: Side, id: Id<Role>, monitor: Monitor) {
-  if not @at(id).is_idle() { @unlist(side, id) }
+  if @at(id).status is :active { @unlist(side, id) }
   @at(id).monitor = monitor
-  if not @at(id).is_idle() { @list(side, id) }
+  @at(id).status = if monitor.state == start { :idle } else { :active }
+  if @at(id).status is :active { @list(side, id) }
+}
+
+// Returns the role's monitor, for the caller to release.
+pub inline fn Roles.spend(edit self, side: Side, id: Id<Role>) -> Monitor {
+  if @at(id).status is :active { @unlist(side, id) }
+  @at(id).status = :spent
+  replace(edit @at(id).monitor, fresh)
+}
+
+// A freed object's role has to stay while it or one of its pairs can still fail.
+pub inline fn Roles.remove_if_unused(edit self, id: Id<Role>) {
+  role = @at(id)
+  if role.is_freed and role.status is :spent and role.first_pair is none { @pool.remove(id) }
 }
 
 inline fn Roles.list(edit self, side: Side, id: Id<Role>) {

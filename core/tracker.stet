@@ -4,11 +4,14 @@
 // Until an event names both, and while one of the two roles is idle, the pair's monitor would be a
 // copy of the other role's, so that one stands in for it. A pair is stored when that stops being
 // true: when an event names both objects, or when the idle one has an event that moves either its
-// own monitor or the pair's. So every pair of two active roles is stored.
+// own monitor or the pair's. So every pair of two active roles is stored, until
+// it's dropped.
 //
 // A rule about one object is the same thing with nobody on the second side.
 
-import ./machine { Machine, start }
+part dropping
+
+import ./machine { Living, Machine, start }
 import ./objects { Object, Resident }
 import ./pairs { Pair, Pairs }
 import ./pool { Id }
@@ -16,11 +19,23 @@ import ./roles { Role, Roles, Side }
 import ./trails { Monitor, Step, Trails }
 import ./violations { Binding, Call, Violation }
 
-pub type Tracker { pub readonly machine: Machine, roles: Roles, pairs: Pairs, trails: Trails }
+pub type Tracker {
+  pub readonly machine: Machine,
+  // How many times an event or a free has looked at a monitor.
+  pub readonly visits: Int = 0,
+  roles: Roles,
+  pairs: Pairs,
+  trails: Trails,
+}
 
 pub fn Tracker.new(take machine: Machine) -> Tracker {
   Tracker { roles: Roles(machine.state_count), machine, pairs: Pairs(), trails: Trails() }
 }
+
+// An idle role's monitor isn't counted, since it has nothing to remember.
+pub fn Tracker.monitor_count(self) -> Int { @roles.active_count.sum() + @pairs.monitor_count() }
+
+pub fn Tracker.record_count(self) -> Int { @roles.count() + @pairs.count() + @trails.link_count() }
 
 // Handles an event that matches one of the machine's inputs.
 pub fn Tracker.observe(
@@ -47,7 +62,9 @@ pub fn Tracker.observe(
 }
 
 pub fn Tracker.free(edit self, resident: Resident) {
-  for side in 0..2 { _ = @roles.evict(side, resident) }
+  for side in 0..2 {
+    if @roles.evict(side, resident) is some(id) { @free_role(side, id) }
+  }
 }
 
 // Advances an object's own monitor, and those of all its pairs.
@@ -63,28 +80,48 @@ fn Tracker.observe_one(
   if known is none and not has_partners and not @machine.reacts(start, step.input) { return }
 
   id = known else @roles.add(side, resident)
-  if has_partners and @roles.at(id).is_idle() { @store_pairs_of(side, id, step.input) }
+  if has_partners and @roles.at(id).status is :idle { @store_pairs_of(side, id, step.input) }
 
-  before = @roles.at(id).monitor
-  move = @machine.move(before.state, step.input)
-  if move.is_violation {
-    found.push(@violation(in_order(side, resident.object, none), before, step))
-  }
+  // This is the object's own monitor as it was before the event, if the event offends it.
+  var offended: Monitor? = none
+  if @roles.at(id).status is not :spent { offended = @advance_role(side, id, step, edit found) }
 
   var next = @roles.at(id).first_pair
   while next is some(pair) {
     next = @pairs.at(pair).next[side]
 
     // The object's own violation covers each pair that got there by the same events.
-    is_covered = move.is_violation and @trails.agree(@pairs.at(pair).monitor, before)
+    is_covered = offended is some(own) and @trails.agree(@pairs.at(pair).monitor, own)
     @advance_pair(pair, step, is_covered, edit found)
+    @settle_pair_of(side, pair)
   }
 
-  if move.to != before.state {
-    var monitor = copy before
+  if offended is some(own) { @trails.release(own) }
+}
+
+// If this is a violation, returns the monitor from before it, for the caller to release.
+inline fn Tracker.advance_role(
+  edit self,
+  side: Side,
+  id: Id<Role>,
+  step: Step,
+  edit found: List<Violation>,
+) -> Monitor? {
+  @visits += 1
+  var monitor = copy @roles.at(id).monitor, offended: Monitor? = none
+  move = @machine.move(monitor.state, step.input)
+  if move.is_violation {
+    found.push(@violation(in_order(side, @roles.at(id).object, none), monitor, step))
+    offended = @trails.share(monitor)
+  }
+
+  if move.to != monitor.state {
     @trails.advance(edit monitor, move.to, step)
     @roles.set_monitor(side, id, monitor)
+    @settle_role(side, id)
   }
+
+  offended
 }
 
 // Advances the one pair that an event about two objects concerns.
@@ -95,15 +132,24 @@ fn Tracker.observe_both(
   edit found: List<Violation>,
 ) {
   members = [@role_of(0, residents[0]), @role_of(1, residents[1])]
-  if @pairs.find(members) is some(pair) {
-    @advance_pair(pair, step, false, edit found)
-    return
+  pair = @pairs.find(members) else {
+    monitor = @stand_in(members) else return
+    if not @machine.reacts(monitor.state, step.input) { return }
+    @store_pair(members, monitor)
   }
 
+  if @pairs.at(pair).is_marker { return }
+  @advance_pair(pair, step, false, edit found)
+  @settle_pair(pair)
+}
+
+// The monitor of a pair that isn't stored. It has none if it was dropped along with one of its
+// roles.
+inline fn Tracker.stand_in(self, members: [Id<Role>; 2]) -> Monitor? {
   first = @roles.at(members[0])
-  stand_in = if first.is_idle() { @roles.at(members[1]).monitor } else { first.monitor }
-  if not @machine.reacts(stand_in.state, step.input) { return }
-  @advance_pair(@store_pair(members, stand_in), step, false, edit found)
+  second = @roles.at(members[1])
+  if first.status is :spent or second.status is :spent { return none }
+  if first.status is :idle { second.monitor } else { first.monitor }
 }
 
 inline fn Tracker.role_of(edit self, side: Side, resident: Resident) -> Id<Role> {
@@ -126,8 +172,8 @@ fn Tracker.store_pairs_of(edit self, side: Side, id: Id<Role>, input: u32) {
   }
 }
 
-inline fn Tracker.store_pair(edit self, members: [Id<Role>; 2], stand_in: Monitor) -> Id<Pair> {
-  @pairs.add(edit @roles, members, @trails.share(stand_in))
+inline fn Tracker.store_pair(edit self, members: [Id<Role>; 2], monitor: Monitor) -> Id<Pair> {
+  @pairs.add(edit @roles, members, @trails.share(monitor))
 }
 
 inline fn Tracker.advance_pair(
@@ -137,6 +183,7 @@ inline fn Tracker.advance_pair(
   is_covered: Bool,
   edit found: List<Violation>,
 ) {
+  @visits += 1
   move = @machine.move(@pairs.at(id).monitor.state, step.input)
   if move.is_violation and not is_covered {
     [first, second] = @pairs.at(id).roles

@@ -1,0 +1,75 @@
+import ordermon { Checker }
+import ./script { play }
+
+const ownership = """
+  rule no_move_after_release(controller, winch)
+    apart:    attach(controller, winch) -> owned
+    owned:    release(controller)       -> released
+    owned:    scrap(winch)              -> scrapped
+    released: move(winch)               -> fail
+  """
+
+fn monitors_after(rules: Str, script: Str) -> Int {
+  var checker = Checker(rules)
+  _ = play(edit checker, script)
+  checker.usage().monitors
+}
+
+test "a monitor is dropped when it reaches a state that can't fail" {
+  expect monitors_after(ownership, "attach 1 9") == 1
+  expect monitors_after(ownership, "attach 1 9; scrap 9") == 0
+}
+
+test "a monitor is dropped when an object that it needs is freed, and only then" {
+  expect monitors_after(ownership, "attach 1 9; free 1") == 0
+  expect monitors_after(ownership, "attach 1 9; release 1; free 9") == 0
+  expect monitors_after(ownership, "attach 1 9; release 1; free 1") == 1
+}
+
+test "a dropped pair doesn't start again" {
+  var checker = Checker(ownership)
+  expect play(edit checker, "attach 1 9; scrap 9; attach 1 9; release 1; move 9") == []
+}
+
+test "a dropped object doesn't start again, with any partner" {
+  var checker = Checker("""
+    rule r(trap, winch)
+      shut: weld(trap)  -> welded
+      shut: open(trap)  -> open
+      open: move(winch) -> fail
+    """)
+
+  expect play(edit checker, "weld 1; open 1; move 9") == []
+  expect checker.usage().monitors == 0
+}
+
+test "a trap that's freed while it's open stays a danger to winches that come later" {
+  var checker = Checker("rule r(trap, winch)\nshut: open(trap) -> open\nopen: move(winch) -> fail")
+  expect play(edit checker, "open 1; free 1; move 1") == ["trap 1, winch 1 by events 1 2"]
+}
+
+test "objects that come and go around one that stays leave nothing behind" {
+  var checker = Checker(ownership)
+  for _ in 0..100 {
+    _ = play(edit checker, "attach 1 8; attach 1 9; scrap 8; free 8; free 9")
+    expect checker.usage().objects == 1 and checker.usage().records == 1
+  }
+
+  checker.free(1)
+  expect checker.usage().objects == 0 and checker.usage().records == 0
+}
+
+test "an event visits only its own object's monitors, however many others there are" {
+  var checker =
+    Checker(ownership + "\nrule unrelated(x)\nnew: paint(x) -> wet\nwet: paint(x) -> fail")
+  for n in 1..=200 {
+    _ = play(edit checker, "attach {n} {1000 + n}; attach {n} {2000 + n}; paint {n}")
+  }
+
+  // Each is the object's own monitor and those of its pairs, or just the one pair.
+  for (call, visits) in [("move 1007", 2), ("release 7", 3), ("attach 8 1008", 1), ("move 5", 0)] {
+    before = checker.usage().visits
+    _ = play(edit checker, call)
+    expect checker.usage().visits - before == visits
+  }
+}
