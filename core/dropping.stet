@@ -1,4 +1,4 @@
-// Drops the monitors that can no longer fail.
+// Drops the monitors that can no longer fail, and those that another one can stand in for.
 //
 // A pair that isn't stored is normally taken to match one of its roles. So a dropped pair leaves a
 // marker, or a later event would bring it back from the wrong state. It needs none if one of its
@@ -44,20 +44,40 @@ inline fn Tracker.settle_pair_of(edit self, side: Side, id: Id<Pair>) {
   @roles.remove_if_unused(partner)
 }
 
-fn Tracker.settle_pair(edit self, id: Id<Pair>) {
+// What to do with a pair. One that's `redundant` can be stored again if it's needed.
+type Fate = needed | redundant | finished
+
+inline fn Tracker.settle_pair(edit self, id: Id<Pair>) {
   monitor = @pairs.at(id).monitor
   first = @roles.at(@pairs.at(id).roles[0])
   second = @roles.at(@pairs.at(id).roles[1])
-  living = Living { first: not first.is_freed, second: not second.is_freed }
-  if @machine.can_fail(monitor.state, living) { return }
-
-  if needs_marker(first, second) {
-    @pairs.make_marker(edit @roles, id)
-  } else {
-    @pairs.remove(edit @roles, id)
+  match @fate(monitor, first, second) {
+    :needed => return
+    :finished if needs_marker(first, second) => @pairs.make_marker(edit @roles, id)
+    :finished | :redundant => @pairs.remove(edit @roles, id)
   }
 
   @trails.release(monitor)
+}
+
+inline fn Tracker.fate(self, monitor: Monitor, first: Role, second: Role) -> Fate {
+  living = Living { first: not first.is_freed, second: not second.is_freed }
+  if not @machine.can_fail(monitor.state, living) { return :finished }
+
+  // With one object gone, a pair that matches the other's own monitor always will.
+  matches_first = @matches(monitor, first)
+  matches_second = @matches(monitor, second)
+  if matches_first and second.is_freed or matches_second and first.is_freed { return :finished }
+
+  if matches_first and second.status is :idle or matches_second and first.status is :idle {
+    return :redundant
+  }
+
+  :needed
+}
+
+inline fn Tracker.matches(self, monitor: Monitor, role: Role) -> Bool {
+  role.status is not :spent and @trails.agree(monitor, role.monitor)
 }
 
 // Removes the markers that became needless when this role was spent or its object was freed.

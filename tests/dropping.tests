@@ -73,3 +73,21 @@ test "an event visits only its own object's monitors, however many others there 
     expect checker.usage().visits - before == visits
   }
 }
+
+test "a pair that's back where it started takes no room, and can start again" {
+  var checker = Checker("""
+    rule r(controller, winch)
+      apart: attach(controller, winch) -> owned
+      owned: detach(controller, winch) -> apart
+      owned: attach(controller, winch) -> fail
+    """)
+
+  _ = play(edit checker, "attach 1 9; detach 1 9")
+  expect checker.usage().monitors == 0
+  expect play(edit checker, "attach 1 9; attach 1 9") == ["controller 1, winch 9 by events 3 4"]
+}
+
+test "open traps and moving winches take a monitor for each trap, and none for each pair" {
+  rules = "rule r(trap, winch)\nshut: open(trap) -> open\nopen: move(winch) -> fail"
+  expect monitors_after(rules, "open 1; open 2; move 7; move 8; move 9") == 2
+}

@@ -1,7 +1,7 @@
 import arrays
 import ordermon { Checker, Object, Violation }
 import ./generate { Trial, parameter_names, trial, trials }
-import ./model { Action, Happening, Report, Thing }
+import ./model { Action, Happening, History, Report, Thing }
 
 fn perform(edit checker: Checker, action: Action) {
   match action {
@@ -100,4 +100,20 @@ test "freeing and reusing addresses is the same as using new ones and freeing no
   spread_out = reports_of(case.rules_text(), without_frees(model.history_of(case.actions).events))
   expect with_frees.map(report => outline(report, unique_address_of)).sorted()
     == spread_out.map(report => outline(report, address_of)).sorted()
+}
+
+test "only the monitors that can still fail are kept, and nothing leaks" (seed: u64) {
+  for case in trials(seed) {
+    var checker = Checker(case.rules_text())
+    for action in case.actions { perform(edit checker, action) }
+    history = model.history_of(case.actions)
+    expect checker.usage().objects == history.living.size
+    expect checker.usage().monitors == case.rules.sum(rule => model.monitors_needed(rule, history))
+
+    // No pair is left once every object is freed. An object's own monitor may be, if it's a danger
+    // to later objects, and then it has one record for itself and one for each event on its trail.
+    for (address, _) in history.living { checker.free(address) }
+    ended = History { ..history, living: [] }
+    expect checker.usage().records == case.rules.sum(rule => model.records_left(rule, ended))
+  }
 }

@@ -99,3 +99,49 @@ pub fn reports(rule: Rule, history: History) -> List<Report> {
         and not alone.has(Report { ..report, choice: [none, second] })
   })
 }
+
+// Counts the monitors that can still fail, apart from those that say nothing new: an object's own
+// in the first state, and a pair's that has only followed one object while the other did nothing.
+pub fn monitors_needed(rule: Rule, history: History) -> Int {
+  choices(rule, history).count(choice => {
+    now = outcome(rule, choice, history)
+    if not can_fail(rule, choice, now.state, history) { return false }
+    [some(first), some(second)] = choice else return now.state != 0
+
+    first_alone = outcome(rule, [first, none], history)
+    second_alone = outcome(rule, [none, second], history)
+    is_first_quiet = first_alone.state == 0 or not history.living.has(first)
+    is_second_quiet = second_alone.state == 0 or not history.living.has(second)
+    not (is_first_quiet and now.trail == second_alone.trail)
+      and not (is_second_quiet and now.trail == first_alone.trail)
+  })
+}
+
+pub fn records_left(rule: Rule, history: History) -> Int {
+  choices(rule, history).sum(choice => {
+    now = outcome(rule, choice, history)
+    if now.state != 0 and can_fail(rule, choice, now.state, history) {
+      1 + now.trail.size
+    } else {
+      0
+    }
+  })
+}
+
+// Searches for a violation, by the transitions that name no object that's been freed.
+fn can_fail(rule: Rule, choice: Choice, state: Int, history: History) -> Bool {
+  possible = rule.transitions.filter(transition => {
+    transition.arguments.all(argument => {
+      argument is not some(at) or choice[at] is not some(thing) or history.living.has(thing)
+    })
+  })
+
+  var reached = Set.of([state])
+  for _ in possible {
+    for transition in possible {
+      if reached.has(transition.from) { reached.add(transition.to) }
+    }
+  }
+
+  possible.any(transition => transition.is_violation and reached.has(transition.from))
+}
