@@ -1,4 +1,4 @@
-import ordermon { Checker, InvalidRule }
+import ordermon { Checker, InvalidEvent, InvalidRule }
 import ./script { play, violations }
 
 const brakes = """
@@ -85,3 +85,8 @@ test "an event from another checker is known by its name" {
 }
 
 expect Checker("\nrule r(x)") fails InvalidRule { line: 2, .. }
+
+expect "{InvalidEvent.unknown("mvoe")}" == "no rule mentions `mvoe`"
+expect "{InvalidEvent.needs_one_object("move")}" == "`move` is about one object, and was given two"
+expect "{InvalidEvent.needs_two_objects("rig")}" == "`rig` is about two objects, and was given one"
+expect "{InvalidEvent.same_object_twice("rig")}" == "`rig` was given the same object twice"

@@ -1,0 +1,18 @@
+# A winch mustn't move once the controller that owns it has been released.
+rule no_move_after_release(controller, winch)
+  apart:    attach(controller, winch) -> owned
+  owned:    detach(controller, winch) -> apart
+  owned:    release(controller)       -> released
+  released: move(winch)               -> fail
+
+# `_` is any object, so this is about a winch and all of its controllers.
+rule one_owner(winch)
+  spare: attach(_, winch) -> owned
+  owned: detach(_, winch) -> spare
+  owned: attach(_, winch) -> fail
+
+# This is about every trap and every winch, though no event names both.
+rule no_move_over_an_open_trap(trap, winch)
+  shut: open(trap)  -> open
+  open: close(trap) -> shut
+  open: move(winch) -> fail
