@@ -1,0 +1,128 @@
+// Plays runs with millions of events and objects, checks what they report, and prints their times.
+// An argument makes each run that many times as large.
+
+import ordermon { Checker, Event }
+import random
+
+const rules: Str = embed "../demo/stage.rules"
+
+type Stage {
+  checker: Checker,
+  attach: Event,
+  detach: Event,
+  release: Event,
+  move: Event,
+  open: Event,
+  close: Event,
+  violations: Int = 0,
+}
+
+fn Stage.new() -> Stage {
+  checker = Checker(rules)
+  Stage {
+    attach: checker.event("attach"),
+    detach: checker.event("detach"),
+    release: checker.event("release"),
+    move: checker.event("move"),
+    open: checker.event("open"),
+    close: checker.event("close"),
+    checker,
+  }
+}
+
+fn controller(n: Int) -> u64 { u64(0x1000_0000_0000 + n * 64) }
+
+fn winch(n: Int) -> u64 { u64(0x2000_0000_0000 + n * 64) }
+
+fn trap(n: Int) -> u64 { u64(0x3000_0000_0000 + n * 64) }
+
+fn Stage.collect(edit self) { @violations += @checker.take_violations().size }
+
+// Winches move at random, and are sometimes handed to another controller. No rule is broken.
+fn steady(edit stage: Stage, winches: Int, rounds: Int) {
+  var rng = random.new(1), owners = List.filled_by(winches, n => n / 8)
+  for n, owner in owners {
+    stage.checker.observe(stage.attach, controller(owner), winch(n))
+  }
+
+  for round in 0..rounds {
+    n = rng.below(winches)
+    if round % 8 == 0 {
+      stage.checker.observe(stage.detach, controller(owners[n]), winch(n))
+      owners[n] = rng.below(winches / 8)
+      stage.checker.observe(stage.attach, controller(owners[n]), winch(n))
+    } else {
+      stage.checker.observe(stage.move, winch(n))
+    }
+  }
+}
+
+// Each scene makes a controller and four winches at used addresses. One in 100 moves too late.
+fn churn(edit stage: Stage, scenes: Int) {
+  for scene in 0..scenes {
+    desk = controller(scene % 16)
+    first = scene % 16 * 4
+    for n in first..first + 4 { stage.checker.observe(stage.attach, desk, winch(n)) }
+    for n in first..first + 4 { stage.checker.observe(stage.move, winch(n)) }
+    stage.checker.observe(stage.release, desk)
+    stage.checker.free(desk)
+    if scene % 100 == 0 { stage.checker.observe(stage.move, winch(first)) }
+    for n in first..first + 4 { stage.checker.free(winch(n)) }
+    stage.collect()
+  }
+}
+
+// One controller owns every winch, and each of them moves after its release.
+fn wide(edit stage: Stage, winches: Int) {
+  for n in 0..winches { stage.checker.observe(stage.attach, controller(0), winch(n)) }
+  stage.checker.observe(stage.release, controller(0))
+  stage.checker.free(controller(0))
+  for n in 0..winches {
+    stage.checker.observe(stage.move, winch(n))
+    stage.checker.free(winch(n))
+    stage.collect()
+  }
+}
+
+// There are too many pairs of a trap and a winch to store. One trap is open as the winches move.
+fn traps(edit stage: Stage, count: Int) {
+  for n in 0..count { stage.checker.observe(stage.open, trap(n)) }
+  for n in 1..count { stage.checker.observe(stage.close, trap(n)) }
+  for n in 0..count {
+    stage.checker.observe(stage.move, winch(n))
+    stage.collect()
+  }
+}
+
+data Mismatch { run: Text, violations: Int, monitors: Int }
+
+fn measure<E>(run: Str, violations: Int, monitors: Int, play: fn(edit Stage) fails E) {
+  var stage = Stage()
+  start = Clock.monotonic()
+  play(edit stage)
+  elapsed = Clock.monotonic() - start
+
+  stage.collect()
+  usage = stage.checker.usage()
+  if stage.violations != violations or usage.monitors != monitors {
+    fail Mismatch { run, violations: stage.violations, monitors: usage.monitors }
+  }
+
+  events = stage.checker.event_count
+  each_event = elapsed.float_seconds() * 1e9 / F64(events)
+  Console.print("{run}: {events.with_commas()} events, {each_event.to_fixed(0)} ns each")
+}
+
+data BadScale {}
+
+fn main() {
+  scale = if Env.args() is [word] { word.to_int() else fail BadScale {} } else { 1 }
+  if scale < 1 { fail BadScale {} }
+
+  n = 1_000_000 * scale
+  measure("1,000 winches", 0, 2_000, (edit stage) => steady(edit stage, 1_000, 10 * n))
+  measure("{n.with_commas()} winches", 0, 2 * n, (edit stage) => steady(edit stage, n, 5 * n))
+  measure("short lives", n / 100, 0, (edit stage) => churn(edit stage, n))
+  measure("one controller", n, 0, (edit stage) => wide(edit stage, n))
+  measure("traps and winches", n, 1, (edit stage) => traps(edit stage, n))
+}
