@@ -11,7 +11,7 @@
 
 part dropping
 
-import ./machine { Living, Machine, start }
+import ./machine { Living, Machine, State, start }
 import ./objects { Object, Resident }
 import ./pairs { Pair, Pairs }
 import ./pool { Id }
@@ -83,12 +83,27 @@ fn Tracker.observe_one(
   if has_partners and @roles.at(id).status is :idle { @store_pairs_of(side, id, step.input) }
 
   // This is the object's own monitor as it was before the event, if the event offends it.
-  var offended: Monitor? = none
-  if @roles.at(id).status is not :spent { offended = @advance_role(side, id, step, edit found) }
+  var offended: Monitor? = none, has_moved = false
+  if @roles.at(id).status is not :spent {
+    @visits += 1
+    own = @roles.at(id).monitor
+    move = @machine.move(own.state, step.input)
+    if move.is_violation {
+      found.push(@violation(in_order(side, resident.object, none), own, step))
+      offended = @trails.share(own)
+    }
+
+    has_moved = move.to != own.state
+    if has_moved { @move_role(side, id, move.to, step) }
+  }
 
   var next = @roles.at(id).first_pair
   while next is some(pair) {
     next = @pairs.at(pair).next[side]
+    @visits += 1
+
+    // If neither monitor reacts, this pair's fate is unchanged, and its partner needn't be fetched.
+    if not has_moved and not @machine.reacts(@pairs.at(pair).monitor.state, step.input) { continue }
 
     // The object's own violation covers each pair that got there by the same events.
     is_covered = offended is some(own) and @trails.agree(@pairs.at(pair).monitor, own)
@@ -99,29 +114,11 @@ fn Tracker.observe_one(
   if offended is some(own) { @trails.release(own) }
 }
 
-// If this is a violation, returns the monitor from before it, for the caller to release.
-inline fn Tracker.advance_role(
-  edit self,
-  side: Side,
-  id: Id<Role>,
-  step: Step,
-  edit found: List<Violation>,
-) -> Monitor? {
-  @visits += 1
-  var monitor = copy @roles.at(id).monitor, offended: Monitor? = none
-  move = @machine.move(monitor.state, step.input)
-  if move.is_violation {
-    found.push(@violation(in_order(side, @roles.at(id).object, none), monitor, step))
-    offended = @trails.share(monitor)
-  }
-
-  if move.to != monitor.state {
-    @trails.advance(edit monitor, move.to, step)
-    @roles.set_monitor(side, id, monitor)
-    @settle_role(side, id)
-  }
-
-  offended
+inline fn Tracker.move_role(edit self, side: Side, id: Id<Role>, to: State, step: Step) {
+  var monitor = copy @roles.at(id).monitor
+  @trails.advance(edit monitor, to, step)
+  @roles.set_monitor(side, id, monitor)
+  @settle_role(side, id)
 }
 
 // Advances the one pair that an event about two objects concerns.
@@ -139,6 +136,7 @@ fn Tracker.observe_both(
   }
 
   if @pairs.at(pair).is_marker { return }
+  @visits += 1
   @advance_pair(pair, step, false, edit found)
   @settle_pair(pair)
 }
@@ -183,7 +181,6 @@ inline fn Tracker.advance_pair(
   is_covered: Bool,
   edit found: List<Violation>,
 ) {
-  @visits += 1
   move = @machine.move(@pairs.at(id).monitor.state, step.input)
   if move.is_violation and not is_covered {
     [first, second] = @pairs.at(id).roles
