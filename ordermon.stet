@@ -41,7 +41,7 @@ pub data Usage {
   objects: Int,
   // The monitors for objects and pairs, apart from those that are the same as having none.
   monitors: Int,
-  // All that the rules keep: monitors, their events, and their index. Each is under 100 bytes.
+  // All that the rules keep, in records of a fixed size: monitors, their events and their index.
   records: Int,
   // How many times an event or a free has looked at a monitor.
   visits: Int,

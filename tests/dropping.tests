@@ -43,6 +43,16 @@ test "a dropped object doesn't start again, with any partner" {
   expect checker.usage().monitors == 0
 }
 
+test "what's kept to stop a dropped pair from starting again goes when its object is dropped" {
+  var checker = Checker(ownership + "\napart: retire(controller) -> retired")
+  _ = play(edit checker, "attach 1 8; attach 1 9; scrap 8; scrap 9")
+  expect checker.usage().records == 5
+
+  // Only a record for each object is left.
+  expect play(edit checker, "retire 1; attach 1 9; release 1; move 9") == []
+  expect checker.usage().records == 3
+}
+
 test "a trap that's freed while it's open stays a danger to winches that come later" {
   var checker = Checker("rule r(trap, winch)\nshut: open(trap) -> open\nopen: move(winch) -> fail")
   expect play(edit checker, "open 1; free 1; move 1") == ["trap 1, winch 1 by events 1 2"]
