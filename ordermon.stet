@@ -77,6 +77,16 @@ pub fn Checker.observe(edit self, event: Event, address: u64, other: u64? = none
     fails InvalidEvent {
   claim if fails { identical(self, old self) } else { @event_count == old @event_count + 1 }
 
+  // An address means the object that's living there, or else one that begins with this event.
+  claim every named: u64 {
+    if succeeds and (named == address or named == other) {
+      @object_at(named)
+        == ((old self).object_at(named) else Object { address: named, first_event: @event_count })
+    } else {
+      @object_at(named) == (old self).object_at(named)
+    }
+  }
+
   route = @route_of(event)
   if @routes[route].has_two_objects {
     second = other else fail :needs_two_objects(event.name)
@@ -93,12 +103,19 @@ pub fn Checker.observe(edit self, event: Event, address: u64, other: u64? = none
 // Says that the object at this address is gone. The next event to name the address is about a new
 // object. It's fine to free an address that no event has named.
 pub fn Checker.free(edit self, address: u64) {
+  claim every named: u64 {
+    @object_at(named) == if named == address { none } else { (old self).object_at(named) }
+  }
+
   resident = @objects.forget(address) else return
   for edit tracker in @trackers { tracker.free(resident) }
 }
 
 // Returns the violations since the last call, in the order of their offending events.
 pub fn Checker.take_violations(edit self) -> List<Violation> { replace(edit @found, []) }
+
+// Returns the object that's living at this address, as a violation would name it.
+pub fn Checker.object_at(self, address: u64) -> Object? { @objects.find(address)?.object }
 
 pub fn Checker.usage(self) -> Usage {
   Usage {

@@ -1,4 +1,4 @@
-import ordermon { Checker, InvalidEvent, InvalidRule }
+import ordermon { Checker, InvalidEvent, InvalidRule, Object }
 import ./script { play, violations }
 
 const brakes = """
@@ -38,6 +38,13 @@ test "a reused address is a new object" {
   expect violations(brakes, "brake 1; free 1; move 1") == []
   expect violations(brakes, "brake 1; free 1; move 2") == []
   expect violations(brakes, "brake 1; free 2; move 1") == ["winch 1 by events 1 2"]
+}
+
+test "an address can be looked up, to match a violation's objects with the caller's" {
+  var checker = Checker(brakes)
+  _ = play(edit checker, "move 1; move 2; free 1; move 1; free 2")
+  expect checker.object_at(1) == Object { address: 1, first_event: 3 }
+  expect checker.object_at(2) is none
 }
 
 test "a violation names every object of its events, even one that's been freed" {
