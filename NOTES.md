@@ -24,3 +24,21 @@ SPEC.md leaves these open. Each has the answer that the package gives today.
 5. A violation names the objects involved, and real events that are enough to bring it about.
 6. An event touches only the monitors that it concerns, and no monitor that can no longer fail is
    kept.
+
+## Other rules that a user would notice
+- A text of rules is refused if a rule has no `fail`, a state can't be reached, a state has two lines
+  for the same event and arguments, two rules share a name, or an event's number of objects varies.
+- Names are ASCII letters, digits and `_`. No state is called `fail`.
+- Events are numbered from 1. A free or a refused event takes no number.
+- One event's violations come in the order that the rules were written. Within a rule, their order
+  is the same on every run but has no meaning.
+- Freeing an address that no event has named does nothing.
+- A pair's two objects needn't live at the same time. A trap that's freed while it's open stays
+  open for every later winch, and its monitor is kept.
+- A pair's violation names both objects, even if one only took part in a round trip and so isn't in
+  the listed events.
+- A dropped pair may leave a small marker, so that it doesn't start again. That goes at the latest
+  when both objects are freed.
+- An `Event` from another checker is known by its name.
+- A checker reuses the memory of what it drops, and gives it back only when it's dropped itself.
+  It panics past 2^32 living objects, or 2^32 records of one kind in one rule.
