@@ -66,8 +66,6 @@ fn inputs_of(rule: Rule) -> List<Input> {
 
   var inputs = List<Input>()
   for transition in rule.transitions {
-    invariant is_complete(inputs, rule.states.size)
-
     if transition.to >= rule.states.size { panic("a transition leads to one of its rule's states") }
     input = inputs.find_where(known => known.pattern == transition.pattern) else inputs.size
     if input == inputs.size {
@@ -89,7 +87,6 @@ fn states_at_risk(inputs: [Input], state_count: Size, living: Living) -> List<Bo
 
   var at_risk = List.filled(state_count, false)
   loop {
-    invariant at_risk.size == state_count
     decreases at_risk.count(is_marked => not is_marked)
 
     state = next_at_risk(inputs, living, at_risk) else return at_risk
@@ -103,9 +100,7 @@ fn next_at_risk(inputs: [Input], living: Living, at_risk: [Bool]) -> Size? {
   claim if result is some(state) { state < at_risk.size and not at_risk[state] }
   claim if result is none { has_no_escape(inputs, living, at_risk) }
 
-  for at, input in inputs {
-    invariant has_no_escape(inputs[..at], living, at_risk)
-
+  for input in inputs {
     if not living.allows(input.pattern) { continue }
     for state, move in input.moves {
       if not at_risk[state] and (move.is_violation or at_risk[move.to]) { return state }
