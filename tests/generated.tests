@@ -1,4 +1,3 @@
-import arrays
 import ordermon { Checker, Object, Violation }
 import ./generate { Trial, parameter_names, trial, trials }
 import ./model { Action, Happening, History, Report, Thing }
@@ -18,7 +17,7 @@ fn reports_of(rules_text: Str, actions: [Action]) -> List<Report> {
 }
 
 fn report_of(violation: Violation) -> Report {
-  choice = arrays.map(parameter_names, name => {
+  chosen = parameter_names.map(name => {
     violation.objects.first_where(binding => binding.parameter == name).map(b => thing(b.object))
   })
 
@@ -26,7 +25,7 @@ fn report_of(violation: Violation) -> Report {
     Happening { number: call.number, event: call.event, things: call.objects.map(thing) }
   })
 
-  Report { rule: violation.rule, choice, events }
+  Report { rule: violation.rule, choice: [chosen[0], chosen[1]], events }
 }
 
 fn thing(object: Object) -> Thing { (object.address, object.first_event) }
@@ -68,9 +67,8 @@ test "a violation's events really happened, and bring it about by themselves" (s
 
     // A partner whose only part was in a round trip isn't in the events, so it isn't in the replay.
     named = report.events.flat_map(e => e.things)
-    choice =
-      arrays.map(report.choice, chosen => if named.any(t => t == chosen) { chosen } else { none })
-    expected = outline(Report { ..report, choice }, unique_address_of)
+    kept = report.choice.map(chosen => if named.any(t => t == chosen) { chosen } else { none })
+    expected = outline(Report { ..report, choice: [kept[0], kept[1]] }, unique_address_of)
     expect again.any(other => outline(other, address_of) == expected)
   }
 }
