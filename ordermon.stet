@@ -4,6 +4,7 @@ pub module
 
 import ./core/machine { Machine }
 import ./core/objects { Objects, Resident }
+import ./core/rows { Id, no_row }
 import ./core/rules
 import ./core/tracker { Tracker }
 import ./core/violations
@@ -75,10 +76,10 @@ pub fn Checker.event(self, name: Str) -> Event fails InvalidEvent {
 // Feeds in the next event of the run, with the addresses of its one or two objects.
 pub fn Checker.observe(edit self, event: Event, address: u64, other: u64? = none)
     fails InvalidEvent {
-  claim if fails { identical(self, old self) } else { @event_count == old @event_count + 1 }
+  tested claim if fails { identical(self, old self) } else { @event_count == old @event_count + 1 }
 
   // An address means the object that's living there, or else one that begins with this event.
-  claim every named: u64 {
+  tested claim every named: u64 {
     if succeeds and (named == address or named == other) {
       @object_at(named)
         == ((old self).object_at(named) else Object { address: named, first_event: @event_count })
@@ -92,30 +93,33 @@ pub fn Checker.observe(edit self, event: Event, address: u64, other: u64? = none
     second = other else fail :needs_two_objects(event.name)
     if second == address { fail :same_object_twice(event.name) }
     @event_count += 1
-    @deliver(route, [@objects.meet(address, @event_count), @objects.meet(second, @event_count)])
+    @deliver(route, [@meet(address), @meet(second)])
   } else {
     if other is not none { fail :needs_one_object(event.name) }
     @event_count += 1
-    @deliver(route, [@objects.meet(address, @event_count)])
+    @deliver(route, [@meet(address)])
   }
 }
 
 // Says that the object at this address is gone. The next event to name the address is about a new
 // object. It's fine to free an address that no event has named.
 pub fn Checker.free(edit self, address: u64) {
-  claim every named: u64 {
+  tested claim every named: u64 {
     @object_at(named) == if named == address { none } else { (old self).object_at(named) }
   }
 
-  resident = @objects.forget(address) else return
+  id = @objects.find(address)
+  if id == no_row { return }
+  resident = @resident(id)
   for edit tracker in @trackers { tracker.free(resident) }
+  @objects.forget(id)
 }
 
 // Returns the violations since the last call, in the order of their offending events.
 pub fn Checker.take_violations(edit self) -> List<Violation> { replace(edit @found, []) }
 
 // Returns the object that's living at this address, as a violation would name it.
-pub fn Checker.object_at(self, address: u64) -> Object? { @objects.find(address)?.object }
+pub fn Checker.object_at(self, address: u64) -> Object? { @objects.living_at(address) }
 
 pub fn Checker.usage(self) -> Usage {
   Usage {
@@ -130,6 +134,15 @@ pub fn Checker.usage(self) -> Usage {
 inline fn Checker.route_of(self, event: Event) -> Size {
   if @routes.get(event.position)?.event == event.name { return event.position }
   @event(event.name).position
+}
+
+inline fn Checker.meet(edit self, address: u64) -> Resident {
+  id = @objects.meet(address, @event_count)
+  @resident(id)
+}
+
+inline fn Checker.resident(self, id: Id) -> Resident {
+  Resident { object: @objects.object(id), slot: id }
 }
 
 inline fn Checker.deliver(edit self, route: Size, residents: [Resident]) {

@@ -1,4 +1,7 @@
-// Tells apart the objects that live at one address at different times.
+// Tells apart the objects that live at one address at different times. Each has a row.
+
+import ./index { Index }
+import ./rows { Field, Id, Rows, no_row }
 
 // `first_event` is the number of the first event that named the object. An earlier or later object
 // at the same address has a different one.
@@ -12,50 +15,43 @@ Object is Shown {
 // kept about it can be found in a list.
 pub data Resident { object: Object, slot: u32 }
 
-type Entry { first_event: Int, slot: u32 }
+const address_field: Field = 0
+const first_event_field: Field = 8
 
-pub type Objects { living: Map<u64, Entry>, spare_slots: List<u32>, slot_count: u32 }
-  claim every _, entry in @living {
-    entry.slot < @slot_count and not @spare_slots.has(entry.slot)
-  }
-  claim every at, slot in @spare_slots { slot < @slot_count and not @spare_slots[..at].has(slot) }
-  claim every a, one in @living {
-    every b, other in @living { a == b or one.slot != other.slot }
-  }
+pub type Objects { rows: Rows, by_address: Index }
 
-pub fn Objects.new() -> Objects { Objects { living: Map(), spare_slots: [], slot_count: 0 } }
+pub fn Objects.new() -> Objects { Objects { rows: Rows(16), by_address: Index() } }
 
-pub fn Objects.count(self) -> Size { @living.size }
+pub fn Objects.count(self) -> Int { @by_address.count }
 
-pub fn Objects.find(self, address: u64) -> Resident? { resident(address, try @living.get(address)) }
+pub inline fn Objects.object(self, id: Id) -> Object {
+  Object { address: @address(id), first_event: Int(@rows.get64(id, first_event_field)) }
+}
+
+pub fn Objects.living_at(self, address: u64) -> Object? {
+  id = @find(address)
+  if id == no_row { none } else { @object(id) }
+}
+
+// Returns `no_row` if nothing lives there.
+pub fn Objects.find(self, address: u64) -> Id { @by_address.find(address, id => @address(id)) }
 
 // Returns the object that event `now` means by this address, which is new if none lives there.
-pub fn Objects.meet(edit self, address: u64, now: Int) -> Resident {
-  claim @find(address) == result
-  claim match (old self).find(address) {
-    some(known) => result == known
-    none => result.object == Object { address, first_event: now }
-  }
+pub fn Objects.meet(edit self, address: u64, now: Size) -> Id {
+  known = @find(address)
+  if known != no_row { return known }
 
-  claim every other: u64 { other == address or @find(other) == (old self).find(other) }
-
-  if @find(address) is some(known) { return known }
-  entry = Entry { first_event: now, slot: @spare_slots.pop() else @slot_count }
-  if entry.slot == @slot_count { @slot_count += 1 }
-  @living[address] = entry
-  resident(address, entry)
+  id = @rows.add()
+  @rows.set64(id, address_field, address)
+  @rows.set64(id, first_event_field, u64(now))
+  @by_address.add(address, id, other => @rows.get64(other, address_field))
+  id
 }
 
-// Ends the life of the object at this address, and returns it.
-pub fn Objects.forget(edit self, address: u64) -> Resident? {
-  claim result == (old self).find(address) and @find(address) is none
-  claim every other: u64 { other == address or @find(other) == (old self).find(other) }
-
-  entry = try @living.swap_remove(address)
-  @spare_slots.push(entry.slot)
-  resident(address, entry)
+// Ends an object's life.
+pub fn Objects.forget(edit self, id: Id) {
+  @by_address.remove(@address(id), id)
+  @rows.remove(id)
 }
 
-fn resident(address: u64, entry: Entry) -> Resident {
-  Resident { object: Object { address, first_event: entry.first_event }, slot: entry.slot }
-}
+inline fn Objects.address(self, id: Id) -> u64 { @rows.get64(id, address_field) }

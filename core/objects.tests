@@ -1,23 +1,39 @@
 test "an address means the same object until it's freed" {
   var objects = Objects()
   winch = objects.meet(0x20, 1)
-  expect objects.meet(0x30, 2).slot != winch.slot
+  expect objects.meet(0x30, 2) != winch
   expect objects.meet(0x20, 3) == winch and objects.count() == 2
 
-  expect objects.forget(0x20) == winch and objects.count() == 1
-  expect objects.meet(0x20, 4).object == Object { address: 0x20, first_event: 4 }
+  objects.forget(winch)
+  expect objects.count() == 1
+  successor = objects.meet(0x20, 4)
+  expect objects.object(successor) == Object { address: 0x20, first_event: 4 }
 }
 
-test "a freed object's slot goes to the next new one" {
+test "a freed object's row goes to the next new one" {
   var objects = Objects()
-  slot = objects.meet(0x20, 1).slot
-  _ = objects.forget(0x20)
-  expect objects.meet(0x30, 2).slot == slot
+  id = objects.meet(0x20, 1)
+  objects.forget(id)
+  expect objects.meet(0x30, 2) == id
 }
 
-test "freeing an address where nothing lives does nothing" {
-  var objects = Objects()
-  expect objects.forget(0x20) is none and objects.count() == 0
+test "nothing lives at an address that no event has named" {
+  expect Objects().find(each(u64(0), 0x20)) == no_row
+}
+
+test "naming or freeing one address changes no other" (changes: List<(Bool, u8)>) {
+  var objects = Objects(), plain = Map<u64, Object>()
+  for now, (is_free, pick) in changes {
+    address = u64(pick % 32)
+    if is_free and plain.swap_remove(address) is not none {
+      objects.forget(objects.find(address))
+    } else {
+      _ = objects.meet(address, now)
+      _ = plain.get_or_insert(address, Object { address, first_event: now })
+    }
+
+    for other in u64(0)..32 { expect objects.living_at(other) == plain.get(other) }
+  }
 }
 
 expect "{Object { address: 0xbeef, first_event: 7 }}" == "0xbeef#7"
