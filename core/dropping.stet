@@ -34,7 +34,7 @@ inline fn Tracker.settle_role(edit self, side: Side, id: Id<Role>) {
 // A role's monitor stands in for its pairs with objects that may not even exist yet.
 inline fn Tracker.can_fail_alone(self, side: Side, role: Role) -> Bool {
   [first, second] = in_order(side, not role.is_freed, true)
-  @machine.can_fail(role.monitor.state, Living { first, second })
+  @machine.can_fail(role.state, Living { first, second })
 }
 
 // Settles a pair that was reached from this side. That may have been its partner's last use.
@@ -62,7 +62,7 @@ inline fn Tracker.settle_pair(edit self, id: Id<Pair>) {
 
 inline fn Tracker.fate(self, monitor: Monitor, first: Role, second: Role) -> Fate {
   living = Living { first: not first.is_freed, second: not second.is_freed }
-  if not @machine.can_fail(monitor.state, living) { return :finished }
+  if not @machine.can_fail(@trails.state(monitor), living) { return :finished }
 
   // With one object gone, a pair that matches the other's own monitor always will.
   matches_first = @matches(monitor, first)

@@ -1,6 +1,6 @@
 // What one rule knows about each object, in each of the rule's parameters.
 
-import ./machine { start }
+import ./machine { State, start }
 import ./objects { Object, Resident }
 import ./pairs { Pair }
 import ./pool { Id, Pool }
@@ -17,6 +17,7 @@ pub type Status = idle | active | spent
 pub type Role {
   pub readonly object: Object,
   pub readonly monitor: Monitor = fresh,
+  pub readonly state: State = start,
   pub readonly status: Status = :idle,
   pub readonly is_freed: Bool = false,
   pub first_pair: Id<Pair>? = none,
@@ -61,10 +62,17 @@ pub inline fn Roles.evict(edit self, side: Side, resident: Resident) -> Id<Role>
   id
 }
 
-pub inline fn Roles.set_monitor(edit self, side: Side, id: Id<Role>, monitor: Monitor) {
+pub inline fn Roles.set_monitor(
+  edit self,
+  side: Side,
+  id: Id<Role>,
+  monitor: Monitor,
+  state: State,
+) {
   if @at(id).status is :active { @unlist(side, id) }
   @at(id).monitor = monitor
-  @at(id).status = if monitor.state == start { :idle } else { :active }
+  @at(id).state = state
+  @at(id).status = if state == start { :idle } else { :active }
   if @at(id).status is :active { @list(side, id) }
 }
 
@@ -83,7 +91,7 @@ pub inline fn Roles.remove_if_unused(edit self, id: Id<Role>) {
 
 inline fn Roles.list(edit self, side: Side, id: Id<Role>) {
   edit role = @pool.at(id)
-  edit peers = @by_state[side][role.monitor.state]
+  edit peers = @by_state[side][role.state]
   role.rank = u32(peers.size)
   peers.push(id)
   @active_count[side] += 1
@@ -91,7 +99,7 @@ inline fn Roles.list(edit self, side: Side, id: Id<Role>) {
 
 inline fn Roles.unlist(edit self, side: Side, id: Id<Role>) {
   rank = @at(id).rank
-  edit peers = @by_state[side][@pool.at(id).monitor.state]
+  edit peers = @by_state[side][@pool.at(id).state]
   _ = peers.swap_remove(rank)
   if peers.get(rank) is some(moved) { @pool.at(moved).rank = rank }
   @active_count[side] -= 1

@@ -87,13 +87,13 @@ fn Tracker.observe_one(
   if @roles.at(id).status is not :spent {
     @visits += 1
     own = @roles.at(id).monitor
-    move = @machine.move(own.state, step.input)
+    move = @machine.move(@trails.state(own), step.input)
     if move.is_violation {
       found.push(@violation(in_order(side, resident.object, none), own, step))
       offended = @trails.share(own)
     }
 
-    has_moved = move.to != own.state
+    has_moved = move.to != @trails.state(own)
     if has_moved { @move_role(side, id, move.to, step) }
   }
 
@@ -103,7 +103,9 @@ fn Tracker.observe_one(
     @visits += 1
 
     // If neither monitor reacts, this pair's fate is unchanged, and its partner needn't be fetched.
-    if not has_moved and not @machine.reacts(@pairs.at(pair).monitor.state, step.input) { continue }
+    if not has_moved and not @machine.reacts(@trails.state(@pairs.at(pair).monitor), step.input) {
+      continue
+    }
 
     // The object's own violation covers each pair that got there by the same events.
     is_covered = offended is some(own) and @trails.agree(@pairs.at(pair).monitor, own)
@@ -115,9 +117,7 @@ fn Tracker.observe_one(
 }
 
 inline fn Tracker.move_role(edit self, side: Side, id: Id<Role>, to: State, step: Step) {
-  var monitor = copy @roles.at(id).monitor
-  @trails.advance(edit monitor, to, step)
-  @roles.set_monitor(side, id, monitor)
+  @roles.set_monitor(side, id, @trails.advance(@roles.at(id).monitor, to, step), to)
   @settle_role(side, id)
 }
 
@@ -131,7 +131,7 @@ fn Tracker.observe_both(
   members = [@role_of(0, residents[0]), @role_of(1, residents[1])]
   pair = @pairs.find(members) else {
     monitor = @stand_in(members) else return
-    if not @machine.reacts(monitor.state, step.input) { return }
+    if not @machine.reacts(@trails.state(monitor), step.input) { return }
     @store_pair(members, monitor)
   }
 
@@ -181,14 +181,14 @@ inline fn Tracker.advance_pair(
   is_covered: Bool,
   edit found: List<Violation>,
 ) {
-  move = @machine.move(@pairs.at(id).monitor.state, step.input)
+  move = @machine.move(@trails.state(@pairs.at(id).monitor), step.input)
   if move.is_violation and not is_covered {
     [first, second] = @pairs.at(id).roles
     bound: [Object?; 2] = [@roles.at(first).object, @roles.at(second).object]
     found.push(@violation(bound, @pairs.at(id).monitor, step))
   }
 
-  @trails.advance(edit @pairs.at(id).monitor, move.to, step)
+  @pairs.at(id).monitor = @trails.advance(@pairs.at(id).monitor, move.to, step)
 }
 
 // Puts `own` on its side, and `other` on the other one.

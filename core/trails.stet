@@ -1,67 +1,98 @@
 // A monitor is a state and a trail: the events that led there from the start, without round trips.
 // No state is on a trail twice, so a trail is shorter than its rule's list of states, however long
-// the run is. Copies of a monitor share their trail, which is linked from its last step backward.
+// the run is.
+//
+// Most monitors have taken one step at most, and fit in a word with their trail. A later step is
+// kept in a link, which holds the monitor that took it. Copies of a monitor share their links.
 
 import ./machine { State, start }
 import ./objects { Object }
-import ./pool { Id, Pool }
+import ./rows { Field, Id, Rows }
 
 // An event as one rule saw it. `ignored` is the object that the input's `_` stood for.
-pub data Step { number: Int, input: u32, ignored: Object? = none }
+pub data Step { number: Size, input: u32, ignored: Object? = none }
 
-// `users` counts the monitors and the links that point here.
-pub type Link { step: Step, from: State, previous: Id<Link>?, users: u32 }
+// From the high bits down, this is a first step's number, a byte for its input and a byte for the
+// state, or else a link's id and two bytes for `linked`.
+pub type Monitor = u64
 
-pub type Monitor { pub readonly state: State, last: Id<Link>? }
+pub const fresh: Monitor = 0
 
-pub const fresh = Monitor { state: start, last: none }
+// Takes the place of a monitor that can no longer fail, so that it doesn't start again.
+pub const dropped: Monitor = 0xfe
 
-pub type Trails { links: Pool<Link> }
+const linked: u64 = 0xff
 
-pub fn Trails.new() -> Trails { Trails { links: Pool.new() } }
+const number_field: Field = 0
+const previous_field: Field = 8
+const input_field: Field = 16
+const state_field: Field = 20
 
-pub fn Trails.link_count(self) -> Int { @links.count() }
+// Counts the monitors and the links that point here.
+const users_field: Field = 24
 
-pub inline fn Trails.advance(edit self, edit monitor: Monitor, to: State, step: Step) {
-  if to == monitor.state { return }
+// The ignored object's first event is 0 if there isn't one.
+const ignored_event_field: Field = 28
+const ignored_address_field: Field = 36
+const link_width: Field = 44
 
-  if @link_from(to, monitor) is some(departure) {
-    shortened = @share(Monitor { state: to, last: @links.at(departure).previous })
+pub type Trails { links: Rows }
+
+pub fn Trails.new() -> Trails { Trails { links: Rows(link_width) } }
+
+pub fn Trails.link_count(self) -> Int { @links.count }
+
+// Whether a monitor is neither fresh nor dropped.
+pub inline fn is_active(monitor: Monitor) -> Bool { monitor > linked }
+
+pub inline fn Trails.state(self, monitor: Monitor) -> State {
+  if is_linked(monitor) { @links.get32(link_of(monitor), state_field) } else { u32(monitor & 0xff) }
+}
+
+// Uses up a monitor, and returns what it becomes.
+pub inline fn Trails.advance(edit self, monitor: Monitor, to: State, step: Step) -> Monitor {
+  if to == start {
     @release(monitor)
-    monitor = shortened
-  } else {
-    link = Link { step, from: monitor.state, previous: monitor.last, users: 1 }
-    monitor = Monitor { state: to, last: @links.add(link) }
+    return fresh
   }
+
+  fits = step.number < 1 << 48 and step.input <= 0xff and to < dropped and step.ignored is none
+  if monitor == fresh and fits {
+    return (u64(step.number) << 16) | (u64(step.input) << 8) | to
+  }
+
+  @advance_far(monitor, to, step)
 }
 
 // Returns a copy that can be advanced and released apart from the original.
 pub inline fn Trails.share(edit self, monitor: Monitor) -> Monitor {
-  if monitor.last is some(id) { @links.at(id).users += 1 }
+  if is_linked(monitor) {
+    link = link_of(monitor)
+    @links.set32(link, users_field, @links.get32(link, users_field) + 1)
+  }
+
   monitor
 }
 
-pub fn Trails.release(edit self, monitor: Monitor) {
-  var next = monitor.last
-  while next is some(id) {
-    edit link = @links.at(id)
-    link.users -= 1
-    if link.users > 0 { return }
-    next = link.previous
-    @links.remove(id)
+pub inline fn Trails.release(edit self, monitor: Monitor) {
+  var rest = monitor
+  while is_linked(rest) {
+    link = link_of(rest)
+    users = @links.get32(link, users_field) - 1
+    @links.set32(link, users_field, users)
+    if users > 0 { return }
+    rest = @links.get64(link, previous_field)
+    @links.remove(link)
   }
 }
 
 // Whether the same events led two monitors to the same state.
 pub fn Trails.agree(self, one: Monitor, other: Monitor) -> Bool {
-  if one.state != other.state { return false }
-
-  var ours = one.last, theirs = other.last
+  var ours = one, theirs = other
   while ours != theirs {
-    our_link = @links.at(ours else return false)
-    their_link = @links.at(theirs else return false)
-    if our_link.step != their_link.step { return false }
-    (ours, theirs) = (our_link.previous, their_link.previous)
+    if not is_linked(ours) or not is_linked(theirs) { return false }
+    if @last_step(ours) != @last_step(theirs) { return false }
+    (ours, theirs) = (@previous(ours), @previous(theirs))
   }
 
   true
@@ -69,19 +100,58 @@ pub fn Trails.agree(self, one: Monitor, other: Monitor) -> Bool {
 
 // Lists a monitor's trail, earliest step first.
 pub fn Trails.steps(self, monitor: Monitor) -> List<Step> {
-  var steps = List<Step>(), next = monitor.last
-  while next is some(id) {
-    steps.push(@links.at(id).step)
-    next = @links.at(id).previous
+  var steps = List<Step>(), rest = monitor
+  while rest != fresh {
+    steps.push(@last_step(rest))
+    rest = @previous(rest)
   }
 
   steps.reverse()
   steps
 }
 
-// Finds the link by which a monitor left a state, if that state is on its trail.
-inline fn Trails.link_from(self, state: State, monitor: Monitor) -> Id<Link>? {
-  var id = try monitor.last
-  while @links.at(id).from != state { id = try @links.at(id).previous }
-  id
+fn Trails.advance_far(edit self, monitor: Monitor, to: State, step: Step) -> Monitor {
+  var earlier = monitor
+  while earlier != fresh {
+    if @state(earlier) == to {
+      shortened = @share(earlier)
+      @release(monitor)
+      return shortened
+    }
+
+    earlier = @previous(earlier)
+  }
+
+  link = @links.add()
+  @links.set64(link, number_field, u64(step.number))
+  @links.set64(link, previous_field, monitor)
+  @links.set32(link, input_field, step.input)
+  @links.set32(link, state_field, to)
+  @links.set32(link, users_field, 1)
+  @links.set64(link, ignored_event_field, u64(step.ignored?.first_event else 0))
+  @links.set64(link, ignored_address_field, step.ignored?.address else 0)
+  (u64(link) << 16) | linked
 }
+
+inline fn Trails.previous(self, monitor: Monitor) -> Monitor {
+  if is_linked(monitor) { @links.get64(link_of(monitor), previous_field) } else { fresh }
+}
+
+fn Trails.last_step(self, monitor: Monitor) -> Step {
+  if not is_linked(monitor) {
+    return Step { number: Int(monitor >> 16), input: u32((monitor >> 8) & 0xff) }
+  }
+
+  link = link_of(monitor)
+  first_event = Int(@links.get64(link, ignored_event_field))
+  ignored = Object { address: @links.get64(link, ignored_address_field), first_event }
+  Step {
+    number: Int(@links.get64(link, number_field)),
+    input: @links.get32(link, input_field),
+    ignored: if first_event == 0 { none } else { ignored },
+  }
+}
+
+inline fn is_linked(monitor: Monitor) -> Bool { monitor & 0xff == linked }
+
+inline fn link_of(monitor: Monitor) -> Id { u32(monitor >> 16) }

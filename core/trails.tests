@@ -3,14 +3,16 @@ fn Trails.numbers(self, monitor: Monitor) -> List<Int> { @steps(monitor).map(ste
 // Moves a monitor through some states, by events that are numbered from `first_number`.
 fn Trails.walk(edit self, edit monitor: Monitor, states: [State], first_number: Int) {
   for at, state in states {
-    @advance(edit monitor, state, Step { number: first_number + at, input: 0 })
+    monitor = @advance(monitor, state, Step { number: first_number + at, input: 0 })
   }
 }
 
 test "a round trip is left out of the trail" {
   var trails = Trails(), monitor = fresh
   trails.walk(edit monitor, [1, 2, 3, 1, 1, 2], 1)
-  expect monitor.state == 2 and trails.numbers(monitor) == [1, 6] and trails.link_count() == 2
+  expect trails.state(monitor) == 2
+    and trails.numbers(monitor) == [1, 6]
+    and trails.link_count() == 1
 
   trails.walk(edit monitor, [start], 7)
   expect monitor == fresh and trails.link_count() == 0
@@ -20,11 +22,11 @@ test "a copy shares the trail so far, and then goes its own way" {
   var trails = Trails(), original = fresh
   trails.walk(edit original, [1, 2], 1)
   var branch = trails.share(original)
-  expect trails.agree(original, branch) and trails.link_count() == 2
+  expect trails.agree(original, branch) and trails.link_count() == 1
 
   trails.walk(edit branch, [3], 3)
   trails.walk(edit original, [start], 4)
-  expect trails.numbers(branch) == [1, 2, 3] and trails.link_count() == 3
+  expect trails.numbers(branch) == [1, 2, 3] and trails.link_count() == 2
 
   trails.release(branch)
   expect trails.link_count() == 0
@@ -41,6 +43,17 @@ test "monitors agree only if the same events moved them" {
   expect not trails.agree(one, longer) and not trails.agree(longer, one)
 }
 
+test "a first step is kept whole, whether or not it fits in a word" {
+  number = each(1, (1 << 48) - 1, 1 << 48)
+  step = Step { number, input: each(u32(0), 255, 256) }
+  state = each(u32(1), 253, 254, 255, 256)
+  var trails = Trails()
+  monitor = trails.advance(fresh, state, step)
+  twin = trails.advance(fresh, state, step)
+  expect is_active(monitor) and trails.state(monitor) == state and trails.steps(monitor) == [step]
+  expect trails.agree(monitor, twin)
+}
+
 type Few = u8 where it < 4
 type Change = advance(Few, Few) | copy_over(Few, Few)
 
@@ -51,7 +64,7 @@ test "shared trails match separate lists, and nothing leaks" (changes: List<Chan
   for number, change in changes {
     match change {
       :advance(who, state) => {
-        trails.advance(edit monitors[who], state, Step { number, input: 0 })
+        monitors[who] = trails.advance(monitors[who], state, Step { number, input: 0 })
         match lists[who].find_where(visit => visit.0 == state) {
           some(at) => lists[who].truncate(at + 1)
           none => lists[who].push((state, number))

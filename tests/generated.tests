@@ -109,7 +109,7 @@ test "only the monitors that can still fail are kept, and nothing leaks" (seed: 
     expect checker.usage().monitors == case.rules.sum(rule => model.monitors_needed(rule, history))
 
     // No pair is left once every object is freed. An object's own monitor may be, if it's a danger
-    // to later objects, and then it has one record for itself and one for each event on its trail.
+    // to later objects, and then it has one record for each event on its trail.
     for (address, _) in history.living { checker.free(address) }
     ended = History { ..history, living: [] }
     expect checker.usage().records == case.rules.sum(rule => model.records_left(rule, ended))

@@ -120,11 +120,7 @@ pub fn monitors_needed(rule: Rule, history: History) -> Int {
 pub fn records_left(rule: Rule, history: History) -> Int {
   choices(rule, history).sum(choice => {
     now = outcome(rule, choice, history)
-    if now.state != 0 and can_fail(rule, choice, now.state, history) {
-      1 + now.trail.size
-    } else {
-      0
-    }
+    if now.state != 0 and can_fail(rule, choice, now.state, history) { now.trail.size } else { 0 }
   })
 }
 
