@@ -2,6 +2,7 @@
 
 pub module
 
+import ./core/events { Events }
 import ./core/machine { Machine }
 import ./core/objects { Objects, Resident }
 import ./core/rows { Id, no_row }
@@ -14,9 +15,7 @@ pub type Object = objects.Object
 pub type Violation = violations.Violation
 pub type Binding = violations.Binding
 pub type Call = violations.Call
-
-// A kind of event, such as `move`, which `Checker.event` looks up once so that `observe` is fast.
-pub type Event { pub readonly name: Text, position: Size }
+pub type Event = events.Event
 
 // Each holds the event's name.
 pub type InvalidEvent =
@@ -55,6 +54,7 @@ type Listener { tracker: Size, input: u32 }
 pub type Checker {
   // The number of the latest event, which is how many have been observed.
   pub readonly event_count: Size = 0,
+  events: Events,
   routes: List<Route>,
   trackers: List<Tracker>,
   objects: Objects,
@@ -64,13 +64,13 @@ pub type Checker {
 // README.md describes how rules are written.
 pub fn Checker.new(rules_text: Str) -> Checker fails InvalidRule {
   trackers = rules.parse(rules_text).map(rule => Tracker(Machine(rule)))
-  Checker { routes: routes_to(trackers), trackers, objects: Objects() }
+  routes = routes_to(trackers)
+  Checker { events: Events(routes.map(route => route.event)), routes, trackers, objects: Objects() }
 }
 
 // Fails if no rule mentions the name, since a misspelled event would otherwise go unchecked.
 pub fn Checker.event(self, name: Str) -> Event fails InvalidEvent {
-  position = @routes.find_where(route => route.event == name) else fail :unknown(name)
-  Event { name, position }
+  @events.find(name) else fail :unknown(name)
 }
 
 // Feeds in the next event of the run, with the addresses of its one or two objects.
@@ -88,7 +88,7 @@ pub fn Checker.observe(edit self, event: Event, address: u64, other: u64? = none
     }
   }
 
-  route = @route_of(event)
+  route = @events.position_of(event) else fail :unknown(event.name)
   if @routes[route].has_two_objects {
     second = other else fail :needs_two_objects(event.name)
     if second == address { fail :same_object_twice(event.name) }
@@ -128,12 +128,6 @@ pub fn Checker.usage(self) -> Usage {
     records: @trackers.sum(tracker => tracker.record_count()),
     visits: @trackers.sum(tracker => tracker.visits),
   }
-}
-
-// An event that came from a checker with other rules is looked up again by its name.
-inline fn Checker.route_of(self, event: Event) -> Size {
-  if @routes.get(event.position)?.event == event.name { return event.position }
-  @event(event.name).position
 }
 
 inline fn Checker.meet(edit self, address: u64) -> Resident {
