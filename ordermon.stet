@@ -2,12 +2,11 @@
 
 pub module
 
+import ./core/engine { Engine }
 import ./core/events { Events }
-import ./core/machine { Machine }
-import ./core/objects { Objects, Resident }
+import ./core/objects
 import ./core/rows { Id, no_row }
 import ./core/rules
-import ./core/tracker { Tracker }
 import ./core/violations
 
 pub type InvalidRule = rules.InvalidRule
@@ -47,25 +46,17 @@ pub data Usage {
   visits: Int,
 }
 
-// The rules that mention a kind of event, which are the only ones that it reaches.
-type Route { event: Text, has_two_objects: Bool, listeners: List<Listener> = [] }
-type Listener { tracker: Size, input: u32 }
-
 pub type Checker {
   // The number of the latest event, which is how many have been observed.
   pub readonly event_count: Size = 0,
   events: Events,
-  routes: List<Route>,
-  trackers: List<Tracker>,
-  objects: Objects,
-  found: List<Violation> = [],
+  engine: Engine,
 }
 
 // README.md describes how rules are written.
 pub fn Checker.new(rules_text: Str) -> Checker fails InvalidRule {
-  trackers = rules.parse(rules_text).map(rule => Tracker(Machine(rule)))
-  routes = routes_to(trackers)
-  Checker { events: Events(routes.map(route => route.event)), routes, trackers, objects: Objects() }
+  engine = Engine(rules.parse(rules_text))
+  Checker { events: Events(engine.routes.map(route => route.event)), engine }
 }
 
 // Fails if no rule mentions the name, since a misspelled event would otherwise go unchecked.
@@ -89,15 +80,17 @@ pub fn Checker.observe(edit self, event: Event, address: u64, other: u64? = none
   }
 
   route = @events.position_of(event) else fail :unknown(event.name)
-  if @routes[route].has_two_objects {
+  if @engine.routes[route].has_two_objects {
     second = other else fail :needs_two_objects(event.name)
     if second == address { fail :same_object_twice(event.name) }
     @event_count += 1
-    @deliver(route, [@meet(address), @meet(second)])
+    (one, two) = (@meet(address), @meet(second))
+    @engine.observe(route, @event_count, one, two)
   } else {
     if other is not none { fail :needs_one_object(event.name) }
     @event_count += 1
-    @deliver(route, [@meet(address)])
+    one = @meet(address)
+    @engine.observe(route, @event_count, one, no_row)
   }
 }
 
@@ -108,53 +101,27 @@ pub fn Checker.free(edit self, address: u64) {
     @object_at(named) == if named == address { none } else { (old self).object_at(named) }
   }
 
-  id = @objects.find(address)
-  if id == no_row { return }
-  resident = @resident(id)
-  for edit tracker in @trackers { tracker.free(resident) }
-  @objects.forget(id)
+  id = @engine.store.objects.find(address)
+  if id != no_row { @engine.free(id) }
 }
 
 // Returns the violations since the last call, in the order of their offending events.
-pub fn Checker.take_violations(edit self) -> List<Violation> { replace(edit @found, []) }
+pub fn Checker.take_violations(edit self) -> List<Violation> { @engine.store.reports.take_all() }
 
 // Returns the object that's living at this address, as a violation would name it.
-pub fn Checker.object_at(self, address: u64) -> Object? { @objects.living_at(address) }
+pub fn Checker.object_at(self, address: u64) -> Object? {
+  @engine.store.objects.get(@engine.store.objects.find(address))
+}
 
 pub fn Checker.usage(self) -> Usage {
   Usage {
-    objects: @objects.count(),
-    monitors: @trackers.sum(tracker => tracker.monitor_count()),
-    records: @trackers.sum(tracker => tracker.record_count()),
-    visits: @trackers.sum(tracker => tracker.visits),
+    objects: @engine.store.objects.count(),
+    monitors: @engine.monitor_count(),
+    records: @engine.record_count(),
+    visits: @engine.visits(),
   }
 }
 
-inline fn Checker.meet(edit self, address: u64) -> Resident {
-  id = @objects.meet(address, @event_count)
-  @resident(id)
-}
-
-inline fn Checker.resident(self, id: Id) -> Resident {
-  Resident { object: @objects.object(id), slot: id }
-}
-
-inline fn Checker.deliver(edit self, route: Size, residents: [Resident]) {
-  for listener in @routes[route].listeners {
-    @trackers[listener.tracker].observe(@event_count, listener.input, residents, edit @found)
-  }
-}
-
-fn routes_to(trackers: [Tracker]) -> List<Route> {
-  var routes = Map<Text, Route>()
-  for position, tracker in trackers {
-    for index, input in tracker.machine.inputs {
-      event = input.pattern.event
-      has_two_objects = input.pattern.arguments.size == 2
-      edit route = routes.get_or_insert(event, Route { event, has_two_objects })
-      route.listeners.push(Listener { tracker: position, input: u32(index) })
-    }
-  }
-
-  routes.values()
+inline fn Checker.meet(edit self, address: u64) -> Id {
+  @engine.store.objects.meet(address, @event_count, @engine.store.objects.guess(address))
 }

@@ -1,6 +1,7 @@
 // A rule as lookup tables: what each event does in each state, and which states can still lead to
 // a violation.
 
+import ./layout { Flags }
 import ./rules { Pattern, Rule }
 
 pub type State = u32
@@ -47,6 +48,26 @@ pub fn Machine.move(self, state: State, input: Int) -> Move { @inputs[input].mov
 // Whether the input would change or violate anything in this state.
 pub fn Machine.reacts(self, state: State, input: Int) -> Bool {
   @move(state, input) != Move { to: state, is_violation: false }
+}
+
+// The patterns that change or violate anything in the first state.
+pub fn Machine.openers(self) -> Set<Pattern> {
+  var patterns = Set<Pattern>()
+  for at, input in @inputs {
+    if @reacts(start, at) { patterns.add(input.pattern) }
+  }
+
+  patterns
+}
+
+// Given a flag for each input, combines those of the inputs that this state reacts to.
+pub fn Machine.reacting(self, state: State, flags: [Flags]) -> Flags {
+  var combined: Flags = 0
+  for input, flag in flags {
+    if @reacts(state, input) { combined |= flag }
+  }
+
+  combined
 }
 
 // Whether some events about the living objects would take a monitor from here to a violation.

@@ -20,6 +20,11 @@ pub data Transition { line: Int, from: Size, pattern: Pattern, to: Size, is_viol
 // An event as a rule sees it, such as `attach(controller, _)`.
 pub data Pattern { event: Text, arguments: List<Argument> }
 
+pub fn Pattern.has_two_objects(self) -> Bool { @arguments.size == 2 }
+
+// Whether the event's first object is anything but the rule's first parameter.
+pub fn Pattern.is_reversed(self) -> Bool { @arguments[0] != :first }
+
 // The rule's first or second parameter, or `_`.
 pub type Argument = first | second | anything
 

@@ -6,8 +6,6 @@
 // true: when an event names both objects, or when the idle one has an event that moves either its
 // own monitor or the pair's. So every pair of two active roles is stored, until
 // it's dropped.
-//
-// A rule about one object is the same thing with nobody on the second side.
 
 part dropping
 
@@ -17,10 +15,11 @@ import ./pairs { Pair, Pairs }
 import ./pool { Id }
 import ./roles { Role, Roles, Side }
 import ./trails { Monitor, Step, Trails }
-import ./violations { Binding, Call, Violation }
+import ./violations { Reports }
 
 pub type Tracker {
-  pub readonly machine: Machine,
+  machine: Machine,
+  rule: Size,
   // How many times an event or a free has looked at a monitor.
   pub readonly visits: Int = 0,
   roles: Roles,
@@ -28,8 +27,8 @@ pub type Tracker {
   trails: Trails,
 }
 
-pub fn Tracker.new(take machine: Machine) -> Tracker {
-  Tracker { roles: Roles(machine.state_count), machine, pairs: Pairs(), trails: Trails() }
+pub fn Tracker.new(take machine: Machine, rule: Size) -> Tracker {
+  Tracker { roles: Roles(machine.state_count), machine, rule, pairs: Pairs(), trails: Trails() }
 }
 
 // An idle role's monitor isn't counted, since it has nothing to remember.
@@ -43,7 +42,7 @@ pub fn Tracker.observe(
   number: Int,
   input: u32,
   objects: [Resident],
-  edit found: List<Violation>,
+  edit found: Reports,
 ) {
   step = Step { number, input }
   match @machine.inputs[input].pattern.arguments {
@@ -51,12 +50,6 @@ pub fn Tracker.observe(
     [:second] => @observe_one(1, objects[0], step, edit found)
     [:first, :second] => @observe_both([objects[0], objects[1]], step, edit found)
     [:second, :first] => @observe_both([objects[1], objects[0]], step, edit found)
-    [:first, :anything] => {
-      @observe_one(0, objects[0], Step { ..step, ignored: objects[1].object }, edit found)
-    }
-    [:anything, :first] => {
-      @observe_one(0, objects[1], Step { ..step, ignored: objects[0].object }, edit found)
-    }
     else => panic("the parser accepts no other pattern")
   }
 }
@@ -68,13 +61,7 @@ pub fn Tracker.free(edit self, resident: Resident) {
 }
 
 // Advances an object's own monitor, and those of all its pairs.
-fn Tracker.observe_one(
-  edit self,
-  side: Side,
-  resident: Resident,
-  step: Step,
-  edit found: List<Violation>,
-) {
+fn Tracker.observe_one(edit self, side: Side, resident: Resident, step: Step, edit found: Reports) {
   known = @roles.find(side, resident)
   has_partners = @roles.active_count[1 - side] > 0
   if known is none and not has_partners and not @machine.reacts(start, step.input) { return }
@@ -89,7 +76,7 @@ fn Tracker.observe_one(
     own = @roles.at(id).monitor
     move = @machine.move(@trails.state(own), step.input)
     if move.is_violation {
-      found.push(@violation(in_order(side, resident.object, none), own, step))
+      @report(edit found, in_order(side, resident.object, none), own, step)
       offended = @trails.share(own)
     }
 
@@ -122,12 +109,7 @@ inline fn Tracker.move_role(edit self, side: Side, id: Id<Role>, to: State, step
 }
 
 // Advances the one pair that an event about two objects concerns.
-fn Tracker.observe_both(
-  edit self,
-  residents: [Resident; 2],
-  step: Step,
-  edit found: List<Violation>,
-) {
+fn Tracker.observe_both(edit self, residents: [Resident; 2], step: Step, edit found: Reports) {
   members = [@role_of(0, residents[0]), @role_of(1, residents[1])]
   pair = @pairs.find(members) else {
     monitor = @stand_in(members) else return
@@ -179,13 +161,13 @@ inline fn Tracker.advance_pair(
   id: Id<Pair>,
   step: Step,
   is_covered: Bool,
-  edit found: List<Violation>,
+  edit found: Reports,
 ) {
   move = @machine.move(@trails.state(@pairs.at(id).monitor), step.input)
   if move.is_violation and not is_covered {
     [first, second] = @pairs.at(id).roles
     bound: [Object?; 2] = [@roles.at(first).object, @roles.at(second).object]
-    found.push(@violation(bound, @pairs.at(id).monitor, step))
+    @report(edit found, bound, @pairs.at(id).monitor, step)
   }
 
   @pairs.at(id).monitor = @trails.advance(@pairs.at(id).monitor, move.to, step)
@@ -196,29 +178,7 @@ inline fn in_order<T: Plain>(side: Side, own: T, other: T) -> [T; 2] {
   if side == 0 { [own, other] } else { [other, own] }
 }
 
-// Describes a monitor that's about to take an offending step.
-fn Tracker.violation(self, bound: [Object?; 2], monitor: Monitor, last: Step) -> Violation {
-  var objects = List<Binding>()
-  for side, parameter in @machine.parameters {
-    if bound[side] is some(object) { objects.push(Binding { parameter, object }) }
-  }
-
-  var events = @trails.steps(monitor).map(step => @call(bound, step))
-  events.push(@call(bound, last))
-  Violation { rule: @machine.name, objects, events }
-}
-
-fn Tracker.call(self, bound: [Object?; 2], step: Step) -> Call {
-  pattern = @machine.inputs[step.input].pattern
-  objects = pattern.arguments.map(argument => {
-    object = match argument {
-      :first => bound[0]
-      :second => bound[1]
-      :anything => step.ignored
-    }
-
-    object else panic("a monitor only gets events about its own objects")
-  })
-
-  Call { number: step.number, event: pattern.event, objects }
+// Reports a monitor that's about to take an offending step.
+fn Tracker.report(self, edit found: Reports, bound: [Object?; 2], monitor: Monitor, last: Step) {
+  found.add(@machine, @rule, bound, @trails.steps(monitor) + [last])
 }

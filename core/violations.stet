@@ -1,6 +1,8 @@
 // What's reported when a rule is broken.
 
+import ./machine { Machine }
 import ./objects { Object }
+import ./trails { Step }
 
 // `objects` are in the order of the rule's parameters. A rule about pairs has just one here if that
 // object broke it by its own events, whoever its partner might be.
@@ -27,4 +29,44 @@ Call is Shown {
   fn text(self) -> Text {
     "event {@number}: {@event}({@objects.map(object => "{object}").join(", ")})"
   }
+}
+
+// The violations that haven't been taken yet. An event doesn't reach the rules in the order that
+// they were written, so each violation is kept with its event's number, its rule and its input.
+pub type Reports { found: List<((Size, Size, u32), Violation)> }
+
+pub fn Reports.new() -> Reports { Reports { found: [] } }
+
+// The last of the steps is the offending one.
+pub fn Reports.add(edit self, machine: Machine, rule: Size, bound: [Object?; 2], steps: [Step]) {
+  var objects = List<Binding>()
+  for side, parameter in machine.parameters {
+    if bound[side] is some(object) { objects.push(Binding { parameter, object }) }
+  }
+
+  events = steps.map(step => call_of(machine, bound, step))
+  last = steps[steps.size - 1]
+  @found.push(((last.number, rule, last.input), Violation { rule: machine.name, objects, events }))
+}
+
+pub fn Reports.take_all(edit self) -> List<Violation> {
+  @found.sort_by(((order, _)) => order)
+  var violations = List<Violation>()
+  for (_, violation) in take @found.take() { violations.push(violation) }
+  violations
+}
+
+fn call_of(machine: Machine, bound: [Object?; 2], step: Step) -> Call {
+  pattern = machine.inputs[step.input].pattern
+  objects = pattern.arguments.map(argument => {
+    object = match argument {
+      :first => bound[0]
+      :second => bound[1]
+      :anything => step.ignored
+    }
+
+    object else panic("a monitor only gets events about its own objects")
+  })
+
+  Call { number: step.number, event: pattern.event, objects }
 }

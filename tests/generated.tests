@@ -49,6 +49,15 @@ test "the violations are the model's, each reported once and in order" (seed: u6
   for case in trials(seed) { compare_with_model(case) }
 }
 
+test "rules that come after the flags have run out are checked all the same" (seed: u64) {
+  for case in trials(seed).first_items(5) {
+    others =
+      List.filled_by(25 + Int(seed % 8), n => "rule other{n}(x)\ns: e{n}(x) -> fail\n").join("")
+    expect reports_of(others + case.rules_text(), case.actions)
+      == reports_of(case.rules_text(), case.actions)
+  }
+}
+
 fn compare_with_model(case: Trial) {
   history = model.history_of(case.actions)
   expected = case.rules.flat_map(rule => model.reports(rule, history))

@@ -1,0 +1,36 @@
+// Shares out an object's row, and the flags in it, among the rules.
+
+import ./rows { Field }
+
+// Each of an object's flags says that one kind of event about it alone may concern some of its
+// monitors. An event that finds none of its flags set is finished, and most events are like that.
+pub type Flags = u32
+
+// This is set until the object is freed.
+pub const living: Flags = 1
+
+// Every row starts with these.
+pub const address_field: Field = 0
+pub const flags_field: Field = 8
+pub const holds_field: Field = 12
+pub const first_event_field: Field = 16
+
+pub type Layout { pub readonly width: Field, last_flag: Flags }
+
+pub fn Layout.new() -> Layout { Layout { width: first_event_field + 8, last_flag: living } }
+
+pub fn Layout.field(edit self, bytes: Size) -> Field {
+  @width += bytes
+  @width - bytes
+}
+
+// Returns 0 once the flags have run out.
+pub fn Layout.flag(edit self) -> Flags {
+  @last_flag = @last_flag <<% 1
+  @last_flag
+}
+
+// What an event tests for a listener that was given this flag. One that got none is never skipped.
+pub fn trigger(flag: Flags) -> Flags {
+  if flag == 0 { living } else { flag }
+}
