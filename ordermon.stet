@@ -40,7 +40,7 @@ pub data Usage {
   objects: Int,
   // The monitors for objects and pairs, apart from those that are the same as having none.
   monitors: Int,
-  // All that the rules keep, in records of a fixed size: monitors, their events and their index.
+  // All that the rules keep, in records of a fixed size: objects, monitors and their events.
   records: Int,
   // How many times an event or a free has looked at a monitor.
   visits: Int,
@@ -116,9 +116,9 @@ pub fn Checker.object_at(self, address: u64) -> Object? {
 pub fn Checker.usage(self) -> Usage {
   Usage {
     objects: @engine.store.objects.count(),
-    monitors: @engine.monitor_count(),
+    monitors: @engine.store.monitor_count,
     records: @engine.record_count(),
-    visits: @engine.visits(),
+    visits: @engine.store.visits,
   }
 }
 

@@ -6,90 +6,85 @@
 
 part of tracker
 
-fn Tracker.free_role(edit self, side: Side, id: Id<Role>) {
-  // An idle role has no more to say once it's freed, since it matches whatever its partner does.
-  role = @roles.at(id)
-  if role.status is :idle or role.status is :active and not @can_fail_alone(side, role) {
-    @trails.release(@roles.spend(side, id))
+// The object has just been freed.
+pub inline fn Tracker.free(edit self, edit store: Store, id: Id) {
+  for side in 0..2 {
+    if @roles[side].has_started(store.objects, id) { @free_role(edit store, side, id) }
+
+    var walk = @pairs.walk(store.objects, side, id)
+    while @pairs.next(edit walk) is some(pair) {
+      if @pairs.monitor(pair, 0) == dropped {
+        @settle_marker(edit store, pair)
+      } else {
+        store.visits += 1
+        @settle_pair(edit store, pair)
+      }
+    }
   }
+}
 
-  @sweep_markers(side, id)
-  var next = @roles.at(id).first_pair
-  while next is some(pair) {
-    next = @pairs.at(pair).next[side]
-    @visits += 1
-    @settle_pair_of(side, pair)
+// A role's monitor stands in for its pairs with objects that may not even exist yet. If one of
+// those could fail, the role stays for good.
+fn Tracker.free_role(edit self, edit store: Store, side: Side, id: Id) {
+  own = @roles[side].monitor(store.objects, id)
+  [first, second] = in_order(side, false, true)
+  if is_active(own) and @machine.can_fail(store.trails.state(own), Living { first, second }) {
+    store.objects.hold(id)
+  } else {
+    @clear_role(edit store, side, id, own)
+    store.trails.release(own)
   }
-
-  @roles.remove_if_unused(id)
-}
-
-// Drops a living object's own monitor, if its latest move has put it out of danger.
-inline fn Tracker.settle_role(edit self, side: Side, id: Id<Role>) {
-  if @can_fail_alone(side, @roles.at(id)) { return }
-  @trails.release(@roles.spend(side, id))
-  @sweep_markers(side, id)
-}
-
-// A role's monitor stands in for its pairs with objects that may not even exist yet.
-inline fn Tracker.can_fail_alone(self, side: Side, role: Role) -> Bool {
-  [first, second] = in_order(side, not role.is_freed, true)
-  @machine.can_fail(role.state, Living { first, second })
-}
-
-// Settles a pair that was reached from this side. That may have been its partner's last use.
-inline fn Tracker.settle_pair_of(edit self, side: Side, id: Id<Pair>) {
-  partner = @pairs.at(id).roles[1 - side]
-  @settle_pair(id)
-  @roles.remove_if_unused(partner)
 }
 
 // What to do with a pair. One that's `redundant` can be stored again if it's needed.
 type Fate = needed | redundant | finished
 
-inline fn Tracker.settle_pair(edit self, id: Id<Pair>) {
-  monitor = @pairs.at(id).monitor
-  first = @roles.at(@pairs.at(id).roles[0])
-  second = @roles.at(@pairs.at(id).roles[1])
-  match @fate(monitor, first, second) {
+fn Tracker.settle_pair(edit self, edit store: Store, pair: Id) {
+  members = @pairs.members(pair)
+  monitor = @pairs.monitor(pair, 0)
+  match @fate(store, monitor, members) {
     :needed => return
-    :finished if needs_marker(first, second) => @pairs.make_marker(edit @roles, id)
-    :finished | :redundant => @pairs.remove(edit @roles, id)
+    :finished if @needs_marker(store, members) => {
+      @pairs.set_monitor(pair, 0, dropped)
+      @pairs.move(edit store.objects, pair, is_first: false)
+    }
+    :finished | :redundant => @remove_pair(edit store, pair)
   }
 
-  @trails.release(monitor)
+  store.trails.release(monitor)
+  store.monitor_count -= 1
 }
 
-inline fn Tracker.fate(self, monitor: Monitor, first: Role, second: Role) -> Fate {
-  living = Living { first: not first.is_freed, second: not second.is_freed }
-  if not @machine.can_fail(@trails.state(monitor), living) { return :finished }
+inline fn Tracker.fate(self, store: Store, monitor: Monitor, members: [Id; 2]) -> Fate {
+  living = living_among(store.objects, members)
+  if not @machine.can_fail(store.trails.state(monitor), living) { return :finished }
 
   // With one object gone, a pair that matches the other's own monitor always will.
-  matches_first = @matches(monitor, first)
-  matches_second = @matches(monitor, second)
-  if matches_first and second.is_freed or matches_second and first.is_freed { return :finished }
-
-  if matches_first and second.status is :idle or matches_second and first.status is :idle {
-    return :redundant
-  }
-
+  [first, second] = @own_monitors(store, members)
+  matches_first = store.trails.agree(monitor, first)
+  matches_second = store.trails.agree(monitor, second)
+  if matches_first and not living.second or matches_second and not living.first { return :finished }
+  if matches_first and second == fresh or matches_second and first == fresh { return :redundant }
   :needed
 }
 
-inline fn Tracker.matches(self, monitor: Monitor, role: Role) -> Bool {
-  role.status is not :spent and @trails.agree(monitor, role.monitor)
-}
-
-// Removes the markers that became needless when this role was spent or its object was freed.
-inline fn Tracker.sweep_markers(edit self, side: Side, id: Id<Role>) {
-  var next = @roles.at(id).first_marker
-  while next is some(marker) {
-    next = @pairs.at(marker).next[side]
-    [first, second] = @pairs.at(marker).roles
-    if not needs_marker(@roles.at(first), @roles.at(second)) { @pairs.remove(edit @roles, marker) }
+// Removes the markers that became needless when this role was spent.
+fn Tracker.sweep_markers(edit self, edit store: Store, side: Side, id: Id) {
+  var walk = @pairs.walk(store.objects, side, id)
+  while @pairs.next(edit walk) is some(pair) {
+    if @pairs.monitor(pair, 0) == dropped { @settle_marker(edit store, pair) }
   }
 }
 
-inline fn needs_marker(one: Role, other: Role) -> Bool {
-  one.status is not :spent and other.status is not :spent and not (one.is_freed and other.is_freed)
+fn Tracker.settle_marker(edit self, edit store: Store, marker: Id) {
+  if not @needs_marker(store, @pairs.members(marker)) { @remove_pair(edit store, marker) }
+}
+
+inline fn Tracker.needs_marker(self, store: Store, members: [Id; 2]) -> Bool {
+  not @own_monitors(store, members).has(dropped) and members.any(id => store.objects.is_living(id))
+}
+
+inline fn Tracker.remove_pair(edit self, edit store: Store, pair: Id) {
+  @pairs.set_monitor(pair, 0, fresh)
+  @pairs.remove(edit store.objects, pair)
 }

@@ -2,12 +2,12 @@
 
 import ./layout { Flags, Layout, living }
 import ./machine { Machine }
-import ./objects { Resident }
 import ./rows { Id, no_row }
 import ./rules { Pattern, Rule }
 import ./solo { Solo }
 import ./store { Store }
 import ./tracker { Tracker }
+import ./trails { Step }
 
 // The rules that mention a kind of event, which are the only ones that it reaches.
 pub type Route {
@@ -43,34 +43,33 @@ pub fn Engine.new(rules: [Rule]) -> Engine {
 
       solos.push(solo)
     } else {
+      tracker = Tracker(machine, position, edit layout)
       for at, input in machine.inputs {
-        listener = Listener { position: trackers.size, input: u32(at), triggers: living }
+        listener = Listener {
+          position: trackers.size,
+          input: u32(at),
+          triggers: tracker.triggers(at),
+        }
+
         route_for(edit routes, input.pattern, listener).trackers.push(listener)
       }
 
-      trackers.push(Tracker(machine, position))
+      trackers.push(tracker)
     }
   }
 
   Engine { store: Store(layout.width), routes: routes.values(), solos, trackers }
 }
 
-pub fn Engine.monitor_count(self) -> Int {
-  @store.monitor_count + @trackers.sum(tracker => tracker.monitor_count())
-}
-
-pub fn Engine.visits(self) -> Int { @store.visits + @trackers.sum(tracker => tracker.visits) }
-
 pub fn Engine.record_count(self) -> Int {
   @store.objects.rows.count
-    - @store.objects.count()
     + @store.trails.link_count()
     + @trackers.sum(tracker => tracker.record_count())
 }
 
 // `other` is `no_row` if the event names one object.
 pub inline fn Engine.observe(edit self, route: Size, number: Size, one: Id, other: Id) {
-  flags = @store.objects.flags(one)
+  flags = @store.objects.flags(one) | @store.alerts
   if flags & @routes[route].triggers == 0 { return }
 
   for listener in @routes[route].solos {
@@ -79,21 +78,17 @@ pub inline fn Engine.observe(edit self, route: Size, number: Size, one: Id, othe
   }
 
   for listener in @routes[route].trackers {
-    residents = [@resident(one), @resident(other)]
-    @trackers[listener.position].observe(number, listener.input, residents, edit @store.reports)
+    if flags & listener.triggers == 0 { continue }
+    step = Step { number, input: listener.input }
+    @trackers[listener.position].observe(edit @store, step, one, other)
   }
 }
 
 pub fn Engine.free(edit self, id: Id) {
-  resident = @resident(id)
   @store.objects.forget(id)
   for solo in @solos { solo.clear(edit @store, id) }
-  for edit tracker in @trackers { tracker.free(resident) }
+  for edit tracker in @trackers { tracker.free(edit @store, id) }
   @store.objects.release(id)
-}
-
-inline fn Engine.resident(self, id: Id) -> Resident {
-  Resident { object: @store.objects.object(id), slot: id }
 }
 
 // Returns the route that a listener belongs on, which from now on has its triggers too.

@@ -1,10 +1,13 @@
 // A rule as lookup tables: what each event does in each state, and which states can still lead to
 // a violation.
 
-import ./layout { Flags }
+import ./layout { Flags, Layout }
 import ./rules { Pattern, Rule }
 
 pub type State = u32
+
+// A parameter's position in its rule.
+pub type Side = Int where 0 <= it <= 1
 
 pub const start: State = 0
 
@@ -60,11 +63,23 @@ pub fn Machine.openers(self) -> Set<Pattern> {
   patterns
 }
 
-// Given a flag for each input, combines those of the inputs that this state reacts to.
-pub fn Machine.reacting(self, state: State, flags: [Flags]) -> Flags {
-  var combined: Flags = 0
+// Returns a flag for each input that can be skipped, and 0 for the others. Those are the events
+// about two objects, and the openers, since a new object has no flags.
+pub fn Machine.take_flags(self, edit layout: Layout) -> List<Flags> {
+  openers = @openers()
+  @inputs.map(input => {
+    if input.pattern.has_two_objects() or openers.has(input.pattern) { 0 } else { layout.flag() }
+  })
+}
+
+// For each state, combines the flags of this side's inputs that it reacts to.
+pub fn Machine.waking(self, side: Side, flags: [Flags]) -> List<Flags> {
+  var combined = List.filled(@state_count, Flags(0))
   for input, flag in flags {
-    if @reacts(state, input) { combined |= flag }
+    if not @inputs[input].pattern.is_only_about(side) { continue }
+    for state in 0..@state_count {
+      if @reacts(u32(state), input) { combined[state] |= flag }
+    }
   }
 
   combined

@@ -12,10 +12,6 @@ Object is Shown {
   fn text(self) -> Text { "0x{@address.hex(1)}#{@first_event}" }
 }
 
-// A living object's slot is a small number that no other living object has, so that whatever is
-// kept about it can be found in a list.
-pub data Resident { object: Object, slot: u32 }
-
 // The rules use the rest of each row, and leave it fit for a new object before they release it.
 pub type Objects { pub rows: Rows, by_address: Index }
 
@@ -66,6 +62,14 @@ pub inline fn Objects.flags(self, id: Id) -> Flags { @rows.get32(id, flags_field
 
 pub inline fn Objects.flip(edit self, id: Id, flags: Flags) {
   @rows.set32(id, flags_field, @flags(id) ^ flags)
+}
+
+pub inline fn Objects.raise(edit self, id: Id, flags: Flags) {
+  @rows.set32(id, flags_field, @flags(id) | flags)
+}
+
+pub inline fn Objects.lower(edit self, id: Id, flags: Flags) {
+  @rows.set32(id, flags_field, @flags(id) & ~flags)
 }
 
 fn Objects.find_or_add(edit self, address: u64, now: Size) -> Id {

@@ -1,89 +1,201 @@
-// The monitors that one rule keeps for pairs of objects. A pair is found from both of its roles by
-// a hash table, and from either one by a linked list that starts in that role.
+// Rows of monitors for pairs of objects. Each pair is on two circular lists, one for each of its
+// objects, which start in those objects' rows.
 //
-// A marker is a pair whose monitor was dropped. It's on separate lists, which no event walks.
+// A pair that's alone on one of its lists is found from there, as a winch's one owner is. Only the
+// others are in a hash table.
+//
+// A marker is a pair that's only kept to say that a monitor was dropped. Markers are at the back of
+// their lists, so an event can stop at the first one.
 
-import ./pool { Id, Pool }
-import ./roles { Role, Roles, Side }
-import ./trails { Monitor, fresh }
+import ./index { Index }
+import ./layout { Layout }
+import ./machine { Living, Side }
+import ./objects { Object, Objects }
+import ./rows { Field, Id, Rows, no_row }
+import ./trails { Monitor }
 
-// Each array has an item for each side.
-pub type Pair {
-  pub readonly roles: [Id<Role>; 2],
-  pub monitor: Monitor,
-  pub readonly is_marker: Bool = false,
-  pub readonly next: [Id<Pair>?; 2] = [none, none],
-  previous: [Id<Pair>?; 2] = [none, none],
+// A row has these three for each side, and then its monitors.
+const member_field: Field = 0
+const next_field: Field = 4
+const previous_field: Field = 8
+const side_width: Field = 12
+
+// A monitor's position in its row.
+pub type Column = Int where 0 <= it < 1 << 26
+
+pub type Pairs { rows: Rows, by_members: Index, head_fields: [Field; 2] }
+
+pub fn Pairs.new(columns: Column, edit layout: Layout) -> Pairs {
+  head_fields = [layout.field(4), layout.field(4)]
+  Pairs { rows: Rows(monitor_field(columns)), by_members: Index(), head_fields }
 }
 
-pub type Pairs { pool: Pool<Pair>, by_roles: Map<u64, Id<Pair>>, marker_count: Int = 0 }
+pub fn Pairs.count(self) -> Int { @rows.count }
 
-pub fn Pairs.new() -> Pairs { Pairs { pool: Pool.new(), by_roles: Map() } }
+pub inline fn Pairs.monitor(self, pair: Id, column: Column) -> Monitor {
+  @rows.get64(pair, monitor_field(column))
+}
 
-pub fn Pairs.count(self) -> Int { @pool.count() }
+pub inline fn Pairs.set_monitor(edit self, pair: Id, column: Column, monitor: Monitor) {
+  @rows.set64(pair, monitor_field(column), monitor)
+}
 
-pub fn Pairs.monitor_count(self) -> Int { @pool.count() - @marker_count }
+pub inline fn Pairs.members(self, pair: Id) -> [Id; 2] { members_in(@rows, pair) }
 
-pub inline fn Pairs.at(self, id: Id<Pair>) -> edit Pair { @pool.at(id) }
+// Returns `no_row` if the pair isn't stored.
+pub inline fn Pairs.find(self, objects: Objects, members: [Id; 2]) -> Id {
+  @find_from(objects, 1, members) else @find_from(objects, 0, members) else @look_up(members)
+}
 
-pub inline fn Pairs.find(self, members: [Id<Role>; 2]) -> Id<Pair>? { @by_roles.get(key(members)) }
+// Puts a pair at the front of its lists. Its monitors are fresh.
+pub inline fn Pairs.add(edit self, edit objects: Objects, members: [Id; 2]) -> Id {
+  pair = @rows.add()
+  for side in 0..2 {
+    @set(pair, side, member_field, members[side])
+    objects.hold(members[side])
+  }
 
-pub fn Pairs.add(
+  @link(edit objects, pair, members, is_first: true)
+  pair
+}
+
+// The pair's monitors have to be fresh again.
+pub inline fn Pairs.remove(edit self, edit objects: Objects, pair: Id) {
+  members = @members(pair)
+  @unlink(edit objects, pair, members)
+  @rows.remove(pair)
+  for id in members { objects.release(id) }
+}
+
+// Moves a pair to the front or the back of its lists.
+pub fn Pairs.move(edit self, edit objects: Objects, pair: Id, is_first: Bool) {
+  members = @members(pair)
+  @unlink(edit objects, pair, members)
+  @link(edit objects, pair, members, is_first)
+}
+
+// Goes through one list. The pair that it returned last may be removed, or moved to the back.
+pub type Walk { side: Side, next: Id, last: Id }
+
+pub inline fn Pairs.walk(self, objects: Objects, side: Side, id: Id) -> Walk {
+  head = @head(objects, side, id)
+  Walk { side, next: head, last: @get(head, side, previous_field) }
+}
+
+pub inline fn Pairs.next(self, edit walk: Walk) -> Id? {
+  pair = walk.next
+  if pair == no_row { return none }
+  walk.next = if pair == walk.last { no_row } else { @get(pair, walk.side, next_field) }
+  pair
+}
+
+pub inline fn Pairs.head(self, objects: Objects, side: Side, id: Id) -> Id {
+  objects.rows.get32(id, @head_fields[side])
+}
+
+pub inline fn living_among(objects: Objects, members: [Id; 2]) -> Living {
+  Living { first: objects.is_living(members[0]), second: objects.is_living(members[1]) }
+}
+
+pub fn names_of(objects: Objects, members: [Id; 2]) -> [Object?; 2] {
+  [objects.get(members[0]), objects.get(members[1])]
+}
+
+// Returns none if the start of this side's list doesn't settle the question.
+inline fn Pairs.find_from(self, objects: Objects, side: Side, members: [Id; 2]) -> Id? {
+  head = @head(objects, side, members[side])
+  if head == no_row or @get(head, 1 - side, member_field) == members[1 - side] { return head }
+  if @is_alone(head, side) { no_row } else { none }
+}
+
+inline fn Pairs.link(edit self, edit objects: Objects, pair: Id, members: [Id; 2], is_first: Bool) {
+  joined_first = @link_side(edit objects, pair, 0, members[0], is_first)
+  joined_second = @link_side(edit objects, pair, 1, members[1], is_first)
+  if joined_first and joined_second { @index(pair) }
+}
+
+inline fn Pairs.unlink(edit self, edit objects: Objects, pair: Id, members: [Id; 2]) {
+  left_first = @unlink_side(edit objects, pair, 0, members[0])
+  left_second = @unlink_side(edit objects, pair, 1, members[1])
+  if left_first and left_second { @unindex(pair) }
+}
+
+// Returns whether the list has other pairs.
+inline fn Pairs.link_side(
   edit self,
-  edit roles: Roles,
-  members: [Id<Role>; 2],
-  monitor: Monitor,
-) -> Id<Pair> {
-  id = @pool.add(Pair { roles: members, monitor })
-  @by_roles[key(members)] = id
-  for side in 0..2 { @link(edit roles, side, id) }
-  id
-}
-
-// The caller releases the pair's monitor.
-pub fn Pairs.make_marker(edit self, edit roles: Roles, id: Id<Pair>) {
-  for side in 0..2 { @unlink(edit roles, side, id) }
-  @at(id).monitor = fresh
-  @at(id).is_marker = true
-  @marker_count += 1
-  for side in 0..2 { @link(edit roles, side, id) }
-}
-
-// The caller releases the pair's monitor.
-pub fn Pairs.remove(edit self, edit roles: Roles, id: Id<Pair>) {
-  for side in 0..2 { @unlink(edit roles, side, id) }
-  @marker_count -= Int(@at(id).is_marker)
-  _ = @by_roles.swap_remove(key(@at(id).roles))
-  @pool.remove(id)
-}
-
-inline fn Pairs.link(edit self, edit roles: Roles, side: Side, id: Id<Pair>) {
-  next = replace_first(edit roles, side, @at(id), id)
-  @at(id).next[side] = next
-  @at(id).previous[side] = none
-  if next is some(after) { @at(after).previous[side] = id }
-}
-
-inline fn Pairs.unlink(edit self, edit roles: Roles, side: Side, id: Id<Pair>) {
-  next = @at(id).next[side]
-  previous = @at(id).previous[side]
-  if next is some(after) { @at(after).previous[side] = previous }
-  match previous {
-    some(before) => @at(before).next[side] = next
-    none => _ = replace_first(edit roles, side, @at(id), next)
+  edit objects: Objects,
+  pair: Id,
+  side: Side,
+  id: Id,
+  is_first: Bool,
+) -> Bool {
+  head = @head(objects, side, id)
+  if is_first or head == no_row { objects.rows.set32(id, @head_fields[side], pair) }
+  if head == no_row {
+    @join(side, pair, pair)
+    return false
   }
+
+  last = @get(head, side, previous_field)
+  @join(side, last, pair)
+  @join(side, pair, head)
+  if last == head and not @is_alone(head, 1 - side) { @index(head) }
+  true
 }
 
-// Changes the start of the list that this pair belongs on, and returns what was there.
-inline fn replace_first(edit roles: Roles, side: Side, pair: Pair, first: Id<Pair>?) -> Id<Pair>? {
-  edit role = roles.at(pair.roles[side])
-  if pair.is_marker {
-    replace(edit role.first_marker, first)
-  } else {
-    replace(edit role.first_pair, first)
+// Returns whether the list has other pairs.
+inline fn Pairs.unlink_side(
+  edit self,
+  edit objects: Objects,
+  pair: Id,
+  side: Side,
+  id: Id,
+) -> Bool {
+  next = @get(pair, side, next_field)
+  if next == pair {
+    objects.rows.set32(id, @head_fields[side], no_row)
+    return false
   }
+
+  previous = @get(pair, side, previous_field)
+  @join(side, previous, next)
+  head = @head(objects, side, id)
+  objects.rows.set32(id, @head_fields[side], if head == pair { next } else { head })
+  if previous == next and not @is_alone(next, 1 - side) { @unindex(next) }
+  true
 }
 
-inline fn key(members: [Id<Role>; 2]) -> u64 {
-  (u64(members[0].number()) << 32) | u64(members[1].number())
+inline fn Pairs.join(edit self, side: Side, before: Id, after: Id) {
+  @set(before, side, next_field, after)
+  @set(after, side, previous_field, before)
 }
+
+inline fn Pairs.is_alone(self, pair: Id, side: Side) -> Bool {
+  @get(pair, side, next_field) == pair
+}
+
+fn Pairs.look_up(self, members: [Id; 2]) -> Id {
+  @by_members.find(key(members), pair => key(@members(pair)))
+}
+
+fn Pairs.index(edit self, pair: Id) {
+  @by_members.add(key(members_in(@rows, pair)), pair, other => key(members_in(@rows, other)))
+}
+
+fn Pairs.unindex(edit self, pair: Id) { @by_members.remove(key(members_in(@rows, pair)), pair) }
+
+inline fn Pairs.get(self, pair: Id, side: Side, field: Field) -> Id {
+  @rows.get32(pair, side * side_width + field)
+}
+
+inline fn Pairs.set(edit self, pair: Id, side: Side, field: Field, id: Id) {
+  @rows.set32(pair, side * side_width + field, id)
+}
+
+inline fn members_in(rows: Rows, pair: Id) -> [Id; 2] {
+  [rows.get32(pair, member_field), rows.get32(pair, side_width + member_field)]
+}
+
+inline fn monitor_field(column: Column) -> Field { 2 * side_width + 8 * column }
+
+inline fn key(members: [Id; 2]) -> u64 { (u64(members[0]) << 32) | u64(members[1]) }

@@ -1,106 +1,95 @@
-// What one rule knows about each object, in each of the rule's parameters.
+// A role is an object in one parameter of a rule about pairs. Its monitor gets the events about
+// that object alone.
+//
+// A role is idle while its monitor is fresh, and spent once that has been dropped, which is for
+// good. In between it's active, and only then does it take a row.
 
-import ./machine { State, start }
-import ./objects { Object, Resident }
-import ./pairs { Pair }
-import ./pool { Id, Pool }
-import ./trails { Monitor, fresh }
+import ./layout { Layout }
+import ./machine { Machine, Side, State, start }
+import ./objects { Objects }
+import ./rows { Field, Id, Rows, no_row }
+import ./trails { Monitor, dropped, fresh, is_active }
 
-// A parameter's position in its rule.
-pub type Side = Int where 0 <= it <= 1
+const object_field: Field = 0
 
-// A role is idle while its monitor is in the rule's first state, active while it's in another one,
-// and spent once it has been dropped. A spent role stays spent.
-pub type Status = idle | active | spent
+// Where the role is in the list for its state.
+const rank_field: Field = 4
+const monitor_field: Field = 8
+const role_width: Field = 16
 
-// An object in one parameter of one rule. Its monitor gets the events about that object alone.
-pub type Role {
-  pub readonly object: Object,
-  pub readonly monitor: Monitor = fresh,
-  pub readonly state: State = start,
-  pub readonly status: Status = :idle,
-  pub readonly is_freed: Bool = false,
-  pub first_pair: Id<Pair>? = none,
-  pub first_marker: Id<Pair>? = none,
-  // Where an active role is in the list for its state.
-  rank: u32 = 0,
-}
+// All the spent roles of living objects share this row.
+const spent_row: Id = 1
 
 pub type Roles {
-  pool: Pool<Role>,
-  by_slot: [List<Id<Role>?>; 2],
-  // For each side, the active roles in each state.
-  pub readonly by_state: [List<List<Id<Role>>>; 2],
-  pub readonly active_count: [Int; 2] = [0, 0],
+  pub readonly active_count: Int = 0,
+  rows: Rows,
+  // Where an object's row names its role. There's no need for that if the role is always idle.
+  role_field: Field?,
+  // The active roles in each state. Only the last row of a list is removed, so it has no gaps.
+  by_state: List<Rows>,
 }
 
-pub fn Roles.new(state_count: Size) -> Roles {
-  by_state = List.filled(state_count, List<Id<Role>>())
-  Roles { pool: Pool.new(), by_slot: [[], []], by_state: [by_state, by_state] }
+pub fn Roles.new(machine: Machine, side: Side, edit layout: Layout) -> Roles {
+  var rows = Rows(role_width)
+  rows.set64(rows.add(), monitor_field, dropped)
+  can_start = machine.openers().any(pattern => pattern.is_only_about(side))
+  role_field: Field? = if can_start { layout.field(4) } else { none }
+  Roles { rows, role_field, by_state: List.filled(machine.state_count, Rows(4)) }
 }
 
-pub fn Roles.count(self) -> Int { @pool.count() }
-
-pub inline fn Roles.at(self, id: Id<Role>) -> edit Role { @pool.at(id) }
-
-pub inline fn Roles.find(self, side: Side, resident: Resident) -> Id<Role>? {
-  try @by_slot[side].get(resident.slot)
+// An idle role has no more to say once it's freed, since it matches whatever its partner does.
+pub inline fn Roles.monitor(self, objects: Objects, id: Id) -> Monitor {
+  role = @role_of(objects, id)
+  if role != no_row { return @rows.get64(role, monitor_field) }
+  if objects.is_living(id) { fresh } else { dropped }
 }
 
-pub fn Roles.add(edit self, side: Side, resident: Resident) -> Id<Role> {
-  id = @pool.add(Role { object: resident.object })
-  @by_slot[side].grow_to(Int(resident.slot) + 1, none)
-  @by_slot[side][resident.slot] = id
-  id
+// Whether a role is active or was spent while its object lived.
+pub inline fn Roles.has_started(self, objects: Objects, id: Id) -> Bool {
+  @role_of(objects, id) != no_row
 }
 
-// Takes a freed object's role out of reach of events, since its slot will go to a new object.
-pub inline fn Roles.evict(edit self, side: Side, resident: Resident) -> Id<Role>? {
-  id = try @find(side, resident)
-  @by_slot[side][resident.slot] = none
-  @at(id).is_freed = true
-  id
+pub inline fn Roles.count_in(self, state: State) -> Int { @by_state[state].count }
+
+// Returns the object of one of a state's active roles. Ranks count from 1.
+pub inline fn Roles.object_in(self, state: State, rank: Id) -> Id {
+  @rows.get32(@by_state[state].get32(rank, 0), object_field)
 }
 
-pub inline fn Roles.set_monitor(
-  edit self,
-  side: Side,
-  id: Id<Role>,
-  monitor: Monitor,
-  state: State,
-) {
-  if @at(id).status is :active { @unlist(side, id) }
-  @at(id).monitor = monitor
-  @at(id).state = state
-  @at(id).status = if state == start { :idle } else { :active }
-  if @at(id).status is :active { @list(side, id) }
+// Gives an idle role a monitor, which is in this state unless it was dropped.
+pub inline fn Roles.put(edit self, edit objects: Objects, id: Id, monitor: Monitor, state: State) {
+  if monitor == fresh { return }
+
+  var role = spent_row
+  if is_active(monitor) {
+    role = @rows.add()
+    @rows.set32(role, object_field, id)
+    @rows.set64(role, monitor_field, monitor)
+    @rank(state, @by_state[state].add(), role)
+    @active_count += 1
+  }
+
+  objects.rows.set32(id, @role_field else panic("a role that moves has a field"), role)
 }
 
-// Returns the role's monitor, for the caller to release.
-pub inline fn Roles.spend(edit self, side: Side, id: Id<Role>) -> Monitor {
-  if @at(id).status is :active { @unlist(side, id) }
-  @at(id).status = :spent
-  replace(edit @at(id).monitor, fresh)
+// Makes a role idle. If it's active, it has to be in this state.
+pub inline fn Roles.clear(edit self, edit objects: Objects, id: Id, state: State) {
+  role = @role_of(objects, id)
+  objects.rows.set32(id, @role_field else return, no_row)
+  if role == no_row or role == spent_row { return }
+
+  last = u32(@count_in(state))
+  @rank(state, @rows.get32(role, rank_field), @by_state[state].get32(last, 0))
+  @by_state[state].remove(last)
+  @rows.remove(role)
+  @active_count -= 1
 }
 
-// A freed object's role has to stay while it or one of its pairs can still fail.
-pub inline fn Roles.remove_if_unused(edit self, id: Id<Role>) {
-  role = @at(id)
-  if role.is_freed and role.status is :spent and role.first_pair is none { @pool.remove(id) }
+inline fn Roles.role_of(self, objects: Objects, id: Id) -> Id {
+  objects.rows.get32(id, @role_field else return no_row)
 }
 
-inline fn Roles.list(edit self, side: Side, id: Id<Role>) {
-  edit role = @pool.at(id)
-  edit peers = @by_state[side][role.state]
-  role.rank = u32(peers.size)
-  peers.push(id)
-  @active_count[side] += 1
-}
-
-inline fn Roles.unlist(edit self, side: Side, id: Id<Role>) {
-  rank = @at(id).rank
-  edit peers = @by_state[side][@pool.at(id).state]
-  _ = peers.swap_remove(rank)
-  if peers.get(rank) is some(moved) { @pool.at(moved).rank = rank }
-  @active_count[side] -= 1
+inline fn Roles.rank(edit self, state: State, rank: Id, role: Id) {
+  @by_state[state].set32(rank, 0, role)
+  @rows.set32(role, rank_field, rank)
 }

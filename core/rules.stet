@@ -22,6 +22,11 @@ pub data Pattern { event: Text, arguments: List<Argument> }
 
 pub fn Pattern.has_two_objects(self) -> Bool { @arguments.size == 2 }
 
+// Whether the event names just the parameter at this position.
+pub fn Pattern.is_only_about(self, position: Int) -> Bool {
+  not @has_two_objects() and Int(@is_reversed()) == position
+}
+
 // Whether the event's first object is anything but the rule's first parameter.
 pub fn Pattern.is_reversed(self) -> Bool { @arguments[0] != :first }
 

@@ -23,14 +23,8 @@ type Listener { triggers: Flags, is_about_second: Bool, effects: List<Effect> }
 type Effect { to: State, is_violation: Bool, can_fail: Bool, flips: Flags }
 
 pub fn Solo.new(take machine: Machine, rule: Size, edit layout: Layout) -> Solo {
-  openers = machine.openers()
-
-  // A new object has no flags, so an input that the first state reacts to can't wait for one.
-  flags = machine.inputs.map(input => {
-    if input.pattern.has_two_objects() or openers.has(input.pattern) { 0 } else { layout.flag() }
-  })
-
-  waking = List.filled_by(machine.state_count, state => machine.reacting(u32(state), flags))
+  flags = machine.take_flags(edit layout)
+  waking = machine.waking(0, flags)
   listeners = List.filled_by(machine.inputs.size, input => {
     effects = List.filled_by(machine.state_count, state => {
       move = machine.move(u32(state), input)
@@ -43,7 +37,7 @@ pub fn Solo.new(take machine: Machine, rule: Size, edit layout: Layout) -> Solo 
     Listener { triggers: trigger(flags[input]), is_about_second, effects }
   })
 
-  starts_with_two = openers.any(pattern => pattern.has_two_objects())
+  starts_with_two = machine.openers().any(pattern => pattern.has_two_objects())
   monitor_field = layout.field(8)
   ignored_field: Field? = if starts_with_two { layout.field(4) } else { none }
   Solo { machine, rule, monitor_field, ignored_field, listeners }

@@ -1,5 +1,6 @@
 // What the monitors of all the rules share.
 
+import ./layout { Flags }
 import ./objects { Objects }
 import ./rows { Field }
 import ./trails { Trails }
@@ -9,6 +10,8 @@ pub data Store {
   objects: Objects,
   trails: Trails,
   reports: Reports,
+  // Flags that count as set on every object.
+  alerts: Flags = 0,
   // A monitor that's the same as having none isn't counted.
   monitor_count: Int = 0,
   // How many times an event or a free has looked at a monitor.

@@ -1,176 +1,191 @@
-// Runs the monitors of one rule.
+// Runs the monitors of one rule about pairs.
 //
-// A rule about pairs holds for every two objects, but most pairs never need a monitor of their own.
-// Until an event names both, and while one of the two roles is idle, the pair's monitor would be a
-// copy of the other role's, so that one stands in for it. A pair is stored when that stops being
-// true: when an event names both objects, or when the idle one has an event that moves either its
-// own monitor or the pair's. So every pair of two active roles is stored, until
-// it's dropped.
+// Such a rule holds for every two objects, but most pairs never need a monitor of their own. Until
+// an event names both, and while one of the two roles is idle, the pair's monitor would be a copy
+// of the other role's, so that one stands in for it. A pair is stored when that stops being true:
+// when an event names both objects, or when the idle one has an event that moves either its own
+// monitor or the pair's. So every pair of two active roles is stored, until it's dropped.
 
 part dropping
 
-import ./machine { Living, Machine, State, start }
-import ./objects { Object, Resident }
-import ./pairs { Pair, Pairs }
-import ./pool { Id }
-import ./roles { Role, Roles, Side }
-import ./trails { Monitor, Step, Trails }
-import ./violations { Reports }
+import ./layout { Flags, Layout, trigger }
+import ./machine { Living, Machine, Side, State, start }
+import ./pairs { Pairs, living_among, names_of }
+import ./roles { Roles }
+import ./rows { Id, no_row }
+import ./store { Store }
+import ./trails { Monitor, Step, dropped, fresh, is_active }
 
 pub type Tracker {
   machine: Machine,
+  // The rule's position in the text.
   rule: Size,
-  // How many times an event or a free has looked at a monitor.
-  pub readonly visits: Int = 0,
-  roles: Roles,
+  // The flag for each input, which is set on an object if its role or a pair of its may react.
+  flags: List<Flags>,
+  // For each side and state, the flags of that side's inputs that the state reacts to.
+  waking: [List<Flags>; 2],
+  // The alerts that each side's active roles have set, since they stand in for pairs with anyone.
+  alerts: [Flags; 2] = [0, 0],
+  roles: [Roles; 2],
   pairs: Pairs,
-  trails: Trails,
 }
 
-pub fn Tracker.new(take machine: Machine, rule: Size) -> Tracker {
-  Tracker { roles: Roles(machine.state_count), machine, rule, pairs: Pairs(), trails: Trails() }
+pub fn Tracker.new(take machine: Machine, rule: Size, edit layout: Layout) -> Tracker {
+  flags = machine.take_flags(edit layout)
+  waking = [machine.waking(0, flags), machine.waking(1, flags)]
+  roles = [Roles(machine, 0, edit layout), Roles(machine, 1, edit layout)]
+  Tracker { machine, rule, flags, waking, roles, pairs: Pairs(1, edit layout) }
 }
 
-// An idle role's monitor isn't counted, since it has nothing to remember.
-pub fn Tracker.monitor_count(self) -> Int { @roles.active_count.sum() + @pairs.monitor_count() }
+// An event can skip this rule if its first object has none of these flags, and none is an alert.
+pub fn Tracker.triggers(self, input: Int) -> Flags { trigger(@flags[input]) }
 
-pub fn Tracker.record_count(self) -> Int { @roles.count() + @pairs.count() + @trails.link_count() }
-
-// Handles an event that matches one of the machine's inputs.
-pub fn Tracker.observe(
-  edit self,
-  number: Int,
-  input: u32,
-  objects: [Resident],
-  edit found: Reports,
-) {
-  step = Step { number, input }
-  match @machine.inputs[input].pattern.arguments {
-    [:first] => @observe_one(0, objects[0], step, edit found)
-    [:second] => @observe_one(1, objects[0], step, edit found)
-    [:first, :second] => @observe_both([objects[0], objects[1]], step, edit found)
-    [:second, :first] => @observe_both([objects[1], objects[0]], step, edit found)
-    else => panic("the parser accepts no other pattern")
-  }
+pub fn Tracker.record_count(self) -> Int {
+  @roles.sum(roles => roles.active_count) + @pairs.count()
 }
 
-pub fn Tracker.free(edit self, resident: Resident) {
-  for side in 0..2 {
-    if @roles.evict(side, resident) is some(id) { @free_role(side, id) }
+// `other` is `no_row` if the event names one object.
+pub fn Tracker.observe(edit self, edit store: Store, step: Step, one: Id, other: Id) {
+  side: Side = Int(@machine.inputs[step.input].pattern.is_reversed())
+  if other == no_row {
+    @observe_one(edit store, side, one, step)
+  } else {
+    @observe_both(edit store, in_order(side, one, other), step)
   }
 }
 
 // Advances an object's own monitor, and those of all its pairs.
-fn Tracker.observe_one(edit self, side: Side, resident: Resident, step: Step, edit found: Reports) {
-  known = @roles.find(side, resident)
-  has_partners = @roles.active_count[1 - side] > 0
-  if known is none and not has_partners and not @machine.reacts(start, step.input) { return }
-
-  id = known else @roles.add(side, resident)
-  if has_partners and @roles.at(id).status is :idle { @store_pairs_of(side, id, step.input) }
-
-  // This is the object's own monitor as it was before the event, if the event offends it.
-  var offended: Monitor? = none, has_moved = false
-  if @roles.at(id).status is not :spent {
-    @visits += 1
-    own = @roles.at(id).monitor
-    move = @machine.move(@trails.state(own), step.input)
-    if move.is_violation {
-      @report(edit found, in_order(side, resident.object, none), own, step)
-      offended = @trails.share(own)
-    }
-
-    has_moved = move.to != @trails.state(own)
-    if has_moved { @move_role(side, id, move.to, step) }
+inline fn Tracker.observe_one(edit self, edit store: Store, side: Side, id: Id, step: Step) {
+  own = store.trails.share(@roles[side].monitor(store.objects, id))
+  if own == fresh and @roles[1 - side].active_count > 0 {
+    @store_pairs_of(edit store, side, id, step.input)
   }
 
-  var next = @roles.at(id).first_pair
-  while next is some(pair) {
-    next = @pairs.at(pair).next[side]
-    @visits += 1
+  // Each monitor that would still react to this input sets the flag again.
+  store.objects.lower(id, @flags[step.input])
+
+  var is_offended = false, has_moved = false
+  if own != dropped {
+    store.visits += 1
+    state = store.trails.state(own)
+    move = @machine.move(state, step.input)
+    (is_offended, has_moved) = (move.is_violation, move.to != state)
+    if is_offended { @report(edit store, in_order(side, id, no_row), own, step) }
+    if has_moved { @move_role(edit store, side, id, own, move.to, step) }
+    store.objects.raise(id, @waking[side][move.to])
+  }
+
+  var walk = @pairs.walk(store.objects, side, id)
+  while @pairs.next(edit walk) is some(pair) {
+    monitor = @pairs.monitor(pair, 0)
+    if monitor == dropped { break }
+    store.visits += 1
 
     // If neither monitor reacts, this pair's fate is unchanged, and its partner needn't be fetched.
-    if not has_moved and not @machine.reacts(@trails.state(@pairs.at(pair).monitor), step.input) {
-      continue
-    }
+    if not has_moved and not @machine.reacts(store.trails.state(monitor), step.input) { continue }
 
     // The object's own violation covers each pair that got there by the same events.
-    is_covered = offended is some(own) and @trails.agree(@pairs.at(pair).monitor, own)
-    @advance_pair(pair, step, is_covered, edit found)
-    @settle_pair_of(side, pair)
+    @advance_pair(
+      edit store,
+      pair,
+      step,
+      is_covered: is_offended and store.trails.agree(monitor, own),
+    )
   }
 
-  if offended is some(own) { @trails.release(own) }
+  store.trails.release(own)
 }
 
-inline fn Tracker.move_role(edit self, side: Side, id: Id<Role>, to: State, step: Step) {
-  @roles.set_monitor(side, id, @trails.advance(@roles.at(id).monitor, to, step), to)
-  @settle_role(side, id)
+inline fn Tracker.move_role(
+  edit self,
+  edit store: Store,
+  side: Side,
+  id: Id,
+  own: Monitor,
+  to: State,
+  step: Step,
+) {
+  @clear_role(edit store, side, id, own)
+  if not @machine.can_fail(to, Living { first: true, second: true }) {
+    store.trails.release(own)
+    @roles[side].put(edit store.objects, id, dropped, to)
+    @sweep_markers(edit store, side, id)
+    return
+  }
+
+  @roles[side].put(edit store.objects, id, store.trails.advance(own, to, step), to)
+  if to != start {
+    store.monitor_count += 1
+    @alerts[side] |= @waking[1 - side][to]
+    store.alerts |= @alerts[side]
+  }
+}
+
+// Makes a role idle. The caller releases its monitor.
+inline fn Tracker.clear_role(edit self, edit store: Store, side: Side, id: Id, own: Monitor) {
+  @roles[side].clear(edit store.objects, id, store.trails.state(own))
+  store.monitor_count -= Int(is_active(own))
+  if @roles[side].active_count == 0 { store.alerts &= ~replace(edit @alerts[side], 0) }
 }
 
 // Advances the one pair that an event about two objects concerns.
-fn Tracker.observe_both(edit self, residents: [Resident; 2], step: Step, edit found: Reports) {
-  members = [@role_of(0, residents[0]), @role_of(1, residents[1])]
-  pair = @pairs.find(members) else {
-    monitor = @stand_in(members) else return
-    if not @machine.reacts(@trails.state(monitor), step.input) { return }
-    @store_pair(members, monitor)
+fn Tracker.observe_both(edit self, edit store: Store, members: [Id; 2], step: Step) {
+  var pair = @pairs.find(store.objects, members)
+  if pair == no_row {
+    // A pair that isn't stored has no monitor if it was dropped along with one of its roles.
+    [first, second] = @own_monitors(store, members)
+    if first == dropped or second == dropped { return }
+    stand_in = if first == fresh { second } else { first }
+    if not @machine.reacts(store.trails.state(stand_in), step.input) { return }
+    pair = @store_pair(edit store, members, stand_in)
   }
 
-  if @pairs.at(pair).is_marker { return }
-  @visits += 1
-  @advance_pair(pair, step, false, edit found)
-  @settle_pair(pair)
+  if @pairs.monitor(pair, 0) == dropped { return }
+  store.visits += 1
+  @advance_pair(edit store, pair, step, is_covered: false)
 }
 
-// The monitor of a pair that isn't stored. It has none if it was dropped along with one of its
-// roles.
-inline fn Tracker.stand_in(self, members: [Id<Role>; 2]) -> Monitor? {
-  first = @roles.at(members[0])
-  second = @roles.at(members[1])
-  if first.status is :spent or second.status is :spent { return none }
-  if first.status is :idle { second.monitor } else { first.monitor }
-}
-
-inline fn Tracker.role_of(edit self, side: Side, resident: Resident) -> Id<Role> {
-  @roles.find(side, resident) else @roles.add(side, resident)
+inline fn Tracker.own_monitors(self, store: Store, members: [Id; 2]) -> [Monitor; 2] {
+  [@roles[0].monitor(store.objects, members[0]), @roles[1].monitor(store.objects, members[1])]
 }
 
 // Stores each pair of an idle role that its partner's monitor can't stand in for after this input.
-fn Tracker.store_pairs_of(edit self, side: Side, id: Id<Role>, input: u32) {
+fn Tracker.store_pairs_of(edit self, edit store: Store, side: Side, id: Id, input: u32) {
   becomes_active = @machine.move(start, input).to != start
-  for state in 0..@machine.state_count {
-    if not becomes_active and not @machine.reacts(u32(state), input) { continue }
+  for state in start..u32(@machine.state_count) {
+    if not becomes_active and not @machine.reacts(state, input) { continue }
 
-    for rank in 0..@roles.by_state[1 - side][state].size {
-      partner = @roles.by_state[1 - side][state][rank]
+    for rank in 1..=@roles[1 - side].count_in(state) {
+      partner = @roles[1 - side].object_in(state, u32(rank))
       members = in_order(side, id, partner)
-      if @roles.at(partner).object != @roles.at(id).object and @pairs.find(members) is none {
-        _ = @store_pair(members, @roles.at(partner).monitor)
+      if partner != id and @pairs.find(store.objects, members) == no_row {
+        _ = @store_pair(edit store, members, @roles[1 - side].monitor(store.objects, partner))
       }
     }
   }
 }
 
-inline fn Tracker.store_pair(edit self, members: [Id<Role>; 2], monitor: Monitor) -> Id<Pair> {
-  @pairs.add(edit @roles, members, @trails.share(monitor))
+inline fn Tracker.store_pair(
+  edit self,
+  edit store: Store,
+  members: [Id; 2],
+  monitor: Monitor,
+) -> Id {
+  pair = @pairs.add(edit store.objects, members)
+  @pairs.set_monitor(pair, 0, store.trails.share(monitor))
+  store.monitor_count += 1
+  pair
 }
 
-inline fn Tracker.advance_pair(
-  edit self,
-  id: Id<Pair>,
-  step: Step,
-  is_covered: Bool,
-  edit found: Reports,
-) {
-  move = @machine.move(@trails.state(@pairs.at(id).monitor), step.input)
-  if move.is_violation and not is_covered {
-    [first, second] = @pairs.at(id).roles
-    bound: [Object?; 2] = [@roles.at(first).object, @roles.at(second).object]
-    @report(edit found, bound, @pairs.at(id).monitor, step)
-  }
+fn Tracker.advance_pair(edit self, edit store: Store, pair: Id, step: Step, is_covered: Bool) {
+  members = @pairs.members(pair)
+  monitor = @pairs.monitor(pair, 0)
+  move = @machine.move(store.trails.state(monitor), step.input)
+  if move.is_violation and not is_covered { @report(edit store, members, monitor, step) }
 
-  @pairs.at(id).monitor = @trails.advance(@pairs.at(id).monitor, move.to, step)
+  @pairs.set_monitor(pair, 0, store.trails.advance(monitor, move.to, step))
+  for side in 0..2 { store.objects.raise(members[side], @waking[side][move.to]) }
+  @settle_pair(edit store, pair)
 }
 
 // Puts `own` on its side, and `other` on the other one.
@@ -179,6 +194,7 @@ inline fn in_order<T: Plain>(side: Side, own: T, other: T) -> [T; 2] {
 }
 
 // Reports a monitor that's about to take an offending step.
-fn Tracker.report(self, edit found: Reports, bound: [Object?; 2], monitor: Monitor, last: Step) {
-  found.add(@machine, @rule, bound, @trails.steps(monitor) + [last])
+fn Tracker.report(self, edit store: Store, members: [Id; 2], monitor: Monitor, last: Step) {
+  steps = store.trails.steps(monitor) + [last]
+  store.reports.add(@machine, @rule, names_of(store.objects, members), steps)
 }

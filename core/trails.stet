@@ -87,7 +87,7 @@ pub inline fn Trails.release(edit self, monitor: Monitor) {
 }
 
 // Whether the same events led two monitors to the same state.
-pub fn Trails.agree(self, one: Monitor, other: Monitor) -> Bool {
+pub inline fn Trails.agree(self, one: Monitor, other: Monitor) -> Bool {
   var ours = one, theirs = other
   while ours != theirs {
     if not is_linked(ours) or not is_linked(theirs) { return false }

@@ -51,8 +51,9 @@ test "the violations are the model's, each reported once and in order" (seed: u6
 
 test "rules that come after the flags have run out are checked all the same" (seed: u64) {
   for case in trials(seed).first_items(5) {
-    others =
-      List.filled_by(25 + Int(seed % 8), n => "rule other{n}(x)\ns: e{n}(x) -> fail\n").join("")
+    others = List
+      .filled_by(25 + Int(seed % 8), n => "rule other{n}(x)\ns: go(x) -> t\nt: e{n}(x) -> fail\n")
+      .join("")
     expect reports_of(others + case.rules_text(), case.actions)
       == reports_of(case.rules_text(), case.actions)
   }
@@ -118,9 +119,9 @@ test "only the monitors that can still fail are kept, and nothing leaks" (seed: 
     expect checker.usage().monitors == case.rules.sum(rule => model.monitors_needed(rule, history))
 
     // No pair is left once every object is freed. An object's own monitor may be, if it's a danger
-    // to later objects, and then it has one record for each event on its trail.
+    // to later objects.
     for (address, _) in history.living { checker.free(address) }
     ended = History { ..history, living: [] }
-    expect checker.usage().records == case.rules.sum(rule => model.records_left(rule, ended))
+    expect checker.usage().records == model.records_left(case.rules, ended)
   }
 }

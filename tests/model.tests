@@ -117,11 +117,20 @@ pub fn monitors_needed(rule: Rule, history: History) -> Int {
   })
 }
 
-pub fn records_left(rule: Rule, history: History) -> Int {
-  choices(rule, history).sum(choice => {
-    now = outcome(rule, choice, history)
-    if now.state != 0 and can_fail(rule, choice, now.state, history) { now.trail.size } else { 0 }
-  })
+// Counts a record for each event on a trail that's kept, and one for each object that has such
+// trails.
+pub fn records_left(rules: [Rule], history: History) -> Int {
+  var events = 0, things = Set<Thing>()
+  for rule in rules {
+    for choice in choices(rule, history) {
+      now = outcome(rule, choice, history)
+      if now.state == 0 or not can_fail(rule, choice, now.state, history) { continue }
+      events += now.trail.size
+      things.extend(choice.filter_map(thing => thing))
+    }
+  }
+
+  events + things.size
 }
 
 // Searches for a violation, by the transitions that name no object that's been freed.
