@@ -1,6 +1,7 @@
 // Takes each event to the rules that it concerns.
 
-import ./layout { Flags, Layout, living }
+import ./family { Family, Sibling, can_join_family }
+import ./layout { Flags, Layout }
 import ./machine { Machine }
 import ./rows { Id, no_row }
 import ./rules { Pattern, Rule }
@@ -15,55 +16,67 @@ pub type Route {
   pub readonly has_two_objects: Bool,
   // The event concerns no monitor unless its first object has one of these flags.
   triggers: Flags = 0,
-  solos: List<Listener> = [],
-  trackers: List<Listener> = [],
+  solos: List<Stop> = [],
+  families: List<Stop> = [],
+  trackers: List<Stop> = [],
 }
 
 // `position` is in the engine's list of that kind.
-type Listener { position: Size, input: u32, triggers: Flags }
+type Stop { position: Size, input: u32, triggers: Flags }
 
 pub type Engine {
   pub store: Store,
   pub readonly routes: List<Route>,
   solos: List<Solo>,
+  families: List<Family>,
   trackers: List<Tracker>,
 }
 
 pub fn Engine.new(rules: [Rule]) -> Engine {
-  var layout = Layout(), solos = List<Solo>(), trackers = List<Tracker>()
-  var routes = Map<Text, Route>()
-  for position, rule in rules {
-    machine = Machine(rule)
-    if rule.parameters.size == 1 {
-      solo = Solo(machine, position, edit layout)
+  var layout = Layout(), routes = Map<Text, Route>()
+  var solos = List<Solo>()
+  var trackers = List<Tracker>()
+  var groups = List<(Set<Pattern>, List<Sibling>)>()
+  for rule, machine in rules.map(parsed => Machine(parsed)) {
+    if can_join_family(machine) {
+      openers = machine.openers()
+      group = groups.find_where(((patterns, _)) => patterns == openers) else groups.size
+      if group == groups.size { groups.push((openers, [])) }
+      groups[group].1.push(Sibling { machine, rule })
+    } else if machine.parameters.size == 1 {
+      solo = Solo(machine, rule, edit layout)
       for at, input in machine.inputs {
-        listener = Listener { position: solos.size, input: u32(at), triggers: solo.triggers(at) }
-        route_for(edit routes, input.pattern, listener).solos.push(listener)
+        stop = Stop { position: solos.size, input: u32(at), triggers: solo.triggers(at) }
+        route_for(edit routes, input.pattern, stop).solos.push(stop)
       }
 
       solos.push(solo)
     } else {
-      tracker = Tracker(machine, position, edit layout)
+      tracker = Tracker(machine, rule, edit layout)
       for at, input in machine.inputs {
-        listener = Listener {
-          position: trackers.size,
-          input: u32(at),
-          triggers: tracker.triggers(at),
-        }
-
-        route_for(edit routes, input.pattern, listener).trackers.push(listener)
+        stop = Stop { position: trackers.size, input: u32(at), triggers: tracker.triggers(at) }
+        route_for(edit routes, input.pattern, stop).trackers.push(stop)
       }
 
       trackers.push(tracker)
     }
   }
 
-  Engine { store: Store(layout.width), routes: routes.values(), solos, trackers }
+  families = groups.map(((_, siblings)) => Family(siblings, edit layout))
+  for position, family in families {
+    for at, listener in family.listeners {
+      stop = Stop { position, input: u32(at), triggers: listener.triggers() }
+      route_for(edit routes, listener.pattern, stop).families.push(stop)
+    }
+  }
+
+  Engine { store: Store(layout.width), routes: routes.values(), solos, families, trackers }
 }
 
 pub fn Engine.record_count(self) -> Int {
   @store.objects.rows.count
     + @store.trails.link_count()
+    + @families.sum(family => family.pairs.count())
     + @trackers.sum(tracker => tracker.record_count())
 }
 
@@ -72,30 +85,36 @@ pub inline fn Engine.observe(edit self, route: Size, number: Size, one: Id, othe
   flags = @store.objects.flags(one) | @store.alerts
   if flags & @routes[route].triggers == 0 { return }
 
-  for listener in @routes[route].solos {
-    if flags & listener.triggers == 0 { continue }
-    @solos[listener.position].observe(edit @store, number, listener.input, one, other)
+  for stop in @routes[route].solos {
+    if flags & stop.triggers == 0 { continue }
+    @solos[stop.position].observe(edit @store, number, stop.input, one, other)
   }
 
-  for listener in @routes[route].trackers {
-    if flags & listener.triggers == 0 { continue }
-    step = Step { number, input: listener.input }
-    @trackers[listener.position].observe(edit @store, step, one, other)
+  for stop in @routes[route].families {
+    if flags & stop.triggers == 0 { continue }
+    @families[stop.position].observe(edit @store, number, stop.input, one, other)
+  }
+
+  for stop in @routes[route].trackers {
+    if flags & stop.triggers == 0 { continue }
+    step = Step { number, input: stop.input }
+    @trackers[stop.position].observe(edit @store, step, one, other)
   }
 }
 
 pub fn Engine.free(edit self, id: Id) {
   @store.objects.forget(id)
   for solo in @solos { solo.clear(edit @store, id) }
+  for edit family in @families { family.free(edit @store, id) }
   for edit tracker in @trackers { tracker.free(edit @store, id) }
   @store.objects.release(id)
 }
 
-// Returns the route that a listener belongs on, which from now on has its triggers too.
-fn route_for(edit routes: Map<Text, Route>, pattern: Pattern, listener: Listener) -> edit Route {
+// Returns the route that a stop belongs on, which from now on has its triggers too.
+fn route_for(edit routes: Map<Text, Route>, pattern: Pattern, stop: Stop) -> edit Route {
   event = pattern.event
   edit route =
     routes.get_or_insert(event, Route { event, has_two_objects: pattern.has_two_objects() })
-  route.triggers |= listener.triggers
+  route.triggers |= stop.triggers
   route
 }

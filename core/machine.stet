@@ -19,6 +19,8 @@ pub data Input { pattern: Pattern, moves: List<Move> }
 // Which of a monitor's objects haven't been freed, and so can still appear in events.
 pub data Living { first: Bool, second: Bool }
 
+pub const both_living = Living { first: true, second: true }
+
 pub type Machine {
   pub readonly name: Text,
   pub readonly parameters: List<Text>,

@@ -1,7 +1,7 @@
 // Runs a rule about one object, whose monitors are in the objects' own rows.
 
 import ./layout { Flags, Layout, living, trigger }
-import ./machine { Living, Machine, State, start }
+import ./machine { Machine, State, both_living, start }
 import ./rows { Field, Id, no_row }
 import ./store { Store }
 import ./trails { Monitor, Step, dropped, fresh, is_active }
@@ -28,7 +28,7 @@ pub fn Solo.new(take machine: Machine, rule: Size, edit layout: Layout) -> Solo 
   listeners = List.filled_by(machine.inputs.size, input => {
     effects = List.filled_by(machine.state_count, state => {
       move = machine.move(u32(state), input)
-      can_fail = machine.can_fail(move.to, Living { first: true, second: true })
+      can_fail = machine.can_fail(move.to, both_living)
       flips = waking[state] ^ if can_fail { waking[move.to] } else { 0 }
       Effect { to: move.to, is_violation: move.is_violation, can_fail, flips }
     })

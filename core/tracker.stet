@@ -1,4 +1,4 @@
-// Runs the monitors of one rule about pairs.
+// Runs the monitors of one rule about pairs, in which an event about one object can come first.
 //
 // Such a rule holds for every two objects, but most pairs never need a monitor of their own. Until
 // an event names both, and while one of the two roles is idle, the pair's monitor would be a copy
@@ -9,7 +9,7 @@
 part dropping
 
 import ./layout { Flags, Layout, trigger }
-import ./machine { Living, Machine, Side, State, start }
+import ./machine { Living, Machine, Side, State, both_living, start }
 import ./pairs { Pairs, living_among, names_of }
 import ./roles { Roles }
 import ./rows { Id, no_row }
@@ -106,7 +106,7 @@ inline fn Tracker.move_role(
   step: Step,
 ) {
   @clear_role(edit store, side, id, own)
-  if not @machine.can_fail(to, Living { first: true, second: true }) {
+  if not @machine.can_fail(to, both_living) {
     store.trails.release(own)
     @roles[side].put(edit store.objects, id, dropped, to)
     @sweep_markers(edit store, side, id)

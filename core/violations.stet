@@ -32,13 +32,21 @@ Call is Shown {
 }
 
 // The violations that haven't been taken yet. An event doesn't reach the rules in the order that
-// they were written, so each violation is kept with its event's number, its rule and its input.
-pub type Reports { found: List<((Size, Size, u32), Violation)> }
+// they were written, so each violation is kept with its event's number, its rule, its input and
+// its rank.
+pub type Reports { found: List<((Size, Size, u32, Int), Violation)> }
 
 pub fn Reports.new() -> Reports { Reports { found: [] } }
 
 // The last of the steps is the offending one.
-pub fn Reports.add(edit self, machine: Machine, rule: Size, bound: [Object?; 2], steps: [Step]) {
+pub fn Reports.add(
+  edit self,
+  machine: Machine,
+  rule: Size,
+  bound: [Object?; 2],
+  steps: [Step],
+  rank: Int = 0,
+) {
   var objects = List<Binding>()
   for side, parameter in machine.parameters {
     if bound[side] is some(object) { objects.push(Binding { parameter, object }) }
@@ -46,7 +54,9 @@ pub fn Reports.add(edit self, machine: Machine, rule: Size, bound: [Object?; 2],
 
   events = steps.map(step => call_of(machine, bound, step))
   last = steps[steps.size - 1]
-  @found.push(((last.number, rule, last.input), Violation { rule: machine.name, objects, events }))
+  @found.push(
+    ((last.number, rule, last.input, rank), Violation { rule: machine.name, objects, events })
+  )
 }
 
 pub fn Reports.take_all(edit self) -> List<Violation> {

@@ -76,12 +76,12 @@ test "an event visits only its own object's monitors, however many others there 
     _ = play(edit checker, "attach {n} {1000 + n}; attach {n} {2000 + n}; paint {n}")
   }
 
-  // Each is the object's own monitor and those of its pairs, or just the one pair, or nothing if
-  // none of them would react.
+  // Each is the monitors of the object's pairs, or just the one pair, or nothing if none of them
+  // would react.
   calls = [
     ("move 1007", 0),
-    ("release 7", 3),
-    ("move 1007", 2),
+    ("release 7", 2),
+    ("move 1007", 1),
     ("attach 8 1008", 1),
     ("move 5", 0),
   ]

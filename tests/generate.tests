@@ -11,7 +11,15 @@ pub data Trial { rules: List<Rule>, actions: List<Action> }
 
 pub fn trial(seed: u64) -> Trial {
   var rng = random.new(seed)
-  rules = List.filled_by(1 + rng.below(2), at => rule(edit rng, "r{at}"))
+  var rules = List.filled_by(1 + rng.below(2), at => rule(edit rng, "r{at}", []))
+
+  // Rules that start with the same event about two objects share their records.
+  if rng.below(3) == 0 {
+    arguments = arguments_for(edit rng, 2, 2)
+    opening = Transition { from: 0, event: "p", arguments, to: 1, is_violation: false }
+    for _ in 0..2 { rules.push(rule(edit rng, "r{rules.size}", [opening])) }
+  }
+
   mentioned = events.filter(((name, _)) => rules.any(r => r.transitions.any(t => t.event == name)))
   address_count = 2 + rng.below(4)
   free_percent = 15 * rng.below(3)
@@ -34,13 +42,15 @@ pub fn trials(seed: u64) -> List<Trial> {
 }
 
 // Each transition leaves a state that an earlier one reached, so that the rule is a valid one.
-fn rule(edit rng: Rng, name: Str) -> Rule {
-  parameter_count = if rng.below(4) == 0 { 1 } else { 2 }
+// If it's given any openings, it has no other transitions from its first state.
+fn rule(edit rng: Rng, name: Str, openings: [Transition]) -> Rule {
+  parameter_count = if openings.is_empty() and rng.below(4) == 0 { 1 } else { 2 }
   most_states = 2 + rng.below(4)
   wanted = 1 + rng.below(12)
-  var transitions = List<Transition>(), state_count = 1
+  var transitions = copy openings, state_count = 1 + openings.size
   for _ in 0..wanted {
     from = rng.below(state_count)
+    if from == 0 and not openings.is_empty() { continue }
     (event, object_count) = events[rng.below(events.size)]
     arguments = arguments_for(edit rng, object_count, parameter_count)
     if transitions.any(t => t.from == from and t.event == event and t.arguments == arguments) {

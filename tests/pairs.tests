@@ -109,3 +109,16 @@ test "a pair is named even if one of its objects only took part in a round trip"
 
   expect violations(rule, "check 9; move 9; relieve 1; move 9") == ["crew 1, winch 9 by events 4"]
 }
+
+test "a rule's violations come in the same order, whatever other rules there are" {
+  rule = """
+    rule no_tick(controller, winch)
+      apart: attach(controller, winch) -> owned
+      owned: detach(controller, winch) -> apart
+      owned: tick(controller)          -> fail
+    """
+
+  run = "attach 1 8; attach 1 9; detach 1 8; attach 1 8; tick 1"
+  expect violations("{rule}\n{each("", ownership)}", run)
+    == ["controller 1, winch 8 by events 4 5", "controller 1, winch 9 by events 2 5"]
+}

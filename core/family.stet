@@ -1,0 +1,234 @@
+// Runs rules about pairs in which nothing happens until an event names both objects, as in a rule
+// about ownership. Their roles are always idle, so a pair that isn't stored is in the first state.
+//
+// Rules that start with the same events are a family. They store a pair once, with a monitor for
+// each rule, and it's a marker when none of those is active.
+
+import ./layout { Flags, Layout, trigger }
+import ./machine { Machine, Side, State, both_living }
+import ./pairs { Column, Pairs, living_among, names_of }
+import ./rows { Id, no_row }
+import ./rules { Pattern }
+import ./store { Store }
+import ./trails { Monitor, Step, dropped, fresh, is_active }
+
+// `rule` is the rule's position in the text.
+pub data Sibling { machine: Machine, rule: Size }
+
+pub type Family {
+  siblings: List<Sibling>,
+  pub readonly listeners: List<Listener>,
+  pub readonly pairs: Pairs,
+}
+
+// How the family takes one pattern. Its flag is set on an object if a pair of its may react.
+pub type Listener {
+  pub readonly pattern: Pattern,
+  // The side of the event's first object.
+  side: Side,
+  is_opener: Bool,
+  flag: Flags,
+  reactions: List<Reaction> = [],
+}
+
+// What a pattern does to one sibling's monitor, in each state.
+type Reaction { column: Column, input: u32, effects: List<Effect> }
+
+// `can_fail` is for while both objects live, and `waking` has the flags that they need afterward.
+type Effect { to: State, is_violation: Bool, can_fail: Bool, waking: [Flags; 2] }
+
+pub fn can_join_family(machine: Machine) -> Bool {
+  machine.parameters.size == 2 and machine.openers().all(pattern => pattern.has_two_objects())
+}
+
+// The siblings all have the same openers.
+pub fn Family.new(take siblings: List<Sibling>, edit layout: Layout) -> Family {
+  openers = siblings[0].machine.openers()
+  var listeners = Map<Pattern, Listener>()
+  for column, sibling in siblings {
+    machine = sibling.machine
+    flags = machine.inputs.map(input => {
+      pattern = input.pattern
+      listeners.get_or_insert_by(pattern, () => listener_for(pattern, openers, edit layout)).flag
+    })
+
+    waking = [machine.waking(0, flags), machine.waking(1, flags)]
+    for at, input in machine.inputs {
+      effects = input.moves.map(move => Effect {
+        to: move.to,
+        is_violation: move.is_violation,
+        can_fail: machine.can_fail(move.to, both_living),
+        waking: [waking[0][move.to], waking[1][move.to]],
+      })
+
+      listeners[input.pattern].reactions.push(Reaction { column, input: u32(at), effects })
+    }
+  }
+
+  Family { pairs: Pairs(siblings.size, edit layout), siblings, listeners: listeners.values() }
+}
+
+fn listener_for(pattern: Pattern, openers: Set<Pattern>, edit layout: Layout) -> Listener {
+  flag = if pattern.has_two_objects() { 0 } else { layout.flag() }
+  Listener { pattern, side: Int(pattern.is_reversed()), is_opener: openers.has(pattern), flag }
+}
+
+// An event can skip the family if its first object has none of these flags.
+pub fn Listener.triggers(self) -> Flags { trigger(@flag) }
+
+// `other` is `no_row` if the event names one object.
+pub inline fn Family.observe(
+  edit self,
+  edit store: Store,
+  number: Size,
+  at: u32,
+  one: Id,
+  other: Id,
+) {
+  if other == no_row {
+    @observe_one(edit store, number, at, one)
+  } else {
+    @observe_both(
+      edit store,
+      number,
+      at,
+      if @listeners[at].side == 0 { [one, other] } else { [other, one] },
+    )
+  }
+}
+
+// The object has just been freed, so none of its pairs can start again, and none needs a marker.
+pub inline fn Family.free(edit self, edit store: Store, id: Id) {
+  for side in 0..2 {
+    var walk = @pairs.walk(store.objects, side, id)
+    while @pairs.next(edit walk) is some(pair) {
+      living = living_among(store.objects, @pairs.members(pair))
+      var is_needed = false
+      for column, sibling in @siblings {
+        monitor = @pairs.monitor(pair, column)
+        store.visits += Int(is_active(monitor))
+        if is_active(monitor) and sibling.machine.can_fail(store.trails.state(monitor), living) {
+          is_needed = true
+        } else {
+          store.trails.release(monitor)
+          store.monitor_count -= Int(is_active(monitor))
+          @pairs.set_monitor(pair, column, fresh)
+        }
+      }
+
+      if not is_needed { @pairs.remove(edit store.objects, pair) }
+    }
+  }
+}
+
+inline fn Family.observe_both(
+  edit self,
+  edit store: Store,
+  number: Size,
+  at: u32,
+  members: [Id; 2],
+) {
+  var pair = @pairs.find(store.objects, members)
+  if @listeners[at].is_opener {
+    if pair == no_row {
+      pair = @pairs.add(edit store.objects, members)
+    } else if @summary(pair) == dropped {
+      // A marker for one rule can start again for another.
+      @pairs.move(edit store.objects, pair, is_first: true)
+    }
+  } else if pair == no_row {
+    return
+  }
+
+  _ = @advance(edit store, number, at, pair, members, are_both_named: true)
+}
+
+fn Family.observe_one(edit self, edit store: Store, number: Size, at: u32, id: Id) {
+  side = @listeners[at].side
+  var walk = @pairs.walk(store.objects, side, id), wanted: Flags = 0
+  while @pairs.next(edit walk) is some(pair) and @summary(pair) != dropped {
+    wanted |= @advance(
+      edit store,
+      number,
+      at,
+      pair,
+      @pairs.members(pair),
+      are_both_named: false,
+    )[side]
+  }
+
+  store.objects.lower(id, @listeners[at].flag & ~wanted)
+}
+
+// Advances a pair's monitors, and returns the flags that those need on each of its objects.
+inline fn Family.advance(
+  edit self,
+  edit store: Store,
+  number: Size,
+  at: u32,
+  pair: Id,
+  members: [Id; 2],
+  are_both_named: Bool,
+) -> [Flags; 2] {
+  var waking: [Flags; 2] = [0, 0], has_moved = false
+  for reaction in @listeners[at].reactions {
+    monitor = @pairs.monitor(pair, reaction.column)
+    if monitor == dropped { continue }
+
+    store.visits += 1
+    state = store.trails.state(monitor)
+    effect = reaction.effects[state]
+    waking = [waking[0] | effect.waking[0], waking[1] | effect.waking[1]]
+    if effect.is_violation { @report(edit store, number, reaction, pair) }
+    if effect.to == state { continue }
+
+    living = if are_both_named { both_living } else { living_among(store.objects, members) }
+    are_both_living = living.first and living.second
+    can_fail = if are_both_living {
+      effect.can_fail
+    } else {
+      @siblings[reaction.column].machine.can_fail(effect.to, living)
+    }
+
+    next = if can_fail {
+      store.trails.advance(monitor, effect.to, Step { number, input: reaction.input })
+    } else {
+      store.trails.release(monitor)
+      if are_both_living { dropped } else { fresh }
+    }
+
+    @pairs.set_monitor(pair, reaction.column, next)
+    store.monitor_count += Int(is_active(next)) - Int(is_active(monitor))
+    has_moved = true
+  }
+
+  // Otherwise nothing has changed, and the partner needn't be fetched.
+  if are_both_named or has_moved {
+    for side in 0..2 { store.objects.raise(members[side], waking[side]) }
+    summary = @summary(pair)
+    if summary == fresh {
+      @pairs.remove(edit store.objects, pair)
+    } else if summary == dropped {
+      @pairs.move(edit store.objects, pair, is_first: false)
+    }
+  }
+
+  waking
+}
+
+// This is active if one of the pair's monitors is, or else dropped if one is, or else fresh.
+inline fn Family.summary(self, pair: Id) -> Monitor {
+  var combined = fresh
+  for column in 0..@siblings.size { combined |= @pairs.monitor(pair, column) }
+  combined
+}
+
+fn Family.report(self, edit store: Store, number: Size, reaction: Reaction, pair: Id) {
+  sibling = @siblings[reaction.column]
+  var steps = store.trails.steps(@pairs.monitor(pair, reaction.column))
+  steps.push(Step { number, input: reaction.input })
+
+  // The pair that started last comes first, whatever other rules are in the family.
+  names = names_of(store.objects, @pairs.members(pair))
+  store.reports.add(sibling.machine, sibling.rule, names, steps, rank: -steps[0].number)
+}
