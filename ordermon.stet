@@ -5,7 +5,7 @@ pub module
 import ./core/engine { Engine }
 import ./core/events { Events }
 import ./core/objects
-import ./core/rows { Id, no_row }
+import ./core/queue { Queue, Request }
 import ./core/rules
 import ./core/violations
 
@@ -51,6 +51,7 @@ pub type Checker {
   pub readonly event_count: Size = 0,
   events: Events,
   engine: Engine,
+  queue: Queue = Queue(),
 }
 
 // README.md describes how rules are written.
@@ -67,61 +68,61 @@ pub fn Checker.event(self, name: Str) -> Event fails InvalidEvent {
 // Feeds in the next event of the run, with the addresses of its one or two objects.
 pub fn Checker.observe(edit self, event: Event, address: u64, other: u64? = none)
     fails InvalidEvent {
-  tested claim if fails { identical(self, old self) } else { @event_count == old @event_count + 1 }
-
-  // An address means the object that's living there, or else one that begins with this event.
-  tested claim every named: u64 {
-    if succeeds and (named == address or named == other) {
-      @object_at(named)
-        == ((old self).object_at(named) else Object { address: named, first_event: @event_count })
-    } else {
-      @object_at(named) == (old self).object_at(named)
-    }
-  }
+  claim if fails { identical(self, old self) } else { @event_count == old @event_count + 1 }
 
   route = @events.position_of(event) else fail :unknown(event.name)
   if @engine.routes[route].has_two_objects {
     second = other else fail :needs_two_objects(event.name)
     if second == address { fail :same_object_twice(event.name) }
     @event_count += 1
-    (one, two) = (@meet(address), @meet(second))
-    @engine.observe(route, @event_count, one, two)
+    @queue.submit(edit @engine, Request {
+      action: :two_objects,
+      route: u32(route),
+      number: @event_count,
+      address,
+      other: second,
+    })
   } else {
     if other is not none { fail :needs_one_object(event.name) }
     @event_count += 1
-    one = @meet(address)
-    @engine.observe(route, @event_count, one, no_row)
+    @queue.submit(edit @engine, Request {
+      action: :one_object,
+      route: u32(route),
+      number: @event_count,
+      address,
+    })
   }
 }
 
 // Says that the object at this address is gone. The next event to name the address is about a new
 // object. It's fine to free an address that no event has named.
 pub fn Checker.free(edit self, address: u64) {
-  tested claim every named: u64 {
-    @object_at(named) == if named == address { none } else { (old self).object_at(named) }
-  }
-
-  id = @engine.store.objects.find(address)
-  if id != no_row { @engine.free(id) }
+  @queue.submit(edit @engine, Request { action: :free, address })
 }
 
 // Returns the violations since the last call, in the order of their offending events.
-pub fn Checker.take_violations(edit self) -> List<Violation> { @engine.store.reports.take_all() }
+pub fn Checker.take_violations(edit self) -> List<Violation> {
+  @queue.drain(edit @engine)
+  @engine.store.reports.take_all()
+}
 
 // Returns the object that's living at this address, as a violation would name it.
 pub fn Checker.object_at(self, address: u64) -> Object? {
-  @engine.store.objects.get(@engine.store.objects.find(address))
+  @queue.object_at(@engine.store.objects, address)
 }
 
 pub fn Checker.usage(self) -> Usage {
-  Usage {
-    objects: @engine.store.objects.count(),
-    monitors: @engine.store.monitor_count,
-    records: @engine.record_count(),
-    visits: @engine.store.visits,
-  }
+  if @queue.is_empty() { return usage_of(@engine) }
+  var queue = copy @queue, engine = copy @engine
+  queue.drain(edit engine)
+  usage_of(engine)
 }
 
-inline fn Checker.meet(edit self, address: u64) -> Id {
-  @engine.store.objects.meet(address, @event_count, @engine.store.objects.guess(address))
+fn usage_of(engine: Engine) -> Usage {
+  Usage {
+    objects: engine.store.objects.count(),
+    monitors: engine.store.monitor_count,
+    records: engine.record_count(),
+    visits: engine.store.visits,
+  }
 }

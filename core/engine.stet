@@ -80,29 +80,64 @@ pub fn Engine.record_count(self) -> Int {
     + @trackers.sum(tracker => tracker.record_count())
 }
 
-// `other` is `no_row` if the event names one object.
-pub inline fn Engine.observe(edit self, route: Size, number: Size, one: Id, other: Id) {
-  flags = @store.objects.flags(one) | @store.alerts
-  if flags & @routes[route].triggers == 0 { return }
+// In these, a guess is a row that the address probably means.
+pub inline fn Engine.observe_one(edit self, route: u32, number: Size, address: u64, guess: Id) {
+  id = @store.objects.meet(address, number, guess)
+  flags = @store.objects.flags(id) | @store.alerts
+  if flags & @routes[route].triggers != 0 { @deliver(route, number, id, flags) }
+}
 
-  for stop in @routes[route].solos {
-    if flags & stop.triggers == 0 { continue }
+pub fn Engine.observe_two(
+  edit self,
+  route: u32,
+  number: Size,
+  addresses: [u64; 2],
+  guesses: [Id; 2],
+) {
+  one = @store.objects.meet(addresses[0], number, guesses[0])
+  other = @store.objects.meet(addresses[1], number, guesses[1])
+  stops = @routes[route]
+  for stop in stops.solos {
     @solos[stop.position].observe(edit @store, number, stop.input, one, other)
   }
 
-  for stop in @routes[route].families {
-    if flags & stop.triggers == 0 { continue }
-    @families[stop.position].observe(edit @store, number, stop.input, one, other)
+  for stop in stops.families {
+    @families[stop.position].observe_two(edit @store, number, stop.input, one, other)
   }
 
-  for stop in @routes[route].trackers {
-    if flags & stop.triggers == 0 { continue }
-    step = Step { number, input: stop.input }
-    @trackers[stop.position].observe(edit @store, step, one, other)
+  for stop in stops.trackers {
+    @trackers[stop.position].observe(edit @store, Step { number, input: stop.input }, one, other)
   }
 }
 
-pub fn Engine.free(edit self, id: Id) {
+fn Engine.deliver(edit self, route: u32, number: Size, id: Id, flags: Flags) {
+  stops = @routes[route]
+  for stop in stops.solos {
+    if flags & stop.triggers == 0 { continue }
+    @solos[stop.position].observe(edit @store, number, stop.input, id, no_row)
+  }
+
+  for stop in stops.families {
+    if flags & stop.triggers == 0 { continue }
+    @families[stop.position].observe_one(edit @store, number, stop.input, id)
+  }
+
+  for stop in stops.trackers {
+    if flags & stop.triggers == 0 { continue }
+    @trackers[stop.position].observe(edit @store, Step { number, input: stop.input }, id, no_row)
+  }
+}
+
+pub inline fn Engine.prefetch_pairs(self, ids: [Id; 2]) {
+  for family in @families {
+    for id in ids { family.pairs.prefetch_heads(@store.objects, id) }
+  }
+}
+
+pub fn Engine.free(edit self, address: u64, guess: Id) {
+  id = if @store.objects.lives_at(guess, address) { guess } else { @store.objects.find(address) }
+  if id == no_row { return }
+
   @store.objects.forget(id)
   for solo in @solos { solo.clear(edit @store, id) }
   for edit family in @families { family.free(edit @store, id) }

@@ -76,27 +76,6 @@ fn listener_for(pattern: Pattern, openers: Set<Pattern>, edit layout: Layout) ->
 // An event can skip the family if its first object has none of these flags.
 pub fn Listener.triggers(self) -> Flags { trigger(@flag) }
 
-// `other` is `no_row` if the event names one object.
-pub inline fn Family.observe(
-  edit self,
-  edit store: Store,
-  number: Size,
-  at: u32,
-  one: Id,
-  other: Id,
-) {
-  if other == no_row {
-    @observe_one(edit store, number, at, one)
-  } else {
-    @observe_both(
-      edit store,
-      number,
-      at,
-      if @listeners[at].side == 0 { [one, other] } else { [other, one] },
-    )
-  }
-}
-
 // The object has just been freed, so none of its pairs can start again, and none needs a marker.
 pub inline fn Family.free(edit self, edit store: Store, id: Id) {
   for side in 0..2 {
@@ -121,13 +100,15 @@ pub inline fn Family.free(edit self, edit store: Store, id: Id) {
   }
 }
 
-inline fn Family.observe_both(
+pub inline fn Family.observe_two(
   edit self,
   edit store: Store,
   number: Size,
   at: u32,
-  members: [Id; 2],
+  one: Id,
+  other: Id,
 ) {
+  members = if @listeners[at].side == 0 { [one, other] } else { [other, one] }
   var pair = @pairs.find(store.objects, members)
   if @listeners[at].is_opener {
     if pair == no_row {
@@ -143,7 +124,7 @@ inline fn Family.observe_both(
   _ = @advance(edit store, number, at, pair, members, are_both_named: true)
 }
 
-fn Family.observe_one(edit self, edit store: Store, number: Size, at: u32, id: Id) {
+pub fn Family.observe_one(edit self, edit store: Store, number: Size, at: u32, id: Id) {
   side = @listeners[at].side
   var walk = @pairs.walk(store.objects, side, id), wanted: Flags = 0
   while @pairs.next(edit walk) is some(pair) and @summary(pair) != dropped {

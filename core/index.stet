@@ -29,6 +29,8 @@ pub fn Index.new(bucket_count: u32 = 1) -> Index {
   Index { bytes: List.filled(Int(bucket_count) * bucket_size, u8(0)), bucket_count }
 }
 
+pub inline fn Index.prefetch(self, key: u64) { @bytes.prefetch(@home(hash_of(key))) }
+
 // Returns the key's row about 98 times in 100 if it has one, and otherwise another row or `no_row`.
 pub inline fn Index.guess(self, key: u64) -> Id {
   hash = hash_of(key)

@@ -31,12 +31,18 @@ pub inline fn Objects.get(self, id: Id) -> Object? {
 // Returns `no_row` if nothing lives there.
 pub fn Objects.find(self, address: u64) -> Id { @by_address.find(address, id => @address(id)) }
 
+pub inline fn Objects.prefetch_bucket(self, address: u64) { @by_address.prefetch(address) }
+
+pub inline fn Objects.lives_at(self, id: Id, address: u64) -> Bool {
+  @address(id) == address and @is_living(id)
+}
+
 pub inline fn Objects.guess(self, address: u64) -> Id { @by_address.guess(address) }
 
 // Returns the object that event `now` means by this address, which is new if none lives there.
 // `guess` can be any row, and saves a search if it's the right one.
 pub inline fn Objects.meet(edit self, address: u64, now: Size, guess: Id = no_row) -> Id {
-  if @address(guess) == address and @is_living(guess) { guess } else { @find_or_add(address, now) }
+  if @lives_at(guess, address) { guess } else { @find_or_add(address, now) }
 }
 
 // Ends an object's life. The caller then releases the hold that it had for being alive.

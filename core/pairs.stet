@@ -89,7 +89,11 @@ pub inline fn Pairs.next(self, edit walk: Walk) -> Id? {
   pair
 }
 
-pub inline fn Pairs.head(self, objects: Objects, side: Side, id: Id) -> Id {
+pub inline fn Pairs.prefetch_heads(self, objects: Objects, id: Id) {
+  for side in 0..2 { @rows.prefetch(@head(objects, side, id)) }
+}
+
+inline fn Pairs.head(self, objects: Objects, side: Side, id: Id) -> Id {
   objects.rows.get32(id, @head_fields[side])
 }
 

@@ -34,6 +34,12 @@ pub inline fn Rows.set64(edit self, id: Id, field: Field, value: u64) {
   @bytes.store_le64(@at(id, field), value)
 }
 
+// Asks for both ends of a row, which is all of one that's no longer than a cache line.
+pub inline fn Rows.prefetch(self, id: Id) {
+  @bytes.prefetch(@at(id, 0))
+  @bytes.prefetch(@at(id, @width) - 1)
+}
+
 // Returns the row that was removed last, or else a new one of zeros. A row that's used again holds
 // what it did before, apart from its first four bytes.
 pub inline fn Rows.add(edit self) -> Id {

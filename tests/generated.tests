@@ -1,4 +1,5 @@
-import ordermon { Checker, Object, Violation }
+import ordermon { Checker, Object, Usage, Violation }
+import random
 import ./generate { Trial, parameter_names, trial, trials }
 import ./model { Action, Happening, History, Report, Thing }
 
@@ -124,4 +125,46 @@ test "only the monitors that can still fail are kept, and nothing leaks" (seed: 
     ended = History { ..history, living: [] }
     expect checker.usage().records == model.records_left(case.rules, ended)
   }
+}
+
+test "an address means the same object until it's freed, whatever happens at others" (seed: u64) {
+  case = trial(seed)
+  var checker = Checker(case.rules_text())
+  for at, action in case.actions {
+    perform(edit checker, action)
+    living = model.history_of(case.actions[..at + 1]).living
+    for address in u64(0)..6 {
+      expect checker.object_at(address).map(thing) == living.first_where(one => one.0 == address)
+    }
+  }
+}
+
+// Lets 9,000 objects come by, which is enough to make a checker queue its calls if they all stay.
+fn after_a_crowd(case: Trial, does_stay: Bool) -> Checker {
+  var checker = Checker(case.rules_text() + "rule crowd(x)\ns: go(x) -> t\nt: enter(x) -> fail")
+  enter = checker.event("enter")
+  for address in u64(100)..9_100 {
+    checker.observe(enter, if does_stay { address } else { 100 })
+  }
+
+  checker
+}
+
+test "a checker with many objects gives a small one's answers, after every call" (seed: u64) {
+  var large = after_a_crowd(trial(seed), true), small = after_a_crowd(trial(seed), false)
+  var rng = random.new(seed)
+  actions = trial(seed).actions
+  for _ in 0..300 {
+    action = rng.choice(actions) else break
+    perform(edit large, action)
+    perform(edit small, action)
+    for address in u64(0)..6 { expect large.object_at(address) == small.object_at(address) }
+
+    usage = small.usage()
+    expect large.usage()
+      == Usage { ..usage, objects: usage.objects + 8_999, records: usage.records + 8_999 }
+    if rng.below(60) == 0 { expect large.take_violations() == small.take_violations() }
+  }
+
+  expect large.take_violations() == small.take_violations()
 }

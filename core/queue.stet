@@ -1,0 +1,107 @@
+// Lets a large run's events and frees wait a little, while their rows are fetched from memory.
+//
+// An event needs its address's bucket, then its object's row, and then perhaps a pair's. In a large
+// run each of those is a cache miss, which takes longer than several events do. So a call goes
+// through stages, each of which asks for what the next one will read. Calls always run in order.
+
+import ./engine { Engine }
+import ./objects { Object, Objects }
+import ./rows { Id, no_row }
+
+// How many calls are made while one waits between two stages.
+const gap = 12
+const capacity = 64
+
+// With fewer objects than this, the rows are in the cache already.
+const many_objects = 8_192
+
+pub type Action = one_object | two_objects | free
+
+// `route` and `number` are only for an event, and `other` for one about two objects.
+pub data Request { action: Action, route: u32 = 0, number: Size = 0, address: u64, other: u64 = 0 }
+
+pub type Queue {
+  requests: [Request; capacity],
+  // The rows that each request's addresses probably mean.
+  guesses: [[Id; 2]; capacity] = [[no_row; 2]; capacity],
+  // How many requests have ever been added, and how many of them have run.
+  added: Size = 0,
+  done: Size = 0,
+}
+
+pub fn Queue.new() -> Queue {
+  Queue { requests: [Request { action: :free, address: 0 }; capacity] }
+}
+
+pub fn Queue.is_empty(self) -> Bool { @done == @added }
+
+pub inline fn Queue.submit(edit self, edit engine: Engine, request: Request) {
+  if @is_empty() and engine.store.objects.rows.count < many_objects {
+    run(edit engine, request, guesses_for(engine.store.objects, request))
+    return
+  }
+
+  @requests[@added % capacity] = request
+  engine.store.objects.prefetch_bucket(request.address)
+  if request.action is :two_objects { engine.store.objects.prefetch_bucket(request.other) }
+  @added += 1
+  @step(edit engine, @added - 1)
+}
+
+// Runs every request that's waiting.
+pub fn Queue.drain(edit self, edit engine: Engine) {
+  for at in max(@done, @added - gap)..@added { @fetch_objects(engine, at) }
+  for at in max(@done, @added - 2 * gap)..@added { @fetch_pairs(engine, at) }
+  while not @is_empty() { @run_next(edit engine) }
+}
+
+// Returns the object that will be living at this address once the waiting requests have run.
+pub fn Queue.object_at(self, objects: Objects, address: u64) -> Object? {
+  var object = objects.get(objects.find(address))
+  for at in @done..@added {
+    request = @requests[at % capacity]
+    if request.address == address or request.action is :two_objects and request.other == address {
+      newcomer = Object { address, first_event: request.number }
+      object = if request.action is :free { none } else { object else newcomer }
+    }
+  }
+
+  object
+}
+
+fn Queue.step(edit self, edit engine: Engine, newest: Size) {
+  if newest - gap >= @done { @fetch_objects(engine, newest - gap) }
+  if newest - 2 * gap >= @done { @fetch_pairs(engine, newest - 2 * gap) }
+  if newest - 3 * gap >= @done { @run_next(edit engine) }
+}
+
+inline fn Queue.fetch_objects(edit self, engine: Engine, at: Size) {
+  guesses = guesses_for(engine.store.objects, @requests[at % capacity])
+  @guesses[at % capacity] = guesses
+  for id in guesses { engine.store.objects.rows.prefetch(id) }
+}
+
+inline fn Queue.fetch_pairs(self, engine: Engine, at: Size) {
+  if @requests[at % capacity].action is not :one_object {
+    engine.prefetch_pairs(@guesses[at % capacity])
+  }
+}
+
+inline fn Queue.run_next(edit self, edit engine: Engine) {
+  run(edit engine, @requests[@done % capacity], @guesses[@done % capacity])
+  @done += 1
+}
+
+inline fn guesses_for(objects: Objects, request: Request) -> [Id; 2] {
+  second = if request.action is :two_objects { objects.guess(request.other) } else { no_row }
+  [objects.guess(request.address), second]
+}
+
+inline fn run(edit engine: Engine, request: Request, guesses: [Id; 2]) {
+  match request.action {
+    :one_object => engine.observe_one(request.route, request.number, request.address, guesses[0])
+    :two_objects =>
+      engine.observe_two(request.route, request.number, [request.address, request.other], guesses)
+    :free => engine.free(request.address, guesses[0])
+  }
+}
