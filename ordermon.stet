@@ -4,6 +4,7 @@ pub module
 
 import ./core/engine { Engine }
 import ./core/events { Events }
+import ./core/memory { Memory, Ram }
 import ./core/objects
 import ./core/queue { Queue, Request }
 import ./core/rules
@@ -50,13 +51,13 @@ pub type Checker {
   // The number of the latest event, which is how many have been observed.
   pub readonly event_count: Size = 0,
   events: Events,
-  engine: Engine,
+  engine: Engine<Ram>,
   queue: Queue = Queue(),
 }
 
 // README.md describes how rules are written.
 pub fn Checker.new(rules_text: Str) -> Checker fails InvalidRule {
-  engine = Engine(rules.parse(rules_text))
+  engine = Engine<Ram>.new(rules.parse(rules_text))
   Checker { events: Events(engine.routes.map(route => route.event)), engine }
 }
 
@@ -113,12 +114,12 @@ pub fn Checker.object_at(self, address: u64) -> Object? {
 
 pub fn Checker.usage(self) -> Usage {
   if @queue.is_empty() { return usage_of(@engine) }
-  var queue = copy @queue, engine = copy @engine
+  var queue = copy @queue, engine = @engine.draft()
   queue.drain(edit engine)
   usage_of(engine)
 }
 
-fn usage_of(engine: Engine) -> Usage {
+fn usage_of<M: Memory>(engine: Engine<M>) -> Usage {
   Usage {
     objects: engine.store.objects.count(),
     monitors: engine.store.monitor_count,

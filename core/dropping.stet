@@ -7,7 +7,7 @@
 part of tracker
 
 // The object has just been freed.
-pub inline fn Tracker.free(edit self, edit store: Store, id: Id) {
+pub inline fn Tracker.free(edit self, edit store: Store<M>, id: Id) {
   for side in 0..2 {
     if @roles[side].has_started(store.objects, id) { @free_role(edit store, side, id) }
 
@@ -25,7 +25,7 @@ pub inline fn Tracker.free(edit self, edit store: Store, id: Id) {
 
 // A role's monitor stands in for its pairs with objects that may not even exist yet. If one of
 // those could fail, the role stays for good.
-fn Tracker.free_role(edit self, edit store: Store, side: Side, id: Id) {
+fn Tracker.free_role(edit self, edit store: Store<M>, side: Side, id: Id) {
   own = @roles[side].monitor(store.objects, id)
   [first, second] = in_order(side, false, true)
   if is_active(own) and @machine.can_fail(store.trails.state(own), Living { first, second }) {
@@ -39,7 +39,7 @@ fn Tracker.free_role(edit self, edit store: Store, side: Side, id: Id) {
 // What to do with a pair. One that's `redundant` can be stored again if it's needed.
 type Fate = needed | redundant | finished
 
-fn Tracker.settle_pair(edit self, edit store: Store, pair: Id) {
+fn Tracker.settle_pair(edit self, edit store: Store<M>, pair: Id) {
   members = @pairs.members(pair)
   monitor = @pairs.monitor(pair, 0)
   match @fate(store, monitor, members) {
@@ -55,7 +55,7 @@ fn Tracker.settle_pair(edit self, edit store: Store, pair: Id) {
   store.monitor_count -= 1
 }
 
-inline fn Tracker.fate(self, store: Store, monitor: Monitor, members: [Id; 2]) -> Fate {
+inline fn Tracker.fate(self, store: Store<M>, monitor: Monitor, members: [Id; 2]) -> Fate {
   living = living_among(store.objects, members)
   if not @machine.can_fail(store.trails.state(monitor), living) { return :finished }
 
@@ -69,22 +69,22 @@ inline fn Tracker.fate(self, store: Store, monitor: Monitor, members: [Id; 2]) -
 }
 
 // Removes the markers that became needless when this role was spent.
-fn Tracker.sweep_markers(edit self, edit store: Store, side: Side, id: Id) {
+fn Tracker.sweep_markers(edit self, edit store: Store<M>, side: Side, id: Id) {
   var walk = @pairs.walk(store.objects, side, id)
   while @pairs.next(edit walk) is some(pair) {
     if @pairs.monitor(pair, 0) == dropped { @settle_marker(edit store, pair) }
   }
 }
 
-fn Tracker.settle_marker(edit self, edit store: Store, marker: Id) {
+fn Tracker.settle_marker(edit self, edit store: Store<M>, marker: Id) {
   if not @needs_marker(store, @pairs.members(marker)) { @remove_pair(edit store, marker) }
 }
 
-inline fn Tracker.needs_marker(self, store: Store, members: [Id; 2]) -> Bool {
+inline fn Tracker.needs_marker(self, store: Store<M>, members: [Id; 2]) -> Bool {
   not @own_monitors(store, members).has(dropped) and members.any(id => store.objects.is_living(id))
 }
 
-inline fn Tracker.remove_pair(edit self, edit store: Store, pair: Id) {
+inline fn Tracker.remove_pair(edit self, edit store: Store<M>, pair: Id) {
   @pairs.set_monitor(pair, 0, fresh)
   @pairs.remove(edit store.objects, pair)
 }

@@ -3,6 +3,7 @@
 import ./family { Family, Sibling, can_join_family }
 import ./layout { Flags, Layout }
 import ./machine { Machine }
+import ./memory { Draft, Memory, Ram }
 import ./rows { Id, no_row }
 import ./rules { Pattern, Rule }
 import ./solo { Solo }
@@ -24,18 +25,18 @@ pub type Route {
 // `position` is in the engine's list of that kind.
 type Stop { position: Size, input: u32, triggers: Flags }
 
-pub type Engine {
-  pub store: Store,
+pub type Engine<M: Memory> {
+  pub store: Store<M>,
   pub readonly routes: List<Route>,
   solos: List<Solo>,
-  families: List<Family>,
-  trackers: List<Tracker>,
+  families: List<Family<M>>,
+  trackers: List<Tracker<M>>,
 }
 
-pub fn Engine.new(rules: [Rule]) -> Engine {
+pub fn Engine.new<M: Memory + Owned>(rules: [Rule]) -> Engine<M> {
   var layout = Layout(), routes = Map<Text, Route>()
   var solos = List<Solo>()
-  var trackers = List<Tracker>()
+  var trackers = List<Tracker<M>>()
   var groups = List<(Set<Pattern>, List<Sibling>)>()
   for rule, machine in rules.map(parsed => Machine(parsed)) {
     if can_join_family(machine) {
@@ -52,7 +53,7 @@ pub fn Engine.new(rules: [Rule]) -> Engine {
 
       solos.push(solo)
     } else {
-      tracker = Tracker(machine, rule, edit layout)
+      tracker = Tracker<M>.new(machine, rule, edit layout)
       for at, input in machine.inputs {
         stop = Stop { position: trackers.size, input: u32(at), triggers: tracker.triggers(at) }
         route_for(edit routes, input.pattern, stop).trackers.push(stop)
@@ -62,7 +63,7 @@ pub fn Engine.new(rules: [Rule]) -> Engine {
     }
   }
 
-  families = groups.map(((_, siblings)) => Family(siblings, edit layout))
+  families = groups.map(((_, siblings)) => Family<M>.new(siblings, edit layout))
   for position, family in families {
     for at, listener in family.listeners {
       stop = Stop { position, input: u32(at), triggers: listener.triggers() }
@@ -71,6 +72,16 @@ pub fn Engine.new(rules: [Rule]) -> Engine {
   }
 
   Engine { store: Store(layout.width), routes: routes.values(), solos, families, trackers }
+}
+
+pub fn Engine.draft(self) -> Engine<Draft> {
+  Engine {
+    store: @store.draft(),
+    routes: @routes,
+    solos: @solos,
+    families: @families.map(family => family.draft()),
+    trackers: @trackers.map(tracker => tracker.draft()),
+  }
 }
 
 pub fn Engine.record_count(self) -> Int {

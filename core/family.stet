@@ -6,6 +6,7 @@
 
 import ./layout { Flags, Layout, trigger }
 import ./machine { Machine, Side, State, both_living }
+import ./memory { Draft, Memory, Ram }
 import ./pairs { Column, Pairs, living_among, names_of }
 import ./rows { Id, no_row }
 import ./rules { Pattern }
@@ -15,10 +16,10 @@ import ./trails { Monitor, Step, dropped, fresh, is_active }
 // `rule` is the rule's position in the text.
 pub data Sibling { machine: Machine, rule: Size }
 
-pub type Family {
+pub type Family<M: Memory> {
   siblings: List<Sibling>,
   pub readonly listeners: List<Listener>,
-  pub readonly pairs: Pairs,
+  pub readonly pairs: Pairs<M>,
 }
 
 // How the family takes one pattern. Its flag is set on an object if a pair of its may react.
@@ -42,7 +43,7 @@ pub fn can_join_family(machine: Machine) -> Bool {
 }
 
 // The siblings all have the same openers.
-pub fn Family.new(take siblings: List<Sibling>, edit layout: Layout) -> Family {
+pub fn Family.new(take siblings: List<Sibling>, edit layout: Layout) -> Family<M> {
   openers = siblings[0].machine.openers()
   var listeners = Map<Pattern, Listener>()
   for column, sibling in siblings {
@@ -68,6 +69,10 @@ pub fn Family.new(take siblings: List<Sibling>, edit layout: Layout) -> Family {
   Family { pairs: Pairs(siblings.size, edit layout), siblings, listeners: listeners.values() }
 }
 
+pub fn Family.draft(self) -> Family<Draft> {
+  Family { siblings: @siblings, listeners: @listeners, pairs: @pairs.draft() }
+}
+
 fn listener_for(pattern: Pattern, openers: Set<Pattern>, edit layout: Layout) -> Listener {
   flag = if pattern.has_two_objects() { 0 } else { layout.flag() }
   Listener { pattern, side: Int(pattern.is_reversed()), is_opener: openers.has(pattern), flag }
@@ -77,7 +82,7 @@ fn listener_for(pattern: Pattern, openers: Set<Pattern>, edit layout: Layout) ->
 pub fn Listener.triggers(self) -> Flags { trigger(@flag) }
 
 // The object has just been freed, so none of its pairs can start again, and none needs a marker.
-pub inline fn Family.free(edit self, edit store: Store, id: Id) {
+pub inline fn Family.free(edit self, edit store: Store<M>, id: Id) {
   for side in 0..2 {
     var walk = @pairs.walk(store.objects, side, id)
     while @pairs.next(edit walk) is some(pair) {
@@ -102,7 +107,7 @@ pub inline fn Family.free(edit self, edit store: Store, id: Id) {
 
 pub inline fn Family.observe_two(
   edit self,
-  edit store: Store,
+  edit store: Store<M>,
   number: Size,
   at: u32,
   one: Id,
@@ -124,7 +129,7 @@ pub inline fn Family.observe_two(
   _ = @advance(edit store, number, at, pair, members, are_both_named: true)
 }
 
-pub fn Family.observe_one(edit self, edit store: Store, number: Size, at: u32, id: Id) {
+pub fn Family.observe_one(edit self, edit store: Store<M>, number: Size, at: u32, id: Id) {
   side = @listeners[at].side
   var walk = @pairs.walk(store.objects, side, id), wanted: Flags = 0
   while @pairs.next(edit walk) is some(pair) and @summary(pair) != dropped {
@@ -144,7 +149,7 @@ pub fn Family.observe_one(edit self, edit store: Store, number: Size, at: u32, i
 // Advances a pair's monitors, and returns the flags that those need on each of its objects.
 inline fn Family.advance(
   edit self,
-  edit store: Store,
+  edit store: Store<M>,
   number: Size,
   at: u32,
   pair: Id,
@@ -204,7 +209,7 @@ inline fn Family.summary(self, pair: Id) -> Monitor {
   combined
 }
 
-fn Family.report(self, edit store: Store, number: Size, reaction: Reaction, pair: Id) {
+fn Family.report(self, edit store: Store<M>, number: Size, reaction: Reaction, pair: Id) {
   sibling = @siblings[reaction.column]
   var steps = store.trails.steps(@pairs.monitor(pair, reaction.column))
   steps.push(Step { number, input: reaction.input })

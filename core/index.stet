@@ -4,6 +4,7 @@
 // that a lookup nearly always picks the right id at once, with no branch. Its last two bytes count
 // the entries that found the bucket full and went on to a later one.
 
+import ./memory { Draft, Memory, Ram }
 import ./rows { Id, no_row }
 
 const bucket_size = 32
@@ -23,13 +24,17 @@ const many_overflows: u64 = 0xffff << 48
 
 type Bucket = Int where 0 <= it < 1 << 40
 
-pub type Index { pub readonly count: Int = 0, bytes: List<u8>, bucket_count: u32 }
+pub type Index<M: Memory> { pub readonly count: Int = 0, memory: M, bucket_count: u32 }
 
-pub fn Index.new(bucket_count: u32 = 1) -> Index {
-  Index { bytes: List.filled(Int(bucket_count) * bucket_size, u8(0)), bucket_count }
+pub fn Index.new(bucket_count: u32 = 1) -> Index<M> {
+  Index { memory: M.zeros(Int(bucket_count) * bucket_size), bucket_count }
 }
 
-pub inline fn Index.prefetch(self, key: u64) { @bytes.prefetch(@home(hash_of(key))) }
+pub fn Index.draft(self) -> Index<Draft> {
+  Index { count: @count, memory: @memory.draft(), bucket_count: @bucket_count }
+}
+
+pub inline fn Index.prefetch(self, key: u64) { @memory.prefetch(@home(hash_of(key))) }
 
 // Returns the key's row about 98 times in 100 if it has one, and otherwise another row or `no_row`.
 pub inline fn Index.guess(self, key: u64) -> Id {
@@ -96,7 +101,7 @@ inline fn Index.place(edit self, hash: u64, id: Id) {
 }
 
 fn Index.grow(edit self, key_of: fn(Id) -> u64) {
-  var larger = Index(2 * @bucket_count), ids = List<Id>()
+  var larger = Index<M>.new(2 * @bucket_count), ids = List<Id>()
   for position in 0..@bucket_count {
     for slot in 0..slots {
       id = @id(Int(position) * bucket_size, slot)
@@ -121,18 +126,18 @@ inline fn Index.after(self, bucket: Bucket) -> Bucket {
   if bucket + bucket_size == Int(@bucket_count) * bucket_size { 0 } else { bucket + bucket_size }
 }
 
-inline fn Index.header(self, bucket: Bucket) -> u64 { @bytes.load_le64(bucket) }
+inline fn Index.header(self, bucket: Bucket) -> u64 { @memory.load64(bucket, 0) }
 
 inline fn Index.set_header(edit self, bucket: Bucket, header: u64) {
-  @bytes.store_le64(bucket, header)
+  @memory.store64(bucket, 0, header)
 }
 
 inline fn Index.id(self, bucket: Bucket, slot: Int) -> Id {
-  @bytes.load_le32(bucket + header_size + 4 * slot)
+  @memory.load32(bucket, header_size + 4 * slot)
 }
 
 inline fn Index.set_id(edit self, bucket: Bucket, slot: Int, id: Id) {
-  @bytes.store_le32(bucket + header_size + 4 * slot, id)
+  @memory.store32(bucket, header_size + 4 * slot, id)
 }
 
 // One multiplication alone would crowd addresses of some spacings into a few buckets.

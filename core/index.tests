@@ -15,7 +15,7 @@ const spaced = List.filled_by(41, n => u64(n * 64))
 
 // Adds each row that isn't in the index, and removes each one that is.
 fn toggle(keys: [u64], ids: [Id]) {
-  var index = Index(), present = Set<Id>()
+  var index = Index<Ram>.new(), present = Set<Id>()
   for id in ids {
     if present.has(id) {
       index.remove(keys[id], id)
@@ -43,7 +43,7 @@ test "a crowded index can be filled, emptied and filled again" {
 
 test "a guess is nearly always right, however the keys are spaced" {
   spacing = each(u64(1), 16, 48, 4096, 46_368, 1 << 32, 1 << 52)
-  var index = Index()
+  var index = Index<Ram>.new()
   for id in u32(1)..=3_000 { index.add(id * spacing, id, row => row * spacing) }
   expect List.filled_by(3_000, n => index.guess(u64(n + 1) * spacing) == n + 1).count(x => x)
     > 2_880

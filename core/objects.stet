@@ -2,6 +2,7 @@
 
 import ./index { Index }
 import ./layout { Flags, address_field, first_event_field, flags_field, holds_field, living }
+import ./memory { Draft, Memory, Ram }
 import ./rows { Field, Id, Rows, no_row }
 
 // `first_event` is the number of the first event that named the object. An earlier or later object
@@ -13,9 +14,15 @@ Object is Shown {
 }
 
 // The rules use the rest of each row, and leave it fit for a new object before they release it.
-pub type Objects { pub rows: Rows, by_address: Index }
+pub type Objects<M: Memory> { pub rows: Rows<M>, by_address: Index<M> }
 
-pub fn Objects.new(width: Field) -> Objects { Objects { rows: Rows(width), by_address: Index() } }
+pub fn Objects.new(width: Field) -> Objects<M> {
+  Objects { rows: Rows(width), by_address: Index() }
+}
+
+pub fn Objects.draft(self) -> Objects<Draft> {
+  Objects { rows: @rows.draft(), by_address: @by_address.draft() }
+}
 
 // Counts the living objects.
 pub fn Objects.count(self) -> Int { @by_address.count }

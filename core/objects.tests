@@ -6,7 +6,7 @@ fn Objects.end(edit self, id: Id) {
 }
 
 test "a freed object that's held keeps its row, but not its address" {
-  var objects = Objects(Layout().width)
+  var objects = Objects<Ram>.new(Layout().width)
   id = objects.meet(0x20, 1)
   objects.hold(id)
   objects.end(id)
@@ -18,7 +18,7 @@ test "a freed object that's held keeps its row, but not its address" {
 }
 
 test "an address means the same object until it's freed" {
-  var objects = Objects(Layout().width)
+  var objects = Objects<Ram>.new(Layout().width)
   winch = objects.meet(0x20, 1)
   expect objects.meet(0x30, 2) != winch
   expect objects.meet(0x20, 3) == winch and objects.count() == 2
@@ -30,18 +30,18 @@ test "an address means the same object until it's freed" {
 }
 
 test "a freed object's row goes to the next new one" {
-  var objects = Objects(Layout().width)
+  var objects = Objects<Ram>.new(Layout().width)
   id = objects.meet(0x20, 1)
   objects.end(id)
   expect objects.meet(0x30, 2) == id
 }
 
 test "nothing lives at an address that no event has named" {
-  expect Objects(Layout().width).find(each(u64(0), 0x20)) == no_row
+  expect Objects<Ram>.new(Layout().width).find(each(u64(0), 0x20)) == no_row
 }
 
 test "naming or freeing one address changes no other" (changes: List<(Bool, u8)>) {
-  var objects = Objects(Layout().width), plain = Map<u64, Object>()
+  var objects = Objects<Ram>.new(Layout().width), plain = Map<u64, Object>()
   for now, (is_free, pick) in changes {
     address = u64(pick % 32)
     if is_free and plain.swap_remove(address) is not none {

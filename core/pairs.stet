@@ -10,6 +10,7 @@
 import ./index { Index }
 import ./layout { Layout }
 import ./machine { Living, Side }
+import ./memory { Draft, Memory, Ram }
 import ./objects { Object, Objects }
 import ./rows { Field, Id, Rows, no_row }
 import ./trails { Monitor }
@@ -23,11 +24,15 @@ const side_width: Field = 12
 // A monitor's position in its row.
 pub type Column = Int where 0 <= it < 1 << 26
 
-pub type Pairs { rows: Rows, by_members: Index, head_fields: [Field; 2] }
+pub type Pairs<M: Memory> { rows: Rows<M>, by_members: Index<M>, head_fields: [Field; 2] }
 
-pub fn Pairs.new(columns: Column, edit layout: Layout) -> Pairs {
+pub fn Pairs.new(columns: Column, edit layout: Layout) -> Pairs<M> {
   head_fields = [layout.field(4), layout.field(4)]
   Pairs { rows: Rows(monitor_field(columns)), by_members: Index(), head_fields }
+}
+
+pub fn Pairs.draft(self) -> Pairs<Draft> {
+  Pairs { rows: @rows.draft(), by_members: @by_members.draft(), head_fields: @head_fields }
 }
 
 pub fn Pairs.count(self) -> Int { @rows.count }
@@ -43,12 +48,12 @@ pub inline fn Pairs.set_monitor(edit self, pair: Id, column: Column, monitor: Mo
 pub inline fn Pairs.members(self, pair: Id) -> [Id; 2] { members_in(@rows, pair) }
 
 // Returns `no_row` if the pair isn't stored.
-pub inline fn Pairs.find(self, objects: Objects, members: [Id; 2]) -> Id {
+pub inline fn Pairs.find(self, objects: Objects<M>, members: [Id; 2]) -> Id {
   @find_from(objects, 1, members) else @find_from(objects, 0, members) else @look_up(members)
 }
 
 // Puts a pair at the front of its lists. Its monitors are fresh.
-pub inline fn Pairs.add(edit self, edit objects: Objects, members: [Id; 2]) -> Id {
+pub inline fn Pairs.add(edit self, edit objects: Objects<M>, members: [Id; 2]) -> Id {
   pair = @rows.add()
   for side in 0..2 {
     @set(pair, side, member_field, members[side])
@@ -60,7 +65,7 @@ pub inline fn Pairs.add(edit self, edit objects: Objects, members: [Id; 2]) -> I
 }
 
 // The pair's monitors have to be fresh again.
-pub inline fn Pairs.remove(edit self, edit objects: Objects, pair: Id) {
+pub inline fn Pairs.remove(edit self, edit objects: Objects<M>, pair: Id) {
   members = @members(pair)
   @unlink(edit objects, pair, members)
   @rows.remove(pair)
@@ -68,7 +73,7 @@ pub inline fn Pairs.remove(edit self, edit objects: Objects, pair: Id) {
 }
 
 // Moves a pair to the front or the back of its lists.
-pub fn Pairs.move(edit self, edit objects: Objects, pair: Id, is_first: Bool) {
+pub fn Pairs.move(edit self, edit objects: Objects<M>, pair: Id, is_first: Bool) {
   members = @members(pair)
   @unlink(edit objects, pair, members)
   @link(edit objects, pair, members, is_first)
@@ -77,7 +82,7 @@ pub fn Pairs.move(edit self, edit objects: Objects, pair: Id, is_first: Bool) {
 // Goes through one list. The pair that it returned last may be removed, or moved to the back.
 pub type Walk { side: Side, next: Id, last: Id }
 
-pub inline fn Pairs.walk(self, objects: Objects, side: Side, id: Id) -> Walk {
+pub inline fn Pairs.walk(self, objects: Objects<M>, side: Side, id: Id) -> Walk {
   head = @head(objects, side, id)
   Walk { side, next: head, last: @get(head, side, previous_field) }
 }
@@ -89,36 +94,42 @@ pub inline fn Pairs.next(self, edit walk: Walk) -> Id? {
   pair
 }
 
-pub inline fn Pairs.prefetch_heads(self, objects: Objects, id: Id) {
+pub inline fn Pairs.prefetch_heads(self, objects: Objects<M>, id: Id) {
   for side in 0..2 { @rows.prefetch(@head(objects, side, id)) }
 }
 
-inline fn Pairs.head(self, objects: Objects, side: Side, id: Id) -> Id {
+inline fn Pairs.head(self, objects: Objects<M>, side: Side, id: Id) -> Id {
   objects.rows.get32(id, @head_fields[side])
 }
 
-pub inline fn living_among(objects: Objects, members: [Id; 2]) -> Living {
+pub inline fn living_among<M: Memory>(objects: Objects<M>, members: [Id; 2]) -> Living {
   Living { first: objects.is_living(members[0]), second: objects.is_living(members[1]) }
 }
 
-pub fn names_of(objects: Objects, members: [Id; 2]) -> [Object?; 2] {
+pub fn names_of<M: Memory>(objects: Objects<M>, members: [Id; 2]) -> [Object?; 2] {
   [objects.get(members[0]), objects.get(members[1])]
 }
 
 // Returns none if the start of this side's list doesn't settle the question.
-inline fn Pairs.find_from(self, objects: Objects, side: Side, members: [Id; 2]) -> Id? {
+inline fn Pairs.find_from(self, objects: Objects<M>, side: Side, members: [Id; 2]) -> Id? {
   head = @head(objects, side, members[side])
   if head == no_row or @get(head, 1 - side, member_field) == members[1 - side] { return head }
   if @is_alone(head, side) { no_row } else { none }
 }
 
-inline fn Pairs.link(edit self, edit objects: Objects, pair: Id, members: [Id; 2], is_first: Bool) {
+inline fn Pairs.link(
+  edit self,
+  edit objects: Objects<M>,
+  pair: Id,
+  members: [Id; 2],
+  is_first: Bool,
+) {
   joined_first = @link_side(edit objects, pair, 0, members[0], is_first)
   joined_second = @link_side(edit objects, pair, 1, members[1], is_first)
   if joined_first and joined_second { @index(pair) }
 }
 
-inline fn Pairs.unlink(edit self, edit objects: Objects, pair: Id, members: [Id; 2]) {
+inline fn Pairs.unlink(edit self, edit objects: Objects<M>, pair: Id, members: [Id; 2]) {
   left_first = @unlink_side(edit objects, pair, 0, members[0])
   left_second = @unlink_side(edit objects, pair, 1, members[1])
   if left_first and left_second { @unindex(pair) }
@@ -127,7 +138,7 @@ inline fn Pairs.unlink(edit self, edit objects: Objects, pair: Id, members: [Id;
 // Returns whether the list has other pairs.
 inline fn Pairs.link_side(
   edit self,
-  edit objects: Objects,
+  edit objects: Objects<M>,
   pair: Id,
   side: Side,
   id: Id,
@@ -150,7 +161,7 @@ inline fn Pairs.link_side(
 // Returns whether the list has other pairs.
 inline fn Pairs.unlink_side(
   edit self,
-  edit objects: Objects,
+  edit objects: Objects<M>,
   pair: Id,
   side: Side,
   id: Id,
@@ -196,7 +207,7 @@ inline fn Pairs.set(edit self, pair: Id, side: Side, field: Field, id: Id) {
   @rows.set32(pair, side * side_width + field, id)
 }
 
-inline fn members_in(rows: Rows, pair: Id) -> [Id; 2] {
+inline fn members_in<M: Memory>(rows: Rows<M>, pair: Id) -> [Id; 2] {
   [rows.get32(pair, member_field), rows.get32(pair, side_width + member_field)]
 }
 

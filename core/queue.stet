@@ -5,6 +5,7 @@
 // through stages, each of which asks for what the next one will read. Calls always run in order.
 
 import ./engine { Engine }
+import ./memory { Memory }
 import ./objects { Object, Objects }
 import ./rows { Id, no_row }
 
@@ -35,7 +36,7 @@ pub fn Queue.new() -> Queue {
 
 pub fn Queue.is_empty(self) -> Bool { @done == @added }
 
-pub inline fn Queue.submit(edit self, edit engine: Engine, request: Request) {
+pub inline fn Queue.submit<M: Memory>(edit self, edit engine: Engine<M>, request: Request) {
   if @is_empty() and engine.store.objects.rows.count < many_objects {
     run(edit engine, request, guesses_for(engine.store.objects, request))
     return
@@ -49,14 +50,14 @@ pub inline fn Queue.submit(edit self, edit engine: Engine, request: Request) {
 }
 
 // Runs every request that's waiting.
-pub fn Queue.drain(edit self, edit engine: Engine) {
+pub fn Queue.drain<M: Memory>(edit self, edit engine: Engine<M>) {
   for at in max(@done, @added - gap)..@added { @fetch_objects(engine, at) }
   for at in max(@done, @added - 2 * gap)..@added { @fetch_pairs(engine, at) }
   while not @is_empty() { @run_next(edit engine) }
 }
 
 // Returns the object that will be living at this address once the waiting requests have run.
-pub fn Queue.object_at(self, objects: Objects, address: u64) -> Object? {
+pub fn Queue.object_at<M: Memory>(self, objects: Objects<M>, address: u64) -> Object? {
   var object = objects.get(objects.find(address))
   for at in @done..@added {
     request = @requests[at % capacity]
@@ -69,35 +70,35 @@ pub fn Queue.object_at(self, objects: Objects, address: u64) -> Object? {
   object
 }
 
-fn Queue.step(edit self, edit engine: Engine, newest: Size) {
+fn Queue.step<M: Memory>(edit self, edit engine: Engine<M>, newest: Size) {
   if newest - gap >= @done { @fetch_objects(engine, newest - gap) }
   if newest - 2 * gap >= @done { @fetch_pairs(engine, newest - 2 * gap) }
   if newest - 3 * gap >= @done { @run_next(edit engine) }
 }
 
-inline fn Queue.fetch_objects(edit self, engine: Engine, at: Size) {
+inline fn Queue.fetch_objects<M: Memory>(edit self, engine: Engine<M>, at: Size) {
   guesses = guesses_for(engine.store.objects, @requests[at % capacity])
   @guesses[at % capacity] = guesses
   for id in guesses { engine.store.objects.rows.prefetch(id) }
 }
 
-inline fn Queue.fetch_pairs(self, engine: Engine, at: Size) {
+inline fn Queue.fetch_pairs<M: Memory>(self, engine: Engine<M>, at: Size) {
   if @requests[at % capacity].action is not :one_object {
     engine.prefetch_pairs(@guesses[at % capacity])
   }
 }
 
-inline fn Queue.run_next(edit self, edit engine: Engine) {
+inline fn Queue.run_next<M: Memory>(edit self, edit engine: Engine<M>) {
   run(edit engine, @requests[@done % capacity], @guesses[@done % capacity])
   @done += 1
 }
 
-inline fn guesses_for(objects: Objects, request: Request) -> [Id; 2] {
+inline fn guesses_for<M: Memory>(objects: Objects<M>, request: Request) -> [Id; 2] {
   second = if request.action is :two_objects { objects.guess(request.other) } else { no_row }
   [objects.guess(request.address), second]
 }
 
-inline fn run(edit engine: Engine, request: Request, guesses: [Id; 2]) {
+inline fn run<M: Memory>(edit engine: Engine<M>, request: Request, guesses: [Id; 2]) {
   match request.action {
     :one_object => engine.observe_one(request.route, request.number, request.address, guesses[0])
     :two_objects =>

@@ -6,6 +6,7 @@
 
 import ./layout { Layout }
 import ./machine { Machine, Side, State, start }
+import ./memory { Draft, Memory, Ram }
 import ./objects { Objects }
 import ./rows { Field, Id, Rows, no_row }
 import ./trails { Monitor, dropped, fresh, is_active }
@@ -20,32 +21,41 @@ const role_width: Field = 16
 // All the spent roles of living objects share this row.
 const spent_row: Id = 1
 
-pub type Roles {
+pub type Roles<M: Memory> {
   pub readonly active_count: Int = 0,
-  rows: Rows,
+  rows: Rows<M>,
   // Where an object's row names its role. There's no need for that if the role is always idle.
   role_field: Field?,
   // The active roles in each state. Only the last row of a list is removed, so it has no gaps.
-  by_state: List<Rows>,
+  by_state: List<Rows<M>>,
 }
 
-pub fn Roles.new(machine: Machine, side: Side, edit layout: Layout) -> Roles {
-  var rows = Rows(role_width)
+pub fn Roles.new(machine: Machine, side: Side, edit layout: Layout) -> Roles<M> {
+  var rows = Rows<M>.new(role_width)
   rows.set64(rows.add(), monitor_field, dropped)
   can_start = machine.openers().any(pattern => pattern.is_only_about(side))
   role_field: Field? = if can_start { layout.field(4) } else { none }
-  Roles { rows, role_field, by_state: List.filled(machine.state_count, Rows(4)) }
+  Roles { rows, role_field, by_state: List.filled_by(machine.state_count, _ => Rows<M>.new(4)) }
+}
+
+pub fn Roles.draft(self) -> Roles<Draft> {
+  Roles {
+    active_count: @active_count,
+    rows: @rows.draft(),
+    role_field: @role_field,
+    by_state: @by_state.map(list => list.draft()),
+  }
 }
 
 // An idle role has no more to say once it's freed, since it matches whatever its partner does.
-pub inline fn Roles.monitor(self, objects: Objects, id: Id) -> Monitor {
+pub inline fn Roles.monitor(self, objects: Objects<M>, id: Id) -> Monitor {
   role = @role_of(objects, id)
   if role != no_row { return @rows.get64(role, monitor_field) }
   if objects.is_living(id) { fresh } else { dropped }
 }
 
 // Whether a role is active or was spent while its object lived.
-pub inline fn Roles.has_started(self, objects: Objects, id: Id) -> Bool {
+pub inline fn Roles.has_started(self, objects: Objects<M>, id: Id) -> Bool {
   @role_of(objects, id) != no_row
 }
 
@@ -57,7 +67,13 @@ pub inline fn Roles.object_in(self, state: State, rank: Id) -> Id {
 }
 
 // Gives an idle role a monitor, which is in this state unless it was dropped.
-pub inline fn Roles.put(edit self, edit objects: Objects, id: Id, monitor: Monitor, state: State) {
+pub inline fn Roles.put(
+  edit self,
+  edit objects: Objects<M>,
+  id: Id,
+  monitor: Monitor,
+  state: State,
+) {
   if monitor == fresh { return }
 
   var role = spent_row
@@ -73,7 +89,7 @@ pub inline fn Roles.put(edit self, edit objects: Objects, id: Id, monitor: Monit
 }
 
 // Makes a role idle. If it's active, it has to be in this state.
-pub inline fn Roles.clear(edit self, edit objects: Objects, id: Id, state: State) {
+pub inline fn Roles.clear(edit self, edit objects: Objects<M>, id: Id, state: State) {
   role = @role_of(objects, id)
   objects.rows.set32(id, @role_field else return, no_row)
   if role == no_row or role == spent_row { return }
@@ -85,7 +101,7 @@ pub inline fn Roles.clear(edit self, edit objects: Objects, id: Id, state: State
   @active_count -= 1
 }
 
-inline fn Roles.role_of(self, objects: Objects, id: Id) -> Id {
+inline fn Roles.role_of(self, objects: Objects<M>, id: Id) -> Id {
   objects.rows.get32(id, @role_field else return no_row)
 }
 

@@ -1,6 +1,8 @@
 // A table of records whose size is only known once the rules have been read. The places of removed
 // rows are used again, so that a run in a steady state never allocates.
 
+import ./memory { Draft, Memory, Offset, Ram }
+
 // Rows are numbered from 1.
 pub type Id = u32
 
@@ -8,36 +10,40 @@ pub type Id = u32
 pub const no_row: Id = 0
 
 // Where a number starts in a row, in bytes.
-pub type Field = Int where 0 <= it < 1 << 30
+pub type Field = Offset
 
 // A removed row holds the id of the next removed one.
 const next_spare: Field = 0
 
-pub type Rows {
+pub type Rows<M: Memory> {
   pub readonly count: Int = 0,
-  bytes: List<u8>,
+  memory: M,
   width: Field,
   first_spare: Id = no_row,
 }
 
-pub fn Rows.new(width: Field) -> Rows { Rows { bytes: List.filled(width, u8(0)), width } }
+pub fn Rows.new(width: Field) -> Rows<M> { Rows { memory: M.zeros(width), width } }
 
-pub inline fn Rows.get32(self, id: Id, field: Field) -> u32 { @bytes.load_le32(@at(id, field)) }
+pub fn Rows.draft(self) -> Rows<Draft> {
+  Rows { count: @count, memory: @memory.draft(), width: @width, first_spare: @first_spare }
+}
 
-pub inline fn Rows.get64(self, id: Id, field: Field) -> u64 { @bytes.load_le64(@at(id, field)) }
+pub inline fn Rows.get32(self, id: Id, field: Field) -> u32 { @memory.load32(@start_of(id), field) }
+
+pub inline fn Rows.get64(self, id: Id, field: Field) -> u64 { @memory.load64(@start_of(id), field) }
 
 pub inline fn Rows.set32(edit self, id: Id, field: Field, value: u32) {
-  @bytes.store_le32(@at(id, field), value)
+  @memory.store32(@start_of(id), field, value)
 }
 
 pub inline fn Rows.set64(edit self, id: Id, field: Field, value: u64) {
-  @bytes.store_le64(@at(id, field), value)
+  @memory.store64(@start_of(id), field, value)
 }
 
 // Asks for both ends of a row, which is all of one that's no longer than a cache line.
 pub inline fn Rows.prefetch(self, id: Id) {
-  @bytes.prefetch(@at(id, 0))
-  @bytes.prefetch(@at(id, @width) - 1)
+  @memory.prefetch(@start_of(id))
+  @memory.prefetch(@start_of(id) + @width - 1)
 }
 
 // Returns the row that was removed last, or else a new one of zeros. A row that's used again holds
@@ -57,14 +63,14 @@ pub inline fn Rows.remove(edit self, id: Id) {
 }
 
 fn Rows.grow(edit self) -> Id {
-  @bytes.grow_by(@width, 0)
+  @memory.grow_by(@width)
   u32(@count)
 }
 
-inline fn Rows.at(self, id: Id, field: Field) -> Int { Int(id) * @width + field }
+inline fn Rows.start_of(self, id: Id) -> Int { Int(id) * @width }
 
 test "removed rows are used again, latest first" {
-  var rows = Rows(12)
+  var rows = Rows<Ram>.new(12)
   for n in 1..=3 { rows.set64(rows.add(), 4, u64(10 * n)) }
   rows.remove(1)
   rows.remove(3)

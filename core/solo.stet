@@ -2,6 +2,7 @@
 
 import ./layout { Flags, Layout, living, trigger }
 import ./machine { Machine, State, both_living, start }
+import ./memory { Memory }
 import ./rows { Field, Id, no_row }
 import ./store { Store }
 import ./trails { Monitor, Step, dropped, fresh, is_active }
@@ -47,7 +48,14 @@ pub fn Solo.new(take machine: Machine, rule: Size, edit layout: Layout) -> Solo 
 pub fn Solo.triggers(self, input: Int) -> Flags { @listeners[input].triggers }
 
 // `other` is `no_row` if the event names one object.
-pub inline fn Solo.observe(self, edit store: Store, number: Size, input: u32, one: Id, other: Id) {
+pub inline fn Solo.observe<M: Memory>(
+  self,
+  edit store: Store<M>,
+  number: Size,
+  input: u32,
+  one: Id,
+  other: Id,
+) {
   listener = @listeners[input]
   (id, ignored) = if listener.is_about_second { (other, one) } else { (one, other) }
   monitor = store.objects.rows.get64(id, @monitor_field)
@@ -77,7 +85,7 @@ pub inline fn Solo.observe(self, edit store: Store, number: Size, input: u32, on
 }
 
 // Leaves an object with a fresh monitor.
-pub inline fn Solo.clear(self, edit store: Store, id: Id) {
+pub inline fn Solo.clear<M: Memory>(self, edit store: Store<M>, id: Id) {
   monitor = store.objects.rows.get64(id, @monitor_field)
   store.objects.rows.set64(id, @monitor_field, fresh)
   if not is_active(monitor) { return }
@@ -88,15 +96,29 @@ pub inline fn Solo.clear(self, edit store: Store, id: Id) {
   if ignored != no_row { store.objects.release(ignored) }
 }
 
-inline fn Solo.advance(self, edit store: Store, id: Id, monitor: Monitor, to: State, step: Step) {
+inline fn Solo.advance<M: Memory>(
+  self,
+  edit store: Store<M>,
+  id: Id,
+  monitor: Monitor,
+  to: State,
+  step: Step,
+) {
   store.objects.rows.set64(id, @monitor_field, store.trails.advance(monitor, to, step))
 }
 
-inline fn Solo.first_ignored(self, store: Store, id: Id) -> Id {
+inline fn Solo.first_ignored<M: Memory>(self, store: Store<M>, id: Id) -> Id {
   store.objects.rows.get32(id, @ignored_field else return no_row)
 }
 
-fn Solo.report(self, edit store: Store, id: Id, number: Size, input: u32, ignored: Id) {
+fn Solo.report<M: Memory>(
+  self,
+  edit store: Store<M>,
+  id: Id,
+  number: Size,
+  input: u32,
+  ignored: Id,
+) {
   var steps = store.trails.steps(store.objects.rows.get64(id, @monitor_field))
   if not steps.is_empty() {
     steps[0].ignored = store.objects.get(@first_ignored(store, id))

@@ -1,14 +1,15 @@
 // What the monitors of all the rules share.
 
 import ./layout { Flags }
+import ./memory { Draft, Memory, Ram }
 import ./objects { Objects }
 import ./rows { Field }
 import ./trails { Trails }
 import ./violations { Reports }
 
-pub data Store {
-  objects: Objects,
-  trails: Trails,
+pub data Store<M: Memory> {
+  objects: Objects<M>,
+  trails: Trails<M>,
   reports: Reports,
   // Flags that count as set on every object.
   alerts: Flags = 0,
@@ -18,6 +19,18 @@ pub data Store {
   visits: Int = 0,
 }
 
-pub fn Store.new(object_width: Field) -> Store {
+pub fn Store.new(object_width: Field) -> Store<M> {
   Store { objects: Objects(object_width), trails: Trails(), reports: Reports() }
+}
+
+// The draft starts with no reports.
+pub fn Store.draft(self) -> Store<Draft> {
+  Store {
+    objects: @objects.draft(),
+    trails: @trails.draft(),
+    reports: Reports(),
+    alerts: @alerts,
+    monitor_count: @monitor_count,
+    visits: @visits,
+  }
 }

@@ -10,13 +10,14 @@ part dropping
 
 import ./layout { Flags, Layout, trigger }
 import ./machine { Living, Machine, Side, State, both_living, start }
+import ./memory { Draft, Memory, Ram }
 import ./pairs { Pairs, living_among, names_of }
 import ./roles { Roles }
 import ./rows { Id, no_row }
 import ./store { Store }
 import ./trails { Monitor, Step, dropped, fresh, is_active }
 
-pub type Tracker {
+pub type Tracker<M: Memory> {
   machine: Machine,
   // The rule's position in the text.
   rule: Size,
@@ -26,15 +27,31 @@ pub type Tracker {
   waking: [List<Flags>; 2],
   // The alerts that each side's active roles have set, since they stand in for pairs with anyone.
   alerts: [Flags; 2] = [0, 0],
-  roles: [Roles; 2],
-  pairs: Pairs,
+  roles: [Roles<M>; 2],
+  pairs: Pairs<M>,
 }
 
-pub fn Tracker.new(take machine: Machine, rule: Size, edit layout: Layout) -> Tracker {
+pub fn Tracker.new<M: Memory + Owned>(
+  take machine: Machine,
+  rule: Size,
+  edit layout: Layout,
+) -> Tracker<M> {
   flags = machine.take_flags(edit layout)
   waking = [machine.waking(0, flags), machine.waking(1, flags)]
-  roles = [Roles(machine, 0, edit layout), Roles(machine, 1, edit layout)]
+  roles = [Roles<M>.new(machine, 0, edit layout), Roles<M>.new(machine, 1, edit layout)]
   Tracker { machine, rule, flags, waking, roles, pairs: Pairs(1, edit layout) }
+}
+
+pub fn Tracker.draft(self) -> Tracker<Draft> {
+  Tracker {
+    machine: @machine,
+    rule: @rule,
+    flags: @flags,
+    waking: @waking,
+    alerts: @alerts,
+    roles: [@roles[0].draft(), @roles[1].draft()],
+    pairs: @pairs.draft(),
+  }
 }
 
 // An event can skip this rule if its first object has none of these flags, and none is an alert.
@@ -45,7 +62,7 @@ pub fn Tracker.record_count(self) -> Int {
 }
 
 // `other` is `no_row` if the event names one object.
-pub fn Tracker.observe(edit self, edit store: Store, step: Step, one: Id, other: Id) {
+pub fn Tracker.observe(edit self, edit store: Store<M>, step: Step, one: Id, other: Id) {
   side: Side = Int(@machine.inputs[step.input].pattern.is_reversed())
   if other == no_row {
     @observe_one(edit store, side, one, step)
@@ -55,7 +72,7 @@ pub fn Tracker.observe(edit self, edit store: Store, step: Step, one: Id, other:
 }
 
 // Advances an object's own monitor, and those of all its pairs.
-inline fn Tracker.observe_one(edit self, edit store: Store, side: Side, id: Id, step: Step) {
+inline fn Tracker.observe_one(edit self, edit store: Store<M>, side: Side, id: Id, step: Step) {
   own = store.trails.share(@roles[side].monitor(store.objects, id))
   if own == fresh and @roles[1 - side].active_count > 0 {
     @store_pairs_of(edit store, side, id, step.input)
@@ -98,7 +115,7 @@ inline fn Tracker.observe_one(edit self, edit store: Store, side: Side, id: Id, 
 
 inline fn Tracker.move_role(
   edit self,
-  edit store: Store,
+  edit store: Store<M>,
   side: Side,
   id: Id,
   own: Monitor,
@@ -122,14 +139,14 @@ inline fn Tracker.move_role(
 }
 
 // Makes a role idle. The caller releases its monitor.
-inline fn Tracker.clear_role(edit self, edit store: Store, side: Side, id: Id, own: Monitor) {
+inline fn Tracker.clear_role(edit self, edit store: Store<M>, side: Side, id: Id, own: Monitor) {
   @roles[side].clear(edit store.objects, id, store.trails.state(own))
   store.monitor_count -= Int(is_active(own))
   if @roles[side].active_count == 0 { store.alerts &= ~replace(edit @alerts[side], 0) }
 }
 
 // Advances the one pair that an event about two objects concerns.
-fn Tracker.observe_both(edit self, edit store: Store, members: [Id; 2], step: Step) {
+fn Tracker.observe_both(edit self, edit store: Store<M>, members: [Id; 2], step: Step) {
   var pair = @pairs.find(store.objects, members)
   if pair == no_row {
     // A pair that isn't stored has no monitor if it was dropped along with one of its roles.
@@ -145,12 +162,12 @@ fn Tracker.observe_both(edit self, edit store: Store, members: [Id; 2], step: St
   @advance_pair(edit store, pair, step, is_covered: false)
 }
 
-inline fn Tracker.own_monitors(self, store: Store, members: [Id; 2]) -> [Monitor; 2] {
+inline fn Tracker.own_monitors(self, store: Store<M>, members: [Id; 2]) -> [Monitor; 2] {
   [@roles[0].monitor(store.objects, members[0]), @roles[1].monitor(store.objects, members[1])]
 }
 
 // Stores each pair of an idle role that its partner's monitor can't stand in for after this input.
-fn Tracker.store_pairs_of(edit self, edit store: Store, side: Side, id: Id, input: u32) {
+fn Tracker.store_pairs_of(edit self, edit store: Store<M>, side: Side, id: Id, input: u32) {
   becomes_active = @machine.move(start, input).to != start
   for state in start..u32(@machine.state_count) {
     if not becomes_active and not @machine.reacts(state, input) { continue }
@@ -167,7 +184,7 @@ fn Tracker.store_pairs_of(edit self, edit store: Store, side: Side, id: Id, inpu
 
 inline fn Tracker.store_pair(
   edit self,
-  edit store: Store,
+  edit store: Store<M>,
   members: [Id; 2],
   monitor: Monitor,
 ) -> Id {
@@ -177,7 +194,7 @@ inline fn Tracker.store_pair(
   pair
 }
 
-fn Tracker.advance_pair(edit self, edit store: Store, pair: Id, step: Step, is_covered: Bool) {
+fn Tracker.advance_pair(edit self, edit store: Store<M>, pair: Id, step: Step, is_covered: Bool) {
   members = @pairs.members(pair)
   monitor = @pairs.monitor(pair, 0)
   move = @machine.move(store.trails.state(monitor), step.input)
@@ -194,7 +211,7 @@ inline fn in_order<T: Plain>(side: Side, own: T, other: T) -> [T; 2] {
 }
 
 // Reports a monitor that's about to take an offending step.
-fn Tracker.report(self, edit store: Store, members: [Id; 2], monitor: Monitor, last: Step) {
+fn Tracker.report(self, edit store: Store<M>, members: [Id; 2], monitor: Monitor, last: Step) {
   steps = store.trails.steps(monitor) + [last]
   store.reports.add(@machine, @rule, names_of(store.objects, members), steps)
 }

@@ -6,6 +6,7 @@
 // kept in a link, which holds the monitor that took it. Copies of a monitor share their links.
 
 import ./machine { State, start }
+import ./memory { Draft, Memory, Ram }
 import ./objects { Object }
 import ./rows { Field, Id, Rows }
 
@@ -36,9 +37,11 @@ const ignored_event_field: Field = 28
 const ignored_address_field: Field = 36
 const link_width: Field = 44
 
-pub type Trails { links: Rows }
+pub type Trails<M: Memory> { links: Rows<M> }
 
-pub fn Trails.new() -> Trails { Trails { links: Rows(link_width) } }
+pub fn Trails.new() -> Trails<M> { Trails { links: Rows(link_width) } }
+
+pub fn Trails.draft(self) -> Trails<Draft> { Trails { links: @links.draft() } }
 
 pub fn Trails.link_count(self) -> Int { @links.count }
 

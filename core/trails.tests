@@ -8,7 +8,7 @@ fn Trails.walk(edit self, edit monitor: Monitor, states: [State], first_number: 
 }
 
 test "a round trip is left out of the trail" {
-  var trails = Trails(), monitor = fresh
+  var trails = Trails<Ram>.new(), monitor = fresh
   trails.walk(edit monitor, [1, 2, 3, 1, 1, 2], 1)
   expect trails.state(monitor) == 2
     and trails.numbers(monitor) == [1, 6]
@@ -19,7 +19,7 @@ test "a round trip is left out of the trail" {
 }
 
 test "a copy shares the trail so far, and then goes its own way" {
-  var trails = Trails(), original = fresh
+  var trails = Trails<Ram>.new(), original = fresh
   trails.walk(edit original, [1, 2], 1)
   var branch = trails.share(original)
   expect trails.agree(original, branch) and trails.link_count() == 1
@@ -33,7 +33,7 @@ test "a copy shares the trail so far, and then goes its own way" {
 }
 
 test "monitors agree only if the same events moved them" {
-  var trails = Trails(), one = fresh, twin = fresh, later = fresh, longer = fresh
+  var trails = Trails<Ram>.new(), one = fresh, twin = fresh, later = fresh, longer = fresh
   trails.walk(edit one, [2], 2)
   trails.walk(edit twin, [2], 2)
   trails.walk(edit later, [2], 3)
@@ -47,7 +47,7 @@ test "a first step is kept whole, whether or not it fits in a word" {
   number = each(1, (1 << 48) - 1, 1 << 48)
   step = Step { number, input: each(u32(0), 255, 256) }
   state = each(u32(1), 253, 254, 255, 256)
-  var trails = Trails()
+  var trails = Trails<Ram>.new()
   monitor = trails.advance(fresh, state, step)
   twin = trails.advance(fresh, state, step)
   expect is_active(monitor) and trails.state(monitor) == state and trails.steps(monitor) == [step]
@@ -60,7 +60,7 @@ type Change = advance(Few, Few) | copy_over(Few, Few)
 test "shared trails match separate lists, and nothing leaks" (changes: List<Change>) {
   // Each list holds the states of a trail, with the number of the event that led to each.
   var lists = List.filled(4, List.filled(1, (start, 0)))
-  var trails = Trails(), monitors = List.filled(4, fresh)
+  var trails = Trails<Ram>.new(), monitors = List.filled(4, fresh)
   for number, change in changes {
     match change {
       :advance(who, state) => {
