@@ -6,7 +6,7 @@ import ./machine { Machine }
 import ./memory { Draft, Memory, Ram }
 import ./rows { Id, no_row }
 import ./rules { Pattern, Rule }
-import ./solo { Solo }
+import ./solo { Listener, Solo }
 import ./store { Store }
 import ./tracker { Tracker }
 import ./trails { Step }
@@ -17,7 +17,7 @@ pub type Route {
   pub readonly has_two_objects: Bool,
   // The event concerns no monitor unless its first object has one of these flags.
   triggers: Flags = 0,
-  solos: List<Stop> = [],
+  solos: List<Listener> = [],
   families: List<Stop> = [],
   trackers: List<Stop> = [],
 }
@@ -45,10 +45,9 @@ pub fn Engine.new<M: Memory + Owned>(rules: [Rule]) -> Engine<M> {
       if group == groups.size { groups.push((openers, [])) }
       groups[group].1.push(Sibling { machine, rule })
     } else if machine.parameters.size == 1 {
-      solo = Solo(machine, rule, edit layout)
-      for at, input in machine.inputs {
-        stop = Stop { position: solos.size, input: u32(at), triggers: solo.triggers(at) }
-        route_for(edit routes, input.pattern, stop).solos.push(stop)
+      solo = Solo(machine, edit layout)
+      for at, listener in solo.listeners(machine, rule, edit layout) {
+        route_for(edit routes, machine.inputs[at].pattern, listener.triggers).solos.push(listener)
       }
 
       solos.push(solo)
@@ -56,7 +55,7 @@ pub fn Engine.new<M: Memory + Owned>(rules: [Rule]) -> Engine<M> {
       tracker = Tracker<M>.new(machine, rule, edit layout)
       for at, input in machine.inputs {
         stop = Stop { position: trackers.size, input: u32(at), triggers: tracker.triggers(at) }
-        route_for(edit routes, input.pattern, stop).trackers.push(stop)
+        route_for(edit routes, input.pattern, stop.triggers).trackers.push(stop)
       }
 
       trackers.push(tracker)
@@ -67,7 +66,7 @@ pub fn Engine.new<M: Memory + Owned>(rules: [Rule]) -> Engine<M> {
   for position, family in families {
     for at, listener in family.listeners {
       stop = Stop { position, input: u32(at), triggers: listener.triggers() }
-      route_for(edit routes, listener.pattern, stop).families.push(stop)
+      route_for(edit routes, listener.pattern, stop.triggers).families.push(stop)
     }
   }
 
@@ -108,9 +107,7 @@ pub fn Engine.observe_two(
   one = @store.objects.meet(addresses[0], number, guesses[0])
   other = @store.objects.meet(addresses[1], number, guesses[1])
   stops = @routes[route]
-  for stop in stops.solos {
-    @solos[stop.position].observe(edit @store, number, stop.input, one, other)
-  }
+  for listener in stops.solos { listener.observe_two(edit @store, number, one, other) }
 
   for stop in stops.families {
     @families[stop.position].observe_two(edit @store, number, stop.input, one, other)
@@ -123,9 +120,8 @@ pub fn Engine.observe_two(
 
 fn Engine.deliver(edit self, route: u32, number: Size, id: Id, flags: Flags) {
   stops = @routes[route]
-  for stop in stops.solos {
-    if flags & stop.triggers == 0 { continue }
-    @solos[stop.position].observe(edit @store, number, stop.input, id, no_row)
+  for listener in stops.solos {
+    if flags & listener.triggers != 0 { listener.observe(edit @store, number, id, no_row) }
   }
 
   for stop in stops.families {
@@ -156,11 +152,11 @@ pub fn Engine.free(edit self, address: u64, guess: Id) {
   @store.objects.release(id)
 }
 
-// Returns the route that a stop belongs on, which from now on has its triggers too.
-fn route_for(edit routes: Map<Text, Route>, pattern: Pattern, stop: Stop) -> edit Route {
+// Returns the route for a pattern's event, which from now on has these triggers too.
+fn route_for(edit routes: Map<Text, Route>, pattern: Pattern, triggers: Flags) -> edit Route {
   event = pattern.event
   edit route =
     routes.get_or_insert(event, Route { event, has_two_objects: pattern.has_two_objects() })
-  route.triggers |= stop.triggers
+  route.triggers |= triggers
   route
 }

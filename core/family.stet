@@ -11,7 +11,7 @@ import ./pairs { Column, Pairs, living_among, names_of }
 import ./rows { Id, no_row }
 import ./rules { Pattern }
 import ./store { Store }
-import ./trails { Monitor, Step, dropped, fresh, is_active }
+import ./trails { Monitor, Shortcut, Step, dropped, fresh, is_active }
 
 // `rule` is the rule's position in the text.
 pub data Sibling { machine: Machine, rule: Size }
@@ -30,10 +30,12 @@ pub type Listener {
   is_opener: Bool,
   flag: Flags,
   reactions: List<Reaction> = [],
+  // The flags that each side needs after the shortcuts, if those lead outward.
+  waking: [Flags; 2] = [0, 0],
 }
 
 // What a pattern does to one sibling's monitor, in each state.
-type Reaction { column: Column, input: u32, effects: List<Effect> }
+type Reaction { column: Column, input: u32, shortcut: Shortcut, effects: List<Effect> }
 
 // `can_fail` is for while both objects live, and `waking` has the flags that they need afterward.
 type Effect { to: State, is_violation: Bool, can_fail: Bool, waking: [Flags; 2] }
@@ -62,7 +64,10 @@ pub fn Family.new(take siblings: List<Sibling>, edit layout: Layout) -> Family<M
         waking: [waking[0][move.to], waking[1][move.to]],
       })
 
-      listeners[input.pattern].reactions.push(Reaction { column, input: u32(at), effects })
+      shortcut = Shortcut(machine, at)
+      edit listener = listeners[input.pattern]
+      listener.reactions.push(Reaction { column, input: u32(at), shortcut, effects })
+      for side in 0..2 { listener.waking[side] |= waking[side][shortcut.far_end] }
     }
   }
 
@@ -114,7 +119,49 @@ pub inline fn Family.observe_two(
   other: Id,
 ) {
   members = if @listeners[at].side == 0 { [one, other] } else { [other, one] }
-  var pair = @pairs.find(store.objects, members)
+  pair = @pairs.find(store.objects, members)
+  if not @has_shortcuts(number, at, pair) {
+    @advance_named(edit store, number, at, pair, members)
+  } else if pair == no_row {
+    added = @pairs.add(edit store.objects, members)
+    for column, reaction in @listeners[at].reactions {
+      @pairs.set_monitor(added, column, reaction.shortcut.result(number))
+    }
+
+    for side in 0..2 {
+      store.objects.raise(members[side], @listeners[at].waking[side])
+    }
+
+    store.visits += @siblings.size
+    store.monitor_count += @siblings.size
+  } else {
+    for column in 0..@siblings.size { @pairs.set_monitor(pair, column, fresh) }
+    @pairs.remove(edit store.objects, pair)
+    store.visits += @siblings.size
+    store.monitor_count -= @siblings.size
+  }
+}
+
+// Whether every rule has a shortcut out for a pair that isn't stored, or back for one that is.
+inline fn Family.has_shortcuts(self, number: Size, at: u32, pair: Id) -> Bool {
+  listener = @listeners[at]
+  listener.is_opener == (pair == no_row)
+    and listener.reactions.size == @siblings.size
+    and listener.reactions.all(
+      reaction => reaction.shortcut.applies(@pairs.monitor(pair, reaction.column), number)
+    )
+}
+
+// Advances the pair that an event names. `known` is `no_row` if it isn't stored.
+fn Family.advance_named(
+  edit self,
+  edit store: Store<M>,
+  number: Size,
+  at: u32,
+  known: Id,
+  members: [Id; 2],
+) {
+  var pair = known
   if @listeners[at].is_opener {
     if pair == no_row {
       pair = @pairs.add(edit store.objects, members)

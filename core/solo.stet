@@ -1,129 +1,157 @@
 // Runs a rule about one object, whose monitors are in the objects' own rows.
 
-import ./layout { Flags, Layout, living, trigger }
-import ./machine { Machine, State, both_living, start }
+import ./layout { Flags, Layout, trigger }
+import ./machine { Machine, both_living, start }
 import ./memory { Memory }
 import ./rows { Field, Id, no_row }
 import ./store { Store }
-import ./trails { Monitor, Step, dropped, fresh, is_active }
+import ./trails { Monitor, Shortcut, Step, dropped, fresh, is_active }
 
+// Where an object's row has its monitor for one rule.
 pub type Solo {
-  machine: Machine,
-  // The rule's position in the text.
-  rule: Size,
   monitor_field: Field,
   // Names the object that `_` stood for in the trail's first step, which then needs no link.
   ignored_field: Field?,
-  listeners: List<Listener>,
 }
 
 // How the rule takes one of its machine's inputs.
-type Listener { triggers: Flags, is_about_second: Bool, effects: List<Effect> }
-
-// What an input does in one state. `flips` are the object's flags that it changes.
-type Effect { to: State, is_violation: Bool, can_fail: Bool, flips: Flags }
-
-pub fn Solo.new(take machine: Machine, rule: Size, edit layout: Layout) -> Solo {
-  flags = machine.take_flags(edit layout)
-  waking = machine.waking(0, flags)
-  listeners = List.filled_by(machine.inputs.size, input => {
-    effects = List.filled_by(machine.state_count, state => {
-      move = machine.move(u32(state), input)
-      can_fail = machine.can_fail(move.to, both_living)
-      flips = waking[state] ^ if can_fail { waking[move.to] } else { 0 }
-      Effect { to: move.to, is_violation: move.is_violation, can_fail, flips }
-    })
-
-    is_about_second = machine.inputs[input].pattern.is_reversed()
-    Listener { triggers: trigger(flags[input]), is_about_second, effects }
-  })
-
-  starts_with_two = machine.openers().any(pattern => pattern.has_two_objects())
-  monitor_field = layout.field(8)
-  ignored_field: Field? = if starts_with_two { layout.field(4) } else { none }
-  Solo { machine, rule, monitor_field, ignored_field, listeners }
+pub type Listener {
+  // An event can skip this rule if its first object has none of these flags.
+  pub readonly triggers: Flags,
+  solo: Solo,
+  input: u32,
+  is_about_second: Bool,
+  shortcut: Shortcut,
+  // The object's flags that the shortcut changes.
+  flips: Flags,
+  tables: Frozen<Tables>,
 }
 
-// An event can skip this rule if its first object has none of these flags.
-pub fn Solo.triggers(self, input: Int) -> Flags { @listeners[input].triggers }
+// `rule` is the rule's position in the text, and `waking` has an object's flags in each state.
+type Tables { machine: Machine, rule: Size, waking: List<Flags> }
 
-// `other` is `no_row` if the event names one object.
-pub inline fn Solo.observe<M: Memory>(
+pub fn Solo.new(machine: Machine, edit layout: Layout) -> Solo {
+  starts_with_two = machine.openers().any(pattern => pattern.has_two_objects())
+  monitor_field = layout.field(8)
+  Solo { monitor_field, ignored_field: if starts_with_two { layout.field(4) } else { none } }
+}
+
+// Returns a listener for each input.
+pub fn Solo.listeners(self, machine: Machine, rule: Size, edit layout: Layout) -> List<Listener> {
+  flags = machine.take_flags(edit layout)
+  tables = Frozen.of(Tables { machine, rule, waking: machine.waking(0, flags) })
+  List.filled_by(machine.inputs.size, input => {
+    shortcut = Shortcut(machine, input)
+    Listener {
+      triggers: trigger(flags[input]),
+      solo: self,
+      input: u32(input),
+      is_about_second: machine.inputs[input].pattern.is_reversed(),
+      shortcut,
+      flips: tables.waking[shortcut.far_end],
+      tables,
+    }
+  })
+}
+
+pub inline fn Listener.observe_two<M: Memory>(
   self,
   edit store: Store<M>,
   number: Size,
-  input: u32,
   one: Id,
   other: Id,
 ) {
-  listener = @listeners[input]
-  (id, ignored) = if listener.is_about_second { (other, one) } else { (one, other) }
-  monitor = store.objects.rows.get64(id, @monitor_field)
-  if monitor == dropped { return }
+  (id, ignored) = if @is_about_second { (other, one) } else { (one, other) }
+  @observe(edit store, number, id, ignored)
+}
+
+// `ignored` is `no_row` if the event names one object.
+pub inline fn Listener.observe<M: Memory>(
+  self,
+  edit store: Store<M>,
+  number: Size,
+  id: Id,
+  ignored: Id,
+) {
+  if not @shortcut.applies(@solo.monitor(store, id), number) {
+    return @advance(edit store, number, id, ignored)
+  }
 
   store.visits += 1
-  state = store.trails.state(monitor)
-  effect = listener.effects[state]
-  if effect.is_violation { @report(edit store, id, number, input, ignored) }
-  if effect.to == state { return }
-
-  store.objects.flip(id, effect.flips)
-  if effect.to == start or not effect.can_fail {
-    @clear(edit store, id)
-    if not effect.can_fail { store.objects.rows.set64(id, @monitor_field, dropped) }
-  } else if monitor == fresh {
-    @advance(edit store, id, fresh, effect.to, Step { number, input })
-    store.monitor_count += 1
-    if @ignored_field is some(field) {
-      store.objects.rows.set32(id, field, ignored)
-      if ignored != no_row { store.objects.hold(ignored) }
-    }
-  } else {
-    step = Step { number, input, ignored: store.objects.get(ignored) }
-    @advance(edit store, id, monitor, effect.to, step)
-  }
+  store.objects.flip(id, @flips)
+  @solo.set_monitor(edit store, id, @shortcut.result(number))
+  @solo.count(edit store, id, @shortcut.is_outward(), ignored)
 }
 
 // Leaves an object with a fresh monitor.
 pub inline fn Solo.clear<M: Memory>(self, edit store: Store<M>, id: Id) {
-  monitor = store.objects.rows.get64(id, @monitor_field)
-  store.objects.rows.set64(id, @monitor_field, fresh)
-  if not is_active(monitor) { return }
-
+  monitor = @monitor(store, id)
+  @set_monitor(edit store, id, fresh)
   store.trails.release(monitor)
-  store.monitor_count -= 1
-  ignored = @first_ignored(store, id)
-  if ignored != no_row { store.objects.release(ignored) }
+  if is_active(monitor) { @count(edit store, id, false, no_row) }
 }
 
-inline fn Solo.advance<M: Memory>(
-  self,
-  edit store: Store<M>,
-  id: Id,
-  monitor: Monitor,
-  to: State,
-  step: Step,
-) {
-  store.objects.rows.set64(id, @monitor_field, store.trails.advance(monitor, to, step))
-}
+fn Listener.advance<M: Memory>(self, edit store: Store<M>, number: Size, id: Id, ignored: Id) {
+  monitor = @solo.monitor(store, id)
+  if monitor == dropped { return }
 
-inline fn Solo.first_ignored<M: Memory>(self, store: Store<M>, id: Id) -> Id {
-  store.objects.rows.get32(id, @ignored_field else return no_row)
-}
+  store.visits += 1
+  state = store.trails.state(monitor)
+  move = @tables.machine.move(state, @input)
+  var step = Step { number, input: @input, ignored: store.objects.get(ignored) }
+  if move.is_violation { @report(edit store, id, step) }
+  if move.to == state { return }
 
-fn Solo.report<M: Memory>(
-  self,
-  edit store: Store<M>,
-  id: Id,
-  number: Size,
-  input: u32,
-  ignored: Id,
-) {
-  var steps = store.trails.steps(store.objects.rows.get64(id, @monitor_field))
-  if not steps.is_empty() {
-    steps[0].ignored = store.objects.get(@first_ignored(store, id))
+  store.objects.lower(id, @tables.waking[state])
+  if move.to == start or not @tables.machine.can_fail(move.to, both_living) {
+    @solo.clear(edit store, id)
+    if move.to != start { @solo.set_monitor(edit store, id, dropped) }
+    return
   }
 
-  steps.push(Step { number, input, ignored: store.objects.get(ignored) })
-  store.reports.add(@machine, @rule, [store.objects.object(id), none], steps)
+  if monitor == fresh {
+    @solo.count(edit store, id, true, ignored)
+    step.ignored = none
+  }
+
+  store.objects.raise(id, @tables.waking[move.to])
+  advanced = store.trails.advance(monitor, move.to, step)
+  @solo.set_monitor(edit store, id, advanced)
+}
+
+fn Listener.report<M: Memory>(self, edit store: Store<M>, id: Id, last: Step) {
+  var steps = store.trails.steps(@solo.monitor(store, id))
+  if not steps.is_empty() and @solo.ignored_field is some(field) {
+    steps[0].ignored = store.objects.get(store.objects.rows.get32(id, field))
+  }
+
+  steps.push(last)
+  store.reports.add(@tables.machine, @tables.rule, [store.objects.object(id), none], steps)
+}
+
+// Accounts for a monitor that has just become active, or has just stopped being so.
+inline fn Solo.count<M: Memory>(
+  self,
+  edit store: Store<M>,
+  id: Id,
+  is_starting: Bool,
+  ignored: Id,
+) {
+  store.monitor_count += 2 * Int(is_starting) - 1
+  field = @ignored_field else return
+  if is_starting {
+    store.objects.rows.set32(id, field, ignored)
+    if ignored != no_row { store.objects.hold(ignored) }
+  } else {
+    held = store.objects.rows.get32(id, field)
+    if held != no_row { store.objects.release(held) }
+  }
+}
+
+inline fn Solo.monitor<M: Memory>(self, store: Store<M>, id: Id) -> Monitor {
+  store.objects.rows.get64(id, @monitor_field)
+}
+
+inline fn Solo.set_monitor<M: Memory>(self, edit store: Store<M>, id: Id, monitor: Monitor) {
+  store.objects.rows.set64(id, @monitor_field, monitor)
 }

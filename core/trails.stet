@@ -5,7 +5,7 @@
 // Most monitors have taken one step at most, and fit in a word with their trail. A later step is
 // kept in a link, which holds the monitor that took it. Copies of a monitor share their links.
 
-import ./machine { State, start }
+import ./machine { Machine, Move, State, both_living, start }
 import ./memory { Draft, Memory, Ram }
 import ./objects { Object }
 import ./rows { Field, Id, Rows }
@@ -23,6 +23,8 @@ pub const fresh: Monitor = 0
 pub const dropped: Monitor = 0xfe
 
 const linked: u64 = 0xff
+
+const number_limit = 1 << 48
 
 const number_field: Field = 0
 const previous_field: Field = 8
@@ -59,9 +61,8 @@ pub inline fn Trails.advance(edit self, monitor: Monitor, to: State, step: Step)
     return fresh
   }
 
-  fits = step.number < 1 << 48 and step.input <= 0xff and to < dropped and step.ignored is none
-  if monitor == fresh and fits {
-    return (u64(step.number) << 16) | (u64(step.input) << 8) | to
+  if monitor == fresh and step.number < number_limit and step.ignored is none {
+    if code_of(step.input, to) is some(code) { return (u64(step.number) << 16) | code }
   }
 
   @advance_far(monitor, to, step)
@@ -153,6 +154,48 @@ fn Trails.last_step(self, monitor: Monitor) -> Step {
     input: @links.get32(link, input_field),
     ignored: if first_event == 0 { none } else { ignored },
   }
+}
+
+// An input's commonest move, worked out in advance. That's a first step outward, or else the way
+// back from one. `far_end` is the state that isn't the first, and `code` is 0 for the way back.
+pub type Shortcut { pub readonly far_end: State, from: u16, code: u16 }
+
+// No monitor's lowest byte is this one's `from`.
+const no_shortcut = Shortcut { far_end: start, from: 0x100, code: 0 }
+
+pub fn Shortcut.new(machine: Machine, input: Size) -> Shortcut {
+  move = machine.move(start, input)
+  if move.to != start and not move.is_violation and machine.can_fail(move.to, both_living) {
+    return Shortcut {
+      far_end: move.to,
+      from: 0,
+      code: code_of(input, move.to) else return no_shortcut,
+    }
+  }
+
+  home = Move { to: start, is_violation: false }
+  for state in 1..min(machine.state_count, Int(dropped)) {
+    if machine.move(u32(state), input) == home {
+      return Shortcut { far_end: u32(state), from: u16(state), code: 0 }
+    }
+  }
+
+  no_shortcut
+}
+
+pub inline fn Shortcut.applies(self, monitor: Monitor, number: Size) -> Bool {
+  monitor & 0xff == @from and number < number_limit
+}
+
+pub inline fn Shortcut.is_outward(self) -> Bool { @code != 0 }
+
+pub inline fn Shortcut.result(self, number: Size) -> Monitor {
+  ((u64(number) << 16) * u64(@is_outward())) | @code
+}
+
+// The low two bytes of a monitor that has taken one step, if they have room for it.
+inline fn code_of(input: Size, to: State) -> u16? {
+  if input <= 0xff and to < dropped { u16((input << 8) | to) } else { none }
 }
 
 inline fn is_linked(monitor: Monitor) -> Bool { monitor & 0xff == linked }
