@@ -1,3 +1,5 @@
+import ./rules
+
 fn Trails.numbers(self, monitor: Monitor) -> List<Int> { @steps(monitor).map(step => step.number) }
 
 // Moves a monitor through some states, by events that are numbered from `first_number`.
@@ -84,4 +86,11 @@ test "shared trails match separate lists, and nothing leaks" (changes: List<Chan
 
   for monitor in monitors { trails.release(monitor) }
   expect trails.link_count() == 0
+}
+
+test "a shortcut is only taken by an event whose number fits in a word" {
+  shortcut = Shortcut(Machine(rules.parse("rule r(x)\na: go(x) -> b\nb: go(x) -> fail")[0]), 0)
+  last = (1 << 48) - 1
+  expect shortcut.applies(fresh, last) and not shortcut.applies(fresh, last + 1)
+  expect Trails<Ram>.new().steps(shortcut.result(last)) == [Step { number: last, input: 0 }]
 }

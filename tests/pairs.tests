@@ -1,5 +1,5 @@
 import ordermon { Checker }
-import ./script { violations }
+import ./script { play, violations }
 
 const ownership = """
   rule no_move_after_release(controller, winch)
@@ -121,4 +121,22 @@ test "a rule's violations come in the same order, whatever other rules there are
   run = "attach 1 8; attach 1 9; detach 1 8; attach 1 8; tick 1"
   expect violations("{rule}\n{each("", ownership)}", run)
     == ["controller 1, winch 8 by events 4 5", "controller 1, winch 9 by events 2 5"]
+}
+
+test "a rule can have hundreds of states and events" {
+  (parameters, arguments, addresses) =
+    each(("x", "x", "1"), ("x", "x, _", "1 2"), ("x, y", "x", "1"), ("x, y", "x, y", "1 2"))
+  var rule = "rule r({parameters})\n"
+  for n in 1..=260 { rule.add("s0: go{n}({arguments}) -> s{n}\n") }
+  for n in 252..=260 {
+    rule.add("s{n}: back{n}({arguments}) -> s0\ns{n}: move(x) -> fail\n")
+  }
+
+  var checker = Checker(rule)
+  for n in 252..=260 {
+    first = checker.event_count + 1
+    found = play(edit checker, "go{n} {addresses}; move 1; back{n} {addresses}; move 1")
+    expect found.size == 1 and found[0].ends_with("by events {first} {first + 1}")
+    expect checker.usage().records == checker.usage().objects
+  }
 }
