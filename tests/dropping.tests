@@ -109,3 +109,46 @@ test "open traps and moving winches take a monitor for each trap, and none for e
   rules = "rule r(trap, winch)\nshut: open(trap) -> open\nopen: move(winch) -> fail"
   expect monitors_after(rules, "open 1; open 2; move 7; move 8; move 9") == 2
 }
+
+test "a pair that one rule has dropped can start again for another" {
+  var checker = Checker(
+    ownership + """
+
+      rule no_tick(controller, winch)
+        apart: attach(controller, winch) -> owned
+        owned: scrap(winch)              -> apart
+        owned: tick(controller)          -> fail
+      """
+  )
+
+  expect play(edit checker, "attach 1 8; attach 1 9; scrap 8; scrap 9; attach 1 9; tick 1")
+    == ["controller 1, winch 9 by events 5 6"]
+}
+
+test "a freed object's record goes with the last pair that needed it" {
+  var checker = Checker(ownership + "\nreleased: scrap(winch) -> scrapped")
+  _ = play(edit checker, "attach 1 9; release 1; free 1")
+
+  // There's one for each object, one for the pair and one for its second event.
+  expect checker.usage().records == 4
+  _ = play(edit checker, "scrap 9")
+  expect checker.usage().records == 1
+}
+
+test "calls stay in order while a run grows large and then small again" {
+  var checker = Checker("rule r(x)\nnew: use(x) -> used\nused: use(x) -> fail")
+  use = checker.event("use")
+  for n in 1..=12_400 {
+    checker.observe(use, u64(n))
+
+    // The table of addresses doubles in this stretch.
+    if n > 12_280 { expect checker.usage().objects == n }
+  }
+
+  for n in 1..=12_400 {
+    checker.observe(use, u64(n))
+    if n > 5 { checker.free(u64(n - 5)) }
+  }
+
+  expect checker.take_violations().size == 12_400 and checker.usage().objects == 5
+}
