@@ -1,9 +1,12 @@
 // Takes each event to the rules that it concerns.
+//
+// A rule about one object is run as a Solo. A rule about pairs is run in a Family if only an event
+// about both objects can start it, and otherwise by a Tracker, which is the general way.
 
 import ./family { Family, Sibling, can_join_family }
 import ./layout { Flags, Layout }
 import ./machine { Machine }
-import ./memory { Draft, Memory, Ram }
+import ./memory { Draft, Memory }
 import ./rows { Id, no_row }
 import ./rules { Pattern, Rule }
 import ./solo { Listener, Solo }
@@ -45,9 +48,10 @@ pub fn Engine.new<M: Memory + Owned>(rules: [Rule]) -> Engine<M> {
       if group == groups.size { groups.push((openers, [])) }
       groups[group].1.push(Sibling { machine, rule })
     } else if machine.parameters.size == 1 {
-      solo = Solo(machine, edit layout)
-      for at, listener in solo.listeners(machine, rule, edit layout) {
-        route_for(edit routes, machine.inputs[at].pattern, listener.triggers).solos.push(listener)
+      solo = Solo(machine, rule, edit layout)
+      for at, input in machine.inputs {
+        listener = solo.listener(solos.size, at)
+        route_for(edit routes, input.pattern, listener.triggers).solos.push(listener)
       }
 
       solos.push(solo)
@@ -107,7 +111,9 @@ pub fn Engine.observe_two(
   one = @store.objects.meet(addresses[0], number, guesses[0])
   other = @store.objects.meet(addresses[1], number, guesses[1])
   stops = @routes[route]
-  for listener in stops.solos { listener.observe_two(edit @store, number, one, other) }
+  for listener in stops.solos {
+    listener.observe_two(@solos, edit @store, number, one, other)
+  }
 
   for stop in stops.families {
     @families[stop.position].observe_two(edit @store, number, stop.input, one, other)
@@ -121,7 +127,7 @@ pub fn Engine.observe_two(
 fn Engine.deliver(edit self, route: u32, number: Size, id: Id, flags: Flags) {
   stops = @routes[route]
   for listener in stops.solos {
-    if flags & listener.triggers != 0 { listener.observe(edit @store, number, id, no_row) }
+    if flags & listener.triggers != 0 { listener.observe(@solos, edit @store, number, id, no_row) }
   }
 
   for stop in stops.families {
@@ -146,7 +152,7 @@ pub fn Engine.free(edit self, address: u64, guess: Id) {
   if id == no_row { return }
 
   @store.objects.forget(id)
-  for solo in @solos { solo.clear(edit @store, id) }
+  for solo in @solos { solo.cell.clear(edit @store, id) }
   for edit family in @families { family.free(edit @store, id) }
   for edit tracker in @trackers { tracker.free(edit @store, id) }
   @store.objects.release(id)

@@ -6,7 +6,7 @@
 
 import ./layout { Flags, Layout, trigger }
 import ./machine { Machine, Side, State, both_living }
-import ./memory { Draft, Memory, Ram }
+import ./memory { Draft, Memory }
 import ./pairs { Column, Pairs, living_among, names_of }
 import ./rows { Id, no_row }
 import ./rules { Pattern }

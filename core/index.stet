@@ -4,7 +4,7 @@
 // that a lookup nearly always picks the right id at once, with no branch. Its last two bytes count
 // the entries that found the bucket full and went on to a later one.
 
-import ./memory { Draft, Memory, Ram }
+import ./memory { Draft, Memory }
 import ./rows { Id, no_row }
 
 const bucket_size = 32

@@ -1,3 +1,5 @@
+import ./memory { Ram }
+
 // Keys whose hashes start with four ones, so that they crowd the last buckets and spill into the
 // first, and whose tags are among the lowest few.
 fn crowded_keys() -> List<u64> {

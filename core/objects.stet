@@ -2,7 +2,7 @@
 
 import ./index { Index }
 import ./layout { Flags, address_field, first_event_field, flags_field, holds_field, living }
-import ./memory { Draft, Memory, Ram }
+import ./memory { Draft, Memory }
 import ./rows { Field, Id, Rows, no_row }
 
 // `first_event` is the number of the first event that named the object. An earlier or later object

@@ -1,4 +1,5 @@
 import ./layout { Layout }
+import ./memory { Ram }
 
 fn Objects.end(edit self, id: Id) {
   @forget(id)

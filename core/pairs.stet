@@ -10,7 +10,7 @@
 import ./index { Index }
 import ./layout { Layout }
 import ./machine { Living, Side }
-import ./memory { Draft, Memory, Ram }
+import ./memory { Draft, Memory }
 import ./objects { Object, Objects }
 import ./rows { Field, Id, Rows, no_row }
 import ./trails { Monitor }

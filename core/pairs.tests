@@ -1,3 +1,5 @@
+import ./memory { Ram }
+
 test "a stored pair is found, and is hashed only if both its objects have others" (
   picks: List<u8>,
 ) {

@@ -6,7 +6,7 @@
 
 import ./layout { Layout }
 import ./machine { Machine, Side, State, start }
-import ./memory { Draft, Memory, Ram }
+import ./memory { Draft, Memory }
 import ./objects { Objects }
 import ./rows { Field, Id, Rows, no_row }
 import ./trails { Monitor, dropped, fresh, is_active }

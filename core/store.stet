@@ -1,7 +1,7 @@
 // What the monitors of all the rules share.
 
 import ./layout { Flags }
-import ./memory { Draft, Memory, Ram }
+import ./memory { Draft, Memory }
 import ./objects { Objects }
 import ./rows { Field }
 import ./trails { Trails }

@@ -10,7 +10,7 @@ part dropping
 
 import ./layout { Flags, Layout, trigger }
 import ./machine { Living, Machine, Side, State, both_living, start }
-import ./memory { Draft, Memory, Ram }
+import ./memory { Draft, Memory }
 import ./pairs { Pairs, living_among, names_of }
 import ./roles { Roles }
 import ./rows { Id, no_row }

@@ -6,7 +6,7 @@
 // kept in a link, which holds the monitor that took it. Copies of a monitor share their links.
 
 import ./machine { Machine, Move, State, both_living, start }
-import ./memory { Draft, Memory, Ram }
+import ./memory { Draft, Memory }
 import ./objects { Object }
 import ./rows { Field, Id, Rows }
 
@@ -19,7 +19,8 @@ pub type Monitor = u64
 
 pub const fresh: Monitor = 0
 
-// Takes the place of a monitor that can no longer fail, so that it doesn't start again.
+// Takes the place of a monitor that can no longer fail, so that it doesn't start again. Every
+// active monitor has a bit above the lowest byte, so it's still active if it's combined with this.
 pub const dropped: Monitor = 0xfe
 
 const linked: u64 = 0xff

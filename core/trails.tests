@@ -1,3 +1,4 @@
+import ./memory { Ram }
 import ./rules
 
 fn Trails.numbers(self, monitor: Monitor) -> List<Int> { @steps(monitor).map(step => step.number) }

@@ -97,3 +97,11 @@ expect "{InvalidEvent.unknown("mvoe")}" == "no rule mentions `mvoe`"
 expect "{InvalidEvent.needs_one_object("move")}" == "`move` is about one object, and was given two"
 expect "{InvalidEvent.needs_two_objects("rig")}" == "`rig` is about two objects, and was given one"
 expect "{InvalidEvent.same_object_twice("rig")}" == "`rig` was given the same object twice"
+
+const prepared = Checker(brakes) catch _ { panic("the rules are valid") }
+
+test "a checker can be a constant, and each copy of it goes its own way" {
+  var one = copy prepared, other = copy prepared
+  expect play(edit one, "brake 1; move 1") == ["winch 1 by events 1 2"]
+  expect play(edit other, "move 1") == []
+}
