@@ -41,4 +41,6 @@ SPEC.md leaves these open. Each has the answer that the package gives today.
   when both objects are freed.
 - An `Event` from another checker is known by its name.
 - A checker reuses the memory of what it drops, and gives it back only when it's dropped itself.
-  It panics past 2^32 living objects, or 2^32 records of one kind in one rule.
+  It panics past 2^32 records of one kind, such as objects or the events on trails.
+- In `usage()`, `objects` and `monitors` follow from the rules and the run. `records` and `visits`
+  measure the package's own memory and work, so tuning changes them.
