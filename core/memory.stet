@@ -3,33 +3,84 @@
 
 pub type Offset = Int where 0 <= it < 1 << 30
 
+// Where a record starts.
+pub type Start = Int where 0 <= it < 1 << 62
+
 // A number is found by where its record starts and by its offset from there. Both are multiples
 // of 4.
 pub trait Memory {
-  load32(self, record: Int, offset: Offset) -> u32
-  load64(self, record: Int, offset: Offset) -> u64
-  store32(edit self, record: Int, offset: Offset, value: u32)
-  store64(edit self, record: Int, offset: Offset, value: u64)
+  spec size(self) -> Int
+
+  // The number in the four bytes that start here.
+  spec word(self, at: Int) -> u32
+
+  load32(self, record: Start, offset: Offset) -> u32
+    claim record + offset < @size() and result == @word(record + offset)
+
+  load64(self, record: Start, offset: Offset) -> u64
+    claim record + offset + 4 < @size()
+    claim result == joined(@word(record + offset), @word(record + offset + 4))
+
+  store32(edit self, record: Start, offset: Offset, value: u32)
+    claim record + offset < @size() and @size() == (old self).size()
+    claim @word(record + offset) == value
+    claim every at in 0..@size() {
+      -4 < at - (record + offset) < 4 or @word(at) == (old self).word(at)
+    }
+
+  store64(edit self, record: Start, offset: Offset, value: u64)
+    claim record + offset + 4 < @size() and @size() == (old self).size()
+    claim joined(@word(record + offset), @word(record + offset + 4)) == value
+    claim every at in 0..@size() {
+      -4 < at - (record + offset) < 8 or @word(at) == (old self).word(at)
+    }
+
   prefetch(self, at: Int)
 
   // Adds zeros at the end.
   grow_by(edit self, size: Size)
+    claim @size() == (old self).size() + size
+    claim every at in 0..(old self).size() - 3 { @word(at) == (old self).word(at) }
+    claim every at in (old self).size()..@size() { @word(at) == 0 }
+
   zeros(size: Size) -> Self
+    claim result.size() == size and every at in 0..size { result.word(at) == 0 }
+
   draft(self) -> Draft
+    claim result.size() == @size() and every at in 0..@size() { result.word(at) == @word(at) }
+}
+
+pub spec fn joined(low: u32, high: u32) -> u64 { u64(Int(low) + Int(high) * (1 << 32)) }
+
+spec fn word_in(bytes: [u8], at: Int) -> u32 {
+  if at < 0 or at + 4 > bytes.size { return 0 }
+  u32(
+    Int(bytes[at])
+      + Int(bytes[at + 1]) * 256
+      + Int(bytes[at + 2]) * 65536
+      + Int(bytes[at + 3]) * 16777216
+  )
 }
 
 pub type Ram { bytes: List<u8> }
 
 pub Ram is Memory {
-  inline fn load32(self, record: Int, offset: Offset) -> u32 { @bytes.load_le32(record + offset) }
+  spec fn size(self) -> Int { @bytes.size }
 
-  inline fn load64(self, record: Int, offset: Offset) -> u64 { @bytes.load_le64(record + offset) }
+  spec fn word(self, at: Int) -> u32 {
+    opaque
+    word_in(@bytes, at)
+  }
 
-  inline fn store32(edit self, record: Int, offset: Offset, value: u32) {
+  inline fn load32(self, record: Start, offset: Offset) -> u32 { @bytes.load_le32(record + offset) }
+
+  inline fn load64(self, record: Start, offset: Offset) -> u64 { @bytes.load_le64(record + offset) }
+
+  inline fn store32(edit self, record: Start, offset: Offset, value: u32) {
     @bytes.store_le32(record + offset, value)
   }
 
-  inline fn store64(edit self, record: Int, offset: Offset, value: u64) {
+  inline fn store64(edit self, record: Start, offset: Offset, value: u64) {
     @bytes.store_le64(record + offset, value)
   }
 
@@ -46,25 +97,27 @@ pub Ram is Memory {
 pub type Draft { original: [u8], changes: Map<Int, u32>, added: List<u8> }
 
 pub Draft is Memory {
-  fn load32(self, record: Int, offset: Offset) -> u32 {
-    at = record + offset
-    if at >= @original.size { return @added.load_le32(at - @original.size) }
-    @changes.get(at) else @original.load_le32(at)
+  spec fn size(self) -> Int { @original.size + @added.size }
+
+  spec fn word(self, at: Int) -> u32 {
+    opaque
+    if at >= @original.size { return word_in(@added, at - @original.size) }
+    @changes.get(at) else word_in(@original, at)
   }
 
-  fn load64(self, record: Int, offset: Offset) -> u64 {
-    (u64(@load32(record + 4, offset)) << 32) | @load32(record, offset)
+  fn load32(self, record: Start, offset: Offset) -> u32 { @load(record + offset) }
+
+  fn load64(self, record: Start, offset: Offset) -> u64 {
+    (u64(@load(record + offset + 4)) << 32) | @load(record + offset)
   }
 
-  fn store32(edit self, record: Int, offset: Offset, value: u32) {
-    at = record + offset
-    if at >= @original.size { return @added.store_le32(at - @original.size, value) }
-    @changes[at] = value
+  fn store32(edit self, record: Start, offset: Offset, value: u32) {
+    @store(record + offset, value)
   }
 
-  fn store64(edit self, record: Int, offset: Offset, value: u64) {
-    @store32(record, offset, u32.wrap(value))
-    @store32(record + 4, offset, u32(value >> 32))
+  fn store64(edit self, record: Start, offset: Offset, value: u64) {
+    @store(record + offset, u32.wrap(value))
+    @store(record + offset + 4, u32(value >> 32))
   }
 
   fn prefetch(self, _at: Int) {}
@@ -76,6 +129,16 @@ pub Draft is Memory {
   }
 
   fn draft(self) -> Draft { self }
+}
+
+fn Draft.load(self, at: Int) -> u32 {
+  if at >= @original.size { return @added.load_le32(at - @original.size) }
+  @changes.get(at) else @original.load_le32(at)
+}
+
+fn Draft.store(edit self, at: Int, value: u32) {
+  if at >= @original.size { return @added.store_le32(at - @original.size, value) }
+  @changes[at] = value
 }
 
 test "a draft reads as a copy would" (writes: List<(u8, u64)>) {
