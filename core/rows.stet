@@ -9,6 +9,12 @@ pub type Id = u32
 // This row can be read, and is all zeros.
 pub const no_row: Id = 0
 
+pub spec fn are_distinct(ids: [Id]) -> Bool {
+  every later in 0..ids.size {
+    every earlier in 0..later { ids[earlier] != ids[later] }
+  }
+}
+
 // Where a number starts in a row, in bytes.
 pub type Field = Offset
 
