@@ -148,10 +148,9 @@ pub inline fn Engine.prefetch_pairs(self, ids: [Id; 2]) {
 }
 
 pub fn Engine.free(edit self, address: u64, guess: Id) {
-  id = if @store.objects.lives_at(guess, address) { guess } else { @store.objects.find(address) }
+  id = @store.objects.forget(address, guess)
   if id == no_row { return }
 
-  @store.objects.forget(id)
   for solo in @solos { solo.cell.clear(edit @store, id) }
   for edit family in @families { family.free(edit @store, id) }
   for edit tracker in @trackers { tracker.free(edit @store, id) }

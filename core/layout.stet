@@ -1,5 +1,6 @@
 // Shares out an object's row, and the flags in it, among the rules.
 
+import ./memory { Length }
 import ./rows { Field }
 
 // Each of an object's flags says that one kind of event about it alone may concern some of its
@@ -15,11 +16,14 @@ pub const flags_field: Field = 8
 pub const holds_field: Field = 12
 pub const first_event_field: Field = 16
 
-pub type Layout { pub readonly width: Field, last_flag: Flags }
+// A rule can write only these, which come after the ones above.
+pub type RuleField = Field where it >= first_event_field + 8 and it % 4 == 0
+
+pub type Layout { pub readonly width: RuleField, last_flag: Flags }
 
 pub fn Layout.new() -> Layout { Layout { width: first_event_field + 8, last_flag: living } }
 
-pub fn Layout.field(edit self, bytes: Size) -> Field {
+pub fn Layout.field(edit self, bytes: Length) -> RuleField {
   @width += bytes
   @width - bytes
 }

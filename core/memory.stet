@@ -3,6 +3,9 @@
 
 pub type Offset = Int where 0 <= it < 1 << 30
 
+// Memory comes four bytes at a time, so no number lies across its end.
+pub type Length = Size where it % 4 == 0
+
 // Where a record starts.
 pub type Start = Int where 0 <= it < 1 << 62
 
@@ -38,12 +41,12 @@ pub trait Memory {
   prefetch(self, at: Int)
 
   // Adds zeros at the end.
-  grow_by(edit self, size: Size)
+  grow_by(edit self, size: Length)
     claim @size() == (old self).size() + size
     claim every at in 0..(old self).size() - 3 { @word(at) == (old self).word(at) }
     claim every at in (old self).size()..@size() { @word(at) == 0 }
 
-  zeros(size: Size) -> Self
+  zeros(size: Length) -> Self
     claim result.size() == size and every at in 0..size { result.word(at) == 0 }
 
   draft(self) -> Draft
@@ -63,6 +66,7 @@ spec fn word_in(bytes: [u8], at: Int) -> u32 {
 }
 
 pub type Ram { bytes: List<u8> }
+  claim @bytes.size % 4 == 0
 
 pub Ram is Memory {
   spec fn size(self) -> Int { @bytes.size }
@@ -86,15 +90,16 @@ pub Ram is Memory {
 
   inline fn prefetch(self, at: Int) { @bytes.prefetch(at) }
 
-  fn grow_by(edit self, size: Size) { @bytes.grow_by(size, 0) }
+  fn grow_by(edit self, size: Length) { @bytes.grow_by(size, 0) }
 
-  fn zeros(size: Size) -> Ram { Ram { bytes: List.filled(size, u8(0)) } }
+  fn zeros(size: Length) -> Ram { Ram { bytes: List.filled(size, u8(0)) } }
 
   fn draft(self) -> Draft { Draft { original: @bytes, changes: Map(), added: [] } }
 }
 
 // The original is followed by what has been added. `changes` replaces four of its bytes at a time.
 pub type Draft { original: [u8], changes: Map<Int, u32>, added: List<u8> }
+  claim @original.size % 4 == 0
 
 pub Draft is Memory {
   spec fn size(self) -> Int { @original.size + @added.size }
@@ -122,9 +127,9 @@ pub Draft is Memory {
 
   fn prefetch(self, _at: Int) {}
 
-  fn grow_by(edit self, size: Size) { @added.grow_by(size, 0) }
+  fn grow_by(edit self, size: Length) { @added.grow_by(size, 0) }
 
-  fn zeros(size: Size) -> Draft {
+  fn zeros(size: Length) -> Draft {
     Draft { original: "".bytes, changes: Map(), added: List.filled(size, u8(0)) }
   }
 

@@ -1,10 +1,7 @@
 import ./layout { Layout }
 import ./memory { Ram }
 
-fn Objects.end(edit self, id: Id) {
-  @forget(id)
-  @release(id)
-}
+fn Objects.end(edit self, id: Id) { @release(@forget(@address(id))) }
 
 test "a freed object that's held keeps its row, but not its address" {
   var objects = Objects<Ram>.new(Layout().width)

@@ -8,7 +8,7 @@
 // their lists, so an event can stop at the first one.
 
 import ./index { Index }
-import ./layout { Layout }
+import ./layout { Layout, RuleField }
 import ./machine { Living, Side }
 import ./memory { Draft, Memory }
 import ./objects { Object, Objects }
@@ -24,7 +24,7 @@ const side_width: Field = 12
 // A monitor's position in its row.
 pub type Column = Int where 0 <= it < 1 << 26
 
-pub type Pairs<M: Memory> { rows: Rows<M>, by_members: Index<M>, head_fields: [Field; 2] }
+pub type Pairs<M: Memory> { rows: Rows<M>, by_members: Index<M>, head_fields: [RuleField; 2] }
 
 pub fn Pairs.new(columns: Column, edit layout: Layout) -> Pairs<M> {
   head_fields = [layout.field(4), layout.field(4)]
@@ -145,7 +145,7 @@ inline fn Pairs.link_side(
   is_first: Bool,
 ) -> Bool {
   head = @head(objects, side, id)
-  if is_first or head == no_row { objects.rows.set32(id, @head_fields[side], pair) }
+  if is_first or head == no_row { objects.set32(id, @head_fields[side], pair) }
   if head == no_row {
     @join(side, pair, pair)
     return false
@@ -168,14 +168,14 @@ inline fn Pairs.unlink_side(
 ) -> Bool {
   next = @get(pair, side, next_field)
   if next == pair {
-    objects.rows.set32(id, @head_fields[side], no_row)
+    objects.set32(id, @head_fields[side], no_row)
     return false
   }
 
   previous = @get(pair, side, previous_field)
   @join(side, previous, next)
   head = @head(objects, side, id)
-  objects.rows.set32(id, @head_fields[side], if head == pair { next } else { head })
+  objects.set32(id, @head_fields[side], if head == pair { next } else { head })
   if previous == next and not @is_alone(next, 1 - side) { @unindex(next) }
   true
 }

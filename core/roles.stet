@@ -4,7 +4,7 @@
 // A role is idle while its monitor is fresh, and spent once that has been dropped, which is for
 // good. In between it's active, and only then does it take a row.
 
-import ./layout { Layout }
+import ./layout { Layout, RuleField }
 import ./machine { Machine, Side, State, start }
 import ./memory { Draft, Memory }
 import ./objects { Objects }
@@ -25,7 +25,7 @@ pub type Roles<M: Memory> {
   pub readonly active_count: Int = 0,
   rows: Rows<M>,
   // Where an object's row names its role. There's no need for that if the role is always idle.
-  role_field: Field?,
+  role_field: RuleField?,
   // The active roles in each state. Only the last row of a list is removed, so it has no gaps.
   by_state: List<Rows<M>>,
 }
@@ -34,7 +34,7 @@ pub fn Roles.new(machine: Machine, side: Side, edit layout: Layout) -> Roles<M> 
   var rows = Rows<M>.new(role_width)
   rows.set64(rows.add(), monitor_field, dropped)
   can_start = machine.openers().any(pattern => pattern.is_only_about(side))
-  role_field: Field? = if can_start { layout.field(4) } else { none }
+  role_field: RuleField? = if can_start { layout.field(4) } else { none }
   Roles { rows, role_field, by_state: List.filled_by(machine.state_count, _ => Rows<M>.new(4)) }
 }
 
@@ -85,13 +85,13 @@ pub inline fn Roles.put(
     @active_count += 1
   }
 
-  objects.rows.set32(id, @role_field else panic("a role that moves has a field"), role)
+  objects.set32(id, @role_field else panic("a role that moves has a field"), role)
 }
 
 // Makes a role idle. If it's active, it has to be in this state.
 pub inline fn Roles.clear(edit self, edit objects: Objects<M>, id: Id, state: State) {
   role = @role_of(objects, id)
-  objects.rows.set32(id, @role_field else return, no_row)
+  objects.set32(id, @role_field else return, no_row)
   if role == no_row or role == spent_row { return }
 
   last = u32(@count_in(state))

@@ -18,7 +18,7 @@ pub spec fn are_distinct(ids: [Id]) -> Bool {
 // Where a number starts in a row, in bytes.
 pub type Field = Offset
 
-pub type Width = Offset where it >= 4
+pub type Width = Offset where it >= 4 and it % 4 == 0
 
 // A removed row holds the id of the next removed one.
 pub const next_spare: Field = 0
@@ -43,6 +43,9 @@ pub spec fn Rows.extent(self) -> Int {
 // The number in four bytes of a row. It's 0 in a row that hasn't been added yet.
 pub spec fn Rows.word(self, id: Id, field: Int) -> u32 {
   opaque
+
+  claim id < @extent() or result == 0
+
   if id < @extent() and 0 <= field <= @width - 4 {
     @memory.word(Int(id) * @width + field)
   } else {
@@ -161,7 +164,11 @@ fn Rows.grow(edit self) -> Id {
   u32(@count)
 }
 
-inline fn Rows.start_of(self, id: Id) -> Start { Int(id) * @width }
+inline fn Rows.start_of(self, id: Id) -> Start {
+  claim result % 4 == 0
+
+  Int(id) * @width
+}
 
 test "removed rows are used again, latest first" {
   var rows = Rows<Ram>.new(12)

@@ -1,9 +1,9 @@
 // Runs a rule about one object, whose monitors are in the objects' own rows.
 
-import ./layout { Flags, Layout, trigger }
+import ./layout { Flags, Layout, RuleField, trigger }
 import ./machine { Machine, both_living, start }
 import ./memory { Memory }
-import ./rows { Field, Id, no_row }
+import ./rows { Id, no_row }
 import ./store { Store }
 import ./trails { Monitor, Shortcut, Step, dropped, fresh, is_active }
 
@@ -19,9 +19,9 @@ pub type Solo {
 
 // Where an object's row has its monitor for one rule.
 pub type Cell {
-  monitor_field: Field,
+  monitor_field: RuleField,
   // Names the object that `_` stood for in the trail's first step, which then needs no link.
-  ignored_field: Field?,
+  ignored_field: RuleField?,
 }
 
 // How the rule takes one of its machine's inputs.
@@ -154,7 +154,7 @@ inline fn Cell.count<M: Memory>(
   store.monitor_count += 2 * Int(is_starting) - 1
   field = @ignored_field else return
   if is_starting {
-    store.objects.rows.set32(id, field, ignored)
+    store.objects.set32(id, field, ignored)
     if ignored != no_row { store.objects.hold(ignored) }
   } else {
     held = store.objects.rows.get32(id, field)
@@ -167,5 +167,5 @@ inline fn Cell.monitor<M: Memory>(self, store: Store<M>, id: Id) -> Monitor {
 }
 
 inline fn Cell.set_monitor<M: Memory>(self, edit store: Store<M>, id: Id, monitor: Monitor) {
-  store.objects.rows.set64(id, @monitor_field, monitor)
+  store.objects.set64(id, @monitor_field, monitor)
 }

@@ -1,9 +1,8 @@
 // What the monitors of all the rules share.
 
-import ./layout { Flags }
+import ./layout { Flags, RuleField }
 import ./memory { Draft, Memory }
 import ./objects { Objects }
-import ./rows { Field }
 import ./trails { Trails }
 import ./violations { Reports }
 
@@ -19,7 +18,7 @@ pub data Store<M: Memory> {
   visits: Int = 0,
 }
 
-pub fn Store.new(object_width: Field) -> Store<M> {
+pub fn Store.new(object_width: RuleField) -> Store<M> {
   Store { objects: Objects(object_width), trails: Trails(), reports: Reports() }
 }
 
