@@ -54,9 +54,23 @@ pub type Checker {
   engine: Engine<Ram>,
   queue: Queue = Queue(),
 }
+  claim @queue.has_room()
+  // No object is from the future, so one that begins with the next event is like none before it.
+  claim every address: u64 {
+    (@queue.leaves(@engine.store.objects, address)?.first_event else 0) <= @event_count
+  }
+
+// What `object_at` returns. It allows for the calls that are waiting.
+pub spec fn Checker.living_at(self, address: u64) -> Object? {
+  @queue.leaves(@engine.store.objects, address)
+}
 
 // README.md describes how rules are written.
 pub fn Checker.new(rules_text: Str) -> Checker fails InvalidRule {
+  claim if succeeds {
+    result.event_count == 0 and every address: u64 { result.living_at(address) is none }
+  }
+
   engine = Engine<Ram>.new(rules.parse(rules_text))
   Checker { events: Events(engine.routes.map(route => route.event)), engine }
 }
@@ -70,6 +84,16 @@ pub fn Checker.event(self, name: Str) -> Event fails InvalidEvent {
 pub fn Checker.observe(edit self, event: Event, address: u64, other: u64? = none)
     fails InvalidEvent {
   claim if fails { identical(self, old self) } else { @event_count == old @event_count + 1 }
+
+  // An address means the object that's living there, or else one that begins with this event.
+  claim every named: u64 {
+    if succeeds and (named == address or named == other) {
+      @living_at(named)
+        == ((old self).living_at(named) else Object { address: named, first_event: @event_count })
+    } else {
+      @living_at(named) == (old self).living_at(named)
+    }
+  }
 
   route = @events.position_of(event) else fail :unknown(event.name)
   if @engine.routes[route].has_two_objects {
@@ -98,17 +122,25 @@ pub fn Checker.observe(edit self, event: Event, address: u64, other: u64? = none
 // Says that the object at this address is gone. The next event to name the address is about a new
 // object. It's fine to free an address that no event has named.
 pub fn Checker.free(edit self, address: u64) {
+  claim every named: u64 {
+    @living_at(named) == if named == address { none } else { (old self).living_at(named) }
+  }
+
   @queue.submit(edit @engine, Request { action: :free, address })
 }
 
 // Returns the violations since the last call, in the order of their offending events.
 pub fn Checker.take_violations(edit self) -> List<Violation> {
+  claim every address: u64 { @living_at(address) == (old self).living_at(address) }
+
   @queue.drain(edit @engine)
   @engine.store.reports.take_all()
 }
 
 // Returns the object that's living at this address, as a violation would name it.
 pub fn Checker.object_at(self, address: u64) -> Object? {
+  claim result == @living_at(address)
+
   @queue.object_at(@engine.store.objects, address)
 }
 

@@ -7,6 +7,7 @@ import ./family { Family, Sibling, can_join_family }
 import ./layout { Flags, Layout }
 import ./machine { Machine }
 import ./memory { Draft, Memory }
+import ./objects { met }
 import ./rows { Id, no_row }
 import ./rules { Pattern, Rule }
 import ./solo { Listener, Solo }
@@ -37,6 +38,8 @@ pub type Engine<M: Memory> {
 }
 
 pub fn Engine.new<M: Memory + Owned>(rules: [Rule]) -> Engine<M> {
+  claim every address: u64 { result.store.objects.object_at(address) is none }
+
   var layout = Layout(), routes = Map<Text, Route>()
   var solos = List<Solo>()
   var trackers = List<Tracker<M>>()
@@ -96,6 +99,12 @@ pub fn Engine.record_count(self) -> Int {
 
 // In these, a guess is a row that the address probably means.
 pub inline fn Engine.observe_one(edit self, route: u32, number: Size, address: u64, guess: Id) {
+  claim every named: u64 {
+    known = (old @store).objects.object_at(named)
+    @store.objects.object_at(named)
+      == if named == address { met(known, named, number) } else { known }
+  }
+
   id = @store.objects.meet(address, number, guess)
   flags = @store.objects.flags(id) | @store.alerts
   if flags & @routes[route].triggers != 0 { @deliver(route, number, id, flags) }
@@ -108,6 +117,16 @@ pub fn Engine.observe_two(
   addresses: [u64; 2],
   guesses: [Id; 2],
 ) {
+  claim every named: u64 {
+    known = (old @store).objects.object_at(named)
+    @store.objects.object_at(named)
+      == if named == addresses[0] or named == addresses[1] {
+        met(known, named, number)
+      } else {
+        known
+      }
+  }
+
   one = @store.objects.meet(addresses[0], number, guesses[0])
   other = @store.objects.meet(addresses[1], number, guesses[1])
   stops = @routes[route]
@@ -125,6 +144,8 @@ pub fn Engine.observe_two(
 }
 
 fn Engine.deliver(edit self, route: u32, number: Size, id: Id, flags: Flags) {
+  claim identical(@store.objects.residents, old @store.objects.residents)
+
   stops = @routes[route]
   for listener in stops.solos {
     if flags & listener.triggers != 0 { listener.observe(@solos, edit @store, number, id, no_row) }
@@ -148,6 +169,11 @@ pub inline fn Engine.prefetch_pairs(self, ids: [Id; 2]) {
 }
 
 pub fn Engine.free(edit self, address: u64, guess: Id) {
+  claim every named: u64 {
+    @store.objects.object_at(named)
+      == if named == address { none } else { (old @store).objects.object_at(named) }
+  }
+
   id = @store.objects.forget(address, guess)
   if id == no_row { return }
 

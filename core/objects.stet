@@ -30,15 +30,24 @@ pub type Objects<M: Memory> {
 }
   claim @rows.width >= first_event_field + 8
   claim agree(@rows, @by_address, @residents, @spares)
+  claim are_apart(@residents)
 
 // No two living objects share a row.
-pub proof fn rows_are_apart<M: Memory>(objects: Objects<M>, one: u64, other: u64) {
-  claim one == other or objects.find(one) == no_row or objects.find(one) != objects.find(other)
+spec fn are_apart(residents: SpecMap<u64, Resident>) -> Bool {
+  opaque
+  every a, one in residents {
+    every b, other in residents { a == b or one.row != other.row }
+  }
 }
 
 pub spec fn Objects.row_at(self, address: u64) -> Id { @residents.get(address)?.row else no_row }
 
 pub spec fn Objects.object_at(self, address: u64) -> Object? { @residents.get(address)?.object }
+
+// What event `now` means by an address, given what was living there.
+pub spec fn met(known: Object?, address: u64, now: Size) -> Object {
+  known else Object { address, first_event: now }
+}
 
 pub spec fn Objects.flags_of(self, id: Id) -> Flags {
   opaque

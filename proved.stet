@@ -1,0 +1,19 @@
+// Claims about several calls, which are made as a user would make them.
+
+import ./ordermon { Checker, Event, InvalidEvent }
+
+// A reused address counts as a new object.
+pub fn reuse_makes_a_new_object(
+  edit checker: Checker,
+  event: Event,
+  address: u64,
+  other: u64?,
+  reused: u64,
+) -> Bool fails InvalidEvent {
+  claim if succeeds and (reused == address or reused == other) { result }
+
+  earlier = checker.object_at(reused)
+  checker.free(reused)
+  checker.observe(event, address, other)
+  checker.object_at(reused) is some(later) and later != earlier
+}
