@@ -13,7 +13,7 @@ import ./rules { Pattern, Rule }
 import ./solo { Listener, Solo }
 import ./store { Store }
 import ./tracker { Tracker }
-import ./trails { Step }
+import ./trails { EventNumber, Step }
 
 // The rules that mention a kind of event, which are the only ones that it reaches.
 pub type Route {
@@ -98,7 +98,13 @@ pub fn Engine.record_count(self) -> Int {
 }
 
 // In these, a guess is a row that the address probably means.
-pub inline fn Engine.observe_one(edit self, route: u32, number: Size, address: u64, guess: Id) {
+pub inline fn Engine.observe_one(
+  edit self,
+  route: u32,
+  number: EventNumber,
+  address: u64,
+  guess: Id,
+) {
   claim every named: u64 {
     known = (old @store).objects.object_at(named)
     @store.objects.object_at(named)
@@ -113,7 +119,7 @@ pub inline fn Engine.observe_one(edit self, route: u32, number: Size, address: u
 pub fn Engine.observe_two(
   edit self,
   route: u32,
-  number: Size,
+  number: EventNumber,
   addresses: [u64; 2],
   guesses: [Id; 2],
 ) {
@@ -143,7 +149,7 @@ pub fn Engine.observe_two(
   }
 }
 
-fn Engine.deliver(edit self, route: u32, number: Size, id: Id, flags: Flags) {
+fn Engine.deliver(edit self, route: u32, number: EventNumber, id: Id, flags: Flags) {
   claim identical(@store.objects.residents, old @store.objects.residents)
 
   stops = @routes[route]

@@ -11,7 +11,7 @@ import ./pairs { Column, Pairs, living_among, names_of }
 import ./rows { Id, no_row }
 import ./rules { Pattern }
 import ./store { Store }
-import ./trails { Monitor, Shortcut, Step, dropped, fresh, is_active }
+import ./trails { EventNumber, Monitor, Shortcut, Step, dropped, fresh, is_active }
 
 // `rule` is the rule's position in the text.
 pub data Sibling { machine: Machine, rule: Size }
@@ -113,7 +113,7 @@ pub inline fn Family.free(edit self, edit store: Store<M>, id: Id) {
 pub inline fn Family.observe_two(
   edit self,
   edit store: Store<M>,
-  number: Size,
+  number: EventNumber,
   at: u32,
   one: Id,
   other: Id,
@@ -143,7 +143,7 @@ pub inline fn Family.observe_two(
 }
 
 // Whether every rule has a shortcut out for a pair that isn't stored, or back for one that is.
-inline fn Family.has_shortcuts(self, number: Size, at: u32, pair: Id) -> Bool {
+inline fn Family.has_shortcuts(self, number: EventNumber, at: u32, pair: Id) -> Bool {
   listener = @listeners[at]
   listener.is_opener == (pair == no_row)
     and listener.reactions.size == @siblings.size
@@ -156,7 +156,7 @@ inline fn Family.has_shortcuts(self, number: Size, at: u32, pair: Id) -> Bool {
 fn Family.advance_named(
   edit self,
   edit store: Store<M>,
-  number: Size,
+  number: EventNumber,
   at: u32,
   known: Id,
   members: [Id; 2],
@@ -176,7 +176,7 @@ fn Family.advance_named(
   _ = @advance(edit store, number, at, pair, members, are_both_named: true)
 }
 
-pub fn Family.observe_one(edit self, edit store: Store<M>, number: Size, at: u32, id: Id) {
+pub fn Family.observe_one(edit self, edit store: Store<M>, number: EventNumber, at: u32, id: Id) {
   side = @listeners[at].side
   var walk = @pairs.walk(store.objects, side, id), wanted: Flags = 0
   while @pairs.next(edit walk) is some(pair) and @summary(pair) != dropped {
@@ -197,7 +197,7 @@ pub fn Family.observe_one(edit self, edit store: Store<M>, number: Size, at: u32
 inline fn Family.advance(
   edit self,
   edit store: Store<M>,
-  number: Size,
+  number: EventNumber,
   at: u32,
   pair: Id,
   members: [Id; 2],
@@ -256,7 +256,7 @@ inline fn Family.summary(self, pair: Id) -> Monitor {
   combined
 }
 
-fn Family.report(self, edit store: Store<M>, number: Size, reaction: Reaction, pair: Id) {
+fn Family.report(self, edit store: Store<M>, number: EventNumber, reaction: Reaction, pair: Id) {
   sibling = @siblings[reaction.column]
   var steps = store.trails.steps(@pairs.monitor(pair, reaction.column))
   steps.push(Step { number, input: reaction.input })

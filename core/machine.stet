@@ -48,7 +48,30 @@ pub fn Machine.new(rule: Rule) -> Machine {
   Machine { name: rule.name, parameters: rule.parameters, state_count, inputs, at_risk }
 }
 
-pub fn Machine.move(self, state: State, input: Int) -> Move { @inputs[input].moves[state] }
+// These three are `move`, `reacts` and `can_fail` for claims, so they answer for any arguments.
+pub spec fn Machine.move_of(self, state: State, input: Int) -> Move {
+  opaque
+  if 0 <= input < @inputs.size and state < @state_count {
+    @inputs[input].moves[state]
+  } else {
+    Move { to: state, is_violation: false }
+  }
+}
+
+pub spec fn Machine.reacts_to(self, state: State, input: Int) -> Bool {
+  @move_of(state, input).to != state or @move_of(state, input).is_violation
+}
+
+pub spec fn Machine.is_safe(self, state: State, living: Living) -> Bool {
+  opaque
+  state < @state_count and not @at_risk[living.index()][state]
+}
+
+pub fn Machine.move(self, state: State, input: Int) -> Move {
+  claim result == @move_of(state, input) and result.to < @state_count
+
+  @inputs[input].moves[state]
+}
 
 // Whether the input would change or violate anything in this state.
 pub fn Machine.reacts(self, state: State, input: Int) -> Bool {
@@ -89,6 +112,8 @@ pub fn Machine.waking(self, side: Side, flags: [Flags]) -> List<Flags> {
 
 // Whether some events about the living objects would take a monitor from here to a violation.
 pub fn Machine.can_fail(self, state: State, living: Living) -> Bool {
+  claim result != @is_safe(state, living)
+
   @at_risk[living.index()][state]
 }
 
@@ -176,7 +201,7 @@ spec fn is_violated(machine: Machine, state: State, run: [Size]) -> Bool {
 // The reason that a monitor may be dropped: once `can_fail` says no, no run of events is a
 // violation, however long it is, as long as it doesn't name an object that was freed.
 pub proof fn dropping_is_safe(machine: Machine, state: State, living: Living, run: [Size]) {
-  require state < machine.state_count, not machine.can_fail(state, living)
+  require machine.is_safe(state, living)
   require every input in run {
     input < machine.inputs.size and every argument in machine.inputs[input].pattern.arguments {
       (argument != :first or living.first) and (argument != :second or living.second)

@@ -8,6 +8,7 @@ import ./engine { Engine }
 import ./memory { Memory }
 import ./objects { Object, Objects, met }
 import ./rows { Id, no_row }
+import ./trails { EventNumber }
 
 // How many calls are made while one waits between two stages.
 const gap = 12
@@ -19,7 +20,13 @@ const many_objects = 8_192
 pub type Action = one_object | two_objects | free
 
 // `route` and `number` are only for an event, and `other` for one about two objects.
-pub data Request { action: Action, route: u32 = 0, number: Size = 0, address: u64, other: u64 = 0 }
+pub data Request {
+  action: Action,
+  route: u32 = 0,
+  number: EventNumber = 1,
+  address: u64,
+  other: u64 = 0,
+}
 
 pub type Queue {
   requests: [Request; capacity],

@@ -24,7 +24,7 @@ pub type Width = Offset where it >= 4 and it % 4 == 0
 pub const next_spare: Field = 0
 
 pub type Rows<M: Memory> {
-  pub readonly count: Int = 0,
+  pub readonly count: u32 = 0,
   memory: M,
   pub readonly width: Width,
   pub readonly first_spare: Id = no_row,
@@ -161,7 +161,7 @@ pub inline fn Rows.remove(edit self, id: Id) {
 
 fn Rows.grow(edit self) -> Id {
   @memory.grow_by(@width)
-  u32(@count)
+  @count
 }
 
 inline fn Rows.start_of(self, id: Id) -> Start {

@@ -5,7 +5,7 @@ import ./machine { Machine, both_living, start }
 import ./memory { Memory }
 import ./rows { Id, no_row }
 import ./store { Store }
-import ./trails { Monitor, Shortcut, Step, dropped, fresh, is_active }
+import ./trails { EventNumber, Monitor, Shortcut, Step, dropped, fresh, is_active }
 
 pub type Solo {
   pub readonly cell: Cell,
@@ -63,7 +63,7 @@ pub inline fn Listener.observe_two<M: Memory>(
   self,
   solos: [Solo],
   edit store: Store<M>,
-  number: Size,
+  number: EventNumber,
   one: Id,
   other: Id,
 ) {
@@ -76,7 +76,7 @@ pub inline fn Listener.observe<M: Memory>(
   self,
   solos: [Solo],
   edit store: Store<M>,
-  number: Size,
+  number: EventNumber,
   id: Id,
   ignored: Id,
 ) {
@@ -101,7 +101,7 @@ pub inline fn Cell.clear<M: Memory>(self, edit store: Store<M>, id: Id) {
 fn Solo.advance<M: Memory>(
   self,
   edit store: Store<M>,
-  number: Size,
+  number: EventNumber,
   input: u32,
   id: Id,
   ignored: Id,

@@ -10,8 +10,11 @@ import ./memory { Draft, Memory }
 import ./objects { Object }
 import ./rows { Field, Id, Rows }
 
+// Events are numbered from 1, so a monitor that has taken a step never looks like one that hasn't.
+pub type EventNumber = Size where it > 0
+
 // An event as one rule saw it. `ignored` is the object that the input's `_` stood for.
-pub data Step { number: Size, input: u32, ignored: Object? = none }
+pub data Step { number: EventNumber, input: u32, ignored: Object? = none }
 
 // From the high bits down, this is a first step's number, a byte for its input and a byte for the
 // state, or else a link's id and two bytes for `linked`.
@@ -41,6 +44,33 @@ const ignored_address_field: Field = 36
 const link_width: Field = 44
 
 pub type Trails<M: Memory> { links: Rows<M> }
+  claim @links.width == link_width
+
+pub spec fn Trails.state_of(self, monitor: Monitor) -> State {
+  opaque
+
+  claim is_linked(monitor) or result == monitor & 0xff
+
+  if is_linked(monitor) { @links.word(link_of(monitor), state_field) } else { u32(monitor & 0xff) }
+}
+
+pub spec fn Trails.has_same_states(self, other: Trails<M>) -> Bool {
+  every monitor: Monitor { @state_of(monitor) == other.state_of(monitor) }
+}
+
+// Whether a monitor hasn't been dropped, and is in this state.
+pub spec fn Trails.is_in(self, monitor: Monitor, state: State) -> Bool {
+  @state_of(monitor) == state and if state == start { monitor == fresh } else { is_active(monitor) }
+}
+
+// Whether a word reads back as a monitor that has taken just this step.
+spec fn is_packed(monitor: Monitor, number: Int, input: Int, to: State) -> Bool {
+  is_active(monitor)
+    and not is_linked(monitor)
+    and monitor >> 16 == number
+    and (monitor >> 8) & 0xff == input
+    and monitor & 0xff == to
+}
 
 pub fn Trails.new() -> Trails<M> { Trails { links: Rows(link_width) } }
 
@@ -52,18 +82,25 @@ pub fn Trails.link_count(self) -> Int { @links.count }
 pub inline fn is_active(monitor: Monitor) -> Bool { monitor > linked }
 
 pub inline fn Trails.state(self, monitor: Monitor) -> State {
+  claim result == @state_of(monitor)
+
   if is_linked(monitor) { @links.get32(link_of(monitor), state_field) } else { u32(monitor & 0xff) }
 }
 
 // Uses up a monitor, and returns what it becomes.
 pub inline fn Trails.advance(edit self, monitor: Monitor, to: State, step: Step) -> Monitor {
+  claim @is_in(result, to)
+  claim if monitor == fresh and to != start and not is_linked(result) {
+    is_packed(result, step.number, step.input, to) and step.ignored is none
+  }
+
   if to == start {
     @release(monitor)
     return fresh
   }
 
   if monitor == fresh and step.number < number_limit and step.ignored is none {
-    if code_of(step.input, to) is some(code) { return (u64(step.number) << 16) | code }
+    if code_of(step.input, to) is some(code) { return packed(step.number, code) }
   }
 
   @advance_far(monitor, to, step)
@@ -71,6 +108,8 @@ pub inline fn Trails.advance(edit self, monitor: Monitor, to: State, step: Step)
 
 // Returns a copy that can be advanced and released apart from the original.
 pub inline fn Trails.share(edit self, monitor: Monitor) -> Monitor {
+  claim result == monitor and @has_same_states(old self)
+
   if is_linked(monitor) {
     link = link_of(monitor)
     @links.set32(link, users_field, @links.get32(link, users_field) + 1)
@@ -80,8 +119,15 @@ pub inline fn Trails.share(edit self, monitor: Monitor) -> Monitor {
 }
 
 pub inline fn Trails.release(edit self, monitor: Monitor) {
+  claim @has_same_states(old self)
+
   var rest = monitor
   while is_linked(rest) {
+    invariant @links.width == link_width
+    invariant every id: Id {
+      @links.word(id, state_field) == (old @links).word(id, state_field)
+    }
+
     link = link_of(rest)
     users = @links.get32(link, users_field) - 1
     @links.set32(link, users_field, users)
@@ -93,10 +139,15 @@ pub inline fn Trails.release(edit self, monitor: Monitor) {
 
 // Whether the same events led two monitors to the same state.
 pub inline fn Trails.agree(self, one: Monitor, other: Monitor) -> Bool {
+  claim not result or @state_of(one) == @state_of(other) and (one == dropped) == (other == dropped)
+
   var ours = one, theirs = other
   while ours != theirs {
+    invariant ours == one and theirs == other
+      or @state_of(one) == @state_of(other) and is_linked(one) and is_linked(other)
+
     if not is_linked(ours) or not is_linked(theirs) { return false }
-    if @last_step(ours) != @last_step(theirs) { return false }
+    if @state(ours) != @state(theirs) or @last_step(ours) != @last_step(theirs) { return false }
     (ours, theirs) = (@previous(ours), @previous(theirs))
   }
 
@@ -116,8 +167,11 @@ pub fn Trails.steps(self, monitor: Monitor) -> List<Step> {
 }
 
 fn Trails.advance_far(edit self, monitor: Monitor, to: State, step: Step) -> Monitor {
+  claim is_active(result) and @state_of(result) == to
+  claim monitor != fresh or is_linked(result)
+
   var earlier = monitor
-  while earlier != fresh {
+  while is_active(earlier) {
     if @state(earlier) == to {
       shortened = @share(earlier)
       @release(monitor)
@@ -143,6 +197,10 @@ inline fn Trails.previous(self, monitor: Monitor) -> Monitor {
 }
 
 fn Trails.last_step(self, monitor: Monitor) -> Step {
+  claim if is_active(monitor) and not is_linked(monitor) {
+    is_packed(monitor, result.number, result.input, @state_of(monitor))
+  }
+
   if not is_linked(monitor) {
     return Step { number: Int(monitor >> 16), input: u32((monitor >> 8) & 0xff) }
   }
@@ -164,7 +222,48 @@ pub type Shortcut { pub readonly far_end: State, from: u16, code: u16 }
 // No monitor's lowest byte is this one's `from`.
 const no_shortcut = Shortcut { far_end: start, from: 0x100, code: 0 }
 
+// Wherever it applies, a shortcut makes the move that the tables give, and that's no violation.
+pub spec fn Shortcut.follows(self, machine: Machine, input: Int) -> Bool {
+  if @from > 0xff { return @code == 0 and @far_end == start }
+  if @far_end == start or @far_end >= dropped { return false }
+  if @code == 0 {
+    @from == @far_end
+      and machine.move_of(@far_end, input) == Move { to: start, is_violation: false }
+  } else {
+    @from == start
+      and machine.move_of(start, input) == Move { to: @far_end, is_violation: false }
+      and not machine.is_safe(@far_end, both_living)
+      and @code == input * 256 + @far_end
+  }
+}
+
+// A shortcut skips no violation, wakes no dropped monitor, and leaves the word that it should.
+pub proof fn shortcuts_are_safe<M: Memory>(
+  shortcut: Shortcut,
+  machine: Machine,
+  input: Int,
+  trails: Trails<M>,
+  monitor: Monitor,
+  number: EventNumber,
+) {
+  require shortcut.follows(machine, input), shortcut.applies(monitor, number)
+
+  state = trails.state_of(monitor)
+  move = machine.move_of(state, input)
+  claim monitor != dropped and not is_linked(monitor) and not move.is_violation
+  claim trails.is_in(shortcut.result(number), move.to)
+  claim if shortcut.is_outward() {
+    state == start
+      and move.to == shortcut.far_end
+      and is_packed(shortcut.result(number), number, input, move.to)
+  } else {
+    state == shortcut.far_end and move.to == start
+  }
+}
+
 pub fn Shortcut.new(machine: Machine, input: Size) -> Shortcut {
+  claim result.follows(machine, input)
+
   move = machine.move(start, input)
   if move.to != start and not move.is_violation and machine.can_fail(move.to, both_living) {
     return Shortcut {
@@ -184,14 +283,20 @@ pub fn Shortcut.new(machine: Machine, input: Size) -> Shortcut {
   no_shortcut
 }
 
-pub inline fn Shortcut.applies(self, monitor: Monitor, number: Size) -> Bool {
+pub inline fn Shortcut.applies(self, monitor: Monitor, number: EventNumber) -> Bool {
   monitor & 0xff == @from and number < number_limit
 }
 
 pub inline fn Shortcut.is_outward(self) -> Bool { @code != 0 }
 
-pub inline fn Shortcut.result(self, number: Size) -> Monitor {
-  ((u64(number) << 16) * u64(@is_outward())) | @code
+pub inline fn Shortcut.result(self, number: EventNumber) -> Monitor {
+  packed(number, @code) * u64(@is_outward())
+}
+
+inline fn packed(number: EventNumber, code: u16) -> Monitor {
+  claim result >> 16 == number and result & 0xffff == code
+
+  (u64(number) << 16) | code
 }
 
 // The low two bytes of a monitor that has taken one step, if they have room for it.
@@ -201,4 +306,4 @@ inline fn code_of(input: Size, to: State) -> u16? {
 
 inline fn is_linked(monitor: Monitor) -> Bool { monitor & 0xff == linked }
 
-inline fn link_of(monitor: Monitor) -> Id { u32(monitor >> 16) }
+inline fn link_of(monitor: Monitor) -> Id { u32.wrap(monitor >> 16) }

@@ -64,7 +64,8 @@ test "shared trails match separate lists, and nothing leaks" (changes: List<Chan
   // Each list holds the states of a trail, with the number of the event that led to each.
   var lists = List.filled(4, List.filled(1, (start, 0)))
   var trails = Trails<Ram>.new(), monitors = List.filled(4, fresh)
-  for number, change in changes {
+  for done, change in changes {
+    number = done + 1
     match change {
       :advance(who, state) => {
         monitors[who] = trails.advance(monitors[who], state, Step { number, input: 0 })
