@@ -12,6 +12,7 @@ import ./rows { Id, no_row }
 import ./rules { Pattern }
 import ./store { Store }
 import ./trails { EventNumber, Monitor, Shortcut, Step, dropped, fresh, is_active }
+import ./wakeups { Wakeups }
 
 // `rule` is the rule's position in the text.
 pub data Sibling { machine: Machine, rule: Size }
@@ -55,19 +56,21 @@ pub fn Family.new(take siblings: List<Sibling>, edit layout: Layout) -> Family<M
       listeners.get_or_insert_by(pattern, () => listener_for(pattern, openers, edit layout)).flag
     })
 
-    waking = [machine.waking(0, flags), machine.waking(1, flags)]
+    wakeups = Wakeups(machine, flags)
     for at, input in machine.inputs {
       effects = input.moves.map(move => Effect {
         to: move.to,
         is_violation: move.is_violation,
         can_fail: machine.can_fail(move.to, both_living),
-        waking: [waking[0][move.to], waking[1][move.to]],
+        waking: [wakeups.needed(move.to, 0), wakeups.needed(move.to, 1)],
       })
 
       shortcut = Shortcut(machine, at)
       edit listener = listeners[input.pattern]
       listener.reactions.push(Reaction { column, input: u32(at), shortcut, effects })
-      for side in 0..2 { listener.waking[side] |= waking[side][shortcut.far_end] }
+      for side in 0..2 {
+        listener.waking[side] |= wakeups.needed(shortcut.far_end, side)
+      }
     }
   }
 

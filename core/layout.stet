@@ -10,6 +10,9 @@ pub type Flags = u32
 // This is set until the object is freed.
 pub const living: Flags = 1
 
+// Whether an object has all of these flags. `living` isn't the rules' to set, so it doesn't count.
+pub spec fn has_all(flags: Flags, wanted: Flags) -> Bool { wanted & ~(flags | living) == 0 }
+
 // Every row starts with these.
 pub const address_field: Field = 0
 pub const flags_field: Field = 8
@@ -20,16 +23,22 @@ pub const first_event_field: Field = 16
 pub type RuleField = Field where it >= first_event_field + 8 and it % 4 == 0
 
 pub type Layout { pub readonly width: RuleField, last_flag: Flags }
+  claim @last_flag & (@last_flag -% 1) == 0
 
 pub fn Layout.new() -> Layout { Layout { width: first_event_field + 8, last_flag: living } }
 
 pub fn Layout.field(edit self, bytes: Length) -> RuleField {
+  claim result == old @width and @width == result + bytes
+
   @width += bytes
   @width - bytes
 }
 
 // Returns 0 once the flags have run out.
 pub fn Layout.flag(edit self) -> Flags {
+  // A flag is one bit, above all those before it.
+  claim result == @last_flag and (result == 0 or result > old @last_flag > 0)
+
   @last_flag = @last_flag <<% 1
   @last_flag
 }

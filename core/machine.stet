@@ -1,7 +1,6 @@
 // A rule as lookup tables: what each event does in each state, and which states can still lead to
 // a violation.
 
-import ./layout { Flags, Layout }
 import ./rules { Pattern, Rule }
 
 pub type State = u32
@@ -73,8 +72,12 @@ pub fn Machine.move(self, state: State, input: Int) -> Move {
   @inputs[input].moves[state]
 }
 
+pub fn Machine.pattern(self, input: Int) -> read Pattern { @inputs[input].pattern }
+
 // Whether the input would change or violate anything in this state.
 pub fn Machine.reacts(self, state: State, input: Int) -> Bool {
+  claim result == @reacts_to(state, input)
+
   @move(state, input) != Move { to: state, is_violation: false }
 }
 
@@ -86,28 +89,6 @@ pub fn Machine.openers(self) -> Set<Pattern> {
   }
 
   patterns
-}
-
-// Returns a flag for each input that can be skipped, and 0 for the others. Those are the events
-// about two objects, and the openers, since a new object has no flags.
-pub fn Machine.take_flags(self, edit layout: Layout) -> List<Flags> {
-  openers = @openers()
-  @inputs.map(input => {
-    if input.pattern.has_two_objects() or openers.has(input.pattern) { 0 } else { layout.flag() }
-  })
-}
-
-// For each state, combines the flags of this side's inputs that it reacts to.
-pub fn Machine.waking(self, side: Side, flags: [Flags]) -> List<Flags> {
-  var combined = List.filled(@state_count, Flags(0))
-  for input, flag in flags {
-    if not @inputs[input].pattern.is_only_about(side) { continue }
-    for state in 0..@state_count {
-      if @reacts(u32(state), input) { combined[state] |= flag }
-    }
-  }
-
-  combined
 }
 
 // Whether some events about the living objects would take a monitor from here to a violation.

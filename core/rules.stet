@@ -18,7 +18,7 @@ pub data Rule {
 pub data Transition { line: Int, from: Size, pattern: Pattern, to: Size, is_violation: Bool }
 
 // An event as a rule sees it, such as `attach(controller, _)`.
-pub data Pattern { event: Text, arguments: List<Argument> }
+pub data Pattern { event: Text, arguments: List<Argument> } where 1 <= arguments.size <= 2
 
 pub fn Pattern.has_two_objects(self) -> Bool { @arguments.size == 2 }
 

@@ -6,15 +6,14 @@ import ./memory { Memory }
 import ./rows { Id, no_row }
 import ./store { Store }
 import ./trails { EventNumber, Monitor, Shortcut, Step, dropped, fresh, is_active }
+import ./wakeups { Wakeups, take_flags }
 
 pub type Solo {
   pub readonly cell: Cell,
   machine: Machine,
   // The rule's position in the text.
   rule: Size,
-  // The flag for each input, and those that an object has in each state.
-  flags: List<Flags>,
-  waking: List<Flags>,
+  wakeups: Wakeups,
 }
 
 // Where an object's row has its monitor for one rule.
@@ -42,19 +41,18 @@ pub fn Solo.new(take machine: Machine, rule: Size, edit layout: Layout) -> Solo 
   starts_with_two = machine.openers().any(pattern => pattern.has_two_objects())
   monitor_field = layout.field(8)
   cell = Cell { monitor_field, ignored_field: if starts_with_two { layout.field(4) } else { none } }
-  flags = machine.take_flags(edit layout)
-  Solo { cell, waking: machine.waking(0, flags), machine, rule, flags }
+  Solo { cell, wakeups: Wakeups(machine, take_flags(machine, edit layout)), machine, rule }
 }
 
 pub fn Solo.listener(self, position: Size, input: Size) -> Listener {
   shortcut = Shortcut(@machine, input)
   Listener {
-    triggers: trigger(@flags[input]),
+    triggers: trigger(@wakeups.flag(input)),
     cell: @cell,
     input: u32(input),
-    is_about_second: @machine.inputs[input].pattern.is_reversed(),
+    is_about_second: @machine.pattern(input).is_reversed(),
     shortcut,
-    flips: @waking[shortcut.far_end],
+    flips: @wakeups.needed(shortcut.far_end, 0),
     position,
   }
 }
@@ -116,7 +114,7 @@ fn Solo.advance<M: Memory>(
   if move.is_violation { @report(edit store, id, step) }
   if move.to == state { return }
 
-  store.objects.lower(id, @waking[state])
+  store.objects.lower(id, @wakeups.needed(state, 0))
   if move.to == start or not @machine.can_fail(move.to, both_living) {
     @cell.clear(edit store, id)
     if move.to != start { @cell.set_monitor(edit store, id, dropped) }
@@ -128,7 +126,7 @@ fn Solo.advance<M: Memory>(
     step.ignored = none
   }
 
-  store.objects.raise(id, @waking[move.to])
+  store.objects.raise(id, @wakeups.needed(move.to, 0))
   advanced = store.trails.advance(monitor, move.to, step)
   @cell.set_monitor(edit store, id, advanced)
 }

@@ -16,15 +16,14 @@ import ./roles { Roles }
 import ./rows { Id, no_row }
 import ./store { Store }
 import ./trails { Monitor, Step, dropped, fresh, is_active }
+import ./wakeups { Wakeups, take_flags }
 
 pub type Tracker<M: Memory> {
   machine: Machine,
   // The rule's position in the text.
   rule: Size,
-  // The flag for each input, which is set on an object if its role or a pair of its may react.
-  flags: List<Flags>,
-  // For each side and state, the flags of that side's inputs that the state reacts to.
-  waking: [List<Flags>; 2],
+  // An input's flag is set on an object if its role or a pair of its may react.
+  wakeups: Wakeups,
   // The alerts that each side's active roles have set, since they stand in for pairs with anyone.
   alerts: [Flags; 2] = [0, 0],
   roles: [Roles<M>; 2],
@@ -36,18 +35,16 @@ pub fn Tracker.new<M: Memory + Owned>(
   rule: Size,
   edit layout: Layout,
 ) -> Tracker<M> {
-  flags = machine.take_flags(edit layout)
-  waking = [machine.waking(0, flags), machine.waking(1, flags)]
+  wakeups = Wakeups(machine, take_flags(machine, edit layout))
   roles = [Roles<M>.new(machine, 0, edit layout), Roles<M>.new(machine, 1, edit layout)]
-  Tracker { machine, rule, flags, waking, roles, pairs: Pairs(1, edit layout) }
+  Tracker { machine, rule, wakeups, roles, pairs: Pairs(1, edit layout) }
 }
 
 pub fn Tracker.draft(self) -> Tracker<Draft> {
   Tracker {
     machine: @machine,
     rule: @rule,
-    flags: @flags,
-    waking: @waking,
+    wakeups: @wakeups,
     alerts: @alerts,
     roles: [@roles[0].draft(), @roles[1].draft()],
     pairs: @pairs.draft(),
@@ -55,7 +52,7 @@ pub fn Tracker.draft(self) -> Tracker<Draft> {
 }
 
 // An event can skip this rule if its first object has none of these flags, and none is an alert.
-pub fn Tracker.triggers(self, input: Int) -> Flags { trigger(@flags[input]) }
+pub fn Tracker.triggers(self, input: Int) -> Flags { trigger(@wakeups.flag(input)) }
 
 pub fn Tracker.record_count(self) -> Int {
   @roles.sum(roles => roles.active_count) + @pairs.count()
@@ -63,7 +60,7 @@ pub fn Tracker.record_count(self) -> Int {
 
 // `other` is `no_row` if the event names one object.
 pub fn Tracker.observe(edit self, edit store: Store<M>, step: Step, one: Id, other: Id) {
-  side: Side = Int(@machine.inputs[step.input].pattern.is_reversed())
+  side: Side = Int(@machine.pattern(step.input).is_reversed())
   if other == no_row {
     @observe_one(edit store, side, one, step)
   } else {
@@ -79,7 +76,7 @@ inline fn Tracker.observe_one(edit self, edit store: Store<M>, side: Side, id: I
   }
 
   // Each monitor that would still react to this input sets the flag again.
-  store.objects.lower(id, @flags[step.input])
+  store.objects.lower(id, @wakeups.flag(step.input))
 
   var is_offended = false, has_moved = false
   if own != dropped {
@@ -89,7 +86,7 @@ inline fn Tracker.observe_one(edit self, edit store: Store<M>, side: Side, id: I
     (is_offended, has_moved) = (move.is_violation, move.to != state)
     if is_offended { @report(edit store, in_order(side, id, no_row), own, step) }
     if has_moved { @move_role(edit store, side, id, own, move.to, step) }
-    store.objects.raise(id, @waking[side][move.to])
+    store.objects.raise(id, @wakeups.needed(move.to, side))
   }
 
   var walk = @pairs.walk(store.objects, side, id)
@@ -133,7 +130,7 @@ inline fn Tracker.move_role(
   @roles[side].put(edit store.objects, id, store.trails.advance(own, to, step), to)
   if to != start {
     store.monitor_count += 1
-    @alerts[side] |= @waking[1 - side][to]
+    @alerts[side] |= @wakeups.needed(to, 1 - side)
     store.alerts |= @alerts[side]
   }
 }
@@ -201,7 +198,10 @@ fn Tracker.advance_pair(edit self, edit store: Store<M>, pair: Id, step: Step, i
   if move.is_violation and not is_covered { @report(edit store, members, monitor, step) }
 
   @pairs.set_monitor(pair, 0, store.trails.advance(monitor, move.to, step))
-  for side in 0..2 { store.objects.raise(members[side], @waking[side][move.to]) }
+  for side in 0..2 {
+    store.objects.raise(members[side], @wakeups.needed(move.to, side))
+  }
+
   @settle_pair(edit store, pair)
 }
 

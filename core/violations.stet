@@ -67,7 +67,7 @@ pub fn Reports.take_all(edit self) -> List<Violation> {
 }
 
 fn call_of(machine: Machine, bound: [Object?; 2], step: Step) -> Call {
-  pattern = machine.inputs[step.input].pattern
+  pattern = machine.pattern(step.input)
   objects = pattern.arguments.map(argument => {
     object = match argument {
       :first => bound[0]
