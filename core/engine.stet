@@ -25,9 +25,15 @@ pub type Route {
   families: List<Stop> = [],
   trackers: List<Stop> = [],
 }
+  // So an event that's finished at once would have passed each of them by.
+  claim every listener in @solos { listener.triggers & ~@triggers == 0 }
+  claim every stop in @families { stop.triggers & ~@triggers == 0 }
+  claim every stop in @trackers { stop.triggers & ~@triggers == 0 }
 
 // `position` is in the engine's list of that kind.
 type Stop { position: Size, input: u32, triggers: Flags }
+
+type Destination = solo(Listener) | family(Stop) | tracker(Stop)
 
 pub type Engine<M: Memory> {
   pub store: Store<M>,
@@ -35,6 +41,11 @@ pub type Engine<M: Memory> {
   solos: List<Solo>,
   families: List<Family<M>>,
   trackers: List<Tracker<M>>,
+}
+  claim every route in @routes { route.is_served_by(@solos) }
+
+spec fn Route.is_served_by(self, solos: [Solo]) -> Bool {
+  every listener in @solos { listener.is_among(solos) }
 }
 
 pub fn Engine.new<M: Memory + Owned>(rules: [Rule]) -> Engine<M> {
@@ -45,6 +56,8 @@ pub fn Engine.new<M: Memory + Owned>(rules: [Rule]) -> Engine<M> {
   var trackers = List<Tracker<M>>()
   var groups = List<(Set<Pattern>, List<Sibling>)>()
   for rule, machine in rules.map(parsed => Machine(parsed)) {
+    invariant every _, route in routes { route.is_served_by(solos) }
+
     if can_join_family(machine) {
       openers = machine.openers()
       group = groups.find_where(((patterns, _)) => patterns == openers) else groups.size
@@ -52,17 +65,19 @@ pub fn Engine.new<M: Memory + Owned>(rules: [Rule]) -> Engine<M> {
       groups[group].1.push(Sibling { machine, rule })
     } else if machine.parameters.size == 1 {
       solo = Solo(machine, rule, edit layout)
-      for at, input in machine.inputs {
-        listener = solo.listener(solos.size, at)
-        route_for(edit routes, input.pattern, listener.triggers).solos.push(listener)
-      }
-
       solos.push(solo)
+      for at, input in machine.inputs {
+        invariant every _, route in routes { route.is_served_by(solos) }
+
+        route_for(edit routes, input.pattern).add(:solo(solo.listener(solos.size - 1, at)))
+      }
     } else {
       tracker = Tracker<M>.new(machine, rule, edit layout)
       for at, input in machine.inputs {
+        invariant every _, route in routes { route.is_served_by(solos) }
+
         stop = Stop { position: trackers.size, input: u32(at), triggers: tracker.triggers(at) }
-        route_for(edit routes, input.pattern, stop.triggers).trackers.push(stop)
+        route_for(edit routes, input.pattern).add(:tracker(stop))
       }
 
       trackers.push(tracker)
@@ -71,9 +86,13 @@ pub fn Engine.new<M: Memory + Owned>(rules: [Rule]) -> Engine<M> {
 
   families = groups.map(((_, siblings)) => Family<M>.new(siblings, edit layout))
   for position, family in families {
+    invariant every _, route in routes { route.is_served_by(solos) }
+
     for at, listener in family.listeners {
+      invariant every _, route in routes { route.is_served_by(solos) }
+
       stop = Stop { position, input: u32(at), triggers: listener.triggers() }
-      route_for(edit routes, listener.pattern, stop.triggers).families.push(stop)
+      route_for(edit routes, listener.pattern).add(:family(stop))
     }
   }
 
@@ -189,11 +208,24 @@ pub fn Engine.free(edit self, address: u64, guess: Id) {
   @store.objects.release(id)
 }
 
-// Returns the route for a pattern's event, which from now on has these triggers too.
-fn route_for(edit routes: Map<Text, Route>, pattern: Pattern, triggers: Flags) -> edit Route {
+fn route_for(edit routes: Map<Text, Route>, pattern: Pattern) -> edit Route {
   event = pattern.event
-  edit route =
-    routes.get_or_insert(event, Route { event, has_two_objects: pattern.has_two_objects() })
-  route.triggers |= triggers
-  route
+  routes.get_or_insert(event, Route { event, has_two_objects: pattern.has_two_objects() })
+}
+
+fn Route.add(edit self, destination: Destination) {
+  match destination {
+    :solo(listener) => {
+      @triggers |= listener.triggers
+      @solos.push(listener)
+    }
+    :family(stop) => {
+      @triggers |= stop.triggers
+      @families.push(stop)
+    }
+    :tracker(stop) => {
+      @triggers |= stop.triggers
+      @trackers.push(stop)
+    }
+  }
 }

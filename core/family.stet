@@ -261,10 +261,17 @@ inline fn Family.summary(self, pair: Id) -> Monitor {
 
 fn Family.report(self, edit store: Store<M>, number: EventNumber, reaction: Reaction, pair: Id) {
   sibling = @siblings[reaction.column]
-  var steps = store.trails.steps(@pairs.monitor(pair, reaction.column))
-  steps.push(Step { number, input: reaction.input })
+  steps = store.trails.steps(@pairs.monitor(pair, reaction.column))
+  last = Step { number, input: reaction.input }
 
   // The pair that started last comes first, whatever other rules are in the family.
   names = names_of(store.objects, @pairs.members(pair))
-  store.reports.add(sibling.machine, sibling.rule, names, steps, rank: -steps[0].number)
+  store.reports.add(
+    sibling.machine,
+    sibling.rule,
+    names,
+    steps,
+    last,
+    rank: -(steps.first() else last).number,
+  )
 }

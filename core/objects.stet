@@ -4,7 +4,7 @@ part proofs/objects
 
 import ./index { Index }
 import ./layout {
-  Flags, RuleField, address_field, first_event_field, flags_field, holds_field, living,
+  Flags, RuleField, address_field, first_event_field, flags_field, has_all, holds_field, living,
 }
 import ./memory { Draft, Memory, joined }
 import ./rows { Field, Id, Rows, are_distinct, next_spare, no_row }
@@ -86,6 +86,15 @@ pub spec fn Objects.differs_only_at(
     every at: Int {
       row == id and -4 < at - field < size or @word(row, at) == other.word(row, at)
     }
+  }
+}
+
+// Whether every other object's flags and words are the same.
+pub spec fn Objects.differs_only_in(self, other: Objects<M>, id: Id) -> Bool {
+  every row: Id {
+    row == id
+      or @flags_of(row) == other.flags_of(row)
+        and every at: Int { @word(row, at) == other.word(row, at) }
   }
 }
 
@@ -219,6 +228,13 @@ pub inline fn Objects.release(edit self, id: Id) {
   }
 }
 
+pub inline fn Objects.get64(self, id: Id, field: RuleField) -> u64 {
+  claim result == @long_word(id, field)
+
+  @check_inside(field + 8)
+  @rows.get64(id, field)
+}
+
 pub inline fn Objects.set32(edit self, id: Id, field: RuleField, value: u32) {
   claim @word(id, field) == value
   claim @has_same_flags(old self) and @differs_only_at(old self, id, field, 4)
@@ -248,14 +264,9 @@ pub inline fn Objects.flags(self, id: Id) -> Flags {
   @rows.get32(id, flags_field)
 }
 
-// These three are for the rules, so they leave `living` as it is.
-pub inline fn Objects.flip(edit self, id: Id, flags: Flags) {
-  claim @has_set_flags(old self, id, (old self).flags_of(id) ^ (flags & ~living))
-
-  @rows.set32(id, flags_field, @flags(id) ^ (flags & ~living))
-}
-
+// These two are for the rules, so they leave `living` as it is.
 pub inline fn Objects.raise(edit self, id: Id, flags: Flags) {
+  claim has_all(@flags_of(id), flags)
   claim @has_set_flags(old self, id, (old self).flags_of(id) | (flags & ~living))
 
   @rows.set32(id, flags_field, @flags(id) | (flags & ~living))

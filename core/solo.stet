@@ -1,11 +1,13 @@
 // Runs a rule about one object, whose monitors are in the objects' own rows.
 
-import ./layout { Flags, Layout, RuleField, trigger }
+import ./layout { Flags, Layout, RuleField, has_all, trigger }
 import ./machine { Machine, both_living, start }
 import ./memory { Memory }
 import ./rows { Id, no_row }
 import ./store { Store }
-import ./trails { EventNumber, Monitor, Shortcut, Step, dropped, fresh, is_active }
+import ./trails {
+  EventNumber, Monitor, Shortcut, Step, dropped, fresh, is_active, shortcuts_are_safe,
+}
 import ./wakeups { Wakeups, take_flags }
 
 pub type Solo {
@@ -15,6 +17,10 @@ pub type Solo {
   rule: Size,
   wakeups: Wakeups,
 }
+  claim @wakeups.cover(@machine)
+  claim every input in 0..@machine.inputs.size {
+    @wakeups.flag_of(input) == 0 or not @machine.reacts_to(start, input)
+  }
 
 // Where an object's row has its monitor for one rule.
 pub type Cell {
@@ -22,6 +28,7 @@ pub type Cell {
   // Names the object that `_` stood for in the trail's first step, which then needs no link.
   ignored_field: RuleField?,
 }
+  claim @ignored_field is not some(field) or field >= @monitor_field + 8
 
 // How the rule takes one of its machine's inputs.
 pub type Listener {
@@ -31,10 +38,60 @@ pub type Listener {
   input: u32,
   is_about_second: Bool,
   shortcut: Shortcut,
-  // The object's flags that the shortcut changes.
-  flips: Flags,
+  // The object's flags that the shortcut clears, and those that it sets.
+  lowers: Flags,
+  raises: Flags,
   // Where the engine keeps the Solo, which is only needed if the shortcut doesn't apply.
-  position: Size,
+  pub readonly position: Size,
+}
+
+spec fn Cell.monitor_of<M: Memory>(self, store: Store<M>, id: Id) -> Monitor {
+  store.objects.long_word(id, @monitor_field)
+}
+
+// Whether an object's monitor has done what the tables say for this input: it has reported any
+// violation, and has made its move, or else was dropped because it can't fail from there.
+spec fn Solo.has_stepped<M: Memory>(
+  self,
+  before: Store<M>,
+  after: Store<M>,
+  id: Id,
+  input: u32,
+  number: EventNumber,
+) -> Bool {
+  was = @cell.monitor_of(before, id)
+  now = @cell.monitor_of(after, id)
+  if was == dropped {
+    return now == dropped and identical(after.reports, before.reports)
+  }
+
+  move = @machine.move_of(before.trails.state_of(was), input)
+  after.reports.reflects(before.reports, move.is_violation, @rule, number)
+    and if now == dropped {
+      @machine.is_safe(move.to, both_living)
+    } else {
+      after.trails.state_of(now) == move.to
+    }
+}
+
+// Whether an object has the flags that its monitor needs.
+spec fn Solo.is_awake<M: Memory>(self, store: Store<M>, id: Id) -> Bool {
+  monitor = @cell.monitor_of(store, id)
+  not is_active(monitor)
+    or has_all(store.objects.flags_of(id), @wakeups.needed_in(store.trails.state_of(monitor), 0))
+}
+
+// Whether what a listener has worked out in advance is right for its rule.
+pub spec fn Listener.serves(self, solo: Solo) -> Bool {
+  opaque
+  @cell == solo.cell
+    and @triggers == trigger(solo.wakeups.flag_of(@input))
+    and @shortcut.follows(solo.machine, @input)
+    and (not @shortcut.is_outward() or @raises == solo.wakeups.needed_in(@shortcut.far_end, 0))
+}
+
+pub spec fn Listener.is_among(self, solos: [Solo]) -> Bool {
+  @position < solos.size and @serves(solos[@position])
 }
 
 pub fn Solo.new(take machine: Machine, rule: Size, edit layout: Layout) -> Solo {
@@ -45,14 +102,18 @@ pub fn Solo.new(take machine: Machine, rule: Size, edit layout: Layout) -> Solo 
 }
 
 pub fn Solo.listener(self, position: Size, input: Size) -> Listener {
+  claim result.position == position and result.serves(self)
+
   shortcut = Shortcut(@machine, input)
+  needed = @wakeups.needed(shortcut.far_end, 0)
   Listener {
     triggers: trigger(@wakeups.flag(input)),
     cell: @cell,
     input: u32(input),
     is_about_second: @machine.pattern(input).is_reversed(),
     shortcut,
-    flips: @wakeups.needed(shortcut.far_end, 0),
+    lowers: if shortcut.is_outward() { 0 } else { needed },
+    raises: if shortcut.is_outward() { needed } else { 0 },
     position,
   }
 }
@@ -65,6 +126,9 @@ pub inline fn Listener.observe_two<M: Memory>(
   one: Id,
   other: Id,
 ) {
+  proved require @is_among(solos)
+  claim store.objects.differs_only_in(old store.objects, if @is_about_second { other } else { one })
+
   (id, ignored) = if @is_about_second { (other, one) } else { (one, other) }
   @observe(solos, edit store, number, id, ignored)
 }
@@ -78,18 +142,35 @@ pub inline fn Listener.observe<M: Memory>(
   id: Id,
   ignored: Id,
 ) {
+  proved require @is_among(solos)
+  claim solos[@position].has_stepped(old store, store, id, @input, number)
+  claim if solos[@position].is_awake(old store, id) { solos[@position].is_awake(store, id) }
+  claim store.objects.differs_only_in(old store.objects, id)
+
   if not @shortcut.applies(@cell.monitor(store, id), number) {
     return solos[@position].advance(edit store, number, @input, id, ignored)
   }
 
+  proof shortcuts_are_safe(
+    @shortcut,
+    solos[@position].machine,
+    @input,
+    store.trails,
+    @cell.monitor_of(store, id),
+    number,
+  )
   store.visits += 1
-  store.objects.flip(id, @flips)
+  store.objects.lower(id, @lowers)
+  store.objects.raise(id, @raises)
   @cell.set_monitor(edit store, id, @shortcut.result(number))
   @cell.count(edit store, id, @shortcut.is_outward(), ignored)
 }
 
 // Leaves an object with a fresh monitor.
 pub inline fn Cell.clear<M: Memory>(self, edit store: Store<M>, id: Id) {
+  claim @monitor_of(store, id) == fresh
+  claim store.objects.differs_only_in(old store.objects, id)
+
   monitor = @monitor(store, id)
   @set_monitor(edit store, id, fresh)
   store.trails.release(monitor)
@@ -104,6 +185,10 @@ fn Solo.advance<M: Memory>(
   id: Id,
   ignored: Id,
 ) {
+  claim @has_stepped(old store, store, id, input, number)
+  claim if @is_awake(old store, id) { @is_awake(store, id) }
+  claim store.objects.differs_only_in(old store.objects, id)
+
   monitor = @cell.monitor(store, id)
   if monitor == dropped { return }
 
@@ -132,13 +217,14 @@ fn Solo.advance<M: Memory>(
 }
 
 fn Solo.report<M: Memory>(self, edit store: Store<M>, id: Id, last: Step) {
+  claim store.reports.has_added(old store.reports, @rule, last.number)
+
   var steps = store.trails.steps(@cell.monitor(store, id))
   if not steps.is_empty() and @cell.ignored_field is some(field) {
     steps[0].ignored = store.objects.get(store.objects.rows.get32(id, field))
   }
 
-  steps.push(last)
-  store.reports.add(@machine, @rule, [store.objects.object(id), none], steps)
+  store.reports.add(@machine, @rule, [store.objects.object(id), none], steps, last)
 }
 
 // Accounts for a monitor that has just become active, or has just stopped being so.
@@ -149,6 +235,10 @@ inline fn Cell.count<M: Memory>(
   is_starting: Bool,
   ignored: Id,
 ) {
+  claim @monitor_of(store, id) == @monitor_of(old store, id)
+  claim store.objects.has_same_flags(old store.objects)
+  claim store.objects.differs_only_in(old store.objects, id)
+
   store.monitor_count += 2 * Int(is_starting) - 1
   field = @ignored_field else return
   if is_starting {
@@ -161,7 +251,7 @@ inline fn Cell.count<M: Memory>(
 }
 
 inline fn Cell.monitor<M: Memory>(self, store: Store<M>, id: Id) -> Monitor {
-  store.objects.rows.get64(id, @monitor_field)
+  store.objects.get64(id, @monitor_field)
 }
 
 inline fn Cell.set_monitor<M: Memory>(self, edit store: Store<M>, id: Id, monitor: Monitor) {

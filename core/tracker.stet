@@ -212,6 +212,6 @@ inline fn in_order<T: Plain>(side: Side, own: T, other: T) -> [T; 2] {
 
 // Reports a monitor that's about to take an offending step.
 fn Tracker.report(self, edit store: Store<M>, members: [Id; 2], monitor: Monitor, last: Step) {
-  steps = store.trails.steps(monitor) + [last]
-  store.reports.add(@machine, @rule, names_of(store.objects, members), steps)
+  steps = store.trails.steps(monitor)
+  store.reports.add(@machine, @rule, names_of(store.objects, members), steps, last)
 }

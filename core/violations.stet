@@ -36,30 +36,57 @@ Call is Shown {
 // its rank.
 pub type Reports { found: List<((Size, Size, u32, Int), Violation)> }
 
+pub spec fn Reports.count(self) -> Int { @found.size }
+
+// Whether just one violation has been added, which is of this rule and by this event.
+pub spec fn Reports.has_added(self, before: Reports, rule: Size, number: Size) -> Bool {
+  opaque
+  @found.size == before.found.size + 1
+    and before.found.is_prefix_of(@found)
+    and @found[before.found.size].0.0 == number
+    and @found[before.found.size].0.1 == rule
+}
+
+// Whether a move was reported if it's a violation, and nothing else was.
+pub spec fn Reports.reflects(
+  self,
+  before: Reports,
+  is_violation: Bool,
+  rule: Size,
+  number: Size,
+) -> Bool {
+  if is_violation { @has_added(before, rule, number) } else { identical(self, before) }
+}
+
 pub fn Reports.new() -> Reports { Reports { found: [] } }
 
-// The last of the steps is the offending one.
+// `last` is the offending step, which came after the others.
 pub fn Reports.add(
   edit self,
   machine: Machine,
   rule: Size,
   bound: [Object?; 2],
   steps: [Step],
+  last: Step,
   rank: Int = 0,
 ) {
+  claim @has_added(old self, rule, last.number)
+
   var objects = List<Binding>()
   for side, parameter in machine.parameters {
     if bound[side] is some(object) { objects.push(Binding { parameter, object }) }
   }
 
-  events = steps.map(step => call_of(machine, bound, step))
-  last = steps[steps.size - 1]
+  var events = steps.map(step => call_of(machine, bound, step))
+  events.push(call_of(machine, bound, last))
   @found.push(
     ((last.number, rule, last.input, rank), Violation { rule: machine.name, objects, events })
   )
 }
 
 pub fn Reports.take_all(edit self) -> List<Violation> {
+  claim result.size == (old self).count() and @count() == 0
+
   @found.sort_by(((order, _)) => order)
   var violations = List<Violation>()
   for (_, violation) in take @found.take() { violations.push(violation) }
