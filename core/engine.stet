@@ -84,7 +84,7 @@ pub fn Engine.new<M: Memory + Owned>(rules: [Rule]) -> Engine<M> {
     }
   }
 
-  families = groups.map(((_, siblings)) => Family<M>.new(siblings, edit layout))
+  families = groups.map(((openers, siblings)) => Family<M>.new(siblings, openers, edit layout))
   for position, family in families {
     invariant every _, route in routes { route.is_served_by(solos) }
 

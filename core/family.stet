@@ -4,24 +4,35 @@
 // Rules that start with the same events are a family. They store a pair once, with a monitor for
 // each rule, and it's a marker when none of those is active.
 
-import ./layout { Flags, Layout, trigger }
-import ./machine { Machine, Side, State, both_living }
+part listening, proofs/family
+
+import ./layout { Flags, Layout, has_all, trigger }
+import ./machine { Living, Machine, Move, Side, State, both_living, start }
 import ./memory { Draft, Memory }
-import ./pairs { Column, Pairs, living_among, names_of }
+import ./objects { Objects }
+import ./pairs { Column, Pairs, living_among, living_in, names_of }
 import ./rows { Id, no_row }
 import ./rules { Pattern }
 import ./store { Store }
-import ./trails { EventNumber, Monitor, Shortcut, Step, dropped, fresh, is_active }
+import ./trails {
+  EventNumber, Monitor, Shortcut, Step, Trails, dropped, fresh, is_active, shortcuts_are_safe,
+}
 import ./wakeups { Wakeups }
 
 // `rule` is the rule's position in the text.
 pub data Sibling { machine: Machine, rule: Size }
 
+// A sibling, once its events have been given the family's flags.
+type Enrolled { machine: Machine, rule: Size, wakeups: Wakeups }
+  claim @wakeups.cover(@machine)
+
 pub type Family<M: Memory> {
-  siblings: List<Sibling>,
+  siblings: List<Enrolled>,
   pub readonly listeners: List<Listener>,
   pub readonly pairs: Pairs<M>,
 }
+  claim @pairs.columns == @siblings.size
+  claim every listener in @listeners { listener.serves(@siblings) }
 
 // How the family takes one pattern. Its flag is set on an object if a pair of its may react.
 pub type Listener {
@@ -30,9 +41,11 @@ pub type Listener {
   side: Side,
   is_opener: Bool,
   flag: Flags,
-  reactions: List<Reaction> = [],
+  reactions: List<Reaction>,
+  // Whether every sibling has a shortcut, which leads outward for an opener and back for the rest.
+  has_shortcuts: Bool,
   // The flags that each side needs after the shortcuts, if those lead outward.
-  waking: [Flags; 2] = [0, 0],
+  waking: [Flags; 2],
 }
 
 // What a pattern does to one sibling's monitor, in each state.
@@ -45,45 +58,8 @@ pub fn can_join_family(machine: Machine) -> Bool {
   machine.parameters.size == 2 and machine.openers().all(pattern => pattern.has_two_objects())
 }
 
-// The siblings all have the same openers.
-pub fn Family.new(take siblings: List<Sibling>, edit layout: Layout) -> Family<M> {
-  openers = siblings[0].machine.openers()
-  var listeners = Map<Pattern, Listener>()
-  for column, sibling in siblings {
-    machine = sibling.machine
-    flags = machine.inputs.map(input => {
-      pattern = input.pattern
-      listeners.get_or_insert_by(pattern, () => listener_for(pattern, openers, edit layout)).flag
-    })
-
-    wakeups = Wakeups(machine, flags)
-    for at, input in machine.inputs {
-      effects = input.moves.map(move => Effect {
-        to: move.to,
-        is_violation: move.is_violation,
-        can_fail: machine.can_fail(move.to, both_living),
-        waking: [wakeups.needed(move.to, 0), wakeups.needed(move.to, 1)],
-      })
-
-      shortcut = Shortcut(machine, at)
-      edit listener = listeners[input.pattern]
-      listener.reactions.push(Reaction { column, input: u32(at), shortcut, effects })
-      for side in 0..2 {
-        listener.waking[side] |= wakeups.needed(shortcut.far_end, side)
-      }
-    }
-  }
-
-  Family { pairs: Pairs(siblings.size, edit layout), siblings, listeners: listeners.values() }
-}
-
 pub fn Family.draft(self) -> Family<Draft> {
   Family { siblings: @siblings, listeners: @listeners, pairs: @pairs.draft() }
-}
-
-fn listener_for(pattern: Pattern, openers: Set<Pattern>, edit layout: Layout) -> Listener {
-  flag = if pattern.has_two_objects() { 0 } else { layout.flag() }
-  Listener { pattern, side: Int(pattern.is_reversed()), is_opener: openers.has(pattern), flag }
 }
 
 // An event can skip the family if its first object has none of these flags.
@@ -94,23 +70,43 @@ pub inline fn Family.free(edit self, edit store: Store<M>, id: Id) {
   for side in 0..2 {
     var walk = @pairs.walk(store.objects, side, id)
     while @pairs.next(edit walk) is some(pair) {
-      living = living_among(store.objects, @pairs.members(pair))
-      var is_needed = false
-      for column, sibling in @siblings {
-        monitor = @pairs.monitor(pair, column)
-        store.visits += Int(is_active(monitor))
-        if is_active(monitor) and sibling.machine.can_fail(store.trails.state(monitor), living) {
-          is_needed = true
-        } else {
-          store.trails.release(monitor)
-          store.monitor_count -= Int(is_active(monitor))
-          @pairs.set_monitor(pair, column, fresh)
-        }
-      }
-
-      if not is_needed { @pairs.remove(edit store.objects, pair) }
+      @drop_safe_monitors(edit store, pair, @pairs.members(pair))
     }
   }
+}
+
+inline fn Family.drop_safe_monitors(edit self, edit store: Store<M>, pair: Id, members: [Id; 2]) {
+  claim every column in 0..@siblings.size {
+    @pairs.monitor_of(pair, column) == (old self).if_at_risk(old store, pair, column, members)
+  }
+
+  living = living_among(store.objects, members)
+  var is_needed = false
+  for column, sibling in @siblings {
+    invariant store.trails.has_same_states(old store.trails)
+    invariant every at in 0..@siblings.size {
+      @pairs.monitor_of(pair, at)
+        == if at < column {
+          (old self).if_at_risk(old store, pair, at, members)
+        } else {
+          (old @pairs).monitor_of(pair, at)
+        }
+    }
+
+    invariant is_needed or every at in 0..column { @pairs.monitor_of(pair, at) == fresh }
+
+    monitor = @pairs.monitor(pair, column)
+    store.visits += Int(is_active(monitor))
+    if is_active(monitor) and sibling.machine.can_fail(store.trails.state(monitor), living) {
+      is_needed = true
+    } else {
+      store.trails.release(monitor)
+      store.monitor_count -= Int(is_active(monitor))
+      @pairs.set_monitor(pair, column, fresh)
+    }
+  }
+
+  if not is_needed { @pairs.remove(edit store.objects, pair) }
 }
 
 pub inline fn Family.observe_two(
@@ -121,68 +117,108 @@ pub inline fn Family.observe_two(
   one: Id,
   other: Id,
 ) {
-  members = if @listeners[at].side == 0 { [one, other] } else { [other, one] }
-  pair = @pairs.find(store.objects, members)
-  if not @has_shortcuts(number, at, pair) {
-    @advance_named(edit store, number, at, pair, members)
-  } else if pair == no_row {
-    added = @pairs.add(edit store.objects, members)
-    for column, reaction in @listeners[at].reactions {
-      @pairs.set_monitor(added, column, reaction.shortcut.result(number))
-    }
+  is_opener = @listener(at).is_opener
+  members = if @listener(at).side == 0 { [one, other] } else { [other, one] }
+  known = @pairs.find(store.objects, members)
+  if known == no_row and not is_opener { return }
 
-    for side in 0..2 {
-      store.objects.raise(members[side], @listeners[at].waking[side])
-    }
-
-    store.visits += @siblings.size
-    store.monitor_count += @siblings.size
-  } else {
-    for column in 0..@siblings.size { @pairs.set_monitor(pair, column, fresh) }
-    @pairs.remove(edit store.objects, pair)
-    store.visits += @siblings.size
-    store.monitor_count -= @siblings.size
+  pair = if known == no_row { @pairs.add(edit store.objects, members) } else { known }
+  if is_opener == (known == no_row) and @has_shortcuts(number, at, pair) {
+    return @take_shortcuts(edit store, number, at, pair, members)
   }
-}
 
-// Whether every rule has a shortcut out for a pair that isn't stored, or back for one that is.
-inline fn Family.has_shortcuts(self, number: EventNumber, at: u32, pair: Id) -> Bool {
-  listener = @listeners[at]
-  listener.is_opener == (pair == no_row)
-    and listener.reactions.size == @siblings.size
-    and listener.reactions.all(
-      reaction => reaction.shortcut.applies(@pairs.monitor(pair, reaction.column), number)
-    )
-}
-
-// Advances the pair that an event names. `known` is `no_row` if it isn't stored.
-fn Family.advance_named(
-  edit self,
-  edit store: Store<M>,
-  number: EventNumber,
-  at: u32,
-  known: Id,
-  members: [Id; 2],
-) {
-  var pair = known
-  if @listeners[at].is_opener {
-    if pair == no_row {
-      pair = @pairs.add(edit store.objects, members)
-    } else if @summary(pair) == dropped {
-      // A marker for one rule can start again for another.
-      @pairs.move(edit store.objects, pair, is_first: true)
-    }
-  } else if pair == no_row {
-    return
+  // A marker for one rule can start again for another.
+  if is_opener and @summary(pair) == dropped {
+    @pairs.move(edit store.objects, pair, is_first: true)
   }
 
   _ = @advance(edit store, number, at, pair, members, are_both_named: true)
 }
 
+inline fn Family.listener(self, at: u32) -> read Listener { @listeners[at] }
+
+inline fn Family.has_shortcuts(self, number: EventNumber, at: u32, pair: Id) -> Bool {
+  claim not result or @can_take_shortcuts(number, at, pair)
+
+  listener = @listener(at)
+  listener.has_shortcuts
+    and listener.reactions.all(
+      reaction => reaction.shortcut.applies(@pairs.monitor(pair, reaction.column), number)
+    )
+}
+
+// Starts all of a pair's monitors, or else takes them all back to the first state.
+inline fn Family.take_shortcuts(
+  edit self,
+  edit store: Store<M>,
+  number: EventNumber,
+  at: u32,
+  pair: Id,
+  members: [Id; 2],
+) {
+  proved require @can_take_shortcuts(number, at, pair)
+  claim every column, sibling in @siblings {
+    move = (old self).move_of(store.trails, pair, at, column)
+    not move.is_violation
+      and store.trails.is_in(@pairs.monitor_of(pair, column), move.to)
+      and (move.to == start or covers(flags_among(store, members), sibling, move.to))
+  }
+
+  spec listener = @listeners[at]
+  prove listener.serves(@siblings)
+  prove listener.reactions.size == @siblings.size
+  prove every column, reaction in listener.reactions {
+    move = @move_of(store.trails, pair, at, column)
+    not move.is_violation
+      and store.trails.is_in(reaction.shortcut.word(number), move.to)
+      and if listener.is_opener {
+        covers(listener.waking, @siblings[column], move.to)
+      } else {
+        move.to == start
+      }
+  } by {
+    prove reaction.column == column and reaction.serves(@siblings)
+    shortcuts_are_safe(
+      reaction.shortcut,
+      @siblings[column].machine,
+      reaction.input,
+      store.trails,
+      @pairs.monitor_of(pair, column),
+      number,
+    )
+  }
+
+  for column, reaction in @listeners[at].reactions {
+    invariant every done in 0..column {
+      @pairs.monitor_of(pair, done) == listener.reactions[done].shortcut.word(number)
+    }
+
+    @pairs.set_monitor(pair, column, reaction.shortcut.result(number))
+  }
+
+  store.visits += @siblings.size
+  if @listeners[at].is_opener {
+    raise_both(edit store, members, @listeners[at].waking)
+    store.monitor_count += @siblings.size
+  } else {
+    @pairs.remove(edit store.objects, pair)
+    store.monitor_count -= @siblings.size
+  }
+}
+
 pub fn Family.observe_one(edit self, edit store: Store<M>, number: EventNumber, at: u32, id: Id) {
-  side = @listeners[at].side
+  // A flag is only cleared if none of the monitors that were advanced needs it.
+  claim before Objects<M>.lower(_, _, flags) {
+    every Family<M>.advance returned needed {
+      at < (old @listeners).size and flags & needed[(old @listeners)[at].side] == 0
+    }
+  }
+
+  side = @listener(at).side
   var walk = @pairs.walk(store.objects, side, id), wanted: Flags = 0
   while @pairs.next(edit walk) is some(pair) and @summary(pair) != dropped {
+    invariant every Family<M>.advance returned needed { needed[side] & ~wanted == 0 }
+
     wanted |= @advance(
       edit store,
       number,
@@ -193,7 +229,7 @@ pub fn Family.observe_one(edit self, edit store: Store<M>, number: EventNumber, 
     )[side]
   }
 
-  store.objects.lower(id, @listeners[at].flag & ~wanted)
+  store.objects.lower(id, @listener(at).flag & ~wanted)
 }
 
 // Advances a pair's monitors, and returns the flags that those need on each of its objects.
@@ -206,41 +242,22 @@ inline fn Family.advance(
   members: [Id; 2],
   are_both_named: Bool,
 ) -> [Flags; 2] {
-  var waking: [Flags; 2] = [0, 0], has_moved = false
-  for reaction in @listeners[at].reactions {
-    monitor = @pairs.monitor(pair, reaction.column)
-    if monitor == dropped { continue }
-
-    store.visits += 1
-    state = store.trails.state(monitor)
-    effect = reaction.effects[state]
-    waking = [waking[0] | effect.waking[0], waking[1] | effect.waking[1]]
-    if effect.is_violation { @report(edit store, number, reaction, pair) }
-    if effect.to == state { continue }
-
-    living = if are_both_named { both_living } else { living_among(store.objects, members) }
-    are_both_living = living.first and living.second
-    can_fail = if are_both_living {
-      effect.can_fail
-    } else {
-      @siblings[reaction.column].machine.can_fail(effect.to, living)
-    }
-
-    next = if can_fail {
-      store.trails.advance(monitor, effect.to, Step { number, input: reaction.input })
-    } else {
-      store.trails.release(monitor)
-      if are_both_living { dropped } else { fresh }
-    }
-
-    @pairs.set_monitor(pair, reaction.column, next)
-    store.monitor_count += Int(is_active(next)) - Int(is_active(monitor))
-    has_moved = true
+  claim every react<M> returned reacted {
+    has_all(result[0], reacted.waking[0]) and has_all(result[1], reacted.waking[1])
   }
 
-  // Otherwise nothing has changed, and the partner needn't be fetched.
+  var waking: [Flags; 2] = [0, 0], has_moved = false
+  for reaction in @listeners[at].reactions {
+    invariant every react<M> returned reacted {
+      has_all(waking[0], reacted.waking[0]) and has_all(waking[1], reacted.waking[1])
+    }
+
+    outcome = react(edit @pairs, edit store, @siblings, reaction, number, pair, members)
+    waking = union(waking, outcome.waking)
+    has_moved = has_moved or outcome.has_moved
+  }
+
   if are_both_named or has_moved {
-    for side in 0..2 { store.objects.raise(members[side], waking[side]) }
     summary = @summary(pair)
     if summary == fresh {
       @pairs.remove(edit store.objects, pair)
@@ -252,26 +269,133 @@ inline fn Family.advance(
   waking
 }
 
+// `waking` has the flags that a monitor needs after an event.
+type Outcome { has_moved: Bool, waking: [Flags; 2] }
+
+// Advances one of a pair's monitors.
+inline fn react<M: Memory>(
+  edit pairs: Pairs<M>,
+  edit store: Store<M>,
+  siblings: [Enrolled],
+  reaction: Reaction,
+  number: EventNumber,
+  pair: Id,
+  members: [Id; 2],
+) -> Outcome {
+  proved require pairs.columns == siblings.size and reaction.serves(siblings)
+  spec sibling = siblings[reaction.column]
+  spec was = (old pairs).monitor_of(pair, reaction.column)
+  spec move = sibling.machine.move_of((old store).trails.state_of(was), reaction.input)
+
+  claim store.reports.reflects(
+    old store.reports,
+    was != dropped and move.is_violation,
+    sibling.rule,
+    number,
+  )
+  claim result.has_moved == (was != dropped and move.to != (old store).trails.state_of(was))
+  claim was == dropped or covers(result.waking, sibling, move.to)
+  claim if not result.has_moved {
+    pairs.monitor_of(pair, reaction.column) == was
+  } else if sibling.machine.is_safe(move.to, living_in(store.objects, members)) {
+    // While both objects live, a dropped monitor could start again unless it leaves a marker.
+    pairs.monitor_of(pair, reaction.column)
+      == if living_in(store.objects, members) == both_living { dropped } else { fresh }
+  } else {
+    store.trails.is_in(pairs.monitor_of(pair, reaction.column), move.to)
+      and covers(flags_among(store, members), sibling, move.to)
+  }
+
+  monitor = pairs.monitor(pair, reaction.column)
+  if monitor == dropped { return Outcome { has_moved: false, waking: [0, 0] } }
+
+  store.visits += 1
+  state = store.trails.state(monitor)
+  effect = reaction.effects[state]
+  prove effect.follows(sibling, move)
+  step = Step { number, input: reaction.input }
+  if effect.is_violation {
+    reaction.sibling(siblings).report(edit store, members, monitor, step)
+  }
+
+  if effect.to == state { return Outcome { has_moved: false, waking: effect.waking } }
+
+  // The partner isn't fetched unless the monitor moves.
+  living = living_among(store.objects, members)
+  are_both_living = living.first and living.second
+  can_fail = if are_both_living {
+    effect.can_fail
+  } else {
+    reaction.sibling(siblings).machine.can_fail(effect.to, living)
+  }
+
+  next = if can_fail {
+    store.trails.advance(monitor, effect.to, step)
+  } else {
+    store.trails.release(monitor)
+    if are_both_living { dropped } else { fresh }
+  }
+
+  pairs.set_monitor(pair, reaction.column, next)
+  store.monitor_count += Int(is_active(next)) - Int(is_active(monitor))
+  raise_both(edit store, members, effect.waking)
+  Outcome { has_moved: true, waking: effect.waking }
+}
+
+inline fn Reaction.sibling(self, siblings: [Enrolled]) -> read Enrolled { siblings[@column] }
+
+inline fn raise_both<M: Memory>(edit store: Store<M>, members: [Id; 2], flags: [Flags; 2]) {
+  claim has_all(store.objects.flags_of(members[0]), flags[0])
+    and has_all(store.objects.flags_of(members[1]), flags[1])
+
+  store.objects.raise(members[0], flags[0])
+  store.objects.raise(members[1], flags[1])
+}
+
 // This is active if one of the pair's monitors is, or else dropped if one is, or else fresh.
 inline fn Family.summary(self, pair: Id) -> Monitor {
+  claim if result == fresh {
+    every column in 0..@siblings.size { @pairs.monitor_of(pair, column) == fresh }
+  }
+
+  claim if result == dropped {
+    every column in 0..@siblings.size { not is_active(@pairs.monitor_of(pair, column)) }
+  }
+
   var combined = fresh
-  for column in 0..@siblings.size { combined |= @pairs.monitor(pair, column) }
+  for column in 0..@siblings.size {
+    invariant every done in 0..column { @pairs.monitor_of(pair, done) <= combined }
+
+    combined |= @pairs.monitor(pair, column)
+  }
+
   combined
 }
 
-fn Family.report(self, edit store: Store<M>, number: EventNumber, reaction: Reaction, pair: Id) {
-  sibling = @siblings[reaction.column]
-  steps = store.trails.steps(@pairs.monitor(pair, reaction.column))
-  last = Step { number, input: reaction.input }
+fn Enrolled.report<M: Memory>(
+  self,
+  edit store: Store<M>,
+  members: [Id; 2],
+  monitor: Monitor,
+  last: Step,
+) {
+  claim store.reports.has_added(old store.reports, @rule, last.number)
+
+  steps = store.trails.steps(monitor)
 
   // The pair that started last comes first, whatever other rules are in the family.
-  names = names_of(store.objects, @pairs.members(pair))
-  store.reports.add(
-    sibling.machine,
-    sibling.rule,
-    names,
-    steps,
-    last,
-    rank: -(steps.first() else last).number,
-  )
+  rank = -(steps.first() else last).number
+  store.reports.add(@machine, @rule, names_of(store.objects, members), steps, last, rank)
+}
+
+inline fn union(one: [Flags; 2], other: [Flags; 2]) -> [Flags; 2] {
+  claim every wanted: Flags {
+    if has_all(one[0], wanted) or has_all(other[0], wanted) { has_all(result[0], wanted) }
+  }
+
+  claim every wanted: Flags {
+    if has_all(one[1], wanted) or has_all(other[1], wanted) { has_all(result[1], wanted) }
+  }
+
+  [one[0] | other[0], one[1] | other[1]]
 }

@@ -44,6 +44,14 @@ pub spec fn Objects.row_at(self, address: u64) -> Id { @residents.get(address)?.
 
 pub spec fn Objects.object_at(self, address: u64) -> Object? { @residents.get(address)?.object }
 
+// Whether a row is that of an object which hasn't been freed.
+pub spec fn Objects.lives(self, id: Id) -> Bool { is_resident(@residents, id) }
+
+spec fn is_resident(residents: SpecMap<u64, Resident>, id: Id) -> Bool {
+  opaque
+  any _, resident in residents { resident.row == id }
+}
+
 // What event `now` means by an address, given what was living there.
 pub spec fn met(known: Object?, address: u64, now: Size) -> Object {
   known else Object { address, first_event: now }
@@ -256,7 +264,13 @@ inline fn Objects.check_inside(self, end: Int) {
   if end > @rows.width { panic("a rule's fields are inside the row") }
 }
 
-pub inline fn Objects.is_living(self, id: Id) -> Bool { @flags(id) & living != 0 }
+pub inline fn Objects.is_living(self, id: Id) -> Bool {
+  claim result == @lives(id) and result == lives_in(@rows, id)
+
+  prove houses(@rows, @residents)
+  prove not lives_in(@rows, id) or @residents.get(address_in(@rows, id))?.row == id
+  @flags(id) & living != 0
+}
 
 pub inline fn Objects.flags(self, id: Id) -> Flags {
   claim result == @flags_of(id)

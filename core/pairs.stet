@@ -13,7 +13,7 @@ import ./machine { Living, Side }
 import ./memory { Draft, Memory }
 import ./objects { Object, Objects }
 import ./rows { Field, Id, Rows, no_row }
-import ./trails { Monitor }
+import ./trails { Monitor, fresh }
 
 // A row has these three for each side, and then its monitors.
 const member_field: Field = 0
@@ -21,27 +21,67 @@ const next_field: Field = 4
 const previous_field: Field = 8
 const side_width: Field = 12
 
-// A monitor's position in its row.
-pub type Column = Int where 0 <= it < 1 << 26
+type SideField = Field where it <= side_width - 4
 
-pub type Pairs<M: Memory> { rows: Rows<M>, by_members: Index<M>, head_fields: [RuleField; 2] }
+// A monitor's position in its row.
+pub type Column = Size
+
+pub type Pairs<M: Memory> {
+  pub readonly columns: ProofOnly<Size>,
+  rows: Rows<M>,
+  by_members: Index<M>,
+  head_fields: [RuleField; 2],
+}
+  claim @rows.width == 2 * side_width + 8 * @columns
+
+pub spec fn Pairs.monitor_of(self, pair: Id, column: Int) -> Monitor {
+  opaque
+  @rows.long_word(pair, 2 * side_width + 8 * column)
+}
+
+pub spec fn Pairs.has_same_monitors(self, other: Pairs<M>) -> Bool {
+  every pair: Id {
+    every column: Column { @monitor_of(pair, column) == other.monitor_of(pair, column) }
+  }
+}
 
 pub fn Pairs.new(columns: Column, edit layout: Layout) -> Pairs<M> {
   head_fields = [layout.field(4), layout.field(4)]
-  Pairs { rows: Rows(monitor_field(columns)), by_members: Index(), head_fields }
+  Pairs {
+    columns: proof_only(columns),
+    rows: Rows(monitor_field(columns)),
+    by_members: Index(),
+    head_fields,
+  }
 }
 
 pub fn Pairs.draft(self) -> Pairs<Draft> {
-  Pairs { rows: @rows.draft(), by_members: @by_members.draft(), head_fields: @head_fields }
+  Pairs {
+    columns: @columns,
+    rows: @rows.draft(),
+    by_members: @by_members.draft(),
+    head_fields: @head_fields,
+  }
 }
 
 pub fn Pairs.count(self) -> Int { @rows.count }
 
 pub inline fn Pairs.monitor(self, pair: Id, column: Column) -> Monitor {
+  proved require column < @columns
+  claim result == @monitor_of(pair, column)
+
   @rows.get64(pair, monitor_field(column))
 }
 
 pub inline fn Pairs.set_monitor(edit self, pair: Id, column: Column, monitor: Monitor) {
+  proved require column < @columns
+  claim every row: Id {
+    every at: Column {
+      @monitor_of(row, at)
+        == if row == pair and at == column { monitor } else { (old self).monitor_of(row, at) }
+    }
+  }
+
   @rows.set64(pair, monitor_field(column), monitor)
 }
 
@@ -54,6 +94,8 @@ pub inline fn Pairs.find(self, objects: Objects<M>, members: [Id; 2]) -> Id {
 
 // Puts a pair at the front of its lists. Its monitors are fresh.
 pub inline fn Pairs.add(edit self, edit objects: Objects<M>, members: [Id; 2]) -> Id {
+  claim @has_same_monitors(old self) and objects.has_same_flags(old objects)
+
   pair = @rows.add()
   for side in 0..2 {
     @set(pair, side, member_field, members[side])
@@ -64,8 +106,11 @@ pub inline fn Pairs.add(edit self, edit objects: Objects<M>, members: [Id; 2]) -
   pair
 }
 
-// The pair's monitors have to be fresh again.
 pub inline fn Pairs.remove(edit self, edit objects: Objects<M>, pair: Id) {
+  // No monitor is lost with its pair.
+  proved require every column in 0..@columns { @monitor_of(pair, column) == fresh }
+  claim @has_same_monitors(old self) and objects.has_same_flags(old objects)
+
   members = @members(pair)
   @unlink(edit objects, pair, members)
   @rows.remove(pair)
@@ -74,6 +119,8 @@ pub inline fn Pairs.remove(edit self, edit objects: Objects<M>, pair: Id) {
 
 // Moves a pair to the front or the back of its lists.
 pub fn Pairs.move(edit self, edit objects: Objects<M>, pair: Id, is_first: Bool) {
+  claim @has_same_monitors(old self) and objects.has_same_flags(old objects)
+
   members = @members(pair)
   @unlink(edit objects, pair, members)
   @link(edit objects, pair, members, is_first)
@@ -102,7 +149,13 @@ inline fn Pairs.head(self, objects: Objects<M>, side: Side, id: Id) -> Id {
   objects.rows.get32(id, @head_fields[side])
 }
 
+pub spec fn living_in<M: Memory>(objects: Objects<M>, members: [Id; 2]) -> Living {
+  Living { first: objects.lives(members[0]), second: objects.lives(members[1]) }
+}
+
 pub inline fn living_among<M: Memory>(objects: Objects<M>, members: [Id; 2]) -> Living {
+  claim result == living_in(objects, members)
+
   Living { first: objects.is_living(members[0]), second: objects.is_living(members[1]) }
 }
 
@@ -144,6 +197,8 @@ inline fn Pairs.link_side(
   id: Id,
   is_first: Bool,
 ) -> Bool {
+  claim @has_same_monitors(old self) and objects.has_same_flags(old objects)
+
   head = @head(objects, side, id)
   if is_first or head == no_row { objects.set32(id, @head_fields[side], pair) }
   if head == no_row {
@@ -166,6 +221,8 @@ inline fn Pairs.unlink_side(
   side: Side,
   id: Id,
 ) -> Bool {
+  claim @has_same_monitors(old self) and objects.has_same_flags(old objects)
+
   next = @get(pair, side, next_field)
   if next == pair {
     objects.set32(id, @head_fields[side], no_row)
@@ -199,11 +256,13 @@ fn Pairs.index(edit self, pair: Id) {
 
 fn Pairs.unindex(edit self, pair: Id) { @by_members.remove(key(members_in(@rows, pair)), pair) }
 
-inline fn Pairs.get(self, pair: Id, side: Side, field: Field) -> Id {
+inline fn Pairs.get(self, pair: Id, side: Side, field: SideField) -> Id {
   @rows.get32(pair, side * side_width + field)
 }
 
-inline fn Pairs.set(edit self, pair: Id, side: Side, field: Field, id: Id) {
+inline fn Pairs.set(edit self, pair: Id, side: Side, field: SideField, id: Id) {
+  claim @has_same_monitors(old self)
+
   @rows.set32(pair, side * side_width + field, id)
 }
 

@@ -29,6 +29,7 @@ pub type Tracker<M: Memory> {
   roles: [Roles<M>; 2],
   pairs: Pairs<M>,
 }
+  claim @pairs.columns == 1
 
 pub fn Tracker.new<M: Memory + Owned>(
   take machine: Machine,

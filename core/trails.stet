@@ -237,6 +237,12 @@ pub spec fn Shortcut.follows(self, machine: Machine, input: Int) -> Bool {
   }
 }
 
+// The monitor that a shortcut leaves.
+pub spec fn Shortcut.word(self, number: EventNumber) -> Monitor {
+  opaque
+  if @code == 0 or number >= number_limit { fresh } else { u64(number * 0x1_0000 + @code) }
+}
+
 // A shortcut skips no violation, wakes no dropped monitor, and leaves the word that it should.
 pub proof fn shortcuts_are_safe<M: Memory>(
   shortcut: Shortcut,
@@ -251,11 +257,11 @@ pub proof fn shortcuts_are_safe<M: Memory>(
   state = trails.state_of(monitor)
   move = machine.move_of(state, input)
   claim monitor != dropped and not is_linked(monitor) and not move.is_violation
-  claim trails.is_in(shortcut.result(number), move.to)
+  claim trails.is_in(shortcut.word(number), move.to)
   claim if shortcut.is_outward() {
     state == start
       and move.to == shortcut.far_end
-      and is_packed(shortcut.result(number), number, input, move.to)
+      and is_packed(shortcut.word(number), number, input, move.to)
   } else {
     state == shortcut.far_end and move.to == start
   }
@@ -290,6 +296,8 @@ pub inline fn Shortcut.applies(self, monitor: Monitor, number: EventNumber) -> B
 pub inline fn Shortcut.is_outward(self) -> Bool { @code != 0 }
 
 pub inline fn Shortcut.result(self, number: EventNumber) -> Monitor {
+  claim result == @word(number)
+
   packed(number, @code) * u64(@is_outward())
 }
 
