@@ -26,6 +26,14 @@ pub inline fn Tracker.free(edit self, edit store: Store<M>, id: Id) {
 // A role's monitor stands in for its pairs with objects that may not even exist yet. If one of
 // those could fail, the role stays for good.
 fn Tracker.free_role(edit self, edit store: Store<M>, side: Side, id: Id) {
+  spec was = (old @roles)[side].monitor_of(old store.objects, id)
+  claim before Tracker<M>.clear_role {
+    not is_active(was) or (old @machine).is_safe((old store).trails.state_of(was), Living {
+      first: side != 0,
+      second: side != 1,
+    })
+  }
+
   own = @roles[side].monitor(store.objects, id)
   [first, second] = in_order(side, false, true)
   if is_active(own) and @machine.can_fail(store.trails.state(own), Living { first, second }) {
@@ -39,7 +47,36 @@ fn Tracker.free_role(edit self, edit store: Store<M>, side: Side, id: Id) {
 // What to do with a pair. One that's `redundant` can be stored again if it's needed.
 type Fate = needed | redundant | finished
 
+// Whether the tables allow this for a pair in this state. It may go if it can't fail, or if one of
+// its roles is in the same state and the other has nothing to add.
+spec fn Tracker.allows(self, fate: Fate, store: Store<M>, state: State, members: [Id; 2]) -> Bool {
+  first = @roles[0].monitor_of(store.objects, members[0])
+  second = @roles[1].monitor_of(store.objects, members[1])
+  like_first = first != dropped and store.trails.state_of(first) == state
+  like_second = second != dropped and store.trails.state_of(second) == state
+  living = living_in(store.objects, members)
+  match fate {
+    :needed => not @machine.is_safe(state, living)
+    :redundant => like_first and second == fresh or like_second and first == fresh
+    :finished => @machine.is_safe(state, living)
+      or like_first and not living.second
+      or like_second and not living.first
+  }
+}
+
 fn Tracker.settle_pair(edit self, edit store: Store<M>, pair: Id) {
+  spec was = (old @pairs).monitor_of(pair, 0)
+  spec state = (old store).trails.state_of(was)
+  spec both = (old @pairs).members_of(pair)
+  spec is_finished = (old self).allows(:finished, old store, state, both)
+  spec is_redundant = (old self).allows(:redundant, old store, state, both)
+  proved require was != dropped
+  claim store.objects.has_same_flags(old store.objects)
+  claim before Pairs<M>.remove { is_finished or is_redundant }
+  claim before Pairs<M>.set_monitor(_, _, _, next) { is_finished or is_redundant and next == fresh }
+  claim (old self).allows(:needed, old store, state, both)
+    or not is_active(@pairs.monitor_of(pair, 0))
+
   members = @pairs.members(pair)
   monitor = @pairs.monitor(pair, 0)
   match @fate(store, monitor, members) {
@@ -56,6 +93,8 @@ fn Tracker.settle_pair(edit self, edit store: Store<M>, pair: Id) {
 }
 
 inline fn Tracker.fate(self, store: Store<M>, monitor: Monitor, members: [Id; 2]) -> Fate {
+  claim monitor == dropped or @allows(result, store, store.trails.state_of(monitor), members)
+
   living = living_among(store.objects, members)
   if not @machine.can_fail(store.trails.state(monitor), living) { return :finished }
 
@@ -77,6 +116,8 @@ fn Tracker.sweep_markers(edit self, edit store: Store<M>, side: Side, id: Id) {
 }
 
 fn Tracker.settle_marker(edit self, edit store: Store<M>, marker: Id) {
+  proved require @pairs.monitor_of(marker, 0) == dropped
+
   if not @needs_marker(store, @pairs.members(marker)) { @remove_pair(edit store, marker) }
 }
 

@@ -198,7 +198,7 @@ inline fn Family.take_shortcuts(
 
   store.visits += @siblings.size
   if @listeners[at].is_opener {
-    raise_both(edit store, members, @listeners[at].waking)
+    store.raise_both(members, @listeners[at].waking)
     store.monitor_count += @siblings.size
   } else {
     @pairs.remove(edit store.objects, pair)
@@ -338,19 +338,11 @@ inline fn react<M: Memory>(
 
   pairs.set_monitor(pair, reaction.column, next)
   store.monitor_count += Int(is_active(next)) - Int(is_active(monitor))
-  raise_both(edit store, members, effect.waking)
+  store.raise_both(members, effect.waking)
   Outcome { has_moved: true, waking: effect.waking }
 }
 
 inline fn Reaction.sibling(self, siblings: [Enrolled]) -> read Enrolled { siblings[@column] }
-
-inline fn raise_both<M: Memory>(edit store: Store<M>, members: [Id; 2], flags: [Flags; 2]) {
-  claim has_all(store.objects.flags_of(members[0]), flags[0])
-    and has_all(store.objects.flags_of(members[1]), flags[1])
-
-  store.objects.raise(members[0], flags[0])
-  store.objects.raise(members[1], flags[1])
-}
 
 // This is active if one of the pair's monitors is, or else dropped if one is, or else fresh.
 inline fn Family.summary(self, pair: Id) -> Monitor {

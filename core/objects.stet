@@ -236,6 +236,13 @@ pub inline fn Objects.release(edit self, id: Id) {
   }
 }
 
+pub inline fn Objects.get32(self, id: Id, field: RuleField) -> u32 {
+  claim result == @word(id, field)
+
+  @check_inside(field + 4)
+  @rows.get32(id, field)
+}
+
 pub inline fn Objects.get64(self, id: Id, field: RuleField) -> u64 {
   claim result == @long_word(id, field)
 

@@ -39,6 +39,13 @@ pub spec fn Pairs.monitor_of(self, pair: Id, column: Int) -> Monitor {
   @rows.long_word(pair, 2 * side_width + 8 * column)
 }
 
+pub spec fn Pairs.member(self, pair: Id, side: Side) -> Id {
+  opaque
+  @rows.word(pair, side * side_width + member_field)
+}
+
+pub spec fn Pairs.members_of(self, pair: Id) -> [Id; 2] { [@member(pair, 0), @member(pair, 1)] }
+
 pub spec fn Pairs.has_same_monitors(self, other: Pairs<M>) -> Bool {
   every pair: Id {
     every column: Column { @monitor_of(pair, column) == other.monitor_of(pair, column) }
@@ -85,7 +92,11 @@ pub inline fn Pairs.set_monitor(edit self, pair: Id, column: Column, monitor: Mo
   @rows.set64(pair, monitor_field(column), monitor)
 }
 
-pub inline fn Pairs.members(self, pair: Id) -> [Id; 2] { members_in(@rows, pair) }
+pub inline fn Pairs.members(self, pair: Id) -> [Id; 2] {
+  claim result == @members_of(pair)
+
+  members_in(@rows, pair)
+}
 
 // Returns `no_row` if the pair isn't stored.
 pub inline fn Pairs.find(self, objects: Objects<M>, members: [Id; 2]) -> Id {

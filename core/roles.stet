@@ -29,6 +29,14 @@ pub type Roles<M: Memory> {
   // The active roles in each state. Only the last row of a list is removed, so it has no gaps.
   by_state: List<Rows<M>>,
 }
+  claim @rows.width == role_width
+
+pub spec fn Roles.monitor_of(self, objects: Objects<M>, id: Id) -> Monitor {
+  opaque
+  role = if @role_field is some(field) { objects.word(id, field) } else { no_row }
+  if role != no_row { return @rows.long_word(role, monitor_field) }
+  if objects.lives(id) { fresh } else { dropped }
+}
 
 pub fn Roles.new(machine: Machine, side: Side, edit layout: Layout) -> Roles<M> {
   var rows = Rows<M>.new(role_width)
@@ -49,6 +57,8 @@ pub fn Roles.draft(self) -> Roles<Draft> {
 
 // An idle role has no more to say once it's freed, since it matches whatever its partner does.
 pub inline fn Roles.monitor(self, objects: Objects<M>, id: Id) -> Monitor {
+  claim result == @monitor_of(objects, id)
+
   role = @role_of(objects, id)
   if role != no_row { return @rows.get64(role, monitor_field) }
   if objects.is_living(id) { fresh } else { dropped }
@@ -102,7 +112,7 @@ pub inline fn Roles.clear(edit self, edit objects: Objects<M>, id: Id, state: St
 }
 
 inline fn Roles.role_of(self, objects: Objects<M>, id: Id) -> Id {
-  objects.rows.get32(id, @role_field else return no_row)
+  objects.get32(id, @role_field else return no_row)
 }
 
 inline fn Roles.rank(edit self, state: State, rank: Id, role: Id) {

@@ -17,10 +17,7 @@ pub type Solo {
   rule: Size,
   wakeups: Wakeups,
 }
-  claim @wakeups.cover(@machine)
-  claim every input in 0..@machine.inputs.size {
-    @wakeups.flag_of(input) == 0 or not @machine.reacts_to(start, input)
-  }
+  claim @wakeups.cover(@machine) and @wakeups.never_skip_openers(@machine)
 
 // Where an object's row has its monitor for one rule.
 pub type Cell {

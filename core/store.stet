@@ -1,8 +1,9 @@
 // What the monitors of all the rules share.
 
-import ./layout { Flags, RuleField }
+import ./layout { Flags, RuleField, has_all }
 import ./memory { Draft, Memory }
 import ./objects { Objects }
+import ./rows { Id }
 import ./trails { Trails }
 import ./violations { Reports }
 
@@ -32,4 +33,12 @@ pub fn Store.draft(self) -> Store<Draft> {
     monitor_count: @monitor_count,
     visits: @visits,
   }
+}
+
+pub inline fn Store.raise_both(edit self, members: [Id; 2], flags: [Flags; 2]) {
+  claim has_all(@objects.flags_of(members[0]), flags[0])
+    and has_all(@objects.flags_of(members[1]), flags[1])
+
+  @objects.raise(members[0], flags[0])
+  @objects.raise(members[1], flags[1])
 }

@@ -8,14 +8,14 @@
 
 part dropping
 
-import ./layout { Flags, Layout, trigger }
+import ./layout { Flags, Layout, has_all, trigger }
 import ./machine { Living, Machine, Side, State, both_living, start }
 import ./memory { Draft, Memory }
-import ./pairs { Pairs, living_among, names_of }
+import ./pairs { Pairs, living_among, living_in, names_of }
 import ./roles { Roles }
 import ./rows { Id, no_row }
 import ./store { Store }
-import ./trails { Monitor, Step, dropped, fresh, is_active }
+import ./trails { Monitor, Step, Trails, dropped, fresh, is_active }
 import ./wakeups { Wakeups, take_flags }
 
 pub type Tracker<M: Memory> {
@@ -30,6 +30,7 @@ pub type Tracker<M: Memory> {
   pairs: Pairs<M>,
 }
   claim @pairs.columns == 1
+  claim @wakeups.cover(@machine) and @wakeups.never_skip_openers(@machine)
 
 pub fn Tracker.new<M: Memory + Owned>(
   take machine: Machine,
@@ -79,15 +80,10 @@ inline fn Tracker.observe_one(edit self, edit store: Store<M>, side: Side, id: I
   // Each monitor that would still react to this input sets the flag again.
   store.objects.lower(id, @wakeups.flag(step.input))
 
-  var is_offended = false, has_moved = false
-  if own != dropped {
-    store.visits += 1
-    state = store.trails.state(own)
-    move = @machine.move(state, step.input)
-    (is_offended, has_moved) = (move.is_violation, move.to != state)
-    if is_offended { @report(edit store, in_order(side, id, no_row), own, step) }
-    if has_moved { @move_role(edit store, side, id, own, move.to, step) }
-    store.objects.raise(id, @wakeups.needed(move.to, side))
+  (is_offended, has_moved) = if own == dropped {
+    (false, false)
+  } else {
+    @advance_role(edit store, side, id, own, step)
   }
 
   var walk = @pairs.walk(store.objects, side, id)
@@ -111,6 +107,31 @@ inline fn Tracker.observe_one(edit self, edit store: Store<M>, side: Side, id: I
   store.trails.release(own)
 }
 
+// Returns whether the step is a violation, and whether it moved the monitor.
+inline fn Tracker.advance_role(
+  edit self,
+  edit store: Store<M>,
+  side: Side,
+  id: Id,
+  own: Monitor,
+  step: Step,
+) -> (Bool, Bool) {
+  spec from = (old store).trails.state_of(own)
+  spec due = (old @machine).move_of(from, step.input)
+  claim result == (due.is_violation, due.to != from)
+  claim store.reports.reflects(old store.reports, due.is_violation, @rule, step.number)
+  claim has_all(store.objects.flags_of(id), @wakeups.needed_in(due.to, side))
+  claim due.to == from or Tracker<M>.move_role(side: side, id: id, to: due.to) called
+
+  store.visits += 1
+  state = store.trails.state(own)
+  move = @machine.move(state, step.input)
+  if move.is_violation { @report(edit store, in_order(side, id, no_row), own, step) }
+  if move.to != state { @move_role(edit store, side, id, own, move.to, step) }
+  store.objects.raise(id, @wakeups.needed(move.to, side))
+  (move.is_violation, move.to != state)
+}
+
 inline fn Tracker.move_role(
   edit self,
   edit store: Store<M>,
@@ -120,6 +141,19 @@ inline fn Tracker.move_role(
   to: State,
   step: Step,
 ) {
+  spec is_safe = (old @machine).is_safe(to, both_living)
+  claim Roles<M>.put(id: id, state: to) called
+  claim before Roles<M>.put(_, _, _, monitor, _) {
+    if is_safe {
+      monitor == dropped
+    } else {
+      last Trails<M>.advance(monitor: own, to: to) returned monitor
+    }
+  }
+
+  // An active role stands in for its pairs with any object, so those events can't be skipped.
+  claim is_safe or to == start or has_all(store.alerts, @wakeups.needed_in(to, 1 - side))
+
   @clear_role(edit store, side, id, own)
   if not @machine.can_fail(to, both_living) {
     store.trails.release(own)
@@ -138,6 +172,9 @@ inline fn Tracker.move_role(
 
 // Makes a role idle. The caller releases its monitor.
 inline fn Tracker.clear_role(edit self, edit store: Store<M>, side: Side, id: Id, own: Monitor) {
+  claim store.alerts
+    == (old store).alerts & ~(if @roles[side].active_count == 0 { old @alerts[side] } else { 0 })
+
   @roles[side].clear(edit store.objects, id, store.trails.state(own))
   store.monitor_count -= Int(is_active(own))
   if @roles[side].active_count == 0 { store.alerts &= ~replace(edit @alerts[side], 0) }
@@ -193,16 +230,28 @@ inline fn Tracker.store_pair(
 }
 
 fn Tracker.advance_pair(edit self, edit store: Store<M>, pair: Id, step: Step, is_covered: Bool) {
+  spec was = (old @pairs).monitor_of(pair, 0)
+  spec due = (old @machine).move_of((old store).trails.state_of(was), step.input)
+  claim store.reports.reflects(
+    old store.reports,
+    due.is_violation and not is_covered,
+    @rule,
+    step.number,
+  )
+  claim has_all(store.objects.flags_of((old @pairs).member(pair, 0)), @wakeups.needed_in(due.to, 0))
+  claim has_all(store.objects.flags_of((old @pairs).member(pair, 1)), @wakeups.needed_in(due.to, 1))
+  claim Tracker<M>.settle_pair(pair: pair) called
+  claim before Tracker<M>.settle_pair(tracker, now, _) {
+    now.trails.is_in(tracker.pairs.monitor_of(pair, 0), due.to)
+  }
+
   members = @pairs.members(pair)
   monitor = @pairs.monitor(pair, 0)
   move = @machine.move(store.trails.state(monitor), step.input)
   if move.is_violation and not is_covered { @report(edit store, members, monitor, step) }
 
   @pairs.set_monitor(pair, 0, store.trails.advance(monitor, move.to, step))
-  for side in 0..2 {
-    store.objects.raise(members[side], @wakeups.needed(move.to, side))
-  }
-
+  store.raise_both(members, [@wakeups.needed(move.to, 0), @wakeups.needed(move.to, 1)])
   @settle_pair(edit store, pair)
 }
 

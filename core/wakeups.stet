@@ -25,6 +25,13 @@ pub spec fn Wakeups.cover(self, machine: Machine) -> Bool {
   }
 }
 
+// So a fresh monitor needs no flags.
+pub spec fn Wakeups.never_skip_openers(self, machine: Machine) -> Bool {
+  every input in 0..machine.inputs.size {
+    @flag_of(input) == 0 or not machine.reacts_to(start, input)
+  }
+}
+
 spec fn is_enough(
   needed: Flags,
   machine: Machine,
