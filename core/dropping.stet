@@ -72,6 +72,8 @@ fn Tracker.settle_pair(edit self, edit store: Store<M>, pair: Id) {
   spec is_redundant = (old self).allows(:redundant, old store, state, both)
   proved require was != dropped
   claim store.objects.has_same_flags(old store.objects)
+  claim before Pairs<M>.set_monitor(pairs, row, _, _) { pairs.members_of(row) == both }
+  claim before Pairs<M>.remove(pairs, _, row) { pairs.members_of(row) == both }
   claim before Pairs<M>.remove { is_finished or is_redundant }
   claim before Pairs<M>.set_monitor(_, _, _, next) { is_finished or is_redundant and next == fresh }
   claim (old self).allows(:needed, old store, state, both)

@@ -7,10 +7,12 @@ import ./family { Family, Sibling, can_join_family }
 import ./layout { Flags, Layout }
 import ./machine { Machine }
 import ./memory { Draft, Memory }
-import ./objects { met }
+import ./objects { Objects, met }
+import ./pairs { Pairs }
+import ./roles { Roles }
 import ./rows { Id, no_row }
 import ./rules { Pattern, Rule }
-import ./solo { Listener, Solo }
+import ./solo { Cell, Listener, Solo }
 import ./store { Store }
 import ./tracker { Tracker }
 import ./trails { EventNumber, Step }
@@ -116,6 +118,13 @@ pub fn Engine.record_count(self) -> Int {
     + @trackers.sum(tracker => tracker.record_count())
 }
 
+// Whether a pair has the object that this event meant by an address.
+spec fn has_met<M: Memory>(pairs: Pairs<M>, pair: Id, address: u64) -> Bool {
+  any Objects<M>.meet(_, named, _, _) returned id {
+    named == address and pairs.concerns(pair, id, no_row)
+  }
+}
+
 // In these, a guess is a row that the address probably means.
 pub inline fn Engine.observe_one(
   edit self,
@@ -129,6 +138,13 @@ pub inline fn Engine.observe_one(
     @store.objects.object_at(named)
       == if named == address { met(known, named, number) } else { known }
   }
+
+  // The only monitors that change are the named object's own, and those of its pairs.
+  claim before Cell.set_monitor<M>(_, _, row, _) { Objects<M>.meet(address: address) returned row }
+  claim before Roles<M>.put(_, _, row, _, _) { Objects<M>.meet(address: address) returned row }
+  claim before Roles<M>.clear(_, _, row, _) { Objects<M>.meet(address: address) returned row }
+  claim before Pairs<M>.set_monitor(pairs, row, _, _) { has_met(pairs, row, address) }
+  claim before Pairs<M>.remove(pairs, _, row) { has_met(pairs, row, address) }
 
   id = @store.objects.meet(address, number, guess)
   flags = @store.objects.flags(id) | @store.alerts
@@ -150,6 +166,18 @@ pub fn Engine.observe_two(
       } else {
         known
       }
+  }
+
+  // The only monitors that change are the named objects' own, and those of their pair.
+  claim before Cell.set_monitor<M>(_, _, row, _) { Objects<M>.meet returned row }
+  claim before Roles<M>.put { false }
+  claim before Roles<M>.clear { false }
+  claim before Pairs<M>.set_monitor(pairs, row, _, _) {
+    has_met(pairs, row, addresses[0]) and has_met(pairs, row, addresses[1])
+  }
+
+  claim before Pairs<M>.remove(pairs, _, row) {
+    has_met(pairs, row, addresses[0]) and has_met(pairs, row, addresses[1])
   }
 
   one = @store.objects.meet(addresses[0], number, guesses[0])

@@ -117,6 +117,9 @@ pub inline fn Family.observe_two(
   one: Id,
   other: Id,
 ) {
+  claim before Pairs<M>.set_monitor(pairs, row, _, _) { pairs.concerns(row, one, other) }
+  claim before Pairs<M>.remove(pairs, _, row) { pairs.concerns(row, one, other) }
+
   is_opener = @listener(at).is_opener
   members = if @listener(at).side == 0 { [one, other] } else { [other, one] }
   known = @pairs.find(store.objects, members)
@@ -207,6 +210,9 @@ inline fn Family.take_shortcuts(
 }
 
 pub fn Family.observe_one(edit self, edit store: Store<M>, number: EventNumber, at: u32, id: Id) {
+  claim before Pairs<M>.set_monitor(pairs, row, _, _) { pairs.concerns(row, id, no_row) }
+  claim before Pairs<M>.remove(pairs, _, row) { pairs.concerns(row, id, no_row) }
+
   // A flag is only cleared if none of the monitors that were advanced needs it.
   claim before Objects<M>.lower(_, _, flags) {
     every Family<M>.advance returned needed {
@@ -242,12 +248,16 @@ inline fn Family.advance(
   members: [Id; 2],
   are_both_named: Bool,
 ) -> [Flags; 2] {
+  spec both = (old @pairs).members_of(pair)
+  claim before Pairs<M>.set_monitor(pairs, row, _, _) { pairs.members_of(row) == both }
+  claim before Pairs<M>.remove(pairs, _, row) { pairs.members_of(row) == both }
   claim every react<M> returned reacted {
     has_all(result[0], reacted.waking[0]) and has_all(result[1], reacted.waking[1])
   }
 
   var waking: [Flags; 2] = [0, 0], has_moved = false
   for reaction in @listeners[at].reactions {
+    invariant @pairs.members_of(pair) == (old @pairs).members_of(pair)
     invariant every react<M> returned reacted {
       has_all(waking[0], reacted.waking[0]) and has_all(waking[1], reacted.waking[1])
     }
@@ -293,6 +303,7 @@ inline fn react<M: Memory>(
     sibling.rule,
     number,
   )
+  claim pairs.has_same_members(old pairs)
   claim result.has_moved == (was != dropped and move.to != (old store).trails.state_of(was))
   claim was == dropped or covers(result.waking, sibling, move.to)
   claim if not result.has_moved {

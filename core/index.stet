@@ -88,7 +88,8 @@ pub inline fn Index.guess(self, key: u64) -> Id {
 
 // Returns `no_row` if the key isn't there.
 pub inline fn Index.find(self, key: u64, key_of: fn(Id) -> u64) -> Id {
-  claim if @is_sound() and result != no_row { @key(result) is not none and key_of(result) == key }
+  claim if result != no_row { key_of(result) == key }
+  claim if @is_sound() and result != no_row { @key(result) is not none }
   claim if @is_sound() and result == no_row {
     every id: Id { @key(id) != key or key_of(id) != key }
   }

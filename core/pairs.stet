@@ -46,6 +46,18 @@ pub spec fn Pairs.member(self, pair: Id, side: Side) -> Id {
 
 pub spec fn Pairs.members_of(self, pair: Id) -> [Id; 2] { [@member(pair, 0), @member(pair, 1)] }
 
+// Whether a pair has each object that an event names. `other` is `no_row` if it names one.
+pub spec fn Pairs.concerns(self, pair: Id, one: Id, other: Id) -> Bool {
+  [first, second] = @members_of(pair)
+  (first == one or second == one) and (other == no_row or first == other or second == other)
+}
+
+pub spec fn Pairs.has_same_members(self, other: Pairs<M>) -> Bool {
+  every pair: Id {
+    every side: Side { @member(pair, side) == other.member(pair, side) }
+  }
+}
+
 pub spec fn Pairs.has_same_monitors(self, other: Pairs<M>) -> Bool {
   every pair: Id {
     every column: Column { @monitor_of(pair, column) == other.monitor_of(pair, column) }
@@ -82,6 +94,7 @@ pub inline fn Pairs.monitor(self, pair: Id, column: Column) -> Monitor {
 
 pub inline fn Pairs.set_monitor(edit self, pair: Id, column: Column, monitor: Monitor) {
   proved require column < @columns
+  claim @has_same_members(old self)
   claim every row: Id {
     every at: Column {
       @monitor_of(row, at)
@@ -100,11 +113,14 @@ pub inline fn Pairs.members(self, pair: Id) -> [Id; 2] {
 
 // Returns `no_row` if the pair isn't stored.
 pub inline fn Pairs.find(self, objects: Objects<M>, members: [Id; 2]) -> Id {
+  claim result == no_row or @members_of(result) == members
+
   @find_from(objects, 1, members) else @find_from(objects, 0, members) else @look_up(members)
 }
 
 // Puts a pair at the front of its lists. Its monitors are fresh.
 pub inline fn Pairs.add(edit self, edit objects: Objects<M>, members: [Id; 2]) -> Id {
+  claim @members_of(result) == members
   claim @has_same_monitors(old self) and objects.has_same_flags(old objects)
 
   pair = @rows.add()
@@ -130,6 +146,7 @@ pub inline fn Pairs.remove(edit self, edit objects: Objects<M>, pair: Id) {
 
 // Moves a pair to the front or the back of its lists.
 pub fn Pairs.move(edit self, edit objects: Objects<M>, pair: Id, is_first: Bool) {
+  claim @has_same_members(old self)
   claim @has_same_monitors(old self) and objects.has_same_flags(old objects)
 
   members = @members(pair)
@@ -138,16 +155,22 @@ pub fn Pairs.move(edit self, edit objects: Objects<M>, pair: Id, is_first: Bool)
 }
 
 // Goes through one list. The pair that it returned last may be removed, or moved to the back.
-pub type Walk { side: Side, next: Id, last: Id }
+pub type Walk { pub readonly side: Side, pub readonly id: Id, next: Id, last: Id }
 
 pub inline fn Pairs.walk(self, objects: Objects<M>, side: Side, id: Id) -> Walk {
   head = @head(objects, side, id)
-  Walk { side, next: head, last: @get(head, side, previous_field) }
+  Walk { side, id, next: head, last: @get(head, side, previous_field) }
 }
 
 pub inline fn Pairs.next(self, edit walk: Walk) -> Id? {
+  claim walk.side == old walk.side and walk.id == old walk.id
+  claim if result is some(pair) { @member(pair, walk.side) == walk.id }
+
   pair = walk.next
   if pair == no_row { return none }
+
+  // The lists aren't proved to be well linked, so this stops a bad link from reaching a stranger.
+  if @get(pair, walk.side, member_field) != walk.id { panic("a list has only its object's pairs") }
   walk.next = if pair == walk.last { no_row } else { @get(pair, walk.side, next_field) }
   pair
 }
@@ -177,7 +200,7 @@ pub fn names_of<M: Memory>(objects: Objects<M>, members: [Id; 2]) -> [Object?; 2
 // Returns none if the start of this side's list doesn't settle the question.
 inline fn Pairs.find_from(self, objects: Objects<M>, side: Side, members: [Id; 2]) -> Id? {
   head = @head(objects, side, members[side])
-  if head == no_row or @get(head, 1 - side, member_field) == members[1 - side] { return head }
+  if head == no_row or @members(head) == members { return head }
   if @is_alone(head, side) { no_row } else { none }
 }
 
@@ -208,6 +231,7 @@ inline fn Pairs.link_side(
   id: Id,
   is_first: Bool,
 ) -> Bool {
+  claim @has_same_members(old self)
   claim @has_same_monitors(old self) and objects.has_same_flags(old objects)
 
   head = @head(objects, side, id)
@@ -232,6 +256,7 @@ inline fn Pairs.unlink_side(
   side: Side,
   id: Id,
 ) -> Bool {
+  claim @has_same_members(old self)
   claim @has_same_monitors(old self) and objects.has_same_flags(old objects)
 
   next = @get(pair, side, next_field)
@@ -258,7 +283,13 @@ inline fn Pairs.is_alone(self, pair: Id, side: Side) -> Bool {
 }
 
 fn Pairs.look_up(self, members: [Id; 2]) -> Id {
-  @by_members.find(key(members), pair => key(@members(pair)))
+  claim result == no_row or @members_of(result) == members
+
+  found = @by_members.find(key(members), pair => key(@members(pair)))
+
+  // The search has just read these. Reading them here tells the proof that the row exists.
+  _ = @members(found)
+  found
 }
 
 fn Pairs.index(edit self, pair: Id) {
@@ -272,6 +303,9 @@ inline fn Pairs.get(self, pair: Id, side: Side, field: SideField) -> Id {
 }
 
 inline fn Pairs.set(edit self, pair: Id, side: Side, field: SideField, id: Id) {
+  claim field < next_field or @has_same_members(old self)
+  claim field != member_field
+    or @member(pair, side) == id and @member(pair, 1 - side) == (old self).member(pair, 1 - side)
   claim @has_same_monitors(old self)
 
   @rows.set32(pair, side * side_width + field, id)

@@ -62,6 +62,11 @@ pub fn Tracker.record_count(self) -> Int {
 
 // `other` is `no_row` if the event names one object.
 pub fn Tracker.observe(edit self, edit store: Store<M>, step: Step, one: Id, other: Id) {
+  claim before Pairs<M>.set_monitor(pairs, row, _, _) { pairs.concerns(row, one, other) }
+  claim before Pairs<M>.remove(pairs, _, row) { pairs.concerns(row, one, other) }
+  claim before Roles<M>.put(_, _, row, _, _) { row == one and other == no_row }
+  claim before Roles<M>.clear(_, _, row, _) { row == one and other == no_row }
+
   side: Side = Int(@machine.pattern(step.input).is_reversed())
   if other == no_row {
     @observe_one(edit store, side, one, step)
