@@ -102,7 +102,7 @@ pub fn Checker.observe(edit self, event: Event, address: u64, other: u64? = none
     @event_count += 1
     @queue.submit(edit @engine, Request {
       action: :two_objects,
-      route: u32(route),
+      route,
       number: @event_count,
       address,
       other: second,
@@ -112,7 +112,7 @@ pub fn Checker.observe(edit self, event: Event, address: u64, other: u64? = none
     @event_count += 1
     @queue.submit(edit @engine, Request {
       action: :one_object,
-      route: u32(route),
+      route,
       number: @event_count,
       address,
     })

@@ -13,6 +13,8 @@ pub inline fn Tracker.free(edit self, edit store: Store<M>, id: Id) {
 
     var walk = @pairs.walk(store.objects, side, id)
     while @pairs.next(edit walk) is some(pair) {
+      decreases walk.steps_left
+
       if @pairs.monitor(pair, 0) == dropped {
         @settle_marker(edit store, pair)
       } else {
@@ -113,6 +115,8 @@ inline fn Tracker.fate(self, store: Store<M>, monitor: Monitor, members: [Id; 2]
 fn Tracker.sweep_markers(edit self, edit store: Store<M>, side: Side, id: Id) {
   var walk = @pairs.walk(store.objects, side, id)
   while @pairs.next(edit walk) is some(pair) {
+    decreases walk.steps_left
+
     if @pairs.monitor(pair, 0) == dropped { @settle_marker(edit store, pair) }
   }
 }

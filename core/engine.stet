@@ -68,7 +68,7 @@ pub fn Engine.new<M: Memory + Owned>(rules: [Rule]) -> Engine<M> {
     } else if machine.parameters.size == 1 {
       solo = Solo(machine, rule, edit layout)
       solos.push(solo)
-      for at, input in machine.inputs {
+      for at, input in solo.machine.inputs {
         invariant every _, route in routes { route.is_served_by(solos) }
 
         route_for(edit routes, input.pattern).add(:solo(solo.listener(solos.size - 1, at)))

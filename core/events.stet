@@ -1,7 +1,7 @@
 // The kinds of event that a checker's rules mention.
 
 // A kind of event, such as `move`, which `Checker.event` looks up once so that `observe` is fast.
-pub type Event { pub readonly name: Text, position: Size, ending: [u64; 2] }
+pub type Event { pub readonly name: Text, position: u32, ending: [u64; 2] }
 
 // A name's last bytes are kept as numbers, which are quicker to compare than text.
 const ending_size = 16
@@ -9,18 +9,18 @@ const ending_size = 16
 pub type Events { all: List<Event> }
 
 pub fn Events.new(names: [Text]) -> Events {
-  Events { all: List.filled_by(names.size, position => event_at(position, names[position])) }
+  Events { all: List.filled_by(names.size, position => event_at(u32(position), names[position])) }
 }
 
 pub fn Events.find(self, name: Str) -> read Event? { @all.first_where(event => event.name == name) }
 
 // An event that came from a checker with other rules is looked up again by its name.
-pub inline fn Events.position_of(self, event: Event) -> Size? {
+pub inline fn Events.position_of(self, event: Event) -> u32? {
   if @all.get(event.position) is some(ours) and has_same_name(ours, event) { return event.position }
   @find(event.name)?.position
 }
 
-fn event_at(position: Size, name: Str) -> Event {
+fn event_at(position: u32, name: Str) -> Event {
   // No name has a zero byte, so the padding can't make two names look alike.
   var padded = [u8(0); ending_size]
   for at, byte in name.bytes.last_items(ending_size) { padded[at] = byte }

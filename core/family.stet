@@ -15,7 +15,8 @@ import ./rows { Id, no_row }
 import ./rules { Pattern }
 import ./store { Store }
 import ./trails {
-  EventNumber, Monitor, Shortcut, Step, Trails, dropped, fresh, is_active, shortcuts_are_safe,
+  EventNumber, Monitor, Shortcut, Step, Trails, dropped, fresh, is_active, number_limit,
+  shortcuts_are_safe,
 }
 import ./wakeups { Wakeups }
 
@@ -70,6 +71,8 @@ pub inline fn Family.free(edit self, edit store: Store<M>, id: Id) {
   for side in 0..2 {
     var walk = @pairs.walk(store.objects, side, id)
     while @pairs.next(edit walk) is some(pair) {
+      decreases walk.steps_left
+
       @drop_safe_monitors(edit store, pair, @pairs.members(pair))
     }
   }
@@ -145,6 +148,7 @@ inline fn Family.has_shortcuts(self, number: EventNumber, at: u32, pair: Id) -> 
 
   listener = @listener(at)
   listener.has_shortcuts
+    and number < number_limit
     and listener.reactions.all(
       reaction => reaction.shortcut.applies(@pairs.monitor(pair, reaction.column), number)
     )
@@ -159,6 +163,7 @@ inline fn Family.take_shortcuts(
   pair: Id,
   members: [Id; 2],
 ) {
+  require number < number_limit
   proved require @can_take_shortcuts(number, at, pair)
   claim every column, sibling in @siblings {
     move = (old self).move_of(store.trails, pair, at, column)
@@ -223,6 +228,7 @@ pub fn Family.observe_one(edit self, edit store: Store<M>, number: EventNumber, 
   side = @listener(at).side
   var walk = @pairs.walk(store.objects, side, id), wanted: Flags = 0
   while @pairs.next(edit walk) is some(pair) and @summary(pair) != dropped {
+    decreases walk.steps_left
     invariant every Family<M>.advance returned needed { needed[side] & ~wanted == 0 }
 
     wanted |= @advance(

@@ -9,7 +9,7 @@ pub type Slot = Int where 0 <= it < slots
 pub type Tag = u8 where it >= 2
 
 // Some of a bucket's slots, each as the high bit of its byte.
-pub type Slots = u64 where it & ~high_bits == 0
+pub type Slots = u64 where it < one_overflow
 
 const low_bits: u64 = 0x0101_0101_0101
 const high_bits: u64 = 0x8080_8080_8080
@@ -31,6 +31,8 @@ pub spec fn recounted(header: u64, change: Int) -> Int {
   if overflows_in(header) == 0xffff { 0xffff } else { Int(overflows_in(header)) + change }
 }
 
+pub spec fn are_slots(found: u64) -> Bool { found & ~high_bits == 0 }
+
 pub spec fn has_slot(found: u64, slot: Slot) -> Bool {
   opaque
   (found >> (8 * slot)) & 0x80 != 0
@@ -44,6 +46,7 @@ pub inline fn slots_with(tag: u8, header: u64) -> Slots {
     tag < 2 or not has_slot(result, slot) or tag_in(header, slot) != 0
   } by bits
 
+  claim are_slots(result)
   claim result == 0 or tag_in(header, first_slot(result)) == tag by bits
 
   differences = header ^ (u64(tag) * low_bits)
@@ -52,6 +55,7 @@ pub inline fn slots_with(tag: u8, header: u64) -> Slots {
 
 pub inline fn first_slot(found: Slots) -> Slot {
   require found != 0
+  proved require are_slots(found)
   claim has_slot(found, result)
 
   found.trailing_zeros() >> 3
@@ -59,6 +63,7 @@ pub inline fn first_slot(found: Slots) -> Slot {
 
 pub inline fn without_first(found: Slots) -> Slots {
   require found != 0
+  proved require are_slots(found)
   claim every slot: Slot {
     has_slot(result, slot) == (has_slot(found, slot) and slot != first_slot(found))
   }

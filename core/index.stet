@@ -7,8 +7,8 @@
 part proofs/index
 
 import ./headers {
-  Slot, Slots, Tag, first_slot, has_overflows, has_slot, likely_slot, overflows_in, recounted,
-  slots, slots_with, tag_in, with_overflow, with_tag, without_first, without_overflow,
+  Slot, Slots, Tag, are_slots, first_slot, has_overflows, has_slot, likely_slot, overflows_in,
+  recounted, slots, slots_with, tag_in, with_overflow, with_tag, without_first, without_overflow,
 }
 import ./memory { Draft, Memory, joined }
 import ./rows { Id, are_distinct, no_row }
@@ -134,7 +134,8 @@ pub inline fn Index.remove(edit self, key: u64, id: Id) {
 }
 
 inline fn Index.uncount_overflows(edit self, home: Bucket, end: Bucket) {
-  require home < @bucket_count and end < @bucket_count
+  require end < @bucket_count
+  proved require home < @bucket_count
   claim @has_same_slots(old self)
   claim @has_recounted(old self, home, end, -1)
 
@@ -144,7 +145,7 @@ inline fn Index.uncount_overflows(edit self, home: Bucket, end: Bucket) {
       and (passed == home or is_between(home, passed, end) or passed == end)
     invariant @has_same_slots(old self)
     invariant @has_recounted(old self, home, passed, -1)
-    decreases (Int(passed > end), Int(@bucket_count) - Int(passed))
+    decreases (Int(passed > end), (1 << 32) - Int(passed))
 
     @set_header(passed, without_overflow(@header(passed)))
     passed = @after(passed)
@@ -213,6 +214,7 @@ inline fn Index.search_bucket(self, bucket: Bucket, tag: Tag, is_wanted: fn(Id) 
 
   var candidates: Slots = slots_with(tag, @header(bucket))
   while candidates != 0 {
+    invariant are_slots(candidates)
     invariant every slot: Slot {
       if has_slot(candidates, slot) {
         tag_in(@header_at(bucket), slot) != 0

@@ -27,7 +27,7 @@ pub type Machine {
   pub readonly inputs: List<Input>,
   // For each `Living.index`, whether each state can lead to a violation.
   at_risk: [List<Bool>; 4],
-}
+} where parameters.size <= 2 and state_count < 1 << 32 and inputs.size < 1 << 32
   claim is_complete(@inputs, @state_count)
   claim every living: Living {
     @at_risk[living.index()].size == @state_count
@@ -110,7 +110,8 @@ fn inputs_of(rule: Rule) -> List<Input> {
 
   var inputs = List<Input>()
   for transition in rule.transitions {
-    if transition.to >= rule.states.size { panic("a transition leads to one of its rule's states") }
+    invariant is_complete(inputs, rule.states.size)
+
     input = inputs.find_where(known => known.pattern == transition.pattern) else inputs.size
     if input == inputs.size {
       stay = List.filled_by(rule.states.size, state => Move { to: u32(state), is_violation: false })
@@ -130,12 +131,15 @@ fn states_at_risk(inputs: [Input], state_count: Size, living: Living) -> List<Bo
   claim result.size == state_count and has_no_escape(inputs, living, result)
 
   var at_risk = List.filled(state_count, false)
-  loop {
-    decreases at_risk.count(is_marked => not is_marked)
+  for _marked in 0..state_count {
+    invariant at_risk.size == state_count
+    invariant at_risk.count(is_marked => is_marked) == _marked
 
     state = next_at_risk(inputs, living, at_risk) else return at_risk
     at_risk[state] = true
   }
+
+  at_risk
 }
 
 // Finds an unmarked state that's one event away from a violation or from a marked state.

@@ -137,6 +137,8 @@ pub Draft is Memory {
 }
 
 fn Draft.load(self, at: Int) -> u32 {
+  require at >= 0
+
   if at >= @original.size { return @added.load_le32(at - @original.size) }
   @changes.get(at) else @original.load_le32(at)
 }

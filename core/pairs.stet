@@ -155,11 +155,17 @@ pub fn Pairs.move(edit self, edit objects: Objects<M>, pair: Id, is_first: Bool)
 }
 
 // Goes through one list. The pair that it returned last may be removed, or moved to the back.
-pub type Walk { pub readonly side: Side, pub readonly id: Id, next: Id, last: Id }
+pub type Walk {
+  pub readonly side: Side,
+  pub readonly id: Id,
+  next: Id,
+  last: Id,
+  pub readonly steps_left: u32,
+}
 
 pub inline fn Pairs.walk(self, objects: Objects<M>, side: Side, id: Id) -> Walk {
   head = @head(objects, side, id)
-  Walk { side, id, next: head, last: @get(head, side, previous_field) }
+  Walk { side, id, next: head, last: @get(head, side, previous_field), steps_left: @rows.count }
 }
 
 pub inline fn Pairs.next(self, edit walk: Walk) -> Id? {
@@ -169,8 +175,13 @@ pub inline fn Pairs.next(self, edit walk: Walk) -> Id? {
   pair = walk.next
   if pair == no_row { return none }
 
-  // The lists aren't proved to be well linked, so this stops a bad link from reaching a stranger.
-  if @get(pair, walk.side, member_field) != walk.id { panic("a list has only its object's pairs") }
+  // The lists aren't proved to be well linked, so this stops a bad link from leading to another
+  // object's pair, or round and round.
+  if walk.steps_left == 0 or @get(pair, walk.side, member_field) != walk.id {
+    panic("a list has only its object's pairs, once each")
+  }
+
+  walk.steps_left -= 1
   walk.next = if pair == walk.last { no_row } else { @get(pair, walk.side, next_field) }
   pair
 }

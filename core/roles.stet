@@ -22,7 +22,6 @@ const role_width: Field = 16
 const spent_row: Id = 1
 
 pub type Roles<M: Memory> {
-  pub readonly active_count: Int = 0,
   rows: Rows<M>,
   // Where an object's row names its role. There's no need for that if the role is always idle.
   role_field: RuleField?,
@@ -48,7 +47,6 @@ pub fn Roles.new(machine: Machine, side: Side, edit layout: Layout) -> Roles<M> 
 
 pub fn Roles.draft(self) -> Roles<Draft> {
   Roles {
-    active_count: @active_count,
     rows: @rows.draft(),
     role_field: @role_field,
     by_state: @by_state.map(list => list.draft()),
@@ -68,6 +66,9 @@ pub inline fn Roles.monitor(self, objects: Objects<M>, id: Id) -> Monitor {
 pub inline fn Roles.has_started(self, objects: Objects<M>, id: Id) -> Bool {
   @role_of(objects, id) != no_row
 }
+
+// Every row but `spent_row` is an active role.
+pub inline fn Roles.active_count(self) -> Int { Int(@rows.count) - 1 }
 
 pub inline fn Roles.count_in(self, state: State) -> Int { @by_state[state].count }
 
@@ -92,7 +93,6 @@ pub inline fn Roles.put(
     @rows.set32(role, object_field, id)
     @rows.set64(role, monitor_field, monitor)
     @rank(state, @by_state[state].add(), role)
-    @active_count += 1
   }
 
   objects.set32(id, @role_field else panic("a role that moves has a field"), role)
@@ -108,7 +108,6 @@ pub inline fn Roles.clear(edit self, edit objects: Objects<M>, id: Id, state: St
   @rank(state, @rows.get32(role, rank_field), @by_state[state].get32(last, 0))
   @by_state[state].remove(last)
   @rows.remove(role)
-  @active_count -= 1
 }
 
 inline fn Roles.role_of(self, objects: Objects<M>, id: Id) -> Id {

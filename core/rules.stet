@@ -13,6 +13,9 @@ pub data Rule {
   states: List<Text> = [],
   transitions: List<Transition> = [],
 }
+  where parameters.size <= 2 and states.size < 1 << 32 and every transition in transitions {
+    transition.from < states.size and transition.to < states.size
+  }
 
 // `from` and `to` are positions in the rule's states.
 pub data Transition { line: Int, from: Size, pattern: Pattern, to: Size, is_violation: Bool }
@@ -98,6 +101,9 @@ fn Rule.add_transition(edit self, line: Int, from_text: Str, step: Str) {
 
 // Returns the position of a state, which is added if this is its first mention.
 fn Rule.state(edit self, line: Int, text: Str) -> Size {
+  claim @states.size >= old @states.size
+  claim if succeeds { result < @states.size }
+
   name = parse_name(line, text)
   if name == "fail" { refuse(line, "a state can't be called `fail`") }
   if @states.find(name) is some(position) { return position }
@@ -121,8 +127,10 @@ fn Rule.argument(self, line: Int, name: Str) -> Argument {
   if position == 0 { :first } else { :second }
 }
 
+type Names = List<Text> where 1 <= it.size <= 2
+
 // Reads `name(a)` or `name(a, b)`.
-fn parse_call(line: Int, text: Str) -> (Text, List<Text>) {
+fn parse_call(line: Int, text: Str) -> (Text, Names) {
   (name, rest) = text.trim().cut('(')
   inside = rest?.strip_suffix(")") else refuse(line, "expected `NAME(…)`, not `{text.trim()}`")
   if inside.is_blank() or inside.count(",") > 1 {
@@ -172,7 +180,10 @@ fn Rule.check_states(self) {
 
   var is_reached = List.filled(@states.size, false), waiting: List<Size> = [0]
   is_reached[0] = true
-  while waiting.pop() is some(state) {
+
+  // A state only waits once.
+  for _ in @states {
+    state = waiting.pop() else break
     for transition in @transitions {
       if transition.from == state and not is_reached[transition.to] {
         is_reached[transition.to] = true

@@ -12,7 +12,7 @@ import ./wakeups { Wakeups, take_flags }
 
 pub type Solo {
   pub readonly cell: Cell,
-  machine: Machine,
+  pub readonly machine: Machine,
   // The rule's position in the text.
   rule: Size,
   wakeups: Wakeups,
@@ -99,6 +99,7 @@ pub fn Solo.new(take machine: Machine, rule: Size, edit layout: Layout) -> Solo 
 }
 
 pub fn Solo.listener(self, position: Size, input: Size) -> Listener {
+  require input < @machine.inputs.size
   claim result.position == position and result.serves(self)
 
   shortcut = Shortcut(@machine, input)

@@ -54,10 +54,10 @@ pub fn Tracker.draft(self) -> Tracker<Draft> {
 }
 
 // An event can skip this rule if its first object has none of these flags, and none is an alert.
-pub fn Tracker.triggers(self, input: Int) -> Flags { trigger(@wakeups.flag(input)) }
+pub fn Tracker.triggers(self, input: Size) -> Flags { trigger(@wakeups.flag(input)) }
 
 pub fn Tracker.record_count(self) -> Int {
-  @roles.sum(roles => roles.active_count) + @pairs.count()
+  @roles[0].active_count() + @roles[1].active_count() + @pairs.count()
 }
 
 // `other` is `no_row` if the event names one object.
@@ -78,7 +78,7 @@ pub fn Tracker.observe(edit self, edit store: Store<M>, step: Step, one: Id, oth
 // Advances an object's own monitor, and those of all its pairs.
 inline fn Tracker.observe_one(edit self, edit store: Store<M>, side: Side, id: Id, step: Step) {
   own = store.trails.share(@roles[side].monitor(store.objects, id))
-  if own == fresh and @roles[1 - side].active_count > 0 {
+  if own == fresh and @roles[1 - side].active_count() > 0 {
     @store_pairs_of(edit store, side, id, step.input)
   }
 
@@ -93,6 +93,8 @@ inline fn Tracker.observe_one(edit self, edit store: Store<M>, side: Side, id: I
 
   var walk = @pairs.walk(store.objects, side, id)
   while @pairs.next(edit walk) is some(pair) {
+    decreases walk.steps_left
+
     monitor = @pairs.monitor(pair, 0)
     if monitor == dropped { break }
     store.visits += 1
@@ -178,11 +180,11 @@ inline fn Tracker.move_role(
 // Makes a role idle. The caller releases its monitor.
 inline fn Tracker.clear_role(edit self, edit store: Store<M>, side: Side, id: Id, own: Monitor) {
   claim store.alerts
-    == (old store).alerts & ~(if @roles[side].active_count == 0 { old @alerts[side] } else { 0 })
+    == (old store).alerts & ~(if @roles[side].active_count() == 0 { old @alerts[side] } else { 0 })
 
   @roles[side].clear(edit store.objects, id, store.trails.state(own))
   store.monitor_count -= Int(is_active(own))
-  if @roles[side].active_count == 0 { store.alerts &= ~replace(edit @alerts[side], 0) }
+  if @roles[side].active_count() == 0 { store.alerts &= ~replace(edit @alerts[side], 0) }
 }
 
 // Advances the one pair that an event about two objects concerns.

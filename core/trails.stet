@@ -28,7 +28,8 @@ pub const dropped: Monitor = 0xfe
 
 const linked: u64 = 0xff
 
-const number_limit = 1 << 48
+// Later events don't fit in a word.
+pub const number_limit = 1 << 48
 
 const number_field: Field = 0
 const previous_field: Field = 8
@@ -296,12 +297,14 @@ pub inline fn Shortcut.applies(self, monitor: Monitor, number: EventNumber) -> B
 pub inline fn Shortcut.is_outward(self) -> Bool { @code != 0 }
 
 pub inline fn Shortcut.result(self, number: EventNumber) -> Monitor {
+  require number < number_limit
   claim result == @word(number)
 
   packed(number, @code) * u64(@is_outward())
 }
 
 inline fn packed(number: EventNumber, code: u16) -> Monitor {
+  require number < number_limit
   claim result >> 16 == number and result & 0xffff == code
 
   (u64(number) << 16) | code
