@@ -2,7 +2,7 @@
 
 pub module
 
-import ./core/engine { Engine }
+import ./core/engine { Engine, route_at }
 import ./core/events { Events }
 import ./core/memory { Memory, Ram }
 import ./core/objects
@@ -85,6 +85,12 @@ pub fn Checker.observe(edit self, event: Event, address: u64, other: u64? = none
     fails InvalidEvent {
   claim if fails { identical(self, old self) } else { @event_count == old @event_count + 1 }
 
+  // A known event is accepted if it has the right number of objects, and they're different.
+  claim succeeds
+    == (@events.position_of(event) is some(known)
+      and @engine.routes.get(known)?.has_two_objects == (other is not none)
+      and other != address)
+
   // An address means the object that's living there, or else one that begins with this event.
   claim every named: u64 {
     if succeeds and (named == address or named == other) {
@@ -96,26 +102,25 @@ pub fn Checker.observe(edit self, event: Event, address: u64, other: u64? = none
   }
 
   route = @events.position_of(event) else fail :unknown(event.name)
-  if @engine.routes[route].has_two_objects {
-    second = other else fail :needs_two_objects(event.name)
-    if second == address { fail :same_object_twice(event.name) }
-    @event_count += 1
+  if route_at(@engine.routes, route).has_two_objects {
+    if other is none { fail :needs_two_objects(event.name) }
+    if other == address { fail :same_object_twice(event.name) }
+  } else if other is not none {
+    fail :needs_one_object(event.name)
+  }
+
+  @event_count += 1
+  number = @event_count
+  if other is some(second) {
     @queue.submit(edit @engine, Request {
       action: :two_objects,
       route,
-      number: @event_count,
+      number,
       address,
       other: second,
     })
   } else {
-    if other is not none { fail :needs_one_object(event.name) }
-    @event_count += 1
-    @queue.submit(edit @engine, Request {
-      action: :one_object,
-      route,
-      number: @event_count,
-      address,
-    })
+    @queue.submit(edit @engine, Request { action: :one_object, route, number, address })
   }
 }
 

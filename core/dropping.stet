@@ -18,7 +18,7 @@ pub inline fn Tracker.free(edit self, edit store: Store<M>, id: Id) {
       if @pairs.monitor(pair, 0) == dropped {
         @settle_marker(edit store, pair)
       } else {
-        store.visits += 1
+        store.count_visits(1)
         @settle_pair(edit store, pair)
       }
     }
@@ -93,7 +93,7 @@ fn Tracker.settle_pair(edit self, edit store: Store<M>, pair: Id) {
   }
 
   store.trails.release(monitor)
-  store.monitor_count -= 1
+  store.count_monitors(-1)
 }
 
 inline fn Tracker.fate(self, store: Store<M>, monitor: Monitor, members: [Id; 2]) -> Fate {

@@ -24,8 +24,8 @@ pub type Route {
   // The event concerns no monitor unless its first object has one of these flags.
   triggers: Flags = 0,
   solos: List<Listener> = [],
-  families: List<Stop> = [],
-  trackers: List<Stop> = [],
+  families: List<Stop<Size>> = [],
+  trackers: List<Stop<u32>> = [],
 }
   // So an event that's finished at once would have passed each of them by.
   claim every listener in @solos { listener.triggers & ~@triggers == 0 }
@@ -33,9 +33,9 @@ pub type Route {
   claim every stop in @trackers { stop.triggers & ~@triggers == 0 }
 
 // `position` is in the engine's list of that kind.
-type Stop { position: Size, input: u32, triggers: Flags }
+type Stop<Input> { position: Size, input: Input, triggers: Flags }
 
-type Destination = solo(Listener) | family(Stop) | tracker(Stop)
+type Destination = solo(Listener) | family(Stop<Size>) | tracker(Stop<u32>)
 
 pub type Engine<M: Memory> {
   pub store: Store<M>,
@@ -44,7 +44,31 @@ pub type Engine<M: Memory> {
   families: List<Family<M>>,
   trackers: List<Tracker<M>>,
 }
-  claim every route in @routes { route.is_served_by(@solos) }
+  claim every route in @routes { route.leads_to(@solos, @families, @trackers) }
+
+// A stop tests the flag that its rule sets.
+spec fn Route.stops_at_families<M: Memory>(self, families: [Family<M>]) -> Bool {
+  every stop in @families {
+    stop.position < families.size
+      and stop.triggers == families[stop.position].triggers_of(stop.input)
+  }
+}
+
+spec fn Route.stops_at_trackers<M: Memory>(self, trackers: [Tracker<M>]) -> Bool {
+  every stop in @trackers {
+    stop.position < trackers.size
+      and stop.triggers == trackers[stop.position].triggers_of(stop.input)
+  }
+}
+
+spec fn Route.leads_to<M: Memory>(
+  self,
+  solos: [Solo],
+  families: [Family<M>],
+  trackers: [Tracker<M>],
+) -> Bool {
+  @is_served_by(solos) and @stops_at_families(families) and @stops_at_trackers(trackers)
+}
 
 spec fn Route.is_served_by(self, solos: [Solo]) -> Bool {
   every listener in @solos { listener.is_among(solos) }
@@ -55,10 +79,11 @@ pub fn Engine.new<M: Memory + Owned>(rules: [Rule]) -> Engine<M> {
 
   var layout = Layout(), routes = Map<Text, Route>()
   var solos = List<Solo>()
+  var families = List<Family<M>>()
   var trackers = List<Tracker<M>>()
   var groups = List<(Set<Pattern>, List<Sibling>)>()
   for rule, machine in rules.map(parsed => Machine(parsed)) {
-    invariant every _, route in routes { route.is_served_by(solos) }
+    invariant every _, route in routes { route.leads_to(solos, families, trackers) }
 
     if can_join_family(machine) {
       openers = machine.openers()
@@ -69,31 +94,30 @@ pub fn Engine.new<M: Memory + Owned>(rules: [Rule]) -> Engine<M> {
       solo = Solo(machine, rule, edit layout)
       solos.push(solo)
       for at, input in solo.machine.inputs {
-        invariant every _, route in routes { route.is_served_by(solos) }
+        invariant every _, route in routes { route.leads_to(solos, families, trackers) }
 
         route_for(edit routes, input.pattern).add(:solo(solo.listener(solos.size - 1, at)))
       }
     } else {
-      tracker = Tracker<M>.new(machine, rule, edit layout)
+      position = trackers.size
+      trackers.push(Tracker<M>.new(machine, rule, edit layout))
       for at, input in machine.inputs {
-        invariant every _, route in routes { route.is_served_by(solos) }
+        invariant every _, route in routes { route.leads_to(solos, families, trackers) }
 
-        stop = Stop { position: trackers.size, input: u32(at), triggers: tracker.triggers(at) }
+        stop = Stop { position, input: u32(at), triggers: trackers[position].triggers(at) }
         route_for(edit routes, input.pattern).add(:tracker(stop))
       }
-
-      trackers.push(tracker)
     }
   }
 
   families = groups.map(((openers, siblings)) => Family<M>.new(siblings, openers, edit layout))
   for position, family in families {
-    invariant every _, route in routes { route.is_served_by(solos) }
+    invariant every _, route in routes { route.leads_to(solos, families, trackers) }
 
     for at, listener in family.listeners {
-      invariant every _, route in routes { route.is_served_by(solos) }
+      invariant every _, route in routes { route.leads_to(solos, families, trackers) }
 
-      stop = Stop { position, input: u32(at), triggers: listener.triggers() }
+      stop = Stop<Size> { position, input: at, triggers: listener.triggers() }
       route_for(edit routes, listener.pattern).add(:family(stop))
     }
   }
@@ -109,6 +133,10 @@ pub fn Engine.draft(self) -> Engine<Draft> {
     families: @families.map(family => family.draft()),
     trackers: @trackers.map(tracker => tracker.draft()),
   }
+}
+
+pub inline fn route_at(routes: [Route], position: u32) -> read Route {
+  routes.get(position) else panic("each of a checker's events has a route")
 }
 
 pub fn Engine.record_count(self) -> Int {
@@ -148,7 +176,7 @@ pub inline fn Engine.observe_one(
 
   id = @store.objects.meet(address, number, guess)
   flags = @store.objects.flags(id) | @store.alerts
-  if flags & @routes[route].triggers != 0 { @deliver(route, number, id, flags) }
+  if flags & route_at(@routes, route).triggers != 0 { @deliver(route, number, id, flags) }
 }
 
 pub fn Engine.observe_two(
@@ -182,7 +210,7 @@ pub fn Engine.observe_two(
 
   one = @store.objects.meet(addresses[0], number, guesses[0])
   other = @store.objects.meet(addresses[1], number, guesses[1])
-  stops = @routes[route]
+  stops = route_at(@routes, route)
   for listener in stops.solos {
     listener.observe_two(@solos, edit @store, number, one, other)
   }
@@ -199,7 +227,7 @@ pub fn Engine.observe_two(
 fn Engine.deliver(edit self, route: u32, number: EventNumber, id: Id, flags: Flags) {
   claim identical(@store.objects.residents, old @store.objects.residents)
 
-  stops = @routes[route]
+  stops = route_at(@routes, route)
   for listener in stops.solos {
     if flags & listener.triggers != 0 { listener.observe(@solos, edit @store, number, id, no_row) }
   }

@@ -63,6 +63,8 @@ pub fn Family.draft(self) -> Family<Draft> {
   Family { siblings: @siblings, listeners: @listeners, pairs: @pairs.draft() }
 }
 
+pub spec fn Family.triggers_of(self, at: Int) -> Flags { trigger(@listeners.get(at)?.flag else 0) }
+
 // An event can skip the family if its first object has none of these flags.
 pub fn Listener.triggers(self) -> Flags { trigger(@flag) }
 
@@ -99,12 +101,12 @@ inline fn Family.drop_safe_monitors(edit self, edit store: Store<M>, pair: Id, m
     invariant is_needed or every at in 0..column { @pairs.monitor_of(pair, at) == fresh }
 
     monitor = @pairs.monitor(pair, column)
-    store.visits += Int(is_active(monitor))
+    store.count_visits(Int(is_active(monitor)))
     if is_active(monitor) and sibling.machine.can_fail(store.trails.state(monitor), living) {
       is_needed = true
     } else {
       store.trails.release(monitor)
-      store.monitor_count -= Int(is_active(monitor))
+      store.count_monitors(-Int(is_active(monitor)))
       @pairs.set_monitor(pair, column, fresh)
     }
   }
@@ -116,7 +118,7 @@ pub inline fn Family.observe_two(
   edit self,
   edit store: Store<M>,
   number: EventNumber,
-  at: u32,
+  at: Size,
   one: Id,
   other: Id,
 ) {
@@ -141,9 +143,9 @@ pub inline fn Family.observe_two(
   _ = @advance(edit store, number, at, pair, members, are_both_named: true)
 }
 
-inline fn Family.listener(self, at: u32) -> read Listener { @listeners[at] }
+inline fn Family.listener(self, at: Size) -> read Listener { @listeners[at] }
 
-inline fn Family.has_shortcuts(self, number: EventNumber, at: u32, pair: Id) -> Bool {
+inline fn Family.has_shortcuts(self, number: EventNumber, at: Size, pair: Id) -> Bool {
   claim not result or @can_take_shortcuts(number, at, pair)
 
   listener = @listener(at)
@@ -159,7 +161,7 @@ inline fn Family.take_shortcuts(
   edit self,
   edit store: Store<M>,
   number: EventNumber,
-  at: u32,
+  at: Size,
   pair: Id,
   members: [Id; 2],
 ) {
@@ -204,17 +206,17 @@ inline fn Family.take_shortcuts(
     @pairs.set_monitor(pair, column, reaction.shortcut.result(number))
   }
 
-  store.visits += @siblings.size
+  store.count_visits(@siblings.size)
   if @listeners[at].is_opener {
     store.raise_both(members, @listeners[at].waking)
-    store.monitor_count += @siblings.size
+    store.count_monitors(@siblings.size)
   } else {
     @pairs.remove(edit store.objects, pair)
-    store.monitor_count -= @siblings.size
+    store.count_monitors(-@siblings.size)
   }
 }
 
-pub fn Family.observe_one(edit self, edit store: Store<M>, number: EventNumber, at: u32, id: Id) {
+pub fn Family.observe_one(edit self, edit store: Store<M>, number: EventNumber, at: Size, id: Id) {
   claim before Pairs<M>.set_monitor(pairs, row, _, _) { pairs.concerns(row, id, no_row) }
   claim before Pairs<M>.remove(pairs, _, row) { pairs.concerns(row, id, no_row) }
 
@@ -249,7 +251,7 @@ inline fn Family.advance(
   edit self,
   edit store: Store<M>,
   number: EventNumber,
-  at: u32,
+  at: Size,
   pair: Id,
   members: [Id; 2],
   are_both_named: Bool,
@@ -326,7 +328,7 @@ inline fn react<M: Memory>(
   monitor = pairs.monitor(pair, reaction.column)
   if monitor == dropped { return Outcome { has_moved: false, waking: [0, 0] } }
 
-  store.visits += 1
+  store.count_visits(1)
   state = store.trails.state(monitor)
   effect = reaction.effects[state]
   prove effect.follows(sibling, move)
@@ -354,7 +356,7 @@ inline fn react<M: Memory>(
   }
 
   pairs.set_monitor(pair, reaction.column, next)
-  store.monitor_count += Int(is_active(next)) - Int(is_active(monitor))
+  store.count_monitors(Int(is_active(next)) - Int(is_active(monitor)))
   store.raise_both(members, effect.waking)
   Outcome { has_moved: true, waking: effect.waking }
 }

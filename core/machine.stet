@@ -69,10 +69,12 @@ pub spec fn Machine.is_safe(self, state: State, living: Living) -> Bool {
 pub fn Machine.move(self, state: State, input: Int) -> Move {
   claim result == @move_of(state, input) and result.to < @state_count
 
-  @inputs[input].moves[state]
+  @input(input).moves[state]
 }
 
-pub fn Machine.pattern(self, input: Int) -> read Pattern { @inputs[input].pattern }
+inline fn Machine.input(self, position: Int) -> read Input { @inputs[position] }
+
+pub fn Machine.pattern(self, input: Int) -> read Pattern { @input(input).pattern }
 
 // Whether the input would change or violate anything in this state.
 pub fn Machine.reacts(self, state: State, input: Int) -> Bool {
@@ -110,7 +112,7 @@ fn inputs_of(rule: Rule) -> List<Input> {
 
   var inputs = List<Input>()
   for transition in rule.transitions {
-    invariant is_complete(inputs, rule.states.size)
+    invariant every input in inputs { input.moves.size == rule.states.size }
 
     input = inputs.find_where(known => known.pattern == transition.pattern) else inputs.size
     if input == inputs.size {

@@ -83,7 +83,7 @@ pub fn Pairs.draft(self) -> Pairs<Draft> {
   }
 }
 
-pub fn Pairs.count(self) -> Int { @rows.count }
+pub fn Pairs.count(self) -> u32 { @rows.count }
 
 pub inline fn Pairs.monitor(self, pair: Id, column: Column) -> Monitor {
   proved require column < @columns

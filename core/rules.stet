@@ -174,7 +174,7 @@ fn check_names(rules: [Rule]) {
 
 // A misspelled state would cut a rule in two, and the rule would then pass every run in silence.
 fn Rule.check_states(self) {
-  if not @transitions.any(transition => transition.is_violation) {
+  if @states.is_empty() or not @transitions.any(transition => transition.is_violation) {
     refuse(@line, "`{@name}` has no transition to `fail`")
   }
 

@@ -157,7 +157,7 @@ pub inline fn Listener.observe<M: Memory>(
     @cell.monitor_of(store, id),
     number,
   )
-  store.visits += 1
+  store.count_visits(1)
   store.objects.lower(id, @lowers)
   store.objects.raise(id, @raises)
   @cell.set_monitor(edit store, id, @shortcut.result(number))
@@ -190,7 +190,7 @@ fn Solo.advance<M: Memory>(
   monitor = @cell.monitor(store, id)
   if monitor == dropped { return }
 
-  store.visits += 1
+  store.count_visits(1)
   state = store.trails.state(monitor)
   move = @machine.move(state, input)
   var step = Step { number, input, ignored: store.objects.get(ignored) }
@@ -237,7 +237,7 @@ inline fn Cell.count<M: Memory>(
   claim store.objects.has_same_flags(old store.objects)
   claim store.objects.differs_only_in(old store.objects, id)
 
-  store.monitor_count += 2 * Int(is_starting) - 1
+  store.count_monitors(2 * Int(is_starting) - 1)
   field = @ignored_field else return
   if is_starting {
     store.objects.set32(id, field, ignored)

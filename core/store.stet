@@ -42,3 +42,7 @@ pub inline fn Store.raise_both(edit self, members: [Id; 2], flags: [Flags; 2]) {
   @objects.raise(members[0], flags[0])
   @objects.raise(members[1], flags[1])
 }
+
+pub inline fn Store.count_visits(edit self, count: Size) { @visits += count }
+
+pub inline fn Store.count_monitors(edit self, change: Int) { @monitor_count += change }

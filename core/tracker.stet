@@ -53,6 +53,8 @@ pub fn Tracker.draft(self) -> Tracker<Draft> {
   }
 }
 
+pub spec fn Tracker.triggers_of(self, input: Int) -> Flags { trigger(@wakeups.flag_of(input)) }
+
 // An event can skip this rule if its first object has none of these flags, and none is an alert.
 pub fn Tracker.triggers(self, input: Size) -> Flags { trigger(@wakeups.flag(input)) }
 
@@ -97,7 +99,7 @@ inline fn Tracker.observe_one(edit self, edit store: Store<M>, side: Side, id: I
 
     monitor = @pairs.monitor(pair, 0)
     if monitor == dropped { break }
-    store.visits += 1
+    store.count_visits(1)
 
     // If neither monitor reacts, this pair's fate is unchanged, and its partner needn't be fetched.
     if not has_moved and not @machine.reacts(store.trails.state(monitor), step.input) { continue }
@@ -130,7 +132,7 @@ inline fn Tracker.advance_role(
   claim has_all(store.objects.flags_of(id), @wakeups.needed_in(due.to, side))
   claim due.to == from or Tracker<M>.move_role(side: side, id: id, to: due.to) called
 
-  store.visits += 1
+  store.count_visits(1)
   state = store.trails.state(own)
   move = @machine.move(state, step.input)
   if move.is_violation { @report(edit store, in_order(side, id, no_row), own, step) }
@@ -171,7 +173,7 @@ inline fn Tracker.move_role(
 
   @roles[side].put(edit store.objects, id, store.trails.advance(own, to, step), to)
   if to != start {
-    store.monitor_count += 1
+    store.count_monitors(1)
     @alerts[side] |= @wakeups.needed(to, 1 - side)
     store.alerts |= @alerts[side]
   }
@@ -183,7 +185,7 @@ inline fn Tracker.clear_role(edit self, edit store: Store<M>, side: Side, id: Id
     == (old store).alerts & ~(if @roles[side].active_count() == 0 { old @alerts[side] } else { 0 })
 
   @roles[side].clear(edit store.objects, id, store.trails.state(own))
-  store.monitor_count -= Int(is_active(own))
+  store.count_monitors(-Int(is_active(own)))
   if @roles[side].active_count() == 0 { store.alerts &= ~replace(edit @alerts[side], 0) }
 }
 
@@ -200,7 +202,7 @@ fn Tracker.observe_both(edit self, edit store: Store<M>, members: [Id; 2], step:
   }
 
   if @pairs.monitor(pair, 0) == dropped { return }
-  store.visits += 1
+  store.count_visits(1)
   @advance_pair(edit store, pair, step, is_covered: false)
 }
 
@@ -232,7 +234,7 @@ inline fn Tracker.store_pair(
 ) -> Id {
   pair = @pairs.add(edit store.objects, members)
   @pairs.set_monitor(pair, 0, store.trails.share(monitor))
-  store.monitor_count += 1
+  store.count_monitors(1)
   pair
 }
 

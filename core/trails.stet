@@ -203,16 +203,20 @@ fn Trails.last_step(self, monitor: Monitor) -> Step {
   }
 
   if not is_linked(monitor) {
-    return Step { number: Int(monitor >> 16), input: u32((monitor >> 8) & 0xff) }
+    return Step { number: event_number(monitor >> 16), input: u32((monitor >> 8) & 0xff) }
   }
 
   link = link_of(monitor)
-  first_event = Int(@links.get64(link, ignored_event_field))
-  ignored = Object { address: @links.get64(link, ignored_address_field), first_event }
+  first_event = @links.get64(link, ignored_event_field)
+  address = @links.get64(link, ignored_address_field)
   Step {
-    number: Int(@links.get64(link, number_field)),
+    number: event_number(@links.get64(link, number_field)),
     input: @links.get32(link, input_field),
-    ignored: if first_event == 0 { none } else { ignored },
+    ignored: if first_event == 0 {
+      none
+    } else {
+      Object { address, first_event: event_number(first_event) }
+    },
   }
 }
 
@@ -313,6 +317,10 @@ inline fn packed(number: EventNumber, code: u16) -> Monitor {
 // The low two bytes of a monitor that has taken one step, if they have room for it.
 inline fn code_of(input: Size, to: State) -> u16? {
   if input <= 0xff and to < dropped { u16((input << 8) | to) } else { none }
+}
+
+inline fn event_number(word: u64) -> EventNumber {
+  EventNumber.of(word) else panic("a trail holds the numbers of real events")
 }
 
 inline fn is_linked(monitor: Monitor) -> Bool { monitor & 0xff == linked }

@@ -66,7 +66,7 @@ spec fn Family.if_at_risk(
   if is_active(monitor) and not is_safe { monitor } else { fresh }
 }
 
-spec fn Family.can_take_shortcuts(self, number: EventNumber, at: u32, pair: Id) -> Bool {
+spec fn Family.can_take_shortcuts(self, number: EventNumber, at: Size, pair: Id) -> Bool {
   at < @listeners.size
     and @listeners[at].has_shortcuts
     and every reaction in @listeners[at].reactions {
@@ -75,7 +75,7 @@ spec fn Family.can_take_shortcuts(self, number: EventNumber, at: u32, pair: Id) 
 }
 
 // What the tables say that one of a listener's reactions does to a pair's monitor.
-spec fn Family.move_of(self, trails: Trails<M>, pair: Id, at: u32, position: Int) -> Move {
+spec fn Family.move_of(self, trails: Trails<M>, pair: Id, at: Size, position: Int) -> Move {
   listener = @listeners.get(at) else return Move { to: start, is_violation: true }
   reaction = listener.reactions.get(position) else return Move { to: start, is_violation: true }
   @siblings[reaction.column].machine.move_of(
