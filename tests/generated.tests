@@ -1,7 +1,7 @@
 import ordermon { Checker, Object, Usage, Violation }
 import random
 import ./generate { Trial, parameter_names, trial, trials }
-import ./model { Action, Happening, History, Report, Thing }
+import ./model { Action, Happening, History, Report, Rule, Thing, Transition }
 
 fn perform(edit checker: Checker, action: Action) {
   match action {
@@ -58,6 +58,44 @@ test "rules that come after the flags have run out are checked all the same" (se
     expect reports_of(others + case.rules_text(), case.actions)
       == reports_of(case.rules_text(), case.actions)
   }
+}
+
+// The proofs are about one rule's step. They don't show that it leaves other rules' flags, fields
+// and trails alone, and a trial has too few rules to use many of those.
+test "dozens of rules that share their objects each report what they would alone" (seed: u64) {
+  cases = trials(seed)
+  var rules = cases.flat_map(case => case.rules)
+  for at in 0..rules.size { rules[at].name = "r{at}" }
+  actions = cases.first_items(4).flat_map(case => case.actions)
+  together = reports_of(Trial { rules, actions }.rules_text(), actions)
+  history = model.history_of(actions)
+  for rule in rules {
+    found = together.filter(report => report.rule == rule.name)
+    expected = model.reports(rule, history)
+    expect Set.of(found) == Set.of(expected) and found.size == expected.size
+  }
+}
+
+// Puts states and events that the run never uses ahead of a rule's own.
+fn padded(rule: Rule, count: Int) -> Rule {
+  other: Int? = if rule.parameter_count == 2 { 1 } else { none }
+  padding = List.filled_by(count, n => {
+    Transition {
+      from: 0,
+      event: "unused{n}",
+      arguments: [0, other],
+      to: 100 + n,
+      is_violation: false,
+    }
+  })
+
+  Rule { ..rule, transitions: padding + rule.transitions }
+}
+
+test "a rule reports the same when only some of its steps fit in a word" (seed: u64) {
+  case = trial(seed)
+  large = Trial { ..case, rules: case.rules.map(rule => padded(rule, 250 + Int(seed % 6))) }
+  expect reports_of(large.rules_text(), case.actions) == reports_of(case.rules_text(), case.actions)
 }
 
 fn compare_with_model(case: Trial) {
