@@ -231,7 +231,6 @@ pub fn Family.observe_one(edit self, edit store: Store<M>, number: EventNumber, 
   var walk = @pairs.walk(store.objects, side, id), wanted: Flags = 0
   while @pairs.next(edit walk) is some(pair) and @summary(pair) != dropped {
     decreases walk.steps_left
-    invariant every Family<M>.advance returned needed { needed[side] & ~wanted == 0 }
 
     wanted |= @advance(
       edit store,
@@ -265,11 +264,6 @@ inline fn Family.advance(
 
   var waking: [Flags; 2] = [0, 0], has_moved = false
   for reaction in @listeners[at].reactions {
-    invariant @pairs.members_of(pair) == (old @pairs).members_of(pair)
-    invariant every react<M> returned reacted {
-      has_all(waking[0], reacted.waking[0]) and has_all(waking[1], reacted.waking[1])
-    }
-
     outcome = react(edit @pairs, edit store, @siblings, reaction, number, pair, members)
     waking = union(waking, outcome.waking)
     has_moved = has_moved or outcome.has_moved

@@ -66,7 +66,7 @@ pub inline fn without_first(found: Slots) -> Slots {
   proved require are_slots(found)
   claim every slot: Slot {
     has_slot(result, slot) == (has_slot(found, slot) and slot != first_slot(found))
-  }
+  } by bits
 
   found & (found - 1)
 }

@@ -143,7 +143,6 @@ inline fn Index.uncount_overflows(edit self, home: Bucket, end: Bucket) {
   while passed != end {
     invariant passed < @bucket_count
       and (passed == home or is_between(home, passed, end) or passed == end)
-    invariant @has_same_slots(old self)
     invariant @has_recounted(old self, home, passed, -1)
     decreases (Int(passed > end), (1 << 32) - Int(passed))
 
@@ -214,7 +213,6 @@ inline fn Index.search_bucket(self, bucket: Bucket, tag: Tag, is_wanted: fn(Id) 
 
   var candidates: Slots = slots_with(tag, @header(bucket))
   while candidates != 0 {
-    invariant are_slots(candidates)
     invariant every slot: Slot {
       if has_slot(candidates, slot) {
         tag_in(@header_at(bucket), slot) != 0
@@ -259,6 +257,7 @@ inline fn Index.find_room(edit self, home: Bucket) -> (Bucket, Slot) {
 
   var bucket = home
   loop {
+    // Each full bucket so far has counted this entry, which is why a search will go on past it.
     invariant bucket < @bucket_count and @has_same_slots(old self)
     invariant @has_recounted(old self, home, bucket, 1)
 
@@ -316,7 +315,6 @@ inline fn Index.list_ids(self, bucket: Bucket, edit ids: List<Id>) {
   }
 
   for slot in 0..slots {
-    invariant if is_fit { are_distinct(ids) }
     invariant if is_fit {
       every id: Id {
         ids.has(id)
@@ -326,12 +324,6 @@ inline fn Index.list_ids(self, bucket: Bucket, edit ids: List<Id>) {
     }
 
     id = @id(bucket, slot)
-    prove if is_fit {
-      every other: Id {
-        (other == id and id != no_row)
-          == (@entries.get(other) is some(entry) and entry.bucket == bucket and entry.slot == slot)
-      }
-    }
 
     if id != no_row { ids.push(id) }
   }
@@ -348,7 +340,6 @@ inline fn Index.place_all(edit self, ids: [Id], key_of: fn(Id) -> u64) {
 
   // Keys are read many at a time, so that their waits for memory overlap.
   for at, key in ids.map(id => key_of(id)) {
-    invariant if is_fit { @is_sound() }
     invariant every id: Id {
       @key(id) == if ids[..at].has(id) { key_of(id) } else { (old self).key(id) }
     }

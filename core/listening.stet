@@ -15,8 +15,6 @@ pub fn Family.new(given: [Sibling], openers: Set<Pattern>, edit layout: Layout) 
   siblings = given.map(sibling => enroll(sibling, flags))
   var listeners = List<Listener>()
   for pattern in flags.keys() {
-    invariant every listener in listeners { listener.serves(siblings) }
-
     listeners.push(listener_for(pattern, siblings, flags, is_opener: openers.has(pattern)))
   }
 
@@ -43,11 +41,6 @@ fn listener_for(
   flag = flags.get(pattern) else 0
   var reactions = List<Reaction>(), waking: [Flags; 2] = [0, 0], has_shortcuts = true
   for column, sibling in siblings {
-    invariant every reaction in reactions {
-      reaction.serves(siblings)
-        and siblings[reaction.column].wakeups.flag_of(reaction.input) == flag
-    }
-
     invariant not has_shortcuts
       or reactions.size == column and every at, reaction in reactions {
         reaction.column == at

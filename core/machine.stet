@@ -134,7 +134,6 @@ fn states_at_risk(inputs: [Input], state_count: Size, living: Living) -> List<Bo
 
   var at_risk = List.filled(state_count, false)
   for _marked in 0..state_count {
-    invariant at_risk.size == state_count
     invariant at_risk.count(is_marked => is_marked) == _marked
 
     state = next_at_risk(inputs, living, at_risk) else return at_risk

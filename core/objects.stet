@@ -275,7 +275,6 @@ pub inline fn Objects.is_living(self, id: Id) -> Bool {
   claim result == @lives(id) and result == lives_in(@rows, id)
 
   prove houses(@rows, @residents)
-  prove not lives_in(@rows, id) or @residents.get(address_in(@rows, id))?.row == id
   @flags(id) & living != 0
 }
 
@@ -316,12 +315,6 @@ fn Objects.find_or_add(edit self, address: u64, now: Size) -> Id {
   prove every row: Id {
     @by_address.key(row) is none
       or row < @rows.extent() and @by_address.key(row) == address_in(@rows, row)
-  }
-
-  prove every row: Id {
-    if @rows.get64(row, address_field) returns actual {
-      @by_address.key(row) is none or @by_address.key(row) == actual
-    }
   }
 
   @by_address.add(address, id, other => @rows.get64(other, address_field))

@@ -103,13 +103,7 @@ pub fn Queue.drain<M: Memory>(edit self, edit engine: Engine<M>) {
 
   for at in max(@done, @added - gap)..@added { @fetch_objects(engine, at) }
   for at in max(@done, @added - 2 * gap)..@added { @fetch_pairs(engine, at) }
-  for _ in @done..@added {
-    invariant every address: u64 {
-      @leaves(engine.store.objects, address) == (old self).leaves(old engine.store.objects, address)
-    }
-
-    @run_next(edit engine)
-  }
+  for _ in @done..@added { @run_next(edit engine) }
 }
 
 // Returns the object that will be living at this address once the waiting requests have run.
@@ -121,7 +115,6 @@ pub fn Queue.object_at<M: Memory>(self, objects: Objects<M>, address: u64) -> Ob
     invariant object == left_by(@waiting[..at - @done], objects.object_at(address), address)
 
     request = @requests[at % capacity]
-    prove request == @waiting[at - @done]
     if request.address == address or request.action is :two_objects and request.other == address {
       newcomer = Object { address, first_event: request.number }
       object = if request.action is :free { none } else { object else newcomer }

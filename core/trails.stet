@@ -124,7 +124,6 @@ pub inline fn Trails.release(edit self, monitor: Monitor) {
 
   var rest = monitor
   while is_linked(rest) {
-    invariant @links.width == link_width
     invariant every id: Id {
       @links.word(id, state_field) == (old @links).word(id, state_field)
     }

@@ -97,8 +97,6 @@ fn needed_by(machine: Machine, flags: [Flags], state: State, side: Side) -> Flag
 
   var needed: Flags = 0
   for input, flag in flags {
-    invariant is_enough(needed, machine, flags[..input], state, side)
-
     if machine.pattern(input).is_only_about(side) and machine.reacts(state, input) {
       needed |= flag
     }
