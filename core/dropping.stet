@@ -29,11 +29,9 @@ pub inline fn Tracker.free(edit self, edit store: Store<M>, id: Id) {
 // those could fail, the role stays for good.
 fn Tracker.free_role(edit self, edit store: Store<M>, side: Side, id: Id) {
   spec was = (old @roles)[side].monitor_of(old store.objects, id)
+  spec only_partner = Living { first: side != 0, second: side != 1 }
   claim before Tracker<M>.clear_role {
-    not is_active(was) or (old @machine).is_safe((old store).trails.state_of(was), Living {
-      first: side != 0,
-      second: side != 1,
-    })
+    not is_active(was) or (old @machine).is_safe((old store).trails.state_of(was), only_partner)
   }
 
   own = @roles[side].monitor(store.objects, id)

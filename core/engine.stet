@@ -3,6 +3,8 @@
 // A rule about one object is run as a Solo. A rule about pairs is run in a Family if only an event
 // about both objects can start it, and otherwise by a Tracker, which is the general way.
 
+part proofs/engine
+
 import ./family { Family, Sibling, can_join_family }
 import ./layout { Flags, Layout }
 import ./machine { Machine }
@@ -45,34 +47,6 @@ pub type Engine<M: Memory> {
   trackers: List<Tracker<M>>,
 }
   claim every route in @routes { route.leads_to(@solos, @families, @trackers) }
-
-// A stop tests the flag that its rule sets.
-spec fn Route.stops_at_families<M: Memory>(self, families: [Family<M>]) -> Bool {
-  every stop in @families {
-    stop.position < families.size
-      and stop.triggers == families[stop.position].triggers_of(stop.input)
-  }
-}
-
-spec fn Route.stops_at_trackers<M: Memory>(self, trackers: [Tracker<M>]) -> Bool {
-  every stop in @trackers {
-    stop.position < trackers.size
-      and stop.triggers == trackers[stop.position].triggers_of(stop.input)
-  }
-}
-
-spec fn Route.leads_to<M: Memory>(
-  self,
-  solos: [Solo],
-  families: [Family<M>],
-  trackers: [Tracker<M>],
-) -> Bool {
-  @is_served_by(solos) and @stops_at_families(families) and @stops_at_trackers(trackers)
-}
-
-spec fn Route.is_served_by(self, solos: [Solo]) -> Bool {
-  every listener in @solos { listener.is_among(solos) }
-}
 
 pub fn Engine.new<M: Memory + Owned>(rules: [Rule]) -> Engine<M> {
   claim every address: u64 { result.store.objects.object_at(address) is none }
@@ -144,13 +118,6 @@ pub fn Engine.record_count(self) -> Int {
     + @store.trails.link_count()
     + @families.sum(family => family.pairs.count())
     + @trackers.sum(tracker => tracker.record_count())
-}
-
-// Whether a pair has the object that this event meant by an address.
-spec fn has_met<M: Memory>(pairs: Pairs<M>, pair: Id, address: u64) -> Bool {
-  any Objects<M>.meet(_, named, _, _) returned id {
-    named == address and pairs.concerns(pair, id, no_row)
-  }
 }
 
 // In these, a guess is a row that the address probably means.

@@ -1,0 +1,38 @@
+// What the engine's claims mean by a route that fits its rules, and by a pair that an event names.
+
+part of engine
+
+spec fn Route.leads_to<M: Memory>(
+  self,
+  solos: [Solo],
+  families: [Family<M>],
+  trackers: [Tracker<M>],
+) -> Bool {
+  @is_served_by(solos) and @stops_at_families(families) and @stops_at_trackers(trackers)
+}
+
+spec fn Route.is_served_by(self, solos: [Solo]) -> Bool {
+  every listener in @solos { listener.is_among(solos) }
+}
+
+// A stop tests the flag that its rule sets.
+spec fn Route.stops_at_families<M: Memory>(self, families: [Family<M>]) -> Bool {
+  every stop in @families {
+    stop.position < families.size
+      and stop.triggers == families[stop.position].triggers_of(stop.input)
+  }
+}
+
+spec fn Route.stops_at_trackers<M: Memory>(self, trackers: [Tracker<M>]) -> Bool {
+  every stop in @trackers {
+    stop.position < trackers.size
+      and stop.triggers == trackers[stop.position].triggers_of(stop.input)
+  }
+}
+
+// Whether a pair has the object that this event meant by an address.
+spec fn has_met<M: Memory>(pairs: Pairs<M>, pair: Id, address: u64) -> Bool {
+  any Objects<M>.meet(_, named, _, _) returned id {
+    named == address and pairs.concerns(pair, id, no_row)
+  }
+}
