@@ -219,7 +219,9 @@ fn Tracker.store_pairs_of(edit self, edit store: Store<M>, side: Side, id: Id, i
     for rank in 1..=@roles[1 - side].count_in(state) {
       partner = @roles[1 - side].object_in(state, u32(rank))
       members = in_order(side, id, partner)
-      if partner != id and @pairs.find(store.objects, members) == no_row {
+      pair = @pairs.find(store.objects, members)
+      if @pairs.monitor(pair, 0) == dropped { store.count_visits(1) }
+      if partner != id and pair == no_row {
         _ = @store_pair(edit store, members, @roles[1 - side].monitor(store.objects, partner))
       }
     }

@@ -92,6 +92,23 @@ test "an event visits only its own object's monitors, however many others there 
   }
 }
 
+test "an event takes no longer for all the pairs that its object has finished with" {
+  var checker = Checker("""
+    rule confirm_before_go(cue, operator)
+      quiet:   announce(cue)     -> pending
+      pending: confirm(operator) -> confirmed
+      pending: go(operator)      -> fail
+    """)
+
+  cue = "announce 1; confirm 9; go 9; free 1"
+  for _ in 0..500 { expect play(edit checker, cue) == [] }
+
+  before = checker.usage().visits
+  expect play(edit checker, cue) == []
+  expect checker.usage().visits - before <= 10
+  expect play(edit checker, "announce 1; go 9") == ["cue 1, operator 9 by events 1504 1505"]
+}
+
 test "a pair that's back where it started takes no room, and can start again" {
   var checker = Checker("""
     rule r(controller, winch)
