@@ -11,13 +11,16 @@ pub data Trial { rules: List<Rule>, actions: List<Action> }
 
 pub fn trial(seed: u64) -> Trial {
   var rng = random.new(seed)
-  var rules = List.filled_by(1 + rng.below(2), at => rule(edit rng, "r{at}", []))
+  var rules = List.filled_by(1 + rng.below(2), at => {
+    parameter_count = if rng.below(4) == 0 { 1 } else { 2 }
+    rule(edit rng, "r{at}", parameter_count, [])
+  })
 
   // Rules that start with the same event about two objects share their records.
   if rng.below(3) == 0 {
     arguments = arguments_for(edit rng, 2, 2)
     opening = Transition { from: 0, event: "p", arguments, to: 1, is_violation: false }
-    for _ in 0..2 { rules.push(rule(edit rng, "r{rules.size}", [opening])) }
+    for _ in 0..2 { rules.push(rule(edit rng, "r{rules.size}", 2, [opening])) }
   }
 
   mentioned = events.filter(((name, _)) => rules.any(r => r.transitions.any(t => t.event == name)))
@@ -41,10 +44,46 @@ pub fn trials(seed: u64) -> List<Trial> {
   List.filled_by(30, _ => trial(rng.next()))
 }
 
+// One rule about pairs, and a scene that address 0 plays with one newcomer after another. The scene
+// follows the rule to a state that can't fail, if nothing is skipped. After each one, an earlier
+// partner has an event.
+pub fn procession(edit rng: Rng, scene_count: Size) -> Trial {
+  var only = rule(edit rng, "r", 2, []), scene = List<Transition>(), state = 0
+  for _ in 0..=rng.below(3) {
+    next = rng.choice(only.transitions.filter(t => t.from == state and t.to != state)) else break
+    scene.push(next)
+    state = next.to
+  }
+
+  side = rng.below(2)
+  ending = Transition { from: state, event: "end", arguments: [side], to: 9, is_violation: false }
+  only.transitions.push(ending)
+  scene.push(ending)
+
+  order = rng.below(3)
+  skip_percent = 10 * rng.below(3)
+  var actions = List<Action>()
+  for n in 1..=scene_count {
+    for transition in scene {
+      if rng.below(100) >= skip_percent { actions.push(call_for(transition, side, n)) }
+    }
+
+    earlier = 1 + [n - 1, n / 3, rng.below(n)][order]
+    actions.push(call_for(only.transitions[rng.below(only.transitions.size)], side, earlier))
+    if rng.below(4) == 0 { actions.push(:free(u64(earlier))) }
+  }
+
+  Trial { rules: [only], actions }
+}
+
+// Puts address 0 in the parameter at `side`, and the partner in the other.
+fn call_for(transition: Transition, side: Int, partner: Int) -> Action {
+  :call(transition.event, transition.arguments.map(at => if at == side { 0 } else { u64(partner) }))
+}
+
 // Each transition leaves a state that an earlier one reached, so that the rule is a valid one.
 // If it's given any openings, it has no other transitions from its first state.
-fn rule(edit rng: Rng, name: Str, openings: [Transition]) -> Rule {
-  parameter_count = if openings.is_empty() and rng.below(4) == 0 { 1 } else { 2 }
+fn rule(edit rng: Rng, name: Str, parameter_count: Int, openings: [Transition]) -> Rule {
   most_states = 2 + rng.below(4)
   wanted = 1 + rng.below(12)
   var transitions = copy openings, state_count = 1 + openings.size

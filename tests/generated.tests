@@ -1,6 +1,6 @@
 import ordermon { Checker, Object, Usage, Violation }
 import random
-import ./generate { Trial, parameter_names, trial, trials }
+import ./generate { Trial, parameter_names, procession, trial, trials }
 import ./model { Action, Happening, History, Report, Rule, Thing, Transition }
 
 fn perform(edit checker: Checker, action: Action) {
@@ -162,6 +162,31 @@ test "only the monitors that can still fail are kept, and nothing leaks" (seed: 
     for (address, _) in history.living { checker.free(address) }
     ended = History { ..history, living: [] }
     expect checker.usage().records == model.records_left(case.rules, ended)
+  }
+}
+
+test "an object's events take time for the monitors that they concern, and no others" (seed: u64) {
+  var rng = random.new(seed)
+  partners = 128
+  for _ in 0..5 {
+    case = procession(edit rng, partners)
+    var checker = Checker(case.rules_text()), events = 0, visits = 0
+    for action in case.actions {
+      before = checker.usage().visits
+      perform(edit checker, action)
+      if action is :call(_, [0]) {
+        events += 1
+        visits += checker.usage().visits - before
+      }
+    }
+
+    stayer = thing(checker.object_at(0) else continue)
+    history = model.history_of(case.actions)
+    concerned = model.monitors_concerned(case.rules[0], history, stayer)
+
+    // Beyond those, this allows one look at what was dropped between each two of them, the steps of
+    // a binary search for each event, and two looks in all at each partner.
+    expect visits <= 2 * concerned + 7 * events + 2 * partners
   }
 }
 

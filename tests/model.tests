@@ -133,6 +133,29 @@ pub fn records_left(rules: [Rule], history: History) -> Int {
   events + things.size
 }
 
+// Adds up, over the events about this object alone, the monitors that each one concerns. Those have
+// the object where the rule mentions the event, have started, and can still fail if none is freed.
+pub fn monitors_concerned(rule: Rule, history: History, thing: Thing) -> Int {
+  at_risk = Set.of(rule.transitions.map(t => t.from))
+    .filter(state => can_fail(rule, [none, none], state, history))
+  var count = 0
+  for choice in choices(rule, history) {
+    if not choice.has(thing) { continue }
+
+    var state = 0, has_started = false
+    for happening in history.events {
+      if not at_risk.has(state) { break }
+      if not choice.has(happening.things[0]) { continue }
+      matching = rule.transitions.filter(t => matches(t, choice, happening))
+      state = matching.first_where(t => t.from == state)?.to else state
+      has_started = has_started or state != 0
+      if has_started and happening.things == [thing] and not matching.is_empty() { count += 1 }
+    }
+  }
+
+  count
+}
+
 // Searches for a violation, by the transitions that name no object that's been freed.
 fn can_fail(rule: Rule, choice: Choice, state: Int, history: History) -> Bool {
   possible = rule.transitions.filter(transition => {
