@@ -86,6 +86,7 @@ fn Tracker.settle_pair(edit self, edit store: Store<M>, pair: Id) {
     :finished if @needs_marker(store, members) => {
       @pairs.set_monitor(pair, 0, dropped)
       @pairs.move(edit store.objects, pair, is_first: false)
+      @leaps.reset(pair)
     }
     :finished | :redundant => @remove_pair(edit store, pair)
   }

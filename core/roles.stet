@@ -13,20 +13,32 @@ import ./trails { Monitor, dropped, fresh, is_active }
 
 const object_field: Field = 0
 
-// Where the role is in the list for its state.
-const rank_field: Field = 4
-const monitor_field: Field = 8
-const role_width: Field = 16
+// The role's neighbors in the list for its state.
+const previous_field: Field = 4
+const next_field: Field = 8
+
+// Each role that joins a list gets a higher ticket than any before it. A removed row's is 0.
+const ticket_field: Field = 12
+const monitor_field: Field = 20
+const role_width: Field = 28
 
 // All the spent roles of living objects share this row.
 const spent_row: Id = 1
+
+// An active role's place in its list, which is lost when the role moves or goes.
+pub data Place { role: Id, ticket: u64 }
+
+pub const nowhere = Place { role: no_row, ticket: 0 }
+
+type Ends { first: Id = no_row, last: Id = no_row }
 
 pub type Roles<M: Memory> {
   rows: Rows<M>,
   // Where an object's row names its role. There's no need for that if the role is always idle.
   role_field: RuleField?,
-  // The active roles in each state. Only the last row of a list is removed, so it has no gaps.
-  by_state: List<Rows<M>>,
+  // The list of active roles in each state, in the order that they got there.
+  by_state: List<Ends>,
+  last_ticket: u64 = 0,
 }
   claim @rows.width == role_width
 
@@ -42,14 +54,15 @@ pub fn Roles.new(machine: Machine, side: Side, edit layout: Layout) -> Roles<M> 
   rows.set64(rows.add(), monitor_field, dropped)
   can_start = machine.openers().any(pattern => pattern.is_only_about(side))
   role_field: RuleField? = if can_start { layout.field(4) } else { none }
-  Roles { rows, role_field, by_state: List.filled_by(machine.state_count, _ => Rows<M>.new(4)) }
+  Roles { rows, role_field, by_state: List.filled(machine.state_count, Ends {}) }
 }
 
 pub fn Roles.draft(self) -> Roles<Draft> {
   Roles {
     rows: @rows.draft(),
     role_field: @role_field,
-    by_state: @by_state.map(list => list.draft()),
+    by_state: @by_state,
+    last_ticket: @last_ticket,
   }
 }
 
@@ -70,11 +83,20 @@ pub inline fn Roles.has_started(self, objects: Objects<M>, id: Id) -> Bool {
 // Every row but `spent_row` is an active role.
 pub inline fn Roles.active_count(self) -> Int { Int(@rows.count) - 1 }
 
-pub inline fn Roles.count_in(self, state: State) -> Int { @by_state[state].count }
+// These two go through a state's active roles, and return `no_row` after the last.
+pub inline fn Roles.first_in(self, state: State) -> Id { @by_state[state].first }
 
-// Returns the object of one of a state's active roles. Ranks count from 1.
-pub inline fn Roles.object_in(self, state: State, rank: Id) -> Id {
-  @rows.get32(@by_state[state].get32(rank, 0), object_field)
+pub inline fn Roles.after(self, role: Id) -> Id { @rows.get32(role, next_field) }
+
+pub inline fn Roles.object_of(self, role: Id) -> Id { @rows.get32(role, object_field) }
+
+pub inline fn Roles.place_of(self, role: Id) -> Place {
+  Place { role, ticket: @rows.get64(role, ticket_field) }
+}
+
+// Goes from a role to a place that was once later in its list, or stays if either has since moved.
+pub inline fn Roles.leap(self, from: Id, to: Place) -> Id {
+  if @place_of(from).ticket < to.ticket and @place_of(to.role) == to { to.role } else { from }
 }
 
 // Gives an idle role a monitor, which is in this state unless it was dropped.
@@ -92,7 +114,10 @@ pub inline fn Roles.put(
     role = @rows.add()
     @rows.set32(role, object_field, id)
     @rows.set64(role, monitor_field, monitor)
-    @rank(state, @by_state[state].add(), role)
+    @last_ticket += 1
+    @rows.set64(role, ticket_field, @last_ticket)
+    @join(state, @by_state[state].last, role)
+    @join(state, role, no_row)
   }
 
   objects.set32(id, @role_field else panic("a role that moves has a field"), role)
@@ -104,9 +129,8 @@ pub inline fn Roles.clear(edit self, edit objects: Objects<M>, id: Id, state: St
   objects.set32(id, @role_field else return, no_row)
   if role == no_row or role == spent_row { return }
 
-  last = u32(@count_in(state))
-  @rank(state, @rows.get32(role, rank_field), @by_state[state].get32(last, 0))
-  @by_state[state].remove(last)
+  @join(state, @rows.get32(role, previous_field), @after(role))
+  @rows.set64(role, ticket_field, 0)
   @rows.remove(role)
 }
 
@@ -114,7 +138,9 @@ inline fn Roles.role_of(self, objects: Objects<M>, id: Id) -> Id {
   objects.get32(id, @role_field else return no_row)
 }
 
-inline fn Roles.rank(edit self, state: State, rank: Id, role: Id) {
-  @by_state[state].set32(rank, 0, role)
-  @rows.set32(role, rank_field, rank)
+// Makes two roles neighbors. `no_row` stands for an end of the list.
+inline fn Roles.join(edit self, state: State, before: Id, after: Id) {
+  edit ends = @by_state[state]
+  if before == no_row { ends.first = after } else { @rows.set32(before, next_field, after) }
+  if after == no_row { ends.last = before } else { @rows.set32(after, previous_field, before) }
 }

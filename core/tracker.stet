@@ -9,6 +9,7 @@
 part dropping
 
 import ./layout { Flags, Layout, has_all, trigger }
+import ./leaps { Leaps }
 import ./machine { Living, Machine, Side, State, both_living, start }
 import ./memory { Draft, Memory }
 import ./pairs { Pairs, living_among, living_in, names_of }
@@ -28,6 +29,7 @@ pub type Tracker<M: Memory> {
   alerts: [Flags; 2] = [0, 0],
   roles: [Roles<M>; 2],
   pairs: Pairs<M>,
+  leaps: Leaps<M>,
 }
   claim @pairs.columns == 1
   claim @wakeups.cover(@machine) and @wakeups.never_skip_openers(@machine)
@@ -39,7 +41,7 @@ pub fn Tracker.new<M: Memory + Owned>(
 ) -> Tracker<M> {
   wakeups = Wakeups(machine, take_flags(machine, edit layout))
   roles = [Roles<M>.new(machine, 0, edit layout), Roles<M>.new(machine, 1, edit layout)]
-  Tracker { machine, rule, wakeups, roles, pairs: Pairs(1, edit layout) }
+  Tracker { machine, rule, wakeups, roles, pairs: Pairs(1, edit layout), leaps: Leaps() }
 }
 
 pub fn Tracker.draft(self) -> Tracker<Draft> {
@@ -50,6 +52,7 @@ pub fn Tracker.draft(self) -> Tracker<Draft> {
     alerts: @alerts,
     roles: [@roles[0].draft(), @roles[1].draft()],
     pairs: @pairs.draft(),
+    leaps: @leaps.draft(),
   }
 }
 
@@ -214,17 +217,42 @@ inline fn Tracker.own_monitors(self, store: Store<M>, members: [Id; 2]) -> [Moni
 fn Tracker.store_pairs_of(edit self, edit store: Store<M>, side: Side, id: Id, input: u32) {
   becomes_active = @machine.move(start, input).to != start
   for state in start..u32(@machine.state_count) {
-    if not becomes_active and not @machine.reacts(state, input) { continue }
+    if becomes_active or @machine.reacts(state, input) {
+      @store_pairs_in(edit store, side, id, state)
+    }
+  }
+}
 
-    for rank in 1..=@roles[1 - side].count_in(state) {
-      partner = @roles[1 - side].object_in(state, u32(rank))
-      members = in_order(side, id, partner)
-      pair = @pairs.find(store.objects, members)
-      if @pairs.monitor(pair, 0) == dropped { store.count_visits(1) }
-      if partner != id and pair == no_row {
+// Stores an idle role's pair with each partner in this state, unless it's stored or marked already.
+inline fn Tracker.store_pairs_in(
+  edit self,
+  edit store: Store<M>,
+  side: Side,
+  id: Id,
+  state: State,
+) {
+  var role = @roles[1 - side].first_in(state), last_marker = no_row
+  while role != no_row {
+    partner = @roles[1 - side].object_of(role)
+    members = in_order(side, id, partner)
+    pair = @pairs.find(store.objects, members)
+    if pair != no_row and @pairs.monitor(pair, 0) == dropped {
+      // Two leaps in a row become one, so each event takes half as many as the one before.
+      store.count_visits(1)
+      role = @roles[1 - side].leap(role, @leaps.get(pair, side))
+      if last_marker != no_row {
+        @leaps.set(last_marker, side, @roles[1 - side].place_of(role))
+      }
+
+      last_marker = pair
+    } else {
+      last_marker = no_row
+      if pair == no_row and partner != id {
         _ = @store_pair(edit store, members, @roles[1 - side].monitor(store.objects, partner))
       }
     }
+
+    role = @roles[1 - side].after(role)
   }
 }
 

@@ -6,6 +6,14 @@ import random
 
 const rules: Str = embed "../demo/stage.rules"
 
+const cue_rule = """
+  rule confirm_before_go(cue, operator)
+    quiet:   announce(cue)     -> pending
+    pending: withdraw(cue)     -> quiet
+    pending: confirm(operator) -> confirmed
+    pending: go(operator)      -> fail
+  """
+
 type Stage {
   checker: Checker,
   attach: Event,
@@ -35,6 +43,10 @@ fn controller(n: Int) -> u64 { u64(0x1000_0000_0000 + n * 64) }
 fn winch(n: Int) -> u64 { u64(0x2000_0000_0000 + n * 64) }
 
 fn trap(n: Int) -> u64 { u64(0x3000_0000_0000 + n * 64) }
+
+fn cue(n: Int) -> u64 { u64(0x4000_0000_0000 + n * 64) }
+
+const operator = 0x5000_0000_0000
 
 fn Stage.collect(edit self) { @violations += @checker.take_violations().size }
 
@@ -94,6 +106,24 @@ fn traps(edit stage: Stage, count: Int) {
   }
 }
 
+// An operator confirms each cue, and goes too soon for one in 100. A third of them are withdrawn,
+// oldest first. Only this run has the rule about cues.
+fn cues(edit stage: Stage, count: Int) {
+  stage.checker = Checker(cue_rule)
+  edit checker = stage.checker
+  announce = checker.event("announce")
+  withdraw = checker.event("withdraw")
+  confirm = checker.event("confirm")
+  go = checker.event("go")
+  for n in 1..=count {
+    checker.observe(announce, cue(n))
+    if n % 100 == 0 { checker.observe(go, operator) }
+    checker.observe(confirm, operator)
+    checker.observe(go, operator)
+    if n % 3 == 0 { checker.observe(withdraw, cue(n / 3)) }
+  }
+}
+
 data Mismatch { run: Text, violations: Int, monitors: Int }
 
 fn measure<E>(run: Str, violations: Int, monitors: Int, play: fn(edit Stage) fails E) {
@@ -125,4 +155,5 @@ fn main() {
   measure("short lives", n / 100, 0, (edit stage) => churn(edit stage, n))
   measure("one controller", n, 0, (edit stage) => wide(edit stage, n))
   measure("traps and winches", n, 1, (edit stage) => traps(edit stage, n))
+  measure("confirmed cues", n / 100, n - n / 3, (edit stage) => cues(edit stage, n))
 }

@@ -109,6 +109,30 @@ test "an event takes no longer for all the pairs that its object has finished wi
   expect play(edit checker, "announce 1; go 9") == ["cue 1, operator 9 by events 1504 1505"]
 }
 
+const fences = """
+  rule r(trap, winch)
+    quiet:  open(trap)         -> open
+    open:   close(trap)        -> quiet
+    open:   fence(trap, winch) -> fenced
+    open:   move(winch)        -> fail
+    quiet:  load(winch)        -> loaded
+    loaded: drop(trap)         -> fail
+  """
+
+test "a new object doesn't pass by the partners that the last one had finished with" {
+  var checker = Checker(fences)
+  fencing = each("fence 1 9; fence 2 9", "fence 2 9; fence 1 9")
+  expect play(edit checker, "open 1; open 2; {fencing}; move 9; free 9") == []
+  expect play(edit checker, "fence 1 9; move 9") == ["trap 2, winch 9 by events 2 7"]
+}
+
+test "both objects of a dropped pair pass it by in turn, and miss no other partner" {
+  var checker = Checker(fences)
+  expect play(edit checker, "open 1; open 2; fence 1 9; fence 2 9; move 9; close 1; close 2") == []
+  expect play(edit checker, "load 9; drop 1") == []
+  expect play(edit checker, "load 8; drop 1") == ["trap 1, winch 8 by events 10 11"]
+}
+
 test "a pair that's back where it started takes no room, and can start again" {
   var checker = Checker("""
     rule r(controller, winch)

@@ -65,20 +65,58 @@ pub fn procession(edit rng: Rng, scene_count: Size) -> Trial {
   var actions = List<Action>()
   for n in 1..=scene_count {
     for transition in scene {
-      if rng.below(100) >= skip_percent { actions.push(call_for(transition, side, n)) }
+      if rng.below(100) >= skip_percent { actions.push(call_for(transition, side, 0, n)) }
     }
 
     earlier = 1 + [n - 1, n / 3, rng.below(n)][order]
-    actions.push(call_for(only.transitions[rng.below(only.transitions.size)], side, earlier))
+    actions.push(call_for(only.transitions[rng.below(only.transitions.size)], side, 0, earlier))
     if rng.below(4) == 0 { actions.push(:free(u64(earlier))) }
   }
 
   Trial { rules: [only], actions }
 }
 
-// Puts address 0 in the parameter at `side`, and the partner in the other.
-fn call_for(transition: Transition, side: Int, partner: Int) -> Action {
-  :call(transition.event, transition.arguments.map(at => if at == side { 0 } else { u64(partner) }))
+// An object has its pairs with a few partners dropped one at a time, while those go round three
+// states. Every so often another object takes the lead, on the other side.
+pub fn reshuffle(seed: u64) -> Trial {
+  halves = [round_for(0), round_for(1)]
+  var rng = random.new(seed), actions = List<Action>()
+  for turn in 0..8 {
+    side = turn % 2
+    lead = rng.below(5)
+    for _ in 0..40 {
+      if rng.below(40) == 0 { actions.push(:free(u64(rng.below(5)))) }
+      transition = halves[side][rng.below(halves[side].size)]
+      actions.push(call_for(transition, side, lead, (lead + 1 + rng.below(4)) % 5))
+    }
+  }
+
+  Trial {
+    rules: [Rule { name: "r", parameter_count: 2, transitions: halves[0] + halves[1] }],
+    actions,
+  }
+}
+
+// The half of that rule for a lead on this side, whose `c` fails while a partner is on its round.
+fn round_for(side: Int) -> List<Transition> {
+  (a, b, c) = ("a{side}", "b{side}", "c{side}")
+  (near, far, partner) = (1 + side, 3 + side, 1 - side)
+  [
+    Transition { from: 0, event: a, arguments: [partner], to: near, is_violation: false },
+    Transition { from: near, event: b, arguments: [partner], to: far, is_violation: false },
+    Transition { from: far, event: a, arguments: [partner], to: near, is_violation: false },
+    Transition { from: far, event: b, arguments: [partner], to: 0, is_violation: false },
+    Transition { from: near, event: "p", arguments: [0, 1], to: 9, is_violation: false },
+    Transition { from: far, event: "p", arguments: [0, 1], to: 9, is_violation: false },
+    Transition { from: near, event: c, arguments: [side], to: near, is_violation: true },
+    Transition { from: far, event: c, arguments: [side], to: far, is_violation: true },
+  ]
+}
+
+// Puts the lead in the parameter at `side`, and the partner in the other.
+fn call_for(transition: Transition, side: Int, lead: Int, partner: Int) -> Action {
+  addresses = transition.arguments.map(at => u64(if at == side { lead } else { partner }))
+  :call(transition.event, addresses)
 }
 
 // Each transition leaves a state that an earlier one reached, so that the rule is a valid one.

@@ -1,6 +1,6 @@
 import ordermon { Checker, Object, Usage, Violation }
 import random
-import ./generate { Trial, parameter_names, procession, trial, trials }
+import ./generate { Trial, parameter_names, procession, reshuffle, trial, trials }
 import ./model { Action, Happening, History, Report, Rule, Thing, Transition }
 
 fn perform(edit checker: Checker, action: Action) {
@@ -48,6 +48,15 @@ fn without_frees(events: [Happening]) -> List<Action> {
 
 test "the violations are the model's, each reported once and in order" (seed: u64) {
   for case in trials(seed) { compare_with_model(case) }
+}
+
+test "an object with many partners, most of them dropped, has the model's violations" (seed: u64) {
+  var rng = random.new(seed)
+  for _ in 0..10 { compare_with_model(procession(edit rng, 10)) }
+}
+
+test "no partner is missed among dropped ones, as they move, go and come back" (seed: u64) {
+  compare_with_model(reshuffle(seed))
 }
 
 test "rules that come after the flags have run out are checked all the same" (seed: u64) {
