@@ -222,6 +222,13 @@ pub fn Engine.free(edit self, address: u64, guess: Id) {
       == if named == address { none } else { (old @store).objects.object_at(named) }
   }
 
+  // The only monitors that change are the freed object's own, and those of its pairs.
+  spec freed = (old @store).objects.row_at(address)
+  claim before Cell.set_monitor<M>(_, _, row, _) { row == freed }
+  claim before Roles<M>.clear(_, _, row, _) { row == freed }
+  claim before Pairs<M>.set_monitor(pairs, row, _, _) { pairs.concerns(row, freed, no_row) }
+  claim before Pairs<M>.remove(pairs, _, row) { pairs.concerns(row, freed, no_row) }
+
   id = @store.objects.forget(address, guess)
   if id == no_row { return }
 
