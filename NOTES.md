@@ -6,12 +6,23 @@ SPEC.md leaves these open. Each has the answer that the package gives today.
 - **Which pairs are relevant?** Every ordered pair of two different objects, whether or not an event
   ever names both. So "no winch moves while any trap is open" can be written, and what happened to a
   controller before it was given a winch counts.
+- **Must a pair's objects live at the same time?** No. A trap that's freed while it's open stays
+  open for every later winch, so its monitor is kept for good, and memory grows with such traps.
+  The alternative is to pair only objects whose lives overlap, but then a free could hide a
+  violation, since the package first hears of a winch at its first event.
+- **Does a violation of a rule about pairs need a real partner?** No. An object whose own events lead
+  to `fail` is reported alone, even if every partner that an event has named excused it. So "a winch
+  moves only after the crew allows it" can't be written with `allow(crew)` and `move(winch)`. The
+  alternative is to report only pairs of named objects, which would pass a run that has no crew.
 - **Does a monitor go on after a violation?** Yes. It stays where it was, so each offending event is
   reported, unless the rule says `fail then STATE`.
 - **Which events are "involved"?** Those that took the monitor from its first state to the
-  violation, without round trips. A monitor's whole history would need unlimited memory.
+  violation, without round trips. A monitor's whole history would need unlimited memory. But the
+  cause may be in a round trip: if a winch moves after its check was undone, only the move is listed.
+  The alternative is to keep the latest round trip too.
 - **How is reuse of an address known?** The caller says when an address is freed. Whatever is named
-  there afterward is a new object, so a use after free looks like a new object's first event.
+  there afterward is a new object, so a use after free looks like a new object's first event. The
+  alternative is a call that says when an object is made, so that a use after free can be refused.
 - **May an event name no object, three objects, or one object twice?** No. SPEC.md speaks of objects
   and pairs, so these are refused, and never skipped in silence.
 
@@ -33,8 +44,6 @@ SPEC.md leaves these open. Each has the answer that the package gives today.
 - One event's violations come in the order that the rules were written. Within a rule, their order
   is the same on every run but has no meaning.
 - Freeing an address that no event has named does nothing.
-- A pair's two objects needn't live at the same time. A trap that's freed while it's open stays
-  open for every later winch, and its monitor is kept.
 - A pair's violation names both objects, even if one only took part in a round trip and so isn't in
   the listed events.
 - A dropped pair may leave a small marker, so that it doesn't start again. That goes at the latest
