@@ -2,8 +2,8 @@
 
 import ordermon { Checker, Violation }
 
-// Plays calls such as "attach 1 2; move 2; free 1", and returns their violations as `summary` does.
-pub fn play(edit checker: Checker, script: Str) -> List<Text> {
+// Makes calls such as "attach 1 2; move 2; free 1".
+pub fn feed(edit checker: Checker, script: Str) {
   for line in script.split(';') {
     words = line.words().list()
     addresses = words[1..].map(word => word.to_u64() else panic("an address is a number"))
@@ -13,7 +13,11 @@ pub fn play(edit checker: Checker, script: Str) -> List<Text> {
       checker.observe(checker.event(words[0]), addresses[0], addresses.get(1))
     }
   }
+}
 
+// Makes the calls, and returns their violations as `summary` does.
+pub fn play(edit checker: Checker, script: Str) -> List<Text> {
+  feed(edit checker, script)
   checker.take_violations().map(summary)
 }
 
