@@ -23,6 +23,32 @@ pub fn trial(seed: u64) -> Trial {
     for _ in 0..2 { rules.push(rule(edit rng, "r{rules.size}", 2, [opening])) }
   }
 
+  with_run(edit rng, rules)
+}
+
+// A trial whose rules can go back the way that they came, and fail in many of their states.
+pub fn round_trips(edit rng: Rng) -> Trial {
+  var rules = trial(rng.next()).rules
+  for edit each_rule in rules {
+    for outward in copy each_rule.transitions {
+      (event, object_count) = events[rng.below(events.size)]
+      arguments = arguments_for(edit rng, object_count, each_rule.parameter_count)
+      is_violation = rng.below(3) == 0
+      from = if is_violation { outward.from } else { outward.to }
+      if each_rule.transitions.any(t => t.is_for(from, event, arguments)) { continue }
+      back = Transition { from, event, arguments, to: outward.from, is_violation }
+      each_rule.transitions.push(back)
+    }
+  }
+
+  with_run(edit rng, rules)
+}
+
+fn Transition.is_for(self, from: Int, event: Str, arguments: [Int?]) -> Bool {
+  @from == from and @event == event and @arguments == arguments
+}
+
+fn with_run(edit rng: Rng, take rules: List<Rule>) -> Trial {
   mentioned = events.filter(((name, _)) => rules.any(r => r.transitions.any(t => t.event == name)))
   address_count = 2 + rng.below(4)
   free_percent = 15 * rng.below(3)
@@ -41,7 +67,7 @@ pub fn trial(seed: u64) -> Trial {
 // Most of the odd cases need a rare rule and a rare run together, so a seed is worth many trials.
 pub fn trials(seed: u64) -> List<Trial> {
   var rng = random.new(seed)
-  List.filled_by(30, _ => trial(rng.next()))
+  List.filled_by(30, _ => trial(rng.next())) + List.filled_by(10, _ => round_trips(edit rng))
 }
 
 // One rule about pairs, and a scene that address 0 plays with one newcomer after another. The scene
@@ -130,9 +156,7 @@ fn rule(edit rng: Rng, name: Str, parameter_count: Int, openings: [Transition]) 
     if from == 0 and not openings.is_empty() { continue }
     (event, object_count) = events[rng.below(events.size)]
     arguments = arguments_for(edit rng, object_count, parameter_count)
-    if transitions.any(t => t.from == from and t.event == event and t.arguments == arguments) {
-      continue
-    }
+    if transitions.any(t => t.is_for(from, event, arguments)) { continue }
 
     is_violation = rng.below(5) == 0
     to = if is_violation and rng.below(2) == 0 {

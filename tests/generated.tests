@@ -1,7 +1,7 @@
 import ordermon { Checker, Object, Usage, Violation }
 import random
-import ./generate { Trial, parameter_names, procession, reshuffle, trial, trials }
-import ./model { Action, Happening, History, Report, Rule, Thing, Transition }
+import ./generate { Trial, parameter_names, procession, reshuffle, round_trips, trial, trials }
+import ./model { Action, Choice, Happening, History, Report, Rule, Thing, Transition }
 
 fn perform(edit checker: Checker, action: Action) {
   match action {
@@ -129,6 +129,29 @@ test "a violation's events really happened, and bring it about by themselves" (s
     expected = outline(Report { ..report, choice: [kept[0], kept[1]] }, unique_address_of)
     expect again.any(other => outline(other, address_of) == expected)
   }
+}
+
+// This knows nothing of trails or round trips.
+test "a violation's events end with its monitor's last change, and lead to its state" (seed: u64) {
+  var rng = random.new(seed)
+  for _ in 0..10 {
+    case = round_trips(edit rng)
+    history = model.history_of(case.actions)
+    for report in reports_of(case.rules_text(), case.actions).last_items(5) {
+      rule = case.rules.first_where(known => known.name == report.rule) else panic("it's a rule")
+      listed = report.events[..report.events.size - 1]
+      earlier = history.events[..report.events[listed.size].number - 1]
+      states = List.filled_by(earlier.size + 1, n => state_after(rule, report.choice, earlier[..n]))
+      last_change = earlier.last_where(e => states[e.number] != states[e.number - 1])
+      expect listed.last() == last_change
+      expect listed.all(happening => earlier[happening.number - 1] == happening)
+      expect state_after(rule, report.choice, listed) == states[earlier.size]
+    }
+  }
+}
+
+fn state_after(rule: Rule, choice: Choice, events: [Happening]) -> Int {
+  model.outcome(rule, choice, History { events, things: [], living: [] }).state
 }
 
 test "events about other objects make no difference to a pair" (seed: u64) {

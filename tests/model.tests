@@ -17,8 +17,14 @@ pub data Happening { number: Int, event: Text, things: List<Thing> }
 pub data Report { rule: Text, choice: Choice, events: List<Happening> }
 pub data History { events: List<Happening>, things: List<Thing>, living: List<Thing> }
 
-// `trail` has each event that led to `state`, with the state that it led from.
-pub data Outcome { state: Int, trail: List<(Int, Happening)>, reports: List<Report> }
+// Each event that led to a state, without round trips, and with the state that it led from.
+pub type Trail = List<(Int, Happening)>
+
+// `trail` is the monitor's just before the offending event.
+pub data Offence { report: Report, trail: Trail }
+
+// `listed` has the events that a violation would list before its offending one.
+pub data Outcome { state: Int, trail: Trail, listed: List<Happening>, offences: List<Offence> }
 
 pub fn history_of(actions: [Action]) -> History {
   var history = History { events: [], things: [], living: [] }
@@ -58,25 +64,24 @@ pub fn choices(rule: Rule, history: History) -> List<Choice> {
 }
 
 pub fn outcome(rule: Rule, choice: Choice, history: History) -> Outcome {
-  var state = 0, trail = List<(Int, Happening)>(), reports = List<Report>()
+  var state = 0, trail: Trail = [], listed = List<Happening>(), offences = List<Offence>()
   for happening in history.events {
     transition = rule.transitions.first_where(
       t => t.from == state and matches(t, choice, happening)
     ) else continue
     if transition.is_violation {
-      reports.push(Report {
-        rule: rule.name,
-        choice,
-        events: trail.map(step => step.1) + [happening],
-      })
+      report = Report { rule: rule.name, choice, events: listed + [happening] }
+      offences.push(Offence { report, trail })
     }
 
+    if transition.to == state { continue }
     trail.push((state, happening))
+    listed = trail.map(step => step.1)
     state = transition.to
     if trail.find_where(step => step.0 == state) is some(at) { trail.truncate(at) }
   }
 
-  Outcome { state, trail, reports }
+  Outcome { state, trail, listed, offences }
 }
 
 fn matches(transition: Transition, choice: Choice, happening: Happening) -> Bool {
@@ -88,16 +93,21 @@ fn matches(transition: Transition, choice: Choice, happening: Happening) -> Bool
   true
 }
 
-// A pair's report is left out if one of its objects has the same report by itself.
+// A pair's report is left out if one of its objects has the same offending event by itself, after
+// the same trail.
 pub fn reports(rule: Rule, history: History) -> List<Report> {
-  all = choices(rule, history).flat_map(choice => outcome(rule, choice, history).reports)
-  alone = Set.of(all.filter(report => report.choice.has(none)))
-  all.filter(report => {
-    [first, second] = report.choice
-    alone.has(report)
-      or not alone.has(Report { ..report, choice: [first, none] })
-        and not alone.has(Report { ..report, choice: [none, second] })
+  all = choices(rule, history).flat_map(choice => outcome(rule, choice, history).offences)
+  known = Set.of(all.map(offence => offence.as_by(offence.report.choice)))
+  news = all.filter(offence => {
+    [some(first), some(second)] = offence.report.choice else return true
+    not known.has(offence.as_by([first, none])) and not known.has(offence.as_by([none, second]))
   })
+
+  news.map(offence => offence.report)
+}
+
+fn Offence.as_by(self, choice: Choice) -> (Choice, Trail, Int) {
+  (choice, @trail, @report.events[@report.events.size - 1].number)
 }
 
 // Counts the monitors that can still fail, apart from those that say nothing new: an object's own
