@@ -1,28 +1,23 @@
 # Notes
 
 ## Open questions
-SPEC.md leaves these open. Each has the answer that the package gives today.
+None. The owner has decided these, which SPEC.md leaves open.
 
 - **Which pairs are relevant?** Every ordered pair of two different objects, whether or not an event
   ever names both. So "no winch moves while any trap is open" can be written, and what happened to a
   controller before it was given a winch counts.
 - **Must a pair's objects live at the same time?** No. A trap that's freed while it's open stays
   open for every later winch, so its monitor is kept for good, and memory grows with such traps.
-  The alternative is to pair only objects whose lives overlap, but then a free could hide a
-  violation, since the package first hears of a winch at its first event.
 - **Does a violation of a rule about pairs need a real partner?** No. An object whose own events lead
   to `fail` is reported alone, even if every partner that an event has named excused it. So "a winch
-  moves only after the crew allows it" can't be written with `allow(crew)` and `move(winch)`. The
-  alternative is to report only pairs of named objects, which would pass a run that has no crew.
+  moves only after the crew allows it" can't be written with `allow(crew)` and `move(winch)`.
 - **Does a monitor go on after a violation?** Yes. It stays where it was, so each offending event is
   reported, unless the rule says `fail then STATE`.
-- **Which events are "involved"?** Those that took the monitor from its first state to the
-  violation, without round trips. A monitor's whole history would need unlimited memory. But the
-  cause may be in a round trip: if a winch moves after its check was undone, only the move is listed.
-  The alternative is to keep the latest round trip too.
+- **Which events are "involved"?** Those that took the monitor from its first state to where it was
+  before its last change of state, without round trips, then that change, and then the offending
+  event.
 - **How is reuse of an address known?** The caller says when an address is freed. Whatever is named
-  there afterward is a new object, so a use after free looks like a new object's first event. The
-  alternative is a call that says when an object is made, so that a use after free can be refused.
+  there afterward is a new object, so a use after free looks like a new object's first event.
 - **May an event name no object, three objects, or one object twice?** No. SPEC.md speaks of objects
   and pairs, so these are refused, and never skipped in silence.
 
@@ -31,10 +26,11 @@ SPEC.md leaves these open. Each has the answer that the package gives today.
    other call is.
 2. An event about one object never advances a monitor bound to a different one.
 3. A reused address counts as a new object.
-4. Dropping monitors never changes which violations are reported.
-5. A violation names the objects involved, and real events that are enough to bring it about.
+4. Dropping monitors never changes which violations are reported, or the events that they list.
+5. A violation names the objects involved. It lists the event that last changed its monitor's state,
+   and its events are real and enough to bring it about.
 6. An event touches only the monitors that it concerns, and no monitor that can no longer fail is
-   kept.
+   kept. Memory doesn't grow with the number of round trips that a monitor makes.
 
 ## Other rules that a user would notice
 - A text of rules is refused if a rule has no `fail`, a state can't be reached, a state has two lines
@@ -44,8 +40,13 @@ SPEC.md leaves these open. Each has the answer that the package gives today.
 - One event's violations come in the order that the rules were written. Within a rule, their order
   is the same on every run but has no meaning.
 - Freeing an address that no event has named does nothing.
-- A pair's violation names both objects, even if one only took part in a round trip and so isn't in
-  the listed events.
+- A pair's violation names both objects, even if one only took part in an earlier round trip and so
+  isn't in the listed events.
+- A pair's violation is left out if one of its objects has the same one by itself, which is judged
+  with every round trip left out. That object's violation lists the events of its own monitor.
+- A monitor that has just come back to a state with a `fail` line is kept, and counts in `usage()`,
+  even if that's the first state. It goes when it moves on or can no longer fail. In the first state,
+  an object's own goes with the object.
 - A dropped pair may leave a small marker, so that it doesn't start again. That goes at the latest
   when both objects are freed.
 - An `Event` from another checker is known by its name.

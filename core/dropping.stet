@@ -26,17 +26,21 @@ pub inline fn Tracker.free(edit self, edit store: Store<M>, id: Id) {
 }
 
 // A role's monitor stands in for its pairs with objects that may not even exist yet. If one of
-// those could fail, the role stays for good.
+// those could fail, the role stays for good, unless it's idle and so adds nothing to theirs.
 fn Tracker.free_role(edit self, edit store: Store<M>, side: Side, id: Id) {
   spec was = (old @roles)[side].monitor_of(old store.objects, id)
   spec only_partner = Living { first: side != 0, second: side != 1 }
   claim before Tracker<M>.clear_role {
-    not is_active(was) or (old @machine).is_safe((old store).trails.state_of(was), only_partner)
+    not is_active(was)
+      or is_idle(was)
+      or (old @machine).is_safe((old store).trails.state_of(was), only_partner)
   }
 
   own = @roles[side].monitor(store.objects, id)
   [first, second] = in_order(side, false, true)
-  if is_active(own) and @machine.can_fail(store.trails.state(own), Living { first, second }) {
+  if is_active(own)
+      and not is_idle(own)
+      and @machine.can_fail(store.trails.state(own), Living { first, second }) {
     store.objects.hold(id)
   } else {
     @clear_role(edit store, side, id, own)
@@ -57,7 +61,7 @@ spec fn Tracker.allows(self, fate: Fate, store: Store<M>, state: State, members:
   living = living_in(store.objects, members)
   match fate {
     :needed => not @machine.is_safe(state, living)
-    :redundant => like_first and second == fresh or like_second and first == fresh
+    :redundant => like_first and is_idle(second) or like_second and is_idle(first)
     :finished => @machine.is_safe(state, living)
       or like_first and not living.second
       or like_second and not living.first
@@ -101,13 +105,20 @@ inline fn Tracker.fate(self, store: Store<M>, monitor: Monitor, members: [Id; 2]
   living = living_among(store.objects, members)
   if not @machine.can_fail(store.trails.state(monitor), living) { return :finished }
 
-  // With one object gone, a pair that matches the other's own monitor always will.
+  // With one object gone, a pair that matches the other's own monitor always will, so it will never
+  // have a violation of its own.
   [first, second] = @own_monitors(store, members)
   matches_first = store.trails.agree(monitor, first)
   matches_second = store.trails.agree(monitor, second)
   if matches_first and not living.second or matches_second and not living.first { return :finished }
-  if matches_first and second == fresh or matches_second and first == fresh { return :redundant }
-  :needed
+  if not (matches_first and is_idle(second) or matches_second and is_idle(first)) { return :needed }
+
+  // With both roles idle, an event about one object is reported for that object alone.
+  if is_idle(monitor) and not @can_fail_on_meeting { return :redundant }
+
+  // The pair may have made a round trip that its stand-in hasn't.
+  stand_in = stand_in_of(store.trails, first, second)
+  if store.trails.have_same_steps(monitor, stand_in) { :redundant } else { :needed }
 }
 
 // Removes the markers that became needless when this role was spent.

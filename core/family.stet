@@ -2,7 +2,8 @@
 // about ownership. Their roles are always idle, so a pair that isn't stored is in the first state.
 //
 // Rules that start with the same events are a family. They store a pair once, with a monitor for
-// each rule, and it's a marker when none of those is active.
+// each rule. Once each of those is dropped or in the first state, no event about one object
+// concerns the pair, so it's a marker.
 
 part listening, proofs/family
 
@@ -15,7 +16,7 @@ import ./rows { Id, no_row }
 import ./rules { Pattern }
 import ./store { Store }
 import ./trails {
-  EventNumber, Monitor, Shortcut, Step, Trails, dropped, fresh, is_active, number_limit,
+  EventNumber, Monitor, Shortcut, Step, Trails, dropped, fresh, is_active, is_resting, number_limit,
   shortcuts_are_safe,
 }
 import ./wakeups { Wakeups }
@@ -53,7 +54,13 @@ pub type Listener {
 type Reaction { column: Column, input: u32, shortcut: Shortcut, effects: List<Effect> }
 
 // `can_fail` is for while both objects live, and `waking` has the flags that they need afterward.
-type Effect { to: State, is_violation: Bool, can_fail: Bool, waking: [Flags; 2] }
+type Effect {
+  to: State,
+  is_violation: Bool,
+  can_fail: Bool,
+  has_fail_line: Bool,
+  waking: [Flags; 2],
+}
 
 pub fn can_join_family(machine: Machine) -> Bool {
   machine.parameters.size == 2 and machine.openers().all(pattern => pattern.has_two_objects())
@@ -343,7 +350,7 @@ inline fn react<M: Memory>(
   }
 
   next = if can_fail {
-    store.trails.advance(monitor, effect.to, step)
+    store.trails.advance(monitor, effect.to, step, effect.has_fail_line)
   } else {
     store.trails.release(monitor)
     if are_both_living { dropped } else { fresh }
@@ -357,21 +364,28 @@ inline fn react<M: Memory>(
 
 inline fn Reaction.sibling(self, siblings: [Enrolled]) -> read Enrolled { siblings[@column] }
 
-// This is active if one of the pair's monitors is, or else dropped if one is, or else fresh.
+// This is fresh if all of the pair's monitors are, or else dropped if it's a marker, or else
+// active.
 inline fn Family.summary(self, pair: Id) -> Monitor {
   claim if result == fresh {
     every column in 0..@siblings.size { @pairs.monitor_of(pair, column) == fresh }
   }
 
   claim if result == dropped {
-    every column in 0..@siblings.size { not is_active(@pairs.monitor_of(pair, column)) }
+    every column in 0..@siblings.size {
+      not is_active(@pairs.monitor_of(pair, column)) or is_resting(@pairs.monitor_of(pair, column))
+    }
   }
 
   var combined = fresh
   for column in 0..@siblings.size {
-    invariant every done in 0..column { @pairs.monitor_of(pair, done) <= combined }
+    invariant every done in 0..column {
+      monitor = @pairs.monitor_of(pair, done)
+      (if is_resting(monitor) { dropped } else { monitor }) <= combined
+    }
 
-    combined |= @pairs.monitor(pair, column)
+    monitor = @pairs.monitor(pair, column)
+    combined |= if is_resting(monitor) { dropped } else { monitor }
   }
 
   combined

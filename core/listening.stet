@@ -76,8 +76,13 @@ fn listener_for(
 fn effect_of(sibling: Enrolled, move: Move) -> Effect {
   claim result.follows(sibling, move)
 
-  can_fail = sibling.machine.can_fail(move.to, both_living)
-  Effect { to: move.to, is_violation: move.is_violation, can_fail, waking: sibling.waking(move.to) }
+  Effect {
+    to: move.to,
+    is_violation: move.is_violation,
+    can_fail: sibling.machine.can_fail(move.to, both_living),
+    has_fail_line: sibling.machine.has_fail_line(move.to),
+    waking: sibling.waking(move.to),
+  }
 }
 
 fn Enrolled.waking(self, state: State) -> [Flags; 2] {

@@ -27,6 +27,8 @@ pub type Machine {
   pub readonly inputs: List<Input>,
   // For each `Living.index`, whether each state can lead to a violation.
   at_risk: [List<Bool>; 4],
+  // Whether each state has a `fail` line.
+  fail_lines: List<Bool>,
 } where parameters.size <= 2 and state_count < 1 << 32 and inputs.size < 1 << 32
   claim is_complete(@inputs, @state_count)
   claim every living: Living {
@@ -44,7 +46,9 @@ pub fn Machine.new(rule: Rule) -> Machine {
     states_at_risk(inputs, state_count, Living { first: true, second: true }),
   ]
 
-  Machine { name: rule.name, parameters: rule.parameters, state_count, inputs, at_risk }
+  fail_lines =
+    List.filled_by(state_count, state => inputs.any(input => input.moves[state].is_violation))
+  Machine { name: rule.name, parameters: rule.parameters, state_count, inputs, at_risk, fail_lines }
 }
 
 // These three are `move`, `reacts` and `can_fail` for claims, so they answer for any arguments.
@@ -99,6 +103,8 @@ pub fn Machine.can_fail(self, state: State, living: Living) -> Bool {
 
   @at_risk[living.index()][state]
 }
+
+pub fn Machine.has_fail_line(self, state: State) -> Bool { @fail_lines[state] }
 
 fn Living.index(self) -> Int { Int(@first) + 2 * Int(@second) }
 

@@ -4,8 +4,8 @@
 // A pair that's alone on one of its lists is found from there, as a winch's one owner is. Only the
 // others are in a hash table.
 //
-// A marker is a pair that's only kept to say that a monitor was dropped. Markers are at the back of
-// their lists, so an event can stop at the first one.
+// A marker is a pair that no event about one object concerns, such as one that's only kept to say
+// that a monitor was dropped. Markers are at the back of their lists, so an event can stop there.
 
 import ./index { Index }
 import ./layout { Layout, RuleField }

@@ -1,8 +1,9 @@
 // A role is an object in one parameter of a rule about pairs. Its monitor gets the events about
 // that object alone.
 //
-// A role is idle while its monitor is fresh, and spent once that has been dropped, which is for
-// good. In between it's active, and only then does it take a row.
+// A role is idle while its monitor is in the first state, and spent once that has been dropped,
+// which is for good. In between it's active. It only takes a row if it's active, or has kept a
+// round trip.
 
 import ./layout { Layout, RuleField }
 import ./machine { Machine, Side, State, start }
@@ -36,8 +37,9 @@ pub type Roles<M: Memory> {
   rows: Rows<M>,
   // Where an object's row names its role. There's no need for that if the role is always idle.
   role_field: RuleField?,
-  // The list of active roles in each state, in the order that they got there.
+  // The list of the rows in each state, in the order that they got there.
   by_state: List<Ends>,
+  pub readonly active_count: Int = 0,
   last_ticket: u64 = 0,
 }
   claim @rows.width == role_width
@@ -62,6 +64,7 @@ pub fn Roles.draft(self) -> Roles<Draft> {
     rows: @rows.draft(),
     role_field: @role_field,
     by_state: @by_state,
+    active_count: @active_count,
     last_ticket: @last_ticket,
   }
 }
@@ -75,13 +78,13 @@ pub inline fn Roles.monitor(self, objects: Objects<M>, id: Id) -> Monitor {
   if objects.is_living(id) { fresh } else { dropped }
 }
 
-// Whether a role is active or was spent while its object lived.
+// Whether a role has a row, or was spent while its object lived.
 pub inline fn Roles.has_started(self, objects: Objects<M>, id: Id) -> Bool {
   @role_of(objects, id) != no_row
 }
 
-// Every row but `spent_row` is an active role.
-pub inline fn Roles.active_count(self) -> Int { Int(@rows.count) - 1 }
+// This leaves out `spent_row`.
+pub fn Roles.record_count(self) -> Int { Int(@rows.count) - 1 }
 
 // These two go through a state's active roles, and return `no_row` after the last.
 pub inline fn Roles.first_in(self, state: State) -> Id { @by_state[state].first }
@@ -99,7 +102,7 @@ pub inline fn Roles.leap(self, from: Id, to: Place) -> Id {
   if @place_of(from).ticket < to.ticket and @place_of(to.role) == to { to.role } else { from }
 }
 
-// Gives an idle role a monitor, which is in this state unless it was dropped.
+// Gives a fresh role a monitor, which is in this state unless it was dropped.
 pub inline fn Roles.put(
   edit self,
   edit objects: Objects<M>,
@@ -118,12 +121,13 @@ pub inline fn Roles.put(
     @rows.set64(role, ticket_field, @last_ticket)
     @join(state, @by_state[state].last, role)
     @join(state, role, no_row)
+    @active_count += Int(state != start)
   }
 
   objects.set32(id, @role_field else panic("a role that moves has a field"), role)
 }
 
-// Makes a role idle. If it's active, it has to be in this state.
+// Makes a role fresh. If it has a row, it has to be in this state.
 pub inline fn Roles.clear(edit self, edit objects: Objects<M>, id: Id, state: State) {
   role = @role_of(objects, id)
   objects.set32(id, @role_field else return, no_row)
@@ -132,6 +136,7 @@ pub inline fn Roles.clear(edit self, edit objects: Objects<M>, id: Id, state: St
   @join(state, @rows.get32(role, previous_field), @after(role))
   @rows.set64(role, ticket_field, 0)
   @rows.remove(role)
+  @active_count -= Int(state != start)
 }
 
 inline fn Roles.role_of(self, objects: Objects<M>, id: Id) -> Id {

@@ -6,7 +6,7 @@ import ./memory { Memory }
 import ./rows { Id, no_row }
 import ./store { Store }
 import ./trails {
-  EventNumber, Monitor, Shortcut, Step, dropped, fresh, is_active, shortcuts_are_safe,
+  EventNumber, Monitor, Shortcut, Step, dropped, fresh, is_active, is_idle, shortcuts_are_safe,
 }
 import ./wakeups { Wakeups, take_flags }
 
@@ -198,19 +198,22 @@ fn Solo.advance<M: Memory>(
   if move.to == state { return }
 
   store.objects.lower(id, @wakeups.needed(state, 0))
-  if move.to == start or not @machine.can_fail(move.to, both_living) {
+  has_fail_line = @machine.has_fail_line(move.to)
+  if move.to == start and not has_fail_line or not @machine.can_fail(move.to, both_living) {
     @cell.clear(edit store, id)
     if move.to != start { @cell.set_monitor(edit store, id, dropped) }
     return
   }
 
-  if monitor == fresh {
+  if is_idle(monitor) {
+    // A new first step takes the place of any round trip's.
+    if monitor != fresh { @cell.count(edit store, id, false, no_row) }
     @cell.count(edit store, id, true, ignored)
     step.ignored = none
   }
 
   store.objects.raise(id, @wakeups.needed(move.to, 0))
-  advanced = store.trails.advance(monitor, move.to, step)
+  advanced = store.trails.advance(monitor, move.to, step, has_fail_line)
   @cell.set_monitor(edit store, id, advanced)
 }
 

@@ -4,7 +4,8 @@
 // an event names both, and while one of the two roles is idle, the pair's monitor would be a copy
 // of the other role's, so that one stands in for it. A pair is stored when that stops being true:
 // when an event names both objects, or when the idle one has an event that moves either its own
-// monitor or the pair's. So every pair of two active roles is stored, until it's dropped.
+// monitor or the pair's. So every pair of two active roles is stored, until it's dropped. If both
+// are idle, the one that moved last stands in.
 
 part dropping
 
@@ -16,7 +17,7 @@ import ./pairs { Pairs, living_among, living_in, names_of }
 import ./roles { Roles }
 import ./rows { Id, no_row }
 import ./store { Store }
-import ./trails { Monitor, Step, Trails, dropped, fresh, is_active }
+import ./trails { Monitor, Step, Trails, dropped, fresh, is_active, is_idle }
 import ./wakeups { Wakeups, take_flags }
 
 pub type Tracker<M: Memory> {
@@ -30,6 +31,8 @@ pub type Tracker<M: Memory> {
   roles: [Roles<M>; 2],
   pairs: Pairs<M>,
   leaps: Leaps<M>,
+  // Whether an event about both objects can fail in the first state.
+  can_fail_on_meeting: Bool,
 }
   claim @pairs.columns == 1
   claim @wakeups.cover(@machine) and @wakeups.never_skip_openers(@machine)
@@ -41,7 +44,10 @@ pub fn Tracker.new<M: Memory + Owned>(
 ) -> Tracker<M> {
   wakeups = Wakeups(machine, take_flags(machine, edit layout))
   roles = [Roles<M>.new(machine, 0, edit layout), Roles<M>.new(machine, 1, edit layout)]
-  Tracker { machine, rule, wakeups, roles, pairs: Pairs(1, edit layout), leaps: Leaps() }
+  pairs = Pairs<M>.new(1, edit layout)
+  can_fail_on_meeting =
+    machine.inputs.any(input => input.pattern.has_two_objects() and input.moves[start].is_violation)
+  Tracker { machine, rule, wakeups, roles, pairs, leaps: Leaps(), can_fail_on_meeting }
 }
 
 pub fn Tracker.draft(self) -> Tracker<Draft> {
@@ -53,6 +59,7 @@ pub fn Tracker.draft(self) -> Tracker<Draft> {
     roles: [@roles[0].draft(), @roles[1].draft()],
     pairs: @pairs.draft(),
     leaps: @leaps.draft(),
+    can_fail_on_meeting: @can_fail_on_meeting,
   }
 }
 
@@ -62,7 +69,7 @@ pub spec fn Tracker.triggers_of(self, input: Int) -> Flags { trigger(@wakeups.fl
 pub fn Tracker.triggers(self, input: Size) -> Flags { trigger(@wakeups.flag(input)) }
 
 pub fn Tracker.record_count(self) -> Int {
-  @roles[0].active_count() + @roles[1].active_count() + @pairs.count()
+  @roles[0].record_count() + @roles[1].record_count() + @pairs.count()
 }
 
 // `other` is `no_row` if the event names one object.
@@ -83,7 +90,7 @@ pub fn Tracker.observe(edit self, edit store: Store<M>, step: Step, one: Id, oth
 // Advances an object's own monitor, and those of all its pairs.
 inline fn Tracker.observe_one(edit self, edit store: Store<M>, side: Side, id: Id, step: Step) {
   own = store.trails.share(@roles[side].monitor(store.objects, id))
-  if own == fresh and @roles[1 - side].active_count() > 0 {
+  if is_idle(own) and @roles[1 - side].active_count > 0 {
     @store_pairs_of(edit store, side, id, step.input)
   }
 
@@ -174,22 +181,23 @@ inline fn Tracker.move_role(
     return
   }
 
-  @roles[side].put(edit store.objects, id, store.trails.advance(own, to, step), to)
+  advanced = store.trails.advance(own, to, step, @machine.has_fail_line(to))
+  @roles[side].put(edit store.objects, id, advanced, to)
+  store.count_monitors(Int(is_active(advanced)))
   if to != start {
-    store.count_monitors(1)
     @alerts[side] |= @wakeups.needed(to, 1 - side)
     store.alerts |= @alerts[side]
   }
 }
 
-// Makes a role idle. The caller releases its monitor.
+// Makes a role fresh. The caller releases its monitor.
 inline fn Tracker.clear_role(edit self, edit store: Store<M>, side: Side, id: Id, own: Monitor) {
   claim store.alerts
-    == (old store).alerts & ~(if @roles[side].active_count() == 0 { old @alerts[side] } else { 0 })
+    == (old store).alerts & ~(if @roles[side].active_count == 0 { old @alerts[side] } else { 0 })
 
   @roles[side].clear(edit store.objects, id, store.trails.state(own))
   store.count_monitors(-Int(is_active(own)))
-  if @roles[side].active_count() == 0 { store.alerts &= ~replace(edit @alerts[side], 0) }
+  if @roles[side].active_count == 0 { store.alerts &= ~replace(edit @alerts[side], 0) }
 }
 
 // Advances the one pair that an event about two objects concerns.
@@ -199,7 +207,7 @@ fn Tracker.observe_both(edit self, edit store: Store<M>, members: [Id; 2], step:
     // A pair that isn't stored has no monitor if it was dropped along with one of its roles.
     [first, second] = @own_monitors(store, members)
     if first == dropped or second == dropped { return }
-    stand_in = if first == fresh { second } else { first }
+    stand_in = stand_in_of(store.trails, first, second)
     if not @machine.reacts(store.trails.state(stand_in), step.input) { return }
     pair = @store_pair(edit store, members, stand_in)
   }
@@ -213,10 +221,17 @@ inline fn Tracker.own_monitors(self, store: Store<M>, members: [Id; 2]) -> [Moni
   [@roles[0].monitor(store.objects, members[0]), @roles[1].monitor(store.objects, members[1])]
 }
 
+// Chooses between two roles' monitors, of which at least one is idle.
+inline fn stand_in_of<M: Memory>(trails: Trails<M>, first: Monitor, second: Monitor) -> Monitor {
+  if first == fresh or not is_idle(second) { return second }
+  if second == fresh or not is_idle(first) { return first }
+  if trails.last_number(first) > trails.last_number(second) { first } else { second }
+}
+
 // Stores each pair of an idle role that its partner's monitor can't stand in for after this input.
 fn Tracker.store_pairs_of(edit self, edit store: Store<M>, side: Side, id: Id, input: u32) {
   becomes_active = @machine.move(start, input).to != start
-  for state in start..u32(@machine.state_count) {
+  for state in start + 1..u32(@machine.state_count) {
     if becomes_active or @machine.reacts(state, input) {
       @store_pairs_in(edit store, side, id, state)
     }
@@ -289,7 +304,8 @@ fn Tracker.advance_pair(edit self, edit store: Store<M>, pair: Id, step: Step, i
   move = @machine.move(store.trails.state(monitor), step.input)
   if move.is_violation and not is_covered { @report(edit store, members, monitor, step) }
 
-  @pairs.set_monitor(pair, 0, store.trails.advance(monitor, move.to, step))
+  advanced = store.trails.advance(monitor, move.to, step, @machine.has_fail_line(move.to))
+  @pairs.set_monitor(pair, 0, advanced)
   store.raise_both(members, [@wakeups.needed(move.to, 0), @wakeups.needed(move.to, 1)])
   @settle_pair(edit store, pair)
 }

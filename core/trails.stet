@@ -2,6 +2,10 @@
 // No state is on a trail twice, so a trail is shorter than its rule's list of states, however long
 // the run is.
 //
+// A violation lists the event that last changed the state, even if that closed a round trip. So a
+// monitor that has just come back to a state with a `fail` line keeps all the steps that it had,
+// and that one too. It lets go of the round trip when it next moves.
+//
 // Most monitors have taken one step at most, and fit in a word with their trail. A later step is
 // kept in a link, which holds the monitor that took it. Copies of a monitor share their links.
 
@@ -17,7 +21,7 @@ pub type EventNumber = Size where it > 0
 pub data Step { number: EventNumber, input: u32, ignored: Object? = none }
 
 // From the high bits down, this is a first step's number, a byte for its input and a byte for the
-// state, or else a link's id and two bytes for `linked`.
+// state, or else a link's id and two bytes for its kind.
 pub type Monitor = u64
 
 pub const fresh: Monitor = 0
@@ -26,7 +30,11 @@ pub const fresh: Monitor = 0
 // active monitor has a bit above the lowest byte, so it's still active if it's combined with this.
 pub const dropped: Monitor = 0xfe
 
+// The kinds of linked monitor. Each has all the bits of the one before. The last step of a
+// `returned` one closed a round trip, and that of a `resting` one did so in the first state.
 const linked: u64 = 0xff
+const returned: u64 = 0x1ff
+const resting: u64 = 0x3ff
 
 // Later events don't fit in a word.
 pub const number_limit = 1 << 48
@@ -51,8 +59,10 @@ pub spec fn Trails.state_of(self, monitor: Monitor) -> State {
   opaque
 
   claim is_linked(monitor) or result == monitor & 0xff
+  claim not is_idle(monitor) or result == start
 
-  if is_linked(monitor) { @links.word(link_of(monitor), state_field) } else { u32(monitor & 0xff) }
+  if not is_linked(monitor) { return u32(monitor & 0xff) }
+  if is_resting(monitor) { start } else { @links.word(link_of(monitor), state_field) }
 }
 
 pub spec fn Trails.has_same_states(self, other: Trails<M>) -> Bool {
@@ -61,7 +71,7 @@ pub spec fn Trails.has_same_states(self, other: Trails<M>) -> Bool {
 
 // Whether a monitor hasn't been dropped, and is in this state.
 pub spec fn Trails.is_in(self, monitor: Monitor, state: State) -> Bool {
-  @state_of(monitor) == state and if state == start { monitor == fresh } else { is_active(monitor) }
+  @state_of(monitor) == state and (monitor == fresh or is_active(monitor))
 }
 
 // Whether a word reads back as a monitor that has taken just this step.
@@ -82,29 +92,45 @@ pub fn Trails.link_count(self) -> Int { @links.count }
 // Whether a monitor is neither fresh nor dropped.
 pub inline fn is_active(monitor: Monitor) -> Bool { monitor > linked }
 
+// Whether a monitor is back in the first state, and has kept its round trip.
+pub inline fn is_resting(monitor: Monitor) -> Bool { monitor & resting == resting }
+
+// Whether a monitor is in the first state.
+pub inline fn is_idle(monitor: Monitor) -> Bool { monitor == fresh or is_resting(monitor) }
+
 pub inline fn Trails.state(self, monitor: Monitor) -> State {
   claim result == @state_of(monitor)
 
-  if is_linked(monitor) { @links.get32(link_of(monitor), state_field) } else { u32(monitor & 0xff) }
+  if not is_linked(monitor) { return u32(monitor & 0xff) }
+  if is_resting(monitor) { start } else { @links.get32(link_of(monitor), state_field) }
 }
 
-// Uses up a monitor, and returns what it becomes.
-pub inline fn Trails.advance(edit self, monitor: Monitor, to: State, step: Step) -> Monitor {
+// Uses up a monitor, and returns what it becomes. `has_fail_line` is about the state `to`.
+pub inline fn Trails.advance(
+  edit self,
+  monitor: Monitor,
+  to: State,
+  step: Step,
+  has_fail_line: Bool,
+) -> Monitor {
   claim @is_in(result, to)
   claim if monitor == fresh and to != start and not is_linked(result) {
     is_packed(result, step.number, step.input, to) and step.ignored is none
   }
 
-  if to == start {
+  if to == start and not has_fail_line {
     @release(monitor)
     return fresh
   }
 
-  if monitor == fresh and step.number < number_limit and step.ignored is none {
-    if code_of(step.input, to) is some(code) { return packed(step.number, code) }
+  if is_idle(monitor) and to != start and step.number < number_limit and step.ignored is none {
+    if code_of(step.input, to) is some(code) {
+      @release(monitor)
+      return packed(step.number, code)
+    }
   }
 
-  @advance_far(monitor, to, step)
+  @advance_far(monitor, to, step, has_fail_line)
 }
 
 // Returns a copy that can be advanced and released apart from the original.
@@ -137,8 +163,19 @@ pub inline fn Trails.release(edit self, monitor: Monitor) {
   }
 }
 
-// Whether the same events led two monitors to the same state.
+// Whether the same events led two monitors to the same state, leaving out every round trip.
 pub inline fn Trails.agree(self, one: Monitor, other: Monitor) -> Bool {
+  claim not result or @state_of(one) == @state_of(other) and (one == dropped) == (other == dropped)
+
+  if not has_returned(one) and not has_returned(other) { return @have_same_steps(one, other) }
+  one != dropped
+    and other != dropped
+    and @state(one) == @state(other)
+    and @have_same_steps(@trail(one), @trail(other))
+}
+
+// Whether two monitors are in the same state, and a violation would list the same events for both.
+pub inline fn Trails.have_same_steps(self, one: Monitor, other: Monitor) -> Bool {
   claim not result or @state_of(one) == @state_of(other) and (one == dropped) == (other == dropped)
 
   var ours = one, theirs = other
@@ -154,7 +191,7 @@ pub inline fn Trails.agree(self, one: Monitor, other: Monitor) -> Bool {
   true
 }
 
-// Lists a monitor's trail, earliest step first.
+// Lists the steps that a monitor has kept, earliest first.
 pub fn Trails.steps(self, monitor: Monitor) -> List<Step> {
   var steps = List<Step>(), rest = monitor
   while rest != fresh {
@@ -166,30 +203,71 @@ pub fn Trails.steps(self, monitor: Monitor) -> List<Step> {
   steps
 }
 
-fn Trails.advance_far(edit self, monitor: Monitor, to: State, step: Step) -> Monitor {
-  claim is_active(result) and @state_of(result) == to
-  claim monitor != fresh or is_linked(result)
+// The number of a monitor's last step, or 0 if it's fresh.
+pub fn Trails.last_number(self, monitor: Monitor) -> Int {
+  if monitor == fresh { 0 } else { @last_step(monitor).number }
+}
 
-  var earlier = monitor
+fn Trails.advance_far(
+  edit self,
+  monitor: Monitor,
+  to: State,
+  step: Step,
+  has_fail_line: Bool,
+) -> Monitor {
+  claim monitor == dropped or @is_in(result, to)
+  claim monitor != fresh or to == start or is_linked(result)
+
+  if @state(monitor) == to { return monitor }
+
+  trail = @trail(monitor)
+  earlier = @back_to(trail, to)
+  is_round_trip = @state(earlier) == to
+  next = if not is_round_trip {
+    @add_link(@share(trail), to, step, linked)
+  } else if has_fail_line {
+    @add_link(@share(trail), to, step, if to == start { resting } else { returned })
+  } else {
+    @share(earlier)
+  }
+
+  @release(monitor)
+  next
+}
+
+// A monitor without the round trip that it may have kept.
+inline fn Trails.trail(self, monitor: Monitor) -> Monitor {
+  if has_returned(monitor) { @back_to(@previous(monitor), @state(monitor)) } else { monitor }
+}
+
+// Returns the part of a trail that led to this state, or `fresh` if it doesn't pass through it.
+inline fn Trails.back_to(self, trail: Monitor, state: State) -> Monitor {
+  var earlier = trail
   while is_active(earlier) {
-    if @state(earlier) == to {
-      shortened = @share(earlier)
-      @release(monitor)
-      return shortened
-    }
-
+    if @state(earlier) == state { return earlier }
     earlier = @previous(earlier)
   }
 
+  fresh
+}
+
+// Uses up `previous`.
+inline fn Trails.add_link(
+  edit self,
+  previous: Monitor,
+  to: State,
+  step: Step,
+  kind: u64,
+) -> Monitor {
   link = @links.add()
   @links.set64(link, number_field, u64(step.number))
-  @links.set64(link, previous_field, monitor)
+  @links.set64(link, previous_field, previous)
   @links.set32(link, input_field, step.input)
   @links.set32(link, state_field, to)
   @links.set32(link, users_field, 1)
   @links.set64(link, ignored_event_field, u64(step.ignored?.first_event else 0))
   @links.set64(link, ignored_address_field, step.ignored?.address else 0)
-  (u64(link) << 16) | linked
+  (u64(link) << 16) | kind
 }
 
 inline fn Trails.previous(self, monitor: Monitor) -> Monitor {
@@ -283,6 +361,9 @@ pub fn Shortcut.new(machine: Machine, input: Size) -> Shortcut {
     }
   }
 
+  // The way back would lose a round trip that a violation may have to list.
+  if machine.has_fail_line(start) { return no_shortcut }
+
   home = Move { to: start, is_violation: false }
   for state in 1..min(machine.state_count, Int(dropped)) {
     if machine.move(u32(state), input) == home {
@@ -323,5 +404,7 @@ inline fn event_number(word: u64) -> EventNumber {
 }
 
 inline fn is_linked(monitor: Monitor) -> Bool { monitor & 0xff == linked }
+
+inline fn has_returned(monitor: Monitor) -> Bool { monitor & returned == returned }
 
 inline fn link_of(monitor: Monitor) -> Id { u32.wrap(monitor >> 16) }

@@ -6,7 +6,7 @@ fn Trails.numbers(self, monitor: Monitor) -> List<Int> { @steps(monitor).map(ste
 // Moves a monitor through some states, by events that are numbered from `first_number`.
 fn Trails.walk(edit self, edit monitor: Monitor, states: [State], first_number: Int) {
   for at, state in states {
-    monitor = @advance(monitor, state, Step { number: first_number + at, input: 0 })
+    monitor = @advance(monitor, state, Step { number: first_number + at, input: 0 }, false)
   }
 }
 
@@ -51,8 +51,8 @@ test "a first step is kept whole, whether or not it fits in a word" {
   step = Step { number, input: each(u32(0), 255, 256) }
   state = each(u32(1), 253, 254, 255, 256)
   var trails = Trails<Ram>.new()
-  monitor = trails.advance(fresh, state, step)
-  twin = trails.advance(fresh, state, step)
+  monitor = trails.advance(fresh, state, step, false)
+  twin = trails.advance(fresh, state, step, false)
   expect is_active(monitor) and trails.state(monitor) == state and trails.steps(monitor) == [step]
   expect trails.agree(monitor, twin)
 }
@@ -60,29 +60,39 @@ test "a first step is kept whole, whether or not it fits in a word" {
 type Few = u8 where it < 4
 type Change = advance(Few, Few) | copy_over(Few, Few)
 
-test "shared trails match separate lists, and nothing leaks" (changes: List<Change>) {
+test "shared trails match separate lists, and nothing leaks" (
+  changes: List<Change>,
+  fail_lines: [Bool; 4],
+) {
   // Each list holds the states of a trail, with the number of the event that led to each.
   var lists = List.filled(4, List.filled(1, (start, 0)))
+  var kept = List.filled(4, List<Int>())
   var trails = Trails<Ram>.new(), monitors = List.filled(4, fresh)
   for done, change in changes {
     number = done + 1
     match change {
       :advance(who, state) => {
-        monitors[who] = trails.advance(monitors[who], state, Step { number, input: 0 })
-        match lists[who].find_where(visit => visit.0 == state) {
-          some(at) => lists[who].truncate(at + 1)
-          none => lists[who].push((state, number))
+        step = Step { number, input: 0 }
+        monitors[who] = trails.advance(monitors[who], state, step, fail_lines[state])
+        if lists[who].last()?.0 != state {
+          whole = lists[who] + [(state, number)]
+          at = whole.find_where(visit => visit.0 == state) else panic("the last one is")
+          lists[who] = whole[..at + 1]
+          kept[who] =
+            (if fail_lines[state] { whole } else { lists[who] })[1..].map(visit => visit.1)
         }
       }
       :copy_over(who, source) => {
         shared = trails.share(monitors[source])
         trails.release(replace(edit monitors[who], shared))
         lists[who] = lists[source]
+        kept[who] = kept[source]
       }
     }
 
     for who, monitor in monitors {
-      expect trails.numbers(monitor) == lists[who][1..].map(visit => visit.1)
+      expect trails.numbers(monitor) == kept[who]
+      expect trails.agree(monitor, monitors[0]) == (lists[who] == lists[0])
     }
   }
 

@@ -7,8 +7,9 @@ import ./trails { Step }
 // `objects` are in the order of the rule's parameters. A rule about pairs has just one here if that
 // object broke it by its own events, whoever its partner might be.
 //
-// `events` are those that led from the rule's first state to the violation, without round trips,
-// and the last of them is the offending one.
+// `events` end with the one that last changed the monitor's state, if any did, and the offending
+// one. Before those come the events that led from the first state to that change, without round
+// trips.
 pub data Violation { rule: Text, objects: List<Binding>, events: List<Call> }
 
 pub data Binding { parameter: Text, object: Object }

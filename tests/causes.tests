@@ -79,6 +79,12 @@ test "a violation that names one object lists no round trip of a partner's" {
   expect described(allowed, "allow 16; revoke 16; move 32") == ["winch 0x20#3: 3"]
 }
 
+test "a pair's round trip is listed if the object's own monitor hasn't the same violation" {
+  rule = "{allowed}\nwaiting: park(winch) -> parked\nparked: drive(crew, winch) -> fail"
+  expect violations(rule, "allow 1; park 9; revoke 1; move 9")
+    == ["crew 1, winch 9 by events 1 3 4"]
+}
+
 test "a `fail then` can close a round trip, and a line that stays in its state doesn't hide one" {
   (parameters, arguments, addresses, objects) =
     each(("x", "x", "1", "x 1"), ("x, y", "x", "1", "x 1"), ("x, y", "x, y", "1 2", "x 1, y 2"))

@@ -121,14 +121,24 @@ test "a violation's events really happened, and bring it about by themselves" (s
   for report in reports_of(case.rules_text(), case.actions).last_items(5) {
     expect report.events.all(happening => history.events[happening.number - 1] == happening)
 
-    again = reports_of(case.rules_text(), without_frees(report.events))
+    replay = History { events: report.events, things: [], living: [] }
+    offences = [[report.choice[0], none], [none, report.choice[1]], report.choice].filter_map(
+      choice => model.outcome(case.rule_of(report), choice, replay).offences.last()
+    )
+    expect offences.last()?.report == report
 
-    // A partner whose only part was in a round trip isn't in the events, so it isn't in the replay.
-    named = report.events.flat_map(e => e.things)
-    kept = report.choice.map(chosen => if named.any(t => t == chosen) { chosen } else { none })
-    expected = outline(Report { ..report, choice: [kept[0], kept[1]] }, unique_address_of)
+    // If one object has the same violation by itself in the replay, it's reported for that alone.
+    due = offences.first_where(
+      offence => offence.as_by(report.choice) == offences.last()?.as_by(report.choice)
+    )
+    again = reports_of(case.rules_text(), without_frees(report.events))
+    expected = due.map(offence => outline(offence.report, unique_address_of))
     expect again.any(other => outline(other, address_of) == expected)
   }
+}
+
+fn Trial.rule_of(self, report: Report) -> Rule {
+  @rules.first_where(rule => rule.name == report.rule) else panic("a violation names a rule")
 }
 
 // This knows nothing of trails or round trips.
@@ -138,7 +148,7 @@ test "a violation's events end with its monitor's last change, and lead to its s
     case = round_trips(edit rng)
     history = model.history_of(case.actions)
     for report in reports_of(case.rules_text(), case.actions).last_items(5) {
-      rule = case.rules.first_where(known => known.name == report.rule) else panic("it's a rule")
+      rule = case.rule_of(report)
       listed = report.events[..report.events.size - 1]
       earlier = history.events[..report.events[listed.size].number - 1]
       states = List.filled_by(earlier.size + 1, n => state_after(rule, report.choice, earlier[..n]))

@@ -106,36 +106,56 @@ pub fn reports(rule: Rule, history: History) -> List<Report> {
   news.map(offence => offence.report)
 }
 
-fn Offence.as_by(self, choice: Choice) -> (Choice, Trail, Int) {
+pub fn Offence.as_by(self, choice: Choice) -> (Choice, Trail, Int) {
   (choice, @trail, @report.events[@report.events.size - 1].number)
 }
 
 // Counts the monitors that can still fail, apart from those that say nothing new: an object's own
-// in the first state, and a pair's that has only followed one object while the other did nothing.
+// that has no events to keep, and a pair's that has only followed one object while the other did
+// nothing.
 pub fn monitors_needed(rule: Rule, history: History) -> Int {
   choices(rule, history).count(choice => {
     now = outcome(rule, choice, history)
     if not can_fail(rule, choice, now.state, history) { return false }
-    [some(first), some(second)] = choice else return now.state != 0
+    [some(first), some(second)] = choice else {
+      is_living = history.living.any(thing => choice.has(thing))
+      return now.state != 0 or is_living and not kept(rule, now).is_empty()
+    }
 
     first_alone = outcome(rule, [first, none], history)
     second_alone = outcome(rule, [none, second], history)
-    is_first_quiet = first_alone.state == 0 or not history.living.has(first)
-    is_second_quiet = second_alone.state == 0 or not history.living.has(second)
-    not (is_first_quiet and now.trail == second_alone.trail)
-      and not (is_second_quiet and now.trail == first_alone.trail)
+    like_first = now.trail == first_alone.trail
+    like_second = now.trail == second_alone.trail
+    if like_first and not history.living.has(second) { return false }
+    if like_second and not history.living.has(first) { return false }
+    if like_first and like_second {
+      // All three are in the first state, where only an event about both is the pair's violation.
+      later = [first_alone, second_alone].max_by(own => own.listed.last()?.number else 0)
+      return now.listed != later?.listed
+        and rule.transitions.any(t => t.from == 0 and t.is_violation and t.arguments.size == 2)
+    }
+
+    not (like_first and second_alone.state == 0 and kept(rule, now) == kept(rule, first_alone))
+      and not (like_second
+        and first_alone.state == 0
+        and kept(rule, now) == kept(rule, second_alone))
   })
 }
 
-// Counts a record for each event on a trail that's kept, and one for each object that has such
-// trails.
+// A round trip is only worth keeping in a state that has a `fail` line.
+fn kept(rule: Rule, now: Outcome) -> List<Happening> {
+  has_fail_line = rule.transitions.any(t => t.from == now.state and t.is_violation)
+  if has_fail_line { now.listed } else { now.trail.map(step => step.1) }
+}
+
+// Counts a record for each event that's kept, and one for each object that has such events.
 pub fn records_left(rules: [Rule], history: History) -> Int {
   var events = 0, things = Set<Thing>()
   for rule in rules {
     for choice in choices(rule, history) {
       now = outcome(rule, choice, history)
       if now.state == 0 or not can_fail(rule, choice, now.state, history) { continue }
-      events += now.trail.size
+      events += kept(rule, now).size
       things.extend(choice.filter_map(thing => thing))
     }
   }

@@ -99,15 +99,20 @@ test "an object that breaks a rule by itself is reported once, and not for every
     == ["winch 1 by events 2 3", "winch 1, cable 7 by events 1 2 3"]
 }
 
-test "a pair is named even if one of its objects only took part in a round trip" {
+test "a pair is named even if one of its objects only took part in an earlier round trip" {
   rule = """
     rule r(crew, winch)
       unchecked: check(winch) -> checked
       checked:   relieve(crew) -> unchecked
+      unchecked: oil(winch) -> oiled
+      oiled:     wipe(winch) -> unchecked
       unchecked: move(winch) -> fail
     """
 
-  expect violations(rule, "check 9; move 9; relieve 1; move 9") == ["crew 1, winch 9 by events 4"]
+  expect violations(rule, "check 9; move 9; relieve 1; move 9")
+    == ["crew 1, winch 9 by events 1 3 4"]
+  expect violations(rule, "check 9; relieve 1; oil 9; wipe 9; move 9")
+    == ["crew 1, winch 9 by events 3 4 5"]
 }
 
 test "a rule's violations come in the same order, whatever other rules there are" {
