@@ -41,3 +41,40 @@ test "a winch may move if it was detached before its controller was released" {
       """,
   ]
 }
+
+type Controller = u64 where 1 <= it <= 2
+type Winch = u64 where 8 <= it <= 9
+type Cue = attach(Controller, Winch) | detach(Controller, Winch) | release(Controller) | move(Winch)
+
+test "a move is reported just if the winch has ever had a released owner" (cues: List<Cue>) {
+  // The README's rule is the short one, for a stage where nothing is detached.
+  (rules, can_detach) = each((readme_rules(), false), (Text(stage_rules), true))
+  var checker = Checker(rules)
+  var owned = List<(u64, u64)>(), released = List<u64>(), stranded = Set<(u64, u64)>()
+  for cue in cues {
+    var expected = List<List<u64>>()
+    match cue {
+      :attach(controller, winch) => {
+        feed(edit checker, "attach {controller} {winch}")
+        owned.push((controller, winch))
+      }
+      :detach(controller, winch) => if can_detach {
+        feed(edit checker, "detach {controller} {winch}")
+        owned.retain(pair => pair != (controller, winch))
+      }
+      :release(controller) => {
+        feed(edit checker, "release {controller}")
+        released.push(controller)
+      }
+      :move(winch) => {
+        feed(edit checker, "move {winch}")
+        expected = stranded.filter_map(pair => if pair.1 == winch { [pair.0, winch] } else { none })
+      }
+    }
+
+    stranded.extend(owned.filter(pair => released.has(pair.0)))
+    found = checker.take_violations().filter(violation => violation.rule == "no_move_after_release")
+    expect found.map(violation => violation.objects.map(binding => binding.object.address)).sorted()
+      == expected.sorted()
+  }
+}
