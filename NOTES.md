@@ -39,6 +39,8 @@ None. The owner has decided these, which SPEC.md leaves open.
 - Events are numbered from 1. A free or a refused event takes no number.
 - One event's violations come in the order that the rules were written. Within a rule, their order
   is the same on every run but has no meaning.
+- Under the demo's `no_move_after_release`, a winch that has had a released owner may never move
+  again, whether the attach or the release came first. Detaching it afterward doesn't help.
 - Freeing an address that no event has named does nothing.
 - A pair's violation names both objects, even if one only took part in an earlier round trip and so
   isn't in the listed events.

@@ -1,9 +1,9 @@
 // Reads rules from text, and refuses those that can't mean what their author intended.
 //
-//     rule no_move_after_release(controller, winch)
-//       apart:    attach(controller, winch) -> owned
-//       owned:    release(controller)       -> released
-//       released: move(winch)               -> fail
+//     rule no_move_over_an_open_trap(trap, winch)
+//       shut: open(trap)  -> open
+//       open: close(trap) -> shut
+//       open: move(winch) -> fail
 
 // A rule starts in `states[0]`, which is where its first transition begins.
 pub data Rule {

@@ -1,8 +1,11 @@
-# A winch mustn't move once the controller that owns it has been released.
+# A winch mustn't move once the controller that owns it has been released. The release may come
+# before the attach.
 rule no_move_after_release(controller, winch)
   apart:    attach(controller, winch) -> owned
   owned:    detach(controller, winch) -> apart
   owned:    release(controller)       -> released
+  apart:    release(controller)       -> retired
+  retired:  attach(controller, winch) -> released
   released: move(winch)               -> fail
 
 # `_` is any object, so this is about a winch and all of its controllers.
