@@ -1,0 +1,105 @@
+// An event to which none of its object's monitors would react takes no time for their number.
+
+import ordermon { Checker }
+import ./script { play }
+
+const ticking = """
+  rule ticking(controller, winch)
+    apart:    attach(controller, winch) -> owned
+    owned:    detach(controller, winch) -> apart
+    owned:    release(controller)       -> released
+    released: move(winch)               -> fail
+    released: tick(controller)          -> fail
+  """
+
+fn other_rules(count: Size) -> Text {
+  List
+    .filled_by(count, at => {
+      n = at + 1
+      "rule other_{n}(a, b)\ns: link_{n}(a, b) -> t\nt: x_{n}(a) -> u\nu: y_{n}(b) -> fail\n"
+    })
+    .join("")
+}
+
+// Returns a checker that has played a scene with each of 200 partners, which take the place of `N`.
+fn crowded(rules: Str, scene: Str) -> Checker {
+  var checker = Checker(rules)
+  for n in 100..300 { expect play(edit checker, scene.replace("N", "{n}")) == [] }
+  checker
+}
+
+fn visits_for(edit checker: Checker, script: Str) -> Int {
+  before = checker.usage().visits
+  expect play(edit checker, script) == []
+  checker.usage().visits - before
+}
+
+// test/large_runs.stet has this with 20,000 winches.
+test "rules that see no event don't make a tick look at a controller's winches" {
+  others = other_rules(each(0, 15, 1_000))
+  var checker = crowded(each("{others}\n{ticking}", "{ticking}\n{others}"), "attach 1 N")
+  for _ in 0..200 { expect play(edit checker, "tick 1") == [] }
+  expect checker.usage().visits == 200
+  expect play(edit checker, "release 1; tick 1").size == 200
+}
+
+test "a pair that would have reacted a moment ago doesn't make an event look at the others" {
+  var checker = crowded(
+    """
+      rule r(controller, winch)
+        apart:  attach(controller, winch) -> owned
+        owned:  run(controller, winch)    -> moving
+        moving: stop(controller, winch)   -> owned
+        moving: tick(controller)          -> fail
+        {each("", "apart: retire(controller) -> retired")}
+      """,
+    "attach 1 N",
+  )
+
+  expect play(edit checker, "run 1 150; stop 1 150") == []
+  expect visits_for(edit checker, "tick 1") == 0
+  expect play(edit checker, "run 1 150; tick 1").size == 1
+}
+
+test "an event that could start a rule doesn't look at pairs that are past that" {
+  var checker = crowded(
+    """
+      rule r(trap, winch)
+        shut:   open(trap)       -> open
+        open:   rig(trap, winch) -> rigged
+        rigged: move(winch)      -> fail
+      """,
+    "open 1; rig 1 N",
+  )
+
+  expect visits_for(edit checker, "open 1") == 1
+}
+
+const fences = """
+  rule r(trap, winch)
+    shut:   open(trap)           -> open
+    open:   close(trap)          -> shut
+    open:   fence(trap, winch)   -> fenced
+    fenced: unfence(trap, winch) -> open
+    fenced: close(trap)          -> shut
+    open:   weld(trap, winch)    -> welded
+    open:   move(winch)          -> moved
+    moved:  move(winch)          -> fail
+  """
+
+test "a winch that's fenced off from every open trap doesn't look at them as it moves" {
+  var checker = crowded(fences, "open N; fence N 9")
+  expect visits_for(edit checker, "move 9") <= 1
+  expect play(edit checker, "unfence 150 9; {each("fence 150 9", "close 150")}") == []
+  expect visits_for(edit checker, "move 9") <= 1
+  expect play(edit checker, "unfence 200 9; move 9; move 9").size == 1
+}
+
+test "nor does it go on looking at them if some of its pairs were dropped" {
+  var checker = crowded(fences, "open N; fence N 9; open 1N; weld 1N 9")
+  for _ in 0..10 { expect play(edit checker, "move 9") == [] }
+  expect visits_for(edit checker, "move 9") <= 2
+  expect play(edit checker, "unfence 150 9; fence 150 9") == []
+  expect visits_for(edit checker, "move 9") <= 5
+  expect play(edit checker, "unfence 200 9; move 9; move 9").size == 1
+}
