@@ -74,13 +74,8 @@ pub fn trials(seed: u64) -> List<Trial> {
 // follows the rule to a state that can't fail, if nothing is skipped. After each one, an earlier
 // partner has an event.
 pub fn procession(edit rng: Rng, scene_count: Size) -> Trial {
-  var only = rule(edit rng, "r", 2, []), scene = List<Transition>(), state = 0
-  for _ in 0..=rng.below(3) {
-    next = rng.choice(only.transitions.filter(t => t.from == state and t.to != state)) else break
-    scene.push(next)
-    state = next.to
-  }
-
+  var only = rule(edit rng, "r", 2, []), scene = scene_for(edit rng, only)
+  state = scene.last()?.to else 0
   side = rng.below(2)
   ending = Transition { from: state, event: "end", arguments: [side], to: 9, is_violation: false }
   only.transitions.push(ending)
@@ -100,6 +95,37 @@ pub fn procession(edit rng: Rng, scene_count: Size) -> Trial {
   }
 
   Trial { rules: [only], actions }
+}
+
+// One rule about pairs, and a scene that address 0 plays with each of its partners. Then a few of
+// them have more events, or are freed.
+pub fn crowd(edit rng: Rng, partner_count: Size) -> Trial {
+  only = rule(edit rng, "r", 2, [])
+  side = rng.below(2)
+  var actions = List<Action>()
+  for transition in scene_for(edit rng, only) {
+    for n in 1..=partner_count { actions.push(call_for(transition, side, 0, n)) }
+  }
+
+  for _ in 0..rng.below(12) {
+    partner = 1 + rng.below(3) * partner_count / 3
+    actions.push(call_for(only.transitions[rng.below(only.transitions.size)], side, 0, partner))
+    if rng.below(8) == 0 { actions.push(:free(u64(partner))) }
+  }
+
+  Trial { rules: [only], actions }
+}
+
+// A few changes of state in a row, from the first one.
+fn scene_for(edit rng: Rng, only: Rule) -> List<Transition> {
+  var scene = List<Transition>(), state = 0
+  for _ in 0..=rng.below(3) {
+    next = rng.choice(only.transitions.filter(t => t.from == state and t.to != state)) else break
+    scene.push(next)
+    state = next.to
+  }
+
+  scene
 }
 
 // An object has its pairs with a few partners dropped one at a time, while those go round three

@@ -1,6 +1,8 @@
 import ordermon { Checker, Object, Usage, Violation }
 import random
-import ./generate { Trial, parameter_names, procession, reshuffle, round_trips, trial, trials }
+import ./generate {
+  Trial, crowd, parameter_names, procession, reshuffle, round_trips, trial, trials,
+}
 import ./model { Action, Choice, Happening, History, Report, Rule, Thing, Transition }
 
 fn perform(edit checker: Checker, action: Action) {
@@ -59,12 +61,14 @@ test "no partner is missed among dropped ones, as they move, go and come back" (
   compare_with_model(reshuffle(seed))
 }
 
+// Each of these takes a flag.
+fn unused_rules(count: Size) -> Text {
+  List.filled_by(count, n => "rule other{n}(x)\ns: go(x) -> t\nt: e{n}(x) -> fail\n").join("")
+}
+
 test "rules that come after the flags have run out are checked all the same" (seed: u64) {
   for case in trials(seed).first_items(5) {
-    others = List
-      .filled_by(25 + Int(seed % 8), n => "rule other{n}(x)\ns: go(x) -> t\nt: e{n}(x) -> fail\n")
-      .join("")
-    expect reports_of(others + case.rules_text(), case.actions)
+    expect reports_of(unused_rules(25 + Int(seed % 8)) + case.rules_text(), case.actions)
       == reports_of(case.rules_text(), case.actions)
   }
 }
@@ -229,6 +233,47 @@ test "an object's events take time for the monitors that they concern, and no ot
     // Beyond those, this allows one look at what was dropped between each two of them, the steps of
     // a binary search for each event, and two looks in all at each partner.
     expect visits <= 2 * concerned + 7 * events + 2 * partners
+  }
+}
+
+fn visits_for(edit checker: Checker, action: Action) -> Int {
+  before = checker.usage().visits
+  perform(edit checker, action)
+  checker.usage().visits - before
+}
+
+test "an event that no monitor reacts to takes no time for its object's partners" (seed: u64) {
+  var rng = random.new(seed)
+  for _ in 0..5 {
+    case = crowd(edit rng, 32)
+    rule = case.rules[0]
+    var checker = Checker(case.rules_text())
+    for action in case.actions { perform(edit checker, action) }
+
+    lead = thing(checker.object_at(0) else continue)
+    history = model.history_of(case.actions)
+    for event in Set.of(rule.transitions.filter(t => t.arguments.size == 1).map(t => t.event)) {
+      if not model.is_quiet(rule, history, event, lead) { continue }
+
+      // It may look at the object's own monitor for each parameter. Dropped pairs may take a few
+      // events to get past, and then a look or two for each of a rule's states.
+      visits = List.filled_by(7, _ => visits_for(edit checker, :call(event, [0])))
+      if model.has_every_pair(rule, history, lead) { expect visits[0] <= 2 }
+      expect visits[6] <= 2 + 2 * 5
+    }
+  }
+}
+
+test "rules that see no event make no difference to the monitors that are looked at" (seed: u64) {
+  var rng = random.new(seed)
+  for case in trials(seed).last_items(15) + [crowd(edit rng, 8), procession(edit rng, 8)] {
+    others = unused_rules(24 + rng.below(10))
+    var alone = Checker(case.rules_text())
+    var above = Checker(others + case.rules_text()), below = Checker(case.rules_text() + others)
+    for action in case.actions {
+      visits = visits_for(edit alone, action)
+      expect visits_for(edit above, action) == visits and visits_for(edit below, action) == visits
+    }
   }
 }
 

@@ -186,6 +186,25 @@ pub fn monitors_concerned(rule: Rule, history: History, thing: Thing) -> Int {
   count
 }
 
+// Whether this event about one object would change or violate nothing that can still fail.
+pub fn is_quiet(rule: Rule, history: History, event: Str, thing: Thing) -> Bool {
+  happening = Happening { number: history.events.size + 1, event, things: [thing] }
+  choices(rule, history).filter(choice => choice.has(thing)).all(choice => {
+    state = outcome(rule, choice, history).state
+    not can_fail(rule, choice, state, history) or not rule.transitions.any(t => {
+      t.from == state and matches(t, choice, happening) and (t.is_violation or t.to != state)
+    })
+  })
+}
+
+// Whether none of an object's pairs can have been dropped.
+pub fn has_every_pair(rule: Rule, history: History, thing: Thing) -> Bool {
+  history.living.size == history.things.size
+    and choices(rule, history).filter(choice => choice.has(thing)).all(choice => {
+      can_fail(rule, choice, outcome(rule, choice, history).state, history)
+    })
+}
+
 // Searches for a violation, by the transitions that name no object that's been freed.
 fn can_fail(rule: Rule, choice: Choice, state: Int, history: History) -> Bool {
   possible = rule.transitions.filter(transition => {
