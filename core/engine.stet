@@ -96,7 +96,7 @@ pub fn Engine.new<M: Memory + Owned>(rules: [Rule]) -> Engine<M> {
     }
   }
 
-  Engine { store: Store(layout.width), routes: routes.values(), solos, families, trackers }
+  Engine { store: Store(layout), routes: routes.values(), solos, families, trackers }
 }
 
 pub fn Engine.draft(self) -> Engine<Draft> {
@@ -213,6 +213,12 @@ fn Engine.deliver(edit self, route: u32, number: EventNumber, id: Id, flags: Fla
 pub inline fn Engine.prefetch_pairs(self, ids: [Id; 2]) {
   for family in @families {
     for id in ids { family.pairs.prefetch_heads(@store.objects, id) }
+  }
+}
+
+pub inline fn Engine.prefetch_tallies(self, route: u32, ids: [Id; 2]) {
+  for stop in route_at(@routes, route).families {
+    @families[stop.position].prefetch_tallies(@store, stop.input, ids)
   }
 }
 

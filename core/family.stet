@@ -7,7 +7,7 @@
 
 part listening, proofs/family
 
-import ./layout { Flags, Layout, has_all, trigger }
+import ./layout { Flags, Layout, Tally, has_all, trigger }
 import ./machine { Living, Machine, Move, Side, State, both_living, start }
 import ./memory { Draft, Memory }
 import ./objects { Objects }
@@ -15,6 +15,7 @@ import ./pairs { Column, Pairs, living_among, living_in, names_of }
 import ./rows { Id, no_row }
 import ./rules { Pattern }
 import ./store { Store }
+import ./tallies { Census, Share, combined }
 import ./trails {
   EventNumber, Monitor, Shortcut, Step, Trails, dropped, fresh, is_active, is_resting, number_limit,
   shortcuts_are_safe,
@@ -24,8 +25,8 @@ import ./wakeups { Wakeups }
 // `rule` is the rule's position in the text.
 pub data Sibling { machine: Machine, rule: Size }
 
-// A sibling, once its events have been given the family's flags.
-type Enrolled { machine: Machine, rule: Size, wakeups: Wakeups }
+// A sibling, once its events have been given the family's flags and tallies.
+type Enrolled { machine: Machine, rule: Size, wakeups: Wakeups, census: Census }
   claim @wakeups.cover(@machine)
 
 pub type Family<M: Memory> {
@@ -43,11 +44,15 @@ pub type Listener {
   side: Side,
   is_opener: Bool,
   flag: Flags,
+  // A pattern about one object has this, which counts the monitors that would react.
+  tally: Tally?,
   reactions: List<Reaction>,
   // Whether every sibling has a shortcut, which leads outward for an opener and back for the rest.
   has_shortcuts: Bool,
   // The flags that each side needs after the shortcuts, if those lead outward.
   waking: [Flags; 2],
+  // What the monitors add to the tallies at the shortcuts' far ends.
+  shares: List<Share>,
 }
 
 // What a pattern does to one sibling's monitor, in each state.
@@ -109,9 +114,14 @@ inline fn Family.drop_safe_monitors(edit self, edit store: Store<M>, pair: Id, m
 
     monitor = @pairs.monitor(pair, column)
     store.count_visits(Int(is_active(monitor)))
-    if is_active(monitor) and sibling.machine.can_fail(store.trails.state(monitor), living) {
+    state = store.trails.state(monitor)
+    if is_active(monitor) and sibling.machine.can_fail(state, living) {
       is_needed = true
     } else {
+      if is_active(monitor) {
+        store.tallies.subtract(sibling.census.shares(state), members)
+      }
+
       store.trails.release(monitor)
       store.count_monitors(-Int(is_active(monitor)))
       @pairs.set_monitor(pair, column, fresh)
@@ -148,6 +158,12 @@ pub inline fn Family.observe_two(
   }
 
   _ = @advance(edit store, number, at, pair, members, are_both_named: true)
+}
+
+// Asks for the tallies that `observe_two` will probably change.
+pub inline fn Family.prefetch_tallies(self, store: Store<M>, at: Size, ids: [Id; 2]) {
+  members = if @listener(at).side == 0 { ids } else { [ids[1], ids[0]] }
+  store.tallies.prefetch(@listener(at).shares, members)
 }
 
 inline fn Family.listener(self, at: Size) -> read Listener { @listeners[at] }
@@ -216,9 +232,11 @@ inline fn Family.take_shortcuts(
   store.count_visits(@siblings.size)
   if @listeners[at].is_opener {
     store.raise_both(members, @listeners[at].waking)
+    store.tallies.add(@listeners[at].shares, members)
     store.count_monitors(@siblings.size)
   } else {
     @pairs.remove(edit store.objects, pair)
+    store.tallies.subtract(@listeners[at].shares, members)
     store.count_monitors(-@siblings.size)
   }
 }
@@ -232,6 +250,10 @@ pub fn Family.observe_one(edit self, edit store: Store<M>, number: EventNumber, 
     every Family<M>.advance returned needed {
       at < (old @listeners).size and flags & needed[(old @listeners)[at].side] == 0
     }
+  }
+
+  if @listener(at).tally is some(tally) and store.tallies.get(tally, id) == 0 {
+    return store.objects.lower(id, @listener(at).flag)
   }
 
   side = @listener(at).side
@@ -349,7 +371,10 @@ inline fn react<M: Memory>(
     reaction.sibling(siblings).machine.can_fail(effect.to, living)
   }
 
+  census = reaction.sibling(siblings).census
+  store.tallies.subtract(census.shares(state), members)
   next = if can_fail {
+    store.tallies.add(census.shares(effect.to), members)
     store.trails.advance(monitor, effect.to, step, effect.has_fail_line)
   } else {
     store.trails.release(monitor)
@@ -377,18 +402,18 @@ inline fn Family.summary(self, pair: Id) -> Monitor {
     }
   }
 
-  var combined = fresh
+  var all = fresh
   for column in 0..@siblings.size {
     invariant every done in 0..column {
       monitor = @pairs.monitor_of(pair, done)
-      (if is_resting(monitor) { dropped } else { monitor }) <= combined
+      (if is_resting(monitor) { dropped } else { monitor }) <= all
     }
 
     monitor = @pairs.monitor(pair, column)
-    combined |= if is_resting(monitor) { dropped } else { monitor }
+    all |= if is_resting(monitor) { dropped } else { monitor }
   }
 
-  combined
+  all
 }
 
 fn Enrolled.report<M: Memory>(

@@ -1,4 +1,4 @@
-// Shares out an object's row, and the flags in it, among the rules.
+// Shares out an object's row, the flags in it and its tallies among the rules.
 
 import ./memory { Length }
 import ./rows { Field }
@@ -22,7 +22,14 @@ pub const first_event_field: Field = 16
 // A rule can write only these, which come after the ones above.
 pub type RuleField = Field where it >= first_event_field + 8 and it % 4 == 0
 
-pub type Layout { pub readonly width: RuleField, last_flag: Flags }
+// A tally's position among those that tallies.stet keeps for each object.
+pub type Tally = Size
+
+pub type Layout {
+  pub readonly width: RuleField,
+  last_flag: Flags,
+  pub readonly tally_count: Size = 0,
+}
   claim @last_flag & (@last_flag -% 1) == 0
 
 pub fn Layout.new() -> Layout { Layout { width: first_event_field + 8, last_flag: living } }
@@ -34,6 +41,13 @@ pub fn Layout.field(edit self, bytes: Length) -> RuleField {
   @width - bytes
 }
 
+pub fn Layout.tally(edit self) -> Tally {
+  claim result == old @tally_count and @tally_count == result + 1
+
+  @tally_count += 1
+  @tally_count - 1
+}
+
 // Returns 0 once the flags have run out.
 pub fn Layout.flag(edit self) -> Flags {
   // A flag is one bit, above all those before it.
@@ -43,7 +57,7 @@ pub fn Layout.flag(edit self) -> Flags {
   @last_flag
 }
 
-// What an event tests for a listener that was given this flag. One that got none is never skipped.
+// What an event tests for a listener that was given this flag. One that got none always passes.
 pub fn trigger(flag: Flags) -> Flags {
   if flag == 0 { living } else { flag }
 }

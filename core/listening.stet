@@ -4,35 +4,39 @@ part of family
 
 // The siblings all have these openers.
 pub fn Family.new(given: [Sibling], openers: Set<Pattern>, edit layout: Layout) -> Family<M> {
-  var flags = Map<Pattern, Flags>()
+  var flags = Map<Pattern, Flags>(), tallies = Map<Pattern, Tally>()
   for sibling in given {
     for input in sibling.machine.inputs {
       if flags.has(input.pattern) { continue }
       flags[input.pattern] = if input.pattern.has_two_objects() { 0 } else { layout.flag() }
+      if not input.pattern.has_two_objects() { tallies[input.pattern] = layout.tally() }
     }
   }
 
-  siblings = given.map(sibling => enroll(sibling, flags))
+  siblings = given.map(sibling => enroll(sibling, flags, tallies))
   var listeners = List<Listener>()
   for pattern in flags.keys() {
-    listeners.push(listener_for(pattern, siblings, flags, is_opener: openers.has(pattern)))
+    tally = tallies.get(pattern)
+    listeners.push(listener_for(pattern, siblings, flags, tally, is_opener: openers.has(pattern)))
   }
 
   Family { pairs: Pairs(siblings.size, edit layout), siblings, listeners }
 }
 
-fn enroll(sibling: Sibling, flags: Map<Pattern, Flags>) -> Enrolled {
+fn enroll(sibling: Sibling, flags: Map<Pattern, Flags>, tallies: Map<Pattern, Tally>) -> Enrolled {
   claim result.has_flags(flags)
 
   machine = sibling.machine
   wakeups = Wakeups(machine, machine.inputs.map(input => flags.get(input.pattern) else 0))
-  Enrolled { machine, rule: sibling.rule, wakeups }
+  census = Census(machine, machine.inputs.map(input => tallies.get(input.pattern)))
+  Enrolled { machine, rule: sibling.rule, wakeups, census }
 }
 
 fn listener_for(
   pattern: Pattern,
   siblings: [Enrolled],
   flags: Map<Pattern, Flags>,
+  tally: Tally?,
   is_opener: Bool,
 ) -> Listener {
   proved require every sibling in siblings { sibling.has_flags(flags) }
@@ -62,14 +66,19 @@ fn listener_for(
     waking = union(waking, sibling.waking(shortcut.far_end))
   }
 
+  shares = reactions.flat_map(
+    reaction => reaction.sibling(siblings).census.shares(reaction.shortcut.far_end)
+  )
   Listener {
     pattern,
     side: Int(pattern.is_reversed()),
     is_opener,
     flag,
+    tally,
     reactions,
     has_shortcuts,
     waking,
+    shares: combined(shares),
   }
 }
 

@@ -143,8 +143,11 @@ inline fn Queue.fetch_objects<M: Memory>(edit self, engine: Engine<M>, at: Size)
 }
 
 inline fn Queue.fetch_pairs<M: Memory>(self, engine: Engine<M>, at: Size) {
-  if @requests[at % capacity].action is not :one_object {
-    engine.prefetch_pairs(@guesses[at % capacity])
+  request = @requests[at % capacity]
+  if request.action is :one_object { return }
+  engine.prefetch_pairs(@guesses[at % capacity])
+  if request.action is :two_objects {
+    engine.prefetch_tallies(request.route, @guesses[at % capacity])
   }
 }
 

@@ -1,14 +1,16 @@
 // What the monitors of all the rules share.
 
-import ./layout { Flags, RuleField, has_all }
+import ./layout { Flags, Layout, has_all }
 import ./memory { Draft, Memory }
 import ./objects { Objects }
 import ./rows { Id }
+import ./tallies { Tallies }
 import ./trails { Trails }
 import ./violations { Reports }
 
 pub data Store<M: Memory> {
   objects: Objects<M>,
+  tallies: Tallies<M>,
   trails: Trails<M>,
   reports: Reports,
   // Flags that count as set on every object.
@@ -19,14 +21,20 @@ pub data Store<M: Memory> {
   visits: Int = 0,
 }
 
-pub fn Store.new(object_width: RuleField) -> Store<M> {
-  Store { objects: Objects(object_width), trails: Trails(), reports: Reports() }
+pub fn Store.new<M: Memory + Owned>(layout: Layout) -> Store<M> {
+  Store {
+    objects: Objects(layout.width),
+    tallies: Tallies(layout.tally_count),
+    trails: Trails(),
+    reports: Reports(),
+  }
 }
 
 // The draft starts with no reports.
 pub fn Store.draft(self) -> Store<Draft> {
   Store {
     objects: @objects.draft(),
+    tallies: @tallies.draft(),
     trails: @trails.draft(),
     reports: Reports(),
     alerts: @alerts,

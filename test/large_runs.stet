@@ -14,6 +14,15 @@ const cue_rule = """
     pending: go(operator)      -> fail
   """
 
+const ticking_rule = """
+  rule ticking(controller, winch)
+    apart:    attach(controller, winch) -> owned
+    owned:    detach(controller, winch) -> apart
+    owned:    release(controller)       -> released
+    released: move(winch)               -> fail
+    released: tick(controller)          -> fail
+  """
+
 type Stage {
   checker: Checker,
   attach: Event,
@@ -124,6 +133,33 @@ fn cues(edit stage: Stage, count: Int) {
   }
 }
 
+data ExtraVisits { visits: Int }
+
+// A controller ticks once for each of its winches, and no monitor reacts. Only this run has the
+// rule about ticks, among others that see no event.
+fn ticks(edit stage: Stage, winches: Int, above: Size, below: Size) {
+  stage.checker = Checker("{other_rules(above)}{ticking_rule}\n{other_rules(below)}")
+  edit checker = stage.checker
+  attach = checker.event("attach")
+  tick = checker.event("tick")
+  for n in 0..winches { checker.observe(attach, controller(0), winch(n)) }
+  for _ in 0..winches { checker.observe(tick, controller(0)) }
+
+  visits = checker.usage().visits
+  if visits != winches { fail ExtraVisits { visits } }
+}
+
+fn other_rules(count: Size) -> Text {
+  var text = ""
+  for n in 1..=count {
+    text.add(
+      "rule other_{n}(a, b)\ns: link_{n}(a, b) -> t\nt: x_{n}(a) -> u\nu: y_{n}(b) -> fail\n"
+    )
+  }
+
+  text
+}
+
 data Mismatch { run: Text, violations: Int, monitors: Int }
 
 fn measure<E>(run: Str, violations: Int, monitors: Int, play: fn(edit Stage) fails E) {
@@ -156,4 +192,8 @@ fn main() {
   measure("one controller", n, 0, (edit stage) => wide(edit stage, n))
   measure("traps and winches", n, 1, (edit stage) => traps(edit stage, n))
   measure("confirmed cues", n / 100, n - n / 3, (edit stage) => cues(edit stage, n))
+  for (above, below) in [(0, 0), (15, 0), (1_000, 0), (0, 15), (0, 1_000)] {
+    run = "ticks, with {above} rules above and {below} below"
+    measure(run, 0, n / 50, (edit stage) => ticks(edit stage, n / 50, above, below))
+  }
 }
