@@ -196,7 +196,8 @@ fn Engine.deliver(edit self, route: u32, number: EventNumber, id: Id, flags: Fla
 
   stops = route_at(@routes, route)
   for listener in stops.solos {
-    if flags & listener.triggers != 0 { listener.observe(@solos, edit @store, number, id, no_row) }
+    if flags & listener.triggers == 0 or not listener.may_react(@store, id) { continue }
+    listener.observe(@solos, edit @store, number, id, no_row)
   }
 
   for stop in stops.families {
@@ -238,7 +239,7 @@ pub fn Engine.free(edit self, address: u64, guess: Id) {
   id = @store.objects.forget(address, guess)
   if id == no_row { return }
 
-  for solo in @solos { solo.cell.clear(edit @store, id) }
+  for solo in @solos { solo.free(edit @store, id) }
   for edit family in @families { family.free(edit @store, id) }
   for edit tracker in @trackers { tracker.free(edit @store, id) }
   @store.objects.release(id)

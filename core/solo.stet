@@ -1,21 +1,24 @@
 // Runs a rule about one object, whose monitors are in the objects' own rows.
 
-import ./layout { Flags, Layout, RuleField, has_all, trigger }
-import ./machine { Machine, both_living, start }
+import ./layout { Flags, Layout, RuleField, Tally, has_all, trigger }
+import ./machine { Machine, State, both_living, start }
 import ./memory { Memory }
 import ./rows { Id, no_row }
 import ./store { Store }
+import ./tallies { Census, Tallies }
 import ./trails {
   EventNumber, Monitor, Shortcut, Step, dropped, fresh, is_active, is_idle, shortcuts_are_safe,
 }
-import ./wakeups { Wakeups, take_flags }
+import ./wakeups { Wakeups, can_skip, take_flags }
 
 pub type Solo {
-  pub readonly cell: Cell,
+  cell: Cell,
   pub readonly machine: Machine,
   // The rule's position in the text.
   rule: Size,
   wakeups: Wakeups,
+  // With one monitor for each object, a flag is exact. So this is only for inputs that got none.
+  census: Census?,
 }
   claim @wakeups.cover(@machine) and @wakeups.never_skip_openers(@machine)
 
@@ -31,6 +34,7 @@ pub type Cell {
 pub type Listener {
   // An event can skip this rule if its first object has none of these flags.
   pub readonly triggers: Flags,
+  tally: Tally?,
   cell: Cell,
   input: u32,
   is_about_second: Bool,
@@ -38,6 +42,7 @@ pub type Listener {
   // The object's flags that the shortcut clears, and those that it sets.
   lowers: Flags,
   raises: Flags,
+  has_census: Bool,
   // Where the engine keeps the Solo, which is only needed if the shortcut doesn't apply.
   pub readonly position: Size,
 }
@@ -95,7 +100,14 @@ pub fn Solo.new(take machine: Machine, rule: Size, edit layout: Layout) -> Solo 
   starts_with_two = machine.openers().any(pattern => pattern.has_two_objects())
   monitor_field = layout.field(8)
   cell = Cell { monitor_field, ignored_field: if starts_with_two { layout.field(4) } else { none } }
-  Solo { cell, wakeups: Wakeups(machine, take_flags(machine, edit layout)), machine, rule }
+  flags = take_flags(machine, edit layout)
+  var tallies = List<Tally?>()
+  for input, flag in flags {
+    tallies.push(if flag == 0 and can_skip(machine, input) { layout.tally() } else { none })
+  }
+
+  census: Census? = if tallies.any(t => t is not none) { Census(machine, tallies) } else { none }
+  Solo { cell, wakeups: Wakeups(machine, flags), census, machine, rule }
 }
 
 pub fn Solo.listener(self, position: Size, input: Size) -> Listener {
@@ -106,14 +118,21 @@ pub fn Solo.listener(self, position: Size, input: Size) -> Listener {
   needed = @wakeups.needed(shortcut.far_end, 0)
   Listener {
     triggers: trigger(@wakeups.flag(input)),
+    tally: @census?.tally(input),
     cell: @cell,
     input: u32(input),
     is_about_second: @machine.pattern(input).is_reversed(),
     shortcut,
     lowers: if shortcut.is_outward() { 0 } else { needed },
     raises: if shortcut.is_outward() { needed } else { 0 },
+    has_census: @census is not none,
     position,
   }
+}
+
+// Whether an event that has got past the flags may concern this object's monitor.
+pub inline fn Listener.may_react<M: Memory>(self, store: Store<M>, id: Id) -> Bool {
+  @tally is not some(tally) or store.tallies.get(tally, id) > 0
 }
 
 pub inline fn Listener.observe_two<M: Memory>(
@@ -158,14 +177,36 @@ pub inline fn Listener.observe<M: Memory>(
     number,
   )
   store.count_visits(1)
+  if @has_census {
+    far_end = @shortcut.far_end
+    (from, to) = if @shortcut.is_outward() { (start, far_end) } else { (far_end, start) }
+    solos[@position].recount(edit store.tallies, id, from, to)
+  }
+
   store.objects.lower(id, @lowers)
   store.objects.raise(id, @raises)
   @cell.set_monitor(edit store, id, @shortcut.result(number))
   @cell.count(edit store, id, @shortcut.is_outward(), ignored)
 }
 
+// The object has just been freed.
+pub inline fn Solo.free<M: Memory>(self, edit store: Store<M>, id: Id) {
+  if @census is not none and is_active(@cell.monitor(store, id)) {
+    @recount(edit store.tallies, id, store.trails.state(@cell.monitor(store, id)), start)
+  }
+
+  @cell.clear(edit store, id)
+}
+
+// The first state is in no tally, so it also stands for a monitor that's dropped.
+inline fn Solo.recount<M: Memory>(self, edit tallies: Tallies<M>, id: Id, from: State, to: State) {
+  census = @census else return
+  tallies.subtract(census.shares(from), [id, no_row])
+  tallies.add(census.shares(to), [id, no_row])
+}
+
 // Leaves an object with a fresh monitor.
-pub inline fn Cell.clear<M: Memory>(self, edit store: Store<M>, id: Id) {
+inline fn Cell.clear<M: Memory>(self, edit store: Store<M>, id: Id) {
   claim @monitor_of(store, id) == fresh
   claim store.objects.differs_only_in(old store.objects, id)
 
@@ -200,6 +241,7 @@ fn Solo.advance<M: Memory>(
   store.objects.lower(id, @wakeups.needed(state, 0))
   has_fail_line = @machine.has_fail_line(move.to)
   if move.to == start and not has_fail_line or not @machine.can_fail(move.to, both_living) {
+    @recount(edit store.tallies, id, state, start)
     @cell.clear(edit store, id)
     if move.to != start { @cell.set_monitor(edit store, id, dropped) }
     return
@@ -212,6 +254,7 @@ fn Solo.advance<M: Memory>(
     step.ignored = none
   }
 
+  @recount(edit store.tallies, id, state, move.to)
   store.objects.raise(id, @wakeups.needed(move.to, 0))
   advanced = store.trails.advance(monitor, move.to, step, has_fail_line)
   @cell.set_monitor(edit store, id, advanced)

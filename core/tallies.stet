@@ -65,14 +65,17 @@ fn Column.grow_to(edit self, size: Size) {
 }
 
 // Which tallies count one rule's monitors.
-pub type Census { by_state: List<List<Share>> }
+pub type Census { by_input: List<Tally?>, by_state: List<List<Share>> }
 
 // Takes each input's tally. Only an input about one object can have one.
 pub fn Census.new(machine: Machine, tallies: [Tally?]) -> Census {
   Census {
+    by_input: tallies,
     by_state: List.filled_by(machine.state_count, state => shares_in(machine, tallies, u32(state))),
   }
 }
+
+pub inline fn Census.tally(self, input: Size) -> Tally? { @by_input[input] }
 
 // What a monitor in this state adds to its objects' tallies.
 pub inline fn Census.shares(self, state: State) -> read List<Share> { @by_state[state] }

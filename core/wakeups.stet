@@ -4,7 +4,7 @@ import ./layout { Flags, Layout, has_all, living, trigger }
 import ./machine { Machine, Side, State, start }
 
 pub type Wakeups {
-  // Each input's flag. An input that has none, which is 0, is never skipped.
+  // Each input's flag. An input that has none, which is 0, passes every test of flags.
   flags: List<Flags>,
   by_state: List<[Flags; 2]>,
 }
@@ -65,16 +65,20 @@ pub fn Wakeups.new(machine: Machine, take flags: List<Flags>) -> Wakeups {
   Wakeups { flags, by_state }
 }
 
-// Takes a flag for each input that can be skipped. The others are the events about two objects, and
-// those that the first state reacts to, since a new object has no flags.
+// An event about two objects is never skipped. Nor is one that the first state reacts to, since a
+// new object has no flags.
+pub fn can_skip(machine: Machine, input: Size) -> Bool {
+  not machine.pattern(input).has_two_objects() and not machine.reacts(start, input)
+}
+
+// Takes a flag for each input that can be skipped.
 pub fn take_flags(machine: Machine, edit layout: Layout) -> List<Flags> {
   claim result.size == machine.inputs.size
   claim every input, flag in result { flag == 0 or not machine.reacts_to(start, input) }
 
   var flags = List<Flags>()
-  for at, input in machine.inputs {
-    can_skip = not input.pattern.has_two_objects() and not machine.reacts(start, at)
-    flags.push(if can_skip { layout.flag() } else { 0 })
+  for input in 0..machine.inputs.size {
+    flags.push(if can_skip(machine, input) { layout.flag() } else { 0 })
   }
 
   flags

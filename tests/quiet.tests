@@ -43,6 +43,14 @@ test "rules that see no event don't make a tick look at a controller's winches" 
   expect play(edit checker, "release 1; tick 1").size == 200
 }
 
+test "nor do they make an event look at an object's own monitor" {
+  brakes = "rule r(winch)\nfree: brake(winch) -> braked\nbraked: move(winch) -> fail then free"
+  var checker = Checker(other_rules(each(0, 16)) + brakes)
+  expect visits_for(edit checker, "move 1") == 0
+  expect play(edit checker, "brake 1; move 1").size == 1
+  expect visits_for(edit checker, "move 1; brake 1; free 1; move 1") == 1
+}
+
 test "a pair that would have reacted a moment ago doesn't make an event look at the others" {
   var checker = crowded(
     """
