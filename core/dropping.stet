@@ -31,16 +31,12 @@ fn Tracker.free_role(edit self, edit store: Store<M>, side: Side, id: Id) {
   spec was = (old @roles)[side].monitor_of(old store.objects, id)
   spec only_partner = Living { first: side != 0, second: side != 1 }
   claim before Tracker<M>.clear_role {
-    not is_active(was)
-      or is_idle(was)
-      or (old @machine).is_safe((old store).trails.state_of(was), only_partner)
+    not is_under_way(was) or (old @machine).is_safe((old store).trails.state_of(was), only_partner)
   }
 
   own = @roles[side].monitor(store.objects, id)
   [first, second] = in_order(side, false, true)
-  if is_active(own)
-      and not is_idle(own)
-      and @machine.can_fail(store.trails.state(own), Living { first, second }) {
+  if is_under_way(own) and @machine.can_fail(store.trails.state(own), Living { first, second }) {
     store.objects.hold(id)
   } else {
     @clear_role(edit store, side, id, own)
@@ -85,14 +81,16 @@ fn Tracker.settle_pair(edit self, edit store: Store<M>, pair: Id) {
 
   members = @pairs.members(pair)
   monitor = @pairs.monitor(pair, 0)
-  match @fate(store, monitor, members) {
-    :needed => return
-    :finished if @needs_marker(store, members) => {
-      @pairs.set_monitor(pair, 0, dropped)
-      @pairs.move(edit store.objects, pair, is_first: false)
-      @leaps.reset(pair)
-    }
-    :finished | :redundant => @remove_pair(edit store, pair)
+  fate = @fate(store, monitor, members)
+  if fate is :needed { return }
+
+  @count_pair(edit store, members, monitor, is_entering: false)
+  if fate is :finished and @needs_marker(store, members) {
+    @pairs.set_monitor(pair, 0, dropped)
+    @pairs.move(edit store.objects, pair, is_first: false)
+    @leaps.reset(pair)
+  } else {
+    @remove_pair(edit store, pair)
   }
 
   store.trails.release(monitor)

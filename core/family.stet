@@ -17,8 +17,8 @@ import ./rules { Pattern }
 import ./store { Store }
 import ./tallies { Census, Share, combined }
 import ./trails {
-  EventNumber, Monitor, Shortcut, Step, Trails, dropped, fresh, is_active, is_resting, number_limit,
-  shortcuts_are_safe,
+  EventNumber, Monitor, Shortcut, Step, Trails, dropped, fresh, is_active, is_resting, is_under_way,
+  number_limit, shortcuts_are_safe,
 }
 import ./wakeups { Wakeups }
 
@@ -397,9 +397,7 @@ inline fn Family.summary(self, pair: Id) -> Monitor {
   }
 
   claim if result == dropped {
-    every column in 0..@siblings.size {
-      not is_active(@pairs.monitor_of(pair, column)) or is_resting(@pairs.monitor_of(pair, column))
-    }
+    every column in 0..@siblings.size { not is_under_way(@pairs.monitor_of(pair, column)) }
   }
 
   var all = fresh

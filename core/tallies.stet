@@ -52,6 +52,10 @@ pub inline fn Tallies.subtract(edit self, shares: [Share], members: [Id; 2]) {
   }
 }
 
+pub inline fn Tallies.count(edit self, shares: [Share], members: [Id; 2], is_entering: Bool) {
+  if is_entering { @add(shares, members) } else { @subtract(shares, members) }
+}
+
 pub inline fn Tallies.prefetch(self, shares: [Share], members: [Id; 2]) {
   for share in shares {
     @columns[share.tally].counts.prefetch(4 * Int(members[share.side]))

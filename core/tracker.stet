@@ -7,9 +7,9 @@
 // monitor or the pair's. So every pair of two active roles is stored, until it's dropped. If both
 // are idle, the one that moved last stands in.
 
-part dropping
+part counting, dropping
 
-import ./layout { Flags, Layout, has_all, trigger }
+import ./layout { Flags, Layout, Tally, has_all, trigger }
 import ./leaps { Leaps }
 import ./machine { Living, Machine, Side, State, both_living, start }
 import ./memory { Draft, Memory }
@@ -17,7 +17,8 @@ import ./pairs { Pairs, living_among, living_in, names_of }
 import ./roles { Roles }
 import ./rows { Id, no_row }
 import ./store { Store }
-import ./trails { Monitor, Step, Trails, dropped, fresh, is_active, is_idle }
+import ./tallies { Census }
+import ./trails { Monitor, Step, Trails, dropped, fresh, is_active, is_idle, is_under_way }
 import ./wakeups { Wakeups, take_flags }
 
 pub type Tracker<M: Memory> {
@@ -28,6 +29,10 @@ pub type Tracker<M: Memory> {
   wakeups: Wakeups,
   // The alerts that each side's active roles have set, since they stand in for pairs with anyone.
   alerts: [Flags; 2] = [0, 0],
+  // Counts the active roles and the live pairs, each by its own state.
+  census: Census,
+  // Counts each live pair by the state of its active role on one side, for its other object.
+  by_role: [Census; 2],
   roles: [Roles<M>; 2],
   pairs: Pairs<M>,
   leaps: Leaps<M>,
@@ -47,7 +52,19 @@ pub fn Tracker.new<M: Memory + Owned>(
   pairs = Pairs<M>.new(1, edit layout)
   can_fail_on_meeting =
     machine.inputs.any(input => input.pattern.has_two_objects() and input.moves[start].is_violation)
-  Tracker { machine, rule, wakeups, roles, pairs, leaps: Leaps(), can_fail_on_meeting }
+  census = census_for(machine, [0, 1], edit layout)
+  by_role = [census_for(machine, [1], edit layout), census_for(machine, [0], edit layout)]
+  Tracker {
+    machine,
+    rule,
+    wakeups,
+    census,
+    by_role,
+    roles,
+    pairs,
+    leaps: Leaps(),
+    can_fail_on_meeting,
+  }
 }
 
 pub fn Tracker.draft(self) -> Tracker<Draft> {
@@ -56,6 +73,8 @@ pub fn Tracker.draft(self) -> Tracker<Draft> {
     rule: @rule,
     wakeups: @wakeups,
     alerts: @alerts,
+    census: @census,
+    by_role: @by_role,
     roles: [@roles[0].draft(), @roles[1].draft()],
     pairs: @pairs.draft(),
     leaps: @leaps.draft(),
@@ -89,13 +108,14 @@ pub fn Tracker.observe(edit self, edit store: Store<M>, step: Step, one: Id, oth
 
 // Advances an object's own monitor, and those of all its pairs.
 inline fn Tracker.observe_one(edit self, edit store: Store<M>, side: Side, id: Id, step: Step) {
+  // Each monitor that would still react to this input sets the flag again.
+  store.objects.lower(id, @wakeups.flag(step.input))
+  if not @may_react(store, side, id, step.input) { return }
+
   own = store.trails.share(@roles[side].monitor(store.objects, id))
   if is_idle(own) and @roles[1 - side].active_count > 0 {
     @store_pairs_of(edit store, side, id, step.input)
   }
-
-  // Each monitor that would still react to this input sets the flag again.
-  store.objects.lower(id, @wakeups.flag(step.input))
 
   (is_offended, has_moved) = if own == dropped {
     (false, false)
@@ -103,8 +123,9 @@ inline fn Tracker.observe_one(edit self, edit store: Store<M>, side: Side, id: I
     @advance_role(edit store, side, id, own, step)
   }
 
+  are_concerned = has_moved or tally_of(store, @census, step.input, id) > 0
   var walk = @pairs.walk(store.objects, side, id)
-  while @pairs.next(edit walk) is some(pair) {
+  while are_concerned and @pairs.next(edit walk) is some(pair) {
     decreases walk.steps_left
 
     monitor = @pairs.monitor(pair, 0)
@@ -185,6 +206,7 @@ inline fn Tracker.move_role(
   @roles[side].put(edit store.objects, id, advanced, to)
   store.count_monitors(Int(is_active(advanced)))
   if to != start {
+    @count_role(edit store, side, id, to, is_entering: true)
     @alerts[side] |= @wakeups.needed(to, 1 - side)
     store.alerts |= @alerts[side]
   }
@@ -195,7 +217,9 @@ inline fn Tracker.clear_role(edit self, edit store: Store<M>, side: Side, id: Id
   claim store.alerts
     == (old store).alerts & ~(if @roles[side].active_count == 0 { old @alerts[side] } else { 0 })
 
-  @roles[side].clear(edit store.objects, id, store.trails.state(own))
+  state = store.trails.state(own)
+  if is_under_way(own) { @count_role(edit store, side, id, state, is_entering: false) }
+  @roles[side].clear(edit store.objects, id, state)
   store.count_monitors(-Int(is_active(own)))
   if @roles[side].active_count == 0 { store.alerts &= ~replace(edit @alerts[side], 0) }
 }
@@ -231,6 +255,8 @@ inline fn stand_in_of<M: Memory>(trails: Trails<M>, first: Monitor, second: Moni
 // Stores each pair of an idle role that its partner's monitor can't stand in for after this input.
 fn Tracker.store_pairs_of(edit self, edit store: Store<M>, side: Side, id: Id, input: u32) {
   becomes_active = @machine.move(start, input).to != start
+  if not becomes_active and not @lacks_pairs(store, side, id, input) { return }
+
   for state in start + 1..u32(@machine.state_count) {
     if becomes_active or @machine.reacts(state, input) {
       @store_pairs_in(edit store, side, id, state)
@@ -279,6 +305,7 @@ inline fn Tracker.store_pair(
 ) -> Id {
   pair = @pairs.add(edit store.objects, members)
   @pairs.set_monitor(pair, 0, store.trails.share(monitor))
+  @count_pair(edit store, members, monitor, is_entering: true)
   store.count_monitors(1)
   pair
 }
@@ -301,9 +328,12 @@ fn Tracker.advance_pair(edit self, edit store: Store<M>, pair: Id, step: Step, i
 
   members = @pairs.members(pair)
   monitor = @pairs.monitor(pair, 0)
-  move = @machine.move(store.trails.state(monitor), step.input)
+  state = store.trails.state(monitor)
+  move = @machine.move(state, step.input)
   if move.is_violation and not is_covered { @report(edit store, members, monitor, step) }
 
+  store.tallies.subtract(@census.shares(state), members)
+  store.tallies.add(@census.shares(move.to), members)
   advanced = store.trails.advance(monitor, move.to, step, @machine.has_fail_line(move.to))
   @pairs.set_monitor(pair, 0, advanced)
   store.raise_both(members, [@wakeups.needed(move.to, 0), @wakeups.needed(move.to, 1)])

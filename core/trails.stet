@@ -98,6 +98,11 @@ pub inline fn is_resting(monitor: Monitor) -> Bool { monitor & resting == restin
 // Whether a monitor is in the first state.
 pub inline fn is_idle(monitor: Monitor) -> Bool { monitor == fresh or is_resting(monitor) }
 
+// Whether a monitor has left the first state, and hasn't been dropped.
+pub inline fn is_under_way(monitor: Monitor) -> Bool {
+  is_active(monitor) and not is_resting(monitor)
+}
+
 pub inline fn Trails.state(self, monitor: Monitor) -> State {
   claim result == @state_of(monitor)
 
