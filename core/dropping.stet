@@ -88,8 +88,8 @@ fn Tracker.settle_pair(edit self, edit store: Store<M>, pair: Id) {
   if fate is :finished and @needs_marker(store, members) {
     @pairs.set_monitor(pair, 0, dropped)
     @pairs.move(edit store.objects, pair, is_first: false)
-    @leaps.reset(pair)
   } else {
+    if fate is :redundant { @expose_roles(edit store, pair, members) }
     @remove_pair(edit store, pair)
   }
 
@@ -117,6 +117,17 @@ inline fn Tracker.fate(self, store: Store<M>, monitor: Monitor, members: [Id; 2]
   // The pair may have made a round trip that its stand-in hasn't.
   stand_in = stand_in_of(store.trails, first, second)
   if store.trails.have_same_steps(monitor, stand_in) { :redundant } else { :needed }
+}
+
+// A role is about to stand in for this pair again, so no leap may go over it.
+inline fn Tracker.expose_roles(edit self, edit store: Store<M>, pair: Id, members: [Id; 2]) {
+  for side in 0..2 {
+    if @leaps.get(pair, 1 - side) == nowhere { continue }
+    own = @roles[side].monitor(store.objects, members[side])
+    if is_under_way(own) {
+      @roles[side].move_to_end(store.objects, members[side], store.trails.state(own))
+    }
+  }
 }
 
 // Removes the markers that became needless when this role was spent.

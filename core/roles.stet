@@ -117,10 +117,7 @@ pub inline fn Roles.put(
     role = @rows.add()
     @rows.set32(role, object_field, id)
     @rows.set64(role, monitor_field, monitor)
-    @last_ticket += 1
-    @rows.set64(role, ticket_field, @last_ticket)
-    @join(state, @by_state[state].last, role)
-    @join(state, role, no_row)
+    @append(state, role)
     @active_count += Int(state != start)
   }
 
@@ -133,10 +130,28 @@ pub inline fn Roles.clear(edit self, edit objects: Objects<M>, id: Id, state: St
   objects.set32(id, @role_field else return, no_row)
   if role == no_row or role == spent_row { return }
 
-  @join(state, @rows.get32(role, previous_field), @after(role))
+  @unlink(state, role)
   @rows.set64(role, ticket_field, 0)
   @rows.remove(role)
   @active_count -= Int(state != start)
+}
+
+// Gives an active role in this state a new place, as if it had just got there.
+pub fn Roles.move_to_end(edit self, objects: Objects<M>, id: Id, state: State) {
+  role = @role_of(objects, id)
+  @unlink(state, role)
+  @append(state, role)
+}
+
+inline fn Roles.append(edit self, state: State, role: Id) {
+  @last_ticket += 1
+  @rows.set64(role, ticket_field, @last_ticket)
+  @join(state, @by_state[state].last, role)
+  @join(state, role, no_row)
+}
+
+inline fn Roles.unlink(edit self, state: State, role: Id) {
+  @join(state, @rows.get32(role, previous_field), @after(role))
 }
 
 inline fn Roles.role_of(self, objects: Objects<M>, id: Id) -> Id {

@@ -14,7 +14,7 @@ import ./leaps { Leaps }
 import ./machine { Living, Machine, Side, State, both_living, start }
 import ./memory { Draft, Memory }
 import ./pairs { Pairs, living_among, living_in, names_of }
-import ./roles { Roles }
+import ./roles { Roles, nowhere }
 import ./rows { Id, no_row }
 import ./store { Store }
 import ./tallies { Census }
@@ -272,27 +272,24 @@ inline fn Tracker.store_pairs_in(
   id: Id,
   state: State,
 ) {
-  var role = @roles[1 - side].first_in(state), last_marker = no_row
+  var role = @roles[1 - side].first_in(state), last_passed = no_row
   while role != no_row {
     partner = @roles[1 - side].object_of(role)
     members = in_order(side, id, partner)
     pair = @pairs.find(store.objects, members)
-    if pair != no_row and @pairs.monitor(pair, 0) == dropped {
-      // Two leaps in a row become one, so each event takes half as many as the one before.
+    if pair != no_row {
       store.count_visits(1)
       role = @roles[1 - side].leap(role, @leaps.get(pair, side))
-      if last_marker != no_row {
-        @leaps.set(last_marker, side, @roles[1 - side].place_of(role))
-      }
+      place = @roles[1 - side].place_of(role)
+      @leaps.set(pair, side, place)
 
-      last_marker = pair
-    } else {
-      last_marker = no_row
-      if pair == no_row and partner != id {
-        _ = @store_pair(edit store, members, @roles[1 - side].monitor(store.objects, partner))
-      }
+      // Two leaps in a row become one, so each event takes half as many as the one before.
+      if last_passed != no_row { @leaps.set(last_passed, side, place) }
+    } else if partner != id {
+      _ = @store_pair(edit store, members, @roles[1 - side].monitor(store.objects, partner))
     }
 
+    last_passed = pair
     role = @roles[1 - side].after(role)
   }
 }
@@ -304,6 +301,7 @@ inline fn Tracker.store_pair(
   monitor: Monitor,
 ) -> Id {
   pair = @pairs.add(edit store.objects, members)
+  @leaps.reset(pair)
   @pairs.set_monitor(pair, 0, store.trails.share(monitor))
   @count_pair(edit store, members, monitor, is_entering: true)
   store.count_monitors(1)

@@ -129,7 +129,8 @@ fn scene_for(edit rng: Rng, only: Rule) -> List<Transition> {
 }
 
 // An object has its pairs with a few partners dropped one at a time, while those go round three
-// states. Every so often another object takes the lead, on the other side.
+// states. Other pairs are set aside and brought back. Every so often another object takes the lead,
+// on the other side.
 pub fn reshuffle(seed: u64) -> Trial {
   halves = [round_for(0), round_for(1)]
   var rng = random.new(seed), actions = List<Action>()
@@ -152,7 +153,7 @@ pub fn reshuffle(seed: u64) -> Trial {
 // The half of that rule for a lead on this side, whose `c` fails while a partner is on its round.
 fn round_for(side: Int) -> List<Transition> {
   (a, b, c) = ("a{side}", "b{side}", "c{side}")
-  (near, far, partner) = (1 + side, 3 + side, 1 - side)
+  (near, far, aside, partner) = (1 + side, 3 + side, 5 + side, 1 - side)
   [
     Transition { from: 0, event: a, arguments: [partner], to: near, is_violation: false },
     Transition { from: near, event: b, arguments: [partner], to: far, is_violation: false },
@@ -160,6 +161,8 @@ fn round_for(side: Int) -> List<Transition> {
     Transition { from: far, event: b, arguments: [partner], to: 0, is_violation: false },
     Transition { from: near, event: "p", arguments: [0, 1], to: 9, is_violation: false },
     Transition { from: far, event: "p", arguments: [0, 1], to: 9, is_violation: false },
+    Transition { from: near, event: "q", arguments: [0, 1], to: aside, is_violation: false },
+    Transition { from: aside, event: "q", arguments: [0, 1], to: near, is_violation: false },
     Transition { from: near, event: c, arguments: [side], to: near, is_violation: true },
     Transition { from: far, event: c, arguments: [side], to: far, is_violation: true },
   ]

@@ -109,5 +109,5 @@ test "nor does it go on looking at them if some of its pairs were dropped" {
   expect visits_for(edit checker, "move 9") <= 2
   expect play(edit checker, "unfence 150 9; fence 150 9") == []
   expect visits_for(edit checker, "move 9") <= 5
-  expect play(edit checker, "unfence 200 9; move 9; move 9").size == 1
+  expect play(edit checker, "unfence {each(100, 150, 200, 299)} 9; move 9; move 9").size == 1
 }
