@@ -7,19 +7,26 @@
 
 part of tracker
 
-// Takes a tally for each input that's only about one of these sides.
-fn census_for(machine: Machine, sides: [Side], edit layout: Layout) -> Census {
+// Takes a tally for each input about one object that passes this test.
+fn census_for(machine: Machine, edit layout: Layout, is_counted: fn(Size) -> Bool) -> Census {
   var tallies = List<Tally?>()
-  for input in machine.inputs {
-    is_counted = sides.any(side => input.pattern.is_only_about(side))
-    tallies.push(if is_counted { layout.tally() } else { none })
+  for at, input in machine.inputs {
+    has_tally = not input.pattern.has_two_objects() and is_counted(at)
+    tallies.push(if has_tally { layout.tally() } else { none })
   }
 
   Census(machine, tallies)
 }
 
+// An idle object's event that the first state reacts to isn't skipped, whatever pairs are stored.
+fn census_by_role(machine: Machine, side: Side, edit layout: Layout) -> Census {
+  census_for(machine, edit layout, input => {
+    machine.pattern(input).is_only_about(1 - side) and can_skip(machine, input)
+  })
+}
+
 inline fn tally_of<M: Memory>(store: Store<M>, census: Census, input: u32, id: Id) -> Int {
-  store.tallies.get(census.tally(input) else panic("an event about one object has a tally"), id)
+  store.tallies.get(census.tally(input) else panic("the input is one that's counted"), id)
 }
 
 // Whether an event about one object may concern its own monitor, a pair's or a stand-in.
@@ -29,7 +36,8 @@ inline fn Tracker.may_react(self, store: Store<M>, side: Side, id: Id, input: u3
     or @lacks_pairs(store, side, id, input)
 }
 
-// Whether some role that would react to this object's event has no live pair with it.
+// Whether some role that would react to this object's event has no live pair with it. The input
+// has to be one that the first state doesn't react to.
 inline fn Tracker.lacks_pairs(self, store: Store<M>, side: Side, id: Id, input: u32) -> Bool {
   reacting = tally_of(store, @census, input, no_row)
   stored = tally_of(store, @by_role[1 - side], input, id)

@@ -38,7 +38,11 @@ pub inline fn Tallies.add(edit self, shares: [Share], members: [Id; 2]) {
   for share in shares {
     edit column = @columns[share.tally]
     id = Int(members[share.side])
-    if id >= column.size { column.grow_to(id + 1) }
+    if id >= column.size {
+      hint.cold_path()
+      column.grow_to(id + 1)
+    }
+
     column.counts.store32(4 * id, 0, column.counts.load32(4 * id, 0) + share.monitors)
   }
 }
@@ -63,7 +67,7 @@ pub inline fn Tallies.prefetch(self, shares: [Share], members: [Id; 2]) {
 }
 
 fn Column.grow_to(edit self, size: Size) {
-  hint.cold_path()
+  hint.no_inline()
   @counts.grow_by(4 * (size - @size))
   @size = size
 }

@@ -19,7 +19,7 @@ import ./rows { Id, no_row }
 import ./store { Store }
 import ./tallies { Census }
 import ./trails { Monitor, Step, Trails, dropped, fresh, is_active, is_idle, is_under_way }
-import ./wakeups { Wakeups, take_flags }
+import ./wakeups { Wakeups, can_skip, take_flags }
 
 pub type Tracker<M: Memory> {
   machine: Machine,
@@ -52,8 +52,8 @@ pub fn Tracker.new<M: Memory + Owned>(
   pairs = Pairs<M>.new(1, edit layout)
   can_fail_on_meeting =
     machine.inputs.any(input => input.pattern.has_two_objects() and input.moves[start].is_violation)
-  census = census_for(machine, [0, 1], edit layout)
-  by_role = [census_for(machine, [1], edit layout), census_for(machine, [0], edit layout)]
+  census = census_for(machine, edit layout, _ => true)
+  by_role = [census_by_role(machine, 0, edit layout), census_by_role(machine, 1, edit layout)]
   Tracker {
     machine,
     rule,
@@ -123,9 +123,12 @@ inline fn Tracker.observe_one(edit self, edit store: Store<M>, side: Side, id: I
     @advance_role(edit store, side, id, own, step)
   }
 
-  are_concerned = has_moved or tally_of(store, @census, step.input, id) > 0
+  if not has_moved and tally_of(store, @census, step.input, id) == 0 {
+    return store.trails.release(own)
+  }
+
   var walk = @pairs.walk(store.objects, side, id)
-  while are_concerned and @pairs.next(edit walk) is some(pair) {
+  while @pairs.next(edit walk) is some(pair) {
     decreases walk.steps_left
 
     monitor = @pairs.monitor(pair, 0)
@@ -254,9 +257,9 @@ inline fn stand_in_of<M: Memory>(trails: Trails<M>, first: Monitor, second: Moni
 
 // Stores each pair of an idle role that its partner's monitor can't stand in for after this input.
 fn Tracker.store_pairs_of(edit self, edit store: Store<M>, side: Side, id: Id, input: u32) {
-  becomes_active = @machine.move(start, input).to != start
-  if not becomes_active and not @lacks_pairs(store, side, id, input) { return }
+  if not @machine.reacts(start, input) and not @lacks_pairs(store, side, id, input) { return }
 
+  becomes_active = @machine.move(start, input).to != start
   for state in start + 1..u32(@machine.state_count) {
     if becomes_active or @machine.reacts(state, input) {
       @store_pairs_in(edit store, side, id, state)
@@ -330,8 +333,11 @@ fn Tracker.advance_pair(edit self, edit store: Store<M>, pair: Id, step: Step, i
   move = @machine.move(state, step.input)
   if move.is_violation and not is_covered { @report(edit store, members, monitor, step) }
 
-  store.tallies.subtract(@census.shares(state), members)
-  store.tallies.add(@census.shares(move.to), members)
+  if move.to != state {
+    store.tallies.subtract(@census.shares(state), members)
+    store.tallies.add(@census.shares(move.to), members)
+  }
+
   advanced = store.trails.advance(monitor, move.to, step, @machine.has_fail_line(move.to))
   @pairs.set_monitor(pair, 0, advanced)
   store.raise_both(members, [@wakeups.needed(move.to, 0), @wakeups.needed(move.to, 1)])

@@ -128,12 +128,7 @@ pub inline fn Trails.advance(
     return fresh
   }
 
-  if is_idle(monitor) and to != start and step.number < number_limit and step.ignored is none {
-    if code_of(step.input, to) is some(code) {
-      @release(monitor)
-      return packed(step.number, code)
-    }
-  }
+  if monitor == fresh and first_step(to, step) is some(word) { return word }
 
   @advance_far(monitor, to, step, has_fail_line)
 }
@@ -221,23 +216,24 @@ fn Trails.advance_far(
   has_fail_line: Bool,
 ) -> Monitor {
   claim monitor == dropped or @is_in(result, to)
-  claim monitor != fresh or to == start or is_linked(result)
+  claim monitor != fresh or to == start or is_linked(result) or first_step(to, step) == result
 
   if @state(monitor) == to { return monitor }
 
-  trail = @trail(monitor)
-  earlier = @back_to(trail, to)
-  is_round_trip = @state(earlier) == to
-  next = if not is_round_trip {
-    @add_link(@share(trail), to, step, linked)
-  } else if has_fail_line {
-    @add_link(@share(trail), to, step, if to == start { resting } else { returned })
-  } else {
-    @share(earlier)
-  }
+  trail = if has_returned(monitor) { @cut(monitor, @trail(monitor)) } else { monitor }
+  if trail == fresh and first_step(to, step) is some(word) { return word }
 
+  earlier = @back_to(trail, to)
+  if earlier == fresh and to != start { return @add_link(trail, to, step, linked) }
+  if not has_fail_line { return @cut(trail, earlier) }
+  @add_link(trail, to, step, if to == start { resting } else { returned })
+}
+
+// Uses up a monitor, and returns this earlier part of it.
+inline fn Trails.cut(edit self, monitor: Monitor, earlier: Monitor) -> Monitor {
+  shortened = @share(earlier)
   @release(monitor)
-  next
+  shortened
 }
 
 // A monitor without the round trip that it may have kept.
@@ -390,6 +386,12 @@ pub inline fn Shortcut.result(self, number: EventNumber) -> Monitor {
   claim result == @word(number)
 
   packed(number, @code) * u64(@is_outward())
+}
+
+// The monitor that has taken just this step, if it fits in a word.
+inline fn first_step(to: State, step: Step) -> Monitor? {
+  if to == start or step.number >= number_limit or step.ignored is not none { return none }
+  packed(step.number, try code_of(step.input, to))
 }
 
 inline fn packed(number: EventNumber, code: u16) -> Monitor {
