@@ -211,15 +211,15 @@ fn Engine.deliver(edit self, route: u32, number: EventNumber, id: Id, flags: Fla
   }
 }
 
-pub inline fn Engine.prefetch_pairs(self, ids: [Id; 2]) {
-  for family in @families {
-    for id in ids { family.pairs.prefetch_heads(@store.objects, id) }
-  }
+// Asks for the pairs that a free will probably read.
+pub inline fn Engine.prefetch_pairs_of(self, id: Id) {
+  for family in @families { family.pairs.prefetch_heads(@store.objects, id) }
 }
 
-pub inline fn Engine.prefetch_tallies(self, route: u32, ids: [Id; 2]) {
+// Asks for what an event about two objects will probably read, in the families that it reaches.
+pub inline fn Engine.prefetch_pair(self, route: u32, ids: [Id; 2]) {
   for stop in route_at(@routes, route).families {
-    @families[stop.position].prefetch_tallies(@store, stop.input, ids)
+    @families[stop.position].prefetch(@store, stop.input, ids)
   }
 }
 

@@ -160,9 +160,10 @@ pub inline fn Family.observe_two(
   _ = @advance(edit store, number, at, pair, members, are_both_named: true)
 }
 
-// Asks for the tallies that `observe_two` will probably change.
-pub inline fn Family.prefetch_tallies(self, store: Store<M>, at: Size, ids: [Id; 2]) {
+// Asks for the pair and the tallies that `observe_two` will probably change.
+pub inline fn Family.prefetch(self, store: Store<M>, at: Size, ids: [Id; 2]) {
   members = if @listener(at).side == 0 { ids } else { [ids[1], ids[0]] }
+  @pairs.prefetch(store.objects, members)
   store.tallies.prefetch(@listener(at).shares, members)
 }
 

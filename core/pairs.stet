@@ -186,6 +186,11 @@ pub inline fn Pairs.next(self, edit walk: Walk) -> Id? {
   pair
 }
 
+// Asks for the rows that `find` reads first.
+pub inline fn Pairs.prefetch(self, objects: Objects<M>, members: [Id; 2]) {
+  for side in 0..2 { @rows.prefetch(@head(objects, side, members[side])) }
+}
+
 pub inline fn Pairs.prefetch_heads(self, objects: Objects<M>, id: Id) {
   for side in 0..2 { @rows.prefetch(@head(objects, side, id)) }
 }

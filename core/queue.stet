@@ -144,10 +144,10 @@ inline fn Queue.fetch_objects<M: Memory>(edit self, engine: Engine<M>, at: Size)
 
 inline fn Queue.fetch_pairs<M: Memory>(self, engine: Engine<M>, at: Size) {
   request = @requests[at % capacity]
-  if request.action is :one_object { return }
-  engine.prefetch_pairs(@guesses[at % capacity])
-  if request.action is :two_objects {
-    engine.prefetch_tallies(request.route, @guesses[at % capacity])
+  match request.action {
+    :one_object => {}
+    :two_objects => engine.prefetch_pair(request.route, @guesses[at % capacity])
+    :free => engine.prefetch_pairs_of(@guesses[at % capacity][0])
   }
 }
 
