@@ -215,10 +215,10 @@ fn Trails.advance_far(
   step: Step,
   has_fail_line: Bool,
 ) -> Monitor {
-  claim monitor == dropped or @is_in(result, to)
+  claim @is_in(result, to)
   claim monitor != fresh or to == start or is_linked(result) or first_step(to, step) == result
 
-  if @state(monitor) == to { return monitor }
+  if @state(monitor) == to and (monitor == fresh or is_active(monitor)) { return monitor }
 
   trail = if has_returned(monitor) { @cut(monitor, @trail(monitor)) } else { monitor }
   if trail == fresh and first_step(to, step) is some(word) { return word }
