@@ -195,6 +195,7 @@ inline fn Family.take_shortcuts(
     move = (old self).move_of(store.trails, pair, at, column)
     not move.is_violation
       and store.trails.is_in(@pairs.monitor_of(pair, column), move.to)
+      and store.trails.recalls(@pairs.monitor_of(pair, column), sibling.machine, move.to, number)
       and (move.to == start or covers(flags_among(store, members), sibling, move.to))
   }
 
@@ -205,6 +206,12 @@ inline fn Family.take_shortcuts(
     move = @move_of(store.trails, pair, at, column)
     not move.is_violation
       and store.trails.is_in(reaction.shortcut.word(number), move.to)
+      and store.trails.recalls(
+        reaction.shortcut.word(number),
+        @siblings[column].machine,
+        move.to,
+        number,
+      )
       and if listener.is_opener {
         covers(listener.waking, @siblings[column], move.to)
       } else {
@@ -346,6 +353,12 @@ inline fn react<M: Memory>(
       == if living_in(store.objects, members) == both_living { dropped } else { fresh }
   } else {
     store.trails.is_in(pairs.monitor_of(pair, reaction.column), move.to)
+      and store.trails.recalls(
+        pairs.monitor_of(pair, reaction.column),
+        sibling.machine,
+        move.to,
+        number,
+      )
       and covers(flags_among(store, members), sibling, move.to)
   }
 

@@ -35,6 +35,8 @@ pub type Machine {
     @at_risk[living.index()].size == @state_count
       and has_no_escape(@inputs, living, @at_risk[living.index()])
   }
+  claim @fail_lines.size == @state_count
+  claim every state, has_line in @fail_lines { has_line == has_violation(@inputs, state) }
 
 pub fn Machine.new(rule: Rule) -> Machine {
   state_count = rule.states.size
@@ -68,6 +70,16 @@ pub spec fn Machine.reacts_to(self, state: State, input: Int) -> Bool {
 pub spec fn Machine.is_safe(self, state: State, living: Living) -> Bool {
   opaque
   state < @state_count and not @at_risk[living.index()][state]
+}
+
+// Whether some event is a violation in this state.
+pub spec fn Machine.fails_in(self, state: State) -> Bool {
+  opaque
+  has_violation(@inputs, state)
+}
+
+spec fn has_violation(inputs: [Input], state: Int) -> Bool {
+  any input in inputs { input.moves.get(state)?.is_violation == true }
 }
 
 pub fn Machine.move(self, state: State, input: Int) -> Move {
@@ -104,7 +116,11 @@ pub fn Machine.can_fail(self, state: State, living: Living) -> Bool {
   @at_risk[living.index()][state]
 }
 
-pub fn Machine.has_fail_line(self, state: State) -> Bool { @fail_lines[state] }
+pub fn Machine.has_fail_line(self, state: State) -> Bool {
+  claim result == @fails_in(state)
+
+  @fail_lines[state]
+}
 
 fn Living.index(self) -> Int { Int(@first) + 2 * Int(@second) }
 

@@ -52,7 +52,8 @@ spec fn Cell.monitor_of<M: Memory>(self, store: Store<M>, id: Id) -> Monitor {
 }
 
 // Whether an object's monitor has done what the tables say for this input: it has reported any
-// violation, and has made its move, or else was dropped because it can't fail from there.
+// violation, and has made its move, or else was dropped because it can't fail from there. If it
+// moved, a violation in its new state would list this event.
 spec fn Solo.has_stepped<M: Memory>(
   self,
   before: Store<M>,
@@ -73,6 +74,8 @@ spec fn Solo.has_stepped<M: Memory>(
       @machine.is_safe(move.to, both_living)
     } else {
       after.trails.state_of(now) == move.to
+        and (move.to == before.trails.state_of(was)
+          or after.trails.recalls(now, @machine, move.to, number))
     }
 }
 

@@ -185,12 +185,18 @@ inline fn Tracker.move_role(
   step: Step,
 ) {
   spec is_safe = (old @machine).is_safe(to, both_living)
+  spec has_fail_line = (old @machine).fails_in(to)
   claim Roles<M>.put(id: id, state: to) called
   claim before Roles<M>.put(_, _, _, monitor, _) {
     if is_safe {
       monitor == dropped
     } else {
-      last Trails<M>.advance(monitor: own, to: to) returned monitor
+      last Trails<M>.advance(
+        monitor: own,
+        to: to,
+        step: step,
+        has_fail_line: has_fail_line,
+      ) returned monitor
     }
   }
 
@@ -324,7 +330,10 @@ fn Tracker.advance_pair(edit self, edit store: Store<M>, pair: Id, step: Step, i
   claim has_all(store.objects.flags_of((old @pairs).member(pair, 1)), @wakeups.needed_in(due.to, 1))
   claim Tracker<M>.settle_pair(pair: pair) called
   claim before Tracker<M>.settle_pair(tracker, now, _) {
-    now.trails.is_in(tracker.pairs.monitor_of(pair, 0), due.to)
+    moved = tracker.pairs.monitor_of(pair, 0)
+    now.trails.is_in(moved, due.to)
+      and (due.to == (old store).trails.state_of(was)
+        or now.trails.recalls(moved, tracker.machine, due.to, step.number))
   }
 
   members = @pairs.members(pair)

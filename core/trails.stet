@@ -74,6 +74,27 @@ pub spec fn Trails.is_in(self, monitor: Monitor, state: State) -> Bool {
   @state_of(monitor) == state and (monitor == fresh or is_active(monitor))
 }
 
+// The number of the last step that a monitor has kept.
+pub spec fn Trails.last_of(self, monitor: Monitor) -> Int {
+  opaque
+
+  claim is_linked(monitor) or result == monitor >> 16
+
+  if is_linked(monitor) { @links.long_word(link_of(monitor), number_field) } else { monitor >> 16 }
+}
+
+// Whether a monitor that this event has just moved keeps what it should. If it could report a
+// violation, that's the event. If not, and it's in the first state, it's nothing.
+pub spec fn Trails.recalls(
+  self,
+  monitor: Monitor,
+  machine: Machine,
+  to: State,
+  number: Int,
+) -> Bool {
+  if machine.fails_in(to) { @last_of(monitor) == number } else { to != start or monitor == fresh }
+}
+
 // Whether a word reads back as a monitor that has taken just this step.
 spec fn is_packed(monitor: Monitor, number: Int, input: Int, to: State) -> Bool {
   is_active(monitor)
@@ -119,6 +140,8 @@ pub inline fn Trails.advance(
   has_fail_line: Bool,
 ) -> Monitor {
   claim @is_in(result, to)
+  claim if has_fail_line and to != (old self).state_of(monitor) { @last_of(result) == step.number }
+  claim if not has_fail_line and to == start { result == fresh }
   claim if monitor == fresh and to != start and not is_linked(result) {
     is_packed(result, step.number, step.input, to) and step.ignored is none
   }
@@ -193,8 +216,12 @@ pub inline fn Trails.have_same_steps(self, one: Monitor, other: Monitor) -> Bool
 
 // Lists the steps that a monitor has kept, earliest first.
 pub fn Trails.steps(self, monitor: Monitor) -> List<Step> {
+  claim monitor == fresh or result.last()?.number == @last_of(monitor)
+
   var steps = List<Step>(), rest = monitor
   while rest != fresh {
+    invariant if steps.is_empty() { rest == monitor } else { steps[0].number == @last_of(monitor) }
+
     steps.push(@last_step(rest))
     rest = @previous(rest)
   }
@@ -216,6 +243,7 @@ fn Trails.advance_far(
   has_fail_line: Bool,
 ) -> Monitor {
   claim @is_in(result, to)
+  claim if has_fail_line and to != (old self).state_of(monitor) { @last_of(result) == step.number }
   claim monitor != fresh or to == start or is_linked(result) or first_step(to, step) == result
 
   if @state(monitor) == to and (monitor == fresh or is_active(monitor)) { return monitor }
@@ -276,6 +304,7 @@ inline fn Trails.previous(self, monitor: Monitor) -> Monitor {
 }
 
 fn Trails.last_step(self, monitor: Monitor) -> Step {
+  claim result.number == @last_of(monitor)
   claim if is_active(monitor) and not is_linked(monitor) {
     is_packed(monitor, result.number, result.input, @state_of(monitor))
   }
@@ -311,6 +340,7 @@ pub spec fn Shortcut.follows(self, machine: Machine, input: Int) -> Bool {
   if @far_end == start or @far_end >= dropped { return false }
   if @code == 0 {
     @from == @far_end
+      and not machine.fails_in(start)
       and machine.move_of(@far_end, input) == Move { to: start, is_violation: false }
   } else {
     @from == start
@@ -341,6 +371,7 @@ pub proof fn shortcuts_are_safe<M: Memory>(
   move = machine.move_of(state, input)
   claim monitor != dropped and not is_linked(monitor) and not move.is_violation
   claim trails.is_in(shortcut.word(number), move.to)
+  claim trails.recalls(shortcut.word(number), machine, move.to, number)
   claim if shortcut.is_outward() {
     state == start
       and move.to == shortcut.far_end

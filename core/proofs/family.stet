@@ -34,6 +34,7 @@ spec fn Effect.follows(self, sibling: Enrolled, move: Move) -> Bool {
   @to == move.to
     and @is_violation == move.is_violation
     and @can_fail != sibling.machine.is_safe(@to, both_living)
+    and @has_fail_line == sibling.machine.fails_in(@to)
     and covers(@waking, sibling, @to)
 }
 
