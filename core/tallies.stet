@@ -5,7 +5,6 @@
 // Tallies are kept apart from the objects' rows, and take no memory until they first count
 // something.
 
-import hint
 import ./layout { Tally }
 import ./machine { Machine, Side, State }
 import ./memory { Draft, Memory }
@@ -38,11 +37,7 @@ pub inline fn Tallies.add(edit self, shares: [Share], members: [Id; 2]) {
   for share in shares {
     edit column = @columns[share.tally]
     id = Int(members[share.side])
-    if id >= column.size {
-      hint.cold_path()
-      column.grow_to(id + 1)
-    }
-
+    if id >= column.size { column.grow_to(id + 1) }
     column.counts.store32(4 * id, 0, column.counts.load32(4 * id, 0) + share.monitors)
   }
 }
@@ -67,7 +62,6 @@ pub inline fn Tallies.prefetch(self, shares: [Share], members: [Id; 2]) {
 }
 
 fn Column.grow_to(edit self, size: Size) {
-  hint.no_inline()
   @counts.grow_by(4 * (size - @size))
   @size = size
 }
