@@ -31,6 +31,10 @@ None. The owner has decided these, which SPEC.md leaves open.
    and its events are real and enough to bring it about.
 6. An event touches only the monitors that it concerns, and no monitor that can no longer fail is
    kept. Memory doesn't grow with the number of round trips that a monitor makes.
+7. Rules that mention none of a run's events never make it look at more monitors.
+8. An event to which none of its object's monitors would react takes no longer for the object's
+   having many partners. Among dropped pairs that holds over several events and not for each, since
+   counting those would make every move of their objects go through them, against rule 6.
 
 ## Other rules that a user would notice
 - A text of rules is refused if a rule has no `fail`, a state can't be reached, a state has two lines
@@ -48,7 +52,7 @@ None. The owner has decided these, which SPEC.md leaves open.
   with every round trip left out. That object's violation lists the events of its own monitor.
 - A monitor that has just come back to a state with a `fail` line is kept, and counts in `usage()`,
   even if that's the first state. It goes when it moves on or can no longer fail. In the first state,
-  an object's own goes with the object.
+  an object's own goes with the object. A rule that has no such round trip keeps nothing for them.
 - A dropped pair may leave a small marker, so that it doesn't start again. That goes at the latest
   when both objects are freed.
 - An `Event` from another checker is known by its name.

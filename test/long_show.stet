@@ -6,6 +6,7 @@ import random { Rng }
 
 const stage_rules: Str = embed "../demo/stage.rules"
 
+// The rule about ticks only starts at an attach, so that rules of that kind are timed too.
 const more_rules = """
   rule no_move_while_braked(winch)
     rolling: set_brake(winch)  -> braked
