@@ -6,8 +6,9 @@ None. The owner has decided these, which SPEC.md leaves open.
 - **Which pairs are relevant?** Every ordered pair of two different objects, whether or not an event
   ever names both. So "no winch moves while any trap is open" can be written, and what happened to a
   controller before it was given a winch counts.
-- **Must a pair's objects live at the same time?** No. A trap that's freed while it's open stays
-  open for every later winch, so its monitor is kept for good, and memory grows with such traps.
+- **Must a pair's objects live at the same time?** No. Unless a `freed` line says otherwise, a trap
+  that's freed while it's open stays open for every later winch. So its monitor is kept until
+  `finish()`, and memory grows with such traps.
 - **Does a violation of a rule about pairs need a real partner?** No. An object whose own events lead
   to `fail` is reported alone, even if every partner that an event has named excused it. So "a winch
   moves only after the crew allows it" can't be written with `allow(crew)` and `move(winch)`.
@@ -35,17 +36,26 @@ None. The owner has decided these, which SPEC.md leaves open.
 8. An event to which none of its object's monitors would react takes no longer for the object's
    having many partners. Among dropped pairs that holds over several events and not for each, since
    counting those would make every move of their objects go through them, against rule 6.
+9. Whatever is left in a state with an `at end` line is reported once by `finish()`, whether or not
+   its objects have been freed.
+10. After `finish()`, a run gets the violations that a new checker would give it, apart from the
+    numbering.
 
 ## Other rules that a user would notice
 - A text of rules is refused if a rule has no `fail`, a state can't be reached, a state has two lines
   for the same event and arguments, two rules share a name, or an event's number of objects varies.
-- Names are ASCII letters, digits and `_`. No state is called `fail`.
-- Events are numbered from 1. A free or a refused event takes no number.
-- One event's violations come in the order that the rules were written. Within a rule, their order
-  is the same on every run but has no meaning.
+  A second `at end` line in one state is refused too.
+- Names are ASCII letters, digits and `_`. No state is called `fail`. `freed` is reserved only
+  among events, so a state, a parameter or a rule may have that name.
+- Events are numbered from 1. A free, the end or a refused event takes no number.
+- Freeing a living object is one last event about it. The rules here about which events are listed,
+  and about an object that breaks a rule by itself, treat a free and the end as events.
+- Violations come in the order of their calls, and one call's in the order that the rules were
+  written. Within a rule, their order is the same on every run but has no meaning.
 - Under the demo's `no_move_after_release`, a winch that has had a released owner may never move
-  again, whether the attach or the release came first. Detaching it afterward doesn't help.
-- Freeing an address that no event has named does nothing.
+  again, whether the attach or the release came first. Detaching it afterward doesn't help. Freeing
+  a controller releases it, for the winches that it owns then. A freed trap stops no winch.
+- Freeing an address where nothing lives does nothing.
 - A pair's violation names both objects, even if one only took part in an earlier round trip and so
   isn't in the listed events.
 - A pair's violation is left out if one of its objects has the same one by itself, which is judged
@@ -56,7 +66,8 @@ None. The owner has decided these, which SPEC.md leaves open.
 - A dropped pair may leave a small marker, so that it doesn't start again. That goes at the latest
   when both objects are freed.
 - An `Event` from another checker is known by its name.
-- A checker reuses the memory of what it drops, and gives it back only when it's dropped itself.
-  It panics past 2^32 records of one kind, such as objects or the events on trails.
+- A checker reuses the memory of what it drops, and gives it back only at `finish()`, or when it's
+  dropped itself. It panics past 2^32 records of one kind, such as objects or the events on trails.
 - In `usage()`, `objects` and `monitors` follow from the rules and the run. `records` and `visits`
-  measure the package's own memory and work, so tuning changes them.
+  measure the package's own memory and work, so tuning changes them. `finish()` leaves `visits` as
+  it was.
