@@ -8,6 +8,7 @@ import ./core/memory { Memory, Ram }
 import ./core/objects
 import ./core/queue { Queue, Request }
 import ./core/rules
+import ./core/trails { EventNumber }
 import ./core/violations
 
 pub type InvalidRule = rules.InvalidRule
@@ -57,7 +58,8 @@ pub type Checker {
   claim @queue.has_room()
   // No object is from the future, so one that begins with the next event is like none before it.
   claim every address: u64 {
-    (@queue.leaves(@engine.store.objects, address)?.first_event else 0) <= @event_count
+    @queue.leaves(@engine.store.objects, address) is not some(object)
+      or 1 <= object.first_event <= @event_count
   }
 
 // What `object_at` returns. It allows for the calls that are waiting.
@@ -72,10 +74,11 @@ pub fn Checker.new(rules_text: Str) -> Checker fails InvalidRule {
   }
 
   engine = Engine<Ram>.new(rules.parse(rules_text))
-  Checker { events: Events(engine.routes.map(route => route.event)), engine }
+  Checker { events: Events(engine.event_names()), engine }
 }
 
 // Fails if no rule mentions the name, since a misspelled event would otherwise go unchecked.
+// `freed` isn't an event's name.
 pub fn Checker.event(self, name: Str) -> Event fails InvalidEvent {
   @events.find(name) else fail :unknown(name)
 }
@@ -124,17 +127,20 @@ pub fn Checker.observe(edit self, event: Event, address: u64, other: u64? = none
   }
 }
 
-// Says that the object at this address is gone. The next event to name the address is about a new
-// object. It's fine to free an address that no event has named.
+// Says that the object at this address is gone, which sets off the rules' `freed` lines. The next
+// event to name the address is about a new object. It's fine to free an address where nothing
+// lives.
 pub fn Checker.free(edit self, address: u64) {
   claim every named: u64 {
     @living_at(named) == if named == address { none } else { (old self).living_at(named) }
   }
 
-  @queue.submit(edit @engine, Request { action: :free, address })
+  // Nothing lives anywhere before the first event.
+  number = EventNumber.of(@event_count) else return
+  @queue.submit(edit @engine, Request { action: :free, number, address })
 }
 
-// Returns the violations since the last call, in the order of their offending events.
+// Returns the violations since the last call, in the order of the calls that caused them.
 pub fn Checker.take_violations(edit self) -> List<Violation> {
   claim every address: u64 { @living_at(address) == (old self).living_at(address) }
 

@@ -13,7 +13,7 @@ import ./objects { Objects, met }
 import ./pairs { Pairs }
 import ./roles { Roles }
 import ./rows { Id, no_row }
-import ./rules { Pattern, Rule }
+import ./rules { Pattern, Rule, free_name }
 import ./solo { Cell, Listener, Solo }
 import ./store { Store }
 import ./tracker { Tracker }
@@ -42,6 +42,8 @@ type Destination = solo(Listener) | family(Stop<Size>) | tracker(Stop<u32>)
 pub type Engine<M: Memory> {
   pub store: Store<M>,
   pub readonly routes: List<Route>,
+  // If any rule has a `freed` line, frees have a route too, which comes after the events'.
+  free_route: u32?,
   solos: List<Solo>,
   families: List<Family<M>>,
   trackers: List<Tracker<M>>,
@@ -96,13 +98,21 @@ pub fn Engine.new<M: Memory + Owned>(rules: [Rule]) -> Engine<M> {
     }
   }
 
-  Engine { store: Store(layout), routes: routes.values(), solos, families, trackers }
+  all = routes.values().sorted_by(route => route.event == free_name)
+  free_route = all.find_where(route => route.event == free_name).map(at => u32(at))
+  Engine { store: Store(layout), routes: all, free_route, solos, families, trackers }
+}
+
+// The events that can be observed, each at its route's position.
+pub fn Engine.event_names(self) -> List<Text> {
+  @routes.map(route => route.event).filter(name => name != free_name)
 }
 
 pub fn Engine.draft(self) -> Engine<Draft> {
   Engine {
     store: @store.draft(),
     routes: @routes,
+    free_route: @free_route,
     solos: @solos,
     families: @families.map(family => family.draft()),
     trackers: @trackers.map(tracker => tracker.draft()),
@@ -223,7 +233,8 @@ pub inline fn Engine.prefetch_pair(self, route: u32, ids: [Id; 2]) {
   }
 }
 
-pub fn Engine.free(edit self, address: u64, guess: Id) {
+// `number` is the latest event's.
+pub fn Engine.free(edit self, number: EventNumber, address: u64, guess: Id) {
   claim every named: u64 {
     @store.objects.object_at(named)
       == if named == address { none } else { (old @store).objects.object_at(named) }
@@ -232,10 +243,12 @@ pub fn Engine.free(edit self, address: u64, guess: Id) {
   // The only monitors that change are the freed object's own, and those of its pairs.
   spec freed = (old @store).objects.row_at(address)
   claim before Cell.set_monitor<M>(_, _, row, _) { row == freed }
+  claim before Roles<M>.put(_, _, row, _, _) { row == freed }
   claim before Roles<M>.clear(_, _, row, _) { row == freed }
   claim before Pairs<M>.set_monitor(pairs, row, _, _) { pairs.concerns(row, freed, no_row) }
   claim before Pairs<M>.remove(pairs, _, row) { pairs.concerns(row, freed, no_row) }
 
+  if @free_route is some(route) { @announce_free(route, number, address, guess) }
   id = @store.objects.forget(address, guess)
   if id == no_row { return }
 
@@ -243,6 +256,19 @@ pub fn Engine.free(edit self, address: u64, guess: Id) {
   for edit family in @families { family.free(edit @store, id) }
   for edit tracker in @trackers { tracker.free(edit @store, id) }
   @store.objects.release(id)
+}
+
+// Gives the rules an object's last event. It's still living, so they take that like any other.
+fn Engine.announce_free(edit self, route: u32, number: EventNumber, address: u64, guess: Id) {
+  claim identical(@store.objects.residents, old @store.objects.residents)
+
+  id = if @store.objects.lives_at(guess, address) { guess } else { @store.objects.find(address) }
+  if id == no_row { return }
+
+  flags = @store.objects.flags(id) | @store.alerts
+  if flags & route_at(@routes, route).triggers == 0 { return }
+  @store.reports.next_turn()
+  @deliver(route, number, id, flags)
 }
 
 fn route_for(edit routes: Map<Text, Route>, pattern: Pattern) -> edit Route {

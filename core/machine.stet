@@ -31,9 +31,15 @@ pub type Machine {
   fail_lines: List<Bool>,
 } where parameters.size <= 2 and state_count < 1 << 32 and inputs.size < 1 << 32
   claim is_complete(@inputs, @state_count)
+  claim every living: Living { @at_risk[living.index()].size == @state_count }
   claim every living: Living {
-    @at_risk[living.index()].size == @state_count
-      and has_no_escape(@inputs, living, @at_risk[living.index()])
+    has_no_escape(
+      @inputs,
+      living,
+      @at_risk[living.index()],
+      @at_risk[living.without(0).index()],
+      @at_risk[living.without(1).index()],
+    )
   }
   claim @fail_lines.size == @state_count
   claim every state, has_line in @fail_lines { has_line == has_violation(@inputs, state) }
@@ -41,12 +47,15 @@ pub type Machine {
 pub fn Machine.new(rule: Rule) -> Machine {
   state_count = rule.states.size
   inputs = inputs_of(rule)
-  at_risk = [
-    states_at_risk(inputs, state_count, Living { first: false, second: false }),
-    states_at_risk(inputs, state_count, Living { first: true, second: false }),
-    states_at_risk(inputs, state_count, Living { first: false, second: true }),
-    states_at_risk(inputs, state_count, Living { first: true, second: true }),
-  ]
+
+  // A free leads from one table to an earlier one. No object is freed twice, so `unused` isn't
+  // read.
+  unused = List.filled(state_count, false)
+  neither = states_at_risk(inputs, Living { first: false, second: false }, unused, unused)
+  only_first = states_at_risk(inputs, both_living.without(1), neither, unused)
+  only_second = states_at_risk(inputs, both_living.without(0), unused, neither)
+  both = states_at_risk(inputs, both_living, only_second, only_first)
+  at_risk = [neither, only_first, only_second, both]
 
   fail_lines =
     List.filled_by(state_count, state => inputs.any(input => input.moves[state].is_violation))
@@ -109,7 +118,8 @@ pub fn Machine.openers(self) -> Set<Pattern> {
   patterns
 }
 
-// Whether some events about the living objects would take a monitor from here to a violation.
+// Whether some events about the living objects would take a monitor from here to a violation. An
+// object's free is the last event about it.
 pub fn Machine.can_fail(self, state: State, living: Living) -> Bool {
   claim result != @is_safe(state, living)
 
@@ -120,6 +130,10 @@ pub fn Machine.has_fail_line(self, state: State) -> Bool {
   claim result == @fails_in(state)
 
   @fail_lines[state]
+}
+
+pub inline fn Living.without(self, side: Side) -> Living {
+  Living { first: @first and side != 0, second: @second and side != 1 }
 }
 
 fn Living.index(self) -> Int { Int(@first) + 2 * Int(@second) }
@@ -149,16 +163,24 @@ fn inputs_of(rule: Rule) -> List<Input> {
   inputs
 }
 
-// Marks the states that can fail at once, then those that lead to a marked one, and so on.
-fn states_at_risk(inputs: [Input], state_count: Size, living: Living) -> List<Bool> {
-  require is_complete(inputs, state_count)
-  claim result.size == state_count and has_no_escape(inputs, living, result)
+// Marks the states that can fail at once, then those that lead to a marked one, and so on. The last
+// two arguments mark the states that are at risk once that object has been freed too.
+fn states_at_risk(
+  inputs: [Input],
+  living: Living,
+  without_first: [Bool],
+  without_second: [Bool],
+) -> List<Bool> {
+  require is_complete(inputs, without_first.size), without_second.size == without_first.size
+  claim result.size == without_first.size
+  claim has_no_escape(inputs, living, result, without_first, without_second)
 
+  state_count = without_first.size
   var at_risk = List.filled(state_count, false)
   for _marked in 0..state_count {
     invariant at_risk.count(is_marked => is_marked) == _marked
 
-    state = next_at_risk(inputs, living, at_risk) else return at_risk
+    state = next_at_risk(inputs, living, at_risk, without_first, without_second) else return at_risk
     at_risk[state] = true
   }
 
@@ -166,15 +188,32 @@ fn states_at_risk(inputs: [Input], state_count: Size, living: Living) -> List<Bo
 }
 
 // Finds an unmarked state that's one event away from a violation or from a marked state.
-fn next_at_risk(inputs: [Input], living: Living, at_risk: [Bool]) -> Size? {
+fn next_at_risk(
+  inputs: [Input],
+  living: Living,
+  at_risk: [Bool],
+  without_first: [Bool],
+  without_second: [Bool],
+) -> Size? {
   require is_complete(inputs, at_risk.size)
+  require without_first.size == at_risk.size, without_second.size == at_risk.size
   claim if result is some(state) { state < at_risk.size and not at_risk[state] }
-  claim if result is none { has_no_escape(inputs, living, at_risk) }
+  claim if result is none {
+    has_no_escape(inputs, living, at_risk, without_first, without_second)
+  }
 
   for input in inputs {
     if not living.allows(input.pattern) { continue }
+    afterward = if not input.pattern.is_free() {
+      at_risk
+    } else if input.pattern.is_reversed() {
+      without_second
+    } else {
+      without_first
+    }
+
     for state, move in input.moves {
-      if not at_risk[state] and (move.is_violation or at_risk[move.to]) { return state }
+      if not at_risk[state] and (move.is_violation or afterward[move.to]) { return state }
     }
   }
 
@@ -188,11 +227,24 @@ fn is_complete(inputs: [Input], state_count: Int) -> Bool {
 }
 
 // No event about the living objects takes an unmarked state to a violation or to a marked state.
-spec fn has_no_escape(inputs: [Input], living: Living, at_risk: [Bool]) -> Bool {
+spec fn has_no_escape(
+  inputs: [Input],
+  living: Living,
+  at_risk: [Bool],
+  without_first: [Bool],
+  without_second: [Bool],
+) -> Bool {
   every input in inputs {
     every state, move in input.moves {
       if living.allows(input.pattern) and not at_risk[state] {
-        not move.is_violation and not at_risk[move.to]
+        not move.is_violation
+          and if not input.pattern.is_free() {
+            not at_risk[move.to]
+          } else if input.pattern.is_reversed() {
+            not without_second[move.to]
+          } else {
+            not without_first[move.to]
+          }
       }
     }
   }
@@ -206,19 +258,31 @@ spec fn is_violated(machine: Machine, state: State, run: [Size]) -> Bool {
   move.is_violation or is_violated(machine, move.to, run[1..])
 }
 
+// Whether no input names an object that was freed, either before the run or earlier in it.
+spec fn can_happen(machine: Machine, living: Living, run: [Size]) -> Bool {
+  input = run.first() else return true
+  if input >= machine.inputs.size { return false }
+  pattern = machine.inputs[input].pattern
+  (has_first, has_second) = (pattern.arguments.has(:first), pattern.arguments.has(:second))
+  left = Living {
+    first: living.first and not (pattern.is_free() and has_first),
+    second: living.second and not (pattern.is_free() and has_second),
+  }
+
+  (living.first or not has_first)
+    and (living.second or not has_second)
+    and can_happen(machine, left, run[1..])
+}
+
 // The reason that a monitor may be dropped: once `can_fail` says no, no run of events is a
 // violation, however long it is, as long as it doesn't name an object that was freed.
 pub proof fn dropping_is_safe(machine: Machine, state: State, living: Living, run: [Size]) {
-  require machine.is_safe(state, living)
-  require every input in run {
-    input < machine.inputs.size and every argument in machine.inputs[input].pattern.arguments {
-      (argument != :first or living.first) and (argument != :second or living.second)
-    }
-  }
-
+  require machine.is_safe(state, living), can_happen(machine, living, run)
   claim not is_violated(machine, state, run)
 
   if run.first() is some(input) {
-    dropping_is_safe(machine, machine.move(state, input).to, living, run[1..])
+    pattern = machine.inputs[input].pattern
+    left = if pattern.is_free() { living.without(Int(pattern.is_reversed())) } else { living }
+    dropping_is_safe(machine, machine.move(state, input).to, left, run[1..])
   }
 }

@@ -47,3 +47,19 @@ test "an event's ignored object needn't be living" {
   expect machine.states_that_can_fail(true, false) == [true]
   expect machine.states_that_can_fail(false, true) == [false]
 }
+
+test "no event about an object can follow its free" {
+  machine = machine_of("""
+    rule r(a, b)
+      new:   join(a, b) -> one
+      one:   freed(a)   -> two
+      two:   freed(b)   -> fail
+      new:   link(a, b) -> three
+      three: freed(a)   -> four
+      four:  {each("go(a)", "freed(a)", "join(a, b)")} -> fail
+    """)
+
+  expect machine.states_that_can_fail(true, true) == [true, true, true, false, true]
+  expect machine.states_that_can_fail(false, true) == [false, false, true, false, false]
+  expect machine.states_that_can_fail(true, false)[..4] == [false, false, false, false]
+}

@@ -19,7 +19,8 @@ const many_objects = 8_192
 
 pub type Action = one_object | two_objects | free
 
-// `route` and `number` are only for an event, and `other` for one about two objects.
+// `route` is only for an event, and `other` for one about two objects. A free's `number` is that of
+// the latest event.
 pub data Request {
   action: Action,
   route: u32 = 0,
@@ -183,6 +184,6 @@ inline fn run<M: Memory>(edit engine: Engine<M>, request: Request, guesses: [Id;
     :one_object => engine.observe_one(request.route, request.number, request.address, guesses[0])
     :two_objects =>
       engine.observe_two(request.route, request.number, [request.address, request.other], guesses)
-    :free => engine.free(request.address, guesses[0])
+    :free => engine.free(request.number, request.address, guesses[0])
   }
 }

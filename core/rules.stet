@@ -21,7 +21,14 @@ pub data Rule {
 pub data Transition { line: Int, from: Size, pattern: Pattern, to: Size, is_violation: Bool }
 
 // An event as a rule sees it, such as `attach(controller, _)`.
-pub data Pattern { event: Text, arguments: List<Argument> } where 1 <= arguments.size <= 2
+pub data Pattern { event: Text, arguments: List<Argument> }
+  where 1 <= arguments.size <= 2
+    and (event != free_name or arguments.size == 1 and arguments[0] != :anything)
+
+// A rule sees an object's free as one last event about it, which has this name.
+pub const free_name = "freed"
+
+pub fn Pattern.is_free(self) -> Bool { @event == free_name }
 
 pub fn Pattern.has_two_objects(self) -> Bool { @arguments.size == 2 }
 
@@ -60,7 +67,11 @@ pub fn parse(text: Str) -> List<Rule> fails InvalidRule {
   }
 
   check_names(rules)
-  for rule in rules { rule.check_states() }
+  for rule in rules {
+    rule.check_states()
+    rule.check_frees()
+  }
+
   rules
 }
 
@@ -113,6 +124,7 @@ fn Rule.state(edit self, line: Int, text: Str) -> Size {
 
 fn Rule.parse_pattern(self, line: Int, text: Str) -> Pattern {
   (event, names) = parse_call(line, text)
+  if event == free_name and names.size != 1 { refuse(line, "`freed` takes just one parameter") }
   Pattern { event, arguments: names.map(name => @argument(line, name)) }
 }
 
@@ -178,6 +190,35 @@ fn Rule.check_states(self) {
     refuse(@line, "`{@name}` has no transition to `fail`")
   }
 
+  is_reached = @reached_by(_ => true)
+  if @transitions.first_where(transition => not is_reached[transition.from]) is some(cut_off) {
+    refuse(cut_off.line, "nothing leads from `{@states[0]}` to `{@states[cut_off.from]}`")
+  }
+}
+
+// Objects have no kinds. Until a line has named a parameter, any object at all stands in it, so a
+// `freed(winch)` line there would take a freed controller for a winch.
+fn Rule.check_frees(self) {
+  unnamed = [Argument.first, Argument.second].map(parameter => {
+    @reached_by(pattern => not pattern.arguments.has(parameter))
+  })
+
+  for transition in @transitions.filter(each_one => each_one.pattern.is_free()) {
+    side = Int(transition.pattern.is_reversed())
+    if unnamed[side][transition.from] {
+      (state, name) = (@states[transition.from], @parameters[side])
+      refuse(
+        transition.line,
+        "`freed({name})` can't be in `{state}`, where `{name}` may be any object",
+      )
+    }
+  }
+}
+
+// Marks the first state, and those that it leads to by the lines whose patterns pass this test.
+fn Rule.reached_by(self, is_followed: fn(Pattern) -> Bool) -> List<Bool> {
+  claim result.size == @states.size
+
   var is_reached = List.filled(@states.size, false), waiting: List<Size> = [0]
   is_reached[0] = true
 
@@ -185,14 +226,14 @@ fn Rule.check_states(self) {
   for _ in @states {
     state = waiting.pop() else break
     for transition in @transitions {
-      if transition.from == state and not is_reached[transition.to] {
+      if transition.from == state
+          and not is_reached[transition.to]
+          and is_followed(transition.pattern) {
         is_reached[transition.to] = true
         waiting.push(transition.to)
       }
     }
   }
 
-  if @transitions.first_where(transition => not is_reached[transition.from]) is some(cut_off) {
-    refuse(cut_off.line, "nothing leads from `{@states[0]}` to `{@states[cut_off.from]}`")
-  }
+  is_reached
 }

@@ -81,6 +81,27 @@ test "a rule that a slip has made toothless is refused" {
     == "line 3: nothing leads from `new` to `stopped`"
 }
 
+test "`freed` takes one parameter" {
+  expect refusal("rule r(a, b)\ns: e(a, b) -> t\nt: freed(a, b) -> fail")
+    == "line 3: `freed` takes just one parameter"
+  call = each("freed", "freed()", "freed(_)", "freed(b)", "freed(_, a)", "freed(a, _)")
+  expect refusal("rule r(a)\ns: e(a) -> t\nt: {call} -> fail").starts_with("line 3: ")
+}
+
+test "a `freed` line is refused wherever its parameter may not have been named" {
+  expect refusal("rule r(a)\ns: freed(a) -> fail")
+    == "line 2: `freed(a)` can't be in `s`, where `a` may be any object"
+
+  rule = "rule r(a, b)\ns: e(a, b) -> t\nt: freed(b) -> fail\ns: f(a) -> u"
+  expect refusal("{rule}\nu: {each("f(b)", "e(b, a)")} -> t") == "accepted"
+  expect refusal("{rule}\nu: {each("f(a)", "freed(a)")} -> {each("t", "fail then t")}")
+    == "line 3: `freed(b)` can't be in `t`, where `b` may be any object"
+}
+
+test "only an event can't be called `freed`" {
+  expect refusal("rule freed(freed)\ns: e(freed) -> freed\nfreed: e(freed) -> fail") == "accepted"
+}
+
 test "any damage to a rule is accepted or refused, with no panic" (at: u8, cut: u8, extra: Text) {
   text = "rule r(a, b)\ns: e(a, b) -> t\nt: f(b) -> fail then s"
   start = Int(at) % text.size

@@ -2,6 +2,7 @@
 
 import ./machine { Machine }
 import ./objects { Object }
+import ./rules { free_name }
 import ./trails { Step }
 
 // `objects` are in the order of the rule's parameters. A rule about pairs has just one here if that
@@ -14,7 +15,8 @@ pub data Violation { rule: Text, objects: List<Binding>, events: List<Call> }
 
 pub data Binding { parameter: Text, object: Object }
 
-// An event that was observed. Events are numbered from 1.
+// An event that was observed. Events are numbered from 1. A free is called `freed`, and has the
+// number of the latest event before it.
 pub data Call { number: Int, event: Text, objects: List<Object> }
 
 Violation is Shown {
@@ -28,14 +30,19 @@ Violation is Shown {
 
 Call is Shown {
   fn text(self) -> Text {
-    "event {@number}: {@event}({@objects.map(object => "{object}").join(", ")})"
+    call = "event {@number}: {@event}({@objects.map(object => "{object}").join(", ")})"
+    if @event == free_name { "after {call}" } else { call }
   }
 }
 
 // The violations that haven't been taken yet. An event doesn't reach the rules in the order that
-// they were written, so each violation is kept with its event's number, its rule, its input and
-// its rank.
-pub type Reports { found: List<((Size, Size, u32, Int), Violation)> }
+// they were written, so each violation is kept with its event's number, its turn, its rule, its
+// input and its rank.
+pub type Reports {
+  found: List<((Size, Size, Size, u32, Int), Violation)>,
+  // Tells apart the calls that share an event's number.
+  turn: Size = 0,
+}
 
 pub spec fn Reports.count(self) -> Int { @found.size }
 
@@ -45,7 +52,7 @@ pub spec fn Reports.has_added(self, before: Reports, rule: Size, number: Size) -
   @found.size == before.found.size + 1
     and before.found.is_prefix_of(@found)
     and @found[before.found.size].0.0 == number
-    and @found[before.found.size].0.1 == rule
+    and @found[before.found.size].0.2 == rule
 }
 
 // Whether a move was reported if it's a violation, and nothing else was.
@@ -60,6 +67,9 @@ pub spec fn Reports.reflects(
 }
 
 pub fn Reports.new() -> Reports { Reports { found: [] } }
+
+// Starts a call that takes no number, so that its violations come after all those so far.
+pub inline fn Reports.next_turn(edit self) { @turn += 1 }
 
 // `last` is the offending step, which came after the others.
 pub fn Reports.add(
@@ -81,7 +91,10 @@ pub fn Reports.add(
   var events = steps.map(step => call_of(machine, bound, step))
   events.push(call_of(machine, bound, last))
   @found.push(
-    ((last.number, rule, last.input, rank), Violation { rule: machine.name, objects, events })
+    (
+      (last.number, @turn, rule, last.input, rank),
+      Violation { rule: machine.name, objects, events },
+    )
   )
 }
 

@@ -1,7 +1,7 @@
 // Users copy `no_move_after_release` from the README or the demo, so both have to be right.
 
 import ordermon { Checker }
-import ./script { feed }
+import ./script { feed, printed }
 
 const readme: Str = embed "../README.md"
 const stage_rules: Str = embed "../demo/stage.rules"
@@ -9,12 +9,6 @@ const stage_rules: Str = embed "../demo/stage.rules"
 fn readme_rules() -> Text {
   rest = readme.cut_text("const rules = \"\"\"").1 else panic("the README's example has rules")
   rest.cut_text("\"\"\"").0
-}
-
-fn printed(rules: Str, script: Str) -> List<Text> {
-  var checker = Checker(rules)
-  feed(edit checker, script)
-  checker.take_violations().map(violation => "{violation}")
 }
 
 test "a winch mustn't move under a controller that was released before it was attached" {

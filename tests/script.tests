@@ -26,6 +26,12 @@ pub fn violations(rules: Str, script: Str) -> List<Text> {
   play(edit checker, script)
 }
 
+pub fn printed(rules: Str, script: Str) -> List<Text> {
+  var checker = Checker(rules)
+  feed(edit checker, script)
+  checker.take_violations().map(violation => "{violation}")
+}
+
 // Gives the objects' addresses and the events' numbers, as in "winch 2 by events 1 4".
 fn summary(violation: Violation) -> Text {
   objects = violation.objects.map(binding => "{binding.parameter} {binding.object.address}")
