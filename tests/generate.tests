@@ -70,6 +70,54 @@ pub fn trials(seed: u64) -> List<Trial> {
   List.filled_by(30, _ => trial(rng.next())) + List.filled_by(10, _ => round_trips(edit rng))
 }
 
+// The same trial, with `freed` lines in many of the states that may have them.
+pub fn Trial.with_free_lines(self, edit rng: Rng) -> Trial {
+  var rules = copy @rules
+  for edit each_rule in rules {
+    states = Set.of([0] + each_rule.transitions.map(t => t.to)).keys()
+    for _ in 0..rng.below(12) {
+      (from, to) = (states[rng.below(states.size)], states[rng.below(states.size)])
+      arguments = arguments_for(edit rng, 1, each_rule.parameter_count)
+      if each_rule.transitions.any(t => t.is_for(from, "freed", arguments)) { continue }
+      is_violation = rng.below(3) == 0
+      each_rule.transitions.push(Transition { from, event: "freed", arguments, to, is_violation })
+      if frees_a_stranger(each_rule) { _ = each_rule.transitions.pop() }
+    }
+
+    if rng.below(3) == 0 { fail_only_by(edit each_rule, t => t.event == "freed") }
+  }
+
+  Trial { rules, actions: @actions }
+}
+
+// Whether lines that don't name a parameter can lead from the first state to a free of it.
+fn frees_a_stranger(only: Rule) -> Bool {
+  only.transitions.filter(t => t.event == "freed").any(free => {
+    others = only.transitions.filter(t => not t.arguments.has(free.arguments[0]))
+    var reached = Set.of([0])
+    for _ in others {
+      reached.extend(others.filter(t => reached.has(t.from)).map(t => t.to))
+    }
+
+    reached.has(free.from)
+  })
+}
+
+// Takes `fail` off the other lines, unless that would leave the rule with none.
+fn fail_only_by(edit only: Rule, is_kept: fn(Transition) -> Bool) {
+  if not only.transitions.any(t => t.is_violation and is_kept(t)) { return }
+  for edit t in only.transitions { t.is_violation = t.is_violation and is_kept(t) }
+}
+
+// Trials of each shape, whose rules see their objects' frees.
+pub fn trials_with_frees(seed: u64) -> List<Trial> {
+  var rng = random.new(seed)
+  plain = trials(seed) + [procession(edit rng, 8), crowd(edit rng, 6)]
+  plain
+    .filter(case => case.actions.any(action => action is :free(_)))
+    .map(case => case.with_free_lines(edit rng))
+}
+
 // One rule about pairs, and a scene that address 0 plays with one newcomer after another. The scene
 // follows the rule to a state that can't fail, if nothing is skipped. After each one, an earlier
 // partner has an event.

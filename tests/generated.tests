@@ -2,6 +2,7 @@ import ordermon { Checker, Object, Usage, Violation }
 import random
 import ./generate {
   Trial, crowd, parameter_names, procession, reshuffle, round_trips, trial, trials,
+  trials_with_frees,
 }
 import ./model { Action, Choice, Happening, History, Report, Rule, Thing, Transition }
 
@@ -45,11 +46,17 @@ fn outline(report: Report, address: fn(Thing) -> u64) -> Text {
 
 // Turns events into a run where every object has an address of its own, and nothing is freed.
 fn without_frees(events: [Happening]) -> List<Action> {
-  events.map(e => Action.call(e.event, e.things.map(unique_address_of)))
+  events
+    .filter(e => e.event != "freed")
+    .map(e => Action.call(e.event, e.things.map(unique_address_of)))
 }
 
 test "the violations are the model's, each reported once and in order" (seed: u64) {
   for case in trials(seed) { compare_with_model(case) }
+}
+
+test "so are those of rules that see frees" (seed: u64) {
+  for case in trials_with_frees(seed) { compare_with_model(case) }
 }
 
 test "an object with many partners, most of them dropped, has the model's violations" (seed: u64) {
@@ -61,13 +68,18 @@ test "no partner is missed among dropped ones, as they move, go and come back" (
   compare_with_model(reshuffle(seed))
 }
 
+test "nor is one missed when their frees move them too" (seed: u64) {
+  var rng = random.new(seed)
+  compare_with_model(reshuffle(seed).with_free_lines(edit rng))
+}
+
 // Each of these takes a flag.
 fn unused_rules(count: Size) -> Text {
   List.filled_by(count, n => "rule other{n}(x)\ns: go(x) -> t\nt: e{n}(x) -> fail\n").join("")
 }
 
 test "rules that come after the flags have run out are checked all the same" (seed: u64) {
-  for case in trials(seed).first_items(5) {
+  for case in trials(seed).first_items(5) + trials_with_frees(seed).first_items(5) {
     expect reports_of(unused_rules(25 + Int(seed % 8)) + case.rules_text(), case.actions)
       == reports_of(case.rules_text(), case.actions)
   }
@@ -116,14 +128,19 @@ fn compare_with_model(case: Trial) {
   expected = case.rules.flat_map(rule => model.reports(rule, history))
   found = reports_of(case.rules_text(), case.actions)
   expect Set.of(found) == Set.of(expected) and found.size == expected.size
-  expect found.map(report => (report.events.last()?.number else 0, report.rule)).is_sorted()
+  expect found.map(report => (position_of(report, history), report.rule)).is_sorted()
+}
+
+// Where in the run a report's offending event came.
+fn position_of(report: Report, history: History) -> Size {
+  history.events.find_where(e => e == report.events.last()) else panic("the event happened")
 }
 
 test "a violation's events really happened, and bring it about by themselves" (seed: u64) {
   case = trial(seed)
   history = model.history_of(case.actions)
   for report in reports_of(case.rules_text(), case.actions).last_items(5) {
-    expect report.events.all(happening => history.events[happening.number - 1] == happening)
+    expect report.events.all(happening => history.events.has(happening))
 
     replay = History { events: report.events, things: [], living: [] }
     offences = [[report.choice[0], none], [none, report.choice[1]], report.choice].filter_map(
@@ -154,7 +171,7 @@ test "a violation's events end with its monitor's last change, and lead to its s
     for report in reports_of(case.rules_text(), case.actions).last_items(5) {
       rule = case.rule_of(report)
       listed = report.events[..report.events.size - 1]
-      earlier = history.events[..report.events[listed.size].number - 1]
+      earlier = history.events[..position_of(report, history)].filter(e => e.event != "freed")
       states = List.filled_by(earlier.size + 1, n => state_after(rule, report.choice, earlier[..n]))
       last_change = earlier.last_where(e => states[e.number] != states[e.number - 1])
       expect listed.last() == last_change
@@ -196,19 +213,26 @@ test "freeing and reusing addresses is the same as using new ones and freeing no
 }
 
 test "only the monitors that can still fail are kept, and nothing leaks" (seed: u64) {
-  for case in trials(seed) {
-    var checker = Checker(case.rules_text())
-    for action in case.actions { perform(edit checker, action) }
-    history = model.history_of(case.actions)
-    expect checker.usage().objects == history.living.size
-    expect checker.usage().monitors == case.rules.sum(rule => model.monitors_needed(rule, history))
+  for case in trials(seed) { compare_usage(case) }
+}
 
-    // No pair is left once every object is freed. An object's own monitor may be, if it's a danger
-    // to later objects.
-    for (address, _) in history.living { checker.free(address) }
-    ended = History { ..history, living: [] }
-    expect checker.usage().records == model.records_left(case.rules, ended)
-  }
+test "the same goes for rules that see frees" (seed: u64) {
+  for case in trials_with_frees(seed) { compare_usage(case) }
+}
+
+fn compare_usage(case: Trial) {
+  var checker = Checker(case.rules_text())
+  for action in case.actions { perform(edit checker, action) }
+  history = model.history_of(case.actions)
+  expect checker.usage().objects == history.living.size
+  expect checker.usage().monitors == case.rules.sum(rule => model.monitors_needed(rule, history))
+
+  // No pair is left once every object is freed. An object's own monitor may be, if it's a danger
+  // to later objects.
+  frees = history.living.map(((address, _)) => Action.free(address))
+  for action in frees { perform(edit checker, action) }
+  ended = model.history_of(case.actions + frees)
+  expect checker.usage().records == model.records_left(case.rules, ended)
 }
 
 test "an object's events take time for the monitors that they concern, and no others" (seed: u64) {
@@ -301,11 +325,19 @@ fn after_a_crowd(case: Trial, does_stay: Bool) -> Checker {
 }
 
 test "a checker with many objects gives a small one's answers, after every call" (seed: u64) {
-  var large = after_a_crowd(trial(seed), true), small = after_a_crowd(trial(seed), false)
   var rng = random.new(seed)
-  actions = trial(seed).actions
+  compare_with_small(trial(seed), edit rng)
+}
+
+test "so does one whose waiting frees move monitors" (seed: u64) {
+  var rng = random.new(seed)
+  compare_with_small(trial(seed).with_free_lines(edit rng), edit rng)
+}
+
+fn compare_with_small(case: Trial, edit rng: random.Rng) {
+  var large = after_a_crowd(case, true), small = after_a_crowd(case, false)
   for _ in 0..300 {
-    action = rng.choice(actions) else break
+    action = rng.choice(case.actions) else break
     perform(edit large, action)
     perform(edit small, action)
     for address in u64(0)..6 { expect large.object_at(address) == small.object_at(address) }

@@ -13,6 +13,7 @@ pub type Thing = (u64, Int)
 // An object for each of a rule's two parameters, where none is one that no event names.
 pub type Choice = [Thing?; 2]
 
+// An event, or else a free, which is called `freed` and has the latest event's number.
 pub data Happening { number: Int, event: Text, things: List<Thing> }
 pub data Report { rule: Text, choice: Choice, events: List<Happening> }
 pub data History { events: List<Happening>, things: List<Thing>, living: List<Thing> }
@@ -26,13 +27,24 @@ pub data Offence { report: Report, trail: Trail }
 // `listed` has the events that a violation would list before its offending one.
 pub data Outcome { state: Int, trail: Trail, listed: List<Happening>, offences: List<Offence> }
 
+fn History.last_number(self) -> Int { @events.last()?.number else 0 }
+
 pub fn history_of(actions: [Action]) -> History {
   var history = History { events: [], things: [], living: [] }
   for action in actions {
     match action {
-      :free(address) => history.living.retain(thing => thing.0 != address)
+      :free(address) => {
+        thing = history.living.first_where(known => known.0 == address) else continue
+        history.events.push(Happening {
+          number: history.last_number(),
+          event: "freed",
+          things: [thing],
+        })
+
+        history.living.retain(other => other != thing)
+      }
       :call(event, addresses) => {
-        number = history.events.size + 1
+        number = history.last_number() + 1
         var things = List<Thing>()
         for address in addresses {
           thing = history.living.first_where(known => known.0 == address) else (address, number)
@@ -106,8 +118,8 @@ pub fn reports(rule: Rule, history: History) -> List<Report> {
   news.map(offence => offence.report)
 }
 
-pub fn Offence.as_by(self, choice: Choice) -> (Choice, Trail, Int) {
-  (choice, @trail, @report.events[@report.events.size - 1].number)
+pub fn Offence.as_by(self, choice: Choice) -> (Choice, Trail, Happening) {
+  (choice, @trail, @report.events[@report.events.size - 1])
 }
 
 // Counts the monitors that can still fail, apart from those that say nothing new: an object's own
@@ -188,7 +200,7 @@ pub fn monitors_concerned(rule: Rule, history: History, thing: Thing) -> Int {
 
 // Whether this event about one object would change or violate nothing that can still fail.
 pub fn is_quiet(rule: Rule, history: History, event: Str, thing: Thing) -> Bool {
-  happening = Happening { number: history.events.size + 1, event, things: [thing] }
+  happening = Happening { number: history.last_number() + 1, event, things: [thing] }
   choices(rule, history).filter(choice => choice.has(thing)).all(choice => {
     state = outcome(rule, choice, history).state
     not can_fail(rule, choice, state, history) or not rule.transitions.any(t => {
@@ -205,20 +217,24 @@ pub fn has_every_pair(rule: Rule, history: History, thing: Thing) -> Bool {
     })
 }
 
-// Searches for a violation, by the transitions that name no object that's been freed.
 fn can_fail(rule: Rule, choice: Choice, state: Int, history: History) -> Bool {
-  possible = rule.transitions.filter(transition => {
-    transition.arguments.all(argument => {
-      argument is not some(at) or choice[at] is not some(thing) or history.living.has(thing)
-    })
-  })
+  gone = [0, 1].filter(at => choice[at] is some(thing) and not history.living.has(thing))
+  can_fail_without(rule, gone, state)
+}
 
+// Searches for a violation, by the transitions that name no parameter whose object has been freed.
+fn can_fail_without(rule: Rule, gone: [Int], state: Int) -> Bool {
+  possible = rule.transitions.filter(t => gone.all(at => not t.arguments.has(at)))
   var reached = Set.of([state])
   for _ in possible {
     for transition in possible {
-      if reached.has(transition.from) { reached.add(transition.to) }
+      if reached.has(transition.from) and transition.event != "freed" { reached.add(transition.to) }
     }
   }
 
-  possible.any(transition => transition.is_violation and reached.has(transition.from))
+  possible.filter(t => reached.has(t.from)).any(t => {
+    t.is_violation
+      or t.event == "freed"
+        and can_fail_without(rule, gone + t.arguments.filter_map(at => at), t.to)
+  })
 }
