@@ -38,7 +38,7 @@ InvalidEvent is Shown {
 
 // What a checker holds now, and how much work it has done.
 pub data Usage {
-  // The objects that an event has named, and that haven't been freed.
+  // The objects that an event of this run has named, and that haven't been freed.
   objects: Int,
   // The monitors for objects and pairs, apart from those that are the same as having none.
   monitors: Int,
@@ -138,6 +138,16 @@ pub fn Checker.free(edit self, address: u64) {
   // Nothing lives anywhere before the first event.
   number = EventNumber.of(@event_count) else return
   @queue.submit(edit @engine, Request { action: :free, number, address })
+}
+
+// Ends the run, and gets ready for another under the same rules. It forgets every object without
+// freeing it. Events go on being numbered, and violations that haven't been taken are kept.
+pub fn Checker.finish(edit self) {
+  claim @event_count == old @event_count
+  claim every address: u64 { @living_at(address) is none }
+
+  @queue.drain(edit @engine)
+  @engine.restart()
 }
 
 // Returns the violations since the last call, in the order of the calls that caused them.

@@ -271,6 +271,17 @@ fn Engine.announce_free(edit self, route: u32, number: EventNumber, address: u64
   @deliver(route, number, id, flags)
 }
 
+// Leaves nothing of the run but its reports, so that the next one starts as a new engine's would.
+pub fn Engine.restart<M: Memory + Owned>(edit self) {
+  claim every address: u64 { @store.objects.object_at(address) is none }
+  claim @store.objects.count() == 0 and @store.monitor_count == 0 and @record_count() == 0
+  claim identical(@store.reports, old @store.reports)
+
+  @store.restart()
+  for edit family in @families { family.restart() }
+  for edit tracker in @trackers { tracker.restart() }
+}
+
 fn route_for(edit routes: Map<Text, Route>, pattern: Pattern) -> edit Route {
   event = pattern.event
   routes.get_or_insert(event, Route { event, has_two_objects: pattern.has_two_objects() })

@@ -75,6 +75,8 @@ pub fn Family.draft(self) -> Family<Draft> {
   Family { siblings: @siblings, listeners: @listeners, pairs: @pairs.draft() }
 }
 
+pub fn Family.restart(edit self) { @pairs.restart() }
+
 pub spec fn Family.triggers_of(self, at: Int) -> Flags { trigger(@listeners.get(at)?.flag else 0) }
 
 // An event can skip the family if its first object has none of these flags.

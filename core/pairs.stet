@@ -83,6 +83,14 @@ pub fn Pairs.draft(self) -> Pairs<Draft> {
   }
 }
 
+// Forgets every pair. The objects have to be forgotten too, since their rows lead to the pairs.
+pub fn Pairs.restart(edit self) {
+  claim @count() == 0 and @columns == old @columns
+
+  @rows = Rows(@rows.width)
+  @by_members = Index()
+}
+
 pub fn Pairs.count(self) -> u32 { @rows.count }
 
 pub inline fn Pairs.monitor(self, pair: Id, column: Column) -> Monitor {

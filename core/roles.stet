@@ -52,11 +52,18 @@ pub spec fn Roles.monitor_of(self, objects: Objects<M>, id: Id) -> Monitor {
 }
 
 pub fn Roles.new(machine: Machine, side: Side, edit layout: Layout) -> Roles<M> {
-  var rows = Rows<M>.new(role_width)
-  rows.set64(rows.add(), monitor_field, dropped)
   can_start = machine.openers().any(pattern => pattern.is_only_about(side))
   role_field: RuleField? = if can_start { layout.field(4) } else { none }
-  Roles { rows, role_field, by_state: List.filled(machine.state_count, Ends {}) }
+  all_idle(role_field, machine.state_count)
+}
+
+// Forgets every role. The objects have to be forgotten too, since their rows lead to the roles.
+pub fn Roles.restart(edit self) { self = all_idle(@role_field, @by_state.size) }
+
+fn all_idle<M: Memory>(role_field: RuleField?, state_count: Size) -> Roles<M> {
+  var rows = Rows<M>.new(role_width)
+  rows.set64(rows.add(), monitor_field, dropped)
+  Roles { rows, role_field, by_state: List.filled(state_count, Ends {}) }
 }
 
 pub fn Roles.draft(self) -> Roles<Draft> {

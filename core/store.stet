@@ -43,6 +43,15 @@ pub fn Store.draft(self) -> Store<Draft> {
   }
 }
 
+// Forgets all of a run but its reports and its visits.
+pub fn Store.restart<M: Memory + Owned>(edit self) {
+  @objects = Objects(@objects.rows.width)
+  @tallies.restart()
+  @trails = Trails()
+  @alerts = 0
+  @monitor_count = 0
+}
+
 pub inline fn Store.raise_both(edit self, members: [Id; 2], flags: [Flags; 2]) {
   claim has_all(@objects.flags_of(members[0]), flags[0])
     and has_all(@objects.flags_of(members[1]), flags[1])

@@ -28,6 +28,8 @@ pub fn Tallies.draft(self) -> Tallies<Draft> {
   }
 }
 
+pub fn Tallies.restart<M: Memory + Owned>(edit self) { self = Tallies(@columns.size) }
+
 pub inline fn Tallies.get(self, tally: Tally, id: Id) -> u32 {
   column = @columns[tally]
   if id < column.size { column.counts.load32(4 * Int(id), 0) } else { 0 }

@@ -82,6 +82,16 @@ pub fn Tracker.draft(self) -> Tracker<Draft> {
   }
 }
 
+pub fn Tracker.restart(edit self) {
+  claim @record_count() == 0
+
+  @alerts = [0, 0]
+  @roles[0].restart()
+  @roles[1].restart()
+  @pairs.restart()
+  @leaps = Leaps()
+}
+
 pub spec fn Tracker.triggers_of(self, input: Int) -> Flags { trigger(@wakeups.flag_of(input)) }
 
 // An event can skip this rule if its first object has none of these flags, and none is an alert.

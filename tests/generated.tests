@@ -313,6 +313,36 @@ test "an address means the same object until it's freed, whatever happens at oth
   }
 }
 
+test "after `finish`, a run is the same as a new checker's, apart from the numbering" (seed: u64) {
+  var rng = random.new(seed)
+  for case in trials_with_frees(seed) + [reshuffle(seed)] {
+    rules_text = unused_rules(31 * rng.below(2)) + case.rules_text()
+    var used = Checker(rules_text), new = Checker(rules_text)
+    for action in case.actions[rng.below(case.actions.size)..] { perform(edit used, action) }
+    used.finish()
+    _ = used.take_violations()
+
+    (events, visits) = (used.event_count, used.usage().visits)
+    for action in case.actions {
+      expect used.usage() == Usage { ..new.usage(), visits: visits + new.usage().visits }
+      perform(edit used, action)
+      perform(edit new, action)
+    }
+
+    expect used.take_violations() == new.take_violations().map(found => renumbered(found, events))
+  }
+}
+
+fn renumbered(take violation: Violation, offset: Int) -> Violation {
+  for edit binding in violation.objects { binding.object.first_event += offset }
+  for edit call in violation.events {
+    call.number += offset
+    for edit object in call.objects { object.first_event += offset }
+  }
+
+  violation
+}
+
 // Lets 9,000 objects come by, which is enough to make a checker queue its calls if they all stay.
 fn after_a_crowd(case: Trial, does_stay: Bool) -> Checker {
   var checker = Checker(case.rules_text() + "rule crowd(x)\ns: go(x) -> t\nt: enter(x) -> fail")

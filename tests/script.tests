@@ -2,13 +2,15 @@
 
 import ordermon { Checker, Violation }
 
-// Makes calls such as "attach 1 2; move 2; free 1".
+// Makes calls such as "attach 1 2; move 2; free 1; finish".
 pub fn feed(edit checker: Checker, script: Str) {
   for line in script.split(';') {
     words = line.words().list()
     addresses = words[1..].map(word => word.to_u64() else panic("an address is a number"))
     if words[0] == "free" {
       checker.free(addresses[0])
+    } else if words[0] == "finish" {
+      checker.finish()
     } else {
       checker.observe(checker.event(words[0]), addresses[0], addresses.get(1))
     }
