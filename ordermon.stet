@@ -140,13 +140,15 @@ pub fn Checker.free(edit self, address: u64) {
   @queue.submit(edit @engine, Request { action: :free, number, address })
 }
 
-// Ends the run, and gets ready for another under the same rules. It forgets every object without
-// freeing it. Events go on being numbered, and violations that haven't been taken are kept.
+// Ends the run, with a violation for each object or pair that's in a state with an `at end` line.
+// It then forgets every object without freeing it, and is ready for another run under the same
+// rules. Events go on being numbered, and violations that haven't been taken are kept.
 pub fn Checker.finish(edit self) {
   claim @event_count == old @event_count
   claim every address: u64 { @living_at(address) is none }
 
   @queue.drain(edit @engine)
+  @engine.report_end(@event_count)
   @engine.restart()
 }
 

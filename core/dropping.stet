@@ -26,7 +26,7 @@ pub inline fn Tracker.free(edit self, edit store: Store<M>, id: Id) {
 }
 
 // A role's monitor stands in for its pairs with objects that may not even exist yet. If one of
-// those could fail, the role stays for good, unless it's idle and so adds nothing to theirs.
+// those could fail, the role stays to the end, unless it's idle and so adds nothing to theirs.
 fn Tracker.free_role(edit self, edit store: Store<M>, side: Side, id: Id) {
   spec was = (old @roles)[side].monitor_of(old store.objects, id)
   spec only_partner = Living { first: side != 0, second: side != 1 }

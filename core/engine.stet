@@ -271,6 +271,14 @@ fn Engine.announce_free(edit self, route: u32, number: EventNumber, address: u64
   @deliver(route, number, id, flags)
 }
 
+// Reports whatever is in a state with an `at end` line. `number` is the latest event's.
+pub fn Engine.report_end(edit self, number: Size) {
+  @store.reports.next_turn()
+  for solo in @solos { solo.report_end(edit @store, number) }
+  for family in @families { family.report_end(edit @store, number) }
+  for tracker in @trackers { tracker.report_end(edit @store, number) }
+}
+
 // Leaves nothing of the run but its reports, so that the next one starts as a new engine's would.
 pub fn Engine.restart<M: Memory + Owned>(edit self) {
   claim every address: u64 { @store.objects.object_at(address) is none }

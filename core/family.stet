@@ -133,6 +133,21 @@ inline fn Family.drop_safe_monitors(edit self, edit store: Store<M>, pair: Id, m
   if not is_needed { @pairs.remove(edit store.objects, pair) }
 }
 
+// Reports each monitor that the run has left unfinished.
+pub fn Family.report_end(self, edit store: Store<M>, number: Size) {
+  for column, sibling in @siblings {
+    if not sibling.machine.sees_end { continue }
+    for pair in 1..=@pairs.last_id() {
+      monitor = @pairs.monitor(pair, column)
+      if store.trails.is_unfinished(monitor, sibling.machine) {
+        bound = names_of(store.objects, @pairs.members(pair))
+        steps = store.trails.steps(monitor)
+        store.reports.add_end(sibling.machine, sibling.rule, bound, steps, number)
+      }
+    }
+  }
+}
+
 pub inline fn Family.observe_two(
   edit self,
   edit store: Store<M>,

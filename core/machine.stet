@@ -27,8 +27,10 @@ pub type Machine {
   pub readonly inputs: List<Input>,
   // For each `Living.index`, whether each state can lead to a violation.
   at_risk: [List<Bool>; 4],
-  // Whether each state has a `fail` line.
+  // Whether each state has a `fail` line of any kind, and whether it has an `at end` line.
   fail_lines: List<Bool>,
+  end_lines: List<Bool>,
+  pub readonly sees_end: Bool,
 } where parameters.size <= 2 and state_count < 1 << 32 and inputs.size < 1 << 32
   claim is_complete(@inputs, @state_count)
   claim every living: Living { @at_risk[living.index()].size == @state_count }
@@ -41,25 +43,42 @@ pub type Machine {
       @at_risk[living.without(1).index()],
     )
   }
-  claim @fail_lines.size == @state_count
-  claim every state, has_line in @fail_lines { has_line == has_violation(@inputs, state) }
+  claim @fail_lines.size == @state_count and @end_lines.size == @state_count
+  claim every state, has_line in @fail_lines {
+    has_line == (@end_lines[state] or has_violation(@inputs, state))
+  }
+  claim every living: Living { includes(@at_risk[living.index()], @end_lines) }
+  claim @sees_end or not @end_lines.has(true)
 
 pub fn Machine.new(rule: Rule) -> Machine {
   state_count = rule.states.size
   inputs = inputs_of(rule)
+  end_lines = List.filled_by(state_count, state => rule.end_lines.any(end => end.state == state))
 
   // A free leads from one table to an earlier one. No object is freed twice, so `unused` isn't
   // read.
   unused = List.filled(state_count, false)
-  neither = states_at_risk(inputs, Living { first: false, second: false }, unused, unused)
-  only_first = states_at_risk(inputs, both_living.without(1), neither, unused)
-  only_second = states_at_risk(inputs, both_living.without(0), unused, neither)
-  both = states_at_risk(inputs, both_living, only_second, only_first)
+  neither =
+    states_at_risk(inputs, end_lines, Living { first: false, second: false }, unused, unused)
+  only_first = states_at_risk(inputs, end_lines, both_living.without(1), neither, unused)
+  only_second = states_at_risk(inputs, end_lines, both_living.without(0), unused, neither)
+  both = states_at_risk(inputs, end_lines, both_living, only_second, only_first)
   at_risk = [neither, only_first, only_second, both]
 
-  fail_lines =
-    List.filled_by(state_count, state => inputs.any(input => input.moves[state].is_violation))
-  Machine { name: rule.name, parameters: rule.parameters, state_count, inputs, at_risk, fail_lines }
+  fail_lines = List.filled_by(state_count, state => {
+    end_lines[state] or inputs.any(input => input.moves[state].is_violation)
+  })
+
+  Machine {
+    name: rule.name,
+    parameters: rule.parameters,
+    state_count,
+    inputs,
+    at_risk,
+    fail_lines,
+    end_lines,
+    sees_end: end_lines.has(true),
+  }
 }
 
 // These three are `move`, `reacts` and `can_fail` for claims, so they answer for any arguments.
@@ -81,10 +100,14 @@ pub spec fn Machine.is_safe(self, state: State, living: Living) -> Bool {
   state < @state_count and not @at_risk[living.index()][state]
 }
 
-// Whether some event is a violation in this state.
+// Whether some event, or the run's end, is a violation in this state.
 pub spec fn Machine.fails_in(self, state: State) -> Bool {
   opaque
-  has_violation(@inputs, state)
+  @fails_at_end(state) or has_violation(@inputs, state)
+}
+
+pub spec fn Machine.fails_at_end(self, state: State) -> Bool {
+  state < @state_count and @end_lines[state]
 }
 
 spec fn has_violation(inputs: [Input], state: Int) -> Bool {
@@ -118,8 +141,8 @@ pub fn Machine.openers(self) -> Set<Pattern> {
   patterns
 }
 
-// Whether some events about the living objects would take a monitor from here to a violation. An
-// object's free is the last event about it.
+// Whether some events about the living objects, and then the run's end, would take a monitor from
+// here to a violation. An object's free is the last event about it.
 pub fn Machine.can_fail(self, state: State, living: Living) -> Bool {
   claim result != @is_safe(state, living)
 
@@ -132,7 +155,13 @@ pub fn Machine.has_fail_line(self, state: State) -> Bool {
   @fail_lines[state]
 }
 
-pub inline fn Living.without(self, side: Side) -> Living {
+pub fn Machine.has_end_line(self, state: State) -> Bool {
+  claim result == @fails_at_end(state)
+
+  @end_lines[state]
+}
+
+inline fn Living.without(self, side: Side) -> Living {
   Living { first: @first and side != 0, second: @second and side != 1 }
 }
 
@@ -167,18 +196,19 @@ fn inputs_of(rule: Rule) -> List<Input> {
 // two arguments mark the states that are at risk once that object has been freed too.
 fn states_at_risk(
   inputs: [Input],
+  end_lines: [Bool],
   living: Living,
   without_first: [Bool],
   without_second: [Bool],
 ) -> List<Bool> {
-  require is_complete(inputs, without_first.size), without_second.size == without_first.size
-  claim result.size == without_first.size
+  require is_complete(inputs, end_lines.size)
+  require without_first.size == end_lines.size, without_second.size == end_lines.size
+  claim includes(result, end_lines)
   claim has_no_escape(inputs, living, result, without_first, without_second)
 
-  state_count = without_first.size
-  var at_risk = List.filled(state_count, false)
-  for _marked in 0..state_count {
-    invariant at_risk.count(is_marked => is_marked) == _marked
+  var at_risk = copy end_lines
+  for _marked in 0..end_lines.size {
+    invariant at_risk.count(is_marked => is_marked) >= _marked and includes(at_risk, end_lines)
 
     state = next_at_risk(inputs, living, at_risk, without_first, without_second) else return at_risk
     at_risk[state] = true
@@ -226,6 +256,10 @@ fn is_complete(inputs: [Input], state_count: Int) -> Bool {
   })
 }
 
+spec fn includes(marks: [Bool], others: [Bool]) -> Bool {
+  marks.size == others.size and every state, is_marked in others { not is_marked or marks[state] }
+}
+
 // No event about the living objects takes an unmarked state to a violation or to a marked state.
 spec fn has_no_escape(
   inputs: [Input],
@@ -250,9 +284,9 @@ spec fn has_no_escape(
   }
 }
 
-// Whether a monitor that's given these inputs in turn reports a violation.
+// Whether a monitor that's given these inputs in turn, and then the run's end, reports a violation.
 spec fn is_violated(machine: Machine, state: State, run: [Size]) -> Bool {
-  input = run.first() else return false
+  input = run.first() else return machine.fails_at_end(state)
   if input >= machine.inputs.size or state >= machine.state_count { return false }
   move = machine.move(state, input)
   move.is_violation or is_violated(machine, move.to, run[1..])

@@ -40,6 +40,9 @@ pub trait Memory {
 
   prefetch(self, at: Int)
 
+  byte_count(self) -> Size
+    claim result == @size()
+
   // Adds zeros at the end.
   grow_by(edit self, size: Length)
     claim @size() == (old self).size() + size
@@ -90,6 +93,8 @@ pub Ram is Memory {
 
   inline fn prefetch(self, at: Int) { @bytes.prefetch(at) }
 
+  fn byte_count(self) -> Size { @bytes.size }
+
   fn grow_by(edit self, size: Length) { @bytes.grow_by(size, 0) }
 
   fn zeros(size: Length) -> Ram { Ram { bytes: List.filled(size, u8(0)) } }
@@ -126,6 +131,8 @@ pub Draft is Memory {
   }
 
   fn prefetch(self, _at: Int) {}
+
+  fn byte_count(self) -> Size { @original.size + @added.size }
 
   fn grow_by(edit self, size: Length) { @added.grow_by(size, 0) }
 

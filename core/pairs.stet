@@ -93,6 +93,9 @@ pub fn Pairs.restart(edit self) {
 
 pub fn Pairs.count(self) -> u32 { @rows.count }
 
+// Some ids up to this one may be those of removed pairs, whose monitors are all fresh.
+pub fn Pairs.last_id(self) -> Id { @rows.last_id() }
+
 pub inline fn Pairs.monitor(self, pair: Id, column: Column) -> Monitor {
   proved require column < @columns
   claim result == @monitor_of(pair, column)

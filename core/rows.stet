@@ -90,6 +90,13 @@ pub fn Rows.draft(self) -> Rows<Draft> {
   Rows { count: @count, memory: @memory.draft(), width: @width, first_spare: @first_spare }
 }
 
+// The highest id that a row has had.
+pub fn Rows.last_id(self) -> Id {
+  claim result == @extent() - 1
+
+  u32(@memory.byte_count() / @width - 1)
+}
+
 pub inline fn Rows.get32(self, id: Id, field: Field) -> u32 {
   claim if field + 4 <= @width { result == @word(id, field) }
 

@@ -12,6 +12,7 @@ pub data Rule {
   parameters: List<Text>,
   states: List<Text> = [],
   transitions: List<Transition> = [],
+  end_lines: List<EndLine> = [],
 }
   where parameters.size <= 2 and states.size < 1 << 32 and every transition in transitions {
     transition.from < states.size and transition.to < states.size
@@ -19,6 +20,9 @@ pub data Rule {
 
 // `from` and `to` are positions in the rule's states.
 pub data Transition { line: Int, from: Size, pattern: Pattern, to: Size, is_violation: Bool }
+
+// `STATE: at end -> fail`.
+pub data EndLine { line: Int, state: Size }
 
 // An event as a rule sees it, such as `attach(controller, _)`.
 pub data Pattern { event: Text, arguments: List<Argument> }
@@ -60,7 +64,7 @@ pub fn parse(text: Str) -> List<Rule> fails InvalidRule {
     (from, rest) = content.cut(':')
     if rest is some(step) {
       edit rule = rules.last() else refuse(line, "a transition needs a `rule` line above it")
-      rule.add_transition(line, from, step)
+      rule.add_line(line, from, step)
     } else {
       rules.push(parse_heading(line, content))
     }
@@ -89,11 +93,13 @@ fn parse_heading(line: Int, text: Str) -> Rule {
   Rule { name, line, parameters }
 }
 
-// Reads the two halves of `from: event(arguments) -> outcome`.
-fn Rule.add_transition(edit self, line: Int, from_text: Str, step: Str) {
+// Reads the two halves of `from: event(arguments) -> outcome`, or of `from: at end -> fail`.
+fn Rule.add_line(edit self, line: Int, from_text: Str, step: Str) {
   (call, rest) = step.cut_text("->")
   outcome = rest else refuse(line, "expected `->` after the event")
   from = @state(line, from_text)
+  if call.words().list() is ["at", "end"] { return @add_end_line(line, from, outcome) }
+
   pattern = @parse_pattern(line, call)
   (to, is_violation) = match outcome.words().list() {
     ["fail"] => (from, true)
@@ -108,6 +114,17 @@ fn Rule.add_transition(edit self, line: Int, from_text: Str, step: Str) {
   }
 
   @transitions.push(Transition { line, from, pattern, to, is_violation })
+}
+
+fn Rule.add_end_line(edit self, line: Int, state: Size, outcome: Str) {
+  // Every object and pair that the rule never hears of is in the first state.
+  if state == 0 { refuse(line, "`at end` can't be in the first state") }
+  if outcome.trim() != "fail" { refuse(line, "`at end` can only lead to `fail`") }
+  if @end_lines.first_where(other => other.state == state) is some(earlier) {
+    refuse(line, "line {earlier.line} already says what the end does in `{@states[state]}`")
+  }
+
+  @end_lines.push(EndLine { line, state })
 }
 
 // Returns the position of a state, which is added if this is its first mention.
@@ -186,13 +203,14 @@ fn check_names(rules: [Rule]) {
 
 // A misspelled state would cut a rule in two, and the rule would then pass every run in silence.
 fn Rule.check_states(self) {
-  if @states.is_empty() or not @transitions.any(transition => transition.is_violation) {
-    refuse(@line, "`{@name}` has no transition to `fail`")
-  }
+  has_fail = not @end_lines.is_empty() or @transitions.any(transition => transition.is_violation)
+  if @states.is_empty() or not has_fail { refuse(@line, "`{@name}` has no transition to `fail`") }
 
   is_reached = @reached_by(_ => true)
-  if @transitions.first_where(transition => not is_reached[transition.from]) is some(cut_off) {
-    refuse(cut_off.line, "nothing leads from `{@states[0]}` to `{@states[cut_off.from]}`")
+  lines = @transitions.map(transition => (transition.line, transition.from))
+    + @end_lines.map(end => (end.line, end.state))
+  if lines.filter(((_, state)) => not is_reached[state]).min() is some((line, cut_off)) {
+    refuse(line, "nothing leads from `{@states[0]}` to `{@states[cut_off]}`")
   }
 }
 

@@ -102,6 +102,19 @@ test "only an event can't be called `freed`" {
   expect refusal("rule freed(freed)\ns: e(freed) -> freed\nfreed: e(freed) -> fail") == "accepted"
 }
 
+test "`at end` can only fail, once, in a later state that can be reached" {
+  rule = "rule r(a)\ns: e(a) -> t"
+  expect parse("{rule}\nt:at \t end->fail # why")[0].end_lines == [EndLine { line: 3, state: 1 }]
+  expect refusal("{rule}\ns: at end -> fail") == "line 3: `at end` can't be in the first state"
+  expect refusal("rule r(a)\ns: at end -> fail") == "line 2: `at end` can't be in the first state"
+  expect refusal("{rule}\nt: at end -> {each("", "s", "t", "fail then t")}")
+    == "line 3: `at end` can only lead to `fail`"
+  expect refusal("{rule}\nt: at end -> fail\nt: at end -> fail")
+    == "line 4: line 3 already says what the end does in `t`"
+  expect refusal("{rule}\nu: at end -> fail\nu: e(a) -> s")
+    == "line 3: nothing leads from `s` to `u`"
+}
+
 test "any damage to a rule is accepted or refused, with no panic" (at: u8, cut: u8, extra: Text) {
   text = "rule r(a, b)\ns: e(a, b) -> t\nt: f(b) -> fail then s"
   start = Int(at) % text.size

@@ -192,13 +192,28 @@ pub inline fn Listener.observe<M: Memory>(
   @cell.count(edit store, id, @shortcut.is_outward(), ignored)
 }
 
-// The object has just been freed.
+// The object has just been freed. If the run's end will report it, it keeps its row until then.
 pub inline fn Solo.free<M: Memory>(self, edit store: Store<M>, id: Id) {
   if @census is not none and is_active(@cell.monitor(store, id)) {
     @recount(edit store.tallies, id, store.trails.state(@cell.monitor(store, id)), start)
   }
 
-  @cell.clear(edit store, id)
+  if @machine.sees_end and store.trails.is_unfinished(@cell.monitor(store, id), @machine) {
+    store.objects.hold(id)
+  } else {
+    @cell.clear(edit store, id)
+  }
+}
+
+// Reports each monitor that the run has left unfinished. A row that's not in use has a fresh one.
+pub fn Solo.report_end<M: Memory>(self, edit store: Store<M>, number: Size) {
+  if not @machine.sees_end { return }
+  for id in 1..=store.objects.rows.last_id() {
+    if store.trails.is_unfinished(@cell.monitor(store, id), @machine) {
+      steps = @steps(store, id)
+      store.reports.add_end(@machine, @rule, [store.objects.object(id), none], steps, number)
+    }
+  }
 }
 
 // The first state is in no tally, so it also stands for a monitor that's dropped.
@@ -266,12 +281,17 @@ fn Solo.advance<M: Memory>(
 fn Solo.report<M: Memory>(self, edit store: Store<M>, id: Id, last: Step) {
   claim store.reports.has_added(old store.reports, @rule, last.number)
 
+  steps = @steps(store, id)
+  store.reports.add(@machine, @rule, [store.objects.object(id), none], steps, last)
+}
+
+fn Solo.steps<M: Memory>(self, store: Store<M>, id: Id) -> List<Step> {
   var steps = store.trails.steps(@cell.monitor(store, id))
   if not steps.is_empty() and @cell.ignored_field is some(field) {
     steps[0].ignored = store.objects.get(store.objects.rows.get32(id, field))
   }
 
-  store.reports.add(@machine, @rule, [store.objects.object(id), none], steps, last)
+  steps
 }
 
 // Accounts for a monitor that has just become active, or has just stopped being so.

@@ -373,3 +373,37 @@ fn Tracker.report(self, edit store: Store<M>, members: [Id; 2], monitor: Monitor
   steps = store.trails.steps(monitor)
   store.reports.add(@machine, @rule, names_of(store.objects, members), steps, last)
 }
+
+// Reports each monitor that the run has left unfinished. An object's own violation covers each pair
+// that got there by the same events, and so all of those that aren't stored.
+pub fn Tracker.report_end(self, edit store: Store<M>, number: Size) {
+  if not @machine.sees_end { return }
+  for side in 0..2 {
+    for id in 1..=store.objects.rows.last_id() {
+      own = @roles[side].monitor(store.objects, id)
+      if store.trails.is_unfinished(own, @machine) {
+        @report_unfinished(edit store, in_order(side, id, no_row), own, number)
+      }
+    }
+  }
+
+  for pair in 1..=@pairs.last_id() {
+    monitor = @pairs.monitor(pair, 0)
+    if not store.trails.is_unfinished(monitor, @machine) { continue }
+    members = @pairs.members(pair)
+    if not @own_monitors(store, members).any(own => store.trails.agree(monitor, own)) {
+      @report_unfinished(edit store, members, monitor, number)
+    }
+  }
+}
+
+fn Tracker.report_unfinished(
+  self,
+  edit store: Store<M>,
+  members: [Id; 2],
+  monitor: Monitor,
+  number: Size,
+) {
+  steps = store.trails.steps(monitor)
+  store.reports.add_end(@machine, @rule, names_of(store.objects, members), steps, number)
+}

@@ -131,6 +131,11 @@ pub inline fn Trails.state(self, monitor: Monitor) -> State {
   if is_resting(monitor) { start } else { @links.get32(link_of(monitor), state_field) }
 }
 
+// Whether the run's end would be a violation for this monitor.
+pub inline fn Trails.is_unfinished(self, monitor: Monitor, machine: Machine) -> Bool {
+  is_active(monitor) and machine.has_end_line(@state(monitor))
+}
+
 // Uses up a monitor, and returns what it becomes. `has_fail_line` is about the state `to`.
 pub inline fn Trails.advance(
   edit self,

@@ -15,8 +15,8 @@ pub data Violation { rule: Text, objects: List<Binding>, events: List<Call> }
 
 pub data Binding { parameter: Text, object: Object }
 
-// An event that was observed. Events are numbered from 1. A free is called `freed`, and has the
-// number of the latest event before it.
+// An event that was observed. Events are numbered from 1. A free is called `freed`, and the run's
+// end is an `end` with no objects. Those have the number of the latest event before them.
 pub data Call { number: Int, event: Text, objects: List<Object> }
 
 Violation is Shown {
@@ -30,6 +30,7 @@ Violation is Shown {
 
 Call is Shown {
   fn text(self) -> Text {
+    if @objects.is_empty() { return "after event {@number}: end of run" }
     call = "event {@number}: {@event}({@objects.map(object => "{object}").join(", ")})"
     if @event == free_name { "after {call}" } else { call }
   }
@@ -83,19 +84,25 @@ pub fn Reports.add(
 ) {
   claim @has_added(old self, rule, last.number)
 
-  var objects = List<Binding>()
-  for side, parameter in machine.parameters {
-    if bound[side] is some(object) { objects.push(Binding { parameter, object }) }
-  }
+  violation = violation_of(machine, bound, steps, call_of(machine, bound, last))
+  @found.push(((last.number, @turn, rule, last.input, rank), violation))
+}
 
-  var events = steps.map(step => call_of(machine, bound, step))
-  events.push(call_of(machine, bound, last))
-  @found.push(
-    (
-      (last.number, @turn, rule, last.input, rank),
-      Violation { rule: machine.name, objects, events },
-    )
-  )
+// Adds a violation by the run's end. A rule's are put in order by their first steps, since the
+// order of the rows that they were found in depends on the other rules.
+pub fn Reports.add_end(
+  edit self,
+  machine: Machine,
+  rule: Size,
+  bound: [Object?; 2],
+  steps: [Step],
+  number: Size,
+) {
+  claim @has_added(old self, rule, number)
+
+  first = steps[0]
+  violation = violation_of(machine, bound, steps, Call { number, event: "end", objects: [] })
+  @found.push(((number, @turn, rule, first.input, first.number), violation))
 }
 
 pub fn Reports.take_all(edit self) -> List<Violation> {
@@ -105,6 +112,22 @@ pub fn Reports.take_all(edit self) -> List<Violation> {
   var violations = List<Violation>()
   for (_, violation) in take @found.take() { violations.push(violation) }
   violations
+}
+
+fn violation_of(
+  machine: Machine,
+  bound: [Object?; 2],
+  steps: [Step],
+  take last: Call,
+) -> Violation {
+  var objects = List<Binding>()
+  for side, parameter in machine.parameters {
+    if bound[side] is some(object) { objects.push(Binding { parameter, object }) }
+  }
+
+  var events = steps.map(step => call_of(machine, bound, step))
+  events.push(last)
+  Violation { rule: machine.name, objects, events }
 }
 
 fn call_of(machine: Machine, bound: [Object?; 2], step: Step) -> Call {

@@ -1,8 +1,15 @@
 // The end of a run, and the start of the next.
 
-import ordermon { Checker, Object }
-import ./frees { orphaned }
-import ./script { feed, play, violations }
+import ordermon { Call, Checker, InvalidRule, Object }
+import ./frees { closed, hole, orphaned }
+import ./script { feed, play, printed, violations }
+
+const returned = """
+  rule returned(controller, winch)
+    apart: attach(controller, winch) -> owned
+    owned: detach(controller, winch) -> apart
+    owned: at end                    -> fail
+  """
 
 fn is_empty(checker: Checker) -> Bool {
   usage = checker.usage()
@@ -10,21 +17,134 @@ fn is_empty(checker: Checker) -> Bool {
 }
 
 test "finishing sets off no `freed` line, and leaves nothing" {
-  var checker = Checker("{frees.closed}\n{orphaned}\n{frees.hole}")
+  var checker = Checker("{orphaned}\n{hole}")
   expect play(edit checker, "open 3; attach 1 9; free 1; finish") == []
   expect is_empty(checker) and checker.object_at(9) is none
 }
 
 test "nothing of one run is paired with anything of the next" {
   expect violations(
-    "{orphaned}\n{frees.hole}",
+    "{orphaned}\n{hole}",
     "open 3; free 3; attach 1 9; free 1; finish; move 9; free 9",
-  ) == []
+  ) == ["trap 3 by events 1 1 2"]
 }
 
 test "events go on being numbered, and violations are kept until they're taken" {
-  var checker = Checker(frees.closed)
+  var checker = Checker(closed)
   feed(edit checker, "finish; open 1; free 1; close 1; finish; finish; open 1")
   expect checker.object_at(1) == Object { address: 1, first_event: 3 }
   expect play(edit checker, "free 1") == ["trap 1 by events 1 1", "trap 1 by events 3 3"]
+}
+
+test "a trap is reported when it's freed open, or else when it's left open" {
+  expect printed(closed, "open 48; open 49; close 49; free 48; free 49; free 48; open 48; finish")
+    == [
+      """
+        closed was broken by trap 0x30#1
+          event 1: open(0x30#1)
+          after event 3: freed(0x30#1)
+        """,
+      """
+        closed was broken by trap 0x30#4
+          event 4: open(0x30#4)
+          after event 4: end of run
+        """,
+    ]
+}
+
+test "a free doesn't settle what a pair left undone" {
+  var checker = Checker(returned)
+  expect play(edit checker, "attach 16 32; free 16; free 32") == []
+  expect play(edit checker, "attach 16 32; detach 16 32; free 16; free 32") == []
+  expect checker.usage().objects == 0 and checker.usage().monitors == 1
+
+  checker.finish()
+  [violation] = checker.take_violations() else panic("just the first pair is reported")
+  expect violation.events.last() == Call { number: 3, event: "end", objects: [] }
+  expect "{violation}" == """
+    returned was broken by controller 0x10#1 and winch 0x20#1
+      event 1: attach(0x10#1, 0x20#1)
+      after event 3: end of run
+    """
+}
+
+test "nor what one object did, and the violation still names what `_` stood for" {
+  rule = "rule r(winch)\nspare: attach(_, winch) -> owned\nowned: at end -> fail"
+  expect printed(rule, "attach 1 2; free 1; free 2; attach 3 2; finish; finish") == [
+    "r was broken by winch 0x2#1\n  event 1: attach(0x1#1, 0x2#1)\n  after event 2: end of run",
+    "r was broken by winch 0x2#2\n  event 2: attach(0x3#2, 0x2#2)\n  after event 2: end of run",
+  ]
+}
+
+test "an object that's left undone by itself is reported alone, and only for its own run" {
+  var checker = Checker(hole)
+  feed(edit checker, "open 48; free 48; fence 32; move 32; move 33; finish")
+  expect is_empty(checker)
+  feed(edit checker, "move 33")
+  expect checker.object_at(33) == Object { address: 33, first_event: 5 }
+
+  checker.finish()
+  expect checker.take_violations().map(violation => "{violation}") == [
+    """
+      hole was broken by trap 0x30#1 and winch 0x21#4
+        event 1: open(0x30#1)
+        after event 1: freed(0x30#1)
+        event 4: move(0x21#4)
+      """,
+    """
+      hole was broken by trap 0x30#1
+        event 1: open(0x30#1)
+        after event 1: freed(0x30#1)
+        after event 4: end of run
+      """,
+  ]
+}
+
+test "the end's violations come after the last event's and free's, in the order of the rules" {
+  run = "open 3; free 3; open 4; attach 1 9; open 5; move 9; free 5; finish"
+  var checker = Checker("{returned}\n{hole}\n{closed}")
+  feed(edit checker, run)
+  expect checker.take_violations().map(violation => violation.rule)
+    == ["closed", "hole", "closed", "returned", "hole", "hole", "closed"]
+}
+
+test "the end lists the round trip that a monitor's last change closed" {
+  rule = "{returned}\nowned: park(winch) -> parked\nparked: move(winch) -> owned"
+  expect violations(rule, "attach 1 9; park 9; move 9; park 9; move 9; park 8; finish")
+    == ["controller 1, winch 9 by events 1 4 5 6"]
+}
+
+test "work that gets done leaves nothing for the end" {
+  var checker = Checker("{closed}\n{orphaned}\n{returned}")
+  for n in 0..300_000 by 3 {
+    feed(edit checker, "open {n}; close {n}; free {n}")
+    feed(edit checker, "attach {n + 1} {n + 2}; detach {n + 1} {n + 2}; free {n + 1}; free {n + 2}")
+  }
+
+  expect is_empty(checker) and play(edit checker, "finish") == []
+}
+
+test "a misplaced `freed` or `at end` line is refused, with its number" {
+  line = each(
+    "shut: freed(trap) -> fail",
+    "open: freed(winch) -> fail",
+    "lost: freed(winch) -> safe",
+    "safe: freed(trap, winch) -> fail",
+    "shut: at end -> fail",
+    "open: at end -> shut",
+    "open: at end -> fail then shut",
+  )
+  expect Checker("{hole}\n{line}") fails InvalidRule { line: 7, .. }
+}
+
+test "a `freed` line may follow any line that names its parameter" {
+  expect violations("{hole}\nsafe: freed(winch) -> fail", "open 1; free 1; fence 9; free 9")
+    == ["trap 1, winch 9 by events 1 1 2 2"]
+}
+
+test "the end isn't an event, though an event may be called `end`" {
+  expect Checker(hole).event("end") fails :unknown("end")
+  expect violations("{hole}\nopen: end(trap) -> shut", "open 1; end 1; free 1; finish") == []
+  expect printed("{hole}\nopen: end(trap) -> fail", "open 1; end 1; finish")
+    == ["hole was broken by trap 0x1#1\n  event 1: open(0x1#1)\n  event 2: end(0x1#1)"]
 }

@@ -8,6 +8,7 @@ pub const closed = """
     shut: open(trap)  -> open
     open: close(trap) -> shut
     open: freed(trap) -> fail then shut
+    open: at end      -> fail
   """
 
 pub const orphaned = """
@@ -25,6 +26,7 @@ pub const hole = """
     open: freed(trap)  -> lost
     lost: fence(winch) -> safe
     lost: move(winch)  -> fail
+    lost: at end       -> fail
   """
 
 test "a free has its object and the latest event's number, and takes none of its own" {
