@@ -90,6 +90,22 @@ pub fn Trial.with_free_lines(self, edit rng: Rng) -> Trial {
   Trial { rules, actions: @actions }
 }
 
+// The same trial, with `at end` lines in some of its states.
+pub fn Trial.with_end_lines(self, edit rng: Rng) -> Trial {
+  var rules = copy @rules
+  for edit each_rule in rules {
+    for from in Set.of(each_rule.transitions.map(t => t.to)) {
+      if from == 0 or rng.below(2) == 0 { continue }
+      end = Transition { from, event: "end", arguments: [], to: from, is_violation: true }
+      each_rule.transitions.push(end)
+    }
+
+    if rng.below(3) == 0 { fail_only_by(edit each_rule, t => t.arguments.is_empty()) }
+  }
+
+  Trial { rules, actions: @actions }
+}
+
 // Whether lines that don't name a parameter can lead from the first state to a free of it.
 fn frees_a_stranger(only: Rule) -> Bool {
   only.transitions.filter(t => t.event == "freed").any(free => {
@@ -116,6 +132,12 @@ pub fn trials_with_frees(seed: u64) -> List<Trial> {
   plain
     .filter(case => case.actions.any(action => action is :free(_)))
     .map(case => case.with_free_lines(edit rng))
+}
+
+// Trials whose rules see the run's end as well.
+pub fn trials_with_ends(seed: u64) -> List<Trial> {
+  var rng = random.new(seed)
+  trials_with_frees(rng.next()).map(case => case.with_end_lines(edit rng))
 }
 
 // One rule about pairs, and a scene that address 0 plays with one newcomer after another. The scene
@@ -274,7 +296,8 @@ pub fn Trial.rules_text(self) -> Text {
         "fail then s{t.to}"
       }
 
-      text.add("s{t.from}: {t.event}({names.join(", ")}) -> {outcome}\n")
+      call = if names.is_empty() { "at end" } else { "{t.event}({names.join(", ")})" }
+      text.add("s{t.from}: {call} -> {outcome}\n")
     }
   }
 

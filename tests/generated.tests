@@ -2,7 +2,7 @@ import ordermon { Checker, Object, Usage, Violation }
 import random
 import ./generate {
   Trial, crowd, parameter_names, procession, reshuffle, round_trips, trial, trials,
-  trials_with_frees,
+  trials_with_ends, trials_with_frees,
 }
 import ./model { Action, Choice, Happening, History, Report, Rule, Thing, Transition }
 
@@ -13,10 +13,11 @@ fn perform(edit checker: Checker, action: Action) {
   }
 }
 
-// Returns what the package reports, in the model's terms.
+// Returns what the package reports of a whole run, in the model's terms.
 fn reports_of(rules_text: Str, actions: [Action]) -> List<Report> {
   var checker = Checker(rules_text)
   for action in actions { perform(edit checker, action) }
+  checker.finish()
   checker.take_violations().map(report_of)
 }
 
@@ -59,6 +60,10 @@ test "so are those of rules that see frees" (seed: u64) {
   for case in trials_with_frees(seed) { compare_with_model(case) }
 }
 
+test "and those of rules that see the run's end" (seed: u64) {
+  for case in trials_with_ends(seed) { compare_with_model(case) }
+}
+
 test "an object with many partners, most of them dropped, has the model's violations" (seed: u64) {
   var rng = random.new(seed)
   for _ in 0..10 { compare_with_model(procession(edit rng, 10)) }
@@ -68,9 +73,9 @@ test "no partner is missed among dropped ones, as they move, go and come back" (
   compare_with_model(reshuffle(seed))
 }
 
-test "nor is one missed when their frees move them too" (seed: u64) {
+test "nor is one missed when their frees move them, or at the end" (seed: u64) {
   var rng = random.new(seed)
-  compare_with_model(reshuffle(seed).with_free_lines(edit rng))
+  compare_with_model(reshuffle(seed).with_free_lines(edit rng).with_end_lines(edit rng))
 }
 
 // Each of these takes a flag.
@@ -79,7 +84,7 @@ fn unused_rules(count: Size) -> Text {
 }
 
 test "rules that come after the flags have run out are checked all the same" (seed: u64) {
-  for case in trials(seed).first_items(5) + trials_with_frees(seed).first_items(5) {
+  for case in trials(seed).first_items(5) + trials_with_ends(seed).first_items(5) {
     expect reports_of(unused_rules(25 + Int(seed % 8)) + case.rules_text(), case.actions)
       == reports_of(case.rules_text(), case.actions)
   }
@@ -88,16 +93,35 @@ test "rules that come after the flags have run out are checked all the same" (se
 // The proofs are about one rule's step. They don't show that it leaves other rules' flags, fields
 // and trails alone, and a trial has too few rules to use many of those.
 test "dozens of rules that share their objects each report what they would alone" (seed: u64) {
-  cases = trials(seed)
+  compare_together(trials(seed))
+}
+
+test "so do dozens that see frees and the end" (seed: u64) {
+  compare_together(trials_with_ends(seed))
+}
+
+fn compare_together(cases: [Trial]) {
   var rules = cases.flat_map(case => case.rules)
   for at in 0..rules.size { rules[at].name = "r{at}" }
   actions = cases.first_items(4).flat_map(case => case.actions)
   together = reports_of(Trial { rules, actions }.rules_text(), actions)
-  history = model.history_of(actions)
+  history = model.history_of(actions).finished()
   for rule in rules {
     found = together.filter(report => report.rule == rule.name)
     expected = model.reports(rule, history)
     expect Set.of(found) == Set.of(expected) and found.size == expected.size
+  }
+}
+
+test "other rules make no difference to the order of a rule's violations" (seed: u64) {
+  for case in trials_with_ends(seed).first_items(10) {
+    // This mentions every event, and keeps nothing.
+    idle = "rule idle(x)\ns: a(x) -> s\ns: b(x) -> s\ns: c(x) -> s\n"
+      + "s: p(x, _) -> s\ns: q(x, _) -> s\ns: end(x) -> s\ns: unused(x) -> fail"
+    alone = Trial { ..case, rules: case.rules[..1] }.rules_text() + idle
+    expect reports_of(case.rules_text(), case.actions)
+        .filter(report => report.rule == case.rules[0].name)
+      == reports_of(alone, case.actions)
   }
 }
 
@@ -124,7 +148,7 @@ test "a rule reports the same when only some of its steps fit in a word" (seed: 
 }
 
 fn compare_with_model(case: Trial) {
-  history = model.history_of(case.actions)
+  history = model.history_of(case.actions).finished()
   expected = case.rules.flat_map(rule => model.reports(rule, history))
   found = reports_of(case.rules_text(), case.actions)
   expect Set.of(found) == Set.of(expected) and found.size == expected.size
@@ -205,7 +229,15 @@ test "events about other objects make no difference to a pair" (seed: u64) {
 }
 
 test "freeing and reusing addresses is the same as using new ones and freeing none" (seed: u64) {
-  case = trial(seed)
+  compare_without_frees(trial(seed))
+}
+
+test "a free settles nothing that's left undone, unless a `freed` line says so" (seed: u64) {
+  var rng = random.new(seed)
+  for case in trials(seed).last_items(20) { compare_without_frees(case.with_end_lines(edit rng)) }
+}
+
+fn compare_without_frees(case: Trial) {
   with_frees = reports_of(case.rules_text(), case.actions)
   spread_out = reports_of(case.rules_text(), without_frees(model.history_of(case.actions).events))
   expect with_frees.map(report => outline(report, unique_address_of)).sorted()
@@ -220,12 +252,30 @@ test "the same goes for rules that see frees" (seed: u64) {
   for case in trials_with_frees(seed) { compare_usage(case) }
 }
 
-fn compare_usage(case: Trial) {
+test "a monitor outlives its objects just if it can still fail, even if only at the end" (
+  seed: u64,
+) {
+  for case in trials_with_ends(seed) {
+    _ = with_needed_monitors(case)
+    frees = model.history_of(case.actions).living.map(((address, _)) => Action.free(address))
+    usage = with_needed_monitors(Trial { ..case, actions: case.actions + frees }).usage()
+    expect (usage.records == 0) == (usage.monitors == 0)
+  }
+}
+
+// Returns a checker that has played the run, and has the model's objects and monitors.
+fn with_needed_monitors(case: Trial) -> Checker {
   var checker = Checker(case.rules_text())
   for action in case.actions { perform(edit checker, action) }
   history = model.history_of(case.actions)
   expect checker.usage().objects == history.living.size
   expect checker.usage().monitors == case.rules.sum(rule => model.monitors_needed(rule, history))
+  checker
+}
+
+fn compare_usage(case: Trial) {
+  var checker = with_needed_monitors(case)
+  history = model.history_of(case.actions)
 
   // No pair is left once every object is freed. An object's own monitor may be, if it's a danger
   // to later objects.
@@ -315,7 +365,7 @@ test "an address means the same object until it's freed, whatever happens at oth
 
 test "after `finish`, a run is the same as a new checker's, apart from the numbering" (seed: u64) {
   var rng = random.new(seed)
-  for case in trials_with_frees(seed) + [reshuffle(seed)] {
+  for case in trials_with_ends(seed) + [reshuffle(seed)] {
     rules_text = unused_rules(31 * rng.below(2)) + case.rules_text()
     var used = Checker(rules_text), new = Checker(rules_text)
     for action in case.actions[rng.below(case.actions.size)..] { perform(edit used, action) }
@@ -359,9 +409,9 @@ test "a checker with many objects gives a small one's answers, after every call"
   compare_with_small(trial(seed), edit rng)
 }
 
-test "so does one whose waiting frees move monitors" (seed: u64) {
+test "so does one whose rules see its waiting frees, and then the end" (seed: u64) {
   var rng = random.new(seed)
-  compare_with_small(trial(seed).with_free_lines(edit rng), edit rng)
+  compare_with_small(trial(seed).with_free_lines(edit rng).with_end_lines(edit rng), edit rng)
 }
 
 fn compare_with_small(case: Trial, edit rng: random.Rng) {
@@ -378,5 +428,7 @@ fn compare_with_small(case: Trial, edit rng: random.Rng) {
     if rng.below(60) == 0 { expect large.take_violations() == small.take_violations() }
   }
 
-  expect large.take_violations() == small.take_violations()
+  large.finish()
+  small.finish()
+  expect large.take_violations() == small.take_violations() and large.usage() == small.usage()
 }

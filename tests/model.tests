@@ -1,7 +1,8 @@
 // The plain version, which uses none of the package's code. It keeps the whole run, and plays it
 // through each rule once for every object and once for every pair. It indexes and drops nothing.
 
-// An argument is the position of a parameter, or none for `_`. A rule starts in state 0.
+// An argument is the position of a parameter, or none for `_`. A rule starts in state 0. An
+// `at end` line has no arguments.
 pub data Transition { from: Int, event: Text, arguments: List<Int?>, to: Int, is_violation: Bool }
 pub data Rule { name: Text, parameter_count: Int, transitions: List<Transition> }
 
@@ -13,7 +14,8 @@ pub type Thing = (u64, Int)
 // An object for each of a rule's two parameters, where none is one that no event names.
 pub type Choice = [Thing?; 2]
 
-// An event, or else a free, which is called `freed` and has the latest event's number.
+// An event, a free, which is called `freed`, or the run's end, which is an `end` with no things.
+// The last two have the latest event's number.
 pub data Happening { number: Int, event: Text, things: List<Thing> }
 pub data Report { rule: Text, choice: Choice, events: List<Happening> }
 pub data History { events: List<Happening>, things: List<Thing>, living: List<Thing> }
@@ -61,6 +63,11 @@ pub fn history_of(actions: [Action]) -> History {
   history
 }
 
+pub fn History.finished(self) -> History {
+  end = Happening { number: @last_number(), event: "end", things: [] }
+  History { ..self, events: @events + [end] }
+}
+
 pub fn choices(rule: Rule, history: History) -> List<Choice> {
   var all = List<Choice>()
   for first in history.things {
@@ -98,6 +105,7 @@ pub fn outcome(rule: Rule, choice: Choice, history: History) -> Outcome {
 
 fn matches(transition: Transition, choice: Choice, happening: Happening) -> Bool {
   if transition.event != happening.event { return false }
+  if transition.arguments.size != happening.things.size { return false }
   for at, argument in transition.arguments {
     if argument is some(parameter) and choice[parameter] != happening.things[at] { return false }
   }
