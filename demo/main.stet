@@ -1,4 +1,4 @@
-// Simulates a short show, in which the control software makes three mistakes.
+// Simulates a short show, in which the control software makes four mistakes.
 
 import ordermon { Checker }
 
@@ -43,6 +43,10 @@ fn main() {
   checker.observe(attach, fly_desk, chandelier)
   checker.observe(move, chandelier)
   review(edit checker, "A new winch gets the chandelier's address, and none of its past.")
+
+  checker.observe(open, grave_trap)
+  checker.finish()
+  review(edit checker, "The ghost leaves by its trap, which is still open when the show ends.")
 }
 
 fn review(edit checker: Checker, scene: Str) {

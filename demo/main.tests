@@ -1,6 +1,6 @@
 import system { FakeLog, FakeStdout }
 
-test "the show has its three mistakes, and no others" {
+test "the show has its four mistakes, and no others" {
   var stdout = FakeStdout.new()
   code = with Console = edit stdout, Log = FakeLog.new() { main() }
   expect code == 0
@@ -21,5 +21,9 @@ test "the show has its three mistakes, and no others" {
           event 8: release(0x140#2)
           event 10: move(0x240#2)
     A new winch gets the chandelier's address, and none of its past. (4 monitors)
+    The ghost leaves by its trap, which is still open when the show ends. (0 monitors)
+        closed was broken by trap 0x300#4
+          event 13: open(0x300#4)
+          after event 13: end of run
     """
 }

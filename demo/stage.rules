@@ -1,9 +1,10 @@
 # A winch mustn't move once the controller that owns it has been released. The release may come
-# before the attach.
+# before the attach. Freeing a controller releases it, for the winches that it owns.
 rule no_move_after_release(controller, winch)
   apart:    attach(controller, winch) -> owned
   owned:    detach(controller, winch) -> apart
   owned:    release(controller)       -> released
+  owned:    freed(controller)         -> released
   apart:    release(controller)       -> retired
   retired:  attach(controller, winch) -> released
   released: move(winch)               -> fail
@@ -18,4 +19,12 @@ rule one_owner(winch)
 rule no_move_over_an_open_trap(trap, winch)
   shut: open(trap)  -> open
   open: close(trap) -> shut
+  open: freed(trap) -> shut
   open: move(winch) -> fail
+
+# A trap has to be closed before it's freed, and before the show ends.
+rule closed(trap)
+  shut: open(trap)  -> open
+  open: close(trap) -> shut
+  open: freed(trap) -> fail then shut
+  open: at end      -> fail

@@ -190,7 +190,7 @@ fn main() {
   measure("{n.with_commas()} winches", 0, 2 * n, (edit stage) => steady(edit stage, n, 5 * n))
   measure("short lives", n / 100, 0, (edit stage) => churn(edit stage, n))
   measure("one controller", n, 0, (edit stage) => wide(edit stage, n))
-  measure("traps and winches", n, 1, (edit stage) => traps(edit stage, n))
+  measure("traps and winches", n, 2, (edit stage) => traps(edit stage, n))
   measure("confirmed cues", n / 100, n - n / 3, (edit stage) => cues(edit stage, n))
   for (above, below) in [(0, 0), (15, 0), (1_000, 0), (0, 15), (0, 1_000)] {
     run = "ticks, with {above} rules above and {below} below"

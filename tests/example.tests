@@ -36,29 +36,68 @@ test "a winch may move if it was detached before its controller was released" {
   ]
 }
 
+test "in the demo, a free releases a controller, and a freed trap stops no winch" {
+  run = "attach 16 32; open 48; free 48; move 32; free 16; move 32; open 49; finish"
+  expect printed(stage_rules, run) == [
+    """
+      closed was broken by trap 0x30#2
+        event 2: open(0x30#2)
+        after event 2: freed(0x30#2)
+      """,
+    """
+      no_move_after_release was broken by controller 0x10#1 and winch 0x20#1
+        event 1: attach(0x10#1, 0x20#1)
+        after event 3: freed(0x10#1)
+        event 4: move(0x20#1)
+      """,
+    """
+      closed was broken by trap 0x31#5
+        event 5: open(0x31#5)
+        after event 5: end of run
+      """,
+  ]
+}
+
 type Controller = u64 where 1 <= it <= 2
 type Winch = u64 where 8 <= it <= 9
-type Cue = attach(Controller, Winch) | detach(Controller, Winch) | release(Controller) | move(Winch)
+
+type Cue =
+  | attach(Controller, Winch)
+  | detach(Controller, Winch)
+  | release(Controller)
+  | free(Controller)
+  | move(Winch)
 
 test "a move is reported just if the winch has ever had a released owner" (cues: List<Cue>) {
-  // The README's rule is the short one, for a stage where nothing is detached.
-  (rules, can_detach) = each((readme_rules(), false), (Text(stage_rules), true))
+  // The README's rule is the short one, for a stage where nothing is detached, and no controller
+  // is freed without a release.
+  (rules, is_demo) = each((readme_rules(), false), (Text(stage_rules), true))
   var checker = Checker(rules)
   var owned = List<(u64, u64)>(), released = List<u64>(), stranded = Set<(u64, u64)>()
+
+  // A freed controller's successor gets a new address.
+  var addresses: [u64; 3] = [0, 1, 2]
   for cue in cues {
     var expected = List<List<u64>>()
     match cue {
-      :attach(controller, winch) => {
+      :attach(desk, winch) => {
+        controller = addresses[desk]
         feed(edit checker, "attach {controller} {winch}")
         owned.push((controller, winch))
       }
-      :detach(controller, winch) => if can_detach {
+      :detach(desk, winch) => if is_demo {
+        controller = addresses[desk]
         feed(edit checker, "detach {controller} {winch}")
         owned.retain(pair => pair != (controller, winch))
       }
-      :release(controller) => {
-        feed(edit checker, "release {controller}")
-        released.push(controller)
+      :release(desk) => {
+        feed(edit checker, "release {addresses[desk]}")
+        released.push(addresses[desk])
+      }
+      :free(desk) => if is_demo {
+        feed(edit checker, "free {addresses[desk]}")
+        released.push(addresses[desk])
+        addresses[desk] += 10
       }
       :move(winch) => {
         feed(edit checker, "move {winch}")
