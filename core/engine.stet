@@ -5,7 +5,7 @@
 
 part proofs/engine
 
-import ./family { Family, Sibling, can_join_family }
+import ./family { Family, Kinship, Sibling, can_join_family, kinship_of }
 import ./layout { Flags, Layout }
 import ./machine { Machine }
 import ./memory { Draft, Memory }
@@ -57,14 +57,14 @@ pub fn Engine.new<M: Memory + Owned>(rules: [Rule]) -> Engine<M> {
   var solos = List<Solo>()
   var families = List<Family<M>>()
   var trackers = List<Tracker<M>>()
-  var groups = List<(Set<Pattern>, List<Sibling>)>()
+  var groups = List<(Kinship, List<Sibling>)>()
   for rule, machine in rules.map(parsed => Machine(parsed)) {
     invariant every _, route in routes { route.leads_to(solos, families, trackers) }
 
     if can_join_family(machine) {
-      openers = machine.openers()
-      group = groups.find_where(((patterns, _)) => patterns == openers) else groups.size
-      if group == groups.size { groups.push((openers, [])) }
+      kinship = kinship_of(machine)
+      group = groups.find_where(((known, _)) => known == kinship) else groups.size
+      if group == groups.size { groups.push((kinship, [])) }
       groups[group].1.push(Sibling { machine, rule })
     } else if machine.parameters.size == 1 {
       solo = Solo(machine, rule, edit layout)
@@ -86,7 +86,8 @@ pub fn Engine.new<M: Memory + Owned>(rules: [Rule]) -> Engine<M> {
     }
   }
 
-  families = groups.map(((openers, siblings)) => Family<M>.new(siblings, openers, edit layout))
+  families =
+    groups.map(((kinship, siblings)) => Family<M>.new(siblings, kinship.openers, edit layout))
   for position, family in families {
     invariant every _, route in routes { route.leads_to(solos, families, trackers) }
 

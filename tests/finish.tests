@@ -148,3 +148,21 @@ test "the end isn't an event, though an event may be called `end`" {
   expect printed("{hole}\nopen: end(trap) -> fail", "open 1; end 1; finish")
     == ["hole was broken by trap 0x1#1\n  event 1: open(0x1#1)\n  event 2: end(0x1#1)"]
 }
+
+test "pairs that are kept for a free or the end don't slow a rule that has no such line" {
+  pausing = """
+    rule pausing(controller, winch)
+      apart:  attach(controller, winch) -> owned
+      owned:  pause(controller)         -> paused
+      paused: move(winch)               -> fail
+    """
+  keeper = returned.replace("at end", each("at end", "freed(controller)"))
+  var checker = Checker("{pausing}\n{keeper}")
+  for _ in 0..200 { feed(edit checker, "attach 1 9; free 9") }
+  feed(edit checker, "attach 1 9")
+
+  before = checker.usage().visits
+  feed(edit checker, "pause 1")
+  expect checker.usage().visits - before == 1
+  expect play(edit checker, "free 1; finish").size == 201
+}
