@@ -23,6 +23,13 @@ const ticking_rule = """
     released: tick(controller)          -> fail
   """
 
+const returned_rule = """
+  rule returned(controller, winch)
+    apart: attach(controller, winch) -> owned
+    owned: detach(controller, winch) -> apart
+    owned: at end                    -> fail
+  """
+
 type Stage {
   checker: Checker,
   attach: Event,
@@ -34,8 +41,8 @@ type Stage {
   violations: Int = 0,
 }
 
-fn Stage.new() -> Stage {
-  checker = Checker(rules)
+fn Stage.new(more_rules: Str = "") -> Stage {
+  checker = Checker("{rules}\n{more_rules}")
   Stage {
     attach: checker.event("attach"),
     detach: checker.event("detach"),
@@ -111,6 +118,38 @@ fn traps(edit stage: Stage, count: Int) {
   for n in 1..count { stage.checker.observe(stage.close, trap(n)) }
   for n in 0..count {
     stage.checker.observe(stage.move, winch(n))
+    stage.collect()
+  }
+}
+
+// Each trap is freed while it's open, which is its only violation.
+fn lost_traps(edit stage: Stage, count: Int) {
+  for n in 0..count {
+    stage.checker.observe(stage.open, trap(n))
+    stage.checker.free(trap(n))
+    stage.checker.observe(stage.move, winch(0))
+    stage.collect()
+  }
+}
+
+// One controller owns every winch, and half of them are freed. None is detached before the end.
+fn left_undone(edit stage: Stage, winches: Int) {
+  stage = Stage(returned_rule)
+  for n in 0..winches {
+    stage.checker.observe(stage.attach, controller(0), winch(n))
+    if n % 2 == 0 { stage.checker.free(winch(n)) }
+  }
+
+  stage.checker.free(controller(0))
+  stage.checker.finish()
+}
+
+// A large show is followed by many short ones, each of which leaves a trap open.
+fn encores(edit stage: Stage, count: Int) {
+  for n in 0..count { stage.checker.observe(stage.attach, controller(0), winch(n)) }
+  for _ in 0..count {
+    stage.checker.observe(stage.open, trap(0))
+    stage.checker.finish()
     stage.collect()
   }
 }
@@ -191,6 +230,9 @@ fn main() {
   measure("short lives", n / 100, 0, (edit stage) => churn(edit stage, n))
   measure("one controller", n, 0, (edit stage) => wide(edit stage, n))
   measure("traps and winches", n, 2, (edit stage) => traps(edit stage, n))
+  measure("traps freed open", n, 0, (edit stage) => lost_traps(edit stage, n))
+  measure("left undone", n, 0, (edit stage) => left_undone(edit stage, n))
+  measure("many shows", n, 0, (edit stage) => encores(edit stage, n))
   measure("confirmed cues", n / 100, n - n / 3, (edit stage) => cues(edit stage, n))
   for (above, below) in [(0, 0), (15, 0), (1_000, 0), (0, 15), (0, 1_000)] {
     run = "ticks, with {above} rules above and {below} below"

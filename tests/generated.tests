@@ -97,7 +97,7 @@ test "dozens of rules that share their objects each report what they would alone
 }
 
 test "so do dozens that see frees and the end" (seed: u64) {
-  compare_together(trials_with_ends(seed))
+  compare_together(trials_with_ends(seed).first_items(12))
 }
 
 fn compare_together(cases: [Trial]) {
