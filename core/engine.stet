@@ -283,12 +283,15 @@ pub fn Engine.report_end(edit self, number: Size) {
 // Leaves nothing of the run but its reports, so that the next one starts as a new engine's would.
 pub fn Engine.restart<M: Memory + Owned>(edit self) {
   claim every address: u64 { @store.objects.object_at(address) is none }
-  claim @store.objects.count() == 0 and @store.monitor_count == 0 and @record_count() == 0
+  claim @store.objects.count() == 0 and @store.monitor_count == 0
+  claim @record_count() == 0
   claim identical(@store.reports, old @store.reports)
 
   @store.restart()
   for edit family in @families { family.restart() }
+  prove every family in @families { family.pairs.count() == 0 }
   for edit tracker in @trackers { tracker.restart() }
+  prove every tracker in @trackers { tracker.record_count() == 0 }
 }
 
 fn route_for(edit routes: Map<Text, Route>, pattern: Pattern) -> edit Route {

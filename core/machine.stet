@@ -275,9 +275,9 @@ spec fn has_no_escape(
           and if not input.pattern.is_free() {
             not at_risk[move.to]
           } else if input.pattern.is_reversed() {
-            not without_second[move.to]
+            without_second.get(move.to) == false
           } else {
-            not without_first[move.to]
+            without_first.get(move.to) == false
           }
       }
     }
