@@ -145,15 +145,42 @@ inline fn Family.drop_safe_monitors(edit self, edit store: Store<M>, pair: Id, m
 
 // Reports each monitor that the run has left unfinished.
 pub fn Family.report_end(self, edit store: Store<M>, number: Size) {
-  for column, sibling in @siblings {
-    if not sibling.machine.sees_end { continue }
-    for pair in 1..=@pairs.last_id() {
-      monitor = @pairs.monitor(pair, column)
-      if store.trails.is_unfinished(monitor, sibling.machine) {
-        bound = names_of(store.objects, @pairs.members(pair))
-        steps = store.trails.steps(monitor)
-        store.reports.add_end(sibling.machine, sibling.rule, bound, steps, number)
-      }
+  claim store.reports.has_grown(
+    old store.reports,
+    @unfinished_before(old store.trails, @siblings.size),
+  )
+
+  for column in 0..@siblings.size {
+    invariant store.reports.has_grown(
+      old store.reports,
+      @unfinished_before(old store.trails, column),
+    )
+
+    @report_column(edit store, column, number)
+  }
+}
+
+fn Family.report_column(self, edit store: Store<M>, column: Column, number: Size) {
+  proved require column < @siblings.size
+  claim store.reports.has_grown(
+    old store.reports,
+    @unfinished_up_to(old store.trails, column, @pairs.extent() - 1),
+  )
+
+  sibling = @siblings[column]
+  if not sibling.machine.sees_end { return }
+  for done in 0..@pairs.last_id() {
+    invariant store.reports.has_grown(
+      old store.reports,
+      @unfinished_up_to(old store.trails, column, done),
+    )
+
+    pair = done + 1
+    monitor = @pairs.monitor(pair, column)
+    if store.trails.is_unfinished(monitor, sibling.machine) {
+      bound = names_of(store.objects, @pairs.members(pair))
+      steps = store.trails.steps(monitor)
+      store.reports.add_end(sibling.machine, sibling.rule, bound, steps, number)
     }
   }
 }

@@ -39,6 +39,8 @@ pub spec fn Pairs.monitor_of(self, pair: Id, column: Int) -> Monitor {
   @rows.long_word(pair, 2 * side_width + 8 * column)
 }
 
+pub spec fn Pairs.extent(self) -> Int { @rows.extent() }
+
 pub spec fn Pairs.member(self, pair: Id, side: Side) -> Id {
   opaque
   @rows.word(pair, side * side_width + member_field)

@@ -86,6 +86,16 @@ spec fn Solo.is_awake<M: Memory>(self, store: Store<M>, id: Id) -> Bool {
     or has_all(store.objects.flags_of(id), @wakeups.needed_in(store.trails.state_of(monitor), 0))
 }
 
+// Counts the objects' rows up to this one whose monitors are in a state with an `at end` line.
+spec fn Solo.unfinished_up_to<M: Memory>(self, store: Store<M>, last: Int) -> Int {
+  claim result >= 0 and (@machine.sees_end or result == 0)
+
+  if last <= 0 { return 0 }
+  id = u32.of(last) else return 0
+  @unfinished_up_to(store, last - 1)
+    + Int(store.trails.fails_at_end(@cell.monitor_of(store, id), @machine))
+}
+
 // Whether what a listener has worked out in advance is right for its rule.
 pub spec fn Listener.serves(self, solo: Solo) -> Bool {
   opaque
@@ -194,6 +204,10 @@ pub inline fn Listener.observe<M: Memory>(
 
 // The object has just been freed. If the run's end will report it, it keeps its row until then.
 pub inline fn Solo.free<M: Memory>(self, edit store: Store<M>, id: Id) {
+  spec was = @cell.monitor_of(old store, id)
+  claim @cell.monitor_of(store, id)
+    == if (old store).trails.fails_at_end(was, @machine) { was } else { fresh }
+
   if @census is not none and is_active(@cell.monitor(store, id)) {
     @recount(edit store.tallies, id, store.trails.state(@cell.monitor(store, id)), start)
   }
@@ -207,8 +221,16 @@ pub inline fn Solo.free<M: Memory>(self, edit store: Store<M>, id: Id) {
 
 // Reports each monitor that the run has left unfinished. A row that's not in use has a fresh one.
 pub fn Solo.report_end<M: Memory>(self, edit store: Store<M>, number: Size) {
+  claim store.reports.has_grown(
+    old store.reports,
+    @unfinished_up_to(old store, old store.objects.rows.extent() - 1),
+  )
+
   if not @machine.sees_end { return }
-  for id in 1..=store.objects.rows.last_id() {
+  for done in 0..store.objects.rows.last_id() {
+    invariant store.reports.has_grown(old store.reports, @unfinished_up_to(old store, done))
+
+    id = done + 1
     if store.trails.is_unfinished(@cell.monitor(store, id), @machine) {
       steps = @steps(store, id)
       store.reports.add_end(@machine, @rule, [store.objects.object(id), none], steps, number)

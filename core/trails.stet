@@ -74,6 +74,11 @@ pub spec fn Trails.is_in(self, monitor: Monitor, state: State) -> Bool {
   @state_of(monitor) == state and (monitor == fresh or is_active(monitor))
 }
 
+// Whether a monitor has started, hasn't been dropped, and is in a state with an `at end` line.
+pub spec fn Trails.fails_at_end(self, monitor: Monitor, machine: Machine) -> Bool {
+  is_active(monitor) and machine.fails_at_end(@state_of(monitor))
+}
+
 // The number of the last step that a monitor has kept.
 pub spec fn Trails.last_of(self, monitor: Monitor) -> Int {
   opaque
@@ -133,6 +138,8 @@ pub inline fn Trails.state(self, monitor: Monitor) -> State {
 
 // Whether the run's end would be a violation for this monitor.
 pub inline fn Trails.is_unfinished(self, monitor: Monitor, machine: Machine) -> Bool {
+  claim result == @fails_at_end(monitor, machine)
+
   is_active(monitor) and machine.has_end_line(@state(monitor))
 }
 

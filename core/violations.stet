@@ -56,6 +56,11 @@ pub spec fn Reports.has_added(self, before: Reports, rule: Size, number: Size) -
     and @found[before.found.size].0.2 == rule
 }
 
+// Whether the earlier violations are all there, with this many more.
+pub spec fn Reports.has_grown(self, before: Reports, added: Int) -> Bool {
+  before.found.is_prefix_of(@found) and @found.size == before.found.size + added
+}
+
 // Whether a move was reported if it's a violation, and nothing else was.
 pub spec fn Reports.reflects(
   self,

@@ -84,3 +84,21 @@ spec fn Family.move_of(self, trails: Trails<M>, pair: Id, at: Size, position: In
     reaction.input,
   )
 }
+
+// Counts the pairs up to this one whose monitors for one rule are in a state with an `at end` line.
+spec fn Family.unfinished_up_to(self, trails: Trails<M>, column: Int, last: Int) -> Int {
+  claim result >= 0 and (@siblings.get(column)?.machine.sees_end == true or result == 0)
+
+  if last <= 0 { return 0 }
+  pair = u32.of(last) else return 0
+  sibling = @siblings.get(column) else return 0
+  @unfinished_up_to(trails, column, last - 1)
+    + Int(trails.fails_at_end(@pairs.monitor_of(pair, column), sibling.machine))
+}
+
+// The same, for all the pairs and for each rule before this column.
+spec fn Family.unfinished_before(self, trails: Trails<M>, column: Int) -> Int {
+  if column <= 0 { return 0 }
+  @unfinished_before(trails, column - 1)
+    + @unfinished_up_to(trails, column - 1, @pairs.extent() - 1)
+}
