@@ -150,14 +150,7 @@ pub fn Family.report_end(self, edit store: Store<M>, number: Size) {
     @unfinished_before(old store.trails, @siblings.size),
   )
 
-  for column in 0..@siblings.size {
-    invariant store.reports.has_grown(
-      old store.reports,
-      @unfinished_before(old store.trails, column),
-    )
-
-    @report_column(edit store, column, number)
-  }
+  for column in 0..@siblings.size { @report_column(edit store, column, number) }
 }
 
 fn Family.report_column(self, edit store: Store<M>, column: Column, number: Size) {
