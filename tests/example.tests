@@ -6,8 +6,8 @@ import ./script { feed, printed }
 const readme: Str = embed "../README.md"
 const stage_rules: Str = embed "../demo/stage.rules"
 
-fn readme_rules() -> Text {
-  rest = readme.cut_text("const rules = \"\"\"").1 else panic("the README's example has rules")
+fn readme_rules(name: Str = "rules") -> Text {
+  rest = readme.cut_text("const {name} = \"\"\"").1 else panic("the README's example has rules")
   rest.cut_text("\"\"\"").0
 }
 
@@ -56,6 +56,11 @@ test "in the demo, a free releases a controller, and a freed trap stops no winch
         after event 5: end of run
       """,
   ]
+}
+
+test "the README shows what its example of a free and the end prints" {
+  output = printed(readme_rules("trap_rules"), "open 48; free 48; open 49; finish").join("\n")
+  expect readme.contains("```text\n{output}\n```")
 }
 
 type Controller = u64 where 1 <= it <= 2
