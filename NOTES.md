@@ -1,7 +1,11 @@
 # Notes
 
 ## Open questions
-None. The owner has decided these, which SPEC.md leaves open.
+**Is `0x30#1` of one run equal to `0x30#1` of another?** The owner hasn't said. For now it isn't,
+because of rule 3: an `Object` has a `run`, which `==` compares and its text doesn't show. So reports
+of different runs have to be compared by their text.
+
+The owner has decided these, which SPEC.md leaves open.
 
 - **Which pairs are relevant?** Every ordered pair of two different objects, whether or not an event
   ever names both. So "no winch moves while any trap is open" can be written, and what happened to a
@@ -26,7 +30,7 @@ None. The owner has decided these, which SPEC.md leaves open.
 1. Every call that breaks a rule is reported, for each object or pair that it breaks it for, and no
    other call is.
 2. An event about one object never advances a monitor bound to a different one.
-3. A reused address counts as a new object.
+3. A reused address counts as a new object, after a free or in a later run.
 4. Dropping monitors never changes which violations are reported, or the events that they list.
 5. A violation names the objects involved. It lists the event that last changed its monitor's state,
    and its events are real and enough to bring it about.
@@ -38,8 +42,8 @@ None. The owner has decided these, which SPEC.md leaves open.
    counting those would make every move of their objects go through them, against rule 6.
 9. Whatever is left in a state with an `at end` line is reported once by `finish()`, whether or not
    its objects have been freed.
-10. After `finish()`, a run gets the violations that a new checker would give it, apart from the
-    numbering.
+10. A run's violations read word for word as a new checker's would, whatever was played before it.
+11. A violation has the same run and numbers whenever it's taken.
 
 ## Other rules that a user would notice
 - A text of rules is refused if a rule has no `fail`, a state can't be reached, a state has two lines
@@ -47,7 +51,10 @@ None. The owner has decided these, which SPEC.md leaves open.
   A second `at end` line in one state is refused too.
 - Names are ASCII letters, digits and `_`. No state is called `fail`. `freed` is reserved only
   among events, so a state, a parameter or a rule may have that name.
-- Events are numbered from 1. A free, the end or a refused event takes no number.
+- A rule that can never fail, because it needs an event about a freed object, is accepted.
+- Each run's events are numbered from 1. A free, the end or a refused event takes no number.
+- Runs are numbered from 1, and each `finish()` begins the next, even if there was no event. What it
+  reports belongs to the run that it ends.
 - Freeing a living object is one last event about it. The rules here about which events are listed,
   and about an object that breaks a rule by itself, treat a free and the end as events.
 - Violations come in the order of their calls, and one call's in the order that the rules were
