@@ -49,6 +49,8 @@ pub data Usage {
 }
 
 pub type Checker {
+  // The current run's number. Each `finish` begins the next.
+  pub readonly run: Size = 1,
   // The number of the latest event, which is how many have been observed.
   pub readonly event_count: Size = 0,
   events: Events,
@@ -150,6 +152,8 @@ pub fn Checker.finish(edit self) {
   @queue.drain(edit @engine)
   @engine.report_end(@event_count)
   @engine.restart()
+  @engine.store.reports.next_run()
+  @run += 1
 }
 
 // Returns the violations since the last call, in the order of the calls that caused them.

@@ -11,7 +11,9 @@ import ./trails { Step }
 // `events` end with the one that last changed the monitor's state, if any did, and the offending
 // one. Before those come the events that led from the first state to that change, without round
 // trips.
-pub data Violation { rule: Text, objects: List<Binding>, events: List<Call> }
+//
+// `run` is the one in which it happened. Its text doesn't show that.
+pub data Violation { rule: Text, objects: List<Binding>, events: List<Call>, run: Int = 1 }
 
 pub data Binding { parameter: Text, object: Object }
 
@@ -43,6 +45,8 @@ pub type Reports {
   found: List<((Size, Size, Size, u32, Int), Violation)>,
   // Tells apart the calls that share an event's number.
   turn: Size = 0,
+  // The run that new violations belong to.
+  pub readonly run: Size = 1,
 }
 
 pub spec fn Reports.count(self) -> Int { @found.size }
@@ -77,6 +81,8 @@ pub fn Reports.new() -> Reports { Reports { found: [] } }
 // Starts a call that takes no number, so that its violations come after all those so far.
 pub inline fn Reports.next_turn(edit self) { @turn += 1 }
 
+pub fn Reports.next_run(edit self) { @run += 1 }
+
 // `last` is the offending step, which came after the others.
 pub fn Reports.add(
   edit self,
@@ -89,7 +95,7 @@ pub fn Reports.add(
 ) {
   claim @has_added(old self, rule, last.number)
 
-  violation = violation_of(machine, bound, steps, call_of(machine, bound, last))
+  violation = violation_of(machine, bound, steps, call_of(machine, bound, last), @run)
   @found.push(((last.number, @turn, rule, last.input, rank), violation))
 }
 
@@ -106,7 +112,7 @@ pub fn Reports.add_end(
   claim @has_added(old self, rule, number)
 
   first = steps[0]
-  violation = violation_of(machine, bound, steps, Call { number, event: "end", objects: [] })
+  violation = violation_of(machine, bound, steps, Call { number, event: "end", objects: [] }, @run)
   @found.push(((number, @turn, rule, first.input, first.number), violation))
 }
 
@@ -124,6 +130,7 @@ fn violation_of(
   bound: [Object?; 2],
   steps: [Step],
   take last: Call,
+  run: Size,
 ) -> Violation {
   var objects = List<Binding>()
   for side, parameter in machine.parameters {
@@ -132,7 +139,7 @@ fn violation_of(
 
   var events = steps.map(step => call_of(machine, bound, step))
   events.push(last)
-  Violation { rule: machine.name, objects, events }
+  Violation { rule: machine.name, objects, events, run }
 }
 
 fn call_of(machine: Machine, bound: [Object?; 2], step: Step) -> Call {
