@@ -66,7 +66,7 @@ pub type Checker {
 
 // What `object_at` returns. It allows for the calls that are waiting.
 pub spec fn Checker.living_at(self, address: u64) -> Object? {
-  @queue.leaves(@engine.store.objects, address)
+  @queue.leaves(@engine.store.objects, address)?.in_run(@run)
 }
 
 // README.md describes how rules are written.
@@ -99,8 +99,8 @@ pub fn Checker.observe(edit self, event: Event, address: u64, other: u64? = none
   // An address means the object that's living there, or else one that begins with this event.
   claim every named: u64 {
     if succeeds and (named == address or named == other) {
-      @living_at(named)
-        == ((old self).living_at(named) else Object { address: named, first_event: @event_count })
+      @living_at(named) == ((old self).living_at(named)
+        else Object { address: named, first_event: @event_count, run: @run })
     } else {
       @living_at(named) == (old self).living_at(named)
     }
@@ -168,7 +168,7 @@ pub fn Checker.take_violations(edit self) -> List<Violation> {
 pub fn Checker.object_at(self, address: u64) -> Object? {
   claim result == @living_at(address)
 
-  @queue.object_at(@engine.store.objects, address)
+  @queue.object_at(@engine.store.objects, address)?.in_run(@run)
 }
 
 pub fn Checker.usage(self) -> Usage {

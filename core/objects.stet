@@ -10,14 +10,22 @@ import ./memory { Draft, Memory, joined }
 import ./rows { Field, Id, Rows, are_distinct, next_spare, no_row }
 
 // `first_event` is the number of the first event that named the object. An earlier or later object
-// at the same address has a different one.
-pub data Object { address: u64, first_event: Int }
+// at the same address has a different one, or else a different `run`, which its text doesn't show.
+pub data Object { address: u64, first_event: Int, run: Int = 1 }
 
 Object is Shown {
   fn text(self) -> Text { "0x{@address.hex(1)}#{@first_event}" }
 }
 
-pub data Resident { row: Id, object: Object }
+// What tells an object from the others of its run. That's enough for the rules, which keep nothing
+// from one run to the next.
+pub data Label { address: u64, first_event: Int }
+
+pub inline fn Label.in_run(self, run: Size) -> Object {
+  Object { address: @address, first_event: @first_event, run }
+}
+
+pub data Resident { row: Id, object: Label }
 
 // The rules use the rest of each row, and leave it fit for a new object before they release it.
 pub type Objects<M: Memory> {
@@ -42,7 +50,7 @@ spec fn are_apart(residents: SpecMap<u64, Resident>) -> Bool {
 
 pub spec fn Objects.row_at(self, address: u64) -> Id { @residents.get(address)?.row else no_row }
 
-pub spec fn Objects.object_at(self, address: u64) -> Object? { @residents.get(address)?.object }
+pub spec fn Objects.object_at(self, address: u64) -> Label? { @residents.get(address)?.object }
 
 // Whether a row is that of an object which hasn't been freed.
 pub spec fn Objects.lives(self, id: Id) -> Bool { is_resident(@residents, id) }
@@ -53,8 +61,8 @@ spec fn is_resident(residents: SpecMap<u64, Resident>, id: Id) -> Bool {
 }
 
 // What event `now` means by an address, given what was living there.
-pub spec fn met(known: Object?, address: u64, now: Size) -> Object {
-  known else Object { address, first_event: now }
+pub spec fn met(known: Label?, address: u64, now: Size) -> Label {
+  known else Label { address, first_event: now }
 }
 
 pub spec fn Objects.flags_of(self, id: Id) -> Flags {
@@ -137,13 +145,13 @@ pub fn Objects.draft(self) -> Objects<Draft> {
 // Counts the living objects.
 pub fn Objects.count(self) -> Int { @by_address.count }
 
-pub inline fn Objects.object(self, id: Id) -> Object {
+pub inline fn Objects.object(self, id: Id) -> Label {
   claim result.address == address_in(@rows, id) and result.first_event == first_event_in(@rows, id)
 
-  Object { address: @address(id), first_event: Int(@rows.get64(id, first_event_field)) }
+  Label { address: @address(id), first_event: Int(@rows.get64(id, first_event_field)) }
 }
 
-pub inline fn Objects.get(self, id: Id) -> Object? {
+pub inline fn Objects.get(self, id: Id) -> Label? {
   if id == no_row { none } else { @object(id) }
 }
 
@@ -183,7 +191,7 @@ pub inline fn Objects.guess(self, address: u64) -> Id { @by_address.guess(addres
 pub inline fn Objects.meet(edit self, address: u64, now: Size, guess: Id = no_row) -> Id {
   claim result != no_row and @row_at(address) == result
   claim @object_at(address)
-    == ((old self).object_at(address) else Object { address, first_event: now })
+    == ((old self).object_at(address) else Label { address, first_event: now })
   claim (old self).row_at(address) == no_row or (old self).row_at(address) == result
   claim every other: u64 {
     other == address or @residents.get(other) == (old @residents).get(other)
@@ -301,7 +309,7 @@ pub inline fn Objects.lower(edit self, id: Id, flags: Flags) {
 fn Objects.find_or_add(edit self, address: u64, now: Size) -> Id {
   claim result != no_row and @row_at(address) == result
   claim @object_at(address)
-    == ((old self).object_at(address) else Object { address, first_event: now })
+    == ((old self).object_at(address) else Label { address, first_event: now })
   claim (old self).row_at(address) == no_row or (old self).row_at(address) == result
   claim every other: u64 {
     other == address or @residents.get(other) == (old @residents).get(other)
@@ -318,7 +326,7 @@ fn Objects.find_or_add(edit self, address: u64, now: Size) -> Id {
   }
 
   @by_address.add(address, id, other => @rows.get64(other, address_field))
-  spec resident = Resident { row: id, object: Object { address, first_event: now } }
+  spec resident = Resident { row: id, object: Label { address, first_event: now } }
   @residents = proof_only(@residents.with_entry(address, resident))
   prove houses(@rows, @residents)
   prove indexes(@by_address, @rows)

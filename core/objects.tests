@@ -9,7 +9,7 @@ test "a freed object that's held keeps its row, but not its address" {
   objects.hold(id)
   objects.end(id)
   expect objects.meet(0x20, 2, guess: id) != id
-  expect objects.object(id) == Object { address: 0x20, first_event: 1 }
+  expect objects.object(id) == Label { address: 0x20, first_event: 1 }
 
   objects.release(id)
   expect objects.rows.count == 1
@@ -24,7 +24,7 @@ test "an address means the same object until it's freed" {
   objects.end(winch)
   expect objects.count() == 1
   successor = objects.meet(0x20, 4)
-  expect objects.object(successor) == Object { address: 0x20, first_event: 4 }
+  expect objects.object(successor) == Label { address: 0x20, first_event: 4 }
 }
 
 test "a freed object's row goes to the next new one" {
@@ -39,14 +39,14 @@ test "nothing lives at an address that no event has named" {
 }
 
 test "naming or freeing one address changes no other" (changes: List<(Bool, u8)>) {
-  var objects = Objects<Ram>.new(Layout().width), plain = Map<u64, Object>()
+  var objects = Objects<Ram>.new(Layout().width), plain = Map<u64, Label>()
   for now, (is_free, pick) in changes {
     address = u64(pick % 32)
     if is_free and plain.swap_remove(address) is not none {
       objects.end(objects.find(address))
     } else {
       _ = objects.meet(address, now, objects.guess(address))
-      _ = plain.get_or_insert(address, Object { address, first_event: now })
+      _ = plain.get_or_insert(address, Label { address, first_event: now })
     }
 
     for other in u64(0)..32 { expect objects.get(objects.find(other)) == plain.get(other) }

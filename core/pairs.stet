@@ -11,7 +11,7 @@ import ./index { Index }
 import ./layout { Layout, RuleField }
 import ./machine { Living, Side }
 import ./memory { Draft, Memory }
-import ./objects { Object, Objects }
+import ./objects { Label, Objects }
 import ./rows { Field, Id, Rows, no_row }
 import ./trails { Monitor, fresh }
 
@@ -222,7 +222,7 @@ pub inline fn living_among<M: Memory>(objects: Objects<M>, members: [Id; 2]) -> 
   Living { first: objects.is_living(members[0]), second: objects.is_living(members[1]) }
 }
 
-pub fn names_of<M: Memory>(objects: Objects<M>, members: [Id; 2]) -> [Object?; 2] {
+pub fn names_of<M: Memory>(objects: Objects<M>, members: [Id; 2]) -> [Label?; 2] {
   [objects.get(members[0]), objects.get(members[1])]
 }
 

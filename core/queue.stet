@@ -6,7 +6,7 @@
 
 import ./engine { Engine }
 import ./memory { Memory }
-import ./objects { Object, Objects, met }
+import ./objects { Label, Objects, met }
 import ./rows { Id, no_row }
 import ./trails { EventNumber }
 
@@ -42,22 +42,22 @@ pub type Queue {
   claim every at, request in @waiting { @requests[(@done + at) % capacity] == request }
 
 // What lives at an address after a request, given what did before.
-pub spec fn Request.leaves(self, known: Object?, address: u64) -> Object? {
+pub spec fn Request.leaves(self, known: Label?, address: u64) -> Label? {
   if address != @address and (@action is not :two_objects or address != @other) { return known }
   if @action is :free { none } else { met(known, address, @number) }
 }
 
 // The same, after all the requests that are waiting.
-pub spec fn Queue.leaves<M: Memory>(self, objects: Objects<M>, address: u64) -> Object? {
+pub spec fn Queue.leaves<M: Memory>(self, objects: Objects<M>, address: u64) -> Label? {
   left_by(@waiting, objects.object_at(address), address)
 }
 
-spec fn left_by(requests: [Request], known: Object?, address: u64) -> Object? {
+spec fn left_by(requests: [Request], known: Label?, address: u64) -> Label? {
   last = requests.last() else return known
   last.leaves(left_by(requests[..requests.size - 1], known, address), address)
 }
 
-proof fn first_can_run(requests: [Request], known: Object?, address: u64) {
+proof fn first_can_run(requests: [Request], known: Label?, address: u64) {
   require requests.size > 0
   claim left_by(requests, known, address)
     == left_by(requests[1..], requests[0].leaves(known, address), address)
@@ -108,7 +108,7 @@ pub fn Queue.drain<M: Memory>(edit self, edit engine: Engine<M>) {
 }
 
 // Returns the object that will be living at this address once the waiting requests have run.
-pub fn Queue.object_at<M: Memory>(self, objects: Objects<M>, address: u64) -> Object? {
+pub fn Queue.object_at<M: Memory>(self, objects: Objects<M>, address: u64) -> Label? {
   claim result == @leaves(objects, address)
 
   var object = objects.get(objects.find(address))
@@ -117,7 +117,7 @@ pub fn Queue.object_at<M: Memory>(self, objects: Objects<M>, address: u64) -> Ob
 
     request = @requests[at % capacity]
     if request.address == address or request.action is :two_objects and request.other == address {
-      newcomer = Object { address, first_event: request.number }
+      newcomer = Label { address, first_event: request.number }
       object = if request.action is :free { none } else { object else newcomer }
     }
   }

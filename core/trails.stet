@@ -11,14 +11,14 @@
 
 import ./machine { Machine, Move, State, both_living, start }
 import ./memory { Draft, Memory }
-import ./objects { Object }
+import ./objects { Label }
 import ./rows { Field, Id, Rows }
 
 // Events are numbered from 1, so a monitor that has taken a step never looks like one that hasn't.
 pub type EventNumber = Size where it > 0
 
 // An event as one rule saw it. `ignored` is the object that the input's `_` stood for.
-pub data Step { number: EventNumber, input: u32, ignored: Object? = none }
+pub data Step { number: EventNumber, input: u32, ignored: Label? = none }
 
 // From the high bits down, this is a first step's number, a byte for its input and a byte for the
 // state, or else a link's id and two bytes for its kind.
@@ -334,7 +334,7 @@ fn Trails.last_step(self, monitor: Monitor) -> Step {
     ignored: if first_event == 0 {
       none
     } else {
-      Object { address, first_event: event_number(first_event) }
+      Label { address, first_event: event_number(first_event) }
     },
   }
 }

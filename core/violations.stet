@@ -1,7 +1,7 @@
 // What's reported when a rule is broken.
 
 import ./machine { Machine }
-import ./objects { Object }
+import ./objects { Label, Object }
 import ./rules { free_name }
 import ./trails { Step }
 
@@ -88,14 +88,14 @@ pub fn Reports.add(
   edit self,
   machine: Machine,
   rule: Size,
-  bound: [Object?; 2],
+  bound: [Label?; 2],
   steps: [Step],
   last: Step,
   rank: Int = 0,
 ) {
   claim @has_added(old self, rule, last.number)
 
-  violation = violation_of(machine, bound, steps, call_of(machine, bound, last), @run)
+  violation = violation_of(machine, bound, steps, call_of(machine, bound, last, @run), @run)
   @found.push(((last.number, @turn, rule, last.input, rank), violation))
 }
 
@@ -105,7 +105,7 @@ pub fn Reports.add_end(
   edit self,
   machine: Machine,
   rule: Size,
-  bound: [Object?; 2],
+  bound: [Label?; 2],
   steps: [Step],
   number: Size,
 ) {
@@ -127,31 +127,33 @@ pub fn Reports.take_all(edit self) -> List<Violation> {
 
 fn violation_of(
   machine: Machine,
-  bound: [Object?; 2],
+  bound: [Label?; 2],
   steps: [Step],
   take last: Call,
   run: Size,
 ) -> Violation {
   var objects = List<Binding>()
   for side, parameter in machine.parameters {
-    if bound[side] is some(object) { objects.push(Binding { parameter, object }) }
+    if bound[side] is some(label) {
+      objects.push(Binding { parameter, object: label.in_run(run) })
+    }
   }
 
-  var events = steps.map(step => call_of(machine, bound, step))
+  var events = steps.map(step => call_of(machine, bound, step, run))
   events.push(last)
   Violation { rule: machine.name, objects, events, run }
 }
 
-fn call_of(machine: Machine, bound: [Object?; 2], step: Step) -> Call {
+fn call_of(machine: Machine, bound: [Label?; 2], step: Step, run: Size) -> Call {
   pattern = machine.pattern(step.input)
   objects = pattern.arguments.map(argument => {
-    object = match argument {
+    label = match argument {
       :first => bound[0]
       :second => bound[1]
       :anything => step.ignored
     }
 
-    object else panic("a monitor only gets events about its own objects")
+    label?.in_run(run) else panic("a monitor only gets events about its own objects")
   })
 
   Call { number: step.number, event: pattern.event, objects }

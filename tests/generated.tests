@@ -385,10 +385,17 @@ test "after `finish`, a run is the same as a new checker's, apart from the numbe
 
 fn renumbered(take violation: Violation, offset: Int) -> Violation {
   violation.run += 1
-  for edit binding in violation.objects { binding.object.first_event += offset }
+  for edit binding in violation.objects {
+    binding.object.first_event += offset
+    binding.object.run += 1
+  }
+
   for edit call in violation.events {
     call.number += offset
-    for edit object in call.objects { object.first_event += offset }
+    for edit object in call.objects {
+      object.first_event += offset
+      object.run += 1
+    }
   }
 
   violation
