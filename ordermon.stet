@@ -51,7 +51,7 @@ pub data Usage {
 pub type Checker {
   // The current run's number. Each `finish` begins the next.
   pub readonly run: Size = 1,
-  // The number of the latest event, which is how many have been observed.
+  // The number of this run's latest event, which is how many it has had.
   pub readonly event_count: Size = 0,
   events: Events,
   engine: Engine<Ram>,
@@ -137,16 +137,16 @@ pub fn Checker.free(edit self, address: u64) {
     @living_at(named) == if named == address { none } else { (old self).living_at(named) }
   }
 
-  // Nothing lives anywhere before the first event.
+  // Nothing lives anywhere before a run's first event.
   number = EventNumber.of(@event_count) else return
   @queue.submit(edit @engine, Request { action: :free, number, address })
 }
 
 // Ends the run, with a violation for each object or pair that's in a state with an `at end` line.
-// It then forgets every object without freeing it, and is ready for another run under the same
-// rules. Events go on being numbered, and violations that haven't been taken are kept.
+// It then forgets every object without freeing it, and begins the next run under the same rules.
+// That numbers its events from 1. Violations that haven't been taken are kept as they are.
 pub fn Checker.finish(edit self) {
-  claim @event_count == old @event_count
+  claim @event_count == 0 and @run == old @run + 1
   claim every address: u64 { @living_at(address) is none }
 
   @queue.drain(edit @engine)
@@ -154,6 +154,7 @@ pub fn Checker.finish(edit self) {
   @engine.restart()
   @engine.store.reports.next_run()
   @run += 1
+  @event_count = 0
 }
 
 // Returns the violations since the last call, in the order of the calls that caused them.

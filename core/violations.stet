@@ -17,8 +17,8 @@ pub data Violation { rule: Text, objects: List<Binding>, events: List<Call>, run
 
 pub data Binding { parameter: Text, object: Object }
 
-// An event that was observed. Events are numbered from 1. A free is called `freed`, and the run's
-// end is an `end` with no objects. Those have the number of the latest event before them.
+// An event that was observed. Each run's are numbered from 1. A free is called `freed`, and the
+// run's end is an `end` with no objects. Those have the number of the latest event before them.
 pub data Call { number: Int, event: Text, objects: List<Object> }
 
 Violation is Shown {
@@ -119,7 +119,7 @@ pub fn Reports.add_end(
 pub fn Reports.take_all(edit self) -> List<Violation> {
   claim result.size == (old self).count() and @count() == 0
 
-  @found.sort_by(((order, _)) => order)
+  @found.sort_by(((order, violation)) => (violation.run, order))
   var violations = List<Violation>()
   for (_, violation) in take @found.take() { violations.push(violation) }
   violations

@@ -39,6 +39,8 @@ type Stage {
   open: Event,
   close: Event,
   violations: Int = 0,
+  // How many events the finished runs had.
+  earlier_events: Int = 0,
 }
 
 fn Stage.new(more_rules: Str = "") -> Stage {
@@ -65,6 +67,11 @@ fn cue(n: Int) -> u64 { u64(0x4000_0000_0000 + n * 64) }
 const operator = 0x5000_0000_0000
 
 fn Stage.collect(edit self) { @violations += @checker.take_violations().size }
+
+fn Stage.finish(edit self) {
+  @earlier_events += @checker.event_count
+  @checker.finish()
+}
 
 // Winches move at random, and are sometimes handed to another controller. No rule is broken.
 fn steady(edit stage: Stage, winches: Int, rounds: Int) {
@@ -141,7 +148,7 @@ fn left_undone(edit stage: Stage, winches: Int) {
   }
 
   stage.checker.free(controller(0))
-  stage.checker.finish()
+  stage.finish()
 }
 
 // A large show is followed by many short ones, each of which leaves a trap open.
@@ -149,7 +156,7 @@ fn encores(edit stage: Stage, count: Int) {
   for n in 0..count { stage.checker.observe(stage.attach, controller(0), winch(n)) }
   for _ in 0..count {
     stage.checker.observe(stage.open, trap(0))
-    stage.checker.finish()
+    stage.finish()
     stage.collect()
   }
 }
@@ -213,7 +220,7 @@ fn measure<E>(run: Str, violations: Int, monitors: Int, play: fn(edit Stage) fai
     fail Mismatch { run, violations: stage.violations, monitors: usage.monitors }
   }
 
-  events = stage.checker.event_count
+  events = stage.earlier_events + stage.checker.event_count
   each_event = elapsed.float_seconds() * 1e9 / F64(events)
   Console.print("{run}: {events.with_commas()} events, {each_event.to_fixed(0)} ns each")
 }

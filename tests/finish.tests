@@ -29,11 +29,11 @@ test "nothing of one run is paired with anything of the next" {
   ) == ["trap 3 by events 1 1 2"]
 }
 
-test "events go on being numbered, and violations are kept until they're taken" {
+test "events are numbered afresh, and violations are kept until they're taken" {
   var checker = Checker(closed)
   feed(edit checker, "finish; open 1; free 1; close 1; finish; finish; open 1")
-  expect checker.object_at(1) == Object { address: 1, first_event: 3, run: 4 }
-  expect play(edit checker, "free 1") == ["trap 1 by events 1 1", "trap 1 by events 3 3"]
+  expect checker.object_at(1) == Object { address: 1, first_event: 1, run: 4 }
+  expect play(edit checker, "free 1") == ["trap 1 by events 1 1", "trap 1 by events 1 1"]
 }
 
 test "a trap is reported when it's freed open, or else when it's left open" {
@@ -81,10 +81,12 @@ test "an object that's left undone by itself is reported alone, and only for its
   feed(edit checker, "open 48; free 48; fence 32; move 32; move 33; finish")
   expect is_empty(checker)
   feed(edit checker, "move 33")
-  expect checker.object_at(33) == Object { address: 33, first_event: 5, run: 2 }
+  expect checker.object_at(33) == Object { address: 33, first_event: 1, run: 2 }
 
   checker.finish()
-  expect checker.take_violations().map(violation => "{violation}") == [
+  found = checker.take_violations()
+  expect found.map(violation => violation.run) == [1, 1]
+  expect found.map(violation => "{violation}") == [
     """
       hole was broken by trap 0x30#1 and winch 0x21#4
         event 1: open(0x30#1)

@@ -363,7 +363,7 @@ test "an address means the same object until it's freed, whatever happens at oth
   }
 }
 
-test "after `finish`, a run is the same as a new checker's, apart from the numbering" (seed: u64) {
+test "after `finish`, a run is the same as a new checker's, apart from its number" (seed: u64) {
   var rng = random.new(seed)
   for case in trials_with_ends(seed) + [reshuffle(seed)] {
     rules_text = unused_rules(31 * rng.below(2)) + case.rules_text()
@@ -372,30 +372,22 @@ test "after `finish`, a run is the same as a new checker's, apart from the numbe
     used.finish()
     _ = used.take_violations()
 
-    (events, visits) = (used.event_count, used.usage().visits)
+    visits = used.usage().visits
     for action in case.actions {
       expect used.usage() == Usage { ..new.usage(), visits: visits + new.usage().visits }
       perform(edit used, action)
       perform(edit new, action)
     }
 
-    expect used.take_violations() == new.take_violations().map(found => renumbered(found, events))
+    expect used.take_violations() == new.take_violations().map(found => in_run(found, 2))
   }
 }
 
-fn renumbered(take violation: Violation, offset: Int) -> Violation {
-  violation.run += 1
-  for edit binding in violation.objects {
-    binding.object.first_event += offset
-    binding.object.run += 1
-  }
-
+fn in_run(take violation: Violation, run: Int) -> Violation {
+  violation.run = run
+  for edit binding in violation.objects { binding.object.run = run }
   for edit call in violation.events {
-    call.number += offset
-    for edit object in call.objects {
-      object.first_event += offset
-      object.run += 1
-    }
+    for edit object in call.objects { object.run = run }
   }
 
   violation
