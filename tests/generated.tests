@@ -393,6 +393,34 @@ fn in_run(take violation: Violation, run: Int) -> Violation {
   violation
 }
 
+test "each scene of a suite reads as a new checker's, whenever its violations are taken" (
+  seed: u64,
+) {
+  var rng = random.new(seed)
+  for case in trials_with_ends(seed).last_items(10) + [reshuffle(seed)] {
+    var suite = Checker(case.rules_text())
+    var found = List<Violation>()
+    var expected = List<(Int, Violation)>()
+    for run in 1..=4 {
+      var alone = Checker(case.rules_text())
+      for action in case.actions[rng.below(case.actions.size + 1)..] {
+        if rng.below(30) == 0 { found += suite.take_violations() }
+        perform(edit suite, action)
+        perform(edit alone, action)
+      }
+
+      expect suite.run == run and suite.event_count == alone.event_count
+      suite.finish()
+      alone.finish()
+      expected += alone.take_violations().map(violation => (run, violation))
+    }
+
+    found += suite.take_violations()
+    expect found == expected.map(((run, violation)) => in_run(violation, run))
+    expect found.map(violation => "{violation}") == expected.map(((_, violation)) => "{violation}")
+  }
+}
+
 // Lets 9,000 objects come by, which is enough to make a checker queue its calls if they all stay.
 fn after_a_crowd(case: Trial, does_stay: Bool) -> Checker {
   var checker = Checker(case.rules_text() + "rule crowd(x)\ns: go(x) -> t\nt: enter(x) -> fail")

@@ -109,3 +109,19 @@ test "an address that's reused in a later run is a new object, though it reads t
   successor = checker.object_at(48) else panic("an event has named it")
   expect successor != culprit and "{successor}" == "{culprit}"
 }
+
+test "calls that are waiting at a finish belong to the run that it ends" {
+  var checker = Checker(stage_rules)
+  for _ in 0..2 {
+    // With this many objects, a checker's calls wait.
+    for winch in 100..9_100 { feed(edit checker, "move {winch}") }
+    feed(edit checker, "open 48; free 48; finish")
+  }
+
+  report = """
+    closed was broken by trap 0x30#9001
+      event 9001: open(0x30#9001)
+      after event 9001: freed(0x30#9001)
+    """
+  expect taken(edit checker) == [(1, report), (2, report)]
+}
