@@ -58,6 +58,7 @@ pub type Checker {
   queue: Queue = Queue(),
 }
   claim @queue.has_room()
+  claim @engine.store.reports.run == @run
   // No object is from the future, so one that begins with the next event is like none before it.
   claim every address: u64 {
     @queue.leaves(@engine.store.objects, address) is not some(object)
@@ -71,6 +72,7 @@ pub spec fn Checker.living_at(self, address: u64) -> Object? {
 
 // README.md describes how rules are written.
 pub fn Checker.new(rules_text: Str) -> Checker fails InvalidRule {
+  claim if succeeds { result.run == 1 }
   claim if succeeds {
     result.event_count == 0 and every address: u64 { result.living_at(address) is none }
   }
@@ -89,6 +91,7 @@ pub fn Checker.event(self, name: Str) -> Event fails InvalidEvent {
 pub fn Checker.observe(edit self, event: Event, address: u64, other: u64? = none)
     fails InvalidEvent {
   claim if fails { identical(self, old self) } else { @event_count == old @event_count + 1 }
+  claim @run == old @run
 
   // A known event is accepted if it has the right number of objects, and they're different.
   claim succeeds
@@ -133,6 +136,7 @@ pub fn Checker.observe(edit self, event: Event, address: u64, other: u64? = none
 // event to name the address is about a new object. It's fine to free an address where nothing
 // lives.
 pub fn Checker.free(edit self, address: u64) {
+  claim @event_count == old @event_count and @run == old @run
   claim every named: u64 {
     @living_at(named) == if named == address { none } else { (old self).living_at(named) }
   }
@@ -159,6 +163,7 @@ pub fn Checker.finish(edit self) {
 
 // Returns the violations since the last call, in the order of the calls that caused them.
 pub fn Checker.take_violations(edit self) -> List<Violation> {
+  claim @event_count == old @event_count and @run == old @run
   claim every address: u64 { @living_at(address) == (old self).living_at(address) }
 
   @queue.drain(edit @engine)

@@ -51,13 +51,14 @@ pub type Reports {
 
 pub spec fn Reports.count(self) -> Int { @found.size }
 
-// Whether just one violation has been added, which is of this rule and by this event.
+// Whether just one violation has been added, which is of this rule and by this event of this run.
 pub spec fn Reports.has_added(self, before: Reports, rule: Size, number: Size) -> Bool {
   opaque
   @found.size == before.found.size + 1
     and before.found.is_prefix_of(@found)
     and @found[before.found.size].0.0 == number
     and @found[before.found.size].0.2 == rule
+    and @found[before.found.size].1.run == before.run
 }
 
 // Whether the earlier violations are all there, with this many more.
@@ -81,7 +82,11 @@ pub fn Reports.new() -> Reports { Reports { found: [] } }
 // Starts a call that takes no number, so that its violations come after all those so far.
 pub inline fn Reports.next_turn(edit self) { @turn += 1 }
 
-pub fn Reports.next_run(edit self) { @run += 1 }
+pub fn Reports.next_run(edit self) {
+  claim identical(@found, old @found)
+
+  @run += 1
+}
 
 // `last` is the offending step, which came after the others.
 pub fn Reports.add(
@@ -118,10 +123,18 @@ pub fn Reports.add_end(
 
 pub fn Reports.take_all(edit self) -> List<Violation> {
   claim result.size == (old self).count() and @count() == 0
+  claim is_permutation(result, (old @found).map(entry => entry.1))
+  claim every at in 1..result.size { result[at - 1].run <= result[at].run }
 
   @found.sort_by(((order, violation)) => (violation.run, order))
   var violations = List<Violation>()
-  for (_, violation) in take @found.take() { violations.push(violation) }
+  spec sorted = @found
+  for at, (_, violation) in take @found.take() {
+    invariant violations == sorted[..at].map(entry => entry.1)
+
+    violations.push(violation)
+  }
+
   violations
 }
 
