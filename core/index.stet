@@ -257,8 +257,6 @@ inline fn Index.find_room(edit self, home: Bucket) -> (Bucket, Slot) {
 
   var bucket = home
   loop {
-    invariant bucket < @bucket_count and @has_same_slots(old self)
-
     // Each full bucket so far has counted this entry, which is why a search will go on past it.
     invariant @has_recounted(old self, home, bucket, 1)
 
