@@ -54,7 +54,20 @@ InvalidRule is Shown {
   fn text(self) -> Text { "line {@line}: {@reason}" }
 }
 
+// Whether a monitor that gets to this state is still watched, or was meant to stop there.
+spec fn Rule.is_meant(self, state: Size) -> Bool {
+  @states.get(state) == "done"
+    or any transition in @transitions { transition.from == state }
+    or any end in @end_lines { end.state == state }
+}
+
 pub fn parse(text: Str) -> List<Rule> fails InvalidRule {
+  claim if succeeds {
+    every rule in result {
+      every transition in rule.transitions { rule.is_meant(transition.to) }
+    }
+  }
+
   var rules = List<Rule>()
   for index, whole_line in text.lines() {
     line = index + 1

@@ -1,6 +1,8 @@
 // A misspelled name would turn its line off, so it's refused.
 
 import ordermon { Checker }
+import random
+import ./generate { trials_with_ends }
 import ./script { printed }
 
 const stage_rules: Str = embed "../demo/stage.rules"
@@ -56,4 +58,25 @@ test "any other fault is named before a misspelling, even on a later line" {
     == "line 3: nothing leads from `shut` to `open`"
   expect refusal(guarded.replace("-> shut", "-> shutt") + "\nrule other(trap)")
     == "line 5: `other` has no transition to `fail`"
+}
+
+test "among any rules, the earliest misspelling is the one that's refused" (seed: u64) {
+  var rng = random.new(seed)
+  for case in trials_with_ends(seed) {
+    var lines = List<Text>(), refusals = List<Text>()
+    for line in case.rules_text().lines() {
+      lines.push(line)
+      (from, rest) = line.cut(':')
+      if rest is none or rng.below(4) > 0 { continue }
+
+      // A new line with an event of its own can't be refused for any other reason.
+      number = lines.size + 1
+      event = "e{number}"
+      to = [from, "done", "don", "Done", "fial"][rng.below(5)]
+      lines.push("{from}: {event}(x) -> {["", "fail then "][rng.below(2)]}{to}")
+      if to != from and to != "done" { refusals.push(dead_end(number, to)) }
+    }
+
+    expect refusal(lines.join("\n")) == (refusals.first() else "accepted")
+  }
 }
