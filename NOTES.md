@@ -44,11 +44,13 @@ The owner has decided these, which SPEC.md leaves open.
    its objects have been freed.
 10. A run's violations read word for word as a new checker's would, whatever was played before it.
 11. A violation has the same run and numbers whenever it's taken.
+12. No accepted rule leads to a state without lines, other than `done`.
 
 ## Other rules that a user would notice
 - A text of rules is refused if a rule has no `fail`, a state can't be reached, a state has two lines
   for the same event and arguments, two rules share a name, or an event's number of objects varies.
   A second `at end` line in one state is refused too.
+- Any other fault in a text is named before a misspelling. Of misspellings, the earliest is named.
 - Names are ASCII letters, digits and `_`. No state is called `fail`. `freed` is reserved only
   among events, so a state, a parameter or a rule may have that name.
 - A rule that can never fail, because it needs an event about a freed object, is accepted.

@@ -10,7 +10,7 @@ const ownership = """
   rule r(controller, winch)
     apart:    attach(controller, winch) -> owned
     owned:    release(controller)       -> released
-    owned:    scrap(winch)              -> scrapped
+    owned:    scrap(winch)              -> done
     released: move(winch)               -> fail
   """
 

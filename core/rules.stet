@@ -89,6 +89,8 @@ pub fn parse(text: Str) -> List<Rule> fails InvalidRule {
     rule.check_frees()
   }
 
+  // This comes last, so that any other fault in the text is named first.
+  for rule in rules { rule.check_spelling() }
   rules
 }
 
@@ -244,6 +246,23 @@ fn Rule.check_frees(self) {
       )
     }
   }
+}
+
+// A misspelled name would turn its line off, even where the rest of the rule holds together.
+fn Rule.check_spelling(self) {
+  claim succeeds == every transition in @transitions { @is_meant(transition.to) }
+
+  for transition in @transitions {
+    state = @states[transition.to]
+    if state != "done" and not @has_line(transition.to) {
+      refuse(transition.line, "`{state}` has no line of its own, and isn't called `done`")
+    }
+  }
+}
+
+fn Rule.has_line(self, state: Size) -> Bool {
+  @transitions.any(transition => transition.from == state)
+    or @end_lines.any(end => end.state == state)
 }
 
 // Marks the first state, and those that it leads to by the lines whose patterns pass this test.

@@ -10,7 +10,7 @@ const cue_rule = """
   rule confirm_before_go(cue, operator)
     quiet:   announce(cue)     -> pending
     pending: withdraw(cue)     -> quiet
-    pending: confirm(operator) -> confirmed
+    pending: confirm(operator) -> done
     pending: go(operator)      -> fail
   """
 

@@ -5,7 +5,7 @@ const ownership = """
   rule no_move_after_release(controller, winch)
     apart:    attach(controller, winch) -> owned
     owned:    release(controller)       -> released
-    owned:    scrap(winch)              -> scrapped
+    owned:    scrap(winch)              -> done
     released: move(winch)               -> fail
   """
 
@@ -34,7 +34,7 @@ test "a dropped pair doesn't start again" {
 test "a dropped object doesn't start again, with any partner" {
   var checker = Checker("""
     rule r(trap, winch)
-      shut: weld(trap)  -> welded
+      shut: weld(trap)  -> done
       shut: open(trap)  -> open
       open: move(winch) -> fail
     """)
@@ -44,7 +44,7 @@ test "a dropped object doesn't start again, with any partner" {
 }
 
 test "what's kept to stop a dropped pair from starting again goes when its object is dropped" {
-  var checker = Checker(ownership + "\napart: retire(controller) -> retired")
+  var checker = Checker(ownership + "\napart: retire(controller) -> done")
   _ = play(edit checker, "attach 1 8; attach 1 9; scrap 8; scrap 9")
   expect checker.usage().records == 5
 
@@ -96,7 +96,7 @@ test "an event takes no longer for all the pairs that its object has finished wi
   var checker = Checker("""
     rule confirm_before_go(cue, operator)
       quiet:   announce(cue)     -> pending
-      pending: confirm(operator) -> confirmed
+      pending: confirm(operator) -> done
       pending: go(operator)      -> fail
     """)
 
@@ -113,7 +113,7 @@ const fences = """
   rule r(trap, winch)
     quiet:  open(trap)         -> open
     open:   close(trap)        -> quiet
-    open:   fence(trap, winch) -> fenced
+    open:   fence(trap, winch) -> done
     open:   move(winch)        -> fail
     quiet:  load(winch)        -> loaded
     loaded: drop(trap)         -> fail
@@ -167,7 +167,7 @@ test "a pair that one rule has dropped can start again for another" {
 }
 
 test "a freed object's record goes with the last pair that needed it" {
-  var checker = Checker(ownership + "\nreleased: scrap(winch) -> scrapped")
+  var checker = Checker(ownership + "\nreleased: scrap(winch) -> done")
   _ = play(edit checker, "attach 1 9; release 1; free 1")
 
   // There's one for each object, one for the pair and one for its second event.

@@ -130,8 +130,8 @@ test "a misplaced `freed` or `at end` line is refused, with its number" {
   line = each(
     "shut: freed(trap) -> fail",
     "open: freed(winch) -> fail",
-    "lost: freed(winch) -> safe",
-    "safe: freed(trap, winch) -> fail",
+    "lost: freed(winch) -> done",
+    "done: freed(trap, winch) -> fail",
     "shut: at end -> fail",
     "open: at end -> shut",
     "open: at end -> fail then shut",
@@ -140,7 +140,7 @@ test "a misplaced `freed` or `at end` line is refused, with its number" {
 }
 
 test "a `freed` line may follow any line that names its parameter" {
-  expect violations("{hole}\nsafe: freed(winch) -> fail", "open 1; free 1; fence 9; free 9")
+  expect violations("{hole}\ndone: freed(winch) -> fail", "open 1; free 1; fence 9; free 9")
     == ["trap 1, winch 9 by events 1 1 2 2"]
 }
 

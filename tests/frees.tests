@@ -24,7 +24,7 @@ pub const hole = """
   rule hole(trap, winch)
     shut: open(trap)   -> open
     open: freed(trap)  -> lost
-    lost: fence(winch) -> safe
+    lost: fence(winch) -> done
     lost: move(winch)  -> fail
     lost: at end       -> fail
   """

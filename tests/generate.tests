@@ -288,12 +288,13 @@ pub fn Trial.rules_text(self) -> Text {
     for t in rule.transitions {
       names =
         t.arguments.map(argument => if argument is some(at) { parameter_names[at] } else { "_" })
+      to = if rule.transitions.any(other => other.from == t.to) { "s{t.to}" } else { "done" }
       outcome = if not t.is_violation {
-        "s{t.to}"
+        to
       } else if t.to == t.from {
         "fail"
       } else {
-        "fail then s{t.to}"
+        "fail then {to}"
       }
 
       call = if names.is_empty() { "at end" } else { "{t.event}({names.join(", ")})" }

@@ -138,7 +138,9 @@ fn padded(rule: Rule, count: Int) -> Rule {
     }
   })
 
-  Rule { ..rule, transitions: padding + rule.transitions }
+  // Without lines of their own, those states would all be one, `done`.
+  stays = padding.map(t => Transition { ..t, from: t.to })
+  Rule { ..rule, transitions: padding + stays + rule.transitions }
 }
 
 test "a rule reports the same when only some of its steps fit in a word" (seed: u64) {

@@ -25,7 +25,7 @@ test "each offending event is reported, with the events that made it one" {
 }
 
 test "`fail then` moves on after a violation" {
-  rule = "rule r(winch)\nnew: move(winch) -> fail then warned"
+  rule = "rule r(winch)\nnew: move(winch) -> fail then done"
   expect violations(rule, "move 1; move 1; move 2")
     == ["winch 1 by events 1", "winch 2 by events 3"]
 }
@@ -84,7 +84,7 @@ test "a bad event is refused, and isn't counted" {
 }
 
 test "an event from another checker is known by its name" {
-  other = Checker("{one_owner}\nrule r(x)\ns: move(x) -> fail\ns: brake(x) -> t")
+  other = Checker("{one_owner}\nrule r(x)\ns: move(x) -> fail\ns: brake(x) -> done")
   var checker = Checker(brakes)
   checker.observe(other.event("brake"), 1)
   expect checker.observe(other.event("attach"), 1, 2) fails :unknown("attach")

@@ -132,7 +132,10 @@ test "a rule can have hundreds of states and events" {
   (parameters, arguments, addresses) =
     each(("x", "x", "1"), ("x", "x, _", "1 2"), ("x, y", "x", "1"), ("x, y", "x, y", "1 2"))
   var rule = "rule r({parameters})\n"
-  for n in 1..=260 { rule.add("s0: go{n}({arguments}) -> s{n}\n") }
+  for n in 1..=260 {
+    rule.add("s0: go{n}({arguments}) -> s{n}\ns{n}: stay(x) -> s{n}\n")
+  }
+
   for n in 252..=260 {
     rule.add("s{n}: back{n}({arguments}) -> s0\ns{n}: move(x) -> fail\n")
   }

@@ -59,7 +59,7 @@ test "a pair that would have reacted a moment ago doesn't make an event look at 
         owned:  run(controller, winch)    -> moving
         moving: stop(controller, winch)   -> owned
         moving: tick(controller)          -> fail
-        {each("", "apart: retire(controller) -> retired")}
+        {each("", "apart: retire(controller) -> done")}
       """,
     "attach 1 N",
   )
@@ -90,7 +90,7 @@ const fences = """
     open:   fence(trap, winch)   -> fenced
     fenced: unfence(trap, winch) -> open
     fenced: close(trap)          -> shut
-    open:   weld(trap, winch)    -> welded
+    open:   weld(trap, winch)    -> done
     open:   move(winch)          -> moved
     moved:  move(winch)          -> fail
   """
