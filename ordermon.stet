@@ -71,7 +71,7 @@ pub spec fn Checker.living_at(self, address: u64) -> Object? {
 }
 
 // README.md describes how rules are written.
-pub fn Checker.new(rules_text: Str) -> Checker fails InvalidRule {
+pub fn Checker.new(rules_text: Str, _events: [Str]? = none) -> Checker fails InvalidRule {
   claim if succeeds { result.run == 1 }
   claim if succeeds {
     result.event_count == 0 and every address: u64 { result.living_at(address) is none }

@@ -15,14 +15,16 @@ const guarded = """
   """
 
 // Returns the message that a text is refused with.
-fn refusal(text: Str) -> Text {
-  _ = Checker(text) catch e { return "{e}" }
+fn refusal(text: Str, events: [Str]? = none) -> Text {
+  _ = Checker(text, events) catch e { return "{e}" }
   "accepted"
 }
 
 fn dead_end(line: Int, state: Str) -> Text {
   "line {line}: `{state}` has no line of its own, and isn't called `done`"
 }
+
+fn unlisted(line: Int, event: Str) -> Text { "line {line}: `{event}` isn't in the list of events" }
 
 test "a misspelled state is refused, even if other lines lead to the real one" {
   slip =
@@ -53,10 +55,45 @@ test "`done` needs no line, and is otherwise an ordinary name" {
   expect printed(guarded.replace("shut", "done"), run) == printed(guarded, run)
 }
 
+test "a misspelled event is refused, even if other lines have the real one" {
+  events = ["attach", "detach", "release", "move", "open", "close"]
+  expect refusal(stage_rules, events) == "accepted"
+  expect refusal(stage_rules.replace("released: move", "released: mvoe"), events)
+    == unlisted(10, "mvoe")
+}
+
+test "an empty list allows no event, and without a list any is accepted" {
+  slip = "{guarded}\nopen: free(trap) -> shut"
+  expect refusal(slip, ["open", "close", "move"]) == unlisted(5, "free")
+  expect refusal(slip, []) == unlisted(2, "open")
+  expect refusal(slip) == "accepted"
+  expect refusal("", []) == "accepted"
+}
+
+test "`freed` and `at end` need no listing, but an event called `end` does" {
+  events = ["open", "close", "move"]
+  expect refusal("{guarded}\nopen: freed(trap) -> shut\nopen: at end -> fail", events) == "accepted"
+  expect refusal("{guarded}\nopen: end(trap) -> fail", events) == unlisted(5, "end")
+}
+
+test "listing a name twice, or one that no rule has as an event, changes nothing" {
+  extra = each("tick", "freed", "", "not a name")
+  checker =
+    Checker("{guarded}\nopen: freed(trap) -> shut", ["open", "close", "move", "move", extra])
+  expect checker.event(extra) fails :unknown(_)
+}
+
+test "the earliest misspelling is refused, and a line's event before its state" {
+  slip = guarded.replace("-> shut", "-> shutt")
+  expect refusal(slip, ["open", "close"]) == dead_end(3, "shutt")
+  expect refusal(slip, ["open", "move"]) == unlisted(3, "close")
+}
+
 test "any other fault is named before a misspelling, even on a later line" {
-  expect refusal(guarded.replace("-> open", "-> opn"))
+  events: [Str]? = if each(false, true) { ["close"] } else { none }
+  expect refusal(guarded.replace("-> open", "-> opn"), events)
     == "line 3: nothing leads from `shut` to `open`"
-  expect refusal(guarded.replace("-> shut", "-> shutt") + "\nrule other(trap)")
+  expect refusal(guarded.replace("-> shut", "-> shutt") + "\nrule other(trap)", events)
     == "line 5: `other` has no transition to `fail`"
 }
 
