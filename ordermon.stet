@@ -71,13 +71,13 @@ pub spec fn Checker.living_at(self, address: u64) -> Object? {
 }
 
 // README.md describes how rules are written.
-pub fn Checker.new(rules_text: Str, _events: [Str]? = none) -> Checker fails InvalidRule {
+pub fn Checker.new(rules_text: Str, events: [Str]? = none) -> Checker fails InvalidRule {
   claim if succeeds { result.run == 1 }
   claim if succeeds {
     result.event_count == 0 and every address: u64 { result.living_at(address) is none }
   }
 
-  engine = Engine<Ram>.new(rules.parse(rules_text))
+  engine = Engine<Ram>.new(rules.parse(rules_text, events))
   Checker { events: Events(engine.event_names()), engine }
 }
 

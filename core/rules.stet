@@ -54,17 +54,20 @@ InvalidRule is Shown {
   fn text(self) -> Text { "line {@line}: {@reason}" }
 }
 
-// Whether a monitor that gets to this state is still watched, or was meant to stop there.
-spec fn Rule.is_meant(self, state: Size) -> Bool {
-  @states.get(state) == "done"
-    or any transition in @transitions { transition.from == state }
-    or any end in @end_lines { end.state == state }
+// Whether a line's event can happen, and its next state is still watched or was meant as the last.
+spec fn Rule.is_well_spelled(self, line: Transition, events: [Str]?) -> Bool {
+  event = line.pattern.event
+  can_happen = events is not some(listed) or event == "freed" or listed.has(event)
+  leads_on = any next in @transitions { next.from == line.to }
+    or any end in @end_lines { end.state == line.to }
+  can_happen and (leads_on or @states.get(line.to) == "done")
 }
 
-pub fn parse(text: Str) -> List<Rule> fails InvalidRule {
+// Without a list of events, any is accepted.
+pub fn parse(text: Str, events: [Str]? = none) -> List<Rule> fails InvalidRule {
   claim if succeeds {
     every rule in result {
-      every transition in rule.transitions { rule.is_meant(transition.to) }
+      every line in rule.transitions { rule.is_well_spelled(line, events) }
     }
   }
 
@@ -250,7 +253,7 @@ fn Rule.check_frees(self) {
 
 // A misspelled name would turn its line off, even where the rest of the rule holds together.
 fn Rule.check_spelling(self) {
-  claim succeeds == every transition in @transitions { @is_meant(transition.to) }
+  claim succeeds == every line in @transitions { @is_well_spelled(line, none) }
 
   for transition in @transitions {
     state = @states[transition.to]

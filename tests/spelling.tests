@@ -100,7 +100,8 @@ test "any other fault is named before a misspelling, even on a later line" {
 test "among any rules, the earliest misspelling is the one that's refused" (seed: u64) {
   var rng = random.new(seed)
   for case in trials_with_ends(seed) {
-    var lines = List<Text>(), refusals = List<Text>()
+    var lines = List<Text>(), events: List<Text> = ["a", "b", "c", "p", "q", "end"]
+    var refusals = List<Text>(), without_list = List<Text>()
     for line in case.rules_text().lines() {
       lines.push(line)
       (from, rest) = line.cut(':')
@@ -111,9 +112,14 @@ test "among any rules, the earliest misspelling is the one that's refused" (seed
       event = "e{number}"
       to = [from, "done", "don", "Done", "fial"][rng.below(5)]
       lines.push("{from}: {event}(x) -> {["", "fail then "][rng.below(2)]}{to}")
-      if to != from and to != "done" { refusals.push(dead_end(number, to)) }
+      if rng.below(3) == 0 { refusals.push(unlisted(number, event)) } else { events.push(event) }
+      if to != from and to != "done" {
+        refusals.push(dead_end(number, to))
+        without_list.push(dead_end(number, to))
+      }
     }
 
-    expect refusal(lines.join("\n")) == (refusals.first() else "accepted")
+    expect refusal(lines.join("\n"), events) == (refusals.first() else "accepted")
+    expect refusal(lines.join("\n")) == (without_list.first() else "accepted")
   }
 }
