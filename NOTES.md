@@ -44,13 +44,15 @@ The owner has decided these, which SPEC.md leaves open.
    its objects have been freed.
 10. A run's violations read word for word as a new checker's would, whatever was played before it.
 11. A violation has the same run and numbers whenever it's taken.
-12. No accepted rule leads to a state without lines, other than `done`.
+12. No accepted rule leads to a state without lines, other than `done`, or has an event that a given
+    list leaves out.
 
 ## Other rules that a user would notice
 - A text of rules is refused if a rule has no `fail`, a state can't be reached, a state has two lines
   for the same event and arguments, two rules share a name, or an event's number of objects varies.
   A second `at end` line in one state is refused too.
-- Any other fault in a text is named before a misspelling. Of misspellings, the earliest is named.
+- Any other fault in a text is named before a misspelling. Of misspellings, the earliest is named,
+  and a line's event comes before its state.
 - Names are ASCII letters, digits and `_`. No state is called `fail`. `freed` is reserved only
   among events, so a state, a parameter or a rule may have that name.
 - A rule that can never fail, because it needs an event about a freed object, is accepted.

@@ -70,7 +70,9 @@ pub spec fn Checker.living_at(self, address: u64) -> Object? {
   @queue.leaves(@engine.store.objects, address)?.in_run(@run)
 }
 
-// README.md describes how rules are written.
+// README.md describes how rules are written. `events` are the names of the simulation's events, and
+// a line with any other is refused, apart from `freed` and `at end`. Without a list, any is
+// accepted.
 pub fn Checker.new(rules_text: Str, events: [Str]? = none) -> Checker fails InvalidRule {
   claim if succeeds { result.run == 1 }
   claim if succeeds {

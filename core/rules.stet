@@ -93,7 +93,7 @@ pub fn parse(text: Str, events: [Str]? = none) -> List<Rule> fails InvalidRule {
   }
 
   // This comes last, so that any other fault in the text is named first.
-  for rule in rules { rule.check_spelling() }
+  for rule in rules { rule.check_spelling(events) }
   rules
 }
 
@@ -252,10 +252,15 @@ fn Rule.check_frees(self) {
 }
 
 // A misspelled name would turn its line off, even where the rest of the rule holds together.
-fn Rule.check_spelling(self) {
-  claim succeeds == every line in @transitions { @is_well_spelled(line, none) }
+fn Rule.check_spelling(self, events: [Str]?) {
+  claim succeeds == every line in @transitions { @is_well_spelled(line, events) }
 
   for transition in @transitions {
+    event = transition.pattern.event
+    if events is some(listed) and event != free_name and not listed.has(event) {
+      refuse(transition.line, "`{event}` isn't in the list of events")
+    }
+
     state = @states[transition.to]
     if state != "done" and not @has_line(transition.to) {
       refuse(transition.line, "`{state}` has no line of its own, and isn't called `done`")

@@ -3,6 +3,7 @@
 import ordermon { Checker }
 
 const rules: Str = embed "stage.rules"
+const events = ["attach", "detach", "release", "move", "open", "close"]
 
 const fly_desk = 0x100
 const floor_desk = 0x140
@@ -11,7 +12,7 @@ const chandelier = 0x240
 const grave_trap = 0x300
 
 fn main() {
-  var checker = Checker(rules)
+  var checker = Checker(rules, events)
   attach = checker.event("attach")
   release = checker.event("release")
   move = checker.event("move")

@@ -63,6 +63,13 @@ test "the README shows what its example of a free and the end prints" {
   expect readme.contains("```text\n{output}\n```")
 }
 
+test "each of the README's examples lists the events that its rules need" {
+  name = each("rules", "trap_rules")
+  rest = readme.cut_text("Checker({name}, [").1 else panic("the README's example has a list")
+  events = rest.cut(']').0.replace("\"", "").replace(",", "")
+  expect Checker(readme_rules(name), events.words().list()) succeeds
+}
+
 type Controller = u64 where 1 <= it <= 2
 type Winch = u64 where 8 <= it <= 9
 
