@@ -58,6 +58,28 @@ test "in the demo, a free releases a controller, and a freed trap stops no winch
   ]
 }
 
+test "in the demo, a stranger's detach doesn't let a second owner in unseen" {
+  expect printed(stage_rules, "attach 16 32; detach 17 32; attach 18 32") == [
+    """
+      only_owner_detaches was broken by controller 0x11#2 and winch 0x20#1
+        event 2: detach(0x11#2, 0x20#1)
+      """,
+  ]
+}
+
+test "in the demo, a winch may be handed over, and then its last owner can't detach it" {
+  handover = "attach 16 32; detach 16 32; attach 17 32"
+  expect printed(stage_rules, "{handover}; detach 17 32") == []
+  expect printed(stage_rules, "{handover}; detach 16 32") == [
+    """
+      only_owner_detaches was broken by controller 0x10#1 and winch 0x20#1
+        event 1: attach(0x10#1, 0x20#1)
+        event 2: detach(0x10#1, 0x20#1)
+        event 4: detach(0x10#1, 0x20#1)
+      """,
+  ]
+}
+
 test "the README shows what its example of a free and the end prints" {
   output = printed(readme_rules("trap_rules"), "open 48; free 48; open 49; finish").join("\n")
   expect readme.contains("```text\n{output}\n```")
