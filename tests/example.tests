@@ -1,4 +1,4 @@
-// Users copy `no_move_after_release` from the README or the demo, so both have to be right.
+// Users copy the rules in the README and the demo, so those have to be right.
 
 import ordermon { Checker }
 import ./script { feed, printed }
@@ -143,5 +143,57 @@ test "a move is reported just if the winch has ever had a released owner" (cues:
     found = checker.take_violations().filter(violation => violation.rule == "no_move_after_release")
     expect found.map(violation => violation.objects.map(binding => binding.object.address)).sorted()
       == expected.sorted()
+  }
+}
+
+// This doesn't say which rule has to notice.
+test "in the demo, no winch gets a second owner with nothing reported" (
+  changes: List<(Bool, Controller, Winch)>,
+) {
+  // One violation excuses the rest of its run, so a run is played from each starting point.
+  for first in 0..changes.size {
+    var checker = Checker(stage_rules), owned = Set<(u64, u64)>()
+    for (is_attach, controller, winch) in changes[first..] {
+      feed(edit checker, "{if is_attach { "attach" } else { "detach" }} {controller} {winch}")
+      if not checker.take_violations().is_empty() { break }
+
+      if is_attach {
+        owned.add((controller, winch))
+      } else {
+        _ = owned.swap_remove((controller, winch))
+      }
+
+      expect owned.count(pair => pair.1 == winch) <= 1
+    }
+  }
+}
+
+test "in the demo, a detach is reported just if its controller doesn't have the winch" (
+  cues: List<Cue>,
+) {
+  var checker = Checker(stage_rules), owned = List<(u64, u64)>()
+  for cue in cues {
+    var expected = List<List<u64>>()
+    match cue {
+      :attach(controller, winch) => {
+        feed(edit checker, "attach {controller} {winch}")
+        owned.push((controller, winch))
+      }
+      :detach(controller, winch) => {
+        feed(edit checker, "detach {controller} {winch}")
+        if not owned.has((controller, winch)) { expected.push([controller, winch]) }
+        owned.retain(pair => pair != (controller, winch))
+      }
+      :free(controller) => {
+        feed(edit checker, "free {controller}")
+        owned.retain(pair => pair.0 != controller)
+      }
+      :release(controller) => feed(edit checker, "release {controller}")
+      :move(winch) => feed(edit checker, "move {winch}")
+    }
+
+    found = checker.take_violations().filter(violation => violation.rule == "only_owner_detaches")
+    expect found.map(violation => violation.objects.map(binding => binding.object.address))
+      == expected
   }
 }
