@@ -28,3 +28,9 @@ rule closed(trap)
   open: close(trap) -> shut
   open: freed(trap) -> fail then shut
   open: at end      -> fail
+
+# Two uses of `_` needn't be the same object, so `one_owner` would let anyone detach a winch.
+rule only_owner_detaches(controller, winch)
+  apart: attach(controller, winch) -> owned
+  owned: detach(controller, winch) -> apart
+  apart: detach(controller, winch) -> fail

@@ -92,6 +92,18 @@ fn steady(edit stage: Stage, winches: Int, rounds: Int) {
   }
 }
 
+// That run leaves two monitors for each winch, and `only_owner_detaches` has one more for each
+// controller that the winch has ever had.
+fn monitors_after_steady(winches: Int, rounds: Int) -> Int {
+  var rng = random.new(1), pairs = Set.of(List.filled_by(winches, n => (n / 8, n)))
+  for round in 0..rounds {
+    n = rng.below(winches)
+    if round % 8 == 0 { pairs.add((rng.below(winches / 8), n)) }
+  }
+
+  2 * winches + pairs.size
+}
+
 // Each scene makes a controller and four winches at used addresses. One in 100 moves too late.
 fn churn(edit stage: Stage, scenes: Int) {
   for scene in 0..scenes {
@@ -232,8 +244,12 @@ fn main() {
   if scale < 1 { fail BadScale {} }
 
   n = 1_000_000 * scale
-  measure("1,000 winches", 0, 2_000, (edit stage) => steady(edit stage, 1_000, 10 * n))
-  measure("{n.with_commas()} winches", 0, 2 * n, (edit stage) => steady(edit stage, n, 5 * n))
+  for (winches, rounds) in [(1_000, 10 * n), (n, 5 * n)] {
+    run = "{winches.with_commas()} winches"
+    monitors = monitors_after_steady(winches, rounds)
+    measure(run, 0, monitors, (edit stage) => steady(edit stage, winches, rounds))
+  }
+
   measure("short lives", n / 100, 0, (edit stage) => churn(edit stage, n))
   measure("one controller", n, 0, (edit stage) => wide(edit stage, n))
   measure("traps and winches", n, 2, (edit stage) => traps(edit stage, n))

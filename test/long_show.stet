@@ -1,4 +1,4 @@
-// Simulates a long show under six rules, checks how many violations it has, and prints the time
+// Simulates a long show under seven rules, checks how many violations it has, and prints the time
 // that the checker took. The arguments are the number of winches and the millions of events.
 
 import ordermon { Checker }
@@ -140,7 +140,7 @@ fn Show.use_trap(edit self, has_move: Bool) {
   @call(:close, trap)
 }
 
-// Breaks one of the rules, other than `closed`.
+// Breaks one of the rules, other than `closed` and `only_owner_detaches`.
 fn Show.make_mistake(edit self) {
   seat = @pick_seat(false)
   match @rng.below(5) {
