@@ -79,4 +79,5 @@ fn check_together(run: Str, rules: [Str]) {
 fn main() {
   check_together("homed and held", [homed, held])
   check_together("homed for good, and held", [homed.replace("-> apart", "-> done"), held])
+  check_together("both mention home", [homed, "{held}\nreleased: home(controller) -> fail"])
 }

@@ -353,6 +353,22 @@ test "rules that see no event make no difference to the monitors that are looked
   }
 }
 
+test "each call looks at just the monitors that it would under each rule alone" (seed: u64) {
+  for case in trials(seed) + trials_with_ends(seed) {
+    var together = Checker(case.rules_text())
+    var apart = case.rules.map(rule => Checker(Trial { ..case, rules: [rule] }.rules_text()))
+    for action in case.actions {
+      var visits = 0
+      for at, rule in case.rules {
+        if action is :call(name, _) and not rule.transitions.any(t => t.event == name) { continue }
+        visits += visits_for(edit apart[at], action)
+      }
+
+      expect visits_for(edit together, action) == visits
+    }
+  }
+}
+
 test "an address means the same object until it's freed, whatever happens at others" (seed: u64) {
   case = trial(seed)
   var checker = Checker(case.rules_text())
