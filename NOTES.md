@@ -36,7 +36,9 @@ The owner has decided these, which SPEC.md leaves open.
    and its events are real and enough to bring it about.
 6. An event touches only the monitors that it concerns, and no monitor that can no longer fail is
    kept. Memory doesn't grow with the number of round trips that a monitor makes.
-7. Rules that mention none of a run's events never make it look at more monitors.
+7. A call looks at just the monitors that it would under each rule alone. So an event takes no longer
+   for pairs that are kept only by rules which don't mention it, and rules together take no longer
+   than about the sum of their times apart.
 8. An event to which none of its object's monitors would react takes no longer for the object's
    having many partners. Among dropped pairs that holds over several events and not for each, since
    counting those would make every move of their objects go through them, against rule 6.

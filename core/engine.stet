@@ -5,7 +5,7 @@
 
 part proofs/engine
 
-import ./family { Family, Kinship, Sibling, can_join_family, kinship_of }
+import ./family { Family, Sibling, can_join_family }
 import ./layout { Flags, Layout }
 import ./machine { Machine }
 import ./memory { Draft, Memory }
@@ -57,15 +57,12 @@ pub fn Engine.new<M: Memory + Owned>(rules: [Rule]) -> Engine<M> {
   var solos = List<Solo>()
   var families = List<Family<M>>()
   var trackers = List<Tracker<M>>()
-  var groups = List<(Kinship, List<Sibling>)>()
+  var siblings = List<Sibling>()
   for rule, machine in rules.map(parsed => Machine(parsed)) {
     invariant every _, route in routes { route.leads_to(solos, families, trackers) }
 
     if can_join_family(machine) {
-      kinship = kinship_of(machine)
-      group = groups.find_where(((known, _)) => known == kinship) else groups.size
-      if group == groups.size { groups.push((kinship, [])) }
-      groups[group].1.push(Sibling { machine, rule })
+      siblings.push(Sibling { machine, rule })
     } else if machine.parameters.size == 1 {
       solo = Solo(machine, rule, edit layout)
       solos.push(solo)
@@ -86,8 +83,7 @@ pub fn Engine.new<M: Memory + Owned>(rules: [Rule]) -> Engine<M> {
     }
   }
 
-  families =
-    groups.map(((kinship, siblings)) => Family<M>.new(siblings, kinship.openers, edit layout))
+  families = siblings.map(only => Family<M>.new([only], only.machine.openers(), edit layout))
   for position, family in families {
     invariant every _, route in routes { route.leads_to(solos, families, trackers) }
 

@@ -71,16 +71,6 @@ pub fn can_join_family(machine: Machine) -> Bool {
   machine.parameters.size == 2 and machine.openers().all(pattern => pattern.has_two_objects())
 }
 
-// What a family's rules have in common. A `freed` or `at end` line can keep pairs that the other
-// rules have dropped, so a rule that has none is kept apart from those, or its events would go
-// through them.
-pub data Kinship { openers: Set<Pattern>, sees_endings: Bool }
-
-pub fn kinship_of(machine: Machine) -> Kinship {
-  sees_frees = machine.inputs.any(input => input.pattern.is_free())
-  Kinship { openers: machine.openers(), sees_endings: sees_frees or machine.sees_end }
-}
-
 pub fn Family.draft(self) -> Family<Draft> {
   Family { siblings: @siblings, listeners: @listeners, pairs: @pairs.draft() }
 }
