@@ -7,17 +7,6 @@
 
 part of tracker
 
-// Takes a tally for each input about one object that passes this test.
-fn census_for(machine: Machine, edit layout: Layout, is_counted: fn(Size) -> Bool) -> Census {
-  var tallies = List<Tally?>()
-  for at, input in machine.inputs {
-    has_tally = not input.pattern.has_two_objects() and is_counted(at)
-    tallies.push(if has_tally { layout.tally() } else { none })
-  }
-
-  Census(machine, tallies)
-}
-
 // An idle object's event that the first state reacts to isn't skipped, whatever pairs are stored.
 fn census_by_role(machine: Machine, side: Side, edit layout: Layout) -> Census {
   census_for(machine, edit layout, input => {
@@ -62,7 +51,7 @@ inline fn Tracker.count_role(
   if shares.is_empty() { return }
 
   var walk = @pairs.walk(store.objects, side, id)
-  while @pairs.next(edit walk) is some(pair) and @pairs.monitor(pair, 0) != dropped {
+  while @pairs.next(edit walk) is some(pair) and @pairs.monitor(pair) != dropped {
     decreases walk.steps_left
 
     store.tallies.count(shares, @pairs.members(pair), is_entering)

@@ -15,7 +15,7 @@ pub inline fn Tracker.free(edit self, edit store: Store<M>, id: Id) {
     while @pairs.next(edit walk) is some(pair) {
       decreases walk.steps_left
 
-      if @pairs.monitor(pair, 0) == dropped {
+      if @pairs.monitor(pair) == dropped {
         @settle_marker(edit store, pair)
       } else {
         store.count_visits(1)
@@ -65,28 +65,27 @@ spec fn Tracker.allows(self, fate: Fate, store: Store<M>, state: State, members:
 }
 
 fn Tracker.settle_pair(edit self, edit store: Store<M>, pair: Id) {
-  spec was = (old @pairs).monitor_of(pair, 0)
+  spec was = (old @pairs).monitor_of(pair)
   spec state = (old store).trails.state_of(was)
   spec both = (old @pairs).members_of(pair)
   spec is_finished = (old self).allows(:finished, old store, state, both)
   spec is_redundant = (old self).allows(:redundant, old store, state, both)
   proved require was != dropped
   claim store.objects.has_same_flags(old store.objects)
-  claim before Pairs<M>.set_monitor(pairs, row, _, _) { pairs.members_of(row) == both }
+  claim before Pairs<M>.set_monitor(pairs, row, _) { pairs.members_of(row) == both }
   claim before Pairs<M>.remove(pairs, _, row) { pairs.members_of(row) == both }
   claim before Pairs<M>.remove { is_finished or is_redundant }
-  claim before Pairs<M>.set_monitor(_, _, _, next) { is_finished or is_redundant and next == fresh }
-  claim (old self).allows(:needed, old store, state, both)
-    or not is_active(@pairs.monitor_of(pair, 0))
+  claim before Pairs<M>.set_monitor(_, _, next) { is_finished or is_redundant and next == fresh }
+  claim (old self).allows(:needed, old store, state, both) or not is_active(@pairs.monitor_of(pair))
 
   members = @pairs.members(pair)
-  monitor = @pairs.monitor(pair, 0)
+  monitor = @pairs.monitor(pair)
   fate = @fate(store, monitor, members)
   if fate is :needed { return }
 
   @count_pair(edit store, members, monitor, is_entering: false)
   if fate is :finished and @needs_marker(store, members) {
-    @pairs.set_monitor(pair, 0, dropped)
+    @pairs.set_monitor(pair, dropped)
     @pairs.move(edit store.objects, pair, is_first: false)
   } else {
     if fate is :redundant { @expose_roles(edit store, pair, members) }
@@ -136,12 +135,12 @@ fn Tracker.sweep_markers(edit self, edit store: Store<M>, side: Side, id: Id) {
   while @pairs.next(edit walk) is some(pair) {
     decreases walk.steps_left
 
-    if @pairs.monitor(pair, 0) == dropped { @settle_marker(edit store, pair) }
+    if @pairs.monitor(pair) == dropped { @settle_marker(edit store, pair) }
   }
 }
 
 fn Tracker.settle_marker(edit self, edit store: Store<M>, marker: Id) {
-  proved require @pairs.monitor_of(marker, 0) == dropped
+  proved require @pairs.monitor_of(marker) == dropped
 
   if not @needs_marker(store, @pairs.members(marker)) { @remove_pair(edit store, marker) }
 }
@@ -151,6 +150,6 @@ inline fn Tracker.needs_marker(self, store: Store<M>, members: [Id; 2]) -> Bool 
 }
 
 inline fn Tracker.remove_pair(edit self, edit store: Store<M>, pair: Id) {
-  @pairs.set_monitor(pair, 0, fresh)
+  @pairs.set_monitor(pair, fresh)
   @pairs.remove(edit store.objects, pair)
 }

@@ -1,11 +1,11 @@
 // Takes each event to the rules that it concerns.
 //
-// A rule about one object is run as a Solo. A rule about pairs is run in a Family if only an event
+// A rule about one object is run as a Solo. A rule about pairs is run as a Duet if only an event
 // about both objects can start it, and otherwise by a Tracker, which is the general way.
 
 part proofs/engine
 
-import ./family { Family, Sibling, can_join_family }
+import ./duet { Duet, is_duet }
 import ./layout { Flags, Layout }
 import ./machine { Machine }
 import ./memory { Draft, Memory }
@@ -26,18 +26,18 @@ pub type Route {
   // The event concerns no monitor unless its first object has one of these flags.
   triggers: Flags = 0,
   solos: List<Listener> = [],
-  families: List<Stop<Size>> = [],
-  trackers: List<Stop<u32>> = [],
+  duets: List<Stop> = [],
+  trackers: List<Stop> = [],
 }
   // So an event that's finished at once would have passed each of them by.
   claim every listener in @solos { listener.triggers & ~@triggers == 0 }
-  claim every stop in @families { stop.triggers & ~@triggers == 0 }
+  claim every stop in @duets { stop.triggers & ~@triggers == 0 }
   claim every stop in @trackers { stop.triggers & ~@triggers == 0 }
 
 // `position` is in the engine's list of that kind.
-type Stop<Input> { position: Size, input: Input, triggers: Flags }
+type Stop { position: Size, input: u32, triggers: Flags }
 
-type Destination = solo(Listener) | family(Stop<Size>) | tracker(Stop<u32>)
+type Destination = solo(Listener) | duet(Stop) | tracker(Stop)
 
 pub type Engine<M: Memory> {
   pub store: Store<M>,
@@ -45,37 +45,35 @@ pub type Engine<M: Memory> {
   // If any rule has a `freed` line, frees have a route too, which comes after the events'.
   free_route: u32?,
   solos: List<Solo>,
-  families: List<Family<M>>,
+  duets: List<Duet<M>>,
   trackers: List<Tracker<M>>,
 }
-  claim every route in @routes { route.leads_to(@solos, @families, @trackers) }
+  claim every route in @routes { route.leads_to(@solos, @duets, @trackers) }
 
 pub fn Engine.new<M: Memory + Owned>(rules: [Rule]) -> Engine<M> {
   claim every address: u64 { result.store.objects.object_at(address) is none }
 
   var layout = Layout(), routes = Map<Text, Route>()
   var solos = List<Solo>()
-  var families = List<Family<M>>()
+  var duets = List<Duet<M>>()
   var trackers = List<Tracker<M>>()
-  var siblings = List<Sibling>()
-  for rule, machine in rules.map(parsed => Machine(parsed)) {
-    invariant every _, route in routes { route.leads_to(solos, families, trackers) }
+  machines = rules.map(parsed => Machine(parsed))
+  for rule, machine in machines {
+    invariant every _, route in routes { route.leads_to(solos, duets, trackers) }
 
-    if can_join_family(machine) {
-      siblings.push(Sibling { machine, rule })
-    } else if machine.parameters.size == 1 {
+    if machine.parameters.size == 1 {
       solo = Solo(machine, rule, edit layout)
       solos.push(solo)
       for at, input in solo.machine.inputs {
-        invariant every _, route in routes { route.leads_to(solos, families, trackers) }
+        invariant every _, route in routes { route.leads_to(solos, duets, trackers) }
 
         route_for(edit routes, input.pattern).add(:solo(solo.listener(solos.size - 1, at)))
       }
-    } else {
+    } else if not is_duet(machine) {
       position = trackers.size
       trackers.push(Tracker<M>.new(machine, rule, edit layout))
       for at, input in machine.inputs {
-        invariant every _, route in routes { route.leads_to(solos, families, trackers) }
+        invariant every _, route in routes { route.leads_to(solos, duets, trackers) }
 
         stop = Stop { position, input: u32(at), triggers: trackers[position].triggers(at) }
         route_for(edit routes, input.pattern).add(:tracker(stop))
@@ -83,21 +81,24 @@ pub fn Engine.new<M: Memory + Owned>(rules: [Rule]) -> Engine<M> {
     }
   }
 
-  families = siblings.map(only => Family<M>.new([only], only.machine.openers(), edit layout))
-  for position, family in families {
-    invariant every _, route in routes { route.leads_to(solos, families, trackers) }
+  // Duets get the flags that the other rules have left.
+  for rule, machine in machines {
+    invariant every _, route in routes { route.leads_to(solos, duets, trackers) }
 
-    for at, listener in family.listeners {
-      invariant every _, route in routes { route.leads_to(solos, families, trackers) }
+    if not is_duet(machine) { continue }
+    position = duets.size
+    duets.push(Duet<M>.new(machine, rule, edit layout))
+    for at, input in machine.inputs {
+      invariant every _, route in routes { route.leads_to(solos, duets, trackers) }
 
-      stop = Stop<Size> { position, input: at, triggers: listener.triggers() }
-      route_for(edit routes, listener.pattern).add(:family(stop))
+      stop = Stop { position, input: u32(at), triggers: duets[position].triggers(u32(at)) }
+      route_for(edit routes, input.pattern).add(:duet(stop))
     }
   }
 
   all = routes.values().sorted_by(route => route.event == free_name)
   free_route = all.find_where(route => route.event == free_name).map(at => u32(at))
-  Engine { store: Store(layout), routes: all, free_route, solos, families, trackers }
+  Engine { store: Store(layout), routes: all, free_route, solos, duets, trackers }
 }
 
 // The events that can be observed, each at its route's position.
@@ -111,7 +112,7 @@ pub fn Engine.draft(self) -> Engine<Draft> {
     routes: @routes,
     free_route: @free_route,
     solos: @solos,
-    families: @families.map(family => family.draft()),
+    duets: @duets.map(duet => duet.draft()),
     trackers: @trackers.map(tracker => tracker.draft()),
   }
 }
@@ -123,7 +124,7 @@ pub inline fn route_at(routes: [Route], position: u32) -> read Route {
 pub fn Engine.record_count(self) -> Int {
   @store.objects.rows.count
     + @store.trails.link_count()
-    + @families.sum(family => family.pairs.count())
+    + @duets.sum(duet => duet.pairs.count())
     + @trackers.sum(tracker => tracker.record_count())
 }
 
@@ -145,7 +146,7 @@ pub inline fn Engine.observe_one(
   claim before Cell.set_monitor<M>(_, _, row, _) { Objects<M>.meet(address: address) returned row }
   claim before Roles<M>.put(_, _, row, _, _) { Objects<M>.meet(address: address) returned row }
   claim before Roles<M>.clear(_, _, row, _) { Objects<M>.meet(address: address) returned row }
-  claim before Pairs<M>.set_monitor(pairs, row, _, _) { has_met(pairs, row, address) }
+  claim before Pairs<M>.set_monitor(pairs, row, _) { has_met(pairs, row, address) }
   claim before Pairs<M>.remove(pairs, _, row) { has_met(pairs, row, address) }
 
   id = @store.objects.meet(address, number, guess)
@@ -174,7 +175,7 @@ pub fn Engine.observe_two(
   claim before Cell.set_monitor<M>(_, _, row, _) { Objects<M>.meet returned row }
   claim before Roles<M>.put { false }
   claim before Roles<M>.clear { false }
-  claim before Pairs<M>.set_monitor(pairs, row, _, _) {
+  claim before Pairs<M>.set_monitor(pairs, row, _) {
     has_met(pairs, row, addresses[0]) and has_met(pairs, row, addresses[1])
   }
 
@@ -189,8 +190,8 @@ pub fn Engine.observe_two(
     listener.observe_two(@solos, edit @store, number, one, other)
   }
 
-  for stop in stops.families {
-    @families[stop.position].observe_two(edit @store, number, stop.input, one, other)
+  for stop in stops.duets {
+    @duets[stop.position].observe_two(edit @store, number, stop.input, one, other)
   }
 
   for stop in stops.trackers {
@@ -207,9 +208,9 @@ fn Engine.deliver(edit self, route: u32, number: EventNumber, id: Id, flags: Fla
     listener.observe(@solos, edit @store, number, id, no_row)
   }
 
-  for stop in stops.families {
+  for stop in stops.duets {
     if flags & stop.triggers == 0 { continue }
-    @families[stop.position].observe_one(edit @store, number, stop.input, id)
+    @duets[stop.position].observe_one(edit @store, number, stop.input, id)
   }
 
   for stop in stops.trackers {
@@ -220,13 +221,13 @@ fn Engine.deliver(edit self, route: u32, number: EventNumber, id: Id, flags: Fla
 
 // Asks for the pairs that a free will probably read.
 pub inline fn Engine.prefetch_pairs_of(self, id: Id) {
-  for family in @families { family.pairs.prefetch_heads(@store.objects, id) }
+  for duet in @duets { duet.pairs.prefetch_heads(@store.objects, id) }
 }
 
-// Asks for what an event about two objects will probably read, in the families that it reaches.
+// Asks for what an event about two objects will probably read, in the duets that it reaches.
 pub inline fn Engine.prefetch_pair(self, route: u32, ids: [Id; 2]) {
-  for stop in route_at(@routes, route).families {
-    @families[stop.position].prefetch(@store, stop.input, ids)
+  for stop in route_at(@routes, route).duets {
+    @duets[stop.position].prefetch(@store, stop.input, ids)
   }
 }
 
@@ -242,7 +243,7 @@ pub fn Engine.free(edit self, number: EventNumber, address: u64, guess: Id) {
   claim before Cell.set_monitor<M>(_, _, row, _) { row == freed }
   claim before Roles<M>.put(_, _, row, _, _) { row == freed }
   claim before Roles<M>.clear(_, _, row, _) { row == freed }
-  claim before Pairs<M>.set_monitor(pairs, row, _, _) { pairs.concerns(row, freed, no_row) }
+  claim before Pairs<M>.set_monitor(pairs, row, _) { pairs.concerns(row, freed, no_row) }
   claim before Pairs<M>.remove(pairs, _, row) { pairs.concerns(row, freed, no_row) }
 
   if @free_route is some(route) { @announce_free(route, number, address, guess) }
@@ -250,7 +251,7 @@ pub fn Engine.free(edit self, number: EventNumber, address: u64, guess: Id) {
   if id == no_row { return }
 
   for solo in @solos { solo.free(edit @store, id) }
-  for edit family in @families { family.free(edit @store, id) }
+  for edit duet in @duets { duet.free(edit @store, id) }
   for edit tracker in @trackers { tracker.free(edit @store, id) }
   @store.objects.release(id)
 }
@@ -272,7 +273,7 @@ fn Engine.announce_free(edit self, route: u32, number: EventNumber, address: u64
 pub fn Engine.report_end(edit self, number: Size) {
   @store.reports.next_turn()
   for solo in @solos { solo.report_end(edit @store, number) }
-  for family in @families { family.report_end(edit @store, number) }
+  for duet in @duets { duet.report_end(edit @store, number) }
   for tracker in @trackers { tracker.report_end(edit @store, number) }
 }
 
@@ -284,8 +285,8 @@ pub fn Engine.restart<M: Memory + Owned>(edit self) {
   claim identical(@store.reports, old @store.reports)
 
   @store.restart()
-  for edit family in @families { family.restart() }
-  prove every family in @families { family.pairs.count() == 0 }
+  for edit duet in @duets { duet.restart() }
+  prove every duet in @duets { duet.pairs.count() == 0 }
   for edit tracker in @trackers { tracker.restart() }
   prove every tracker in @trackers { tracker.record_count() == 0 }
 }
@@ -301,9 +302,9 @@ fn Route.add(edit self, destination: Destination) {
       @triggers |= listener.triggers
       @solos.push(listener)
     }
-    :family(stop) => {
+    :duet(stop) => {
       @triggers |= stop.triggers
-      @families.push(stop)
+      @duets.push(stop)
     }
     :tracker(stop) => {
       @triggers |= stop.triggers

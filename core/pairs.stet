@@ -1,5 +1,6 @@
 // Rows of monitors for pairs of objects. Each pair is on two circular lists, one for each of its
-// objects, which start in those objects' rows.
+// objects, which start in those objects' rows. Each rule has its own pairs, since an event goes
+// through a whole list, and mustn't take longer for what other rules keep.
 //
 // A pair that's alone on one of its lists is found from there, as a winch's one owner is. Only the
 // others are in a hash table.
@@ -15,28 +16,22 @@ import ./objects { Label, Objects }
 import ./rows { Field, Id, Rows, no_row }
 import ./trails { Monitor, fresh }
 
-// A row has these three for each side, and then its monitors.
+// A row has these three for each side, and then its monitor.
 const member_field: Field = 0
 const next_field: Field = 4
 const previous_field: Field = 8
 const side_width: Field = 12
+const monitor_field: Field = 2 * side_width
+const pair_width: Field = monitor_field + 8
 
 type SideField = Field where it <= side_width - 4
 
-// A monitor's position in its row.
-pub type Column = Size
+pub type Pairs<M: Memory> { rows: Rows<M>, by_members: Index<M>, head_fields: [RuleField; 2] }
+  claim @rows.width == pair_width
 
-pub type Pairs<M: Memory> {
-  pub readonly columns: ProofOnly<Size>,
-  rows: Rows<M>,
-  by_members: Index<M>,
-  head_fields: [RuleField; 2],
-}
-  claim @rows.width == 2 * side_width + 8 * @columns
-
-pub spec fn Pairs.monitor_of(self, pair: Id, column: Int) -> Monitor {
+pub spec fn Pairs.monitor_of(self, pair: Id) -> Monitor {
   opaque
-  @rows.long_word(pair, 2 * side_width + 8 * column)
+  @rows.long_word(pair, monitor_field)
 }
 
 pub spec fn Pairs.extent(self) -> Int { @rows.extent() }
@@ -61,33 +56,21 @@ pub spec fn Pairs.has_same_members(self, other: Pairs<M>) -> Bool {
 }
 
 pub spec fn Pairs.has_same_monitors(self, other: Pairs<M>) -> Bool {
-  every pair: Id {
-    every column: Column { @monitor_of(pair, column) == other.monitor_of(pair, column) }
-  }
+  every pair: Id { @monitor_of(pair) == other.monitor_of(pair) }
 }
 
-pub fn Pairs.new(columns: Column, edit layout: Layout) -> Pairs<M> {
+pub fn Pairs.new(edit layout: Layout) -> Pairs<M> {
   head_fields = [layout.field(4), layout.field(4)]
-  Pairs {
-    columns: proof_only(columns),
-    rows: Rows(monitor_field(columns)),
-    by_members: Index(),
-    head_fields,
-  }
+  Pairs { rows: Rows(pair_width), by_members: Index(), head_fields }
 }
 
 pub fn Pairs.draft(self) -> Pairs<Draft> {
-  Pairs {
-    columns: @columns,
-    rows: @rows.draft(),
-    by_members: @by_members.draft(),
-    head_fields: @head_fields,
-  }
+  Pairs { rows: @rows.draft(), by_members: @by_members.draft(), head_fields: @head_fields }
 }
 
 // Forgets every pair. The objects have to be forgotten too, since their rows lead to the pairs.
 pub fn Pairs.restart(edit self) {
-  claim @count() == 0 and @columns == old @columns
+  claim @count() == 0
 
   @rows = Rows(@rows.width)
   @by_members = Index()
@@ -98,24 +81,19 @@ pub fn Pairs.count(self) -> u32 { @rows.count }
 // Some ids up to this one may be those of removed pairs, whose monitors are all fresh.
 pub fn Pairs.last_id(self) -> Id { @rows.last_id() }
 
-pub inline fn Pairs.monitor(self, pair: Id, column: Column) -> Monitor {
-  proved require column < @columns
-  claim result == @monitor_of(pair, column)
+pub inline fn Pairs.monitor(self, pair: Id) -> Monitor {
+  claim result == @monitor_of(pair)
 
-  @rows.get64(pair, monitor_field(column))
+  @rows.get64(pair, monitor_field)
 }
 
-pub inline fn Pairs.set_monitor(edit self, pair: Id, column: Column, monitor: Monitor) {
-  proved require column < @columns
+pub inline fn Pairs.set_monitor(edit self, pair: Id, monitor: Monitor) {
   claim @has_same_members(old self)
   claim every row: Id {
-    every at: Column {
-      @monitor_of(row, at)
-        == if row == pair and at == column { monitor } else { (old self).monitor_of(row, at) }
-    }
+    @monitor_of(row) == if row == pair { monitor } else { (old self).monitor_of(row) }
   }
 
-  @rows.set64(pair, monitor_field(column), monitor)
+  @rows.set64(pair, monitor_field, monitor)
 }
 
 pub inline fn Pairs.members(self, pair: Id) -> [Id; 2] {
@@ -131,7 +109,7 @@ pub inline fn Pairs.find(self, objects: Objects<M>, members: [Id; 2]) -> Id {
   @find_from(objects, 1, members) else @find_from(objects, 0, members) else @look_up(members)
 }
 
-// Puts a pair at the front of its lists. Its monitors are fresh.
+// Puts a pair at the front of its lists. Its monitor is fresh.
 pub inline fn Pairs.add(edit self, edit objects: Objects<M>, members: [Id; 2]) -> Id {
   claim @members_of(result) == members
   claim @has_same_monitors(old self) and objects.has_same_flags(old objects)
@@ -148,7 +126,7 @@ pub inline fn Pairs.add(edit self, edit objects: Objects<M>, members: [Id; 2]) -
 
 pub inline fn Pairs.remove(edit self, edit objects: Objects<M>, pair: Id) {
   // No monitor is lost with its pair.
-  proved require every column in 0..@columns { @monitor_of(pair, column) == fresh }
+  proved require @monitor_of(pair) == fresh
   claim @has_same_monitors(old self) and objects.has_same_flags(old objects)
 
   members = @members(pair)
@@ -343,7 +321,5 @@ inline fn Pairs.set(edit self, pair: Id, side: Side, field: SideField, id: Id) {
 inline fn members_in<M: Memory>(rows: Rows<M>, pair: Id) -> [Id; 2] {
   [rows.get32(pair, member_field), rows.get32(pair, side_width + member_field)]
 }
-
-inline fn monitor_field(column: Column) -> Field { 2 * side_width + 8 * column }
 
 inline fn key(members: [Id; 2]) -> u64 { (u64(members[0]) << 32) | u64(members[1]) }

@@ -3,7 +3,7 @@ import ./memory { Ram }
 test "a stored pair is found, and is hashed only if both its objects have others" (
   picks: List<u8>,
 ) {
-  var layout = Layout(), pairs = Pairs<Ram>.new(1, edit layout)
+  var layout = Layout(), pairs = Pairs<Ram>.new(edit layout)
   var objects = Objects<Ram>.new(layout.width), stored = Map<[Id; 2], Id>()
   ids = List.filled_by(3, address => objects.meet(u64(address), 1))
   choices = List.filled_by(9, n => [ids[n / 3], ids[n % 3]])

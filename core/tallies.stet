@@ -5,7 +5,7 @@
 // Tallies are kept apart from the objects' rows, and take no memory until they first count
 // something.
 
-import ./layout { Tally }
+import ./layout { Layout, Tally }
 import ./machine { Machine, Side, State }
 import ./memory { Draft, Memory }
 import ./rows { Id }
@@ -15,8 +15,8 @@ pub type Tallies<M: Memory> { columns: List<Column<M>> }
 // Four bytes for each of the first `size` rows of objects. The others' counts are 0.
 type Column<M: Memory> { counts: M, size: Size }
 
-// What some monitors add to a tally of the object on one side.
-pub data Share { tally: Tally, side: Side, monitors: u32 }
+// A monitor adds one to this tally of its object on this side.
+pub data Share { tally: Tally, side: Side }
 
 pub fn Tallies.new<M: Memory + Owned>(count: Size) -> Tallies<M> {
   Tallies { columns: List.filled_by(count, _ => Column { counts: M.zeros(0), size: 0 }) }
@@ -40,7 +40,7 @@ pub inline fn Tallies.add(edit self, shares: [Share], members: [Id; 2]) {
     edit column = @columns[share.tally]
     id = Int(members[share.side])
     if id >= column.size { column.grow_to(id + 1) }
-    column.counts.store32(4 * id, 0, column.counts.load32(4 * id, 0) + share.monitors)
+    column.counts.store32(4 * id, 0, column.counts.load32(4 * id, 0) + 1)
   }
 }
 
@@ -49,7 +49,7 @@ pub inline fn Tallies.subtract(edit self, shares: [Share], members: [Id; 2]) {
   for share in shares {
     edit counts = @columns[share.tally].counts
     at = 4 * Int(members[share.side])
-    counts.store32(at, 0, counts.load32(at, 0) - share.monitors)
+    counts.store32(at, 0, counts.load32(at, 0) - 1)
   }
 }
 
@@ -79,26 +79,27 @@ pub fn Census.new(machine: Machine, tallies: [Tally?]) -> Census {
   }
 }
 
+// Takes a tally for each input about one object that passes this test.
+pub fn census_for(machine: Machine, edit layout: Layout, is_counted: fn(Size) -> Bool) -> Census {
+  var tallies = List<Tally?>()
+  for at, input in machine.inputs {
+    has_tally = not input.pattern.has_two_objects() and is_counted(at)
+    tallies.push(if has_tally { layout.tally() } else { none })
+  }
+
+  Census(machine, tallies)
+}
+
 pub inline fn Census.tally(self, input: Size) -> Tally? { @by_input[input] }
 
 // What a monitor in this state adds to its objects' tallies.
 pub inline fn Census.shares(self, state: State) -> read List<Share> { @by_state[state] }
 
-// Adds up the shares that are for the same tally.
-pub fn combined(shares: [Share]) -> List<Share> {
-  var totals = Map<Tally, Share>()
-  for share in shares {
-    totals.get_or_insert(share.tally, Share { ..share, monitors: 0 }).monitors += share.monitors
-  }
-
-  totals.values()
-}
-
 fn shares_in(machine: Machine, tallies: [Tally?], state: State) -> List<Share> {
   var shares = List<Share>()
   for input, given in tallies {
     if given is some(tally) and machine.reacts(state, input) {
-      shares.push(Share { tally, side: Int(machine.pattern(input).is_reversed()), monitors: 1 })
+      shares.push(Share { tally, side: Int(machine.pattern(input).is_reversed()) })
     }
   }
 

@@ -9,7 +9,7 @@
 
 part counting, dropping
 
-import ./layout { Flags, Layout, Tally, has_all, trigger }
+import ./layout { Flags, Layout, has_all, trigger }
 import ./leaps { Leaps }
 import ./machine { Living, Machine, Side, State, both_living, start }
 import ./memory { Draft, Memory }
@@ -17,7 +17,7 @@ import ./pairs { Pairs, living_among, living_in, names_of }
 import ./roles { Roles, nowhere }
 import ./rows { Id, no_row }
 import ./store { Store }
-import ./tallies { Census }
+import ./tallies { Census, census_for }
 import ./trails { Monitor, Step, Trails, dropped, fresh, is_active, is_idle, is_under_way }
 import ./wakeups { Wakeups, can_skip, take_flags }
 
@@ -39,7 +39,6 @@ pub type Tracker<M: Memory> {
   // Whether an event about both objects can fail in the first state.
   can_fail_on_meeting: Bool,
 }
-  claim @pairs.columns == 1
   claim @wakeups.cover(@machine) and @wakeups.never_skip_openers(@machine)
 
 pub fn Tracker.new<M: Memory + Owned>(
@@ -49,7 +48,7 @@ pub fn Tracker.new<M: Memory + Owned>(
 ) -> Tracker<M> {
   wakeups = Wakeups(machine, take_flags(machine, edit layout))
   roles = [Roles<M>.new(machine, 0, edit layout), Roles<M>.new(machine, 1, edit layout)]
-  pairs = Pairs<M>.new(1, edit layout)
+  pairs = Pairs<M>.new(edit layout)
   can_fail_on_meeting =
     machine.inputs.any(input => input.pattern.has_two_objects() and input.moves[start].is_violation)
   census = census_for(machine, edit layout, _ => true)
@@ -103,7 +102,7 @@ pub fn Tracker.record_count(self) -> Int {
 
 // `other` is `no_row` if the event names one object.
 pub fn Tracker.observe(edit self, edit store: Store<M>, step: Step, one: Id, other: Id) {
-  claim before Pairs<M>.set_monitor(pairs, row, _, _) { pairs.concerns(row, one, other) }
+  claim before Pairs<M>.set_monitor(pairs, row, _) { pairs.concerns(row, one, other) }
   claim before Pairs<M>.remove(pairs, _, row) { pairs.concerns(row, one, other) }
   claim before Roles<M>.put(_, _, row, _, _) { row == one and other == no_row }
   claim before Roles<M>.clear(_, _, row, _) { row == one and other == no_row }
@@ -141,7 +140,7 @@ inline fn Tracker.observe_one(edit self, edit store: Store<M>, side: Side, id: I
   while @pairs.next(edit walk) is some(pair) {
     decreases walk.steps_left
 
-    monitor = @pairs.monitor(pair, 0)
+    monitor = @pairs.monitor(pair)
     if monitor == dropped { break }
     store.count_visits(1)
 
@@ -255,7 +254,7 @@ fn Tracker.observe_both(edit self, edit store: Store<M>, members: [Id; 2], step:
     pair = @store_pair(edit store, members, stand_in)
   }
 
-  if @pairs.monitor(pair, 0) == dropped { return }
+  if @pairs.monitor(pair) == dropped { return }
   store.count_visits(1)
   @advance_pair(edit store, pair, step, is_covered: false)
 }
@@ -321,14 +320,14 @@ inline fn Tracker.store_pair(
 ) -> Id {
   pair = @pairs.add(edit store.objects, members)
   @leaps.reset(pair)
-  @pairs.set_monitor(pair, 0, store.trails.share(monitor))
+  @pairs.set_monitor(pair, store.trails.share(monitor))
   @count_pair(edit store, members, monitor, is_entering: true)
   store.count_monitors(1)
   pair
 }
 
 fn Tracker.advance_pair(edit self, edit store: Store<M>, pair: Id, step: Step, is_covered: Bool) {
-  spec was = (old @pairs).monitor_of(pair, 0)
+  spec was = (old @pairs).monitor_of(pair)
   spec due = (old @machine).move_of((old store).trails.state_of(was), step.input)
   claim store.reports.reflects(
     old store.reports,
@@ -340,14 +339,14 @@ fn Tracker.advance_pair(edit self, edit store: Store<M>, pair: Id, step: Step, i
   claim has_all(store.objects.flags_of((old @pairs).member(pair, 1)), @wakeups.needed_in(due.to, 1))
   claim Tracker<M>.settle_pair(pair: pair) called
   claim before Tracker<M>.settle_pair(tracker, now, _) {
-    moved = tracker.pairs.monitor_of(pair, 0)
+    moved = tracker.pairs.monitor_of(pair)
     now.trails.is_in(moved, due.to)
       and (due.to == (old store).trails.state_of(was)
         or now.trails.recalls(moved, tracker.machine, due.to, step.number))
   }
 
   members = @pairs.members(pair)
-  monitor = @pairs.monitor(pair, 0)
+  monitor = @pairs.monitor(pair)
   state = store.trails.state(monitor)
   move = @machine.move(state, step.input)
   if move.is_violation and not is_covered { @report(edit store, members, monitor, step) }
@@ -358,7 +357,7 @@ fn Tracker.advance_pair(edit self, edit store: Store<M>, pair: Id, step: Step, i
   }
 
   advanced = store.trails.advance(monitor, move.to, step, @machine.has_fail_line(move.to))
-  @pairs.set_monitor(pair, 0, advanced)
+  @pairs.set_monitor(pair, advanced)
   store.raise_both(members, [@wakeups.needed(move.to, 0), @wakeups.needed(move.to, 1)])
   @settle_pair(edit store, pair)
 }
@@ -388,7 +387,7 @@ pub fn Tracker.report_end(self, edit store: Store<M>, number: Size) {
   }
 
   for pair in 1..=@pairs.last_id() {
-    monitor = @pairs.monitor(pair, 0)
+    monitor = @pairs.monitor(pair)
     if not store.trails.is_unfinished(monitor, @machine) { continue }
     members = @pairs.members(pair)
     if not @own_monitors(store, members).any(own => store.trails.agree(monitor, own)) {

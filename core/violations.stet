@@ -40,7 +40,7 @@ Call is Shown {
 
 // The violations that haven't been taken yet. An event doesn't reach the rules in the order that
 // they were written, so each violation is kept with its event's number, its turn, its rule, its
-// input and its rank.
+// input and, at the run's end, its first step's number.
 pub type Reports {
   found: List<((Size, Size, Size, u32, Int), Violation)>,
   // Tells apart the calls that share an event's number.
@@ -96,12 +96,11 @@ pub fn Reports.add(
   bound: [Label?; 2],
   steps: [Step],
   last: Step,
-  rank: Int = 0,
 ) {
   claim @has_added(old self, rule, last.number)
 
   violation = violation_of(machine, bound, steps, call_of(machine, bound, last, @run), @run)
-  @found.push(((last.number, @turn, rule, last.input, rank), violation))
+  @found.push(((last.number, @turn, rule, last.input, 0), violation))
 }
 
 // Adds a violation by the run's end. A rule's are put in order by their first steps, since the

@@ -5,10 +5,10 @@ part of engine
 spec fn Route.leads_to<M: Memory>(
   self,
   solos: [Solo],
-  families: [Family<M>],
+  duets: [Duet<M>],
   trackers: [Tracker<M>],
 ) -> Bool {
-  @is_served_by(solos) and @stops_at_families(families) and @stops_at_trackers(trackers)
+  @is_served_by(solos) and @stops_at_duets(duets) and @stops_at_trackers(trackers)
 }
 
 spec fn Route.is_served_by(self, solos: [Solo]) -> Bool {
@@ -16,10 +16,9 @@ spec fn Route.is_served_by(self, solos: [Solo]) -> Bool {
 }
 
 // A stop tests the flag that its rule sets.
-spec fn Route.stops_at_families<M: Memory>(self, families: [Family<M>]) -> Bool {
-  every stop in @families {
-    stop.position < families.size
-      and stop.triggers == families[stop.position].triggers_of(stop.input)
+spec fn Route.stops_at_duets<M: Memory>(self, duets: [Duet<M>]) -> Bool {
+  every stop in @duets {
+    stop.position < duets.size and stop.triggers == duets[stop.position].triggers_of(stop.input)
   }
 }
 
