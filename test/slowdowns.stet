@@ -76,8 +76,45 @@ fn check_together(run: Str, rules: [Str]) {
   check("{run}, reversed", timed(rules.reversed().join("\n"), home_each), held_report, apart)
 }
 
+// The lines of a rule under which a winch may move `limit` times between services.
+fn counting_lines(limit: Int) -> List<Text> {
+  var lines = List<Text>()
+  for n in 1..=limit {
+    lines.push("s{n - 1}: move(winch) -> s{n}")
+    lines.push("s{n}: service(winch) -> s0")
+  }
+
+  lines + ["s{limit}: move(winch) -> fail"]
+}
+
+// Moves the winches in turn, 1,000 times over, and services them after every `stretch` of those.
+fn work(edit checker: Checker, winches: u64, stretch: Int) {
+  move = checker.event("move")
+  service = checker.event("service")
+  for round in 1..=1_000 {
+    for winch in 1..=winches { checker.observe(move, winch) }
+    if round % stretch == 0 {
+      for winch in 1..=winches { checker.observe(service, winch) }
+    }
+  }
+}
+
+fn check_serviced() {
+  rule = "rule serviced(winch)\n{counting_lines(250).join("\n")}"
+  short = timed(rule, (edit checker) => work(edit checker, 10_000, 10))
+  long = timed(rule, (edit checker) => {
+    work(edit checker, 10_000, 250)
+    for _ in 0..251 { checker.observe(checker.event("move"), 1) }
+  })
+
+  var report = "serviced was broken by winch 0x1#1"
+  for number in 10_040_001..=10_040_251 { report.add("\n  event {number}: move(0x1#1)") }
+  check("serviced", long, report, short.time)
+}
+
 fn main() {
   check_together("homed and held", [homed, held])
   check_together("homed for good, and held", [homed.replace("-> apart", "-> done"), held])
   check_together("both mention home", [homed, "{held}\nreleased: home(controller) -> fail"])
+  check_serviced()
 }
