@@ -9,6 +9,7 @@
 // Most monitors have taken one step at most, and fit in a word with their trail. A later step is
 // kept in a link, which holds the monitor that took it. Copies of a monitor share their links.
 
+import cost
 import ./machine { Machine, Move, State, both_living, start }
 import ./memory { Draft, Memory }
 import ./objects { Label }
@@ -38,6 +39,10 @@ const resting: u64 = 0x3ff
 
 // Later events don't fit in a word.
 pub const number_limit = 1 << 48
+
+// Searching or comparing trails takes at most a step for each bit of a state, however long they
+// are.
+const most_search_steps = 33
 
 const number_field: Field = 0
 const previous_field: Field = 8
@@ -201,6 +206,7 @@ pub inline fn Trails.release(edit self, monitor: Monitor) {
 // Whether the same events led two monitors to the same state, leaving out every round trip.
 pub inline fn Trails.agree(self, one: Monitor, other: Monitor) -> Bool {
   claim not result or @state_of(one) == @state_of(other) and (one == dropped) == (other == dropped)
+  claim cost.steps() <= 2 * most_search_steps
 
   if not has_returned(one) and not has_returned(other) { return @have_same_steps(one, other) }
   one != dropped
@@ -212,6 +218,7 @@ pub inline fn Trails.agree(self, one: Monitor, other: Monitor) -> Bool {
 // Whether two monitors are in the same state, and a violation would list the same events for both.
 pub inline fn Trails.have_same_steps(self, one: Monitor, other: Monitor) -> Bool {
   claim not result or @state_of(one) == @state_of(other) and (one == dropped) == (other == dropped)
+  claim cost.steps() <= most_search_steps
 
   var ours = one, theirs = other
   while ours != theirs {
@@ -283,6 +290,8 @@ inline fn Trails.trail(self, monitor: Monitor) -> Monitor {
 
 // Returns the part of a trail that led to this state, or `fresh` if it doesn't pass through it.
 inline fn Trails.back_to(self, trail: Monitor, state: State) -> Monitor {
+  claim cost.steps() <= most_search_steps
+
   var earlier = trail
   while is_active(earlier) {
     if @state(earlier) == state { return earlier }

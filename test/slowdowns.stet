@@ -1,6 +1,7 @@
 // Plays large runs, and fails if one takes far longer than others that ask for as much work.
 
 import ordermon { Checker }
+import random
 
 // Looking up an event fails unless a rule mentions it. This one mentions them all, and keeps
 // nothing.
@@ -112,9 +113,46 @@ fn check_serviced() {
   check("serviced", long, report, short.time)
 }
 
+// A rule that counts to 1,000 takes no longer than when it only gets to 10. Its lines come in any
+// order after its opening, and it can count down too, so that no order of its states is special.
+fn check_counting(run: Str, opening: Str) {
+  var lines = counting_lines(1_001), rng = random.new(1)
+  for n in 0..=1_001 { lines.push("s{(n + 1) % 1_002}: unwind(winch) -> s{n}") }
+  rng.shuffle(edit lines)
+
+  rule = "{opening}\n{lines.join("\n")}"
+  short = timed(rule, (edit checker) => work_with_crew(edit checker, 10))
+  check(run, timed(rule, (edit checker) => work_with_crew(edit checker, 1_000)), "", short.time)
+}
+
+fn work_with_crew(edit checker: Checker, stretch: Int) {
+  winches: u64 = 2_000
+  for winch in 1..=winches {
+    checker.observe(checker.event("attach"), 0, winch)
+    checker.observe(checker.event("move"), winch)
+  }
+
+  checker.observe(checker.event("home"), 0)
+  work(edit checker, winches, stretch)
+}
+
+const counting_openings = [
+  ("a winch counts", "rule r(winch)\nnew: attach(_, winch) -> s0"),
+  ("a pair counts", "rule r(crew, winch)\nnew: attach(crew, winch) -> s0"),
+  (
+    "a pair and its winch count, from different first steps",
+    "rule r(crew, winch)\nnew: attach(crew, winch) -> s0\nnew: move(winch) -> s1",
+  ),
+  (
+    "a pair and its winch count, by the same steps",
+    "rule r(crew, winch)\ns0: home(crew) -> away\naway: home(crew) -> fail",
+  ),
+]
+
 fn main() {
   check_together("homed and held", [homed, held])
   check_together("homed for good, and held", [homed.replace("-> apart", "-> done"), held])
   check_together("both mention home", [homed, "{held}\nreleased: home(controller) -> fail"])
   check_serviced()
+  for (run, opening) in counting_openings { check_counting(run, opening) }
 }
