@@ -98,7 +98,9 @@ pub fn Engine.new<M: Memory + Owned>(rules: [Rule]) -> Engine<M> {
 
   all = routes.values().sorted_by(route => route.event == free_name)
   free_route = all.find_where(route => route.event == free_name).map(at => u32(at))
-  Engine { store: Store(layout), routes: all, free_route, solos, duets, trackers }
+  last_state = machines.map(machine => machine.state_count - 1).max() else 0
+  store = Store<M>.new(layout, u32(last_state))
+  Engine { store, routes: all, free_route, solos, duets, trackers }
 }
 
 // The events that can be observed, each at its route's position.

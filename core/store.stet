@@ -1,6 +1,7 @@
 // What the monitors of all the rules share.
 
 import ./layout { Flags, Layout, has_all }
+import ./machine { State }
 import ./memory { Draft, Memory }
 import ./objects { Objects }
 import ./rows { Id }
@@ -21,11 +22,12 @@ pub data Store<M: Memory> {
   visits: Int = 0,
 }
 
-pub fn Store.new<M: Memory + Owned>(layout: Layout) -> Store<M> {
+// `last_state` is the highest that any rule has.
+pub fn Store.new<M: Memory + Owned>(layout: Layout, last_state: State) -> Store<M> {
   Store {
     objects: Objects(layout.width),
     tallies: Tallies(layout.tally_count),
-    trails: Trails(),
+    trails: Trails(last_state),
     reports: Reports(),
   }
 }
@@ -47,7 +49,7 @@ pub fn Store.draft(self) -> Store<Draft> {
 pub fn Store.restart<M: Memory + Owned>(edit self) {
   @objects = Objects(@objects.rows.width)
   @tallies.restart()
-  @trails = Trails()
+  @trails.restart()
   @alerts = 0
   @monitor_count = 0
 }

@@ -8,12 +8,16 @@
 //
 // Most monitors have taken one step at most, and fit in a word with their trail. A later step is
 // kept in a link, which holds the monitor that took it. Copies of a monitor share their links.
+//
+// Each step has to know whether its state is on the trail already, and a rule that counts has long
+// trails. So a trail is also a search tree. A link has a fork for each bit of its state, which
+// leads to the latest earlier step whose state differs in that bit, and in none above it.
 
 import cost
 import ./machine { Machine, Move, State, both_living, start }
 import ./memory { Draft, Memory }
 import ./objects { Label }
-import ./rows { Field, Id, Rows }
+import ./rows { Field, Id, Rows, no_row }
 
 // Events are numbered from 1, so a monitor that has taken a step never looks like one that hasn't.
 pub type EventNumber = Size where it > 0
@@ -55,10 +59,16 @@ const users_field: Field = 24
 // The ignored object's first event is 0 if there isn't one.
 const ignored_event_field: Field = 28
 const ignored_address_field: Field = 36
-const link_width: Field = 44
 
-pub type Trails<M: Memory> { links: Rows<M> }
-  claim @links.width == link_width
+// The forks come last. Each is the link after the step that it leads to, since that step may not
+// have one, or else it's `no_row`.
+const forks_field: Field = 44
+
+type Bit = Int where 0 <= it < 32
+type BitCount = Int where 0 <= it <= 32
+
+pub type Trails<M: Memory> { links: Rows<M>, state_bits: BitCount }
+  claim @links.width == forks_field + 4 * @state_bits
 
 pub spec fn Trails.state_of(self, monitor: Monitor) -> State {
   opaque
@@ -114,9 +124,17 @@ spec fn is_packed(monitor: Monitor, number: Int, input: Int, to: State) -> Bool 
     and monitor & 0xff == to
 }
 
-pub fn Trails.new() -> Trails<M> { Trails { links: Rows(link_width) } }
+// No monitor may be given a higher state than this one.
+pub fn Trails.new(last_state: State) -> Trails<M> {
+  state_bits = last_state.bit_width()
+  Trails { links: Rows(forks_field + 4 * state_bits), state_bits }
+}
 
-pub fn Trails.draft(self) -> Trails<Draft> { Trails { links: @links.draft() } }
+pub fn Trails.draft(self) -> Trails<Draft> {
+  Trails { links: @links.draft(), state_bits: @state_bits }
+}
+
+pub fn Trails.restart(edit self) { @links = Rows(@links.width) }
 
 pub fn Trails.link_count(self) -> Int { @links.count }
 
@@ -293,9 +311,11 @@ inline fn Trails.back_to(self, trail: Monitor, state: State) -> Monitor {
   claim cost.steps() <= most_search_steps
 
   var earlier = trail
-  while is_active(earlier) {
-    if @state(earlier) == state { return earlier }
-    earlier = @previous(earlier)
+  for _ in 0..=@state_bits {
+    if not is_active(earlier) { break }
+    differences = @state(earlier) ^ state
+    if differences == 0 { return earlier }
+    earlier = @before(@fork(earlier, differences.bit_width() - 1))
   }
 
   fresh
@@ -317,11 +337,37 @@ inline fn Trails.add_link(
   @links.set32(link, users_field, 1)
   @links.set64(link, ignored_event_field, u64(step.ignored?.first_event else 0))
   @links.set64(link, ignored_address_field, step.ignored?.address else 0)
+  @set_forks(link, to)
   (u64(link) << 16) | kind
 }
 
+inline fn Trails.set_forks(edit self, link: Id, state: State) {
+  claim @links.differs_only_at(old @links, link, forks_field, 4 * @state_bits)
+
+  // `nearest` is the latest step whose state is the same in the bits that are done.
+  var after = link, nearest = @before(link)
+  var differences = @state(nearest) ^ state
+  for bit in reverse 0..@state_bits {
+    var fork = @fork(nearest, bit)
+    if (differences >> bit) & 1 == 1 {
+      swap(edit fork, edit after)
+      nearest = @before(after)
+      differences = @state(nearest) ^ state
+    }
+
+    @links.set32(link, forks_field + 4 * bit, fork)
+  }
+}
+
+inline fn Trails.fork(self, monitor: Monitor, bit: Bit) -> Id {
+  if is_linked(monitor) { @links.get32(link_of(monitor), forks_field + 4 * bit) } else { no_row }
+}
+
+// The monitor that took a link's step. For `no_row` that's `fresh`.
+inline fn Trails.before(self, link: Id) -> Monitor { @links.get64(link, previous_field) }
+
 inline fn Trails.previous(self, monitor: Monitor) -> Monitor {
-  if is_linked(monitor) { @links.get64(link_of(monitor), previous_field) } else { fresh }
+  if is_linked(monitor) { @before(link_of(monitor)) } else { fresh }
 }
 
 fn Trails.last_step(self, monitor: Monitor) -> Step {

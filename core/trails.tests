@@ -1,3 +1,4 @@
+import random
 import ./memory { Ram }
 import ./rules
 
@@ -11,7 +12,7 @@ fn Trails.walk(edit self, edit monitor: Monitor, states: [State], first_number: 
 }
 
 test "a round trip is left out of the trail" {
-  var trails = Trails<Ram>.new(), monitor = fresh
+  var trails = Trails<Ram>.new(3), monitor = fresh
   trails.walk(edit monitor, [1, 2, 3, 1, 1, 2], 1)
   expect trails.state(monitor) == 2
     and trails.numbers(monitor) == [1, 6]
@@ -22,7 +23,7 @@ test "a round trip is left out of the trail" {
 }
 
 test "a copy shares the trail so far, and then goes its own way" {
-  var trails = Trails<Ram>.new(), original = fresh
+  var trails = Trails<Ram>.new(3), original = fresh
   trails.walk(edit original, [1, 2], 1)
   var branch = trails.share(original)
   expect trails.agree(original, branch) and trails.link_count() == 1
@@ -36,7 +37,7 @@ test "a copy shares the trail so far, and then goes its own way" {
 }
 
 test "monitors agree only if the same events moved them" {
-  var trails = Trails<Ram>.new(), one = fresh, twin = fresh, later = fresh, longer = fresh
+  var trails = Trails<Ram>.new(3), one = fresh, twin = fresh, later = fresh, longer = fresh
   trails.walk(edit one, [2], 2)
   trails.walk(edit twin, [2], 2)
   trails.walk(edit later, [2], 3)
@@ -50,7 +51,7 @@ test "a first step is kept whole, whether or not it fits in a word" {
   number = each(1, (1 << 48) - 1, 1 << 48)
   step = Step { number, input: each(u32(0), 255, 256) }
   state = each(u32(1), 253, 254, 255, 256)
-  var trails = Trails<Ram>.new()
+  var trails = Trails<Ram>.new(256)
   monitor = trails.advance(fresh, state, step, false)
   twin = trails.advance(fresh, state, step, false)
   expect is_active(monitor) and trails.state(monitor) == state and trails.steps(monitor) == [step]
@@ -67,7 +68,7 @@ test "shared trails match separate lists, and nothing leaks" (
   // Each list holds the states of a trail, with the number of the event that led to each.
   var lists = List.filled(4, List.filled(1, (start, 0)))
   var kept = List.filled(4, List<Int>())
-  var trails = Trails<Ram>.new(), monitors = List.filled(4, fresh)
+  var trails = Trails<Ram>.new(3), monitors = List.filled(4, fresh)
   for done, change in changes {
     number = done + 1
     match change {
@@ -100,9 +101,30 @@ test "shared trails match separate lists, and nothing leaks" (
   expect trails.link_count() == 0
 }
 
+test "each state on a long trail is found where it is, and no other is found" (seed: u64) {
+  var rng = random.new(seed)
+  state_count = 2 + rng.below(130)
+  var trails = Trails<Ram>.new(u32(state_count - 1)), monitor = fresh
+
+  // This has the states of the trail, each with the monitor as it was there.
+  var visits: List<(State, Monitor)> = [(start, fresh)]
+  for number in 1..=300 {
+    to = u32(rng.below(state_count))
+    at = visits.find_where(visit => visit.0 == to)
+    if at is not none and rng.below(20) > 0 { continue }
+
+    trails.walk(edit monitor, [to], number)
+    if at is some(earlier) { visits.truncate(earlier + 1) } else { visits.push((to, monitor)) }
+    known = Map.of_pairs(visits)
+    for state in start..u32(state_count) {
+      expect trails.back_to(monitor, state) == (known.get(state) else fresh)
+    }
+  }
+}
+
 test "a shortcut is only taken by an event whose number fits in a word" {
   shortcut = Shortcut(Machine(rules.parse("rule r(x)\na: go(x) -> b\nb: go(x) -> fail")[0]), 0)
   last = (1 << 48) - 1
   expect shortcut.applies(fresh, last) and not shortcut.applies(fresh, last + 1)
-  expect Trails<Ram>.new().steps(shortcut.result(last)) == [Step { number: last, input: 0 }]
+  expect Trails<Ram>.new(3).steps(shortcut.result(last)) == [Step { number: last, input: 0 }]
 }

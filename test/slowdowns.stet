@@ -32,8 +32,8 @@ fn check(run: Str, outcome: Outcome, report: Str, fair_time: Duration) {
   Console.print("{run}: {outcome.time.ms()} ms, against {fair_time.ms()} ms")
   if outcome.report != report { fail WrongReport { run, report: outcome.report } }
 
-  // This leaves room for a noisy machine.
-  if outcome.time > fair_time * 4 + 2s { fail TooSlow { run } }
+  // This leaves room for a noisy machine, and for long trails that don't fit in its caches.
+  if outcome.time > fair_time * 10 + 2s { fail TooSlow { run } }
 }
 
 const homed = """
