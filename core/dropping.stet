@@ -115,7 +115,7 @@ inline fn Tracker.fate(self, store: Store<M>, monitor: Monitor, members: [Id; 2]
 
   // The pair may have made a round trip that its stand-in hasn't.
   stand_in = stand_in_of(store.trails, first, second)
-  if store.trails.have_same_steps(monitor, stand_in) { :redundant } else { :needed }
+  if monitor == stand_in { :redundant } else { :needed }
 }
 
 // A role is about to stand in for this pair again, so no leap may go over it.

@@ -136,6 +136,7 @@ inline fn Tracker.observe_one(edit self, edit store: Store<M>, side: Side, id: I
     return store.trails.release(own)
   }
 
+  leader = @roles[side].monitor(store.objects, id)
   var walk = @pairs.walk(store.objects, side, id)
   while @pairs.next(edit walk) is some(pair) {
     decreases walk.steps_left
@@ -152,6 +153,7 @@ inline fn Tracker.observe_one(edit self, edit store: Store<M>, side: Side, id: I
       edit store,
       pair,
       step,
+      leader,
       is_covered: is_offended and store.trails.agree(monitor, own),
     )
   }
@@ -256,7 +258,7 @@ fn Tracker.observe_both(edit self, edit store: Store<M>, members: [Id; 2], step:
 
   if @pairs.monitor(pair) == dropped { return }
   store.count_visits(1)
-  @advance_pair(edit store, pair, step, is_covered: false)
+  @advance_pair(edit store, pair, step, leader: fresh, is_covered: false)
 }
 
 inline fn Tracker.own_monitors(self, store: Store<M>, members: [Id; 2]) -> [Monitor; 2] {
@@ -326,7 +328,15 @@ inline fn Tracker.store_pair(
   pair
 }
 
-fn Tracker.advance_pair(edit self, edit store: Store<M>, pair: Id, step: Step, is_covered: Bool) {
+// If the event names one object, `leader` is that one's own monitor, which has had it already.
+fn Tracker.advance_pair(
+  edit self,
+  edit store: Store<M>,
+  pair: Id,
+  step: Step,
+  leader: Monitor,
+  is_covered: Bool,
+) {
   spec was = (old @pairs).monitor_of(pair)
   spec due = (old @machine).move_of((old store).trails.state_of(was), step.input)
   claim store.reports.reflects(
@@ -356,7 +366,7 @@ fn Tracker.advance_pair(edit self, edit store: Store<M>, pair: Id, step: Step, i
     store.tallies.add(@census.shares(move.to), members)
   }
 
-  advanced = store.trails.advance(monitor, move.to, step, @machine.has_fail_line(move.to))
+  advanced = store.trails.advance(monitor, move.to, step, @machine.has_fail_line(move.to), leader)
   @pairs.set_monitor(pair, advanced)
   store.raise_both(members, [@wakeups.needed(move.to, 0), @wakeups.needed(move.to, 1)])
   @settle_pair(edit store, pair)

@@ -7,7 +7,8 @@
 // and that one too. It lets go of the round trip when it next moves.
 //
 // Most monitors have taken one step at most, and fit in a word with their trail. A later step is
-// kept in a link, which holds the monitor that took it. Copies of a monitor share their links.
+// kept in a link, which holds the monitor that took it. Copies of a monitor share their links, and
+// go on sharing them while they take the same steps, so that their words can be compared.
 //
 // Each step has to know whether its state is on the trail already, and a rule that counts has long
 // trails. So a trail is also a search tree. A link has a fork for each bit of its state, which
@@ -167,12 +168,14 @@ pub inline fn Trails.is_unfinished(self, monitor: Monitor, machine: Machine) -> 
 }
 
 // Uses up a monitor, and returns what it becomes. `has_fail_line` is about the state `to`.
+// `leader` is one that has just had the same event, and that this one may later be compared with.
 pub inline fn Trails.advance(
   edit self,
   monitor: Monitor,
   to: State,
   step: Step,
   has_fail_line: Bool,
+  leader: Monitor = fresh,
 ) -> Monitor {
   claim @is_in(result, to)
   claim if has_fail_line and to != (old self).state_of(monitor) { @last_of(result) == step.number }
@@ -188,18 +191,14 @@ pub inline fn Trails.advance(
 
   if monitor == fresh and first_step(to, step) is some(word) { return word }
 
-  @advance_far(monitor, to, step, has_fail_line)
+  @advance_far(monitor, to, step, has_fail_line, leader)
 }
 
 // Returns a copy that can be advanced and released apart from the original.
 pub inline fn Trails.share(edit self, monitor: Monitor) -> Monitor {
   claim result == monitor and @has_same_states(old self)
 
-  if is_linked(monitor) {
-    link = link_of(monitor)
-    @links.set32(link, users_field, @links.get32(link, users_field) + 1)
-  }
-
+  @add_users(monitor, 1)
   monitor
 }
 
@@ -221,34 +220,17 @@ pub inline fn Trails.release(edit self, monitor: Monitor) {
   }
 }
 
-// Whether the same events led two monitors to the same state, leaving out every round trip.
+// Whether the same events led two monitors to the same state, leaving out every round trip. One has
+// to have been the other's leader for each event that both have had.
 pub inline fn Trails.agree(self, one: Monitor, other: Monitor) -> Bool {
   claim not result or @state_of(one) == @state_of(other) and (one == dropped) == (other == dropped)
   claim cost.steps() <= 2 * most_search_steps
 
-  if not has_returned(one) and not has_returned(other) { return @have_same_steps(one, other) }
+  if not has_returned(one) and not has_returned(other) { return one == other }
   one != dropped
     and other != dropped
     and @state(one) == @state(other)
-    and @have_same_steps(@trail(one), @trail(other))
-}
-
-// Whether two monitors are in the same state, and a violation would list the same events for both.
-pub inline fn Trails.have_same_steps(self, one: Monitor, other: Monitor) -> Bool {
-  claim not result or @state_of(one) == @state_of(other) and (one == dropped) == (other == dropped)
-  claim cost.steps() <= most_search_steps
-
-  var ours = one, theirs = other
-  while ours != theirs {
-    invariant ours == one and theirs == other
-      or @state_of(one) == @state_of(other) and is_linked(one) and is_linked(other)
-
-    if not is_linked(ours) or not is_linked(theirs) { return false }
-    if @state(ours) != @state(theirs) or @last_step(ours) != @last_step(theirs) { return false }
-    (ours, theirs) = (@previous(ours), @previous(theirs))
-  }
-
-  true
+    and @trail(one) == @trail(other)
 }
 
 // Lists the steps that a monitor has kept, earliest first.
@@ -278,6 +260,7 @@ fn Trails.advance_far(
   to: State,
   step: Step,
   has_fail_line: Bool,
+  leader: Monitor,
 ) -> Monitor {
   claim @is_in(result, to)
   claim if has_fail_line and to != (old self).state_of(monitor) { @last_of(result) == step.number }
@@ -288,10 +271,26 @@ fn Trails.advance_far(
   trail = if has_returned(monitor) { @cut(monitor, @trail(monitor)) } else { monitor }
   if trail == fresh and first_step(to, step) is some(word) { return word }
 
+  if is_linked(leader)
+      and @previous(leader) == trail
+      and @last_step(leader) == step
+      and @state(leader) == to {
+    // The leader's link still uses the trail, so none of it goes.
+    @add_users(trail, -1)
+    @add_users(leader, 1)
+    return leader
+  }
+
   earlier = @back_to(trail, to)
   if earlier == fresh and to != start { return @add_link(trail, to, step, linked) }
   if not has_fail_line { return @cut(trail, earlier) }
   @add_link(trail, to, step, if to == start { resting } else { returned })
+}
+
+inline fn Trails.add_users(edit self, monitor: Monitor, change: Int) {
+  if not is_linked(monitor) { return }
+  link = link_of(monitor)
+  @links.set32(link, users_field, u32(@links.get32(link, users_field) + change))
 }
 
 // Uses up a monitor, and returns this earlier part of it.

@@ -53,13 +53,13 @@ test "a first step is kept whole, whether or not it fits in a word" {
   state = each(u32(1), 253, 254, 255, 256)
   var trails = Trails<Ram>.new(256)
   monitor = trails.advance(fresh, state, step, false)
-  twin = trails.advance(fresh, state, step, false)
+  twin = trails.advance(fresh, state, step, false, leader: monitor)
   expect is_active(monitor) and trails.state(monitor) == state and trails.steps(monitor) == [step]
   expect trails.agree(monitor, twin)
 }
 
 type Few = u8 where it < 4
-type Change = advance(Few, Few) | copy_over(Few, Few)
+type Change = advance(Few, Few, Few) | copy_over(Few, Few)
 
 test "shared trails match separate lists, and nothing leaks" (
   changes: List<Change>,
@@ -72,9 +72,10 @@ test "shared trails match separate lists, and nothing leaks" (
   for done, change in changes {
     number = done + 1
     match change {
-      :advance(who, state) => {
+      :advance(first, second, state) => for who in Set.of([first, second]) {
         step = Step { number, input: 0 }
-        monitors[who] = trails.advance(monitors[who], state, step, fail_lines[state])
+        leader = if who == first { fresh } else { monitors[first] }
+        monitors[who] = trails.advance(monitors[who], state, step, fail_lines[state], leader)
         if lists[who].last()?.0 != state {
           whole = lists[who] + [(state, number)]
           at = whole.find_where(visit => visit.0 == state) else panic("the last one is")
@@ -94,6 +95,7 @@ test "shared trails match separate lists, and nothing leaks" (
     for who, monitor in monitors {
       expect trails.numbers(monitor) == kept[who]
       expect trails.agree(monitor, monitors[0]) == (lists[who] == lists[0])
+      expect (monitor == monitors[0]) == (kept[who] == kept[0])
     }
   }
 
