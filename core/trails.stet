@@ -271,10 +271,7 @@ fn Trails.advance_far(
   trail = if has_returned(monitor) { @cut(monitor, @trail(monitor)) } else { monitor }
   if trail == fresh and first_step(to, step) is some(word) { return word }
 
-  if is_linked(leader)
-      and @previous(leader) == trail
-      and @last_step(leader) == step
-      and @state(leader) == to {
+  if @extends(leader, trail, to, step) {
     // The leader's link still uses the trail, so none of it goes.
     @add_users(trail, -1)
     @add_users(leader, 1)
@@ -287,7 +284,23 @@ fn Trails.advance_far(
   @add_link(trail, to, step, if to == start { resting } else { returned })
 }
 
+// Whether a monitor's last link is for this step from this trail.
+inline fn Trails.extends(self, monitor: Monitor, trail: Monitor, to: State, step: Step) -> Bool {
+  claim if result {
+    is_linked(monitor) and @is_in(monitor, to) and @last_of(monitor) == step.number
+  }
+
+  is_active(monitor)
+    and is_linked(monitor)
+    and @previous(monitor) == trail
+    and @last_step(monitor) == step
+    and @state(monitor) == to
+}
+
 inline fn Trails.add_users(edit self, monitor: Monitor, change: Int) {
+  claim @has_same_states(old self)
+  claim every other: Monitor { @last_of(other) == (old self).last_of(other) }
+
   if not is_linked(monitor) { return }
   link = link_of(monitor)
   @links.set32(link, users_field, u32(@links.get32(link, users_field) + change))
@@ -308,6 +321,7 @@ inline fn Trails.trail(self, monitor: Monitor) -> Monitor {
 // Returns the part of a trail that led to this state, or `fresh` if it doesn't pass through it.
 inline fn Trails.back_to(self, trail: Monitor, state: State) -> Monitor {
   claim cost.steps() <= most_search_steps
+  claim result == fresh or @is_in(result, state)
 
   var earlier = trail
   for _ in 0..=@state_bits {
@@ -328,6 +342,9 @@ inline fn Trails.add_link(
   step: Step,
   kind: u64,
 ) -> Monitor {
+  proved require kind == linked or kind == returned or kind == resting and to == start
+  claim is_linked(result) and @is_in(result, to) and @last_of(result) == step.number
+
   link = @links.add()
   @links.set64(link, number_field, u64(step.number))
   @links.set64(link, previous_field, previous)
