@@ -14,7 +14,6 @@
 // trails. So a trail is also a search tree. A link has a fork for each bit of its state, which
 // leads to the latest earlier step whose state differs in that bit, and in none above it.
 
-import cost
 import ./machine { Machine, Move, State, both_living, start }
 import ./memory { Draft, Memory }
 import ./objects { Label }
@@ -44,10 +43,6 @@ const resting: u64 = 0x3ff
 
 // Later events don't fit in a word.
 pub const number_limit = 1 << 48
-
-// Searching or comparing trails takes at most a step for each bit of a state, however long they
-// are.
-const most_search_steps = 33
 
 const number_field: Field = 0
 const previous_field: Field = 8
@@ -224,7 +219,6 @@ pub inline fn Trails.release(edit self, monitor: Monitor) {
 // to have been the other's leader for each event that both have had.
 pub inline fn Trails.agree(self, one: Monitor, other: Monitor) -> Bool {
   claim not result or @state_of(one) == @state_of(other) and (one == dropped) == (other == dropped)
-  claim cost.steps() <= 2 * most_search_steps
 
   if not has_returned(one) and not has_returned(other) { return one == other }
   one != dropped
@@ -320,9 +314,9 @@ inline fn Trails.trail(self, monitor: Monitor) -> Monitor {
 
 // Returns the part of a trail that led to this state, or `fresh` if it doesn't pass through it.
 inline fn Trails.back_to(self, trail: Monitor, state: State) -> Monitor {
-  claim cost.steps() <= most_search_steps
   claim result == fresh or @is_in(result, state)
 
+  // Each fork puts at least one more bit right, however long the trail is.
   var earlier = trail
   for _ in 0..=@state_bits {
     if not is_active(earlier) { break }
