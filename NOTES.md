@@ -1,12 +1,11 @@
 # Notes
 
 ## Open questions
-**Is `0x30#1` of one run equal to `0x30#1` of another?** The owner hasn't said. For now it isn't,
-because of rule 3: an `Object` has a `run`, which `==` compares and its text doesn't show. So reports
-of different runs have to be compared by their text.
+There are none. The owner has decided these, which SPEC.md leaves open.
 
-The owner has decided these, which SPEC.md leaves open.
-
+- **Is `0x30#1` of one run equal to `0x30#1` of another?** No, because of rule 3: an `Object` has a
+  `run`, which `==` compares and its text doesn't show. So reports of different runs are compared by
+  their text.
 - **Which pairs are relevant?** Every ordered pair of two different objects, whether or not an event
   ever names both. So "no winch moves while any trap is open" can be written, and what happened to a
   controller before it was given a winch counts.
@@ -68,6 +67,8 @@ The owner has decided these, which SPEC.md leaves open.
 - Under the demo's `no_move_after_release`, a winch that has had a released owner may never move
   again, whether the attach or the release came first. Detaching it afterward doesn't help. Freeing
   a controller releases it, for the winches that it owns then. A freed trap stops no winch.
+- The demo's `only_owner_detaches` is broken by each detach of a winch that the controller hasn't
+  attached, or has detached since.
 - Freeing an address where nothing lives does nothing.
 - A pair's violation names both objects, even if one only took part in an earlier round trip and so
   isn't in the listed events.
