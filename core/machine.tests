@@ -1,3 +1,4 @@
+import ../tests/samples { scrapped }
 import ./rules
 
 fn machine_of(text: Str) -> Machine { Machine(rules.parse(text)[0]) }
@@ -6,16 +7,8 @@ fn Machine.states_that_can_fail(self, first: Bool, second: Bool) -> List<Bool> {
   List.filled_by(@state_count, state => @can_fail(u32(state), Living { first, second }))
 }
 
-const ownership = """
-  rule r(controller, winch)
-    apart:    attach(controller, winch) -> owned
-    owned:    release(controller)       -> released
-    owned:    scrap(winch)              -> done
-    released: move(winch)               -> fail
-  """
-
 test "an event without a transition leaves a monitor where it is" {
-  machine = machine_of(ownership)
+  machine = machine_of(scrapped)
   expect machine.inputs.map(input => input.pattern.event) == ["attach", "release", "scrap", "move"]
   expect machine.move(start, 0) == Move { to: 1, is_violation: false }
   expect machine.move(start, 3) == Move { to: start, is_violation: false }
@@ -24,7 +17,7 @@ test "an event without a transition leaves a monitor where it is" {
 }
 
 test "fewer states can fail as objects are freed" {
-  machine = machine_of(ownership)
+  machine = machine_of(scrapped)
   expect machine.states_that_can_fail(true, true) == [true, true, true, false]
   expect machine.states_that_can_fail(false, true) == [false, false, true, false]
   expect machine.states_that_can_fail(true, false) == [false, false, false, false]

@@ -3,8 +3,7 @@
 
 import ordermon { Checker, Event }
 import random
-
-const rules: Str = embed "../demo/stage.rules"
+import ../tests/samples { filler_rules, returned, stage_rules, ticking }
 
 const cue_rule = """
   rule confirm_before_go(cue, operator)
@@ -12,22 +11,6 @@ const cue_rule = """
     pending: withdraw(cue)     -> quiet
     pending: confirm(operator) -> done
     pending: go(operator)      -> fail
-  """
-
-const ticking_rule = """
-  rule ticking(controller, winch)
-    apart:    attach(controller, winch) -> owned
-    owned:    detach(controller, winch) -> apart
-    owned:    release(controller)       -> released
-    released: move(winch)               -> fail
-    released: tick(controller)          -> fail
-  """
-
-const returned_rule = """
-  rule returned(controller, winch)
-    apart: attach(controller, winch) -> owned
-    owned: detach(controller, winch) -> apart
-    owned: at end                    -> fail
   """
 
 type Stage {
@@ -44,7 +27,7 @@ type Stage {
 }
 
 fn Stage.new(more_rules: Str = "") -> Stage {
-  checker = Checker("{rules}\n{more_rules}")
+  checker = Checker("{stage_rules}\n{more_rules}")
   Stage {
     attach: checker.event("attach"),
     detach: checker.event("detach"),
@@ -153,7 +136,7 @@ fn lost_traps(edit stage: Stage, count: Int) {
 
 // One controller owns every winch, and half of them are freed. None is detached before the end.
 fn left_undone(edit stage: Stage, winches: Int) {
-  stage = Stage(returned_rule)
+  stage = Stage(returned)
   for n in 0..winches {
     stage.checker.observe(stage.attach, controller(0), winch(n))
     if n % 2 == 0 { stage.checker.free(winch(n)) }
@@ -196,7 +179,8 @@ data ExtraVisits { visits: Int }
 // A controller ticks once for each of its winches, and no monitor reacts. Only this run has the
 // rule about ticks, among others that see no event.
 fn ticks(edit stage: Stage, winches: Int, above: Size, below: Size) {
-  stage.checker = Checker("{other_rules(above)}{ticking_rule}\n{other_rules(below)}")
+  (first, last) = (filler_rules(:about_pairs, above), filler_rules(:about_pairs, below))
+  stage.checker = Checker("{first}{ticking}\n{last}")
   edit checker = stage.checker
   attach = checker.event("attach")
   tick = checker.event("tick")
@@ -205,17 +189,6 @@ fn ticks(edit stage: Stage, winches: Int, above: Size, below: Size) {
 
   visits = checker.usage().visits
   if visits != winches { fail ExtraVisits { visits } }
-}
-
-fn other_rules(count: Size) -> Text {
-  var text = ""
-  for n in 1..=count {
-    text.add(
-      "rule other_{n}(a, b)\ns: link_{n}(a, b) -> t\nt: x_{n}(a) -> u\nu: y_{n}(b) -> fail\n"
-    )
-  }
-
-  text
 }
 
 data Mismatch { run: Text, violations: Int, monitors: Int }

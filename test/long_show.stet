@@ -3,8 +3,7 @@
 
 import ordermon { Checker }
 import random { Rng }
-
-const stage_rules: Str = embed "../demo/stage.rules"
+import ../tests/samples { stage_rules }
 
 // The rule about ticks only starts at an attach, so that rules of that kind are timed too.
 const more_rules = """

@@ -2,6 +2,7 @@
 
 import ordermon { Checker }
 import random
+import ../tests/samples { held, homed }
 
 // Looking up an event fails unless a rule mentions it. This one mentions them all, and keeps
 // nothing.
@@ -35,21 +36,6 @@ fn check(run: Str, outcome: Outcome, report: Str, fair_time: Duration) {
   // This leaves room for a noisy machine, and for long trails that don't fit in its caches.
   if outcome.time > fair_time * 10 + 2s { fail TooSlow { run } }
 }
-
-const homed = """
-  rule homed(controller, winch)
-    apart:  attach(controller, winch) -> adrift
-    adrift: home(controller)          -> apart
-    adrift: move(winch)               -> fail
-  """
-
-const held = """
-  rule held(controller, winch)
-    apart:    attach(controller, winch) -> owned
-    owned:    detach(controller, winch) -> apart
-    owned:    release(controller)       -> released
-    released: move(winch)               -> fail
-  """
 
 const held_report = """
   held was broken by controller 0x0#1 and winch 0x1#1

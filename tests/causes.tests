@@ -3,10 +3,10 @@
 import ordermon { Checker }
 import ./script { feed, violations }
 
-const held = """
-  rule held(winch)
-    loose: attach(_, winch) -> held
-    held:  detach(_, winch) -> loose
+const anchored = """
+  rule anchored(winch)
+    loose: attach(_, winch) -> owned
+    owned: detach(_, winch) -> loose
     loose: move(winch)      -> fail
   """
 
@@ -44,11 +44,11 @@ fn described(rules: Str, script: Str) -> List<Text> {
 }
 
 test "a violation says which controller let the winch go, even if that's been freed" {
-  var checker = Checker(held)
+  var checker = Checker(anchored)
   feed(edit checker, "attach 16 32; move 32; detach 16 32; free 16; move 32; move 32")
   [first, second] = checker.take_violations() else panic("both late moves are reported")
   expect "{first}" == """
-    held was broken by winch 0x20#1
+    anchored was broken by winch 0x20#1
       event 1: attach(0x10#1, 0x20#1)
       event 3: detach(0x10#1, 0x20#1)
       event 4: move(0x20#1)
@@ -58,7 +58,7 @@ test "a violation says which controller let the winch go, even if that's been fr
 
 test "only the latest round trip is listed, and a new object has made none" {
   run = "attach 16 32; detach 16 32; attach 17 32; detach 17 32; move 32; free 32; move 32"
-  expect described(held, run) == ["winch 0x20#1: 3 4 5", "winch 0x20#6: 6"]
+  expect described(anchored, run) == ["winch 0x20#1: 3 4 5", "winch 0x20#6: 6"]
 }
 
 test "a pair's round trip is listed for that pair alone" {
@@ -120,7 +120,7 @@ test "a pair that no event has named lists the later of its objects' own round t
 
 test "a thousand round trips take no more memory than one" {
   (rule, opening, trip) = each(
-    (held, "move 9", "attach 1 9; detach 1 9; free 1"),
+    (anchored, "move 9", "attach 1 9; detach 1 9; free 1"),
     (driven, "drive 1 9", "attach 1 9; detach 1 9"),
     (guarded, "open 1", "guard 9; unguard 9"),
     (allowed, "move 9", "allow 1; revoke 1"),

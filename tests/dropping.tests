@@ -1,13 +1,6 @@
 import ordermon { Checker }
+import ./samples { scrapped }
 import ./script { play }
-
-const ownership = """
-  rule no_move_after_release(controller, winch)
-    apart:    attach(controller, winch) -> owned
-    owned:    release(controller)       -> released
-    owned:    scrap(winch)              -> done
-    released: move(winch)               -> fail
-  """
 
 fn monitors_after(rules: Str, script: Str) -> Int {
   var checker = Checker(rules)
@@ -16,18 +9,18 @@ fn monitors_after(rules: Str, script: Str) -> Int {
 }
 
 test "a monitor is dropped when it reaches a state that can't fail" {
-  expect monitors_after(ownership, "attach 1 9") == 1
-  expect monitors_after(ownership, "attach 1 9; scrap 9") == 0
+  expect monitors_after(scrapped, "attach 1 9") == 1
+  expect monitors_after(scrapped, "attach 1 9; scrap 9") == 0
 }
 
 test "a monitor is dropped when an object that it needs is freed, and only then" {
-  expect monitors_after(ownership, "attach 1 9; free 1") == 0
-  expect monitors_after(ownership, "attach 1 9; release 1; free 9") == 0
-  expect monitors_after(ownership, "attach 1 9; release 1; free 1") == 1
+  expect monitors_after(scrapped, "attach 1 9; free 1") == 0
+  expect monitors_after(scrapped, "attach 1 9; release 1; free 9") == 0
+  expect monitors_after(scrapped, "attach 1 9; release 1; free 1") == 1
 }
 
 test "a dropped pair doesn't start again" {
-  var checker = Checker(ownership)
+  var checker = Checker(scrapped)
   expect play(edit checker, "attach 1 9; scrap 9; attach 1 9; release 1; move 9") == []
 }
 
@@ -44,7 +37,7 @@ test "a dropped object doesn't start again, with any partner" {
 }
 
 test "what's kept to stop a dropped pair from starting again goes when its object is dropped" {
-  var checker = Checker(ownership + "\napart: retire(controller) -> done")
+  var checker = Checker(scrapped + "\napart: retire(controller) -> done")
   _ = play(edit checker, "attach 1 8; attach 1 9; scrap 8; scrap 9")
   expect checker.usage().records == 5
 
@@ -59,7 +52,7 @@ test "a trap that's freed while it's open stays a danger to winches that come la
 }
 
 test "objects that come and go around one that stays leave nothing behind" {
-  var checker = Checker(ownership)
+  var checker = Checker(scrapped)
   for _ in 0..100 {
     _ = play(edit checker, "attach 1 8; attach 1 9; scrap 8; free 8; free 9")
     expect checker.usage().objects == 1 and checker.usage().records == 1
@@ -71,7 +64,7 @@ test "objects that come and go around one that stays leave nothing behind" {
 
 test "an event visits only its own object's monitors, however many others there are" {
   var checker =
-    Checker(ownership + "\nrule unrelated(x)\nnew: paint(x) -> wet\nwet: paint(x) -> fail")
+    Checker(scrapped + "\nrule unrelated(x)\nnew: paint(x) -> wet\nwet: paint(x) -> fail")
   for n in 1..=200 {
     _ = play(edit checker, "attach {n} {1000 + n}; attach {n} {2000 + n}; paint {n}")
   }
@@ -109,7 +102,7 @@ test "an event takes no longer for all the pairs that its object has finished wi
   expect play(edit checker, "announce 1; go 9") == ["cue 1, operator 9 by events 1504 1505"]
 }
 
-const fences = """
+const fenced_for_good = """
   rule r(trap, winch)
     quiet:  open(trap)         -> open
     open:   close(trap)        -> quiet
@@ -120,14 +113,14 @@ const fences = """
   """
 
 test "a new object doesn't pass by the partners that the last one had finished with" {
-  var checker = Checker(fences)
+  var checker = Checker(fenced_for_good)
   fencing = each("fence 1 9; fence 2 9", "fence 2 9; fence 1 9")
   expect play(edit checker, "open 1; open 2; {fencing}; move 9; free 9") == []
   expect play(edit checker, "fence 1 9; move 9") == ["trap 2, winch 9 by events 2 7"]
 }
 
 test "both objects of a dropped pair pass it by in turn, and miss no other partner" {
-  var checker = Checker(fences)
+  var checker = Checker(fenced_for_good)
   expect play(edit checker, "open 1; open 2; fence 1 9; fence 2 9; move 9; close 1; close 2") == []
   expect play(edit checker, "load 9; drop 1") == []
   expect play(edit checker, "load 8; drop 1") == ["trap 1, winch 8 by events 10 11"]
@@ -153,7 +146,7 @@ test "open traps and moving winches take a monitor for each trap, and none for e
 
 test "a pair that one rule has dropped can start again for another" {
   var checker = Checker(
-    ownership + """
+    scrapped + """
 
       rule no_tick(controller, winch)
         apart: attach(controller, winch) -> owned
@@ -167,7 +160,7 @@ test "a pair that one rule has dropped can start again for another" {
 }
 
 test "a freed object's record goes with the last pair that needed it" {
-  var checker = Checker(ownership + "\nreleased: scrap(winch) -> done")
+  var checker = Checker(scrapped + "\nreleased: scrap(winch) -> done")
   _ = play(edit checker, "attach 1 9; release 1; free 1")
 
   // There's one for each object, one for the pair and one for its second event.

@@ -1,10 +1,10 @@
 // Users copy the rules in the README and the demo, so those have to be right.
 
 import ordermon { Checker }
+import ./samples { stage_rules }
 import ./script { feed, printed }
 
 const readme: Str = embed "../README.md"
-const stage_rules: Str = embed "../demo/stage.rules"
 
 fn readme_rules(name: Str = "rules") -> Text {
   rest = readme.cut_text("const {name} = \"\"\"").1 else panic("the README's example has rules")

@@ -1,15 +1,8 @@
 // The end of a run, and the start of the next.
 
 import ordermon { Call, Checker, InvalidRule, Object }
-import ./frees { closed, hole, orphaned }
+import ./samples { closed, hole, orphaned, returned }
 import ./script { feed, play, printed, violations }
-
-const returned = """
-  rule returned(controller, winch)
-    apart: attach(controller, winch) -> owned
-    owned: detach(controller, winch) -> apart
-    owned: at end                    -> fail
-  """
 
 fn is_empty(checker: Checker) -> Bool {
   usage = checker.usage()

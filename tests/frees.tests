@@ -1,33 +1,8 @@
 // A free is one last event about its object.
 
 import ordermon { Call, Checker, Object }
+import ./samples { closed, hole, orphaned }
 import ./script { feed, play, printed, violations }
-
-pub const closed = """
-  rule closed(trap)
-    shut: open(trap)  -> open
-    open: close(trap) -> shut
-    open: freed(trap) -> fail then shut
-    open: at end      -> fail
-  """
-
-pub const orphaned = """
-  rule orphaned(controller, winch)
-    apart:  attach(controller, winch) -> owned
-    owned:  detach(controller, winch) -> apart
-    owned:  freed(controller)         -> orphan
-    orphan: move(winch)               -> fail
-    orphan: freed(winch)              -> fail
-  """
-
-pub const hole = """
-  rule hole(trap, winch)
-    shut: open(trap)   -> open
-    open: freed(trap)  -> lost
-    lost: fence(winch) -> done
-    lost: move(winch)  -> fail
-    lost: at end       -> fail
-  """
 
 test "a free has its object and the latest event's number, and takes none of its own" {
   var checker = Checker(closed)

@@ -5,6 +5,7 @@ import ./generate {
   trials_with_ends, trials_with_frees,
 }
 import ./model { Action, Choice, Happening, History, Report, Rule, Thing, Transition }
+import ./samples { filler_rules }
 
 fn perform(edit checker: Checker, action: Action) {
   match action {
@@ -78,15 +79,12 @@ test "nor is one missed when their frees move them, or at the end" (seed: u64) {
   compare_with_model(reshuffle(seed).with_free_lines(edit rng).with_end_lines(edit rng))
 }
 
-// Each of these takes a flag.
-fn unused_rules(count: Size) -> Text {
-  List.filled_by(count, n => "rule other{n}(x)\ns: go(x) -> t\nt: e{n}(x) -> fail\n").join("")
-}
-
 test "rules that come after the flags have run out are checked all the same" (seed: u64) {
   for case in trials(seed).first_items(5) + trials_with_ends(seed).first_items(5) {
-    expect reports_of(unused_rules(25 + Int(seed % 8)) + case.rules_text(), case.actions)
-      == reports_of(case.rules_text(), case.actions)
+    expect reports_of(
+      filler_rules(:about_one, 25 + Int(seed % 8)) + case.rules_text(),
+      case.actions,
+    ) == reports_of(case.rules_text(), case.actions)
   }
 }
 
@@ -343,7 +341,7 @@ test "an event that no monitor reacts to takes no time for its object's partners
 test "rules that see no event make no difference to the monitors that are looked at" (seed: u64) {
   var rng = random.new(seed)
   for case in trials(seed).last_items(15) + [crowd(edit rng, 8), procession(edit rng, 8)] {
-    others = unused_rules(24 + rng.below(10))
+    others = filler_rules(:about_one, 24 + rng.below(10))
     var alone = Checker(case.rules_text())
     var above = Checker(others + case.rules_text()), below = Checker(case.rules_text() + others)
     for action in case.actions {
@@ -384,7 +382,7 @@ test "an address means the same object until it's freed, whatever happens at oth
 test "after `finish`, a run is the same as a new checker's, apart from its number" (seed: u64) {
   var rng = random.new(seed)
   for case in trials_with_ends(seed) + [reshuffle(seed)] {
-    rules_text = unused_rules(31 * rng.below(2)) + case.rules_text()
+    rules_text = filler_rules(:about_one, 31 * rng.below(2)) + case.rules_text()
     var used = Checker(rules_text), new = Checker(rules_text)
     for action in case.actions[rng.below(case.actions.size)..] { perform(edit used, action) }
     used.finish()

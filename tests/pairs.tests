@@ -1,4 +1,5 @@
 import ordermon { Checker }
+import ./samples { open_traps }
 import ./script { play, violations }
 
 const ownership = """
@@ -6,13 +7,6 @@ const ownership = """
     apart:    attach(controller, winch) -> owned
     owned:    release(controller)       -> released
     released: move(winch)               -> fail
-  """
-
-const open_traps = """
-  rule no_move_over_an_open_trap(trap, winch)
-    shut: open(trap)  -> open
-    open: close(trap) -> shut
-    open: move(winch) -> fail
   """
 
 test "a winch that moves after its controller's release is reported, with both objects" {

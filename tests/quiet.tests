@@ -1,25 +1,8 @@
 // An event to which none of its object's monitors would react takes no time for their number.
 
 import ordermon { Checker }
+import ./samples { Filler, filler_rules, ticking }
 import ./script { play }
-
-const ticking = """
-  rule ticking(controller, winch)
-    apart:    attach(controller, winch) -> owned
-    owned:    detach(controller, winch) -> apart
-    owned:    release(controller)       -> released
-    released: move(winch)               -> fail
-    released: tick(controller)          -> fail
-  """
-
-fn other_rules(count: Size) -> Text {
-  List
-    .filled_by(count, at => {
-      n = at + 1
-      "rule other_{n}(a, b)\ns: link_{n}(a, b) -> t\nt: x_{n}(a) -> u\nu: y_{n}(b) -> fail\n"
-    })
-    .join("")
-}
 
 // Returns a checker that has played a scene with each of 200 partners, which take the place of `N`.
 fn crowded(rules: Str, scene: Str) -> Checker {
@@ -36,7 +19,7 @@ fn visits_for(edit checker: Checker, script: Str) -> Int {
 
 // test/large_runs.stet has this with 20,000 winches.
 test "rules that see no event don't make a tick look at a controller's winches" {
-  others = other_rules(each(0, 15, 1_000))
+  others = filler_rules(:about_pairs, each(0, 15, 1_000))
   var checker = crowded(each("{others}\n{ticking}", "{ticking}\n{others}"), "attach 1 N")
   for _ in 0..200 { expect play(edit checker, "tick 1") == [] }
   expect checker.usage().visits == 200
@@ -44,8 +27,8 @@ test "rules that see no event don't make a tick look at a controller's winches" 
 }
 
 test "nor do they make an event look at an object's own monitor" {
-  brakes = "rule r(winch)\nfree: brake(winch) -> braked\nbraked: move(winch) -> fail then free"
-  var checker = Checker(other_rules(each(0, 16)) + brakes)
+  rule = "rule r(winch)\nfree: brake(winch) -> braked\nbraked: move(winch) -> fail then free"
+  var checker = Checker(filler_rules(each(Filler.all), each(0, 16, 32)) + rule)
   expect visits_for(edit checker, "move 1") == 0
   expect play(edit checker, "brake 1; move 1").size == 1
   expect visits_for(edit checker, "move 1; brake 1; free 1; move 1") == 1
@@ -83,7 +66,7 @@ test "an event that could start a rule doesn't look at pairs that are past that"
   expect visits_for(edit checker, "open 1") == 1
 }
 
-const fences = """
+const fenced_or_welded = """
   rule r(trap, winch)
     shut:   open(trap)           -> open
     open:   close(trap)          -> shut
@@ -96,7 +79,7 @@ const fences = """
   """
 
 test "a winch that's fenced off from every open trap doesn't look at them as it moves" {
-  var checker = crowded(fences, "open N; fence N 9")
+  var checker = crowded(fenced_or_welded, "open N; fence N 9")
   expect visits_for(edit checker, "move 9") <= 1
   expect play(edit checker, "unfence 150 9; {each("fence 150 9", "close 150")}") == []
   expect visits_for(edit checker, "move 9") <= 1
@@ -104,7 +87,7 @@ test "a winch that's fenced off from every open trap doesn't look at them as it 
 }
 
 test "nor does it go on looking at them if some of its pairs were dropped" {
-  var checker = crowded(fences, "open N; fence N 9; open 1N; weld 1N 9")
+  var checker = crowded(fenced_or_welded, "open N; fence N 9; open 1N; weld 1N 9")
   for _ in 0..10 { expect play(edit checker, "move 9") == [] }
   expect visits_for(edit checker, "move 9") <= 2
   expect play(edit checker, "unfence 150 9; fence 150 9") == []

@@ -1,9 +1,8 @@
 // How runs and their events are numbered, when several are played through one checker.
 
 import ordermon { Checker, Object }
+import ./samples { stage_rules }
 import ./script { feed }
-
-const stage_rules: Str = embed "../demo/stage.rules"
 
 const left_open = """
   closed was broken by trap 0x30#1

@@ -3,16 +3,8 @@
 import ordermon { Checker }
 import random
 import ./generate { trials_with_ends }
+import ./samples { open_traps, stage_rules }
 import ./script { printed }
-
-const stage_rules: Str = embed "../demo/stage.rules"
-
-const guarded = """
-  rule guarded(trap, winch)
-    shut: open(trap)  -> open
-    open: close(trap) -> shut
-    open: move(winch) -> fail
-  """
 
 // Returns the message that a text is refused with.
 fn refusal(text: Str, events: [Str]? = none) -> Text {
@@ -30,29 +22,29 @@ test "a misspelled state is refused, even if other lines lead to the real one" {
   slip =
     stage_rules.replace("release(controller)       -> released", "release(controller) -> relased")
   expect refusal(slip) == dead_end(6, "relased")
-  expect refusal(guarded.replace("-> shut", "-> shutt")) == dead_end(3, "shutt")
-  expect refusal(guarded.replace("-> fail", "-> fail then opn")) == dead_end(4, "opn")
+  expect refusal(open_traps.replace("-> shut", "-> shutt")) == dead_end(3, "shutt")
+  expect refusal(open_traps.replace("-> fail", "-> fail then opn")) == dead_end(4, "opn")
 }
 
 test "a state's own line may be an `at end`, but can't be in another rule" {
-  slip = guarded.replace("-> shut", "-> shutt")
+  slip = open_traps.replace("-> shut", "-> shutt")
   expect refusal("{slip}\nshutt: at end -> fail") == "accepted"
   expect refusal("{slip}\nrule other(trap)\nshutt: open(trap) -> fail") == dead_end(3, "shutt")
 }
 
 test "`done` needs no line, and is otherwise an ordinary name" {
-  once = guarded.replace("-> shut", "-> done")
+  once = open_traps.replace("-> shut", "-> done")
   run = "open 48; move 32; close 48; open 48; move 32"
   expect printed(once, run) == [
     """
-      guarded was broken by trap 0x30#1 and winch 0x20#2
+      no_move_over_an_open_trap was broken by trap 0x30#1 and winch 0x20#2
         event 1: open(0x30#1)
         event 2: move(0x20#2)
       """,
   ]
 
   expect printed("{once}\ndone: open(trap) -> open", run).size == 2
-  expect printed(guarded.replace("shut", "done"), run) == printed(guarded, run)
+  expect printed(open_traps.replace("shut", "done"), run) == printed(open_traps, run)
 }
 
 test "a misspelled event is refused, even if other lines have the real one" {
@@ -63,7 +55,7 @@ test "a misspelled event is refused, even if other lines have the real one" {
 }
 
 test "an empty list allows no event, and without a list any is accepted" {
-  slip = "{guarded}\nopen: free(trap) -> shut"
+  slip = "{open_traps}\nopen: free(trap) -> shut"
   expect refusal(slip, ["open", "close", "move"]) == unlisted(5, "free")
   expect refusal(slip, []) == unlisted(2, "open")
   expect refusal(slip) == "accepted"
@@ -72,28 +64,29 @@ test "an empty list allows no event, and without a list any is accepted" {
 
 test "`freed` and `at end` need no listing, but an event called `end` does" {
   events = ["open", "close", "move"]
-  expect refusal("{guarded}\nopen: freed(trap) -> shut\nopen: at end -> fail", events) == "accepted"
-  expect refusal("{guarded}\nopen: end(trap) -> fail", events) == unlisted(5, "end")
+  expect refusal("{open_traps}\nopen: freed(trap) -> shut\nopen: at end -> fail", events)
+    == "accepted"
+  expect refusal("{open_traps}\nopen: end(trap) -> fail", events) == unlisted(5, "end")
 }
 
 test "listing a name twice, or one that no rule has as an event, changes nothing" {
   extra = each("tick", "freed", "", "not a name")
   checker =
-    Checker("{guarded}\nopen: freed(trap) -> shut", ["open", "close", "move", "move", extra])
+    Checker("{open_traps}\nopen: freed(trap) -> shut", ["open", "close", "move", "move", extra])
   expect checker.event(extra) fails :unknown(_)
 }
 
 test "the earliest misspelling is refused, and a line's event before its state" {
-  slip = guarded.replace("-> shut", "-> shutt")
+  slip = open_traps.replace("-> shut", "-> shutt")
   expect refusal(slip, ["open", "close"]) == dead_end(3, "shutt")
   expect refusal(slip, ["open", "move"]) == unlisted(3, "close")
 }
 
 test "any other fault is named before a misspelling, even on a later line" {
   events: [Str]? = if each(false, true) { ["close"] } else { none }
-  expect refusal(guarded.replace("-> open", "-> opn"), events)
+  expect refusal(open_traps.replace("-> open", "-> opn"), events)
     == "line 3: nothing leads from `shut` to `open`"
-  expect refusal(guarded.replace("-> shut", "-> shutt") + "\nrule other(trap)", events)
+  expect refusal(open_traps.replace("-> shut", "-> shutt") + "\nrule other(trap)", events)
     == "line 5: `other` has no transition to `fail`"
 }
 

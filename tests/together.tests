@@ -1,22 +1,8 @@
 // Rules together take no longer than they would apart. test/slowdowns.stet times that.
 
 import ordermon { Checker }
+import ./samples { held, homed }
 import ./script { feed, play }
-
-const homed = """
-  rule homed(controller, winch)
-    apart:  attach(controller, winch) -> adrift
-    adrift: home(controller)          -> apart
-    adrift: move(winch)               -> fail
-  """
-
-const held = """
-  rule held(controller, winch)
-    apart:    attach(controller, winch) -> owned
-    owned:    detach(controller, winch) -> apart
-    owned:    release(controller)       -> released
-    released: move(winch)               -> fail
-  """
 
 test "an event doesn't look at pairs that are only kept by a rule which doesn't mention it" {
   homing = homed.replace("-> apart", each("-> apart", "-> done"))
