@@ -1,7 +1,7 @@
 // Which events a violation lists, when its monitor has made round trips.
 
 import ordermon { Checker }
-import ./script { feed, violations }
+import ./script { feed, violations, violations_with_ages }
 
 const anchored = """
   rule anchored(winch)
@@ -33,16 +33,6 @@ const allowed = """
     waiting: move(winch)  -> fail
   """
 
-// Gives each violation on one line, with its objects' ages.
-fn described(rules: Str, script: Str) -> List<Text> {
-  var checker = Checker(rules)
-  feed(edit checker, script)
-  checker.take_violations().map(violation => {
-    objects = violation.objects.map(binding => "{binding.parameter} {binding.object}")
-    "{objects.join(", ")}: {violation.events.map(call => "{call.number}").join(" ")}"
-  })
-}
-
 test "a violation says which controller let the winch go, even if that's been freed" {
   var checker = Checker(anchored)
   feed(edit checker, "attach 16 32; move 32; detach 16 32; free 16; move 32; move 32")
@@ -58,25 +48,29 @@ test "a violation says which controller let the winch go, even if that's been fr
 
 test "only the latest round trip is listed, and a new object has made none" {
   run = "attach 16 32; detach 16 32; attach 17 32; detach 17 32; move 32; free 32; move 32"
-  expect described(anchored, run) == ["winch 0x20#1: 3 4 5", "winch 0x20#6: 6"]
+  expect violations_with_ages(anchored, run)
+    == ["winch 0x20#1 by events 3 4 5", "winch 0x20#6 by events 6"]
 }
 
 test "a pair's round trip is listed for that pair alone" {
-  expect described(driven, "attach 16 32; detach 16 32; drive 16 32; drive 17 32")
-    == ["controller 0x10#1, winch 0x20#1: 1 2 3", "controller 0x11#4, winch 0x20#1: 4"]
+  expect violations_with_ages(driven, "attach 16 32; detach 16 32; drive 16 32; drive 17 32") == [
+    "controller 0x10#1, winch 0x20#1 by events 1 2 3",
+    "controller 0x11#4, winch 0x20#1 by events 4",
+  ]
 }
 
 test "a round trip from a later state is listed until the state changes again" {
   run = "open 48; guard 32; unguard 32; move 32; move 33; close 48; open 48; move 32"
-  expect described(guarded, run) == [
-    "trap 0x30#1, winch 0x20#2: 1 2 3 4",
-    "trap 0x30#1, winch 0x21#5: 1 5",
-    "trap 0x30#1, winch 0x20#2: 7 8",
+  expect violations_with_ages(guarded, run) == [
+    "trap 0x30#1, winch 0x20#2 by events 1 2 3 4",
+    "trap 0x30#1, winch 0x21#5 by events 1 5",
+    "trap 0x30#1, winch 0x20#2 by events 7 8",
   ]
 }
 
 test "a violation that names one object lists no round trip of a partner's" {
-  expect described(allowed, "allow 16; revoke 16; move 32") == ["winch 0x20#3: 3"]
+  expect violations_with_ages(allowed, "allow 16; revoke 16; move 32")
+    == ["winch 0x20#3 by events 3"]
 }
 
 test "a pair's round trip is listed if the object's own monitor hasn't the same violation" {

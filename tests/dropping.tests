@@ -1,6 +1,6 @@
 import ordermon { Checker }
 import ./samples { scrapped }
-import ./script { play }
+import ./script { play, visits_for, visits_for_lawful }
 
 fn monitors_after(rules: Str, script: Str) -> Int {
   var checker = Checker(rules)
@@ -78,11 +78,7 @@ test "an event visits only its own object's monitors, however many others there 
     ("attach 8 1008", 1),
     ("move 5", 0),
   ]
-  for (call, visits) in calls {
-    before = checker.usage().visits
-    _ = play(edit checker, call)
-    expect checker.usage().visits - before == visits
-  }
+  for (call, visits) in calls { expect visits_for(edit checker, call) == visits }
 }
 
 test "an event takes no longer for all the pairs that its object has finished with" {
@@ -96,9 +92,7 @@ test "an event takes no longer for all the pairs that its object has finished wi
   cue = "announce 1; confirm 9; go 9; free 1"
   for _ in 0..500 { expect play(edit checker, cue) == [] }
 
-  before = checker.usage().visits
-  expect play(edit checker, cue) == []
-  expect checker.usage().visits - before <= 10
+  expect visits_for_lawful(edit checker, cue) <= 10
   expect play(edit checker, "announce 1; go 9") == ["cue 1, operator 9 by events 1504 1505"]
 }
 

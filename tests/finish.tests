@@ -2,7 +2,7 @@
 
 import ordermon { Call, Checker, InvalidRule, Object }
 import ./samples { closed, hole, orphaned, returned }
-import ./script { feed, play, printed, violations }
+import ./script { feed, play, printed, violations, visits_for }
 
 fn is_empty(checker: Checker) -> Bool {
   usage = checker.usage()
@@ -156,8 +156,6 @@ test "pairs that are kept for a free or the end don't slow a rule that has no su
   for _ in 0..200 { feed(edit checker, "attach 1 9; free 9") }
   feed(edit checker, "attach 1 9")
 
-  before = checker.usage().visits
-  feed(edit checker, "pause 1")
-  expect checker.usage().visits - before == 1
+  expect visits_for(edit checker, "pause 1") == 1
   expect play(edit checker, "free 1; finish").size == 201
 }

@@ -6,11 +6,19 @@ import ./generate {
 }
 import ./model { Action, Choice, Happening, History, Report, Rule, Thing, Transition }
 import ./samples { filler_rules }
+import ./script { visits_for }
 
 fn perform(edit checker: Checker, action: Action) {
   match action {
     :free(address) => checker.free(address)
     :call(name, addresses) => checker.observe(checker.event(name), addresses[0], addresses.get(1))
+  }
+}
+
+fn script_of(action: Action) -> Text {
+  match action {
+    :free(address) => "free {address}"
+    :call(name, addresses) => "{name} {addresses.map(address => "{address}").join(" ")}"
   }
 }
 
@@ -292,11 +300,10 @@ test "an object's events take time for the monitors that they concern, and no ot
     case = procession(edit rng, partners)
     var checker = Checker(case.rules_text()), events = 0, visits = 0
     for action in case.actions {
-      before = checker.usage().visits
-      perform(edit checker, action)
+      looks = visits_for(edit checker, script_of(action))
       if action is :call(_, [0]) {
         events += 1
-        visits += checker.usage().visits - before
+        visits += looks
       }
     }
 
@@ -308,12 +315,6 @@ test "an object's events take time for the monitors that they concern, and no ot
     // a binary search for each event, and two looks in all at each partner.
     expect visits <= 2 * concerned + 7 * events + 2 * partners
   }
-}
-
-fn visits_for(edit checker: Checker, action: Action) -> Int {
-  before = checker.usage().visits
-  perform(edit checker, action)
-  checker.usage().visits - before
 }
 
 test "an event that no monitor reacts to takes no time for its object's partners" (seed: u64) {
@@ -331,7 +332,7 @@ test "an event that no monitor reacts to takes no time for its object's partners
 
       // It may look at the object's own monitor for each parameter. Dropped pairs may take a few
       // events to get past, and then a look or two for each of a rule's states.
-      visits = List.filled_by(7, _ => visits_for(edit checker, :call(event, [0])))
+      visits = List.filled_by(7, _ => visits_for(edit checker, "{event} 0"))
       if model.has_every_pair(rule, history, lead) { expect visits[0] <= 2 }
       expect visits[6] <= 2 + 2 * 5
     }
@@ -344,9 +345,9 @@ test "rules that see no event make no difference to the monitors that are looked
     others = filler_rules(:about_one, 24 + rng.below(10))
     var alone = Checker(case.rules_text())
     var above = Checker(others + case.rules_text()), below = Checker(case.rules_text() + others)
-    for action in case.actions {
-      visits = visits_for(edit alone, action)
-      expect visits_for(edit above, action) == visits and visits_for(edit below, action) == visits
+    for call in case.actions.map(script_of) {
+      visits = visits_for(edit alone, call)
+      expect visits_for(edit above, call) == visits and visits_for(edit below, call) == visits
     }
   }
 }
@@ -359,10 +360,10 @@ test "each call looks at just the monitors that it would under each rule alone" 
       var visits = 0
       for at, rule in case.rules {
         if action is :call(name, _) and not rule.transitions.any(t => t.event == name) { continue }
-        visits += visits_for(edit apart[at], action)
+        visits += visits_for(edit apart[at], script_of(action))
       }
 
-      expect visits_for(edit together, action) == visits
+      expect visits_for(edit together, script_of(action)) == visits
     }
   }
 }

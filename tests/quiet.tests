@@ -2,19 +2,13 @@
 
 import ordermon { Checker }
 import ./samples { Filler, filler_rules, ticking }
-import ./script { play }
+import ./script { play, visits_for_lawful }
 
 // Returns a checker that has played a scene with each of 200 partners, which take the place of `N`.
 fn crowded(rules: Str, scene: Str) -> Checker {
   var checker = Checker(rules)
   for n in 100..300 { expect play(edit checker, scene.replace("N", "{n}")) == [] }
   checker
-}
-
-fn visits_for(edit checker: Checker, script: Str) -> Int {
-  before = checker.usage().visits
-  expect play(edit checker, script) == []
-  checker.usage().visits - before
 }
 
 // test/large_runs.stet has this with 20,000 winches.
@@ -29,9 +23,9 @@ test "rules that see no event don't make a tick look at a controller's winches" 
 test "nor do they make an event look at an object's own monitor" {
   rule = "rule r(winch)\nfree: brake(winch) -> braked\nbraked: move(winch) -> fail then free"
   var checker = Checker(filler_rules(each(Filler.all), each(0, 16, 32)) + rule)
-  expect visits_for(edit checker, "move 1") == 0
+  expect visits_for_lawful(edit checker, "move 1") == 0
   expect play(edit checker, "brake 1; move 1").size == 1
-  expect visits_for(edit checker, "move 1; brake 1; free 1; move 1") == 1
+  expect visits_for_lawful(edit checker, "move 1; brake 1; free 1; move 1") == 1
 }
 
 test "a pair that would have reacted a moment ago doesn't make an event look at the others" {
@@ -48,7 +42,7 @@ test "a pair that would have reacted a moment ago doesn't make an event look at 
   )
 
   expect play(edit checker, "run 1 150; stop 1 150") == []
-  expect visits_for(edit checker, "tick 1") == 0
+  expect visits_for_lawful(edit checker, "tick 1") == 0
   expect play(edit checker, "run 1 150; tick 1").size == 1
 }
 
@@ -63,7 +57,7 @@ test "an event that could start a rule doesn't look at pairs that are past that"
     "open 1; rig 1 N",
   )
 
-  expect visits_for(edit checker, "open 1") == 1
+  expect visits_for_lawful(edit checker, "open 1") == 1
 }
 
 const fenced_or_welded = """
@@ -80,17 +74,17 @@ const fenced_or_welded = """
 
 test "a winch that's fenced off from every open trap doesn't look at them as it moves" {
   var checker = crowded(fenced_or_welded, "open N; fence N 9")
-  expect visits_for(edit checker, "move 9") <= 1
+  expect visits_for_lawful(edit checker, "move 9") <= 1
   expect play(edit checker, "unfence 150 9; {each("fence 150 9", "close 150")}") == []
-  expect visits_for(edit checker, "move 9") <= 1
+  expect visits_for_lawful(edit checker, "move 9") <= 1
   expect play(edit checker, "unfence 200 9; move 9; move 9").size == 1
 }
 
 test "nor does it go on looking at them if some of its pairs were dropped" {
   var checker = crowded(fenced_or_welded, "open N; fence N 9; open 1N; weld 1N 9")
   for _ in 0..10 { expect play(edit checker, "move 9") == [] }
-  expect visits_for(edit checker, "move 9") <= 2
+  expect visits_for_lawful(edit checker, "move 9") <= 2
   expect play(edit checker, "unfence 150 9; fence 150 9") == []
-  expect visits_for(edit checker, "move 9") <= 5
+  expect visits_for_lawful(edit checker, "move 9") <= 5
   expect play(edit checker, "unfence {each(100, 150, 200, 299)} 9; move 9; move 9").size == 1
 }
