@@ -61,7 +61,7 @@ test "a free doesn't settle what a pair left undone" {
     """
 }
 
-test "nor what one object did, and the violation still names what `_` stood for" {
+test "a free doesn't settle what one object left undone, and `_` is still named at the end" {
   rule = "rule r(winch)\nspare: attach(_, winch) -> owned\nowned: at end -> fail"
   expect printed(rule, "attach 1 2; free 1; free 2; attach 3 2; finish; finish") == [
     "r was broken by winch 0x2#1\n  event 1: attach(0x1#1, 0x2#1)\n  after event 2: end of run",

@@ -16,7 +16,7 @@ pub fn trial(seed: u64) -> Trial {
     rule(edit rng, "r{at}", parameter_count, [])
   })
 
-  // Rules that start with the same event about two objects share their records.
+  // Only an event about both objects can start these two, and such rules are run in their own way.
   if rng.below(3) == 0 {
     arguments = arguments_for(edit rng, 2, 2)
     opening = Transition { from: 0, event: "p", arguments, to: 1, is_violation: false }

@@ -65,11 +65,11 @@ test "the violations are the model's, each reported once and in order" (seed: u6
   for case in trials(seed) { compare_with_model(case) }
 }
 
-test "so are those of rules that see frees" (seed: u64) {
+test "rules that see frees have the model's violations" (seed: u64) {
   for case in trials_with_frees(seed) { compare_with_model(case) }
 }
 
-test "and those of rules that see the run's end" (seed: u64) {
+test "rules that see the run's end have the model's violations" (seed: u64) {
   for case in trials_with_ends(seed) { compare_with_model(case) }
 }
 
@@ -82,7 +82,7 @@ test "no partner is missed among dropped ones, as they move, go and come back" (
   compare_with_model(reshuffle(seed))
 }
 
-test "nor is one missed when their frees move them, or at the end" (seed: u64) {
+test "no partner is missed among dropped ones when frees move them, or at the end" (seed: u64) {
   var rng = random.new(seed)
   compare_with_model(reshuffle(seed).with_free_lines(edit rng).with_end_lines(edit rng))
 }
@@ -102,7 +102,7 @@ test "dozens of rules that share their objects each report what they would alone
   compare_together(trials(seed))
 }
 
-test "so do dozens that see frees and the end" (seed: u64) {
+test "dozens of rules that see frees and the end each report what they would alone" (seed: u64) {
   compare_together(trials_with_ends(seed).first_items(12))
 }
 
@@ -256,7 +256,9 @@ test "only the monitors that can still fail are kept, and nothing leaks" (seed: 
   for case in trials(seed) { compare_usage(case) }
 }
 
-test "the same goes for rules that see frees" (seed: u64) {
+test "rules that see frees keep only the monitors that can still fail, and leak nothing" (
+  seed: u64,
+) {
   for case in trials_with_frees(seed) { compare_usage(case) }
 }
 
@@ -454,7 +456,7 @@ test "a checker with many objects gives a small one's answers, after every call"
   compare_with_small(trial(seed), edit rng)
 }
 
-test "so does one whose rules see its waiting frees, and then the end" (seed: u64) {
+test "a checker with many objects gives a small one's answers for frees and the end" (seed: u64) {
   var rng = random.new(seed)
   compare_with_small(trial(seed).with_free_lines(edit rng).with_end_lines(edit rng), edit rng)
 }

@@ -20,7 +20,7 @@ test "rules that see no event don't make a tick look at a controller's winches" 
   expect play(edit checker, "release 1; tick 1").size == 200
 }
 
-test "nor do they make an event look at an object's own monitor" {
+test "rules that see no event don't make an event look at an object's own monitor" {
   rule = "rule r(winch)\nfree: brake(winch) -> braked\nbraked: move(winch) -> fail then free"
   var checker = Checker(filler_rules(each(Filler.all), each(0, 16, 32)) + rule)
   expect visits_for_lawful(edit checker, "move 1") == 0
@@ -80,7 +80,7 @@ test "a winch that's fenced off from every open trap doesn't look at them as it 
   expect play(edit checker, "unfence 200 9; move 9; move 9").size == 1
 }
 
-test "nor does it go on looking at them if some of its pairs were dropped" {
+test "a fenced-off winch soon stops looking at open traps, even if some pairs were dropped" {
   var checker = crowded(fenced_or_welded, "open N; fence N 9; open 1N; weld 1N 9")
   for _ in 0..10 { expect play(edit checker, "move 9") == [] }
   expect visits_for_lawful(edit checker, "move 9") <= 2
