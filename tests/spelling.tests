@@ -2,7 +2,7 @@
 
 import ordermon { Checker }
 import random
-import ./generate { trials_with_ends }
+import ./generated/trials { trials_with_ends }
 import ./samples { open_traps, stage_rules }
 import ./script { printed }
 

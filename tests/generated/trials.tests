@@ -1,7 +1,7 @@
 // Makes up rules and runs, from so few events and addresses that they keep running into each other.
 
 import random { Rng }
-import ./model { Action, Rule, Transition }
+import ../model { Action, Rule, Transition }
 
 pub const parameter_names = ["x", "y"]
 
