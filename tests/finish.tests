@@ -103,6 +103,26 @@ test "the end's violations come after the last event's and free's, in the order 
     == ["closed", "hole", "closed", "returned", "hole", "hole", "closed"]
 }
 
+test "an event's, a free's and the end's violations each follow the rules' order, whatever kind" {
+  openings = [
+    "powered(controller, winch)\noff: power(controller) -> on\non: attach(controller, winch)",
+    "paired(controller, winch)\noff: attach(controller, winch)",
+    "single(winch)\noff: attach(_, winch)",
+  ]
+  failing = "live: move(winch) -> fail\nlive: freed(winch) -> fail\nlive: at end -> fail"
+  rules = openings.map(opening => "rule {opening} -> live\n{failing}").join("\n")
+
+  pair = "controller 0x10#1 and winch 0x20#2"
+  attach = "event 2: attach(0x10#1, 0x20#2)"
+  endings = ["event 3: move(0x20#2)", "after event 3: freed(0x20#2)", "after event 3: end of run"]
+  expect printed(rules, "power 16; attach 16 32; move 32; free 32; finish")
+    == endings.flat_map(ending => [
+      "powered was broken by {pair}\n  event 1: power(0x10#1)\n  {attach}\n  {ending}",
+      "paired was broken by {pair}\n  {attach}\n  {ending}",
+      "single was broken by winch 0x20#2\n  {attach}\n  {ending}",
+    ])
+}
+
 test "the end lists the round trip that a monitor's last change closed" {
   rule = "{returned}\nowned: park(winch) -> parked\nparked: move(winch) -> owned"
   expect violations(rule, "attach 1 9; park 9; move 9; park 9; move 9; park 8; finish")

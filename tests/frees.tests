@@ -95,3 +95,16 @@ test "a pair is kept just while some order of frees could still break it" {
   expect play(edit checker, "attach 1 9; free 1") == [] and checker.usage().monitors == 1
   expect play(edit checker, "free 9").size == 1 and checker.usage().records == 0
 }
+
+test "a rule that could only fail by an event about a freed object is accepted, and keeps nothing" {
+  var checker = Checker("""
+    rule late(trap)
+      shut: open(trap)  -> open
+      open: freed(trap) -> gone
+      gone: open(trap)  -> fail
+    """)
+
+  feed(edit checker, "open 48")
+  expect checker.usage().objects == 1 and checker.usage().monitors == 0
+  expect play(edit checker, "free 48; open 48; finish") == []
+}

@@ -1,5 +1,5 @@
 import ordermon { Checker, InvalidEvent, InvalidRule, Object }
-import ./script { play, violations }
+import ./script { feed, play, violations }
 
 const brakes = """
   rule no_move_while_braked(winch)
@@ -61,6 +61,27 @@ test "a violation names every object of its events, even one that's been freed" 
       """,
   ]
   expect checker.take_violations().is_empty()
+}
+
+test "each step names the object that its `_` stood for, and none is kept afterward" {
+  var checker = Checker("""
+    rule relayed(winch)
+      new:   attach(_, winch) -> owned
+      owned: lend(winch, _)   -> lent
+      lent:  attach(_, winch) -> fail
+    """)
+
+  feed(edit checker, "attach 16 32; free 16; lend 32 16; free 16; attach 16 32; free 16; free 32")
+  usage = checker.usage()
+  expect (usage.objects, usage.monitors, usage.records) == (0, 0, 0)
+  expect checker.take_violations().map(violation => "{violation}") == [
+    """
+      relayed was broken by winch 0x20#1
+        event 1: attach(0x10#1, 0x20#1)
+        event 2: lend(0x20#1, 0x10#2)
+        event 3: attach(0x10#3, 0x20#1)
+      """,
+  ]
 }
 
 test "an event reaches every rule that mentions it, in the order they were written" {
