@@ -7,11 +7,12 @@
 part proofs/duet
 
 import ./layout { Flags, Layout, Tally, has_all, trigger }
-import ./machine { Machine, Move, Side, State, both_living, start }
+import ./machine { Machine, Move, State, both_living, start }
 import ./memory { Draft, Memory }
 import ./objects { Objects }
 import ./pairs { Pairs, living_among, living_in, names_of }
 import ./rows { Id, no_row }
+import ./rules { Side }
 import ./store { Store }
 import ./tallies { Census, Share, census_for }
 import ./trails {
@@ -72,7 +73,7 @@ fn Plan.listener(self, input: Size) -> Listener {
   shortcut = Shortcut(@machine, input)
   Listener {
     input: u32(input),
-    side: Int(@machine.pattern(input).is_reversed()),
+    side: @machine.pattern(input).side(),
     is_opener: @machine.reacts(start, input),
     flag: @wakeups.flag(input),
     tally: @census.tally(input),

@@ -6,10 +6,10 @@
 // join a list at its end, and a marker is kept while one of its roles is active and the other is
 // idle or active. If a live pair is removed after an event has passed it, its role joins again.
 
-import ./machine { Side }
 import ./memory { Draft, Memory }
 import ./roles { Place, nowhere }
 import ./rows { Field, Id, Rows }
+import ./rules { Side }
 
 const role_field: Field = 0
 const ticket_field: Field = 4

@@ -1,12 +1,9 @@
 // A rule as lookup tables: what each event does in each state, and which states can still lead to
 // a violation.
 
-import ./rules { Pattern, Rule }
+import ./rules { Pattern, Rule, Side }
 
 pub type State = u32
-
-// A parameter's position in its rule.
-pub type Side = Int where 0 <= it <= 1
 
 pub const start: State = 0
 
@@ -316,7 +313,7 @@ pub proof fn dropping_is_safe(machine: Machine, state: State, living: Living, ru
 
   if run.first() is some(input) {
     pattern = machine.inputs[input].pattern
-    left = if pattern.is_free() { living.without(Int(pattern.is_reversed())) } else { living }
+    left = if pattern.is_free() { living.without(pattern.side()) } else { living }
     dropping_is_safe(machine, machine.move(state, input).to, left, run[1..])
   }
 }

@@ -10,10 +10,11 @@
 
 import ./index { Index }
 import ./layout { Layout, RuleField }
-import ./machine { Living, Side }
+import ./machine { Living }
 import ./memory { Draft, Memory }
 import ./objects { Label, Objects }
 import ./rows { Field, Id, Rows, no_row }
+import ./rules { Side }
 import ./trails { Monitor, fresh }
 
 // A row has these three for each side, and then its monitor.

@@ -6,10 +6,11 @@
 // round trip.
 
 import ./layout { Layout, RuleField }
-import ./machine { Machine, Side, State, start }
+import ./machine { Machine, State, start }
 import ./memory { Draft, Memory }
 import ./objects { Objects }
 import ./rows { Field, Id, Rows, no_row }
+import ./rules { Side }
 import ./trails { Monitor, dropped, fresh, is_active }
 
 const object_field: Field = 0

@@ -36,9 +36,15 @@ pub fn Pattern.is_free(self) -> Bool { @event == free_name }
 
 pub fn Pattern.has_two_objects(self) -> Bool { @arguments.size == 2 }
 
-// Whether the event names just the parameter at this position.
-pub fn Pattern.is_only_about(self, position: Int) -> Bool {
-  not @has_two_objects() and Int(@is_reversed()) == position
+// A parameter's position in its rule.
+pub type Side = Int where 0 <= it <= 1
+
+// The side of the event's first object. A `_` takes the side that a rule about one object lacks.
+pub fn Pattern.side(self) -> Side { Int(@is_reversed()) }
+
+// Whether the event names just the parameter on this side.
+pub fn Pattern.is_only_about(self, side: Side) -> Bool {
+  not @has_two_objects() and @side() == side
 }
 
 // Whether the event's first object is anything but the rule's first parameter.
@@ -240,7 +246,7 @@ fn Rule.check_frees(self) {
   })
 
   for transition in @transitions.filter(each_one => each_one.pattern.is_free()) {
-    side = Int(transition.pattern.is_reversed())
+    side = transition.pattern.side()
     if unnamed[side][transition.from] {
       (state, name) = (@states[transition.from], @parameters[side])
       refuse(

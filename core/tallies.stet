@@ -6,9 +6,10 @@
 // something.
 
 import ./layout { Layout, Tally }
-import ./machine { Machine, Side, State }
+import ./machine { Machine, State }
 import ./memory { Draft, Memory }
 import ./rows { Id }
+import ./rules { Side }
 
 pub type Tallies<M: Memory> { columns: List<Column<M>> }
 
@@ -99,7 +100,7 @@ fn shares_in(machine: Machine, tallies: [Tally?], state: State) -> List<Share> {
   var shares = List<Share>()
   for input, given in tallies {
     if given is some(tally) and machine.reacts(state, input) {
-      shares.push(Share { tally, side: Int(machine.pattern(input).is_reversed()) })
+      shares.push(Share { tally, side: machine.pattern(input).side() })
     }
   }
 

@@ -11,11 +11,12 @@ part counting, dropping
 
 import ./layout { Flags, Layout, has_all, trigger }
 import ./leaps { Leaps }
-import ./machine { Living, Machine, Side, State, both_living, start }
+import ./machine { Living, Machine, State, both_living, start }
 import ./memory { Draft, Memory }
 import ./pairs { Pairs, living_among, living_in, names_of }
 import ./roles { Roles, nowhere }
 import ./rows { Id, no_row }
+import ./rules { Side }
 import ./store { Store }
 import ./tallies { Census, census_for }
 import ./trails { Monitor, Step, Trails, dropped, fresh, is_active, is_idle, is_under_way }
@@ -107,7 +108,7 @@ pub fn Tracker.observe(edit self, edit store: Store<M>, step: Step, one: Id, oth
   claim before Roles<M>.put(_, _, row, _, _) { row == one and other == no_row }
   claim before Roles<M>.clear(_, _, row, _) { row == one and other == no_row }
 
-  side: Side = Int(@machine.pattern(step.input).is_reversed())
+  side = @machine.pattern(step.input).side()
   if other == no_row {
     @observe_one(edit store, side, one, step)
   } else {

@@ -1,7 +1,8 @@
 // Which of an object's flags a monitor needs, so that no event that it reacts to passes it by.
 
 import ./layout { Flags, Layout, has_all, living, trigger }
-import ./machine { Machine, Side, State, start }
+import ./machine { Machine, State, start }
+import ./rules { Side }
 
 pub type Wakeups {
   // Each input's flag. An input that has none, which is 0, passes every test of flags.
