@@ -38,11 +38,26 @@ Call is Shown {
   }
 }
 
-// The violations that haven't been taken yet. An event doesn't reach the rules in the order that
-// they were written, so each violation is kept with its event's number, its turn, its rule, its
-// input and, at the run's end, its first step's number.
+// Where a violation comes among those of its run. An event doesn't reach the rules in the order
+// that they were written, so violations are sorted by these fields. Ties stay in the order they
+// were found.
+type Rank {
+  event_number: Size,
+  turn: Size,
+  rule: Size,
+  // These are the monitor's first step, and are only given at the run's end. Its violations are
+  // found by going through rows, whose order depends on the other rules.
+  first_input: u32 = 0,
+  first_number: Int = 0,
+}
+
+Rank is Ordered
+
+type Report { rank: Rank, violation: Violation }
+
+// The violations that haven't been taken yet.
 pub type Reports {
-  found: List<((Size, Size, Size, u32, Int), Violation)>,
+  found: List<Report>,
   // Tells apart the calls that share an event's number.
   turn: Size = 0,
   // The run that new violations belong to.
@@ -56,9 +71,9 @@ pub spec fn Reports.has_added(self, before: Reports, rule: Size, number: Size) -
   opaque
   @found.size == before.found.size + 1
     and before.found.is_prefix_of(@found)
-    and @found[before.found.size].0.0 == number
-    and @found[before.found.size].0.2 == rule
-    and @found[before.found.size].1.run == before.run
+    and @found[before.found.size].rank.event_number == number
+    and @found[before.found.size].rank.rule == rule
+    and @found[before.found.size].violation.run == before.run
 }
 
 // Whether the earlier violations are all there, with this many more.
@@ -100,11 +115,10 @@ pub fn Reports.add(
   claim @has_added(old self, rule, last.number)
 
   violation = violation_of(machine, bound, steps, call_of(machine, bound, last, @run), @run)
-  @found.push(((last.number, @turn, rule, last.input, 0), violation))
+  @found.push(Report { rank: Rank { event_number: last.number, turn: @turn, rule }, violation })
 }
 
-// Adds a violation by the run's end. A rule's are put in order by their first steps, since the
-// order of the rows that they were found in depends on the other rules.
+// Adds a violation by the run's end.
 pub fn Reports.add_end(
   edit self,
   machine: Machine,
@@ -115,23 +129,30 @@ pub fn Reports.add_end(
 ) {
   claim @has_added(old self, rule, number)
 
-  first = steps[0]
+  rank = Rank {
+    event_number: number,
+    turn: @turn,
+    rule,
+    first_input: steps[0].input,
+    first_number: steps[0].number,
+  }
+
   violation = violation_of(machine, bound, steps, Call { number, event: "end", objects: [] }, @run)
-  @found.push(((number, @turn, rule, first.input, first.number), violation))
+  @found.push(Report { rank, violation })
 }
 
 pub fn Reports.take_all(edit self) -> List<Violation> {
   claim result.size == (old self).count() and @count() == 0
-  claim is_permutation(result, (old @found).map(entry => entry.1))
+  claim is_permutation(result, (old @found).map(report => report.violation))
   claim every at in 1..result.size { result[at - 1].run <= result[at].run }
 
-  @found.sort_by(((order, violation)) => (violation.run, order))
+  @found.sort_by(report => (report.violation.run, report.rank))
   var violations = List<Violation>()
   spec sorted = @found
-  for at, (_, violation) in take @found.take() {
-    invariant violations == sorted[..at].map(entry => entry.1)
+  for at, report in take @found.take() {
+    invariant violations == sorted[..at].map(report => report.violation)
 
-    violations.push(violation)
+    violations.push(report.violation)
   }
 
   violations
