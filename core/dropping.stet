@@ -18,7 +18,7 @@ pub inline fn Tracker.free(edit self, edit store: Store<M>, id: Id) {
       if @pairs.monitor(pair) == dropped {
         @settle_marker(edit store, pair)
       } else {
-        store.count_visits(1)
+        store.count_visit()
         @settle_pair(edit store, pair)
       }
     }

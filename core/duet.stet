@@ -134,7 +134,7 @@ inline fn Duet.drop_if_safe(edit self, edit store: Store<M>, pair: Id, members: 
 
   monitor = @pairs.monitor(pair)
   if is_active(monitor) {
-    store.count_visits(1)
+    store.count_visit()
     state = store.trails.state(monitor)
     if @plan.machine.can_fail(state, living_among(store.objects, members)) { return }
 
@@ -223,7 +223,7 @@ inline fn Duet.take_shortcut(
   prove listener.serves(@plan)
   proof shortcuts_are_safe(listener.shortcut, @plan.machine, input, store.trails, was, number)
   @pairs.set_monitor(pair, listener.shortcut.result(number))
-  store.count_visits(1)
+  store.count_visit()
   if listener.shortcut.is_outward() {
     prove covers(listener.waking, @plan, move.to)
     store.raise_both(members, listener.waking)
@@ -332,7 +332,7 @@ inline fn react<M: Memory>(
   monitor = pairs.monitor(pair)
   if monitor == dropped { return Outcome { has_moved: false, waking: [0, 0] } }
 
-  store.count_visits(1)
+  store.count_visit()
   state = store.trails.state(monitor)
   effect = listener.effects[state]
   prove effect.follows(plan, move)

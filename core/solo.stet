@@ -189,7 +189,7 @@ pub inline fn Listener.observe<M: Memory>(
     @cell.monitor_of(store, id),
     number,
   )
-  store.count_visits(1)
+  store.count_visit()
   if @has_census {
     far_end = @shortcut.far_end
     (from, to) = if @shortcut.is_outward() { (start, far_end) } else { (far_end, start) }
@@ -271,7 +271,7 @@ fn Solo.advance<M: Memory>(
   monitor = @cell.monitor(store, id)
   if monitor == dropped { return }
 
-  store.count_visits(1)
+  store.count_visit()
   state = store.trails.state(monitor)
   move = @machine.move(state, input)
   var step = Step { number, input, ignored: store.objects.get(ignored) }

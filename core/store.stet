@@ -62,6 +62,6 @@ pub inline fn Store.raise_both(edit self, members: [Id; 2], flags: [Flags; 2]) {
   @objects.raise(members[1], flags[1])
 }
 
-pub inline fn Store.count_visits(edit self, count: Size) { @visits += count }
+pub inline fn Store.count_visit(edit self) { @visits += 1 }
 
 pub inline fn Store.count_monitors(edit self, change: Int) { @monitor_count += change }

@@ -144,7 +144,7 @@ inline fn Tracker.observe_one(edit self, edit store: Store<M>, side: Side, id: I
 
     monitor = @pairs.monitor(pair)
     if monitor == dropped { break }
-    store.count_visits(1)
+    store.count_visit()
 
     // If neither monitor reacts, this pair's fate is unchanged, and its partner needn't be fetched.
     if not has_moved and not @machine.reacts(store.trails.state(monitor), step.input) { continue }
@@ -178,7 +178,7 @@ inline fn Tracker.advance_role(
   claim has_all(store.objects.flags_of(id), @wakeups.needed_in(due.to, side))
   claim due.to == from or Tracker<M>.move_role(side: side, id: id, to: due.to) called
 
-  store.count_visits(1)
+  store.count_visit()
   state = store.trails.state(own)
   move = @machine.move(state, step.input)
   if move.is_violation { @report(edit store, in_order(side, id, no_row), own, step) }
@@ -258,7 +258,7 @@ fn Tracker.observe_both(edit self, edit store: Store<M>, members: [Id; 2], step:
   }
 
   if @pairs.monitor(pair) == dropped { return }
-  store.count_visits(1)
+  store.count_visit()
   @advance_pair(edit store, pair, step, leader: fresh, is_covered: false)
 }
 
@@ -299,7 +299,7 @@ inline fn Tracker.store_pairs_in(
     members = in_order(side, id, partner)
     pair = @pairs.find(store.objects, members)
     if pair != no_row {
-      store.count_visits(1)
+      store.count_visit()
       role = @roles[1 - side].leap(role, @leaps.get(pair, side))
       place = @roles[1 - side].place_of(role)
       @leaps.set(pair, side, place)

@@ -31,8 +31,7 @@ pub type Monitor = u64
 
 pub const fresh: Monitor = 0
 
-// Takes the place of a monitor that can no longer fail, so that it doesn't start again. Every
-// active monitor has a bit above the lowest byte, so it's still active if it's combined with this.
+// Takes the place of a monitor that can no longer fail, so that it doesn't start again.
 pub const dropped: Monitor = 0xfe
 
 // The kinds of linked monitor. Each has all the bits of the one before. The last step of a
