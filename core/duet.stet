@@ -21,20 +21,25 @@ import ./trails {
 }
 import ./wakeups { Wakeups, take_flags }
 
-// There's a listener for each of the machine's inputs.
-pub type Duet<M: Memory> { plan: Plan, listeners: List<Listener>, pub readonly pairs: Pairs<M> }
-  claim every input, listener in @listeners { listener.input == input and listener.serves(@plan) }
-
-// A rule, once its events have been given flags and tallies. `rule` is its position in the text.
-type Plan { machine: Machine, rule: Size, wakeups: Wakeups, census: Census }
+pub type Duet<M: Memory> {
+  machine: Machine,
+  // The rule's position in the text.
+  rule: Size,
+  wakeups: Wakeups,
+  census: Census,
+  // There's one for each of the machine's inputs.
+  responses: List<Response>,
+  pub readonly pairs: Pairs<M>,
+}
   claim @wakeups.cover(@machine)
+  claim every input, response in @responses { response.serves(@machine, @wakeups, input) }
 
-// How the rule takes one input. Its flag is set on an object if a pair of its may react.
-type Listener {
-  input: u32,
+// How the rule responds to one input, worked out in advance.
+type Response {
   // The side of the event's first object.
   side: Side,
   is_opener: Bool,
+  // This is set on an object if a pair of its may react.
   flag: Flags,
   // An input about one object has this, which counts the monitors that would react.
   tally: Tally?,
@@ -62,60 +67,66 @@ pub fn is_duet(machine: Machine) -> Bool {
 pub fn Duet.new(take machine: Machine, rule: Size, edit layout: Layout) -> Duet<M> {
   wakeups = Wakeups(machine, take_flags(machine, edit layout))
   census = census_for(machine, edit layout, _ => true)
-  plan = Plan { machine, rule, wakeups, census }
-  listeners = List.filled_by(plan.machine.inputs.size, input => plan.listener(input))
-  Duet { plan, listeners, pairs: Pairs(edit layout) }
+  responses =
+    List.filled_by(machine.inputs.size, input => Response(machine, wakeups, census, input))
+  Duet { machine, rule, wakeups, census, responses, pairs: Pairs(edit layout) }
 }
 
-fn Plan.listener(self, input: Size) -> Listener {
-  claim result.input == input and result.serves(self)
+fn Response.new(machine: Machine, wakeups: Wakeups, census: Census, input: Size) -> Response {
+  claim result.serves(machine, wakeups, input)
 
-  shortcut = Shortcut(@machine, input)
-  Listener {
-    input: u32(input),
-    side: @machine.pattern(input).side(),
-    is_opener: @machine.reacts(start, input),
-    flag: @wakeups.flag(input),
-    tally: @census.tally(input),
-    effects: @machine.inputs[input].moves.map(move => @effect_of(move)),
+  shortcut = Shortcut(machine, input)
+  Response {
+    side: machine.pattern(input).side(),
+    is_opener: machine.reacts(start, input),
+    flag: wakeups.flag(input),
+    tally: census.tally(input),
+    effects: machine.inputs[input].moves.map(move => Effect(machine, wakeups, move)),
     shortcut,
-    waking: @waking(shortcut.far_end),
-    shares: @census.shares(shortcut.far_end),
+    waking: waking_in(wakeups, shortcut.far_end),
+    shares: census.shares(shortcut.far_end),
   }
 }
 
-fn Plan.effect_of(self, move: Move) -> Effect {
-  claim result.follows(self, move)
+fn Effect.new(machine: Machine, wakeups: Wakeups, move: Move) -> Effect {
+  claim result.follows(machine, wakeups, move)
 
   Effect {
     to: move.to,
     is_violation: move.is_violation,
-    can_fail: @machine.can_fail(move.to, both_living),
-    has_fail_line: @machine.has_fail_line(move.to),
-    waking: @waking(move.to),
+    can_fail: machine.can_fail(move.to, both_living),
+    has_fail_line: machine.has_fail_line(move.to),
+    waking: waking_in(wakeups, move.to),
   }
 }
 
-fn Plan.waking(self, state: State) -> [Flags; 2] {
-  claim covers(result, self, state)
+fn waking_in(wakeups: Wakeups, state: State) -> [Flags; 2] {
+  claim covers(result, wakeups, state)
 
-  [@wakeups.needed(state, 0), @wakeups.needed(state, 1)]
+  [wakeups.needed(state, 0), wakeups.needed(state, 1)]
 }
 
 pub fn Duet.draft(self) -> Duet<Draft> {
-  Duet { plan: @plan, listeners: @listeners, pairs: @pairs.draft() }
+  Duet {
+    machine: @machine,
+    rule: @rule,
+    wakeups: @wakeups,
+    census: @census,
+    responses: @responses,
+    pairs: @pairs.draft(),
+  }
 }
 
 pub fn Duet.restart(edit self) { @pairs.restart() }
 
 pub spec fn Duet.triggers_of(self, input: Int) -> Flags {
-  trigger(@listeners.get(input)?.flag else 0)
+  trigger(@responses.get(input)?.flag else 0)
 }
 
 // An event can skip this rule if its first object has none of these flags.
-pub fn Duet.triggers(self, input: u32) -> Flags { trigger(@listener(input).flag) }
+pub fn Duet.triggers(self, input: u32) -> Flags { trigger(@response(input).flag) }
 
-inline fn Duet.listener(self, input: u32) -> read Listener { @listeners[input] }
+inline fn Duet.response(self, input: u32) -> read Response { @responses[input] }
 
 // The object has just been freed, so none of its pairs can start again, and none needs a marker.
 pub inline fn Duet.free(edit self, edit store: Store<M>, id: Id) {
@@ -136,9 +147,9 @@ inline fn Duet.drop_if_safe(edit self, edit store: Store<M>, pair: Id, members: 
   if is_active(monitor) {
     store.count_visit()
     state = store.trails.state(monitor)
-    if @plan.machine.can_fail(state, living_among(store.objects, members)) { return }
+    if @machine.can_fail(state, living_among(store.objects, members)) { return }
 
-    store.tallies.subtract(@plan.census.shares(state), members)
+    store.tallies.subtract(@census.shares(state), members)
     store.trails.release(monitor)
     store.count_monitors(-1)
   }
@@ -154,15 +165,15 @@ pub fn Duet.report_end(self, edit store: Store<M>, number: Size) {
     @unfinished_up_to(old store.trails, @pairs.extent() - 1),
   )
 
-  if not @plan.machine.sees_end { return }
+  if not @machine.sees_end { return }
   for done in 0..@pairs.last_id() {
     invariant store.reports.has_grown(old store.reports, @unfinished_up_to(old store.trails, done))
 
     pair = done + 1
     monitor = @pairs.monitor(pair)
-    if store.trails.is_unfinished(monitor, @plan.machine) {
+    if store.trails.is_unfinished(monitor, @machine) {
       bound = names_of(store.objects, @pairs.members(pair))
-      store.reports.add_end(@plan.machine, @plan.rule, bound, store.trails.steps(monitor), number)
+      store.reports.add_end(@machine, @rule, bound, store.trails.steps(monitor), number)
     }
   }
 }
@@ -178,27 +189,30 @@ pub inline fn Duet.observe_two(
   claim before Pairs<M>.set_monitor(pairs, row, _) { pairs.concerns(row, one, other) }
   claim before Pairs<M>.remove(pairs, _, row) { pairs.concerns(row, one, other) }
 
-  is_opener = @listener(input).is_opener
-  members = if @listener(input).side == 0 { [one, other] } else { [other, one] }
+  is_opener = @response(input).is_opener
+  members = if @response(input).side == 0 { [one, other] } else { [other, one] }
   known = @pairs.find(store.objects, members)
   if known == no_row and not is_opener { return }
 
   pair = if known == no_row { @pairs.add(edit store.objects, members) } else { known }
   monitor = @pairs.monitor(pair)
-  if @listener(input).shortcut.applies(monitor, number) {
+  if @response(input).shortcut.applies(monitor, number) {
     return @take_shortcut(edit store, number, input, pair, members)
   }
 
   // A pair that's back in the first state can start again, and then it's no longer a marker.
   if is_opener and is_resting(monitor) { @pairs.move(edit store.objects, pair, is_first: true) }
-  _ = @advance(edit store, number, input, pair, members, are_both_named: true)
+  _ = @advance(edit store, Step { number, input }, pair, members)
+
+  // Even if the pair didn't move, it may just have been added or put in front.
+  @settle(edit store, pair)
 }
 
 // Asks for the pair and the tallies that `observe_two` will probably change.
 pub inline fn Duet.prefetch(self, store: Store<M>, input: u32, ids: [Id; 2]) {
-  members = if @listener(input).side == 0 { ids } else { [ids[1], ids[0]] }
+  members = if @response(input).side == 0 { ids } else { [ids[1], ids[0]] }
   @pairs.prefetch(store.objects, members)
-  store.tallies.prefetch(@listener(input).shares, members)
+  store.tallies.prefetch(@response(input).shares, members)
 }
 
 // Starts a pair's monitor, or else takes it back to the first state.
@@ -211,27 +225,27 @@ inline fn Duet.take_shortcut(
   members: [Id; 2],
 ) {
   require number < number_limit
-  proved require input < @listeners.size
-    and @listeners[input].shortcut.applies(@pairs.monitor_of(pair), number)
+  proved require input < @responses.size
+    and @responses[input].shortcut.applies(@pairs.monitor_of(pair), number)
   spec was = (old @pairs).monitor_of(pair)
-  spec move = (old @plan).machine.move_of((old store).trails.state_of(was), input)
+  spec move = (old @machine).move_of((old store).trails.state_of(was), input)
   claim not move.is_violation and store.trails.is_in(@pairs.monitor_of(pair), move.to)
-  claim store.trails.recalls(@pairs.monitor_of(pair), @plan.machine, move.to, number)
-  claim move.to == start or covers(flags_among(store, members), @plan, move.to)
+  claim store.trails.recalls(@pairs.monitor_of(pair), @machine, move.to, number)
+  claim move.to == start or covers(flags_among(store, members), @wakeups, move.to)
 
-  listener = @listeners[input]
-  prove listener.serves(@plan)
-  proof shortcuts_are_safe(listener.shortcut, @plan.machine, input, store.trails, was, number)
-  @pairs.set_monitor(pair, listener.shortcut.result(number))
+  response = @responses[input]
+  prove response.serves(@machine, @wakeups, input)
+  proof shortcuts_are_safe(response.shortcut, @machine, input, store.trails, was, number)
+  @pairs.set_monitor(pair, response.shortcut.result(number))
   store.count_visit()
-  if listener.shortcut.is_outward() {
-    prove covers(listener.waking, @plan, move.to)
-    store.raise_both(members, listener.waking)
-    store.tallies.add(listener.shares, members)
+  if response.shortcut.is_outward() {
+    prove covers(response.waking, @wakeups, move.to)
+    store.raise_both(members, response.waking)
+    store.tallies.add(response.shares, members)
     store.count_monitors(1)
   } else {
     @pairs.remove(edit store.objects, pair)
-    store.tallies.subtract(listener.shares, members)
+    store.tallies.subtract(response.shares, members)
     store.count_monitors(-1)
   }
 }
@@ -242,135 +256,112 @@ pub fn Duet.observe_one(edit self, edit store: Store<M>, number: EventNumber, in
 
   // A flag is only cleared if none of the monitors that were advanced needs it.
   claim before Objects<M>.lower(_, _, flags) {
-    every Duet<M>.advance returned needed {
-      input < (old @listeners).size and flags & needed[(old @listeners)[input].side] == 0
+    every Duet<M>.advance returned advanced {
+      input < (old @responses).size and flags & advanced.1[(old @responses)[input].side] == 0
     }
   }
 
-  if @listener(input).tally is some(tally) and store.tallies.get(tally, id) == 0 {
-    return store.objects.lower(id, @listener(input).flag)
+  if @response(input).tally is some(tally) and store.tallies.get(tally, id) == 0 {
+    return store.objects.lower(id, @response(input).flag)
   }
 
-  side = @listener(input).side
+  side = @response(input).side
   var walk = @pairs.walk(store.objects, side, id), wanted: Flags = 0
   while @pairs.next(edit walk) is some(pair) and is_under_way(@pairs.monitor(pair)) {
     decreases walk.steps_left
 
-    members = @pairs.members(pair)
-    wanted |= @advance(edit store, number, input, pair, members, are_both_named: false)[side]
+    (has_moved, needed) = @advance(edit store, Step { number, input }, pair, @pairs.members(pair))
+    wanted |= needed[side]
+    if has_moved { @settle(edit store, pair) }
   }
 
-  store.objects.lower(id, @listener(input).flag & ~wanted)
+  store.objects.lower(id, @response(input).flag & ~wanted)
 }
 
-// Advances a pair's monitor, and returns the flags that it needs on each of its objects.
+// Takes a pair's monitor one step. Returns whether it moved, and the flags that it then needs on
+// each of its objects.
 inline fn Duet.advance(
   edit self,
   edit store: Store<M>,
-  number: EventNumber,
-  input: u32,
+  step: Step,
   pair: Id,
   members: [Id; 2],
-  are_both_named: Bool,
-) -> [Flags; 2] {
-  spec both = (old @pairs).members_of(pair)
-  claim before Pairs<M>.set_monitor(pairs, row, _) { pairs.members_of(row) == both }
-  claim before Pairs<M>.remove(pairs, _, row) { pairs.members_of(row) == both }
-  claim every react<M> returned reacted { result == reacted.waking }
-
-  outcome = react(edit @pairs, edit store, @plan, @listeners[input], number, pair, members)
-  if are_both_named or outcome.has_moved {
-    monitor = @pairs.monitor(pair)
-    if monitor == fresh {
-      @pairs.remove(edit store.objects, pair)
-    } else if not is_under_way(monitor) {
-      @pairs.move(edit store.objects, pair, is_first: false)
-    }
-  }
-
-  outcome.waking
-}
-
-// `waking` has the flags that a monitor needs after an event.
-type Outcome { has_moved: Bool, waking: [Flags; 2] }
-
-// Takes a pair's monitor one step.
-inline fn react<M: Memory>(
-  edit pairs: Pairs<M>,
-  edit store: Store<M>,
-  plan: Plan,
-  listener: Listener,
-  number: EventNumber,
-  pair: Id,
-  members: [Id; 2],
-) -> Outcome {
-  proved require listener.serves(plan)
-  spec was = (old pairs).monitor_of(pair)
-  spec move = plan.machine.move_of((old store).trails.state_of(was), listener.input)
+) -> (Bool, [Flags; 2]) {
+  spec was = (old @pairs).monitor_of(pair)
+  spec from = (old store).trails.state_of(was)
+  spec move = (old @machine).move_of(from, step.input)
+  spec has_moved = was != dropped and move.to != from
 
   claim store.reports.reflects(
     old store.reports,
     was != dropped and move.is_violation,
-    plan.rule,
-    number,
+    @rule,
+    step.number,
   )
-  claim pairs.has_same_members(old pairs)
-  claim result.has_moved == (was != dropped and move.to != (old store).trails.state_of(was))
-  claim was == dropped or covers(result.waking, plan, move.to)
-  claim if not result.has_moved {
-    pairs.monitor_of(pair) == was
-  } else if plan.machine.is_safe(move.to, living_in(store.objects, members)) {
-    // While both objects live, a dropped monitor could start again unless it leaves a marker.
-    pairs.monitor_of(pair)
-      == if living_in(store.objects, members) == both_living { dropped } else { fresh }
-  } else {
-    store.trails.is_in(pairs.monitor_of(pair), move.to)
-      and store.trails.recalls(pairs.monitor_of(pair), plan.machine, move.to, number)
-      and covers(flags_among(store, members), plan, move.to)
+  claim @pairs.has_same_members(old @pairs)
+  claim before Pairs<M>.set_monitor(pairs, row, _) {
+    pairs.members_of(row) == (old @pairs).members_of(pair)
   }
 
-  monitor = pairs.monitor(pair)
-  if monitor == dropped { return Outcome { has_moved: false, waking: [0, 0] } }
+  claim result.0 == has_moved
+  claim was == dropped or covers(result.1, @wakeups, move.to)
+  claim if not has_moved {
+    @pairs.monitor_of(pair) == was
+  } else if @machine.is_safe(move.to, living_in(store.objects, members)) {
+    // While both objects live, a dropped monitor could start again unless it leaves a marker.
+    @pairs.monitor_of(pair)
+      == if living_in(store.objects, members) == both_living { dropped } else { fresh }
+  } else {
+    store.trails.is_in(@pairs.monitor_of(pair), move.to)
+      and store.trails.recalls(@pairs.monitor_of(pair), @machine, move.to, step.number)
+      and covers(flags_among(store, members), @wakeups, move.to)
+  }
+
+  monitor = @pairs.monitor(pair)
+  if monitor == dropped { return (false, [0, 0]) }
 
   store.count_visit()
   state = store.trails.state(monitor)
-  effect = listener.effects[state]
-  prove effect.follows(plan, move)
-  step = Step { number, input: listener.input }
-  if effect.is_violation { plan.report(edit store, members, monitor, step) }
-  if effect.to == state { return Outcome { has_moved: false, waking: effect.waking } }
+  effect = @response(step.input).effects[state]
+  prove effect.follows(@machine, @wakeups, move)
+  if effect.is_violation { @report(edit store, members, monitor, step) }
+  if effect.to == state { return (false, effect.waking) }
 
   // The partner isn't fetched unless the monitor moves.
   living = living_among(store.objects, members)
   are_both_living = living.first and living.second
-  can_fail = if are_both_living {
-    effect.can_fail
-  } else {
-    plan.machine.can_fail(effect.to, living)
-  }
+  can_fail = if are_both_living { effect.can_fail } else { @machine.can_fail(effect.to, living) }
 
-  store.tallies.subtract(plan.census.shares(state), members)
+  store.tallies.subtract(@census.shares(state), members)
   next = if can_fail {
-    store.tallies.add(plan.census.shares(effect.to), members)
+    store.tallies.add(@census.shares(effect.to), members)
     store.trails.advance(monitor, effect.to, step, effect.has_fail_line)
   } else {
     store.trails.release(monitor)
     if are_both_living { dropped } else { fresh }
   }
 
-  pairs.set_monitor(pair, next)
+  @pairs.set_monitor(pair, next)
   store.count_monitors(Int(is_active(next)) - Int(is_active(monitor)))
   store.raise_both(members, effect.waking)
-  Outcome { has_moved: true, waking: effect.waking }
+  (true, effect.waking)
 }
 
-fn Plan.report<M: Memory>(
-  self,
-  edit store: Store<M>,
-  members: [Id; 2],
-  monitor: Monitor,
-  last: Step,
-) {
+// Removes a pair that has nothing to keep, or puts a marker at the back of its lists.
+inline fn Duet.settle(edit self, edit store: Store<M>, pair: Id) {
+  spec both = (old @pairs).members_of(pair)
+  claim before Pairs<M>.remove(pairs, _, row) { pairs.members_of(row) == both }
+
+  monitor = @pairs.monitor(pair)
+  if is_under_way(monitor) { return }
+  if monitor == fresh {
+    @pairs.remove(edit store.objects, pair)
+  } else {
+    @pairs.move(edit store.objects, pair, is_first: false)
+  }
+}
+
+fn Duet.report(self, edit store: Store<M>, members: [Id; 2], monitor: Monitor, last: Step) {
   claim store.reports.has_added(old store.reports, @rule, last.number)
 
   steps = store.trails.steps(monitor)
