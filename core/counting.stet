@@ -34,7 +34,7 @@ inline fn Tracker.lacks_pairs(self, store: Store<M>, side: Side, id: Id, input: 
 
   // The one that's left may be the object's own other role, which is no partner.
   other = @roles[1 - side].monitor(store.objects, id)
-  not is_under_way(other) or not @machine.reacts(store.trails.state(other), input)
+  not is_active(other) or not @machine.reacts(store.trails.state(other), input)
 }
 
 // Counts a role that has just entered this state, or else one that's leaving it.
@@ -69,7 +69,7 @@ inline fn Tracker.count_pair(
   store.tallies.count(@census.shares(store.trails.state(monitor)), members, is_entering)
   for side in 0..2 {
     own = @roles[side].monitor(store.objects, members[side])
-    if is_under_way(own) {
+    if is_active(own) {
       store.tallies.count(@by_role[side].shares(store.trails.state(own)), members, is_entering)
     }
   }

@@ -31,12 +31,12 @@ fn Tracker.free_role(edit self, edit store: Store<M>, side: Side, id: Id) {
   spec was = (old @roles)[side].monitor_of(old store.objects, id)
   spec only_partner = Living { first: side != 0, second: side != 1 }
   claim before Tracker<M>.clear_role {
-    not is_under_way(was) or (old @machine).is_safe((old store).trails.state_of(was), only_partner)
+    not is_active(was) or (old @machine).is_safe((old store).trails.state_of(was), only_partner)
   }
 
   own = @roles[side].monitor(store.objects, id)
   [first, second] = in_order(side, false, true)
-  if is_under_way(own) and @machine.can_fail(store.trails.state(own), Living { first, second }) {
+  if is_active(own) and @machine.can_fail(store.trails.state(own), Living { first, second }) {
     store.objects.hold(id)
   } else {
     @clear_role(edit store, side, id, own)
@@ -76,7 +76,7 @@ fn Tracker.settle_pair(edit self, edit store: Store<M>, pair: Id) {
   claim before Pairs<M>.remove(pairs, _, row) { pairs.members_of(row) == both }
   claim before Pairs<M>.remove { is_finished or is_redundant }
   claim before Pairs<M>.set_monitor(_, _, next) { is_finished or is_redundant and next == fresh }
-  claim (old self).allows(:needed, old store, state, both) or not is_active(@pairs.monitor_of(pair))
+  claim (old self).allows(:needed, old store, state, both) or not has_steps(@pairs.monitor_of(pair))
 
   members = @pairs.members(pair)
   monitor = @pairs.monitor(pair)
@@ -123,7 +123,7 @@ inline fn Tracker.expose_roles(edit self, edit store: Store<M>, pair: Id, member
   for side in 0..2 {
     if @leaps.get(pair, 1 - side) == nowhere { continue }
     own = @roles[side].monitor(store.objects, members[side])
-    if is_under_way(own) {
+    if is_active(own) {
       @roles[side].move_to_end(store.objects, members[side], store.trails.state(own))
     }
   }

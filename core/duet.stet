@@ -16,7 +16,7 @@ import ./rules { Side }
 import ./store { Store }
 import ./tallies { Census, Share, census_for }
 import ./trails {
-  EventNumber, Monitor, Shortcut, Step, Trails, dropped, fresh, is_active, is_resting, is_under_way,
+  EventNumber, Monitor, Shortcut, Step, Trails, dropped, fresh, has_steps, is_active, is_resting,
   number_limit, shortcuts_are_safe,
 }
 import ./wakeups { Wakeups, take_flags }
@@ -144,7 +144,7 @@ inline fn Duet.drop_if_safe(edit self, edit store: Store<M>, pair: Id, members: 
   claim @pairs.monitor_of(pair) == (old self).if_at_risk(old store, pair, members)
 
   monitor = @pairs.monitor(pair)
-  if is_active(monitor) {
+  if has_steps(monitor) {
     store.count_visit()
     state = store.trails.state(monitor)
     if @machine.can_fail(state, living_among(store.objects, members)) { return }
@@ -267,7 +267,7 @@ pub fn Duet.observe_one(edit self, edit store: Store<M>, number: EventNumber, in
 
   side = @response(input).side
   var walk = @pairs.walk(store.objects, side, id), wanted: Flags = 0
-  while @pairs.next(edit walk) is some(pair) and is_under_way(@pairs.monitor(pair)) {
+  while @pairs.next(edit walk) is some(pair) and is_active(@pairs.monitor(pair)) {
     decreases walk.steps_left
 
     (has_moved, needed) = @advance(edit store, Step { number, input }, pair, @pairs.members(pair))
@@ -342,7 +342,7 @@ inline fn Duet.advance(
   }
 
   @pairs.set_monitor(pair, next)
-  store.count_monitors(Int(is_active(next)) - Int(is_active(monitor)))
+  store.count_monitors(Int(has_steps(next)) - Int(has_steps(monitor)))
   store.raise_both(members, effect.waking)
   (true, effect.waking)
 }
@@ -353,7 +353,7 @@ inline fn Duet.settle(edit self, edit store: Store<M>, pair: Id) {
   claim before Pairs<M>.remove(pairs, _, row) { pairs.members_of(row) == both }
 
   monitor = @pairs.monitor(pair)
-  if is_under_way(monitor) { return }
+  if is_active(monitor) { return }
   if monitor == fresh {
     @pairs.remove(edit store.objects, pair)
   } else {

@@ -2,8 +2,8 @@
 // that object alone.
 //
 // A role is idle while its monitor is in the first state, and spent once that has been dropped,
-// which is for good. In between it's active. It only takes a row if it's active, or has kept a
-// round trip.
+// which is for good. In between it's active. It only takes a row if its monitor has steps, which
+// an idle one has if it's resting.
 
 import ./layout { Layout, RuleField }
 import ./machine { Machine, State, start }
@@ -11,7 +11,7 @@ import ./memory { Draft, Memory }
 import ./objects { Objects }
 import ./rows { Field, Id, Rows, no_row }
 import ./rules { Side }
-import ./trails { Monitor, dropped, fresh, is_active }
+import ./trails { Monitor, dropped, fresh, has_steps }
 
 const object_field: Field = 0
 
@@ -121,7 +121,7 @@ pub inline fn Roles.put(
   if monitor == fresh { return }
 
   var role = spent_row
-  if is_active(monitor) {
+  if has_steps(monitor) {
     role = @rows.add()
     @rows.set32(role, object_field, id)
     @rows.set64(role, monitor_field, monitor)

@@ -7,7 +7,7 @@ import ./rows { Id, no_row }
 import ./store { Store }
 import ./tallies { Census, Tallies }
 import ./trails {
-  EventNumber, Monitor, Shortcut, Step, dropped, fresh, is_active, is_idle, shortcuts_are_safe,
+  EventNumber, Monitor, Shortcut, Step, dropped, fresh, has_steps, is_idle, shortcuts_are_safe,
 }
 import ./wakeups { Wakeups, can_skip, take_flags }
 
@@ -82,7 +82,7 @@ spec fn Solo.has_stepped<M: Memory>(
 // Whether an object has the flags that its monitor needs.
 spec fn Solo.is_awake<M: Memory>(self, store: Store<M>, id: Id) -> Bool {
   monitor = @cell.monitor_of(store, id)
-  not is_active(monitor)
+  not has_steps(monitor)
     or has_all(store.objects.flags_of(id), @wakeups.needed_in(store.trails.state_of(monitor), 0))
 }
 
@@ -208,7 +208,7 @@ pub inline fn Solo.free<M: Memory>(self, edit store: Store<M>, id: Id) {
   claim @cell.monitor_of(store, id)
     == if (old store).trails.fails_at_end(was, @machine) { was } else { fresh }
 
-  if @census is not none and is_active(@cell.monitor(store, id)) {
+  if @census is not none and has_steps(@cell.monitor(store, id)) {
     @recount(edit store.tallies, id, store.trails.state(@cell.monitor(store, id)), start)
   }
 
@@ -253,7 +253,7 @@ inline fn Cell.clear<M: Memory>(self, edit store: Store<M>, id: Id) {
   monitor = @monitor(store, id)
   @set_monitor(edit store, id, fresh)
   store.trails.release(monitor)
-  if is_active(monitor) { @count(edit store, id, false, no_row) }
+  if has_steps(monitor) { @count(edit store, id, false, no_row) }
 }
 
 fn Solo.advance<M: Memory>(
@@ -316,7 +316,7 @@ fn Solo.steps<M: Memory>(self, store: Store<M>, id: Id) -> List<Step> {
   steps
 }
 
-// Accounts for a monitor that has just become active, or has just stopped being so.
+// Accounts for a monitor that has just taken its first step, or has just lost its steps.
 inline fn Cell.count<M: Memory>(
   self,
   edit store: Store<M>,

@@ -19,7 +19,7 @@ import ./rows { Id, no_row }
 import ./rules { Side }
 import ./store { Store }
 import ./tallies { Census, census_for }
-import ./trails { Monitor, Step, Trails, dropped, fresh, is_active, is_idle, is_under_way }
+import ./trails { Monitor, Step, Trails, dropped, fresh, has_steps, is_active, is_idle }
 import ./wakeups { Wakeups, can_skip, take_flags }
 
 pub type Tracker<M: Memory> {
@@ -225,7 +225,7 @@ inline fn Tracker.move_role(
 
   advanced = store.trails.advance(own, to, step, @machine.has_fail_line(to))
   @roles[side].put(edit store.objects, id, advanced, to)
-  store.count_monitors(Int(is_active(advanced)))
+  store.count_monitors(Int(has_steps(advanced)))
   if to != start {
     @count_role(edit store, side, id, to, is_entering: true)
     @alerts[side] |= @wakeups.needed(to, 1 - side)
@@ -239,9 +239,9 @@ inline fn Tracker.clear_role(edit self, edit store: Store<M>, side: Side, id: Id
     == (old store).alerts & ~(if @roles[side].active_count == 0 { old @alerts[side] } else { 0 })
 
   state = store.trails.state(own)
-  if is_under_way(own) { @count_role(edit store, side, id, state, is_entering: false) }
+  if is_active(own) { @count_role(edit store, side, id, state, is_entering: false) }
   @roles[side].clear(edit store.objects, id, state)
-  store.count_monitors(-Int(is_active(own)))
+  store.count_monitors(-Int(has_steps(own)))
   if @roles[side].active_count == 0 { store.alerts &= ~replace(edit @alerts[side], 0) }
 }
 

@@ -81,12 +81,12 @@ pub spec fn Trails.has_same_states(self, other: Trails<M>) -> Bool {
 
 // Whether a monitor hasn't been dropped, and is in this state.
 pub spec fn Trails.is_in(self, monitor: Monitor, state: State) -> Bool {
-  @state_of(monitor) == state and (monitor == fresh or is_active(monitor))
+  @state_of(monitor) == state and (monitor == fresh or has_steps(monitor))
 }
 
 // Whether a monitor has started, hasn't been dropped, and is in a state with an `at end` line.
 pub spec fn Trails.fails_at_end(self, monitor: Monitor, machine: Machine) -> Bool {
-  is_active(monitor) and machine.fails_at_end(@state_of(monitor))
+  has_steps(monitor) and machine.fails_at_end(@state_of(monitor))
 }
 
 // The number of the last step that a monitor has kept.
@@ -112,7 +112,7 @@ pub spec fn Trails.recalls(
 
 // Whether a word reads back as a monitor that has taken just this step.
 spec fn is_packed(monitor: Monitor, number: Int, input: Int, to: State) -> Bool {
-  is_active(monitor)
+  has_steps(monitor)
     and not is_linked(monitor)
     and monitor >> 16 == number
     and (monitor >> 8) & 0xff == input
@@ -133,19 +133,17 @@ pub fn Trails.restart(edit self) { @links = Rows(@links.width) }
 
 pub fn Trails.link_count(self) -> Int { @links.count }
 
-// Whether a monitor is neither fresh nor dropped.
-pub inline fn is_active(monitor: Monitor) -> Bool { monitor > linked }
+// Whether a monitor is in the first state. A monitor is always idle, active or dropped.
+pub inline fn is_idle(monitor: Monitor) -> Bool { monitor == fresh or is_resting(monitor) }
+
+// Whether a monitor is in a later state, and hasn't been dropped.
+pub inline fn is_active(monitor: Monitor) -> Bool { has_steps(monitor) and not is_resting(monitor) }
 
 // Whether a monitor is back in the first state, and has kept its round trip.
 pub inline fn is_resting(monitor: Monitor) -> Bool { monitor & resting == resting }
 
-// Whether a monitor is in the first state.
-pub inline fn is_idle(monitor: Monitor) -> Bool { monitor == fresh or is_resting(monitor) }
-
-// Whether a monitor has left the first state, and hasn't been dropped.
-pub inline fn is_under_way(monitor: Monitor) -> Bool {
-  is_active(monitor) and not is_resting(monitor)
-}
+// Whether a monitor is active or resting, and so is neither fresh nor dropped.
+pub inline fn has_steps(monitor: Monitor) -> Bool { monitor > linked }
 
 pub inline fn Trails.state(self, monitor: Monitor) -> State {
   claim result == @state_of(monitor)
@@ -158,7 +156,7 @@ pub inline fn Trails.state(self, monitor: Monitor) -> State {
 pub inline fn Trails.is_unfinished(self, monitor: Monitor, machine: Machine) -> Bool {
   claim result == @fails_at_end(monitor, machine)
 
-  is_active(monitor) and machine.has_end_line(@state(monitor))
+  has_steps(monitor) and machine.has_end_line(@state(monitor))
 }
 
 // Uses up a monitor, and returns what it becomes. `has_fail_line` is about the state `to`.
@@ -259,7 +257,7 @@ fn Trails.advance_far(
   claim if has_fail_line and to != (old self).state_of(monitor) { @last_of(result) == step.number }
   claim monitor != fresh or to == start or is_linked(result) or first_step(to, step) == result
 
-  if @state(monitor) == to and (monitor == fresh or is_active(monitor)) { return monitor }
+  if @state(monitor) == to and (monitor == fresh or has_steps(monitor)) { return monitor }
 
   trail = if has_returned(monitor) { @cut(monitor, @trail(monitor)) } else { monitor }
   if trail == fresh and first_step(to, step) is some(word) { return word }
@@ -283,7 +281,7 @@ inline fn Trails.extends(self, monitor: Monitor, trail: Monitor, to: State, step
     is_linked(monitor) and @is_in(monitor, to) and @last_of(monitor) == step.number
   }
 
-  is_active(monitor)
+  has_steps(monitor)
     and is_linked(monitor)
     and @previous(monitor) == trail
     and @last_step(monitor) == step
@@ -318,7 +316,7 @@ inline fn Trails.back_to(self, trail: Monitor, state: State) -> Monitor {
   // Each fork puts at least one more bit right, however long the trail is.
   var earlier = trail
   for _ in 0..=@state_bits {
-    if not is_active(earlier) { break }
+    if not has_steps(earlier) { break }
     differences = @state(earlier) ^ state
     if differences == 0 { return earlier }
     earlier = @before(@fork(earlier, differences.bit_width() - 1))
@@ -381,7 +379,7 @@ inline fn Trails.previous(self, monitor: Monitor) -> Monitor {
 
 fn Trails.last_step(self, monitor: Monitor) -> Step {
   claim result.number == @last_of(monitor)
-  claim if is_active(monitor) and not is_linked(monitor) {
+  claim if has_steps(monitor) and not is_linked(monitor) {
     is_packed(monitor, result.number, result.input, @state_of(monitor))
   }
 

@@ -54,7 +54,7 @@ test "a first step is kept whole, whether or not it fits in a word" {
   var trails = Trails<Ram>.new(256)
   monitor = trails.advance(fresh, state, step, false)
   twin = trails.advance(fresh, state, step, false, leader: monitor)
-  expect is_active(monitor) and trails.state(monitor) == state and trails.steps(monitor) == [step]
+  expect has_steps(monitor) and trails.state(monitor) == state and trails.steps(monitor) == [step]
   expect trails.agree(monitor, twin)
 }
 

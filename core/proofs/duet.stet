@@ -35,7 +35,7 @@ spec fn flags_among<M: Memory>(store: Store<M>, members: [Id; 2]) -> [Flags; 2] 
 spec fn Duet.if_at_risk(self, store: Store<M>, pair: Id, members: [Id; 2]) -> Monitor {
   monitor = @pairs.monitor_of(pair)
   is_safe = @machine.is_safe(store.trails.state_of(monitor), living_in(store.objects, members))
-  if is_active(monitor) and not is_safe { monitor } else { fresh }
+  if has_steps(monitor) and not is_safe { monitor } else { fresh }
 }
 
 // Counts the pairs up to this one whose monitors are in a state with an `at end` line.
