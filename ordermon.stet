@@ -5,10 +5,10 @@ pub module
 import ./core/engine { Engine, route_at }
 import ./core/events { Events }
 import ./core/memory { Memory, Ram }
+import ./core/monitors { EventNumber }
 import ./core/objects
 import ./core/queue { Queue, Request }
 import ./core/rules
-import ./core/trails { EventNumber }
 import ./core/violations
 
 pub type InvalidRule = rules.InvalidRule

@@ -9,16 +9,17 @@ part proofs/duet
 import ./layout { Flags, Layout, Tally, has_all, trigger }
 import ./machine { Machine, Move, State, both_living, start }
 import ./memory { Draft, Memory }
+import ./monitors {
+  EventNumber, Monitor, Step, dropped, fresh, has_steps, is_active, is_resting, number_limit,
+}
 import ./objects { Objects }
 import ./pairs { Pairs, living_among, living_in, names_of }
 import ./rows { Id, no_row }
 import ./rules { Side }
+import ./shortcuts { Shortcut, shortcuts_are_safe }
 import ./store { Store }
 import ./tallies { Census, Share, census_for }
-import ./trails {
-  EventNumber, Monitor, Shortcut, Step, Trails, dropped, fresh, has_steps, is_active, is_resting,
-  number_limit, shortcuts_are_safe,
-}
+import ./trails { Trails }
 import ./wakeups { Wakeups, take_flags }
 
 pub type Duet<M: Memory> {

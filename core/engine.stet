@@ -9,6 +9,7 @@ import ./duet { Duet, is_duet }
 import ./layout { Flags, Layout }
 import ./machine { Machine }
 import ./memory { Draft, Memory }
+import ./monitors { EventNumber, Step }
 import ./objects { Objects, met }
 import ./pairs { Pairs }
 import ./roles { Roles }
@@ -17,7 +18,6 @@ import ./rules { Pattern, Rule, free_name }
 import ./solo { Cell, Listener, Solo }
 import ./store { Store }
 import ./tracker { Tracker }
-import ./trails { EventNumber, Step }
 
 // The rules that mention a kind of event, which are the only ones that it reaches.
 pub type Route {

@@ -12,10 +12,10 @@ import ./index { Index }
 import ./layout { Layout, RuleField }
 import ./machine { Living }
 import ./memory { Draft, Memory }
+import ./monitors { Monitor, fresh }
 import ./objects { Label, Objects }
 import ./rows { Field, Id, Rows, no_row }
 import ./rules { Side }
-import ./trails { Monitor, fresh }
 
 // A row has these three for each side, and then its monitor.
 const member_field: Field = 0

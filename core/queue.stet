@@ -6,9 +6,9 @@
 
 import ./engine { Engine }
 import ./memory { Memory }
+import ./monitors { EventNumber }
 import ./objects { Label, Objects, met }
 import ./rows { Id, no_row }
-import ./trails { EventNumber }
 
 // How many calls are made while one waits between two stages.
 const gap = 12

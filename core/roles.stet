@@ -8,10 +8,10 @@
 import ./layout { Layout, RuleField }
 import ./machine { Machine, State, start }
 import ./memory { Draft, Memory }
+import ./monitors { Monitor, dropped, fresh, has_steps }
 import ./objects { Objects }
 import ./rows { Field, Id, Rows, no_row }
 import ./rules { Side }
-import ./trails { Monitor, dropped, fresh, has_steps }
 
 const object_field: Field = 0
 

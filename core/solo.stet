@@ -3,12 +3,11 @@
 import ./layout { Flags, Layout, RuleField, Tally, has_all, trigger }
 import ./machine { Machine, State, both_living, start }
 import ./memory { Memory }
+import ./monitors { EventNumber, Monitor, Step, dropped, fresh, has_steps, is_idle }
 import ./rows { Id, no_row }
+import ./shortcuts { Shortcut, shortcuts_are_safe }
 import ./store { Store }
 import ./tallies { Census, Tallies }
-import ./trails {
-  EventNumber, Monitor, Shortcut, Step, dropped, fresh, has_steps, is_idle, shortcuts_are_safe,
-}
 import ./wakeups { Wakeups, can_skip, take_flags }
 
 pub type Solo {

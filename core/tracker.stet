@@ -13,13 +13,14 @@ import ./layout { Flags, Layout, has_all, trigger }
 import ./leaps { Leaps }
 import ./machine { Living, Machine, State, both_living, start }
 import ./memory { Draft, Memory }
+import ./monitors { Monitor, Step, dropped, fresh, has_steps, is_active, is_idle }
 import ./pairs { Pairs, living_among, living_in, names_of }
 import ./roles { Roles, nowhere }
 import ./rows { Id, no_row }
 import ./rules { Side }
 import ./store { Store }
 import ./tallies { Census, census_for }
-import ./trails { Monitor, Step, Trails, dropped, fresh, has_steps, is_active, is_idle }
+import ./trails { Trails }
 import ./wakeups { Wakeups, can_skip, take_flags }
 
 pub type Tracker<M: Memory> {

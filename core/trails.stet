@@ -6,42 +6,23 @@
 // monitor that has just come back to a state with a `fail` line keeps all the steps that it had,
 // and that one too. It lets go of the round trip when it next moves.
 //
-// Most monitors have taken one step at most, and fit in a word with their trail. A later step is
-// kept in a link, which holds the monitor that took it. Copies of a monitor share their links, and
-// go on sharing them while they take the same steps, so that their words can be compared.
+// A step that doesn't fit in a monitor's word (monitors.stet) is kept in a link, which holds the
+// monitor that took it. Copies of a monitor share their links, and go on sharing them while they
+// take the same steps, so that their words can be compared.
 //
 // Each step has to know whether its state is on the trail already, and a rule that counts has long
 // trails. So a trail is also a search tree. A link has a fork for each bit of its state, which
 // leads to the latest earlier step whose state differs in that bit, and in none above it.
 
-import ./machine { Machine, Move, State, both_living, start }
+import ./machine { Machine, State, start }
 import ./memory { Draft, Memory }
+import ./monitors {
+  EventNumber, Monitor, Step, dropped, event_number, first_step, fresh, has_returned, has_steps,
+  is_idle, is_linked, is_packed, is_resting, link_of, linked, linked_to, packed_state, packed_step,
+  resting, returned,
+}
 import ./objects { Label }
 import ./rows { Field, Id, Rows, no_row }
-
-// Events are numbered from 1, so a monitor that has taken a step never looks like one that hasn't.
-pub type EventNumber = Size where it > 0
-
-// An event as one rule saw it. `ignored` is the object that the input's `_` stood for.
-pub data Step { number: EventNumber, input: u32, ignored: Label? = none }
-
-// From the high bits down, this is a first step's number, a byte for its input and a byte for the
-// state, or else a link's id and two bytes for its kind.
-pub type Monitor = u64
-
-pub const fresh: Monitor = 0
-
-// Takes the place of a monitor that can no longer fail, so that it doesn't start again.
-pub const dropped: Monitor = 0xfe
-
-// The kinds of linked monitor. Each has all the bits of the one before. The last step of a
-// `returned` one closed a round trip, and that of a `resting` one did so in the first state.
-const linked: u64 = 0xff
-const returned: u64 = 0x1ff
-const resting: u64 = 0x3ff
-
-// Later events don't fit in a word.
-pub const number_limit = 1 << 48
 
 const number_field: Field = 0
 const previous_field: Field = 8
@@ -110,15 +91,6 @@ pub spec fn Trails.recalls(
   if machine.fails_in(to) { @last_of(monitor) == number } else { to != start or monitor == fresh }
 }
 
-// Whether a word reads back as a monitor that has taken just this step.
-spec fn is_packed(monitor: Monitor, number: Int, input: Int, to: State) -> Bool {
-  has_steps(monitor)
-    and not is_linked(monitor)
-    and monitor >> 16 == number
-    and (monitor >> 8) & 0xff == input
-    and monitor & 0xff == to
-}
-
 // No monitor may be given a higher state than this one.
 pub fn Trails.new(last_state: State) -> Trails<M> {
   state_bits = last_state.bit_width()
@@ -133,22 +105,10 @@ pub fn Trails.restart(edit self) { @links = Rows(@links.width) }
 
 pub fn Trails.link_count(self) -> Int { @links.count }
 
-// Whether a monitor is in the first state. A monitor is always idle, active or dropped.
-pub inline fn is_idle(monitor: Monitor) -> Bool { monitor == fresh or is_resting(monitor) }
-
-// Whether a monitor is in a later state, and hasn't been dropped.
-pub inline fn is_active(monitor: Monitor) -> Bool { has_steps(monitor) and not is_resting(monitor) }
-
-// Whether a monitor is back in the first state, and has kept its round trip.
-pub inline fn is_resting(monitor: Monitor) -> Bool { monitor & resting == resting }
-
-// Whether a monitor is active or resting, and so is neither fresh nor dropped.
-pub inline fn has_steps(monitor: Monitor) -> Bool { monitor > linked }
-
 pub inline fn Trails.state(self, monitor: Monitor) -> State {
   claim result == @state_of(monitor)
 
-  if not is_linked(monitor) { return u32(monitor & 0xff) }
+  if not is_linked(monitor) { return packed_state(monitor) }
   if is_resting(monitor) { start } else { @links.get32(link_of(monitor), state_field) }
 }
 
@@ -345,7 +305,7 @@ inline fn Trails.add_link(
   @links.set64(link, ignored_event_field, u64(step.ignored?.first_event else 0))
   @links.set64(link, ignored_address_field, step.ignored?.address else 0)
   @set_forks(link, to)
-  (u64(link) << 16) | kind
+  linked_to(link, kind)
 }
 
 inline fn Trails.set_forks(edit self, link: Id, state: State) {
@@ -383,9 +343,7 @@ fn Trails.last_step(self, monitor: Monitor) -> Step {
     is_packed(monitor, result.number, result.input, @state_of(monitor))
   }
 
-  if not is_linked(monitor) {
-    return Step { number: event_number(monitor >> 16), input: u32((monitor >> 8) & 0xff) }
-  }
+  if not is_linked(monitor) { return packed_step(monitor) }
 
   link = link_of(monitor)
   first_event = @links.get64(link, ignored_event_field)
@@ -400,123 +358,3 @@ fn Trails.last_step(self, monitor: Monitor) -> Step {
     },
   }
 }
-
-// An input's commonest move, worked out in advance. That's a first step outward, or else the way
-// back from one. `far_end` is the state that isn't the first, and `code` is 0 for the way back.
-pub type Shortcut { pub readonly far_end: State, from: u16, code: u16 }
-
-// No monitor's lowest byte is this one's `from`.
-const no_shortcut = Shortcut { far_end: start, from: 0x100, code: 0 }
-
-// Wherever it applies, a shortcut makes the move that the tables give, and that's no violation.
-pub spec fn Shortcut.follows(self, machine: Machine, input: Int) -> Bool {
-  if @from > 0xff { return @code == 0 and @far_end == start }
-  if @far_end == start or @far_end >= dropped { return false }
-  if @code == 0 {
-    @from == @far_end
-      and not machine.fails_in(start)
-      and machine.move_of(@far_end, input) == Move { to: start, is_violation: false }
-  } else {
-    @from == start
-      and machine.move_of(start, input) == Move { to: @far_end, is_violation: false }
-      and not machine.is_safe(@far_end, both_living)
-      and @code == input * 256 + @far_end
-  }
-}
-
-// The monitor that a shortcut leaves.
-pub spec fn Shortcut.word(self, number: EventNumber) -> Monitor {
-  opaque
-  if @code == 0 or number >= number_limit { fresh } else { u64(number * 0x1_0000 + @code) }
-}
-
-// A shortcut skips no violation, wakes no dropped monitor, and leaves the word that it should.
-pub proof fn shortcuts_are_safe<M: Memory>(
-  shortcut: Shortcut,
-  machine: Machine,
-  input: Int,
-  trails: Trails<M>,
-  monitor: Monitor,
-  number: EventNumber,
-) {
-  require shortcut.follows(machine, input), shortcut.applies(monitor, number)
-
-  state = trails.state_of(monitor)
-  move = machine.move_of(state, input)
-  claim monitor != dropped and not is_linked(monitor) and not move.is_violation
-  claim trails.is_in(shortcut.word(number), move.to)
-  claim trails.recalls(shortcut.word(number), machine, move.to, number)
-  claim if shortcut.is_outward() {
-    state == start
-      and move.to == shortcut.far_end
-      and is_packed(shortcut.word(number), number, input, move.to)
-  } else {
-    state == shortcut.far_end and move.to == start
-  }
-}
-
-pub fn Shortcut.new(machine: Machine, input: Size) -> Shortcut {
-  claim result.follows(machine, input)
-
-  move = machine.move(start, input)
-  if move.to != start and not move.is_violation and machine.can_fail(move.to, both_living) {
-    return Shortcut {
-      far_end: move.to,
-      from: 0,
-      code: code_of(input, move.to) else return no_shortcut,
-    }
-  }
-
-  // The way back would lose a round trip that a violation may have to list.
-  if machine.has_fail_line(start) { return no_shortcut }
-
-  home = Move { to: start, is_violation: false }
-  for state in 1..min(machine.state_count, Int(dropped)) {
-    if machine.move(u32(state), input) == home {
-      return Shortcut { far_end: u32(state), from: u16(state), code: 0 }
-    }
-  }
-
-  no_shortcut
-}
-
-pub inline fn Shortcut.applies(self, monitor: Monitor, number: EventNumber) -> Bool {
-  monitor & 0xff == @from and number < number_limit
-}
-
-pub inline fn Shortcut.is_outward(self) -> Bool { @code != 0 }
-
-pub inline fn Shortcut.result(self, number: EventNumber) -> Monitor {
-  require number < number_limit
-  claim result == @word(number)
-
-  packed(number, @code) * u64(@is_outward())
-}
-
-// The monitor that has taken just this step, if it fits in a word.
-inline fn first_step(to: State, step: Step) -> Monitor? {
-  if to == start or step.number >= number_limit or step.ignored is not none { return none }
-  packed(step.number, try code_of(step.input, to))
-}
-
-inline fn packed(number: EventNumber, code: u16) -> Monitor {
-  require number < number_limit
-  claim result >> 16 == number and result & 0xffff == code
-
-  (u64(number) << 16) | code
-}
-
-// The low two bytes of a monitor that has taken one step, if they have room for it.
-inline fn code_of(input: Size, to: State) -> u16? {
-  if input <= 0xff and to < dropped { u16((input << 8) | to) } else { none }
-}
-
-inline fn event_number(word: u64) -> EventNumber {
-  EventNumber.of(word) else panic("a trail holds the numbers of real events")
-}
-
-inline fn is_linked(monitor: Monitor) -> Bool { monitor & 0xff == linked }
-
-inline fn has_returned(monitor: Monitor) -> Bool { monitor & returned == returned }
-
-inline fn link_of(monitor: Monitor) -> Id { u32.wrap(monitor >> 16) }

@@ -1,6 +1,5 @@
 import random
 import ./memory { Ram }
-import ./rules
 
 fn Trails.numbers(self, monitor: Monitor) -> List<Int> { @steps(monitor).map(step => step.number) }
 
@@ -122,11 +121,4 @@ test "each state on a long trail is found where it is, and no other is found" (s
       expect trails.back_to(monitor, state) == (known.get(state) else fresh)
     }
   }
-}
-
-test "a shortcut is only taken by an event whose number fits in a word" {
-  shortcut = Shortcut(Machine(rules.parse("rule r(x)\na: go(x) -> b\nb: go(x) -> fail")[0]), 0)
-  last = (1 << 48) - 1
-  expect shortcut.applies(fresh, last) and not shortcut.applies(fresh, last + 1)
-  expect Trails<Ram>.new(3).steps(shortcut.result(last)) == [Step { number: last, input: 0 }]
 }

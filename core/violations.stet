@@ -1,9 +1,9 @@
 // What's reported when a rule is broken.
 
 import ./machine { Machine }
+import ./monitors { Step }
 import ./objects { Label, Object }
 import ./rules { free_name }
-import ./trails { Step }
 
 // `objects` are in the order of the rule's parameters. A rule about pairs has just one here if that
 // object broke it by its own events, whoever its partner might be.
