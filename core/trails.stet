@@ -9,10 +9,8 @@
 // A step that doesn't fit in a monitor's word (monitors.stet) is kept in a link, which holds the
 // monitor that took it. Copies of a monitor share their links, and go on sharing them while they
 // take the same steps, so that their words can be compared.
-//
-// Each step has to know whether its state is on the trail already, and a rule that counts has long
-// trails. So a trail is also a search tree. A link has a fork for each bit of its state, which
-// leads to the latest earlier step whose state differs in that bit, and in none above it.
+
+part forks
 
 import ./machine { Machine, State, start }
 import ./memory { Draft, Memory }
@@ -25,7 +23,7 @@ import ./objects { Label }
 import ./rows { Field, Id, Rows, no_row }
 
 const number_field: Field = 0
-const previous_field: Field = 8
+const origin_field: Field = 8
 const input_field: Field = 16
 const state_field: Field = 20
 
@@ -36,11 +34,9 @@ const users_field: Field = 24
 const ignored_event_field: Field = 28
 const ignored_address_field: Field = 36
 
-// The forks come last. Each is the link after the step that it leads to, since that step may not
-// have one, or else it's `no_row`.
+// The forks come last, with four bytes for each bit of a state.
 const forks_field: Field = 44
 
-type Bit = Int where 0 <= it < 32
 type BitCount = Int where 0 <= it <= 32
 
 pub type Trails<M: Memory> { links: Rows<M>, state_bits: BitCount }
@@ -143,7 +139,7 @@ pub inline fn Trails.advance(
 
   if monitor == fresh and first_step(to, step) is some(word) { return word }
 
-  @advance_far(monitor, to, step, has_fail_line, leader)
+  @advance_by_links(monitor, to, step, has_fail_line, leader)
 }
 
 // Returns a copy that can be advanced and released apart from the original.
@@ -167,7 +163,7 @@ pub inline fn Trails.release(edit self, monitor: Monitor) {
     users = @links.get32(link, users_field) - 1
     @links.set32(link, users_field, users)
     if users > 0 { return }
-    rest = @links.get64(link, previous_field)
+    rest = @links.get64(link, origin_field)
     @links.remove(link)
   }
 }
@@ -193,7 +189,7 @@ pub fn Trails.steps(self, monitor: Monitor) -> List<Step> {
     invariant if steps.is_empty() { rest == monitor } else { steps[0].number == @last_of(monitor) }
 
     steps.push(@last_step(rest))
-    rest = @previous(rest)
+    rest = @without_last_step(rest)
   }
 
   steps.reverse()
@@ -205,7 +201,8 @@ pub fn Trails.last_number(self, monitor: Monitor) -> Int {
   if monitor == fresh { 0 } else { @last_step(monitor).number }
 }
 
-fn Trails.advance_far(
+// The rest of `advance`, for a step that can't be taken within the monitor's own word.
+fn Trails.advance_by_links(
   edit self,
   monitor: Monitor,
   to: State,
@@ -243,7 +240,7 @@ inline fn Trails.extends(self, monitor: Monitor, trail: Monitor, to: State, step
 
   has_steps(monitor)
     and is_linked(monitor)
-    and @previous(monitor) == trail
+    and @without_last_step(monitor) == trail
     and @last_step(monitor) == step
     and @state(monitor) == to
 }
@@ -266,39 +263,21 @@ inline fn Trails.cut(edit self, monitor: Monitor, earlier: Monitor) -> Monitor {
 
 // A monitor without the round trip that it may have kept.
 inline fn Trails.trail(self, monitor: Monitor) -> Monitor {
-  if has_returned(monitor) { @back_to(@previous(monitor), @state(monitor)) } else { monitor }
-}
-
-// Returns the part of a trail that led to this state, or `fresh` if it doesn't pass through it.
-inline fn Trails.back_to(self, trail: Monitor, state: State) -> Monitor {
-  claim result == fresh or @is_in(result, state)
-
-  // Each fork puts at least one more bit right, however long the trail is.
-  var earlier = trail
-  for _ in 0..=@state_bits {
-    if not has_steps(earlier) { break }
-    differences = @state(earlier) ^ state
-    if differences == 0 { return earlier }
-    earlier = @before(@fork(earlier, differences.bit_width() - 1))
+  if has_returned(monitor) {
+    @back_to(@without_last_step(monitor), @state(monitor))
+  } else {
+    monitor
   }
-
-  fresh
 }
 
-// Uses up `previous`.
-inline fn Trails.add_link(
-  edit self,
-  previous: Monitor,
-  to: State,
-  step: Step,
-  kind: u64,
-) -> Monitor {
+// Uses up `origin`.
+inline fn Trails.add_link(edit self, origin: Monitor, to: State, step: Step, kind: u64) -> Monitor {
   proved require kind == linked or kind == returned or kind == resting and to == start
   claim is_linked(result) and @is_in(result, to) and @last_of(result) == step.number
 
   link = @links.add()
   @links.set64(link, number_field, u64(step.number))
-  @links.set64(link, previous_field, previous)
+  @links.set64(link, origin_field, origin)
   @links.set32(link, input_field, step.input)
   @links.set32(link, state_field, to)
   @links.set32(link, users_field, 1)
@@ -308,33 +287,11 @@ inline fn Trails.add_link(
   linked_to(link, kind)
 }
 
-inline fn Trails.set_forks(edit self, link: Id, state: State) {
-  claim @links.differs_only_at(old @links, link, forks_field, 4 * @state_bits)
-
-  // `nearest` is the latest step whose state is the same in the bits that are done.
-  var after = link, nearest = @before(link)
-  var differences = @state(nearest) ^ state
-  for bit in reverse 0..@state_bits {
-    var fork = @fork(nearest, bit)
-    if (differences >> bit) & 1 == 1 {
-      swap(edit fork, edit after)
-      nearest = @before(after)
-      differences = @state(nearest) ^ state
-    }
-
-    @links.set32(link, forks_field + 4 * bit, fork)
-  }
-}
-
-inline fn Trails.fork(self, monitor: Monitor, bit: Bit) -> Id {
-  if is_linked(monitor) { @links.get32(link_of(monitor), forks_field + 4 * bit) } else { no_row }
-}
-
 // The monitor that took a link's step. For `no_row` that's `fresh`.
-inline fn Trails.before(self, link: Id) -> Monitor { @links.get64(link, previous_field) }
+inline fn Trails.origin(self, link: Id) -> Monitor { @links.get64(link, origin_field) }
 
-inline fn Trails.previous(self, monitor: Monitor) -> Monitor {
-  if is_linked(monitor) { @before(link_of(monitor)) } else { fresh }
+inline fn Trails.without_last_step(self, monitor: Monitor) -> Monitor {
+  if is_linked(monitor) { @origin(link_of(monitor)) } else { fresh }
 }
 
 fn Trails.last_step(self, monitor: Monitor) -> Step {
