@@ -5,6 +5,7 @@
 
 part proofs/engine
 
+import ./cells { Cell }
 import ./duet { Duet, is_duet }
 import ./layout { Flags, Layout }
 import ./machine { Machine }
@@ -15,7 +16,7 @@ import ./pairs { Pairs }
 import ./roles { Roles }
 import ./rows { Id, no_row }
 import ./rules { Pattern, Rule, free_name }
-import ./solo { Cell, Listener, Solo }
+import ./solo { Listener, Solo }
 import ./store { Store }
 import ./tracker { Tracker }
 

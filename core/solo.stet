@@ -1,13 +1,14 @@
-// Runs a rule about one object, whose monitors are in the objects' own rows.
+// Runs a rule about one object, whose monitors are in the objects' own rows (cells.stet).
 
-import ./layout { Flags, Layout, RuleField, Tally, has_all, trigger }
+import ./cells { Cell }
+import ./layout { Flags, Layout, Tally, has_all, trigger }
 import ./machine { Machine, State, both_living, start }
 import ./memory { Memory }
-import ./monitors { EventNumber, Monitor, Step, dropped, fresh, has_steps, is_idle }
+import ./monitors { EventNumber, Monitor, Step, dropped, fresh, has_steps }
 import ./rows { Id, no_row }
 import ./shortcuts { Shortcut, shortcuts_are_safe }
 import ./store { Store }
-import ./tallies { Census, Tallies }
+import ./tallies { Census, Tallies, census_for }
 import ./wakeups { Wakeups, can_skip, take_flags }
 
 pub type Solo {
@@ -20,14 +21,6 @@ pub type Solo {
   census: Census?,
 }
   claim @wakeups.cover(@machine) and @wakeups.never_skip_openers(@machine)
-
-// Where an object's row has its monitor for one rule.
-pub type Cell {
-  monitor_field: RuleField,
-  // Names the object that `_` stood for in the trail's first step, which then needs no link.
-  ignored_field: RuleField?,
-}
-  claim @ignored_field is not some(field) or field >= @monitor_field + 8
 
 // How the rule takes one of its machine's inputs.
 pub type Listener {
@@ -44,10 +37,6 @@ pub type Listener {
   has_census: Bool,
   // Where the engine keeps the Solo, which is only needed if the shortcut doesn't apply.
   pub readonly position: Size,
-}
-
-spec fn Cell.monitor_of<M: Memory>(self, store: Store<M>, id: Id) -> Monitor {
-  store.objects.long_word(id, @monitor_field)
 }
 
 // Whether an object's monitor has done what the tables say for this input: it has reported any
@@ -109,16 +98,15 @@ pub spec fn Listener.is_among(self, solos: [Solo]) -> Bool {
 }
 
 pub fn Solo.new(take machine: Machine, rule: Size, edit layout: Layout) -> Solo {
-  starts_with_two = machine.openers().any(pattern => pattern.has_two_objects())
-  monitor_field = layout.field(8)
-  cell = Cell { monitor_field, ignored_field: if starts_with_two { layout.field(4) } else { none } }
+  cell = Cell(machine, edit layout)
   flags = take_flags(machine, edit layout)
-  var tallies = List<Tally?>()
-  for input, flag in flags {
-    tallies.push(if flag == 0 and can_skip(machine, input) { layout.tally() } else { none })
+  lacks_flag = List.filled_by(flags.size, input => flags[input] == 0 and can_skip(machine, input))
+  census: Census? = if lacks_flag.has(true) {
+    census_for(machine, edit layout, input => lacks_flag[input])
+  } else {
+    none
   }
 
-  census: Census? = if tallies.any(t => t is not none) { Census(machine, tallies) } else { none }
   Solo { cell, wakeups: Wakeups(machine, flags), census, machine, rule }
 }
 
@@ -197,8 +185,7 @@ pub inline fn Listener.observe<M: Memory>(
 
   store.objects.lower(id, @lowers)
   store.objects.raise(id, @raises)
-  @cell.set_monitor(edit store, id, @shortcut.result(number))
-  @cell.count(edit store, id, @shortcut.is_outward(), ignored)
+  @cell.take_shortcut(edit store, id, @shortcut, number, ignored)
 }
 
 // The object has just been freed. If the run's end will report it, it keeps its row until then.
@@ -231,7 +218,7 @@ pub fn Solo.report_end<M: Memory>(self, edit store: Store<M>, number: Size) {
 
     id = done + 1
     if store.trails.is_unfinished(@cell.monitor(store, id), @machine) {
-      steps = @steps(store, id)
+      steps = @cell.steps(store, id)
       store.reports.add_end(@machine, @rule, [store.objects.object(id), none], steps, number)
     }
   }
@@ -242,17 +229,6 @@ inline fn Solo.recount<M: Memory>(self, edit tallies: Tallies<M>, id: Id, from: 
   census = @census else return
   tallies.subtract(census.shares(from), [id, no_row])
   tallies.add(census.shares(to), [id, no_row])
-}
-
-// Leaves an object with a fresh monitor.
-inline fn Cell.clear<M: Memory>(self, edit store: Store<M>, id: Id) {
-  claim @monitor_of(store, id) == fresh
-  claim store.objects.differs_only_in(old store.objects, id)
-
-  monitor = @monitor(store, id)
-  @set_monitor(edit store, id, fresh)
-  store.trails.release(monitor)
-  if has_steps(monitor) { @count(edit store, id, false, no_row) }
 }
 
 fn Solo.advance<M: Memory>(
@@ -273,8 +249,10 @@ fn Solo.advance<M: Memory>(
   store.count_visit()
   state = store.trails.state(monitor)
   move = @machine.move(state, input)
-  var step = Step { number, input, ignored: store.objects.get(ignored) }
-  if move.is_violation { @report(edit store, id, step) }
+  if move.is_violation {
+    @report(edit store, id, Step { number, input, ignored: store.objects.get(ignored) })
+  }
+
   if move.to == state { return }
 
   store.objects.lower(id, @wakeups.needed(state, 0))
@@ -286,13 +264,7 @@ fn Solo.advance<M: Memory>(
     return
   }
 
-  if is_idle(monitor) {
-    // A new first step takes the place of any round trip's.
-    if monitor != fresh { @cell.count(edit store, id, false, no_row) }
-    @cell.count(edit store, id, true, ignored)
-    step.ignored = none
-  }
-
+  step = @cell.begin_step(edit store, id, monitor, Step { number, input }, ignored)
   @recount(edit store.tallies, id, state, move.to)
   store.objects.raise(id, @wakeups.needed(move.to, 0))
   advanced = store.trails.advance(monitor, move.to, step, has_fail_line)
@@ -302,46 +274,6 @@ fn Solo.advance<M: Memory>(
 fn Solo.report<M: Memory>(self, edit store: Store<M>, id: Id, last: Step) {
   claim store.reports.has_added(old store.reports, @rule, last.number)
 
-  steps = @steps(store, id)
+  steps = @cell.steps(store, id)
   store.reports.add(@machine, @rule, [store.objects.object(id), none], steps, last)
-}
-
-fn Solo.steps<M: Memory>(self, store: Store<M>, id: Id) -> List<Step> {
-  var steps = store.trails.steps(@cell.monitor(store, id))
-  if not steps.is_empty() and @cell.ignored_field is some(field) {
-    steps[0].ignored = store.objects.get(store.objects.rows.get32(id, field))
-  }
-
-  steps
-}
-
-// Accounts for a monitor that has just taken its first step, or has just lost its steps.
-inline fn Cell.count<M: Memory>(
-  self,
-  edit store: Store<M>,
-  id: Id,
-  is_starting: Bool,
-  ignored: Id,
-) {
-  claim @monitor_of(store, id) == @monitor_of(old store, id)
-  claim store.objects.has_same_flags(old store.objects)
-  claim store.objects.differs_only_in(old store.objects, id)
-
-  store.count_monitors(2 * Int(is_starting) - 1)
-  field = @ignored_field else return
-  if is_starting {
-    store.objects.set32(id, field, ignored)
-    if ignored != no_row { store.objects.hold(ignored) }
-  } else {
-    held = store.objects.rows.get32(id, field)
-    if held != no_row { store.objects.release(held) }
-  }
-}
-
-inline fn Cell.monitor<M: Memory>(self, store: Store<M>, id: Id) -> Monitor {
-  store.objects.get64(id, @monitor_field)
-}
-
-inline fn Cell.set_monitor<M: Memory>(self, edit store: Store<M>, id: Id, monitor: Monitor) {
-  store.objects.set64(id, @monitor_field, monitor)
 }
