@@ -1,7 +1,7 @@
 // What the monitors of all the rules share.
 
 import ./layout { Flags, Layout, has_all }
-import ./machine { State }
+import ./machine { Machine }
 import ./memory { Draft, Memory }
 import ./objects { Objects }
 import ./rows { Id }
@@ -22,12 +22,12 @@ pub data Store<M: Memory> {
   visits: Int = 0,
 }
 
-// `last_state` is the highest that any rule has.
-pub fn Store.new<M: Memory + Owned>(layout: Layout, last_state: State) -> Store<M> {
+pub fn Store.new<M: Memory + Owned>(layout: Layout, machines: [Machine]) -> Store<M> {
+  last_state = machines.map(machine => machine.state_count - 1).max() else 0
   Store {
     objects: Objects(layout.width),
     tallies: Tallies(layout.tally_count),
-    trails: Trails(last_state),
+    trails: Trails(u32(last_state)),
     reports: Reports(),
   }
 }

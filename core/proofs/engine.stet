@@ -2,13 +2,10 @@
 
 part of engine
 
-spec fn Route.leads_to<M: Memory>(
-  self,
-  solos: [Solo],
-  duets: [Duet<M>],
-  trackers: [Tracker<M>],
-) -> Bool {
-  @is_served_by(solos) and @stops_at_duets(duets) and @stops_at_trackers(trackers)
+spec fn Route.leads_to<M: Memory>(self, runners: Runners<M>) -> Bool {
+  @is_served_by(runners.solos)
+    and @stops_at_duets(runners.duets)
+    and @stops_at_trackers(runners.trackers)
 }
 
 spec fn Route.is_served_by(self, solos: [Solo]) -> Bool {
