@@ -40,7 +40,7 @@ pub fn Engine.new<M: Memory + Owned>(rules: [Rule]) -> Engine<M> {
     for at, input in machines[rule].inputs {
       invariant every _, route in routes { route.leads_to(runners) }
 
-      route_for(edit routes, input.pattern).add(runners, kind, position, at)
+      route_for(edit routes, input.pattern).add(runners, kind, position, u32(at))
     }
   }
 

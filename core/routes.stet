@@ -38,6 +38,8 @@ fn kind_of(machine: Machine) -> Kind {
 // Duets come last since they lose least by that: they just read a tally that they keep anyway. A
 // Solo without a flag has to start keeping one, and a Tracker has more to read.
 fn in_flag_order(machines: [Machine]) -> List<(Size, Kind)> {
+  claim every entry in result { entry.0 < machines.size }
+
   kinds: List<(Size, Kind)> = List.filled_by(machines.size, rule => (rule, kind_of(machines[rule])))
   kinds.sorted_by(((_, kind)) => kind is :duet)
 }
@@ -50,6 +52,8 @@ fn Runners.add<M: Memory + Owned>(
   rule: Size,
   edit layout: Layout,
 ) -> Size {
+  claim result < @count(kind)
+
   match kind {
     :solo => pushed(edit @solos, Solo(machine, rule, edit layout))
     :duet => pushed(edit @duets, Duet<M>.new(machine, rule, edit layout))
@@ -76,7 +80,9 @@ fn route_for(edit routes: Map<Text, Route>, pattern: Pattern) -> edit Route {
 }
 
 // Makes the route reach one input of one runner.
-fn Route.add<M: Memory>(edit self, runners: Runners<M>, kind: Kind, position: Size, input: Size) {
+fn Route.add<M: Memory>(edit self, runners: Runners<M>, kind: Kind, position: Size, input: u32) {
+  proved require position < runners.count(kind)
+
   match kind {
     :solo => {
       listener = runners.solos[position].listener(position, input)
@@ -84,14 +90,14 @@ fn Route.add<M: Memory>(edit self, runners: Runners<M>, kind: Kind, position: Si
       @solos.push(listener)
     }
     :duet => {
-      triggers = runners.duets[position].triggers(u32(input))
+      triggers = runners.duets[position].triggers(input)
       @triggers |= triggers
-      @duets.push(Stop { position, input: u32(input), triggers })
+      @duets.push(Stop { position, input, triggers })
     }
     :tracker => {
       triggers = runners.trackers[position].triggers(input)
       @triggers |= triggers
-      @trackers.push(Stop { position, input: u32(input), triggers })
+      @trackers.push(Stop { position, input, triggers })
     }
   }
 }

@@ -99,15 +99,10 @@ pub spec fn Listener.is_among(self, solos: [Solo]) -> Bool {
 
 pub fn Solo.new(take machine: Machine, rule: Size, edit layout: Layout) -> Solo {
   cell = Cell(machine, edit layout)
-  flags = take_flags(machine, edit layout)
-  lacks_flag = List.filled_by(flags.size, input => flags[input] == 0 and can_skip(machine, input))
-  census: Census? = if lacks_flag.has(true) {
-    census_for(machine, edit layout, input => lacks_flag[input])
-  } else {
-    none
-  }
-
-  Solo { cell, wakeups: Wakeups(machine, flags), census, machine, rule }
+  wakeups = Wakeups(machine, take_flags(machine, edit layout))
+  census =
+    census_for(machine, edit layout, input => wakeups.flag(input) == 0 and can_skip(machine, input))
+  Solo { cell, wakeups, census: if census.is_empty() { none } else { census }, machine, rule }
 }
 
 pub fn Solo.listener(self, position: Size, input: Size) -> Listener {

@@ -73,7 +73,7 @@ fn Column.grow_to(edit self, size: Size) {
 pub type Census { by_input: List<Tally?>, by_state: List<List<Share>> }
 
 // Takes each input's tally. Only an input about one object can have one.
-pub fn Census.new(machine: Machine, tallies: [Tally?]) -> Census {
+fn Census.new(machine: Machine, tallies: [Tally?]) -> Census {
   Census {
     by_input: tallies,
     by_state: List.filled_by(machine.state_count, state => shares_in(machine, tallies, u32(state))),
@@ -90,6 +90,8 @@ pub fn census_for(machine: Machine, edit layout: Layout, is_counted: fn(Size) ->
 
   Census(machine, tallies)
 }
+
+pub fn Census.is_empty(self) -> Bool { @by_input.all(tally => tally is none) }
 
 pub inline fn Census.tally(self, input: Size) -> Tally? { @by_input[input] }
 

@@ -2,6 +2,14 @@
 
 part of engine
 
+spec fn Runners.count(self, kind: Kind) -> Int {
+  match kind {
+    :solo => @solos.size
+    :duet => @duets.size
+    :tracker => @trackers.size
+  }
+}
+
 spec fn Route.leads_to<M: Memory>(self, runners: Runners<M>) -> Bool {
   @is_served_by(runners.solos)
     and @stops_at_duets(runners.duets)
