@@ -3,6 +3,9 @@
 // A pair that isn't stored is normally taken to match one of its roles. So a dropped pair leaves a
 // marker, or a later event would bring it back from the wrong state. It needs none if one of its
 // roles is spent, since a spent role gets no new pairs, or if neither object can have more events.
+//
+// The claims cover each decision to drop. They don't say that a role then stands in for the pair,
+// or that a dropped pair doesn't start again.
 
 part of tracker
 

@@ -159,7 +159,7 @@ inline fn Duet.drop_if_safe(edit self, edit store: Store<M>, pair: Id, members: 
   @pairs.remove(edit store.objects, pair)
 }
 
-// Reports each monitor that the run has left unfinished.
+// Reports each monitor that the run has left unfinished. The claim covers only how many.
 pub fn Duet.report_end(self, edit store: Store<M>, number: Size) {
   claim store.reports.has_grown(
     old store.reports,

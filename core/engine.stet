@@ -1,4 +1,10 @@
 // Takes each event to the rules that it concerns.
+//
+// The claims say which object an address means, and that the monitors which a call sets or removes
+// are those of the objects that it names, or of pairs that have all of those. They don't say that a
+// call reaches every monitor that it concerns, with its objects in their order. Nor do they say
+// that `finish` reports every rule before `restart`, or that the next run then goes as a new
+// engine's would.
 
 part routes, proofs/engine
 

@@ -1,4 +1,7 @@
 // The kinds of event that a checker's rules mention.
+//
+// The claims about `observe` begin once `position_of` has answered, so none covers finding an event
+// by its name.
 
 // A kind of event, such as `move`, which `Checker.event` looks up once so that `observe` is fast.
 pub type Event { pub readonly name: Text, position: u32, ending: [u64; 2] }

@@ -1,5 +1,9 @@
 // A rule as lookup tables: what each event does in each state, and which states can still lead to
 // a violation.
+//
+// The claims about monitors, here and elsewhere, take these tables for the rule, and none says that
+// the moves match its text. `dropping_is_safe` shows that a state which the tables let go can't
+// fail. Tables that never let one go would pass it too.
 
 import ./rules { Pattern, Rule, Side }
 

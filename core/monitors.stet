@@ -1,5 +1,8 @@
 // A monitor is a state and the steps that led there, as one word. Most monitors have taken one step
 // at most, and the word holds all of that. Otherwise it leads to a link, which trails.stet keeps.
+//
+// A monitor is idle in the first state, active in any other, or else dropped. An idle one is fresh,
+// or else resting if it has kept a round trip.
 
 import ./machine { State, start }
 import ./objects { Label }
@@ -38,7 +41,7 @@ pub spec fn is_packed(monitor: Monitor, number: Int, input: Int, to: State) -> B
     and monitor & 0xff == to
 }
 
-// Whether a monitor is in the first state. A monitor is always idle, active or dropped.
+// Whether a monitor is in the first state.
 pub inline fn is_idle(monitor: Monitor) -> Bool { monitor == fresh or is_resting(monitor) }
 
 // Whether a monitor is in a later state, and hasn't been dropped.

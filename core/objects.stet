@@ -1,4 +1,9 @@
 // Tells apart the objects that live at one address at different times. Each has a row.
+//
+// The claims show that no two living objects share a row. The rules aren't proved to count their
+// holds rightly, so that rests on three panics, which stop a rule from reaching past the end of a
+// row, holding one that's not in use, or giving a living object's away. No claim says that a new
+// object's monitors start afresh, or that a freed object's row lasts as long as a monitor needs it.
 
 part proofs/objects
 

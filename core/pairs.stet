@@ -7,6 +7,9 @@
 //
 // A marker is a pair that no event about one object concerns, such as one that's only kept to say
 // that a monitor was dropped. Markers are at the back of their lists, so an event can stop there.
+//
+// The lists' links aren't proved, so `next` checks on every call that a pair has the list's object.
+// Nor is it proved that a monitor has a row to itself.
 
 import ./index { Index }
 import ./layout { Layout, RuleField }

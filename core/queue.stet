@@ -3,6 +3,9 @@
 // An event needs its address's bucket, then its object's row, and then perhaps a pair's. In a large
 // run each of those is a cache miss, which takes longer than several events do. So a call goes
 // through stages, each of which asks for what the next one will read. Calls always run in order.
+//
+// The claims show that waiting doesn't change which object an address means. They don't say that a
+// waiting call's violations belong to the run in which it was made.
 
 import ./engine { Engine }
 import ./memory { Memory }

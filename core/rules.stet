@@ -4,6 +4,10 @@
 //       shut: open(trap)  -> open
 //       open: close(trap) -> shut
 //       open: move(winch) -> fail
+//
+// The claims cover only the check for misspellings: that every accepted line passes it, and that it
+// refuses nothing else. They leave out reading the lines, the other refusals, which line and name a
+// refusal gives, and that `Checker.new` passes on its list of events.
 
 // A rule starts in `states[0]`, which is where its first transition begins.
 pub data Rule {

@@ -201,6 +201,7 @@ pub inline fn Solo.free<M: Memory>(self, edit store: Store<M>, id: Id) {
 }
 
 // Reports each monitor that the run has left unfinished. A row that's not in use has a fresh one.
+// The claim covers only how many are reported.
 pub fn Solo.report_end<M: Memory>(self, edit store: Store<M>, number: Size) {
   claim store.reports.has_grown(
     old store.reports,

@@ -4,6 +4,8 @@
 // don't run out, so an event that gets past the flags looks at no monitor if its tally is 0.
 // Tallies are kept apart from the objects' rows, and take no memory until they first count
 // something.
+//
+// No claim says that the counts are right.
 
 import ./layout { Layout, Tally }
 import ./machine { Machine, State }

@@ -6,6 +6,9 @@
 // when an event names both objects, or when the idle one has an event that moves either its own
 // monitor or the pair's. So every pair of two active roles is stored, until it's dropped. If both
 // are idle, the one that moved last stands in.
+//
+// The claims about a role's step stop where the right object and state are handed to `Roles.put`.
+// Those about a pair's step take `is_covered` as given, and `report_end` has none.
 
 part counting, dropping
 

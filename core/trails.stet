@@ -9,6 +9,10 @@
 // A step that doesn't fit in a monitor's word (monitors.stet) is kept in a link, which holds the
 // monitor that took it. Copies of a monitor share their links, and go on sharing them while they
 // take the same steps, so that their words can be compared.
+//
+// The claims are about one step: it leads to the state that was asked for, and in a new state with
+// a `fail` line it's the last one kept. They leave out the rest of the trail, and that a monitor's
+// word and links are left alone between its steps.
 
 part forks
 

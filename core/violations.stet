@@ -1,4 +1,8 @@
 // What's reported when a rule is broken.
+//
+// The claims show that a violation is stored with the current run, and that `take_all` gives each
+// one once, unchanged and in the order of their runs. They leave out what a violation names and
+// lists, its objects' run, its place within its run, and that it's left alone while it's stored.
 
 import ./machine { Machine }
 import ./monitors { Step }

@@ -1,4 +1,7 @@
 // Which of an object's flags a monitor needs, so that no event that it reacts to passes it by.
+//
+// The claims show that a move sets the flags for its new state, and that while those stay set, they
+// let through every event that would do something there.
 
 import ./layout { Flags, Layout, has_all, living, trigger }
 import ./machine { Machine, State, start }
