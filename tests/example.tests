@@ -80,6 +80,11 @@ test "in the demo, a winch may be handed over, and then its last owner can't det
   ]
 }
 
+test "the README shows what its first example prints" {
+  run = "attach 16 32; release 16; free 16; move 32; free 32; move 32; finish"
+  expect readme.contains("```text\n{printed(readme_rules(), run).join("\n")}\n```")
+}
+
 test "the README shows what its example of a free and the end prints" {
   output = printed(readme_rules("trap_rules"), "open 48; free 48; open 49; finish").join("\n")
   expect readme.contains("```text\n{output}\n```")
